@@ -1,0 +1,12 @@
+# Notes
+
+## Open questions
+- SPEC.md doesn't say how a caller names an item. Here it's by index, as in a list, and each item carries a value of the caller's. There are no handles that outlast an insert or a removal.
+
+## Rules that must always hold
+1. Every item is where I'd put it by laying the items out one by one from offset 0, with the least padding that its alignment allows.
+2. An offset is attributed to an item exactly when it's one of that item's bytes, and never when it's in padding.
+3. An edit reports every item that moved, with its old and new offsets, and no item that stayed. So the moves stop where padding has absorbed the change.
+4. If I copy the moves within my buffer in the order given, I lose no byte of another item.
+5. An edit that's refused changes nothing, and no offset ever wraps around.
+6. A lookup takes logarithmic time, whatever edits came before, and an edit takes no longer for moving many items.
