@@ -1,0 +1,69 @@
+// Facts about rounding up to powers of two.
+
+part of stretch
+
+// Two alignments with some bytes between them act as the stricter one alone.
+proof fn aligning_twice(start: Int, first: Alignment, between: Int, second: Alignment) {
+  require start >= 0, between >= 0
+
+  claim next_multiple(next_multiple(start, first) + between, second)
+    == if second <= first {
+      next_multiple(start, first) + next_multiple(between, second)
+    } else {
+      next_multiple(start + next_multiple(between, first), second)
+    }
+
+  aligned = next_multiple(start, first)
+  if second <= first {
+    multiple_of_looser(aligned, second, first)
+    multiple_passes_through(between, second, aligned)
+  } else {
+    stricter_hides_looser(aligned + between, first, second)
+    stricter_hides_looser(start + next_multiple(between, first), first, second)
+    multiple_passes_through(between, first, aligned)
+    multiple_passes_through(start, first, next_multiple(between, first))
+  }
+}
+
+proof fn stricter_hides_looser(n: Int, looser: Alignment, stricter: Alignment) {
+  require n >= 0, looser <= stricter
+
+  claim next_multiple(next_multiple(n, looser), stricter) == next_multiple(n, stricter)
+
+  multiple_of_looser(next_multiple(n, stricter), looser, stricter)
+  next_is_least(n, looser, next_multiple(n, stricter))
+  next_is_least(next_multiple(n, looser), stricter, next_multiple(n, stricter))
+  next_is_least(n, stricter, next_multiple(next_multiple(n, looser), stricter))
+}
+
+// This is why alignments have to be powers of two.
+proof fn multiple_of_looser(n: Int, looser: Alignment, stricter: Alignment) {
+  require looser <= stricter, n >= 0, n % stricter == 0
+
+  claim n % looser == 0
+
+  prove stricter % looser == 0 by {
+    shift_of_sum(looser.trailing_zeros(), stricter.trailing_zeros() - looser.trailing_zeros())
+  }
+
+  division_is_unique(n, looser, n / stricter * (stricter / looser), 0)
+}
+
+proof fn multiple_passes_through(n: Int, step: Int, multiple: Int) {
+  require n >= 0, multiple >= 0, step > 0, multiple % step == 0
+
+  claim next_multiple(n + multiple, step) == next_multiple(n, step) + multiple
+
+  division_is_unique(
+    n + multiple + step - 1,
+    step,
+    (n + step - 1) / step + multiple / step,
+    (n + step - 1) % step,
+  )
+}
+
+proof fn next_is_least(n: Int, step: Int, multiple: Int) {
+  require 0 <= n <= multiple, step > 0, multiple % step == 0
+
+  claim next_multiple(n, step) <= multiple
+}
