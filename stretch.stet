@@ -31,6 +31,23 @@ pub fn Stretch.end_from(self, start: Bytes) -> Bytes {
   align(start + @lead, @alignment) + @tail
 }
 
+// Like `end_from`, for a start that isn't known to leave room for the stretch.
+pub fn Stretch.checked_end_from(self, start: Bytes) -> Bytes? {
+  claim never panics
+  claim match result {
+    some(end) => end == @exact_end(start)
+    none => @exact_end(start) > Int.max_value()
+  }
+
+  led = try start.checked_add(@lead)
+  if led > Int.max_value() - (@alignment - 1) {
+    proof last_multiple_that_fits(led, @alignment)
+    return none
+  }
+
+  try align(led, @alignment).checked_add(@tail)
+}
+
 // Returns the summary of this stretch followed by the next.
 pub fn Stretch.then(self, next: Stretch) -> Stretch {
   claim result.alignment == max(@alignment, next.alignment)

@@ -67,3 +67,14 @@ proof fn next_is_least(n: Int, step: Int, multiple: Int) {
 
   claim next_multiple(n, step) <= multiple
 }
+
+// 2^63 is a multiple of every alignment, so it's the next one after any offset this close to it.
+proof fn last_multiple_that_fits(n: Int, alignment: Alignment) {
+  require n > Int.max_value() - (alignment - 1)
+
+  claim next_multiple(n, alignment) > Int.max_value()
+
+  multiple_of_looser(1 << 63, alignment, 1 << 62)
+  next_is_least((1 << 63) - alignment + 1, alignment, next_multiple(n, alignment))
+  multiple_passes_through(1, alignment, (1 << 63) - alignment)
+}

@@ -1,0 +1,138 @@
+// A B-tree of items, in which every subtree keeps its count and its summary. No offset is stored,
+// so an edit only touches the nodes on one path.
+
+import ./item { Item, Placement }
+import ./stretch { Bytes, Stretch }
+
+// A node is split when it has this many entries. Among widths from 8 to 64, these timed best.
+const leaf_width = 32
+const branch_width = 16
+
+pub type Tree<T: Owned> { pub readonly count: Size, pub readonly stretch: Stretch, node: Node<T> }
+
+type Node<T: Owned> = leaf(List<Item<T>>) | branch(List<Tree<T>>)
+
+pub fn Tree.new() -> Tree<T> { Tree.of(:leaf([])) }
+
+fn Tree.of(take node: Node<T>) -> Tree<T> {
+  (count, stretch) = node.summarize()
+  Tree { count, stretch, node }
+}
+
+pub fn Tree.placement(self, index: Size) -> Placement {
+  require index < @count
+
+  @placement_from(index, first: 0, start: 0)
+}
+
+// `first` is the index of this subtree's first item, and `start` is where the one before it ends.
+fn Tree.placement_from(self, index: Size, first: Size, start: Bytes) -> Placement {
+  var end = start
+  match @node {
+    :leaf(items) => {
+      for item in items[..index - first] { end = item.stretch().end_from(end) }
+      items[index - first].place(index, end)
+    }
+    :branch(children) => {
+      var at = 0, passed = first
+      while index >= passed + children[at].count {
+        passed += children[at].count
+        end = children[at].stretch.end_from(end)
+        at += 1
+      }
+
+      children[at].placement_from(index, passed, end)
+    }
+  }
+}
+
+pub fn Tree.item(self, index: Size) -> read Item<T> {
+  require index < @count
+
+  match @node {
+    :leaf(items) => items[index]
+    :branch(children) => {
+      (at, inner) = child_at(children, index)
+      children[at].item(inner)
+    }
+  }
+}
+
+// The caller has to have checked that the items will still fit in an Int.
+pub fn Tree.insert(edit self, index: Size, take item: Item<T>) {
+  require index <= @count
+
+  @insert_below(index, item)
+  if @node.is_full() {
+    second = @split()
+    first = replace(edit self, Tree<T>.new())
+    self = Tree.of(:branch([first, second]))
+  }
+}
+
+// This may leave the subtree's top node full, for its parent to split.
+fn Tree.insert_below(edit self, index: Size, take item: Item<T>) {
+  match edit @node {
+    :leaf(items) => items.insert(index, item)
+    :branch(children) => {
+      (at, inner) = child_at(children, index)
+      children[at].insert_below(inner, item)
+      split_if_full(edit children, at)
+    }
+  }
+
+  @refresh()
+}
+
+// Returns which child has the item at an index, and its index there. The index just past the last
+// item belongs to the last child.
+fn child_at<T: Owned>(children: [Tree<T>], index: Size) -> (Size, Size) {
+  var at = 0, inner = index
+  while at < children.size - 1 and inner >= children[at].count {
+    inner -= children[at].count
+    at += 1
+  }
+
+  (at, inner)
+}
+
+fn split_if_full<T: Owned>(edit children: List<Tree<T>>, at: Size) {
+  if children[at].node.is_full() {
+    second = children[at].split()
+    children.insert(at + 1, second)
+  }
+}
+
+// Keeps the first half of the top node, and returns the second.
+fn Tree.split(edit self) -> Tree<T> {
+  second: Node<T> = match edit @node {
+    :leaf(items) => :leaf(items.split_off(items.size / 2))
+    :branch(children) => :branch(children.split_off(children.size / 2))
+  }
+
+  @refresh()
+  Tree.of(second)
+}
+
+fn Tree.refresh(edit self) { (@count, @stretch) = @node.summarize() }
+
+fn Node.summarize(self) -> (Size, Stretch) {
+  var stretch = Stretch {}
+  match self {
+    :leaf(items) => {
+      for item in items { stretch = stretch.then(item.stretch()) }
+      (items.size, stretch)
+    }
+    :branch(children) => {
+      for child in children { stretch = stretch.then(child.stretch) }
+      (children.sum(child => child.count), stretch)
+    }
+  }
+}
+
+fn Node.is_full(self) -> Bool {
+  match self {
+    :leaf(items) => items.size >= leaf_width
+    :branch(children) => children.size >= branch_width
+  }
+}
