@@ -19,6 +19,12 @@ pub type Item<T: Owned> = items.Item<T>
 pub type Placement = items.Placement
 pub type TooLarge = items.TooLarge
 
+// What lies at an offset. `outside` is before 0, or at the sequence's end or after it.
+pub type Found = item(Placement) | padding(Gap) | outside
+
+// All the padding between two neighbors. `next_index` is the index of the item after it.
+pub data Gap { offset: Bytes, size: Bytes, next_index: Size }
+
 pub type Sequence<T: Owned> { tree: Tree<T> }
 
 pub fn Sequence.new() -> Sequence<T> { Sequence { tree: Tree<T>.new() } }
@@ -47,8 +53,44 @@ pub fn Sequence.value(self, index: Size) -> read T {
   @tree.item(index).value
 }
 
+// Says what the byte at an offset belongs to. An item of size 0 has no bytes, so it's never found.
+pub fn Sequence.find(self, offset: Int) -> Found {
+  if not 0 <= offset < @end() { return :outside }
+  next = @tree.first_ending_after(offset)
+  if offset >= next.offset { return :item(next) }
+  :padding(Gap { offset: next.offset - next.padding, size: next.padding, next_index: next.index })
+}
+
+// Calls `visit` with every item's placement and value, in order, and stops if it fails.
+pub fn Sequence.each<T: Owned, E>(self, visit: fn(Placement, T) fails E) fails E {
+  @each_in(0, @count(), visit)
+}
+
+// Like `each`, for the `count` items that start at `index`.
+pub fn Sequence.each_in<T: Owned, E>(
+  self,
+  index: Size,
+  count: Size,
+  visit: fn(Placement, T) fails E,
+) fails E {
+  require index + count <= @count()
+
+  var next = index, end = @end_before(index)
+  @tree.each_item(index, index + count, item => {
+    placement = item.place(next, end)
+    visit(placement, item.value)
+    next += 1
+    end = placement.end()
+  })
+}
+
 // Adds an item at the end, which moves nothing.
 pub fn Sequence.push(edit self, take item: Item<T>) fails TooLarge {
   if item.stretch().checked_end_from(@end()) is none { fail TooLarge {} }
   @tree.insert(@count(), item)
+}
+
+// Returns where the items before an index end.
+fn Sequence.end_before(self, index: Size) -> Bytes {
+  if index == 0 { 0 } else { @tree.placement(index - 1).end() }
 }

@@ -46,6 +46,54 @@ fn Tree.placement_from(self, index: Size, first: Size, start: Bytes) -> Placemen
   }
 }
 
+// Returns the placement of the first item that ends after the offset. The offset is either in that
+// item or in the padding before it.
+pub fn Tree.first_ending_after(self, offset: Bytes) -> Placement {
+  require offset < @stretch.end_from(0)
+
+  @search_from(offset, first: 0, start: 0)
+}
+
+fn Tree.search_from(self, offset: Bytes, first: Size, start: Bytes) -> Placement {
+  var index = first, end = start
+  match @node {
+    :leaf(items) => for item in items {
+      placement = item.place(index, end)
+      if placement.end() > offset { return placement }
+      index += 1
+      end = placement.end()
+    }
+    :branch(children) => for child in children {
+      child_end = child.stretch.end_from(end)
+      if child_end > offset { return child.search_from(offset, index, end) }
+      index += child.count
+      end = child_end
+    }
+  }
+
+  panic("a subtree's last item ends where its summary says")
+}
+
+// Calls `visit` with each item whose index is in `from..to`, in order.
+pub fn Tree.each_item<T: Owned, E>(self, from: Size, to: Size, visit: fn(Item<T>) fails E) fails E {
+  require from <= to <= @count
+
+  match @node {
+    :leaf(items) => for item in items[from..to] { visit(item) }
+    :branch(children) => {
+      var first = 0
+      for child in children {
+        if first >= to { return }
+        if first + child.count > from {
+          child.each_item(max(from - first, 0), min(to - first, child.count), visit)
+        }
+
+        first += child.count
+      }
+    }
+  }
+}
+
 pub fn Tree.item(self, index: Size) -> read Item<T> {
   require index < @count
 

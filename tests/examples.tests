@@ -1,4 +1,4 @@
-import aligned { Item, Sequence, TooLarge }
+import aligned { Gap, Item, Sequence, TooLarge }
 
 // Makes a sequence from sizes and alignments. Each item's value is its first index.
 fn sequence_of(shapes: [(Int, Int)]) -> Sequence<Int> {
@@ -14,6 +14,7 @@ fn offsets(sequence: Sequence<Int>) -> List<Int> {
 test "an empty sequence takes no space" {
   sequence = sequence_of([])
   expect sequence.count() == 0 and sequence.end() == 0
+  expect sequence.find(0) == :outside
 }
 
 test "each item gets the least padding that its alignment allows" {
@@ -34,4 +35,30 @@ test "the items can end at the largest Int, and no later" {
   expect sequence.push(Item { size: 0, alignment: 2, value: 2 }) fails TooLarge {}
   sequence.push(Item { size: 0, alignment: 1, value: 2 })
   expect offsets(sequence) == [0, 1 << 62, Int.max_value()]
+}
+
+test "an offset in padding isn't attributed to an item" {
+  sequence = sequence_of([(3, 1), (4, 8)])
+  expect sequence.find(each(0..3)) == :item(sequence.placement(0))
+  expect sequence.find(each(3..8)) == :padding(Gap { offset: 3, size: 5, next_index: 1 })
+  expect sequence.find(each(8..12)) == :item(sequence.placement(1))
+  expect sequence.find(each(Int.min_value(), -1, 12, Int.max_value())) == :outside
+}
+
+test "an empty item is never found, though its padding is" {
+  sequence = sequence_of([(0, 1), (1, 1), (0, 4), (0, 1), (1, 1), (0, 8)])
+  expect sequence.find(0) == :item(sequence.placement(1))
+  expect sequence.find(3) == :padding(Gap { offset: 1, size: 3, next_index: 2 })
+  expect sequence.find(4) == :item(sequence.placement(4))
+  expect sequence.find(7) == :padding(Gap { offset: 5, size: 3, next_index: 5 })
+  expect sequence.find(8) == :outside
+}
+
+data Stopped { index: Int }
+
+test "each stops at its closure's first failure" {
+  sequence = sequence_of([(1, 1), (9, 1), (9, 1)])
+  expect sequence.each((at, _) => if at.size > 5 {
+    fail Stopped { index: at.index }
+  }) fails Stopped { index: 1 }
 }

@@ -1,7 +1,7 @@
 // The spec, done the slow way: a list whose items are laid out one by one. It calls none of the
 // package's code, and works in i128 so that it can describe a layout that's too large.
 
-import aligned { Item, Placement, Sequence }
+import aligned { Found, Gap, Item, Placement, Sequence }
 
 pub data Model { items: List<Item<Int>> = [] }
 
@@ -32,6 +32,18 @@ pub fn Model.placements(self) -> List<Placement> {
   })
 }
 
+pub fn found_in(placements: [Placement], offset: Int) -> Found {
+  for placement in placements {
+    if placement.offset <= offset < placement.offset + placement.size { return :item(placement) }
+    gap = placement.offset - placement.padding
+    if gap <= offset < placement.offset {
+      return :padding(Gap { offset: gap, size: placement.padding, next_index: placement.index })
+    }
+  }
+
+  :outside
+}
+
 pub fn Model.expect_same_layout(self, sequence: Sequence<Int>) {
   expect sequence.count() == @items.size
   expect sequence.end() == @end()
@@ -39,5 +51,14 @@ pub fn Model.expect_same_layout(self, sequence: Sequence<Int>) {
     expect sequence.placement(index) == placement
     expect sequence.offset(index) == placement.offset
     expect sequence.value(index) == @items[index].value
+
+    // These are the first and last bytes of the item and of its padding, where it has any.
+    start = placement.offset
+    for offset in [start - placement.padding, start - 1, start, start + placement.size - 1] {
+      found = found_in([placement], offset)
+      if found is not :outside { expect sequence.find(offset) == found }
+    }
   }
+
+  expect sequence.find(-1) == :outside and sequence.find(sequence.end()) == :outside
 }
