@@ -6,6 +6,7 @@
 pub module
 
 import ./item as items
+import ./ripple { Ripple }
 import ./stretch
 import ./tree { Tree }
 
@@ -17,6 +18,7 @@ pub type Alignment = stretch.Alignment
 
 pub type Item<T: Owned> = items.Item<T>
 pub type Placement = items.Placement
+pub type Move = ripple.Move
 pub type TooLarge = items.TooLarge
 
 // What lies at an offset. `outside` is before 0, or at the sequence's end or after it.
@@ -88,6 +90,28 @@ pub fn Sequence.each_in<T: Owned, E>(
 pub fn Sequence.push(edit self, take item: Item<T>) fails TooLarge {
   if item.stretch().checked_end_from(@end()) is none { fail TooLarge {} }
   @tree.insert(@count(), item)
+}
+
+// Adds an item before the one at `index`, or at the end, and returns the ranges that moved.
+//
+// As with every edit, the moves cover just the items whose offsets changed, and neighbors that
+// moved equally far share one. Copy them within a buffer in the order given, and none overwrites
+// another's bytes. Then write the new item. An edit that fails changes nothing.
+pub fn Sequence.insert(edit self, index: Size, take item: Item<T>) -> List<Move> fails TooLarge {
+  require index <= @count()
+
+  old_end = @end_before(index)
+  new_end = item.stretch().checked_end_from(old_end) else fail TooLarge {}
+  moves = @moves_from(index, Ripple.new(index + 1, old_end, new_end))
+  @tree.insert(index, item)
+  moves
+}
+
+// Works out an edit's moves before it's made, which also finds out whether its result would fit.
+// `index` is the present index of the first item after the edit.
+fn Sequence.moves_from(self, index: Size, take ripple: Ripple) -> List<Move> fails TooLarge {
+  @tree.spread(index, edit ripple)
+  ripple.into_moves()
 }
 
 // Returns where the items before an index end.

@@ -1,7 +1,8 @@
 // A B-tree of items, in which every subtree keeps its count and its summary. No offset is stored,
 // so an edit only touches the nodes on one path.
 
-import ./item { Item, Placement }
+import ./item { Item, Placement, TooLarge }
+import ./ripple { Ripple }
 import ./stretch { Bytes, Stretch }
 
 // A node is split when it has this many entries. Among widths from 8 to 64, these timed best.
@@ -102,6 +103,27 @@ pub fn Tree.item(self, index: Size) -> read Item<T> {
     :branch(children) => {
       (at, inner) = child_at(children, index)
       children[at].item(inner)
+    }
+  }
+}
+
+// Takes the ripple across the items from an index on, until it's absorbed. Apart from the path to
+// that index, it only looks inside a subtree where a move begins or the ripple ends.
+pub fn Tree.spread(self, index: Size, edit ripple: Ripple) fails TooLarge {
+  require index <= @count
+
+  match @node {
+    :leaf(items) => for item in items[index..] {
+      if ripple.is_absorbed() { return }
+      ripple.cross(item.stretch())
+    }
+    :branch(children) => {
+      (at, inner) = child_at(children, index)
+      children[at].spread(inner, edit ripple)
+      for child in children[at + 1..] {
+        if ripple.is_absorbed() { return }
+        if not ripple.carry(child.count, child.stretch) { child.spread(0, edit ripple) }
+      }
     }
   }
 }

@@ -1,6 +1,6 @@
-import aligned { Item, Placement, Sequence }
+import aligned { Bytes, Item, Placement, Sequence }
 import random
-import ./model { Model }
+import ./model { Edit, Model, apply, edit_both }
 
 // Strict alignments are rare, as in a real file, so that a change can travel a long way.
 fn random_item(edit rng: random.Rng, value: Int) -> Item<Int> {
@@ -35,5 +35,58 @@ test "each_in visits just the items that it's asked for" {
       sequence.each_in(index, count, (placement, value) => visited.push((placement, value)))
       expect visited == all[index..index + count]
     }
+  }
+}
+
+// The value has to be one that no item has yet.
+fn random_edit(edit rng: random.Rng, count: Size, value: Int) -> Edit {
+  :insert(rng.below(count + 1), random_item(edit rng, value))
+}
+
+test "edits to a long sequence give the model's moves" {
+  var rng = random.new(each(4, 5))
+  var (sequence, model) = random_layout(edit rng, each(0, 300, 3000))
+  for step in 0..200 {
+    edit_both(edit sequence, edit model, random_edit(edit rng, sequence.count(), -1 - step))
+  }
+
+  model.expect_same_layout(sequence)
+}
+
+type Power = Int where 0 <= it <= 62
+
+// Sizes and alignments go up to the largest, so that many of these edits don't fit.
+type Step = insert(u8, Bytes, Power)
+
+test "any edits leave the model's layout, and one that's refused changes nothing" (steps: [Step]) {
+  var sequence = Sequence<Int>.new(), model = Model {}
+  for value, step in steps {
+    count = sequence.count()
+    change: Edit = match step {
+      :insert(pick, size, power) =>
+        :insert(Int(pick) % (count + 1), Item { size, alignment: 1 << power, value })
+    }
+
+    edit_both(edit sequence, edit model, change)
+    model.expect_same_layout(sequence)
+  }
+}
+
+// Each cell of the buffer holds the value of the item that was written there.
+test "copying the moves in the order given loses nothing" {
+  var rng = random.new(each(0..20)), sequence = Sequence<Int>.new(), buffer = List<Int>()
+  for value in 1..=150 {
+    change = random_edit(edit rng, sequence.count(), value)
+    moves = apply(edit sequence, change)
+    buffer.grow_to(max(buffer.size, sequence.end()), 0)
+    for move in moves {
+      buffer.copy_items(move.old_offset, move.new_offset, move.size)
+    }
+
+    if change is :insert(index, item) { buffer[sequence.offset(index)..][..item.size].fill(value) }
+
+    sequence.each((at, owner) => {
+      expect buffer[at.offset..at.end()].all(cell => cell == owner)
+    })
   }
 }

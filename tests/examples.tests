@@ -1,4 +1,4 @@
-import aligned { Gap, Item, Sequence, TooLarge }
+import aligned { Gap, Item, Move, Sequence, TooLarge }
 
 // Makes a sequence from sizes and alignments. Each item's value is its first index.
 fn sequence_of(shapes: [(Int, Int)]) -> Sequence<Int> {
@@ -61,4 +61,40 @@ test "each stops at its closure's first failure" {
   expect sequence.each((at, _) => if at.size > 5 {
     fail Stopped { index: at.index }
   }) fails Stopped { index: 1 }
+}
+
+test "an insert's moves stop where padding absorbs it" {
+  var sequence = sequence_of([(4, 4), (4, 4), (4, 4), (8, 16), (4, 4)])
+  expect sequence.insert(1, Item { size: 2, alignment: 1, value: 9 })
+    == [Move { index: 2, count: 2, old_offset: 4, new_offset: 8, size: 8 }]
+
+  expect offsets(sequence) == [0, 4, 8, 12, 16, 24]
+}
+
+test "an insert into padding or at the end moves nothing" {
+  var sequence = sequence_of([(1, 1), (4, 16)])
+  expect sequence.insert(1, Item { size: 8, alignment: 8, value: 9 }) == []
+  expect sequence.insert(3, Item { size: 8, alignment: 8, value: 9 }) == []
+  expect offsets(sequence) == [0, 8, 16, 24]
+}
+
+test "one byte can move a distant item a long way, and forward moves come last first" {
+  var sequence = sequence_of([(4, 1), (252, 4), (1, 256)])
+  expect sequence.insert(0, Item { size: 1, alignment: 1, value: 9 }) == [
+    Move { index: 3, count: 1, old_offset: 256, new_offset: 512, size: 1 },
+    Move { index: 2, count: 1, old_offset: 4, new_offset: 8, size: 252 },
+    Move { index: 1, count: 1, old_offset: 0, new_offset: 1, size: 4 },
+  ]
+}
+
+test "an edit can have a move for every alignment" {
+  var sequence = sequence_of(List.filled_by(63, power => (0, 1 << power)))
+  expect sequence.insert(0, Item { size: 1, alignment: 1, value: 63 }).size == 63
+  expect sequence.end() == 1 << 62
+}
+
+test "an insert that would push a later item out of range changes nothing" {
+  var sequence = sequence_of([(1 << 62, 1), (0, 1 << 62)])
+  expect sequence.insert(0, Item { size: 1, alignment: 1, value: 9 }) fails TooLarge {}
+  expect offsets(sequence) == [0, 1 << 62]
 }

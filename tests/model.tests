@@ -1,7 +1,7 @@
 // The spec, done the slow way: a list whose items are laid out one by one. It calls none of the
 // package's code, and works in i128 so that it can describe a layout that's too large.
 
-import aligned { Found, Gap, Item, Placement, Sequence }
+import aligned { Found, Gap, Item, Move, Placement, Sequence, TooLarge }
 
 pub data Model { items: List<Item<Int>> = [] }
 
@@ -30,6 +30,29 @@ pub fn Model.placements(self) -> List<Placement> {
     alignment: @items[index].alignment,
     padding: Int(spans[index].offset - spans[index].padded_from),
   })
+}
+
+// Compares each item's offsets in two layouts, and joins neighbors that moved equally far. An item
+// is known by its value.
+pub fn moves_between(before: Model, after: Model) -> List<Move> {
+  old_offsets = Map.of(before.placements(), at => (before.items[at.index].value, at.offset))
+  var moves = List<Move>()
+  for at in after.placements() {
+    old_offset = old_offsets.get(after.items[at.index].value) else continue
+    if old_offset == at.offset { continue }
+
+    var move = Move { index: at.index, count: 1, old_offset, new_offset: at.offset, size: at.size }
+    if moves.last() is some(last)
+        and last.index + last.count == at.index
+        and last.new_offset - last.old_offset == at.offset - old_offset {
+      move = Move { ..last, count: last.count + 1, size: at.offset + at.size - last.new_offset }
+      _ = moves.pop()
+    }
+
+    moves.push(move)
+  }
+
+  moves
 }
 
 pub fn found_in(placements: [Placement], offset: Int) -> Found {
@@ -61,4 +84,34 @@ pub fn Model.expect_same_layout(self, sequence: Sequence<Int>) {
   }
 
   expect sequence.find(-1) == :outside and sequence.find(sequence.end()) == :outside
+}
+
+pub type Edit = insert(Size, Item<Int>)
+
+pub fn Model.after(self, change: Edit) -> Model {
+  var items = copy @items
+  match change {
+    :insert(index, item) => items.insert(index, item)
+  }
+
+  Model { items }
+}
+
+pub fn apply(edit sequence: Sequence<Int>, change: Edit) -> List<Move> {
+  match change {
+    :insert(index, item) => sequence.insert(index, item)
+  }
+}
+
+// Makes an edit in both, and compares their moves. It has to be refused just if it doesn't fit.
+pub fn edit_both(edit sequence: Sequence<Int>, edit model: Model, change: Edit) {
+  after = model.after(change)
+  if after.end() > Int.max_value() {
+    expect apply(edit sequence, change) fails TooLarge {}
+    return
+  }
+
+  moves = apply(edit sequence, change)
+  expect moves.sorted_by(move => move.index) == moves_between(model, after)
+  model = after
 }
