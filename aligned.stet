@@ -107,6 +107,24 @@ pub fn Sequence.insert(edit self, index: Size, take item: Item<T>) -> List<Move>
   moves
 }
 
+// Changes an item's size, and returns the ranges that moved. The item itself stays where it is.
+pub fn Sequence.resize(edit self, index: Size, size: Bytes) -> List<Move> fails TooLarge {
+  require index < @count()
+
+  placement = @tree.placement(index)
+  new_end = placement.offset.checked_add(size) else fail TooLarge {}
+  moves = @moves_from(index + 1, Ripple.new(index + 1, placement.end(), new_end))
+  @tree.edit_item(index, (edit item) => item.size = size)
+  moves
+}
+
+// Lets `change` edit an item's value in place.
+pub fn Sequence.edit_value(edit self, index: Size, change: fn(edit T)) {
+  require index < @count()
+
+  @tree.edit_item(index, (edit item) => change(edit item.value))
+}
+
 // Works out an edit's moves before it's made, which also finds out whether its result would fit.
 // `index` is the present index of the first item after the edit.
 fn Sequence.moves_from(self, index: Size, take ripple: Ripple) -> List<Move> fails TooLarge {

@@ -154,6 +154,21 @@ fn Tree.insert_below(edit self, index: Size, take item: Item<T>) {
   @refresh()
 }
 
+// Lets `change` edit an item. The caller has to have checked that the items will still fit.
+pub fn Tree.edit_item(edit self, index: Size, change: fn(edit Item<T>)) {
+  require index < @count
+
+  match edit @node {
+    :leaf(items) => change(edit items[index])
+    :branch(children) => {
+      (at, inner) = child_at(children, index)
+      children[at].edit_item(inner, change)
+    }
+  }
+
+  @refresh()
+}
+
 // Returns which child has the item at an index, and its index there. The index just past the last
 // item belongs to the last child.
 fn child_at<T: Owned>(children: [Tree<T>], index: Size) -> (Size, Size) {

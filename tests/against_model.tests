@@ -40,7 +40,11 @@ test "each_in visits just the items that it's asked for" {
 
 // The value has to be one that no item has yet.
 fn random_edit(edit rng: random.Rng, count: Size, value: Int) -> Edit {
-  :insert(rng.below(count + 1), random_item(edit rng, value))
+  if count == 0 or rng.below(3) > 0 {
+    :insert(rng.below(count + 1), random_item(edit rng, value))
+  } else {
+    :resize(rng.below(count), rng.below(40))
+  }
 }
 
 test "edits to a long sequence give the model's moves" {
@@ -56,15 +60,19 @@ test "edits to a long sequence give the model's moves" {
 type Power = Int where 0 <= it <= 62
 
 // Sizes and alignments go up to the largest, so that many of these edits don't fit.
-type Step = insert(u8, Bytes, Power)
+type Step = insert(u8, Bytes, Power) | resize(u8, Bytes)
 
 test "any edits leave the model's layout, and one that's refused changes nothing" (steps: [Step]) {
   var sequence = Sequence<Int>.new(), model = Model {}
   for value, step in steps {
     count = sequence.count()
     change: Edit = match step {
-      :insert(pick, size, power) =>
-        :insert(Int(pick) % (count + 1), Item { size, alignment: 1 << power, value })
+      :insert(pick, size, power) => {
+        item = Item { size, alignment: 1 << power, value }
+        :insert(Int(pick) % (count + 1), item)
+      }
+      _ if count == 0 => continue
+      :resize(pick, size) => :resize(Int(pick) % count, size)
     }
 
     edit_both(edit sequence, edit model, change)
@@ -72,18 +80,28 @@ test "any edits leave the model's layout, and one that's refused changes nothing
   }
 }
 
-// Each cell of the buffer holds the value of the item that was written there.
+// Each cell of the buffer holds the value of the item that was written there. Only an item's new
+// cells are written, so all the rest have to be kept by the moves.
 test "copying the moves in the order given loses nothing" {
   var rng = random.new(each(0..20)), sequence = Sequence<Int>.new(), buffer = List<Int>()
-  for value in 1..=150 {
+  for value in 1..=300 {
     change = random_edit(edit rng, sequence.count(), value)
+    kept = if change is :resize(index, size) {
+      min(size, sequence.placement(index).size)
+    } else {
+      0
+    }
+
     moves = apply(edit sequence, change)
     buffer.grow_to(max(buffer.size, sequence.end()), 0)
     for move in moves {
       buffer.copy_items(move.old_offset, move.new_offset, move.size)
     }
 
-    if change is :insert(index, item) { buffer[sequence.offset(index)..][..item.size].fill(value) }
+    if change is :insert(index, _) | :resize(index, _) {
+      at = sequence.placement(index)
+      buffer[at.offset + kept..at.end()].fill(sequence.value(index))
+    }
 
     sequence.each((at, owner) => {
       expect buffer[at.offset..at.end()].all(cell => cell == owner)

@@ -98,3 +98,37 @@ test "an insert that would push a later item out of range changes nothing" {
   expect sequence.insert(0, Item { size: 1, alignment: 1, value: 9 }) fails TooLarge {}
   expect offsets(sequence) == [0, 1 << 62]
 }
+
+test "a resize moves nothing until it outgrows its padding" {
+  var sequence = sequence_of([(1, 1), (4, 16), (4, 4)])
+  expect sequence.resize(0, each(1, 2, 16)) == []
+  expect sequence.resize(0, 17)
+    == [Move { index: 1, count: 2, old_offset: 16, new_offset: 32, size: 8 }]
+}
+
+test "backward moves come in order, and stop where padding absorbs them" {
+  var sequence = sequence_of([(5, 1), (2, 1), (12, 4), (1, 64)])
+  expect sequence.resize(0, 2) == [
+    Move { index: 1, count: 1, old_offset: 5, new_offset: 2, size: 2 },
+    Move { index: 2, count: 1, old_offset: 8, new_offset: 4, size: 12 },
+  ]
+}
+
+test "a resize that doesn't fit changes nothing" {
+  var sequence = sequence_of([(1, 1), (1, 1), (1, 1)])
+  expect sequence.resize(1, Int.max_value() - each(0, 1)) fails TooLarge {}
+  expect offsets(sequence) == [0, 1, 2]
+  _ = sequence.resize(1, Int.max_value() - 2)
+  expect sequence.end() == Int.max_value()
+}
+
+test "a value is edited in place" {
+  var names = Sequence<Text>.new()
+  for n in 0..100 {
+    names.push(Item { size: 3, alignment: 4, value: "item {n}" })
+  }
+
+  names.edit_value(70, (edit name) => name.add("!"))
+  expect names.value(70) == "item 70!" and names.value(71) == "item 71"
+  expect names.end() == 399
+}

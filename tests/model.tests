@@ -1,7 +1,7 @@
 // The spec, done the slow way: a list whose items are laid out one by one. It calls none of the
 // package's code, and works in i128 so that it can describe a layout that's too large.
 
-import aligned { Found, Gap, Item, Move, Placement, Sequence, TooLarge }
+import aligned { Bytes, Found, Gap, Item, Move, Placement, Sequence, TooLarge }
 
 pub data Model { items: List<Item<Int>> = [] }
 
@@ -86,12 +86,13 @@ pub fn Model.expect_same_layout(self, sequence: Sequence<Int>) {
   expect sequence.find(-1) == :outside and sequence.find(sequence.end()) == :outside
 }
 
-pub type Edit = insert(Size, Item<Int>)
+pub type Edit = insert(Size, Item<Int>) | resize(Size, Bytes)
 
 pub fn Model.after(self, change: Edit) -> Model {
   var items = copy @items
   match change {
     :insert(index, item) => items.insert(index, item)
+    :resize(index, size) => items[index].size = size
   }
 
   Model { items }
@@ -100,6 +101,7 @@ pub fn Model.after(self, change: Edit) -> Model {
 pub fn apply(edit sequence: Sequence<Int>, change: Edit) -> List<Move> {
   match change {
     :insert(index, item) => sequence.insert(index, item)
+    :resize(index, size) => sequence.resize(index, size)
   }
 }
 
