@@ -118,6 +118,16 @@ pub fn Sequence.resize(edit self, index: Size, size: Bytes) -> List<Move> fails 
   moves
 }
 
+// Takes an item out, and returns it with the ranges that moved.
+pub fn Sequence.remove(edit self, index: Size) -> (Item<T>, List<Move>) {
+  require index < @count()
+
+  placement = @tree.placement(index)
+  ripple = Ripple.new(index, placement.end(), placement.offset - placement.padding)
+  moves = @moves_from(index + 1, ripple) catch _ { panic("a removal never moves an item forward") }
+  (@tree.remove(index), moves)
+}
+
 // Lets `change` edit an item's value in place.
 pub fn Sequence.edit_value(edit self, index: Size, change: fn(edit T)) {
   require index < @count()

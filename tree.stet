@@ -6,6 +6,8 @@ import ./ripple { Ripple }
 import ./stretch { Bytes, Stretch }
 
 // A node is split when it has this many entries. Among widths from 8 to 64, these timed best.
+// It's merged when it has under a quarter as many, and not half, so that an insert and a removal in
+// turn can't split and merge it every time.
 const leaf_width = 32
 const branch_width = 16
 
@@ -154,6 +156,30 @@ fn Tree.insert_below(edit self, index: Size, take item: Item<T>) {
   @refresh()
 }
 
+pub fn Tree.remove(edit self, index: Size) -> Item<T> {
+  require index < @count
+
+  item = @remove_below(index)
+  if edit @node is :branch(children) and children.size == 1 { self = children.remove(0) }
+  item
+}
+
+// This may leave the subtree's top node sparse, for its parent to merge.
+fn Tree.remove_below(edit self, index: Size) -> Item<T> {
+  item = match edit @node {
+    :leaf(items) => items.remove(index)
+    :branch(children) => {
+      (at, inner) = child_at(children, index)
+      removed = children[at].remove_below(inner)
+      merge_if_sparse(edit children, at)
+      removed
+    }
+  }
+
+  @refresh()
+  item
+}
+
 // Lets `change` edit an item. The caller has to have checked that the items will still fit.
 pub fn Tree.edit_item(edit self, index: Size, change: fn(edit Item<T>)) {
   require index < @count
@@ -188,6 +214,31 @@ fn split_if_full<T: Owned>(edit children: List<Tree<T>>, at: Size) {
   }
 }
 
+// Joins a sparse child to a neighbor, and divides the two evenly if they don't fit in one node.
+fn merge_if_sparse<T: Owned>(edit children: List<Tree<T>>, at: Size) {
+  if children[at].node.is_sparse() {
+    first = if at == 0 { 0 } else { at - 1 }
+    second = children.remove(first + 1)
+    children[first].append(second)
+    split_if_full(edit children, first)
+  }
+}
+
+fn Tree.append(edit self, take sibling: Tree<T>) {
+  match take sibling.node {
+    :leaf(more) => {
+      :leaf(items) = edit @node else panic("a leaf's siblings are leaves")
+      items.append(more)
+    }
+    :branch(more) => {
+      :branch(children) = edit @node else panic("a branch's siblings are branches")
+      children.append(more)
+    }
+  }
+
+  @refresh()
+}
+
 // Keeps the first half of the top node, and returns the second.
 fn Tree.split(edit self) -> Tree<T> {
   second: Node<T> = match edit @node {
@@ -219,5 +270,12 @@ fn Node.is_full(self) -> Bool {
   match self {
     :leaf(items) => items.size >= leaf_width
     :branch(children) => children.size >= branch_width
+  }
+}
+
+fn Node.is_sparse(self) -> Bool {
+  match self {
+    :leaf(items) => items.size < leaf_width / 4
+    :branch(children) => children.size < branch_width / 4
   }
 }

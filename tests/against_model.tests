@@ -40,8 +40,10 @@ test "each_in visits just the items that it's asked for" {
 
 // The value has to be one that no item has yet.
 fn random_edit(edit rng: random.Rng, count: Size, value: Int) -> Edit {
-  if count == 0 or rng.below(3) > 0 {
+  if count == 0 or rng.below(2) == 0 {
     :insert(rng.below(count + 1), random_item(edit rng, value))
+  } else if rng.below(2) == 0 {
+    :remove(rng.below(count))
   } else {
     :resize(rng.below(count), rng.below(40))
   }
@@ -57,10 +59,41 @@ test "edits to a long sequence give the model's moves" {
   model.expect_same_layout(sequence)
 }
 
+test "a sequence is emptied from the front, from the back or at random" {
+  var rng = random.new(6)
+  var (sequence, model) = random_layout(edit rng, 1500)
+  side = each("front", "back", "any")
+  for last in reverse 0..1500 {
+    index = if side == "front" { 0 } else if side == "back" { last } else { rng.below(last + 1) }
+    edit_both(edit sequence, edit model, :remove(index))
+    if last % 20 == 0 { model.expect_same_layout(sequence) }
+  }
+}
+
+// The short generated sequences below have one leaf, so they never join large summaries.
+test "a long sequence stays exact when it's close to the largest Int" {
+  var rng = random.new(each(0..8))
+  var (sequence, model) = random_layout(edit rng, 600)
+  for step in 0..300 {
+    index = rng.below(sequence.count())
+    room = Int.max_value() - sequence.end()
+    change: Edit = match rng.below(4) {
+      0 => :insert(index, Item { size: room >> rng.below(3), alignment: 1, value: -1 - step })
+      1 => :insert(index, Item { size: 1, alignment: 1 << rng.below(63), value: -1 - step })
+      2 => :resize(index, sequence.placement(index).size + room)
+      else => :remove(index)
+    }
+
+    edit_both(edit sequence, edit model, change)
+  }
+
+  model.expect_same_layout(sequence)
+}
+
 type Power = Int where 0 <= it <= 62
 
 // Sizes and alignments go up to the largest, so that many of these edits don't fit.
-type Step = insert(u8, Bytes, Power) | resize(u8, Bytes)
+type Step = insert(u8, Bytes, Power) | resize(u8, Bytes) | remove(u8)
 
 test "any edits leave the model's layout, and one that's refused changes nothing" (steps: [Step]) {
   var sequence = Sequence<Int>.new(), model = Model {}
@@ -73,6 +106,7 @@ test "any edits leave the model's layout, and one that's refused changes nothing
       }
       _ if count == 0 => continue
       :resize(pick, size) => :resize(Int(pick) % count, size)
+      :remove(pick) => :remove(Int(pick) % count)
     }
 
     edit_both(edit sequence, edit model, change)
@@ -84,7 +118,7 @@ test "any edits leave the model's layout, and one that's refused changes nothing
 // cells are written, so all the rest have to be kept by the moves.
 test "copying the moves in the order given loses nothing" {
   var rng = random.new(each(0..20)), sequence = Sequence<Int>.new(), buffer = List<Int>()
-  for value in 1..=300 {
+  for value in 1..=500 {
     change = random_edit(edit rng, sequence.count(), value)
     kept = if change is :resize(index, size) {
       min(size, sequence.placement(index).size)

@@ -132,3 +132,20 @@ test "a value is edited in place" {
   expect names.value(70) == "item 70!" and names.value(71) == "item 71"
   expect names.end() == 399
 }
+
+test "a removal frees the item's padding too" {
+  var sequence = sequence_of([(1, 1), (4, 16), (2, 2), (1, 32)])
+  (item, moves) = sequence.remove(1)
+  expect item == Item { size: 4, alignment: 16, value: 1 }
+  expect moves == [Move { index: 1, count: 1, old_offset: 20, new_offset: 2, size: 2 }]
+  expect offsets(sequence) == [0, 2, 32]
+}
+
+unique type Ticket { number: Int }
+
+test "a value needn't be one that can be copied" {
+  var tickets = Sequence<Ticket>.new()
+  _ = tickets.insert(0, Item { size: 1, alignment: 1, value: Ticket { number: 7 } })
+  (item, _) = tickets.remove(0)
+  expect item.value.number == 7 and tickets.count() == 0
+}

@@ -86,13 +86,14 @@ pub fn Model.expect_same_layout(self, sequence: Sequence<Int>) {
   expect sequence.find(-1) == :outside and sequence.find(sequence.end()) == :outside
 }
 
-pub type Edit = insert(Size, Item<Int>) | resize(Size, Bytes)
+pub type Edit = insert(Size, Item<Int>) | resize(Size, Bytes) | remove(Size)
 
 pub fn Model.after(self, change: Edit) -> Model {
   var items = copy @items
   match change {
     :insert(index, item) => items.insert(index, item)
     :resize(index, size) => items[index].size = size
+    :remove(index) => _ = items.remove(index)
   }
 
   Model { items }
@@ -102,6 +103,13 @@ pub fn apply(edit sequence: Sequence<Int>, change: Edit) -> List<Move> {
   match change {
     :insert(index, item) => sequence.insert(index, item)
     :resize(index, size) => sequence.resize(index, size)
+    :remove(index) => {
+      at = sequence.placement(index)
+      expected = Item { size: at.size, alignment: at.alignment, value: sequence.value(index) }
+      (item, moves) = sequence.remove(index)
+      expect item == expected
+      moves
+    }
   }
 }
 

@@ -1,0 +1,45 @@
+import random
+
+// Returns the height. Every leaf is at one depth and no node below the root is sparse, which is
+// what keeps the height logarithmic.
+fn checked_height(tree: Tree<Int>) -> Int {
+  expect not tree.node.is_full()
+  expect (tree.count, tree.stretch) == tree.node.summarize()
+  :branch(children) = tree.node else return 1
+
+  expect children.size >= 2 and not children.any(child => child.node.is_sparse())
+  heights = children.map(child => checked_height(child))
+  expect heights.all(height => height == heights[0])
+  heights[0] + 1
+}
+
+type Where = front | middle | back | anywhere
+
+fn Where.index_below(self, limit: Size, edit rng: random.Rng) -> Size {
+  match self {
+    :front => 0
+    :middle => limit / 2
+    :back => limit - 1
+    :anywhere => rng.below(limit)
+  }
+}
+
+test "the tree stays balanced and in order, wherever it grows and shrinks" {
+  (grows, shrinks) = (each(Where.all), each(Where.all))
+  var rng = random.new(1), tree = Tree<Int>.new(), values = List<Int>()
+  for value in 0..8000 {
+    index = grows.index_below(tree.count + 1, edit rng)
+    tree.insert(index, Item { size: value % 7, alignment: 1 << (value % 5), value })
+    values.insert(index, value)
+    if value % 50 == 0 { expect checked_height(tree) <= 4 }
+  }
+
+  expect checked_height(tree) == 4
+  while tree.count > 0 {
+    index = shrinks.index_below(tree.count, edit rng)
+    expect tree.remove(index).value == values.remove(index)
+    if tree.count % 50 == 0 { expect checked_height(tree) <= 4 }
+  }
+
+  expect checked_height(tree) == 1
+}
