@@ -1,0 +1,19 @@
+import aligned { Item, Move, Sequence }
+
+// If an edit or a lookup visited the items one by one, this would take 10^11 steps and time out.
+test "an edit that moves half a million items is quick" {
+  set_time_limit(120s)
+  count = 500_000
+  var sequence = Sequence<Int>.new()
+  for value in 0..count { sequence.push(Item { size: 13, alignment: 16, value }) }
+
+  for _ in 0..100_000 {
+    size = 16 * count - 3
+    expect sequence.insert(0, Item { size: 1, alignment: 1, value: -1 })
+      == [Move { index: 1, count, old_offset: 0, new_offset: 16, size }]
+
+    expect sequence.offset(count) == 16 * count
+    expect sequence.find(16 * count) == :item(sequence.placement(count))
+    expect sequence.remove(0).1 == [Move { index: 0, count, old_offset: 16, new_offset: 0, size }]
+  }
+}
