@@ -6,6 +6,7 @@
 pub module
 
 import ./item as items
+import ./layout { end_of, is_placed, items_are_in_order, offset_of }
 import ./ripple { Ripple }
 import ./stretch
 import ./tree { Tree }
@@ -32,19 +33,31 @@ pub type Sequence<T: Owned> { tree: Tree<T> }
 pub fn Sequence.new() -> Sequence<T> { Sequence { tree: Tree<T>.new() } }
 
 // Returns the number of items.
-pub fn Sequence.count(self) -> Size { @tree.count }
+pub fn Sequence.count(self) -> Size {
+  claim result == @items().size
+
+  @tree.count
+}
 
 // Returns where the last item ends, which is the size that a buffer for them all has to have.
-pub fn Sequence.end(self) -> Bytes { @tree.stretch.end_from(0) }
+pub fn Sequence.end(self) -> Bytes {
+  claim result == end_of(@items(), 0)
+
+  @tree.stretch.end_from(0)
+}
 
 pub fn Sequence.offset(self, index: Size) -> Bytes {
   require index < @count()
+
+  claim result == offset_of(@items(), index)
 
   @tree.placement(index).offset
 }
 
 pub fn Sequence.placement(self, index: Size) -> Placement {
   require index < @count()
+
+  claim result.index == index and is_placed(result, @items(), 0, 0)
 
   @tree.placement(index)
 }
@@ -57,6 +70,23 @@ pub fn Sequence.value(self, index: Size) -> read T {
 
 // Says what the byte at an offset belongs to. An item of size 0 has no bytes, so it's never found.
 pub fn Sequence.find(self, offset: Int) -> Found {
+  claim match result {
+    :item(at) => is_placed(at, @items(), 0, 0) and at.offset <= offset < at.offset + at.size
+    :padding(gap) => gap.offset <= offset < gap.offset + gap.size
+      and gap.next_index < @count()
+      and gap.offset == end_of(@items()[..gap.next_index], 0)
+      and gap.offset + gap.size == offset_of(@items(), gap.next_index)
+    :outside => offset < 0 or offset >= end_of(@items(), 0)
+  }
+
+  // No item's byte is taken for padding or for another item's.
+  claim every index, item in @items() {
+    if 0 <= offset - offset_of(@items(), index) < item.size {
+      result is :item(at) and at.index == index
+    }
+  }
+
+  proof items_are_in_order(@items())
   if not 0 <= offset < @end() { return :outside }
   next = @tree.first_ending_after(offset)
   if offset >= next.offset { return :item(next) }
@@ -146,3 +176,6 @@ fn Sequence.moves_from(self, index: Size, take ripple: Ripple) -> List<Move> fai
 fn Sequence.end_before(self, index: Size) -> Bytes {
   if index == 0 { 0 } else { @tree.placement(index - 1).end() }
 }
+
+// All the items, in order, for claims.
+pub spec fn Sequence.items(self) -> [Item<T>] { @tree.items() }

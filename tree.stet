@@ -1,6 +1,9 @@
 // A B-tree of items, in which every subtree keeps its count and its summary. No offset is stored,
 // so an edit only touches the nodes on one path.
 
+part proofs/tree
+
+import ./layout { end_of, end_of_joined, is_placed, placed_in_middle, summaries_join, summarizes }
 import ./item { Item, Placement, TooLarge }
 import ./ripple { Ripple }
 import ./stretch { Bytes, Stretch }
@@ -12,6 +15,8 @@ const leaf_width = 32
 const branch_width = 16
 
 pub type Tree<T: Owned> { pub readonly count: Size, pub readonly stretch: Stretch, node: Node<T> }
+  claim @count == @node.items().size
+  claim summarizes(@stretch, @node.items())
 
 type Node<T: Owned> = leaf(List<Item<T>>) | branch(List<Tree<T>>)
 
@@ -25,25 +30,39 @@ fn Tree.of(take node: Node<T>) -> Tree<T> {
 pub fn Tree.placement(self, index: Size) -> Placement {
   require index < @count
 
+  claim result.index == index and is_placed(result, @items(), 0, 0)
+
   @placement_from(index, first: 0, start: 0)
 }
 
 // `first` is the index of this subtree's first item, and `start` is where the one before it ends.
 fn Tree.placement_from(self, index: Size, first: Size, start: Bytes) -> Placement {
+  claim result.index == index and is_placed(result, @items(), first, start)
+
   var end = start
   match @node {
     :leaf(items) => {
-      for item in items[..index - first] { end = item.stretch().end_from(end) }
+      for at, item in items[..index - first] {
+        invariant end == end_of(items[..at], start)
+
+        end = item.stretch().end_from(end)
+      }
+
       items[index - first].place(index, end)
     }
     :branch(children) => {
       var at = 0, passed = first
       while index >= passed + children[at].count {
+        invariant passed == first + items_of(children[..at]).size
+        invariant end == end_of(items_of(children[..at]), start)
+
+        proof one_more_child(children, at)
         passed += children[at].count
         end = children[at].stretch.end_from(end)
         at += 1
       }
 
+      proof placed_in_child(children, at, first, start)
       children[at].placement_from(index, passed, end)
     }
   }
@@ -54,19 +73,36 @@ fn Tree.placement_from(self, index: Size, first: Size, start: Bytes) -> Placemen
 pub fn Tree.first_ending_after(self, offset: Bytes) -> Placement {
   require offset < @stretch.end_from(0)
 
+  claim is_placed(result, @items(), 0, 0)
+  claim result.offset - result.padding <= offset < result.offset + result.size
+
   @search_from(offset, first: 0, start: 0)
 }
 
 fn Tree.search_from(self, offset: Bytes, first: Size, start: Bytes) -> Placement {
+  claim is_placed(result, @items(), first, start)
+  claim if start <= offset {
+    result.offset - result.padding <= offset < result.offset + result.size
+  }
+
   var index = first, end = start
   match @node {
-    :leaf(items) => for item in items {
+    :leaf(items) => for at, item in items {
+      invariant index == first + at and end == end_of(items[..at], start)
+      invariant if start <= offset { end <= offset }
+
       placement = item.place(index, end)
       if placement.end() > offset { return placement }
       index += 1
       end = placement.end()
     }
-    :branch(children) => for child in children {
+    :branch(children) => for at, child in children {
+      invariant index == first + items_of(children[..at]).size
+      invariant end == end_of(items_of(children[..at]), start)
+      invariant if start <= offset { end <= offset }
+
+      proof one_more_child(children, at)
+      proof placed_in_child(children, at, first, start)
       child_end = child.stretch.end_from(end)
       if child_end > offset { return child.search_from(offset, index, end) }
       index += child.count
@@ -153,7 +189,7 @@ fn Tree.insert_below(edit self, index: Size, take item: Item<T>) {
     }
   }
 
-  @refresh()
+  (@count, @stretch) = @node.summarize()
 }
 
 pub fn Tree.remove(edit self, index: Size) -> Item<T> {
@@ -176,7 +212,7 @@ fn Tree.remove_below(edit self, index: Size) -> Item<T> {
     }
   }
 
-  @refresh()
+  (@count, @stretch) = @node.summarize()
   item
 }
 
@@ -192,7 +228,7 @@ pub fn Tree.edit_item(edit self, index: Size, change: fn(edit Item<T>)) {
     }
   }
 
-  @refresh()
+  (@count, @stretch) = @node.summarize()
 }
 
 // Returns which child has the item at an index, and its index there. The index just past the last
@@ -236,7 +272,7 @@ fn Tree.append(edit self, take sibling: Tree<T>) {
     }
   }
 
-  @refresh()
+  (@count, @stretch) = @node.summarize()
 }
 
 // Keeps the first half of the top node, and returns the second.
@@ -246,22 +282,37 @@ fn Tree.split(edit self) -> Tree<T> {
     :branch(children) => :branch(children.split_off(children.size / 2))
   }
 
-  @refresh()
+  (@count, @stretch) = @node.summarize()
   Tree.of(second)
 }
 
-fn Tree.refresh(edit self) { (@count, @stretch) = @node.summarize() }
-
 fn Node.summarize(self) -> (Size, Stretch) {
+  claim result.0 == @items().size and summarizes(result.1, @items())
+
   var stretch = Stretch {}
   match self {
     :leaf(items) => {
-      for item in items { stretch = stretch.then(item.stretch()) }
+      for at, item in items {
+        invariant summarizes(stretch, items[..at])
+
+        stretch = stretch.then(item.stretch())
+      }
+
       (items.size, stretch)
     }
     :branch(children) => {
-      for child in children { stretch = stretch.then(child.stretch) }
-      (children.sum(child => child.count), stretch)
+      var count = 0
+      for at, child in children {
+        invariant count == items_of(children[..at]).size
+        invariant summarizes(stretch, items_of(children[..at]))
+
+        proof one_more_child(children, at)
+        proof summaries_join(stretch, items_of(children[..at]), child.stretch, child.items())
+        count += child.count
+        stretch = stretch.then(child.stretch)
+      }
+
+      (count, stretch)
     }
   }
 }
@@ -278,4 +329,18 @@ fn Node.is_sparse(self) -> Bool {
     :leaf(items) => items.size < leaf_width / 4
     :branch(children) => children.size < branch_width / 4
   }
+}
+
+// All the items, in order.
+pub spec fn Tree.items(self) -> [Item<T>] { @node.items() }
+
+spec fn Node.items(self) -> [Item<T>] {
+  match self {
+    :leaf(items) => items
+    :branch(children) => children.flat_map(child => child.node.items())
+  }
+}
+
+spec fn items_of<T: Owned>(trees: [Tree<T>]) -> [Item<T>] {
+  trees.flat_map(tree => tree.node.items())
 }

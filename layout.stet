@@ -1,0 +1,37 @@
+// What it means to lay items out one by one. The claims are written in these terms.
+
+part proofs/layout
+
+import ./item { Item, Placement }
+import ./stretch { Bytes, Stretch, next_multiple }
+
+// Where the items end, if whatever is before them ends at `start`.
+pub spec fn end_of<T: Owned>(items: [Item<T>], start: Int) -> Int {
+  claim if start >= 0 { result >= start }
+
+  if items.size == 0 { return start }
+  last = items[items.size - 1]
+  next_multiple(end_of(items[..items.size - 1], start), last.alignment) + last.size
+}
+
+pub spec fn offset_of<T: Owned>(items: [Item<T>], index: Int) -> Int {
+  if not 0 <= index < items.size { return end_of(items, 0) }
+  next_multiple(end_of(items[..index], 0), items[index].alignment)
+}
+
+// Whether a placement is exactly right for one of the items, if the first has the index `first`.
+pub spec fn is_placed<T: Owned>(at: Placement, items: [Item<T>], first: Int, start: Int) -> Bool {
+  index = at.index - first
+  0 <= index < items.size
+    and at.size == items[index].size
+    and at.alignment == items[index].alignment
+    and at.offset == next_multiple(end_of(items[..index], start), at.alignment)
+    and at.padding == at.offset - end_of(items[..index], start)
+}
+
+// Whether a summary ends where the items do, from any start that leaves room for them.
+pub spec fn summarizes<T: Owned>(stretch: Stretch, items: [Item<T>]) -> Bool {
+  every start: Bytes { is_same_end(stretch.exact_end(start), end_of(items, start)) }
+}
+
+pub spec fn is_same_end(a: Int, b: Int) -> Bool { a == b or min(a, b) > Int.max_value() }
