@@ -6,7 +6,7 @@
 pub module
 
 import ./item as items
-import ./layout { end_of, is_placed, items_are_in_order, offset_of }
+import ./layout { end_of, is_placed, items_are_in_order, offset_of, with_inserted, with_resized }
 import ./ripple { Ripple }
 import ./stretch
 import ./tree { Tree }
@@ -30,7 +30,11 @@ pub data Gap { offset: Bytes, size: Bytes, next_index: Size }
 
 pub type Sequence<T: Owned> { tree: Tree<T> }
 
-pub fn Sequence.new() -> Sequence<T> { Sequence { tree: Tree<T>.new() } }
+pub fn Sequence.new() -> Sequence<T> {
+  claim result.count() == 0
+
+  Sequence { tree: Tree<T>.new() }
+}
 
 // Returns the number of items.
 pub fn Sequence.count(self) -> Size {
@@ -64,6 +68,8 @@ pub fn Sequence.placement(self, index: Size) -> Placement {
 
 pub fn Sequence.value(self, index: Size) -> read T {
   require index < @count()
+
+  claim identical(result, @items()[index].value)
 
   @tree.item(index).value
 }
@@ -118,6 +124,11 @@ pub fn Sequence.each_in<T: Owned, E>(
 
 // Adds an item at the end, which moves nothing.
 pub fn Sequence.push(edit self, take item: Item<T>) fails TooLarge {
+  spec after = (old self).items() + [old item]
+
+  claim if succeeds { identical(@items(), after) } else { identical(self, old self) }
+  claim fails == (end_of(after, 0) > Int.max_value())
+
   if item.stretch().checked_end_from(@end()) is none { fail TooLarge {} }
   @tree.insert(@count(), item)
 }
@@ -130,6 +141,10 @@ pub fn Sequence.push(edit self, take item: Item<T>) fails TooLarge {
 pub fn Sequence.insert(edit self, index: Size, take item: Item<T>) -> List<Move> fails TooLarge {
   require index <= @count()
 
+  spec after = with_inserted((old self).items(), index, old item)
+
+  claim if succeeds { identical(@items(), after) } else { identical(self, old self) }
+
   old_end = @end_before(index)
   new_end = item.stretch().checked_end_from(old_end) else fail TooLarge {}
   moves = @moves_from(index, Ripple.new(index + 1, old_end, new_end))
@@ -141,16 +156,23 @@ pub fn Sequence.insert(edit self, index: Size, take item: Item<T>) -> List<Move>
 pub fn Sequence.resize(edit self, index: Size, size: Bytes) -> List<Move> fails TooLarge {
   require index < @count()
 
+  spec after = with_resized((old self).items(), index, size)
+
+  claim if succeeds { identical(@items(), after) } else { identical(self, old self) }
+
   placement = @tree.placement(index)
   new_end = placement.offset.checked_add(size) else fail TooLarge {}
   moves = @moves_from(index + 1, Ripple.new(index + 1, placement.end(), new_end))
-  @tree.edit_item(index, (edit item) => item.size = size)
+  @tree.resize(index, size)
   moves
 }
 
 // Takes an item out, and returns it with the ranges that moved.
 pub fn Sequence.remove(edit self, index: Size) -> (Item<T>, List<Move>) {
   require index < @count()
+
+  claim identical(result.0, (old self).items()[index])
+  claim identical(@items(), (old self).items().without(index))
 
   placement = @tree.placement(index)
   ripple = Ripple.new(index, placement.end(), placement.offset - placement.padding)
@@ -162,7 +184,7 @@ pub fn Sequence.remove(edit self, index: Size) -> (Item<T>, List<Move>) {
 pub fn Sequence.edit_value(edit self, index: Size, change: fn(edit T)) {
   require index < @count()
 
-  @tree.edit_item(index, (edit item) => change(edit item.value))
+  @tree.edit_value(index, change)
 }
 
 // Works out an edit's moves before it's made, which also finds out whether its result would fit.

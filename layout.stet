@@ -35,3 +35,11 @@ pub spec fn summarizes<T: Owned>(stretch: Stretch, items: [Item<T>]) -> Bool {
 }
 
 pub spec fn is_same_end(a: Int, b: Int) -> Bool { a == b or min(a, b) > Int.max_value() }
+
+pub spec fn with_inserted<T: Owned>(items: [Item<T>], index: Size, item: Item<T>) -> [Item<T>] {
+  if index > items.size { items } else { items[..index] + [item] + items[index..] }
+}
+
+pub spec fn with_resized<T: Owned>(items: [Item<T>], index: Size, size: Bytes) -> [Item<T>] {
+  if index >= items.size { items } else { items.with_item_at(index, Item { ..items[index], size }) }
+}

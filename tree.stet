@@ -3,7 +3,10 @@
 
 part proofs/tree
 
-import ./layout { end_of, end_of_joined, is_placed, placed_in_middle, summaries_join, summarizes }
+import ./layout {
+  end_of, end_of_joined, is_placed, placed_in_middle, summaries_join, summarizes, with_inserted,
+  with_resized,
+}
 import ./item { Item, Placement, TooLarge }
 import ./ripple { Ripple }
 import ./stretch { Bytes, Stretch }
@@ -20,7 +23,11 @@ pub type Tree<T: Owned> { pub readonly count: Size, pub readonly stretch: Stretc
 
 type Node<T: Owned> = leaf(List<Item<T>>) | branch(List<Tree<T>>)
 
-pub fn Tree.new() -> Tree<T> { Tree.of(:leaf([])) }
+pub fn Tree.new() -> Tree<T> {
+  claim result.count == 0
+
+  Tree.of(:leaf([]))
+}
 
 fn Tree.of(take node: Node<T>) -> Tree<T> {
   (count, stretch) = node.summarize()
@@ -136,10 +143,13 @@ pub fn Tree.each_item<T: Owned, E>(self, from: Size, to: Size, visit: fn(Item<T>
 pub fn Tree.item(self, index: Size) -> read Item<T> {
   require index < @count
 
+  claim identical(result, @items()[index])
+
   match @node {
     :leaf(items) => items[index]
     :branch(children) => {
       (at, inner) = child_at(children, index)
+      proof around_child(children, at)
       children[at].item(inner)
     }
   }
@@ -170,6 +180,8 @@ pub fn Tree.spread(self, index: Size, edit ripple: Ripple) fails TooLarge {
 pub fn Tree.insert(edit self, index: Size, take item: Item<T>) {
   require index <= @count
 
+  claim identical(@items(), with_inserted((old self).items(), index, old item))
+
   @insert_below(index, item)
   if @node.is_full() {
     second = @split()
@@ -180,11 +192,17 @@ pub fn Tree.insert(edit self, index: Size, take item: Item<T>) {
 
 // This may leave the subtree's top node full, for its parent to split.
 fn Tree.insert_below(edit self, index: Size, take item: Item<T>) {
+  require index <= @count
+
+  claim identical(@items(), with_inserted((old self).items(), index, old item))
+
   match edit @node {
     :leaf(items) => items.insert(index, item)
     :branch(children) => {
       (at, inner) = child_at(children, index)
+      spec before = children
       children[at].insert_below(inner, item)
+      proof one_child_changed(before, children, at)
       split_if_full(edit children, at)
     }
   }
@@ -195,6 +213,9 @@ fn Tree.insert_below(edit self, index: Size, take item: Item<T>) {
 pub fn Tree.remove(edit self, index: Size) -> Item<T> {
   require index < @count
 
+  claim identical(result, (old self).items()[index])
+  claim identical(@items(), (old self).items().without(index))
+
   item = @remove_below(index)
   if edit @node is :branch(children) and children.size == 1 { self = children.remove(0) }
   item
@@ -202,11 +223,18 @@ pub fn Tree.remove(edit self, index: Size) -> Item<T> {
 
 // This may leave the subtree's top node sparse, for its parent to merge.
 fn Tree.remove_below(edit self, index: Size) -> Item<T> {
+  require index < @count
+
+  claim identical(result, (old self).items()[index])
+  claim identical(@items(), (old self).items().without(index))
+
   item = match edit @node {
     :leaf(items) => items.remove(index)
     :branch(children) => {
       (at, inner) = child_at(children, index)
+      spec before = children
       removed = children[at].remove_below(inner)
+      proof one_child_changed(before, children, at)
       merge_if_sparse(edit children, at)
       removed
     }
@@ -216,15 +244,33 @@ fn Tree.remove_below(edit self, index: Size) -> Item<T> {
   item
 }
 
-// Lets `change` edit an item. The caller has to have checked that the items will still fit.
-pub fn Tree.edit_item(edit self, index: Size, change: fn(edit Item<T>)) {
+// The caller has to have checked that the items will still fit in an Int.
+pub fn Tree.resize(edit self, index: Size, size: Bytes) {
+  require index < @count
+
+  claim identical(@items(), with_resized((old self).items(), index, size))
+
+  match edit @node {
+    :leaf(items) => items[index].size = size
+    :branch(children) => {
+      (at, inner) = child_at(children, index)
+      spec before = children
+      children[at].resize(inner, size)
+      proof one_child_changed(before, children, at)
+    }
+  }
+
+  (@count, @stretch) = @node.summarize()
+}
+
+pub fn Tree.edit_value(edit self, index: Size, change: fn(edit T)) {
   require index < @count
 
   match edit @node {
-    :leaf(items) => change(edit items[index])
+    :leaf(items) => change(edit items[index].value)
     :branch(children) => {
       (at, inner) = child_at(children, index)
-      children[at].edit_item(inner, change)
+      children[at].edit_value(inner, change)
     }
   }
 
@@ -234,8 +280,17 @@ pub fn Tree.edit_item(edit self, index: Size, change: fn(edit Item<T>)) {
 // Returns which child has the item at an index, and its index there. The index just past the last
 // item belongs to the last child.
 fn child_at<T: Owned>(children: [Tree<T>], index: Size) -> (Size, Size) {
+  claim index == items_of(children[..result.0]).size + result.1
+  claim if children.size > 0 {
+    result.0 < children.size
+      and (result.1 < children[result.0].count or result.0 == children.size - 1)
+  }
+
   var at = 0, inner = index
   while at < children.size - 1 and inner >= children[at].count {
+    invariant index == items_of(children[..at]).size + inner
+
+    proof one_more_child(children, at)
     inner -= children[at].count
     at += 1
   }
@@ -244,23 +299,31 @@ fn child_at<T: Owned>(children: [Tree<T>], index: Size) -> (Size, Size) {
 }
 
 fn split_if_full<T: Owned>(edit children: List<Tree<T>>, at: Size) {
+  claim identical(items_of(children), items_of(old children))
+
   if children[at].node.is_full() {
     second = children[at].split()
     children.insert(at + 1, second)
+    proof two_children_make_one(children, old children, at)
   }
 }
 
 // Joins a sparse child to a neighbor, and divides the two evenly if they don't fit in one node.
 fn merge_if_sparse<T: Owned>(edit children: List<Tree<T>>, at: Size) {
+  claim identical(items_of(children), items_of(old children))
+
   if children[at].node.is_sparse() {
     first = if at == 0 { 0 } else { at - 1 }
     second = children.remove(first + 1)
     children[first].append(second)
+    proof two_children_make_one(old children, children, first)
     split_if_full(edit children, first)
   }
 }
 
 fn Tree.append(edit self, take sibling: Tree<T>) {
+  claim identical(@items(), (old self).items() + (old sibling).items())
+
   match take sibling.node {
     :leaf(more) => {
       :leaf(items) = edit @node else panic("a leaf's siblings are leaves")
@@ -277,6 +340,8 @@ fn Tree.append(edit self, take sibling: Tree<T>) {
 
 // Keeps the first half of the top node, and returns the second.
 fn Tree.split(edit self) -> Tree<T> {
+  claim identical(@items() + result.items(), (old self).items())
+
   second: Node<T> = match edit @node {
     :leaf(items) => :leaf(items.split_off(items.size / 2))
     :branch(children) => :branch(children.split_off(children.size / 2))

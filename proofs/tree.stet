@@ -46,3 +46,29 @@ proof fn placed_in_child<T: Owned>(children: [Tree<T>], at: Int, first: Int, sta
     )
   }
 }
+
+proof fn one_child_changed<T: Owned>(before: [Tree<T>], after: [Tree<T>], at: Int) {
+  require 0 <= at < before.size, after.size == before.size
+  require identical(after[..at], before[..at]), identical(after[at + 1..], before[at + 1..])
+
+  spec earlier = items_of(before[..at])
+  spec later = items_of(before[at + 1..])
+
+  claim identical(items_of(before), earlier + before[at].items() + later)
+  claim identical(items_of(after), earlier + after[at].items() + later)
+
+  around_child(before, at)
+  around_child(after, at)
+}
+
+proof fn two_children_make_one<T: Owned>(apart: [Tree<T>], joined: [Tree<T>], at: Int) {
+  require 0 <= at < joined.size, apart.size == joined.size + 1
+  require identical(apart[..at], joined[..at]), identical(apart[at + 2..], joined[at + 1..])
+  require identical(apart[at].items() + apart[at + 1].items(), joined[at].items())
+
+  claim identical(items_of(apart), items_of(joined))
+
+  around_child(joined, at)
+  around_child(apart, at + 1)
+  one_more_child(apart, at)
+}
