@@ -5,8 +5,12 @@
 
 pub module
 
+import ./change { Change }
 import ./item as items
-import ./layout { end_of, is_placed, items_are_in_order, offset_of, with_inserted, with_resized }
+import ./layout {
+  differ_in_value, end_of, end_of_range, is_placed, items_are_in_order, offset_of,
+  values_take_no_room, with_inserted, with_resized,
+}
 import ./ripple { Ripple }
 import ./stretch
 import ./tree { Tree }
@@ -29,6 +33,7 @@ pub type Found = item(Placement) | padding(Gap) | outside
 pub data Gap { offset: Bytes, size: Bytes, next_index: Size }
 
 pub type Sequence<T: Owned> { tree: Tree<T> }
+  claim end_of(@tree.items(), 0) <= Int.max_value()
 
 pub fn Sequence.new() -> Sequence<T> {
   claim result.count() == 0
@@ -142,12 +147,17 @@ pub fn Sequence.insert(edit self, index: Size, take item: Item<T>) -> List<Move>
   require index <= @count()
 
   spec after = with_inserted((old self).items(), index, old item)
+  spec change = Change { before: (old self).items(), after, first: index + 1 }
 
   claim if succeeds { identical(@items(), after) } else { identical(self, old self) }
+  claim fails == (end_of(after, 0) > Int.max_value())
+  claim if succeeds { change.has_moves(result) }
 
+  proof end_of_range(after, index + 1, after.size)
+  prove identical(after[..index + 1], @items()[..index] + [item])
   old_end = @end_before(index)
   new_end = item.stretch().checked_end_from(old_end) else fail TooLarge {}
-  moves = @moves_from(index, Ripple.new(index + 1, old_end, new_end))
+  moves = @moves_from(index, Ripple.new(index + 1, old_end, new_end, proof_only(change)))
   @tree.insert(index, item)
   moves
 }
@@ -157,12 +167,18 @@ pub fn Sequence.resize(edit self, index: Size, size: Bytes) -> List<Move> fails 
   require index < @count()
 
   spec after = with_resized((old self).items(), index, size)
+  spec change = Change { before: (old self).items(), after, first: index + 1 }
 
   claim if succeeds { identical(@items(), after) } else { identical(self, old self) }
+  claim fails == (end_of(after, 0) > Int.max_value())
+  claim if succeeds { change.has_moves(result) }
 
+  proof end_of_range(after, index + 1, after.size)
+  prove identical(after[..index], @items()[..index])
   placement = @tree.placement(index)
   new_end = placement.offset.checked_add(size) else fail TooLarge {}
-  moves = @moves_from(index + 1, Ripple.new(index + 1, placement.end(), new_end))
+  ripple = Ripple<T>.new(index + 1, placement.end(), new_end, proof_only(change))
+  moves = @moves_from(index + 1, ripple)
   @tree.resize(index, size)
   moves
 }
@@ -171,11 +187,15 @@ pub fn Sequence.resize(edit self, index: Size, size: Bytes) -> List<Move> fails 
 pub fn Sequence.remove(edit self, index: Size) -> (Item<T>, List<Move>) {
   require index < @count()
 
-  claim identical(result.0, (old self).items()[index])
-  claim identical(@items(), (old self).items().without(index))
+  spec before = (old self).items()
+  spec change = Change { before, after: before.without(index), first: index }
+
+  claim identical(result.0, before[index]) and identical(@items(), change.after)
+  claim change.has_moves(result.1)
 
   placement = @tree.placement(index)
-  ripple = Ripple.new(index, placement.end(), placement.offset - placement.padding)
+  new_end = placement.offset - placement.padding
+  ripple = Ripple<T>.new(index, placement.end(), new_end, proof_only(change))
   moves = @moves_from(index + 1, ripple) catch _ { panic("a removal never moves an item forward") }
   (@tree.remove(index), moves)
 }
@@ -184,13 +204,25 @@ pub fn Sequence.remove(edit self, index: Size) -> (Item<T>, List<Move>) {
 pub fn Sequence.edit_value(edit self, index: Size, change: fn(edit T)) {
   require index < @count()
 
+  claim differ_in_value(@items(), (old self).items(), index)
+
   @tree.edit_value(index, change)
+  proof values_take_no_room(@tree.items(), (old self).items(), index)
 }
 
 // Works out an edit's moves before it's made, which also finds out whether its result would fit.
 // `index` is the present index of the first item after the edit.
-fn Sequence.moves_from(self, index: Size, take ripple: Ripple) -> List<Move> fails TooLarge {
+fn Sequence.moves_from(self, index: Size, take ripple: Ripple<T>) -> List<Move> fails TooLarge {
+  spec change = old ripple.change
+
+  proved require identical(change.before, @items()) and index == change.old_index(ripple.index)
+  proved require ripple.index == change.first
+
+  claim fails == (end_of(change.after, 0) > Int.max_value())
+  claim if succeeds { change.has_moves(result) }
+
   @tree.spread(index, edit ripple)
+  proof if ripple.is_absorbed() { ripple.rest_stays() }
   ripple.into_moves()
 }
 

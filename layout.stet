@@ -3,7 +3,9 @@
 part proofs/layout
 
 import ./item { Item, Placement }
-import ./stretch { Bytes, Stretch, next_multiple }
+import ./stretch {
+  Alignment, Bytes, Stretch, multiple_of_looser, multiple_passes_through, next_multiple,
+}
 
 // Where the items end, if whatever is before them ends at `start`.
 pub spec fn end_of<T: Owned>(items: [Item<T>], start: Int) -> Int {
@@ -14,6 +16,12 @@ pub spec fn end_of<T: Owned>(items: [Item<T>], start: Int) -> Int {
   next_multiple(end_of(items[..items.size - 1], start), last.alignment) + last.size
 }
 
+// Where the items before an index end.
+pub spec fn end_before<T: Owned>(items: [Item<T>], index: Int) -> Int {
+  end_of(items[..min(max(index, 0), items.size)], 0)
+}
+
+// Where the item at an index starts.
 pub spec fn offset_of<T: Owned>(items: [Item<T>], index: Int) -> Int {
   if not 0 <= index < items.size { return end_of(items, 0) }
   next_multiple(end_of(items[..index], 0), items[index].alignment)
@@ -29,9 +37,11 @@ pub spec fn is_placed<T: Owned>(at: Placement, items: [Item<T>], first: Int, sta
     and at.padding == at.offset - end_of(items[..index], start)
 }
 
-// Whether a summary ends where the items do, from any start that leaves room for them.
+// Whether a summary ends where the items do, from any start that leaves room for them, and has an
+// alignment that's as strict as any of theirs.
 pub spec fn summarizes<T: Owned>(stretch: Stretch, items: [Item<T>]) -> Bool {
-  every start: Bytes { is_same_end(stretch.exact_end(start), end_of(items, start)) }
+  (every item in items { item.alignment <= stretch.alignment })
+    and every start: Bytes { is_same_end(stretch.exact_end(start), end_of(items, start)) }
 }
 
 pub spec fn is_same_end(a: Int, b: Int) -> Bool { a == b or min(a, b) > Int.max_value() }
@@ -42,4 +52,13 @@ pub spec fn with_inserted<T: Owned>(items: [Item<T>], index: Size, item: Item<T>
 
 pub spec fn with_resized<T: Owned>(items: [Item<T>], index: Size, size: Bytes) -> [Item<T>] {
   if index >= items.size { items } else { items.with_item_at(index, Item { ..items[index], size }) }
+}
+
+// Whether two lists are the same, apart from the value of the item at an index.
+pub spec fn differ_in_value<T: Owned>(a: [Item<T>], b: [Item<T>], index: Int) -> Bool {
+  0 <= index < a.size
+    and a.size == b.size
+    and a[index].size == b[index].size
+    and a[index].alignment == b[index].alignment
+    and every other in 0..a.size { other == index or identical(a[other], b[other]) }
 }

@@ -3,11 +3,11 @@
 
 part proofs/tree
 
-import ./layout {
-  end_of, end_of_joined, is_placed, placed_in_middle, summaries_join, summarizes, with_inserted,
-  with_resized,
-}
 import ./item { Item, Placement, TooLarge }
+import ./layout {
+  differ_in_value, end_of, end_of_joined, is_placed, placed_in_middle, summaries_join, summarizes,
+  values_take_no_room, with_inserted, with_resized,
+}
 import ./ripple { Ripple }
 import ./stretch { Bytes, Stretch }
 
@@ -157,19 +157,45 @@ pub fn Tree.item(self, index: Size) -> read Item<T> {
 
 // Takes the ripple across the items from an index on, until it's absorbed. Apart from the path to
 // that index, it only looks inside a subtree where a move begins or the ripple ends.
-pub fn Tree.spread(self, index: Size, edit ripple: Ripple) fails TooLarge {
+pub fn Tree.spread(self, index: Size, edit ripple: Ripple<T>) fails TooLarge {
+  spec change = old ripple.change
+  spec end = old ripple.index + @count - index
+
   require index <= @count
+  proved require end <= change.after.size
+    and identical(change.after[ripple.index..end], @items()[index..])
+
+  claim identical(ripple.change, change)
+  claim if fails {
+    end_of(change.after, 0) > Int.max_value()
+  } else {
+    ripple.is_absorbed() or ripple.index == end
+  }
 
   match @node {
-    :leaf(items) => for item in items[index..] {
+    :leaf(items) => for at, item in items[index..] {
+      invariant identical(ripple.change, change) and ripple.index == old ripple.index + at
+
       if ripple.is_absorbed() { return }
-      ripple.cross(item.stretch())
+      ripple.cross(item)
     }
     :branch(children) => {
-      (at, inner) = child_at(children, index)
-      children[at].spread(inner, edit ripple)
-      for child in children[at + 1..] {
+      (first, inner) = child_at(children, index)
+      first_child = children[first]
+      proof around_child(children, first)
+      proof one_more_child(children, first)
+      first_child.spread(inner, edit ripple)
+      for at in first + 1..children.size {
+        invariant identical(ripple.change, change)
+        invariant ripple.is_absorbed()
+          or ripple.index == old ripple.index + items_of(children[..at]).size - index
+        invariant items_of(children[..at]).size >= index
+
         if ripple.is_absorbed() { return }
+        child = children[at]
+        proof around_child(children, at)
+        proof one_more_child(children, at)
+        prove identical(change.after[ripple.index..ripple.index + child.count], child.items())
         if not ripple.carry(child.count, child.stretch) { child.spread(0, edit ripple) }
       }
     }
@@ -266,15 +292,19 @@ pub fn Tree.resize(edit self, index: Size, size: Bytes) {
 pub fn Tree.edit_value(edit self, index: Size, change: fn(edit T)) {
   require index < @count
 
+  claim differ_in_value(@items(), (old self).items(), index)
+
   match edit @node {
     :leaf(items) => change(edit items[index].value)
     :branch(children) => {
       (at, inner) = child_at(children, index)
+      spec before = children
       children[at].edit_value(inner, change)
+      proof one_child_changed(before, children, at)
     }
   }
 
-  (@count, @stretch) = @node.summarize()
+  proof values_take_no_room(@node.items(), (old self).items(), index)
 }
 
 // Returns which child has the item at an index, and its index there. The index just past the last

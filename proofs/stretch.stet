@@ -37,7 +37,7 @@ proof fn stricter_hides_looser(n: Int, looser: Alignment, stricter: Alignment) {
 }
 
 // This is why alignments have to be powers of two.
-proof fn multiple_of_looser(n: Int, looser: Alignment, stricter: Alignment) {
+pub proof fn multiple_of_looser(n: Int, looser: Alignment, stricter: Alignment) {
   require looser <= stricter, n >= 0, n % stricter == 0
 
   claim n % looser == 0
@@ -49,7 +49,7 @@ proof fn multiple_of_looser(n: Int, looser: Alignment, stricter: Alignment) {
   division_is_unique(n, looser, n / stricter * (stricter / looser), 0)
 }
 
-proof fn multiple_passes_through(n: Int, step: Int, multiple: Int) {
+pub proof fn multiple_passes_through(n: Int, step: Int, multiple: Int) {
   require n >= 0, multiple >= 0, step > 0, multiple % step == 0
 
   claim next_multiple(n + multiple, step) == next_multiple(n, step) + multiple
@@ -62,7 +62,7 @@ proof fn multiple_passes_through(n: Int, step: Int, multiple: Int) {
   )
 }
 
-proof fn next_is_least(n: Int, step: Int, multiple: Int) {
+pub proof fn next_is_least(n: Int, step: Int, multiple: Int) {
   require 0 <= n <= multiple, step > 0, multiple % step == 0
 
   claim next_multiple(n, step) <= multiple

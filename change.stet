@@ -1,0 +1,66 @@
+// What it means for an edit's moves to be exact. It's all said by comparing two layouts.
+
+part proofs/change
+
+import ./item { Item }
+import ./layout { end_before, end_of, end_of_range, offset_of, shift_passes_through }
+import ./ripple { Move }
+import ./stretch { Alignment }
+
+// The items before and after an edit. `first` is the new index of the first item that follows the
+// edited one, and every other index here is a new one too.
+pub spec data Change<T: Owned> { before: List<Item<T>>, after: List<Item<T>>, first: Int }
+
+// The items from `first` on are the ones that were there before.
+pub spec fn Change.is_valid(self) -> Bool {
+  0 <= @first <= @after.size
+    and 0 <= @old_index(@first)
+    and identical(@after[@first..], @before[@old_index(@first)..])
+}
+
+pub spec fn Change.old_index(self, index: Int) -> Int { index + @before.size - @after.size }
+
+// Returns how far one of the items that follow the edit has moved.
+pub spec fn Change.shift(self, index: Int) -> Int {
+  offset_of(@after, index) - offset_of(@before, @old_index(index))
+}
+
+// Whether the moves are all true, leave out no item that moved, and come in copying order.
+pub spec fn Change.has_moves(self, moves: [Move]) -> Bool {
+  @is_valid()
+    and (every move in moves { @has_move(move) })
+    and (every index in @first..@after.size { @shift(index) == 0 or is_reported(index, moves) })
+    and are_in_copying_order(moves)
+}
+
+// Every item that the move names did move, and by just the distance that it says.
+pub spec fn Change.has_move(self, move: Move) -> Bool {
+  end = move.index + move.count
+  @first <= move.index < end <= @after.size
+    and move.new_offset != move.old_offset
+    and move.new_offset == offset_of(@after, move.index)
+    and move.new_offset + move.size == end_before(@after, end)
+    and every index in move.index..end { @shift(index) == move.new_offset - move.old_offset }
+}
+
+pub spec fn is_reported(index: Int, moves: [Move]) -> Bool {
+  any move in moves { move.index <= index < move.index + move.count }
+}
+
+// The moves all go one way, and each is for the items just behind those of the one before.
+pub spec fn are_in_copying_order(moves: [Move]) -> Bool {
+  every i in 1..moves.size {
+    is_forward(moves[i]) == is_forward(moves[0])
+      and if is_forward(moves[0]) {
+        adjoin(moves[i], moves[i - 1])
+      } else {
+        adjoin(moves[i - 1], moves[i])
+      }
+  }
+}
+
+pub spec fn is_forward(move: Move) -> Bool { move.new_offset > move.old_offset }
+
+pub spec fn adjoin(earlier: Move, later: Move) -> Bool {
+  earlier.index + earlier.count == later.index
+}
