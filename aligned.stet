@@ -151,7 +151,7 @@ pub fn Sequence.insert(edit self, index: Size, take item: Item<T>) -> List<Move>
 
   claim if succeeds { identical(@items(), after) } else { identical(self, old self) }
   claim fails == (end_of(after, 0) > Int.max_value())
-  claim if succeeds { change.has_moves(result) }
+  claim if succeeds { change.has_moves(result) and change.leaves_first(index) }
 
   proof end_of_range(after, index + 1, after.size)
   prove identical(after[..index + 1], @items()[..index] + [item])
@@ -171,7 +171,7 @@ pub fn Sequence.resize(edit self, index: Size, size: Bytes) -> List<Move> fails 
 
   claim if succeeds { identical(@items(), after) } else { identical(self, old self) }
   claim fails == (end_of(after, 0) > Int.max_value())
-  claim if succeeds { change.has_moves(result) }
+  claim if succeeds { change.has_moves(result) and change.leaves_first(index + 1) }
 
   proof end_of_range(after, index + 1, after.size)
   prove identical(after[..index], @items()[..index])
@@ -191,7 +191,7 @@ pub fn Sequence.remove(edit self, index: Size) -> (Item<T>, List<Move>) {
   spec change = Change { before, after: before.without(index), first: index }
 
   claim identical(result.0, before[index]) and identical(@items(), change.after)
-  claim change.has_moves(result.1)
+  claim change.has_moves(result.1) and change.leaves_first(index)
 
   placement = @tree.placement(index)
   new_end = placement.offset - placement.padding

@@ -25,6 +25,11 @@ pub spec fn Change.shift(self, index: Int) -> Int {
   offset_of(@after, index) - offset_of(@before, @old_index(index))
 }
 
+// Whether the first `count` items stay where they were.
+pub spec fn Change.leaves_first(self, count: Int) -> Bool {
+  every index in 0..count { offset_of(@after, index) == offset_of(@before, index) }
+}
+
 // Whether the moves are all true, leave out no item that moved, and come in copying order.
 pub spec fn Change.has_moves(self, moves: [Move]) -> Bool {
   @is_valid()
