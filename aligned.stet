@@ -8,8 +8,8 @@ pub module
 import ./change { Change }
 import ./item as items
 import ./layout {
-  differ_in_value, end_of, end_of_range, is_placed, items_are_in_order, offset_of,
-  values_take_no_room, with_inserted, with_resized,
+  differ_in_value, end_of, end_of_range, is_placed, items_are_in_order, offset_of, with_inserted,
+  with_resized,
 }
 import ./ripple { Ripple }
 import ./stretch
@@ -174,7 +174,6 @@ pub fn Sequence.resize(edit self, index: Size, size: Bytes) -> List<Move> fails 
   claim if succeeds { change.has_moves(result) and change.leaves_first(index + 1) }
 
   proof end_of_range(after, index + 1, after.size)
-  prove identical(after[..index], @items()[..index])
   placement = @tree.placement(index)
   new_end = placement.offset.checked_add(size) else fail TooLarge {}
   ripple = Ripple<T>.new(index + 1, placement.end(), new_end, proof_only(change))
@@ -207,7 +206,6 @@ pub fn Sequence.edit_value(edit self, index: Size, change: fn(edit T)) {
   claim differ_in_value(@items(), (old self).items(), index)
 
   @tree.edit_value(index, change)
-  proof values_take_no_room(@tree.items(), (old self).items(), index)
 }
 
 // Works out an edit's moves before it's made, which also finds out whether its result would fit.

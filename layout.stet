@@ -3,9 +3,7 @@
 part proofs/layout
 
 import ./item { Item, Placement }
-import ./stretch {
-  Alignment, Bytes, Stretch, multiple_of_looser, multiple_passes_through, next_multiple,
-}
+import ./stretch { Alignment, Bytes, Stretch, multiple_passes_through, next_multiple }
 
 // Where the items end, if whatever is before them ends at `start`.
 pub spec fn end_of<T: Owned>(items: [Item<T>], start: Int) -> Int {

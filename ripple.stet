@@ -135,6 +135,4 @@ internal proof fn Ripple.rest_stays(self) {
 
   claim every index in @index..@change.after.size { @change.shift(index) == 0 }
   claim end_of(@change.after, 0) == end_of(@change.before, 0)
-
-  @change.carries(@index, @change.after.size, 1 << 62)
 }

@@ -5,8 +5,8 @@ part proofs/tree
 
 import ./item { Item, Placement, TooLarge }
 import ./layout {
-  differ_in_value, end_of, end_of_joined, is_placed, placed_in_middle, summaries_join, summarizes,
-  values_take_no_room, with_inserted, with_resized,
+  differ_in_value, end_of, end_of_joined, is_placed, summarizes, values_take_no_room, with_inserted,
+  with_resized,
 }
 import ./ripple { Ripple }
 import ./stretch { Bytes, Stretch }
@@ -183,19 +183,14 @@ pub fn Tree.spread(self, index: Size, edit ripple: Ripple<T>) fails TooLarge {
       (first, inner) = child_at(children, index)
       first_child = children[first]
       proof around_child(children, first)
-      proof one_more_child(children, first)
       first_child.spread(inner, edit ripple)
       for at in first + 1..children.size {
-        invariant identical(ripple.change, change)
         invariant ripple.is_absorbed()
           or ripple.index == old ripple.index + items_of(children[..at]).size - index
-        invariant items_of(children[..at]).size >= index
 
         if ripple.is_absorbed() { return }
         child = children[at]
         proof around_child(children, at)
-        proof one_more_child(children, at)
-        prove identical(change.after[ripple.index..ripple.index + child.count], child.items())
         if not ripple.carry(child.count, child.stretch) { child.spread(0, edit ripple) }
       }
     }
@@ -318,9 +313,6 @@ fn child_at<T: Owned>(children: [Tree<T>], index: Size) -> (Size, Size) {
 
   var at = 0, inner = index
   while at < children.size - 1 and inner >= children[at].count {
-    invariant index == items_of(children[..at]).size + inner
-
-    proof one_more_child(children, at)
     inner -= children[at].count
     at += 1
   }
@@ -402,7 +394,6 @@ fn Node.summarize(self) -> (Size, Stretch) {
         invariant summarizes(stretch, items_of(children[..at]))
 
         proof one_more_child(children, at)
-        proof summaries_join(stretch, items_of(children[..at]), child.stretch, child.items())
         count += child.count
         stretch = stretch.then(child.stretch)
       }

@@ -10,8 +10,6 @@ pub proof fn Change.crosses(self, from: Int, to: Int) {
   claim end_before(@before, @old_index(to))
     == end_of(@after[from..to], end_before(@before, @old_index(from)))
 
-  prove identical(@after[from..to], @before[@old_index(from)..@old_index(to)])
-
   end_of_range(@after, from, to)
   end_of_range(@before, @old_index(from), @old_index(to))
 }
@@ -31,10 +29,7 @@ pub proof fn Change.carries(self, from: Int, to: Int, strictest: Alignment) {
     @ends_of(index)
   }
 
-  claim end_before(@after, to) - end_before(@before, @old_index(to)) == new_end - old_end by {
-    @crosses(from, to)
-    shift_passes_through(@after[from..to], old_end, new_end, strictest)
-  }
+  claim end_before(@after, to) - end_before(@before, @old_index(to)) == new_end - old_end
 }
 
 pub proof fn Change.ends_of(self, index: Int) {
@@ -44,5 +39,4 @@ pub proof fn Change.ends_of(self, index: Int) {
   claim end_before(@after, index + 1) == offset_of(@after, index) + @after[index].size
   claim end_before(@before, @old_index(index) + 1)
     == offset_of(@before, @old_index(index)) + @after[index].size
-  prove identical(@after[@first..][index - @first], @before[@old_index(@first)..][index - @first])
 }

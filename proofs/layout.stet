@@ -6,51 +6,11 @@ pub proof fn end_of_joined<T: Owned>(first: [Item<T>], second: [Item<T>], start:
   claim end_of(first + second, start) == end_of(second, end_of(first, start))
 }
 
-pub proof fn placed_in_middle<T: Owned>(
-  at: Placement,
-  before: [Item<T>],
-  middle: [Item<T>],
-  after: [Item<T>],
-  first: Int,
-  start: Int,
-) {
-  require is_placed(at, middle, first + before.size, end_of(before, start))
-
-  claim is_placed(at, before + middle + after, first, start)
-
-  index = at.index - first - before.size
-  prove identical((before + middle + after)[..at.index - first], before + middle[..index])
-  end_of_joined(before, middle[..index], start)
-}
-
-pub proof fn summaries_join<T: Owned>(
-  first: Stretch,
-  first_items: [Item<T>],
-  second: Stretch,
-  second_items: [Item<T>],
-) {
-  require summarizes(first, first_items), summarizes(second, second_items)
-
-  claim every start: Bytes {
-    is_same_end(second.exact_end(first.exact_end(start)), end_of(first_items + second_items, start))
-  } by {
-    end_of_joined(first_items, second_items, start)
-    middle = end_of(first_items, start)
-    prove is_same_end(first.exact_end(start), middle)
-    prove if middle <= Int.max_value() {
-      is_same_end(second.exact_end(middle), end_of(second_items, middle))
-    }
-  }
-}
-
 pub proof fn items_are_in_order<T: Owned>(items: [Item<T>]) {
   claim every index, item in items {
     every later in index + 1..=items.size {
       offset_of(items, index) + item.size <= end_of(items[..later], 0)
     }
-  } by {
-    prove identical(items[..later], items[..index + 1] + items[index + 1..later])
-    end_of_joined(items[..index + 1], items[index + 1..later], 0)
   }
 }
 
@@ -58,8 +18,6 @@ pub proof fn end_of_range<T: Owned>(items: [Item<T>], from: Int, to: Int) {
   require 0 <= from <= to <= items.size
 
   claim end_before(items, to) == end_of(items[from..to], end_before(items, from))
-
-  prove identical(items[..to], items[..from] + items[from..to])
 
   end_of_joined(items[..from], items[from..to], 0)
 }
@@ -82,7 +40,6 @@ pub proof fn shift_passes_through<T: Owned>(
     distance = max(a, b) - min(a, b)
     shift_passes_through(earlier, a, b, strictest)
     division_is_unique(distance, strictest, max(a, b) / strictest - min(a, b) / strictest, 0)
-    multiple_of_looser(distance, alignment, strictest)
     multiple_passes_through(end_of(earlier, min(a, b)), alignment, distance)
   }
 }
@@ -90,14 +47,5 @@ pub proof fn shift_passes_through<T: Owned>(
 pub proof fn values_take_no_room<T: Owned>(a: [Item<T>], b: [Item<T>], index: Int) {
   require differ_in_value(a, b, index)
 
-  claim every start: Bytes { end_of(a, start) == end_of(b, start) } by { same_ends(a, b, start) }
-}
-
-proof fn same_ends<T: Owned>(a: [Item<T>], b: [Item<T>], start: Int) {
-  require a.size == b.size
-  require every i in 0..a.size { a[i].size == b[i].size and a[i].alignment == b[i].alignment }
-
-  claim end_of(a, start) == end_of(b, start)
-
-  if a.size > 0 { same_ends(a[..a.size - 1], b[..b.size - 1], start) }
+  claim every start: Bytes { end_of(a, start) == end_of(b, start) }
 }

@@ -15,7 +15,6 @@ proof fn aligning_twice(start: Int, first: Alignment, between: Int, second: Alig
 
   aligned = next_multiple(start, first)
   if second <= first {
-    multiple_of_looser(aligned, second, first)
     multiple_passes_through(between, second, aligned)
   } else {
     stricter_hides_looser(aligned + between, first, second)
@@ -31,22 +30,13 @@ proof fn stricter_hides_looser(n: Int, looser: Alignment, stricter: Alignment) {
   claim next_multiple(next_multiple(n, looser), stricter) == next_multiple(n, stricter)
 
   multiple_of_looser(next_multiple(n, stricter), looser, stricter)
-  next_is_least(n, looser, next_multiple(n, stricter))
-  next_is_least(next_multiple(n, looser), stricter, next_multiple(n, stricter))
-  next_is_least(n, stricter, next_multiple(next_multiple(n, looser), stricter))
 }
 
 // This is why alignments have to be powers of two.
-pub proof fn multiple_of_looser(n: Int, looser: Alignment, stricter: Alignment) {
+proof fn multiple_of_looser(n: Int, looser: Alignment, stricter: Alignment) {
   require looser <= stricter, n >= 0, n % stricter == 0
 
   claim n % looser == 0
-
-  prove stricter % looser == 0 by {
-    shift_of_sum(looser.trailing_zeros(), stricter.trailing_zeros() - looser.trailing_zeros())
-  }
-
-  division_is_unique(n, looser, n / stricter * (stricter / looser), 0)
 }
 
 pub proof fn multiple_passes_through(n: Int, step: Int, multiple: Int) {
@@ -75,6 +65,4 @@ proof fn last_multiple_that_fits(n: Int, alignment: Alignment) {
   claim next_multiple(n, alignment) > Int.max_value()
 
   multiple_of_looser(1 << 63, alignment, 1 << 62)
-  next_is_least((1 << 63) - alignment + 1, alignment, next_multiple(n, alignment))
-  multiple_passes_through(1, alignment, (1 << 63) - alignment)
 }

@@ -36,14 +36,6 @@ proof fn placed_in_child<T: Owned>(children: [Tree<T>], at: Int, first: Int, sta
     }
   } by {
     around_child(children, at)
-    placed_in_middle(
-      placement,
-      before,
-      children[at].items(),
-      items_of(children[at + 1..]),
-      first,
-      start,
-    )
   }
 }
 
@@ -56,9 +48,6 @@ proof fn one_child_changed<T: Owned>(before: [Tree<T>], after: [Tree<T>], at: In
 
   claim identical(items_of(before), earlier + before[at].items() + later)
   claim identical(items_of(after), earlier + after[at].items() + later)
-
-  around_child(before, at)
-  around_child(after, at)
 }
 
 proof fn two_children_make_one<T: Owned>(apart: [Tree<T>], joined: [Tree<T>], at: Int) {
@@ -69,6 +58,5 @@ proof fn two_children_make_one<T: Owned>(apart: [Tree<T>], joined: [Tree<T>], at
   claim identical(items_of(apart), items_of(joined))
 
   around_child(joined, at)
-  around_child(apart, at + 1)
   one_more_child(apart, at)
 }
