@@ -10,3 +10,8 @@
 4. If I copy the moves within my buffer in the order given, I lose no byte of another item.
 5. An edit that's refused changes nothing, and no offset ever wraps around.
 6. A lookup takes logarithmic time, whatever edits came before, and an edit takes no longer for moving many items.
+
+## Other rules
+- An item of size 0 is aligned like any other, and is reported when its offset changes, so a move's size can be 0. It has no bytes, so `find` never returns it.
+- A gap is the padding before one item, so an item of size 0 can divide a run of padding into two gaps.
+- There's no padding after the last item. To round a buffer's size up, end it with an item of size 0 that has that alignment.

@@ -1,3 +1,77 @@
 # aligned
+An editable sequence of sized items with alignment requirements, for file builders and graphics buffers. Items are laid out in order from offset 0, each after the least padding that its alignment allows. You can insert, resize and remove items, ask for any item's offset, and find what lies at an offset, all in logarithmic time. Each edit returns the ranges that moved. The bytes themselves stay with you.
 
-An editable sequence of sized items with alignment requirements, which gives any item's offset in logarithmic time.
+Add it to a project with `stet add PATH_TO_THIS_FOLDER local/aligned`, and then:
+
+```stet
+import local/aligned { Item, Sequence }
+
+fn main() {
+  var layout = Sequence<Text>.new()
+  layout.push(Item { size: 3, alignment: 1, value: "header" })     // at 0
+  layout.push(Item { size: 8, alignment: 4, value: "index" })      // at 4
+  layout.push(Item { size: 64, alignment: 16, value: "vertices" }) // at 16
+  var buffer = List.filled(layout.end(), u8(0))
+
+  // A longer header moves the index, but the padding before the vertices absorbs the change.
+  moves = layout.resize(0, 6)
+  buffer.grow_to(max(buffer.size, layout.end()), 0)
+  for move in moves { buffer.copy_items(move.old_offset, move.new_offset, move.size) }
+  buffer.truncate(layout.end())
+  Console.print("{moves.size} range moved, and the index is at {layout.offset(1)}")  // 1, and 8
+
+  match layout.find(7) {
+    :item(at) => Console.print("7 is in {layout.value(at.index)}")
+    :padding(gap) => Console.print("7 is in {gap.size} bytes of padding")  // 2 bytes
+    :outside => Console.print("7 is past the end")
+  }
+}
+```
+
+Copying the moves can leave old bytes in padding. demo/main.stet is a small file builder that clears those too. Run it with `stet run demo/main.stet`.
+
+| Call | What it does |
+|-|-|
+| `push(item)` | Adds an item at the end. |
+| `insert(index, item)` | Adds an item at an index, and returns the moves. |
+| `resize(index, size)` | Changes an item's size, and returns the moves. |
+| `remove(index)` | Returns the item that it took out, and the moves. |
+| `count()`, `end()` | Return the number of items, and where the last one ends. |
+| `offset(index)` | Returns an item's offset. |
+| `placement(index)` | Returns its `index`, `offset`, `size` and `alignment`, and the `padding` before it. |
+| `value(index)`, `edit_value(index, change)` | Read or change the value that you stored with it. |
+| `find(offset)` | Returns `:item(placement)`, `:padding(gap)` or `:outside`. |
+| `each(visit)`, `each_in(index, count, visit)` | Visit placements and values in order. |
+
+An alignment is any power of two, and a size is 0 or more. Any other, or an index that's out of range, is the caller's mistake and panics, so check numbers from outside with `Alignment.of(n)` and `Bytes.of(n)`. An edit fails with `TooLarge` if the items would end past the largest Int.
+
+## Moves
+A `Move` says that `count` items, starting at `index`, went from `old_offset` to `new_offset`. They take `size` bytes, with the padding between them. The index is from after the edit, and the edited item is never in a move.
+
+The moves come in the order in which it's safe to copy them within one buffer, so moves toward the end come last first. Write the edited item's bytes after them. An edit has at most one move for each different alignment among the items, however many items move.
+
+## How it works
+Any stretch of items acts like some bytes, one alignment, and some more bytes, wherever it starts. A B-tree keeps those three numbers for each subtree, and stores no offsets. A lookup takes O(log n) time, and an edit with k moves takes O((k + 1) log n). bench/main.stet measured these times for a call at a random position, with about two moves for each edit:
+
+| Items | `offset` | `find` | `resize` |
+|-:|-:|-:|-:|
+| 1,000 | 40 ns | 45 ns | 230 ns |
+| 1,000,000 | 240 ns | 280 ns | 1 µs |
+| 10,000,000 | 520 ns | 600 ns | 1.8 µs |
+
+## What's proved
+- `offset`, `placement` and `end` agree with laying the items out one by one with the least padding.
+- `find` returns an item exactly when the offset is one of that item's bytes. Otherwise it returns the padding that the offset is in, or says truly that it's outside.
+- `push`, `insert`, `resize` and `remove` change the list of items in just the way that was asked. They fail exactly when the result wouldn't fit in an Int, and then change nothing. `edit_value` changes nothing but the one value.
+- An edit's moves name every other item whose offset changed, with its true distance, and no item that stayed.
+- Copying the moves in order never overwrites a range that has yet to be copied, or the new place of an item outside the move (proved.stet).
+
+The proofs are about calls that return, and are checked for a sequence whose values are Ints. layout.stet and change.stet define their terms.
+
+## What's only tested
+- Valid calls don't panic, even close to the largest Int. Indexes and sums that the compiler can't prove safe are checked at run time.
+- Neighbors that move equally far share one move, which is what limits the number of moves.
+- `each` and `each_in` visit the right items, and `edit_value` keeps your change.
+- The tree stays balanced, and an edit that moves half a million items is quick.
+
+The tests also compare all of the answers with a plain list that's laid out one by one.
