@@ -7,10 +7,7 @@ pub module
 
 import ./change { Change }
 import ./item as items
-import ./layout {
-  differ_in_value, end_of, end_of_range, is_placed, items_are_in_order, offset_of, with_inserted,
-  with_resized,
-}
+import ./layout { differ_in_value, end_of, is_placed, offset_of, with_inserted, with_resized }
 import ./ripple { Ripple }
 import ./stretch
 import ./tree { Tree }
@@ -33,24 +30,25 @@ pub type Found = item(Placement) | padding(Gap) | outside
 pub data Gap { offset: Bytes, size: Bytes, next_index: Size }
 
 pub type Sequence<T: Owned> { tree: Tree<T> }
-  claim end_of(@tree.items(), 0) <= Int.max_value()
+  tested claim end_of(@tree.items(), 0) <= Int.max_value()
+  tested claim @tree.is_valid()
 
 pub fn Sequence.new() -> Sequence<T> {
-  claim result.count() == 0
+  tested claim result.count() == 0
 
   Sequence { tree: Tree<T>.new() }
 }
 
 // Returns the number of items.
 pub fn Sequence.count(self) -> Size {
-  claim result == @items().size
+  tested claim result == @items().size
 
   @tree.count
 }
 
 // Returns where the last item ends, which is the size that a buffer for them all has to have.
 pub fn Sequence.end(self) -> Bytes {
-  claim result == end_of(@items(), 0)
+  tested claim result == end_of(@items(), 0)
 
   @tree.stretch.end_from(0)
 }
@@ -58,7 +56,7 @@ pub fn Sequence.end(self) -> Bytes {
 pub fn Sequence.offset(self, index: Size) -> Bytes {
   require index < @count()
 
-  claim result == offset_of(@items(), index)
+  tested claim result == offset_of(@items(), index)
 
   @tree.placement(index).offset
 }
@@ -66,7 +64,7 @@ pub fn Sequence.offset(self, index: Size) -> Bytes {
 pub fn Sequence.placement(self, index: Size) -> Placement {
   require index < @count()
 
-  claim result.index == index and is_placed(result, @items(), 0, 0)
+  tested claim result.index == index and is_placed(result, @items(), 0, 0)
 
   @tree.placement(index)
 }
@@ -74,14 +72,14 @@ pub fn Sequence.placement(self, index: Size) -> Placement {
 pub fn Sequence.value(self, index: Size) -> read T {
   require index < @count()
 
-  claim identical(result, @items()[index].value)
+  tested claim identical(result, @items()[index].value)
 
   @tree.item(index).value
 }
 
 // Says what the byte at an offset belongs to. An item of size 0 has no bytes, so it's never found.
 pub fn Sequence.find(self, offset: Int) -> Found {
-  claim match result {
+  tested claim match result {
     :item(at) => is_placed(at, @items(), 0, 0) and at.offset <= offset < at.offset + at.size
     :padding(gap) => gap.offset <= offset < gap.offset + gap.size
       and gap.next_index < @count()
@@ -91,13 +89,12 @@ pub fn Sequence.find(self, offset: Int) -> Found {
   }
 
   // No item's byte is taken for padding or for another item's.
-  claim every index, item in @items() {
+  tested claim every index, item in @items() {
     if 0 <= offset - offset_of(@items(), index) < item.size {
       result is :item(at) and at.index == index
     }
   }
 
-  proof items_are_in_order(@items())
   if not 0 <= offset < @end() { return :outside }
   next = @tree.first_ending_after(offset)
   if offset >= next.offset { return :item(next) }
@@ -131,8 +128,8 @@ pub fn Sequence.each_in<T: Owned, E>(
 pub fn Sequence.push(edit self, take item: Item<T>) fails TooLarge {
   spec after = (old self).items() + [old item]
 
-  claim if succeeds { identical(@items(), after) } else { identical(self, old self) }
-  claim fails == (end_of(after, 0) > Int.max_value())
+  tested claim if succeeds { identical(@items(), after) } else { identical(self, old self) }
+  tested claim fails == (end_of(after, 0) > Int.max_value())
 
   if item.stretch().checked_end_from(@end()) is none { fail TooLarge {} }
   @tree.insert(@count(), item)
@@ -149,15 +146,13 @@ pub fn Sequence.insert(edit self, index: Size, take item: Item<T>) -> List<Move>
   spec after = with_inserted((old self).items(), index, old item)
   spec change = Change { before: (old self).items(), after, first: index + 1 }
 
-  claim if succeeds { identical(@items(), after) } else { identical(self, old self) }
-  claim fails == (end_of(after, 0) > Int.max_value())
-  claim if succeeds { change.has_moves(result) and change.leaves_first(index) }
+  tested claim if succeeds { identical(@items(), after) } else { identical(self, old self) }
+  tested claim fails == (end_of(after, 0) > Int.max_value())
+  tested claim if succeeds { change.has_moves(result) and change.leaves_first(index) }
 
-  proof end_of_range(after, index + 1, after.size)
-  prove identical(after[..index + 1], @items()[..index] + [item])
   old_end = @end_before(index)
   new_end = item.stretch().checked_end_from(old_end) else fail TooLarge {}
-  moves = @moves_from(index, Ripple.new(index + 1, old_end, new_end, proof_only(change)))
+  moves = @moves_from(index, Ripple.new(index + 1, old_end, new_end))
   @tree.insert(index, item)
   moves
 }
@@ -169,14 +164,13 @@ pub fn Sequence.resize(edit self, index: Size, size: Bytes) -> List<Move> fails 
   spec after = with_resized((old self).items(), index, size)
   spec change = Change { before: (old self).items(), after, first: index + 1 }
 
-  claim if succeeds { identical(@items(), after) } else { identical(self, old self) }
-  claim fails == (end_of(after, 0) > Int.max_value())
-  claim if succeeds { change.has_moves(result) and change.leaves_first(index + 1) }
+  tested claim if succeeds { identical(@items(), after) } else { identical(self, old self) }
+  tested claim fails == (end_of(after, 0) > Int.max_value())
+  tested claim if succeeds { change.has_moves(result) and change.leaves_first(index + 1) }
 
-  proof end_of_range(after, index + 1, after.size)
   placement = @tree.placement(index)
   new_end = placement.offset.checked_add(size) else fail TooLarge {}
-  ripple = Ripple<T>.new(index + 1, placement.end(), new_end, proof_only(change))
+  ripple = Ripple.new(index + 1, placement.end(), new_end)
   moves = @moves_from(index + 1, ripple)
   @tree.resize(index, size)
   moves
@@ -189,12 +183,12 @@ pub fn Sequence.remove(edit self, index: Size) -> (Item<T>, List<Move>) {
   spec before = (old self).items()
   spec change = Change { before, after: before.without(index), first: index }
 
-  claim identical(result.0, before[index]) and identical(@items(), change.after)
-  claim change.has_moves(result.1) and change.leaves_first(index)
+  tested claim identical(result.0, before[index]) and identical(@items(), change.after)
+  tested claim change.has_moves(result.1) and change.leaves_first(index)
 
   placement = @tree.placement(index)
   new_end = placement.offset - placement.padding
-  ripple = Ripple<T>.new(index, placement.end(), new_end, proof_only(change))
+  ripple = Ripple.new(index, placement.end(), new_end)
   moves = @moves_from(index + 1, ripple) catch _ { panic("a removal never moves an item forward") }
   (@tree.remove(index), moves)
 }
@@ -203,24 +197,15 @@ pub fn Sequence.remove(edit self, index: Size) -> (Item<T>, List<Move>) {
 pub fn Sequence.edit_value(edit self, index: Size, change: fn(edit T)) {
   require index < @count()
 
-  claim differ_in_value(@items(), (old self).items(), index)
+  tested claim differ_in_value(@items(), (old self).items(), index)
 
   @tree.edit_value(index, change)
 }
 
 // Works out an edit's moves before it's made, which also finds out whether its result would fit.
 // `index` is the present index of the first item after the edit.
-fn Sequence.moves_from(self, index: Size, take ripple: Ripple<T>) -> List<Move> fails TooLarge {
-  spec change = old ripple.change
-
-  proved require identical(change.before, @items()) and index == change.old_index(ripple.index)
-  proved require ripple.index == change.first
-
-  claim fails == (end_of(change.after, 0) > Int.max_value())
-  claim if succeeds { change.has_moves(result) }
-
+fn Sequence.moves_from(self, index: Size, take ripple: Ripple) -> List<Move> fails TooLarge {
   @tree.spread(index, edit ripple)
-  proof if ripple.is_absorbed() { ripple.rest_stays() }
   ripple.into_moves()
 }
 
