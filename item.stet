@@ -24,4 +24,4 @@ internal fn Item.place(self, index: Size, start: Bytes) -> Placement {
   Placement { index, offset, size: @size, alignment: @alignment, padding: offset - start }
 }
 
-internal fn Item.stretch(self) -> Stretch { Stretch { alignment: @alignment, tail: @size } }
+internal fn Item.stretch(self) -> Stretch { Stretch { size: @size, alignment: @alignment } }

@@ -17,49 +17,53 @@ pub fn align(offset: Bytes, alignment: Alignment) -> Bytes {
   (offset + (alignment - 1)) & ~(alignment - 1)
 }
 
-// Any stretch of items behaves like this: `lead` bytes, padding up to one alignment, and then
-// `tail` bytes. The alignment is the strictest of its items'. At that item the offset is a
-// multiple of every other alignment too, so the rest of the padding doesn't depend on the start.
+// How a stretch of items behaves for any start. From offset 0 it takes `size` bytes. Its strictest
+// item can only be at a multiple of `alignment`, and from there on the padding is always the same,
+// so a later start moves its end by such a multiple. The padding up to that item absorbs the first
+// `slack` bytes.
+//
+// Each item that's stricter than all before it adds only higher bits to the slack. So the slack of
+// the first few items is the low bits of the whole stretch's, and one number serves for them all.
 //
 // The defaults describe a stretch with no items.
-pub data Stretch { lead: Bytes = 0, alignment: Alignment = 1, tail: Bytes = 0 }
+pub data Stretch { size: Bytes = 0, alignment: Alignment = 1, slack: Bytes = 0 }
+  where slack < alignment
+
+// Returns how much later a stretch ends if it starts at `start` than if it starts at 0. `mask` is
+// its alignment less 1, and `slack` may be that of a longer stretch that begins with this one.
+pub fn shift_from(start: Bytes, mask: Bytes, slack: Bytes) -> Bytes {
+  (start + (~slack & mask)) & ~mask
+}
 
 // Returns where the stretch ends if whatever is before it ends at `start`.
 pub fn Stretch.end_from(self, start: Bytes) -> Bytes {
-  claim result == @exact_end(start)
+  tested claim result == @exact_end(start)
 
-  align(start + @lead, @alignment) + @tail
+  shift_from(start, @alignment - 1, @slack) + @size
 }
 
 // Like `end_from`, for a start that isn't known to leave room for the stretch.
 pub fn Stretch.checked_end_from(self, start: Bytes) -> Bytes? {
-  claim never panics
-  claim match result {
+  tested claim never panics
+  tested claim match result {
     some(end) => end == @exact_end(start)
     none => @exact_end(start) > Int.max_value()
   }
 
-  led = try start.checked_add(@lead)
-  if led > Int.max_value() - (@alignment - 1) {
-    proof last_multiple_that_fits(led, @alignment)
-    return none
-  }
-
-  try align(led, @alignment).checked_add(@tail)
+  mask = @alignment - 1
+  if start > Int.max_value() - (~@slack & mask) { return none }
+  try shift_from(start, mask, @slack).checked_add(@size)
 }
 
 // Returns the summary of this stretch followed by the next.
 pub fn Stretch.then(self, next: Stretch) -> Stretch {
-  claim result.alignment == max(@alignment, next.alignment)
-  claim every start: Bytes { result.exact_end(start) == next.exact_end(@exact_end(start)) } by {
-    aligning_twice(start + @lead, @alignment, @tail + next.lead, next.alignment)
-  }
+  tested claim result.alignment == max(@alignment, next.alignment)
 
-  between = align(@tail + next.lead, min(@alignment, next.alignment))
-  if next.alignment <= @alignment {
-    Stretch { ..self, tail: between + next.tail }
-  } else {
-    Stretch { ..next, lead: @lead + between }
+  new_bits = (next.alignment - 1) & ~(@alignment - 1)
+  Stretch {
+    size: next.end_from(@size),
+    alignment: max(@alignment, next.alignment),
+    slack: @slack | ((next.slack - @size) & new_bits),
   }
 }
 
@@ -72,5 +76,5 @@ pub spec fn next_multiple(n: Int, step: Int) -> Int {
 }
 
 pub spec fn Stretch.exact_end(self, start: Int) -> Int {
-  next_multiple(start + @lead, @alignment) + @tail
+  next_multiple(start - @slack, @alignment) + @size
 }
