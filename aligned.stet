@@ -150,9 +150,12 @@ pub fn Sequence.insert(edit self, index: Size, take item: Item<T>) -> List<Move>
   tested claim fails == (end_of(after, 0) > Int.max_value())
   tested claim if succeeds { change.has_moves(result) and change.leaves_first(index) }
 
+  if not @has_ample_room(item.size, item.alignment) {
+    @check_room(index, item.stretch().checked_end_from(@end_before(index)))
+  }
+
   old_end = @end_before(index)
-  new_end = item.stretch().checked_end_from(old_end) else fail TooLarge {}
-  moves = @moves_from(index, Ripple.new(index + 1, old_end, new_end))
+  moves = @moves_from(index, 1, item.stretch().end_from(old_end) - old_end)
   @tree.insert(index, item)
   moves
 }
@@ -168,10 +171,8 @@ pub fn Sequence.resize(edit self, index: Size, size: Bytes) -> List<Move> fails 
   tested claim fails == (end_of(after, 0) > Int.max_value())
   tested claim if succeeds { change.has_moves(result) and change.leaves_first(index + 1) }
 
-  placement = @tree.placement(index)
-  new_end = placement.offset.checked_add(size) else fail TooLarge {}
-  ripple = Ripple.new(index + 1, placement.end(), new_end)
-  moves = @moves_from(index + 1, ripple)
+  if not @has_ample_room(size, 1) { @check_room(index + 1, @offset(index).checked_add(size)) }
+  moves = @moves_from(index + 1, 0, size - @tree.placement(index).size)
   @tree.resize(index, size)
   moves
 }
@@ -187,9 +188,7 @@ pub fn Sequence.remove(edit self, index: Size) -> (Item<T>, List<Move>) {
   tested claim change.has_moves(result.1) and change.leaves_first(index)
 
   placement = @tree.placement(index)
-  new_end = placement.offset - placement.padding
-  ripple = Ripple.new(index, placement.end(), new_end)
-  moves = @moves_from(index + 1, ripple) catch _ { panic("a removal never moves an item forward") }
+  moves = @moves_from(index + 1, -1, -(placement.padding + placement.size))
   (@tree.remove(index), moves)
 }
 
@@ -202,11 +201,24 @@ pub fn Sequence.edit_value(edit self, index: Size, change: fn(edit T)) {
   @tree.edit_value(index, change)
 }
 
-// Works out an edit's moves before it's made, which also finds out whether its result would fit.
-// `index` is the present index of the first item after the edit.
-fn Sequence.moves_from(self, index: Size, take ripple: Ripple) -> List<Move> fails TooLarge {
-  @tree.spread(index, edit ripple)
-  ripple.into_moves()
+// Whether such an item would fit wherever it went. It adds no more than its size, its own padding
+// and the padding of the strictest item after it, so four numbers under 2^61 can't overflow.
+fn Sequence.has_ample_room(self, size: Bytes, alignment: Alignment) -> Bool {
+  (@tree.stretch.size | @tree.stretch.alignment | size | alignment) < 1 << 61
+}
+
+// Fails unless the items from an index on would fit after a new end, which is none if it doesn't.
+fn Sequence.check_room(self, index: Size, new_end: Bytes?) fails TooLarge {
+  start = new_end else fail TooLarge {}
+  if @tree.checked_end_from(index, start) is none { fail TooLarge {} }
+}
+
+// Works out an edit's moves before it's made. `index` is the present index of the first item after
+// the edit, `added` is the change in the count, and `shift` is how far the end before it moves.
+fn Sequence.moves_from(self, index: Size, added: Int, shift: Int) -> List<Move> {
+  var ripple = Ripple.new(shift)
+  @tree.spread(index, added, 0, edit ripple)
+  ripple.into_moves(@count() + added, @end())
 }
 
 // Returns where the items before an index end.

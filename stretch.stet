@@ -8,6 +8,16 @@ pub type Bytes = Int where it >= 0
 // What an item's offset has to be a multiple of.
 pub type Alignment = Int where it.is_power_of_two()
 
+// An alignment as an exponent, so that 4 stands for 16.
+pub type Power = i8 where 0 <= it <= 62
+
+pub fn power_of(alignment: Alignment) -> Power { i8(alignment.trailing_zeros()) }
+
+// Returns the bits that are zero in an offset that's aligned to a power.
+pub fn mask_of(power: Power) -> Bytes { (1 << Int(power)) - 1 }
+
+pub fn align_to(offset: Bytes, power: Power) -> Bytes { align(offset, 1 << Int(power)) }
+
 // Returns the first multiple of the alignment that isn't before the offset. It only overflows if
 // that multiple is too large for an Int.
 pub fn align(offset: Bytes, alignment: Alignment) -> Bytes {

@@ -15,12 +15,10 @@ test "a summary gives the end of its items from any start" {
   expect summary.end_from(each(13..=28)) == 42
 }
 
-type Power = Int where 0 <= it <= 62
-
 fn summary_of(shapes: [(u32, Power)]) -> Stretch {
   var summary = Stretch {}
   for (size, power) in shapes {
-    summary = summary.then(Stretch { size, alignment: 1 << power })
+    summary = summary.then(Stretch { size, alignment: 1 << Int(power) })
   }
 
   summary
@@ -33,7 +31,7 @@ test "joining two summaries is exact for any start" (
 ) {
   var end = i128(start), end_from_0 = i128(0)
   for (size, power) in first + second {
-    alignment = i128(1 << power)
+    alignment = i128(1 << Int(power))
     end = (end + alignment - 1) / alignment * alignment + size
     end_from_0 = (end_from_0 + alignment - 1) / alignment * alignment + size
   }

@@ -1,10 +1,10 @@
 // A B-tree of items, in which every subtree keeps its count and its summary. No offset is stored,
 // so an edit only touches the nodes on one path.
 
-import ./item { Item, Placement, TooLarge }
+import ./item { Item, Placement }
 import ./layout { summary_of }
 import ./ripple { Ripple }
-import ./stretch { Bytes, Stretch }
+import ./stretch { Bytes, Stretch, power_of }
 
 // A node is split when it has this many entries. Among widths from 8 to 64, these timed best.
 // It's merged when it has under a quarter as many, and not half, so that an insert and a removal in
@@ -111,27 +111,47 @@ pub fn Tree.item(self, index: Size) -> read Item<T> {
   }
 }
 
-// Takes the ripple across the items from an index on, until it's absorbed. Apart from the path to
-// that index, it only looks inside a subtree where a move begins or the ripple ends.
-pub fn Tree.spread(self, index: Size, edit ripple: Ripple) fails TooLarge {
-  require index <= @count
-
+// Takes the ripple across the items from `from` on. Apart from the path to that item, it only looks
+// inside a subtree where a move begins. `first` is the index that this subtree's first item will
+// have after the edit, and `start` is where the one before it ends now.
+pub fn Tree.spread(self, from: Int, first: Int, start: Bytes, edit ripple: Ripple) {
+  var end = start
   match @node {
-    :leaf(items) => for at, item in items[index..] {
-      if ripple.is_absorbed() { return }
-      ripple.cross(item)
+    :leaf(items) => for at, item in items {
+      power = power_of(item.alignment)
+      if at >= from and power > ripple.tolerance { ripple.reach(first + at, end, power) }
+      end = item.stretch().end_from(end)
     }
     :branch(children) => {
-      (first, inner) = child_at(children, index)
-      first_child = children[first]
-      first_child.spread(inner, edit ripple)
-      for at in first + 1..children.size {
-        if ripple.is_absorbed() { return }
-        child = children[at]
-        if not ripple.carry(child.count, child.stretch) { child.spread(0, edit ripple) }
+      var passed = 0
+      for child in children {
+        if passed + child.count > from and power_of(child.stretch.alignment) > ripple.tolerance {
+          child.spread(from - passed, first + passed, end, edit ripple)
+        }
+
+        passed += child.count
+        end = child.stretch.end_from(end)
       }
     }
   }
+}
+
+// Returns where the items from an index on would end if those before them ended at `start`, or none
+// if that's past the largest Int.
+pub fn Tree.checked_end_from(self, index: Size, start: Bytes) -> Bytes? {
+  require index <= @count
+
+  var end = start
+  match @node {
+    :leaf(items) => for item in items[index..] { end = try item.stretch().checked_end_from(end) }
+    :branch(children) => {
+      (at, inner) = child_at(children, index)
+      end = try children[at].checked_end_from(inner, start)
+      for child in children[at + 1..] { end = try child.stretch.checked_end_from(end) }
+    }
+  }
+
+  end
 }
 
 // The caller has to have checked that the items will still fit in an Int.
