@@ -74,7 +74,7 @@ pub fn Sequence.value(self, index: Size) -> read T {
 
   tested claim identical(result, @items()[index].value)
 
-  @tree.item(index).value
+  @tree.value(index)
 }
 
 // Says what the byte at an offset belongs to. An item of size 0 has no bytes, so it's never found.
@@ -115,13 +115,7 @@ pub fn Sequence.each_in<T: Owned, E>(
 ) fails E {
   require index + count <= @count()
 
-  var next = index, end = @end_before(index)
-  @tree.each_item(index, index + count, item => {
-    placement = item.place(next, end)
-    visit(placement, item.value)
-    next += 1
-    end = placement.end()
-  })
+  @tree.each(index, index + count, 0, 0, visit)
 }
 
 // Adds an item at the end, which moves nothing.

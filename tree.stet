@@ -3,20 +3,20 @@
 
 import ./item { Item, Placement }
 import ./layout { summary_of }
+import ./leaf { Leaf }
 import ./ripple { Ripple }
 import ./stretch { Bytes, Stretch, power_of }
 
 // A node is split when it has this many entries. Among widths from 8 to 64, these timed best.
 // It's merged when it has under a quarter as many, and not half, so that an insert and a removal in
 // turn can't split and merge it every time.
-const leaf_width = 32
 const branch_width = 16
 
 pub type Tree<T: Owned> { pub readonly count: Size, pub readonly stretch: Stretch, node: Node<T> }
 
-type Node<T: Owned> = leaf(List<Item<T>>) | branch(List<Tree<T>>)
+type Node<T: Owned> = leaf(Box<Leaf<T>>) | branch(List<Tree<T>>)
 
-pub fn Tree.new() -> Tree<T> { Tree.of(:leaf([])) }
+pub fn Tree.new() -> Tree<T> { Tree.of(:leaf(Box.of(Leaf<T>.new()))) }
 
 fn Tree.of(take node: Node<T>) -> Tree<T> {
   (count, stretch) = node.summarize()
@@ -33,11 +33,7 @@ pub fn Tree.placement(self, index: Size) -> Placement {
 fn Tree.placement_from(self, index: Size, first: Size, start: Bytes) -> Placement {
   var end = start
   match @node {
-    :leaf(items) => {
-      for at, item in items[..index - first] { end = item.stretch().end_from(end) }
-
-      items[index - first].place(index, end)
-    }
+    :leaf(leaf) => leaf.placement(index - first, first, start)
     :branch(children) => {
       var at = 0, passed = first
       while index >= passed + children[at].count {
@@ -62,12 +58,7 @@ pub fn Tree.first_ending_after(self, offset: Bytes) -> Placement {
 fn Tree.search_from(self, offset: Bytes, first: Size, start: Bytes) -> Placement {
   var index = first, end = start
   match @node {
-    :leaf(items) => for at, item in items {
-      placement = item.place(index, end)
-      if placement.end() > offset { return placement }
-      index += 1
-      end = placement.end()
-    }
+    :leaf(leaf) => return leaf.search(offset, first, start)
     :branch(children) => for at, child in children {
       child_end = child.stretch.end_from(end)
       if child_end > offset { return child.search_from(offset, index, end) }
@@ -80,33 +71,36 @@ fn Tree.search_from(self, offset: Bytes, first: Size, start: Bytes) -> Placement
 }
 
 // Calls `visit` with each item whose index is in `from..to`, in order.
-pub fn Tree.each_item<T: Owned, E>(self, from: Size, to: Size, visit: fn(Item<T>) fails E) fails E {
-  require from <= to <= @count
-
+pub fn Tree.each<T: Owned, E>(
+  self,
+  from: Size,
+  to: Size,
+  first: Size,
+  start: Bytes,
+  visit: fn(Placement, T) fails E,
+) fails E {
   match @node {
-    :leaf(items) => for item in items[from..to] { visit(item) }
+    :leaf(leaf) => leaf.each(max(from - first, 0), min(to - first, @count), first, start, visit)
     :branch(children) => {
-      var first = 0
+      var index = first, end = start
       for child in children {
-        if first >= to { return }
-        if first + child.count > from {
-          child.each_item(max(from - first, 0), min(to - first, child.count), visit)
-        }
-
-        first += child.count
+        if index >= to { return }
+        if index + child.count > from { child.each(from, to, index, end, visit) }
+        index += child.count
+        end = child.stretch.end_from(end)
       }
     }
   }
 }
 
-pub fn Tree.item(self, index: Size) -> read Item<T> {
+pub fn Tree.value(self, index: Size) -> read T {
   require index < @count
 
   match @node {
-    :leaf(items) => items[index]
+    :leaf(leaf) => leaf.value_at(index)
     :branch(children) => {
       (at, inner) = child_at(children, index)
-      children[at].item(inner)
+      children[at].value(inner)
     }
   }
 }
@@ -117,11 +111,7 @@ pub fn Tree.item(self, index: Size) -> read Item<T> {
 pub fn Tree.spread(self, from: Int, first: Int, start: Bytes, edit ripple: Ripple) {
   var end = start
   match @node {
-    :leaf(items) => for at, item in items {
-      power = power_of(item.alignment)
-      if at >= from and power > ripple.tolerance { ripple.reach(first + at, end, power) }
-      end = item.stretch().end_from(end)
-    }
+    :leaf(leaf) => leaf.spread(max(from, 0), first, start, edit ripple)
     :branch(children) => {
       var passed = 0
       for child in children {
@@ -143,7 +133,7 @@ pub fn Tree.checked_end_from(self, index: Size, start: Bytes) -> Bytes? {
 
   var end = start
   match @node {
-    :leaf(items) => for item in items[index..] { end = try item.stretch().checked_end_from(end) }
+    :leaf(leaf) => return leaf.checked_end_from(index, start)
     :branch(children) => {
       (at, inner) = child_at(children, index)
       end = try children[at].checked_end_from(inner, start)
@@ -171,7 +161,7 @@ fn Tree.insert_below(edit self, index: Size, take item: Item<T>) {
   require index <= @count
 
   match edit @node {
-    :leaf(items) => items.insert(index, item)
+    :leaf(leaf) => leaf.insert(index, item)
     :branch(children) => {
       (at, inner) = child_at(children, index)
       children[at].insert_below(inner, item)
@@ -195,7 +185,7 @@ fn Tree.remove_below(edit self, index: Size) -> Item<T> {
   require index < @count
 
   item = match edit @node {
-    :leaf(items) => items.remove(index)
+    :leaf(leaf) => leaf.remove(index)
     :branch(children) => {
       (at, inner) = child_at(children, index)
       removed = children[at].remove_below(inner)
@@ -213,7 +203,7 @@ pub fn Tree.resize(edit self, index: Size, size: Bytes) {
   require index < @count
 
   match edit @node {
-    :leaf(items) => items[index].size = size
+    :leaf(leaf) => leaf.resize(index, size)
     :branch(children) => {
       (at, inner) = child_at(children, index)
       children[at].resize(inner, size)
@@ -227,7 +217,7 @@ pub fn Tree.edit_value(edit self, index: Size, change: fn(edit T)) {
   require index < @count
 
   match edit @node {
-    :leaf(items) => change(edit items[index].value)
+    :leaf(leaf) => change(edit leaf.value_at(index))
     :branch(children) => {
       (at, inner) = child_at(children, index)
       children[at].edit_value(inner, change)
@@ -259,16 +249,24 @@ fn merge_if_sparse<T: Owned>(edit children: List<Tree<T>>, at: Size) {
   if children[at].node.is_sparse() {
     first = if at == 0 { 0 } else { at - 1 }
     second = children.remove(first + 1)
-    children[first].append(second)
+    if children[first].append(second) is some(rest) { children.insert(first + 1, rest) }
     split_if_full(edit children, first)
   }
 }
 
-fn Tree.append(edit self, take sibling: Tree<T>) {
+// Returns half of the items if they're too many for one leaf.
+fn Tree.append(edit self, take sibling: Tree<T>) -> Tree<T>? {
+  var rest: Tree<T>? = none
   match take sibling.node {
     :leaf(more) => {
-      :leaf(items) = edit @node else panic("a leaf's siblings are leaves")
-      items.append(more)
+      :leaf(leaf) = edit @node else panic("a leaf's siblings are leaves")
+      var items = replace(edit leaf.value, Leaf<T>.new()).into_items()
+      items.append(more.value.into_items())
+      if items.size >= 63 {
+        rest = Tree.of(:leaf(Box.of(Leaf.of(items.split_off(items.size / 2)))))
+      }
+
+      leaf.value = Leaf.of(items)
     }
     :branch(more) => {
       :branch(children) = edit @node else panic("a branch's siblings are branches")
@@ -277,12 +275,13 @@ fn Tree.append(edit self, take sibling: Tree<T>) {
   }
 
   (@count, @stretch) = @node.summarize()
+  rest
 }
 
 // Keeps the first half of the top node, and returns the second.
 fn Tree.split(edit self) -> Tree<T> {
   second: Node<T> = match edit @node {
-    :leaf(items) => :leaf(items.split_off(items.size / 2))
+    :leaf(leaf) => :leaf(Box.of(leaf.split_off(leaf.count() / 2)))
     :branch(children) => :branch(children.split_off(children.size / 2))
   }
 
@@ -293,11 +292,7 @@ fn Tree.split(edit self) -> Tree<T> {
 fn Node.summarize(self) -> (Size, Stretch) {
   var stretch = Stretch {}
   match self {
-    :leaf(items) => {
-      for at, item in items { stretch = stretch.then(item.stretch()) }
-
-      (items.size, stretch)
-    }
+    :leaf(leaf) => (leaf.count(), leaf.stretch())
     :branch(children) => {
       var count = 0
       for at, child in children {
@@ -312,14 +307,14 @@ fn Node.summarize(self) -> (Size, Stretch) {
 
 fn Node.is_full(self) -> Bool {
   match self {
-    :leaf(items) => items.size >= leaf_width
+    :leaf(leaf) => leaf.is_full()
     :branch(children) => children.size >= branch_width
   }
 }
 
 fn Node.is_sparse(self) -> Bool {
   match self {
-    :leaf(items) => items.size < leaf_width / 4
+    :leaf(leaf) => leaf.is_sparse()
     :branch(children) => children.size < branch_width / 4
   }
 }
@@ -329,7 +324,7 @@ pub spec fn Tree.items(self) -> [Item<T>] { @node.items() }
 
 spec fn Node.items(self) -> [Item<T>] {
   match self {
-    :leaf(items) => items
+    :leaf(leaf) => leaf.items()
     :branch(children) => children.flat_map(child => child.node.items())
   }
 }
@@ -337,7 +332,7 @@ spec fn Node.items(self) -> [Item<T>] {
 // Whether every subtree has the count and the summary of its items, and no node is too empty.
 pub spec fn Tree.is_valid(self) -> Bool {
   @count == @items().size and @stretch == summary_of(@items()) and match @node {
-    :leaf(_) => true
+    :leaf(leaf) => leaf.is_valid()
     :branch(children) => children.size >= 2 and every child in children {
       child.is_valid()
         and not child.node.is_sparse()
