@@ -115,7 +115,7 @@ pub fn Sequence.each_in<T: Owned, E>(
 ) fails E {
   require index + count <= @count()
 
-  @tree.each(index, index + count, 0, 0, visit)
+  @tree.each(index, index + count, visit)
 }
 
 // Adds an item at the end, which moves nothing.
@@ -149,9 +149,9 @@ pub fn Sequence.insert(edit self, index: Size, take item: Item<T>) -> List<Move>
   }
 
   old_end = @end_before(index)
-  moves = @moves_from(index, 1, item.stretch().end_from(old_end) - old_end)
+  shift = item.stretch().end_from(old_end) - old_end
   @tree.insert(index, item)
-  moves
+  @moves_from(index + 1, shift)
 }
 
 // Changes an item's size, and returns the ranges that moved. The item itself stays where it is.
@@ -166,9 +166,9 @@ pub fn Sequence.resize(edit self, index: Size, size: Bytes) -> List<Move> fails 
   tested claim if succeeds { change.has_moves(result) and change.leaves_first(index + 1) }
 
   if not @has_ample_room(size, 1) { @check_room(index + 1, @offset(index).checked_add(size)) }
-  moves = @moves_from(index + 1, 0, size - @tree.placement(index).size)
+  shift = size - @tree.placement(index).size
   @tree.resize(index, size)
-  moves
+  @moves_from(index + 1, shift)
 }
 
 // Takes an item out, and returns it with the ranges that moved.
@@ -182,8 +182,8 @@ pub fn Sequence.remove(edit self, index: Size) -> (Item<T>, List<Move>) {
   tested claim change.has_moves(result.1) and change.leaves_first(index)
 
   placement = @tree.placement(index)
-  moves = @moves_from(index + 1, -1, -(placement.padding + placement.size))
-  (@tree.remove(index), moves)
+  item = @tree.remove(index)
+  (item, @moves_from(index, -(placement.padding + placement.size)))
 }
 
 // Lets `change` edit an item's value in place.
@@ -207,12 +207,11 @@ fn Sequence.check_room(self, index: Size, new_end: Bytes?) fails TooLarge {
   if @tree.checked_end_from(index, start) is none { fail TooLarge {} }
 }
 
-// Works out an edit's moves before it's made. `index` is the present index of the first item after
-// the edit, `added` is the change in the count, and `shift` is how far the end before it moves.
-fn Sequence.moves_from(self, index: Size, added: Int, shift: Int) -> List<Move> {
+// Works out the moves of an edit that has shifted the end before an index.
+fn Sequence.moves_from(self, index: Size, shift: Int) -> List<Move> {
   var ripple = Ripple.new(shift)
-  @tree.spread(index, added, 0, edit ripple)
-  ripple.into_moves(@count() + added, @end())
+  @tree.spread(index, edit ripple)
+  ripple.into_moves(@count(), @end())
 }
 
 // Returns where the items before an index end.

@@ -35,12 +35,6 @@ pub spec fn is_placed<T: Owned>(at: Placement, items: [Item<T>], first: Int, sta
     and at.padding == at.offset - end_of(items[..index], start)
 }
 
-// The items' own summaries, joined one by one.
-pub spec fn summary_of<T: Owned>(items: [Item<T>]) -> Stretch {
-  if items.size == 0 { return Stretch {} }
-  summary_of(items[..items.size - 1]).then(items[items.size - 1].stretch())
-}
-
 // Whether a summary ends where the items do, from any start that leaves room for them, and has an
 // alignment that's as strict as any of theirs.
 pub spec fn summarizes<T: Owned>(stretch: Stretch, items: [Item<T>]) -> Bool {

@@ -26,6 +26,7 @@ pub inline fn Leaf.stretch(self) -> Stretch { @before(width - 1) }
 // merging a leaf every time.
 pub fn Leaf.is_full(self) -> Bool { @count() == width - 1 }
 pub fn Leaf.is_sparse(self) -> Bool { @count() < width / 4 }
+pub fn Leaf.is_crowded(count: Size) -> Bool { count > width * 3 / 4 }
 
 pub fn Leaf.value_at(self, slot: Size) -> edit T { @values[slot] }
 
@@ -34,9 +35,7 @@ pub inline fn Leaf.placement(self, slot: Size, first: Size, start: Bytes) -> Pla
 }
 
 // Returns the placement of the first item that ends after the offset.
-pub simd fn Leaf.search(self, offset: Bytes, first: Size, start: Bytes) -> Placement {
-  simd512.enable()
-
+pub inline fn Leaf.search(self, offset: Bytes, first: Size, start: Bytes) -> Placement {
   // The last item is shifted by the start as most others are, so the guess is seldom off.
   shift = @stretch().end_from(start) - @starts.last()
   var slot = min(@starts.count_up_to(max(offset - shift, 0)), @count()) - 1
@@ -70,7 +69,7 @@ pub fn Leaf.each<T: Owned, E>(
 }
 
 // Takes the ripple across the items from a slot on.
-pub simd fn Leaf.spread(self, from: Size, first: Int, start: Bytes, edit ripple: Ripple) {
+pub simd fn Leaf.spread(self, from: Size, first: Size, start: Bytes, edit ripple: Ripple) {
   simd512.enable()
   var slot = @powers.next_over(from, ripple.tolerance)
   while slot < @count() {
@@ -115,14 +114,6 @@ pub simd fn Leaf.remove(edit self, slot: Size) -> Item<T> {
 pub simd fn Leaf.resize(edit self, slot: Size, size: Bytes) {
   simd512.enable()
   @settle(slot + 1, @before(slot).then(Stretch { size, alignment: @shape(slot).alignment }))
-}
-
-// Keeps the items before a slot, and returns the rest.
-pub fn Leaf.split_off(edit self, slot: Size) -> Leaf<T> {
-  var items = replace(edit self, Leaf<T>.new()).into_items()
-  rest = Leaf.of(items.split_off(slot))
-  self = Leaf.of(items)
-  rest
 }
 
 pub fn Leaf.of(take items: List<Item<T>>) -> Leaf<T> {

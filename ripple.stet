@@ -20,40 +20,40 @@ pub type Ripple {
 
   // Where the open move begins.
   index: Size = 0,
-  old_offset: Bytes = 0,
+  new_offset: Bytes = 0,
 
   moves: List<Move> = [],
 }
 
 internal fn Ripple.new(shift: Int) -> Ripple { Ripple { shift } }
 
-// Takes the ripple to an item whose power is over its tolerance, which begins a new move. `old_end`
-// is where the item before that one used to end.
-internal fn Ripple.reach(edit self, index: Size, old_end: Bytes, power: Power) {
-  @close_move(index, old_end)
+// Takes the ripple to an item whose power is over its tolerance, which begins a new move. `new_end`
+// is where the item before that one ends after the edit.
+internal fn Ripple.reach(edit self, index: Size, new_end: Bytes, power: Power) {
+  @close_move(index, new_end)
   @index = index
-  @old_offset = align_to(old_end, power)
-  @shift = align_to(old_end + @shift, power) - @old_offset
+  @new_offset = align_to(new_end, power)
+  @shift = @new_offset - align_to(new_end - @shift, power)
   @tolerance = i8(@shift.trailing_zeros())
 }
 
 // Returns the moves in an order in which they can be copied within one buffer. They all go the same
 // way, and those that go forward have to start from the far end.
-internal fn Ripple.into_moves(take self, count: Size, old_end: Bytes) -> List<Move> {
+internal fn Ripple.into_moves(take self, count: Size, new_end: Bytes) -> List<Move> {
   var ripple = take self
-  if ripple.shift != 0 { ripple.close_move(count, old_end) }
+  if ripple.shift != 0 { ripple.close_move(count, new_end) }
   var moves = take ripple.moves
   if moves.size > 1 and moves[0].new_offset > moves[0].old_offset { moves.reverse() }
   moves
 }
 
-fn Ripple.close_move(edit self, next_index: Size, old_end: Bytes) {
+fn Ripple.close_move(edit self, next_index: Size, new_end: Bytes) {
   if @tolerance < 0 { return }
   @moves.push(Move {
     index: @index,
     count: next_index - @index,
-    old_offset: @old_offset,
-    new_offset: @old_offset + @shift,
-    size: old_end - @old_offset,
+    old_offset: @new_offset - @shift,
+    new_offset: @new_offset,
+    size: new_end - @new_offset,
   })
 }

@@ -1,127 +1,94 @@
-// A B-tree of items, in which every subtree keeps its count and its summary. No offset is stored,
-// so an edit only touches the nodes on one path.
+// A B-tree of items. Each node is laid out as if it started at 0, and can say where its entries are
+// for any other start. So an edit only changes the nodes on one path.
+//
+// Below, `first` is the index of a node's first item, and `start` is where the one before it ends.
 
+import cpu/simd512
+import ./directory { Directory, width }
 import ./item { Item, Placement }
-import ./layout { summary_of }
 import ./leaf { Leaf }
 import ./ripple { Ripple }
-import ./stretch { Bytes, Stretch, power_of }
+import ./stretch { Bytes, Stretch }
 
-// A node is split when it has this many entries. Among widths from 8 to 64, these timed best.
-// It's merged when it has under a quarter as many, and not half, so that an insert and a removal in
-// turn can't split and merge it every time.
-const branch_width = 16
+// `root` always has one node.
+pub type Tree<T: Owned> { pub readonly count: Size, pub readonly stretch: Stretch, root: Nodes<T> }
 
-pub type Tree<T: Owned> { pub readonly count: Size, pub readonly stretch: Stretch, node: Node<T> }
+// Siblings lie side by side, so that a child's address follows from its slot with no pointer to
+// read.
+type Nodes<T: Owned> = leaves(List<Leaf<T>>) | branches(List<Branch<T>>)
 
-type Node<T: Owned> = leaf(Box<Leaf<T>>) | branch(List<Tree<T>>)
+type Branch<T: Owned> { children: Nodes<T>, directory: Directory }
 
-pub fn Tree.new() -> Tree<T> { Tree.of(:leaf(Box.of(Leaf<T>.new()))) }
-
-fn Tree.of(take node: Node<T>) -> Tree<T> {
-  (count, stretch) = node.summarize()
-  Tree { count, stretch, node }
+pub fn Tree.new() -> Tree<T> {
+  Tree { count: 0, stretch: Stretch {}, root: :leaves([Leaf<T>.new()]) }
 }
 
-pub fn Tree.placement(self, index: Size) -> Placement {
-  require index < @count
-
-  @placement_from(index, first: 0, start: 0)
-}
-
-// `first` is the index of this subtree's first item, and `start` is where the one before it ends.
-fn Tree.placement_from(self, index: Size, first: Size, start: Bytes) -> Placement {
-  var end = start
-  match @node {
-    :leaf(leaf) => leaf.placement(index - first, first, start)
-    :branch(children) => {
-      var at = 0, passed = first
-      while index >= passed + children[at].count {
-        passed += children[at].count
-        end = children[at].stretch.end_from(end)
-        at += 1
-      }
-
-      children[at].placement_from(index, passed, end)
-    }
-  }
+pub simd fn Tree.placement(self, index: Size) -> Placement {
+  simd512.enable()
+  (leaf, first, start) = @descend((directory, first, _) => directory.slot_of(index - first))
+  leaf.placement(index - first, first, start)
 }
 
 // Returns the placement of the first item that ends after the offset. The offset is either in that
 // item or in the padding before it.
-pub fn Tree.first_ending_after(self, offset: Bytes) -> Placement {
-  require offset < @stretch.end_from(0)
-
-  @search_from(offset, first: 0, start: 0)
+pub simd fn Tree.first_ending_after(self, offset: Bytes) -> Placement {
+  simd512.enable()
+  (leaf, first, start) = @descend((directory, _, start) => directory.search(offset, start))
+  leaf.search(offset, first, start)
 }
 
-fn Tree.search_from(self, offset: Bytes, first: Size, start: Bytes) -> Placement {
-  var index = first, end = start
-  match @node {
-    :leaf(leaf) => return leaf.search(offset, first, start)
-    :branch(children) => for at, child in children {
-      child_end = child.stretch.end_from(end)
-      if child_end > offset { return child.search_from(offset, index, end) }
-      index += child.count
-      end = child_end
-    }
-  }
-
-  panic("a subtree's last item ends where its summary says")
+pub simd fn Tree.value(self, index: Size) -> read T {
+  simd512.enable()
+  (leaf, first, _) = @descend((directory, first, _) => directory.slot_of(index - first))
+  leaf.value_at(index - first)
 }
 
-// Calls `visit` with each item whose index is in `from..to`, in order.
-pub fn Tree.each<T: Owned, E>(
+// Follows the slots that `choose` returns, and returns the leaf with its first index and its start.
+inline fn Tree.descend(
   self,
-  from: Size,
-  to: Size,
-  first: Size,
-  start: Bytes,
-  visit: fn(Placement, T) fails E,
-) fails E {
-  match @node {
-    :leaf(leaf) => leaf.each(max(from - first, 0), min(to - first, @count), first, start, visit)
-    :branch(children) => {
-      var index = first, end = start
-      for child in children {
-        if index >= to { return }
-        if index + child.count > from { child.each(from, to, index, end, visit) }
-        index += child.count
-        end = child.stretch.end_from(end)
+  choose: fn(Directory, Size, Bytes) -> Size,
+) -> (read Leaf<T>, Size, Bytes) {
+  var nodes: read Nodes<T> = @root, slot = 0, first = 0, start = 0
+  loop {
+    match nodes {
+      :leaves(leaves) => return (leaves[slot], first, start)
+      :branches(branches) => {
+        branch = branches[slot]
+        slot = choose(branch.directory, first, start)
+        first += branch.directory.first(slot)
+        start = branch.directory.before(slot).end_from(start)
+        nodes = branch.children
       }
     }
   }
 }
 
-pub fn Tree.value(self, index: Size) -> read T {
-  require index < @count
-
-  match @node {
-    :leaf(leaf) => leaf.value_at(index)
-    :branch(children) => {
-      (at, inner) = child_at(children, index)
-      children[at].value(inner)
-    }
+// Visits the items whose indexes are in `from..to`, in order.
+pub fn Tree.each<T: Owned, E>(self, from: Size, to: Size, visit: fn(Placement, T) fails E) fails E {
+  var index = from
+  while index < to {
+    (leaf, first, start) = @leaf_of(index)
+    leaf.each(index - first, min(to - first, leaf.count()), first, start, visit)
+    index = first + leaf.count()
   }
 }
 
-// Takes the ripple across the items from `from` on. Apart from the path to that item, it only looks
-// inside a subtree where a move begins. `first` is the index that this subtree's first item will
-// have after the edit, and `start` is where the one before it ends now.
-pub fn Tree.spread(self, from: Int, first: Int, start: Bytes, edit ripple: Ripple) {
-  var end = start
-  match @node {
-    :leaf(leaf) => leaf.spread(max(from, 0), first, start, edit ripple)
-    :branch(children) => {
-      var passed = 0
-      for child in children {
-        if passed + child.count > from and power_of(child.stretch.alignment) > ripple.tolerance {
-          child.spread(from - passed, first + passed, end, edit ripple)
-        }
+simd fn Tree.leaf_of(self, index: Size) -> (read Leaf<T>, Size, Bytes) {
+  simd512.enable()
+  @descend((directory, first, _) => directory.slot_of(index - first))
+}
 
-        passed += child.count
-        end = child.stretch.end_from(end)
-      }
+pub fn Tree.edit_value(edit self, index: Size, change: fn(edit T)) {
+  @root.edit_value(0, index, change)
+}
+
+fn Nodes.edit_value(edit self, at: Size, index: Size, change: fn(edit T)) {
+  match edit self {
+    :leaves(leaves) => change(edit leaves[at].value_at(index))
+    :branches(branches) => {
+      edit branch = branches[at]
+      slot = branch.directory.slot_of(index)
+      branch.children.edit_value(slot, index - branch.directory.first(slot), change)
     }
   }
 }
@@ -129,214 +96,218 @@ pub fn Tree.spread(self, from: Int, first: Int, start: Bytes, edit ripple: Rippl
 // Returns where the items from an index on would end if those before them ended at `start`, or none
 // if that's past the largest Int.
 pub fn Tree.checked_end_from(self, index: Size, start: Bytes) -> Bytes? {
-  require index <= @count
+  if index == @count { start } else { @root.checked_end_from(0, index, start) }
+}
 
-  var end = start
-  match @node {
-    :leaf(leaf) => return leaf.checked_end_from(index, start)
-    :branch(children) => {
-      (at, inner) = child_at(children, index)
-      end = try children[at].checked_end_from(inner, start)
-      for child in children[at + 1..] { end = try child.stretch.checked_end_from(end) }
+fn Nodes.checked_end_from(self, at: Size, index: Size, start: Bytes) -> Bytes? {
+  match self {
+    :leaves(leaves) => leaves[at].checked_end_from(index, start)
+    :branches(branches) => {
+      Branch { children, directory } = branches[at]
+      slot = directory.slot_of(index)
+      var end = try children.checked_end_from(slot, index - directory.first(slot), start)
+      for (_, stretch) in children.summaries()[slot + 1..] {
+        end = try stretch.checked_end_from(end)
+      }
+
+      end
     }
   }
+}
 
-  end
+// Takes the ripple across the items from an index on.
+pub fn Tree.spread(self, index: Size, edit ripple: Ripple) {
+  if index < @count { @root.spread(0, index, 0, 0, edit ripple) }
+}
+
+// Apart from the path to the index, this only looks inside a child where a move begins.
+simd fn Nodes.spread(self, at: Size, index: Size, first: Size, start: Bytes, edit ripple: Ripple) {
+  simd512.enable()
+  match self {
+    :leaves(leaves) => leaves[at].spread(max(index - first, 0), first, start, edit ripple)
+    :branches(branches) => {
+      Branch { children, directory } = branches[at]
+      var slot = directory.next_over(directory.slot_of(max(index - first, 0)), ripple.tolerance)
+      while slot < children.size() {
+        child_start = directory.before(slot).end_from(start)
+        children.spread(slot, index, first + directory.first(slot), child_start, edit ripple)
+        slot = directory.next_over(slot + 1, ripple.tolerance)
+      }
+    }
+  }
 }
 
 // The caller has to have checked that the items will still fit in an Int.
 pub fn Tree.insert(edit self, index: Size, take item: Item<T>) {
-  require index <= @count
-
-  @insert_below(index, item)
-  if @node.is_full() {
-    second = @split()
-    first = replace(edit self, Tree<T>.new())
-    self = Tree.of(:branch([first, second]))
-  }
-}
-
-// This may leave the subtree's top node full, for its parent to split.
-fn Tree.insert_below(edit self, index: Size, take item: Item<T>) {
-  require index <= @count
-
-  match edit @node {
-    :leaf(leaf) => leaf.insert(index, item)
-    :branch(children) => {
-      (at, inner) = child_at(children, index)
-      children[at].insert_below(inner, item)
-      split_if_full(edit children, at)
-    }
-  }
-
-  (@count, @stretch) = @node.summarize()
+  var new: Item<T>? = item
+  @change(min(index, @count - 1), 1, (edit leaf, first) => {
+    leaf.insert(index - first, new.take() else panic("an edit reaches one leaf"))
+  })
 }
 
 pub fn Tree.remove(edit self, index: Size) -> Item<T> {
-  require index < @count
-
-  item = @remove_below(index)
-  if edit @node is :branch(children) and children.size == 1 { self = children.remove(0) }
-  item
-}
-
-// This may leave the subtree's top node sparse, for its parent to merge.
-fn Tree.remove_below(edit self, index: Size) -> Item<T> {
-  require index < @count
-
-  item = match edit @node {
-    :leaf(leaf) => leaf.remove(index)
-    :branch(children) => {
-      (at, inner) = child_at(children, index)
-      removed = children[at].remove_below(inner)
-      merge_if_sparse(edit children, at)
-      removed
-    }
-  }
-
-  (@count, @stretch) = @node.summarize()
-  item
+  var removed: Item<T>? = none
+  @change(index, -1, (edit leaf, first) => { removed = leaf.remove(index - first) })
+  removed else panic("an edit reaches one leaf")
 }
 
 // The caller has to have checked that the items will still fit in an Int.
 pub fn Tree.resize(edit self, index: Size, size: Bytes) {
-  require index < @count
+  @change(index, 0, (edit leaf, first) => leaf.resize(index - first, size))
+}
 
-  match edit @node {
-    :leaf(leaf) => leaf.resize(index, size)
-    :branch(children) => {
-      (at, inner) = child_at(children, index)
-      children[at].resize(inner, size)
+// Has `apply` edit the leaf that has the item at an index, which adds `added` items to it.
+inline fn Tree.change(edit self, index: Int, added: Int, apply: fn(edit Leaf<T>, Size)) {
+  @stretch = @root.change(0, index, 0, added, apply)
+  @count += added
+  if @root.is_full(0) {
+    @root.regroup(0, 1)
+    @root = :branches([Branch.of(replace(edit @root, :leaves([])))])
+  } else if edit @root is :branches(branches) and branches[0].children.size() == 1 {
+    @root = branches.remove(0).children
+  }
+}
+
+// Returns the node's new summary. It may be left full or sparse, for its parent to regroup.
+simd fn Nodes.change(
+  edit self,
+  at: Size,
+  index: Int,
+  first: Size,
+  added: Int,
+  apply: fn(edit Leaf<T>, Size),
+) -> Stretch {
+  simd512.enable()
+  match edit self {
+    :leaves(leaves) => {
+      apply(edit leaves[at], first)
+      leaves[at].stretch()
     }
-  }
-
-  (@count, @stretch) = @node.summarize()
-}
-
-pub fn Tree.edit_value(edit self, index: Size, change: fn(edit T)) {
-  require index < @count
-
-  match edit @node {
-    :leaf(leaf) => change(edit leaf.value_at(index))
-    :branch(children) => {
-      (at, inner) = child_at(children, index)
-      children[at].edit_value(inner, change)
-    }
-  }
-}
-
-// Returns which child has the item at an index, and its index there. The index just past the last
-// item belongs to the last child.
-fn child_at<T: Owned>(children: [Tree<T>], index: Size) -> (Size, Size) {
-  var at = 0, inner = index
-  while at < children.size - 1 and inner >= children[at].count {
-    inner -= children[at].count
-    at += 1
-  }
-
-  (at, inner)
-}
-
-fn split_if_full<T: Owned>(edit children: List<Tree<T>>, at: Size) {
-  if children[at].node.is_full() {
-    second = children[at].split()
-    children.insert(at + 1, second)
-  }
-}
-
-// Joins a sparse child to a neighbor, and divides the two evenly if they don't fit in one node.
-fn merge_if_sparse<T: Owned>(edit children: List<Tree<T>>, at: Size) {
-  if children[at].node.is_sparse() {
-    first = if at == 0 { 0 } else { at - 1 }
-    second = children.remove(first + 1)
-    if children[first].append(second) is some(rest) { children.insert(first + 1, rest) }
-    split_if_full(edit children, first)
-  }
-}
-
-// Returns half of the items if they're too many for one leaf.
-fn Tree.append(edit self, take sibling: Tree<T>) -> Tree<T>? {
-  var rest: Tree<T>? = none
-  match take sibling.node {
-    :leaf(more) => {
-      :leaf(leaf) = edit @node else panic("a leaf's siblings are leaves")
-      var items = replace(edit leaf.value, Leaf<T>.new()).into_items()
-      items.append(more.value.into_items())
-      if items.size >= 63 {
-        rest = Tree.of(:leaf(Box.of(Leaf.of(items.split_off(items.size / 2)))))
+    :branches(branches) => {
+      edit branch = branches[at]
+      slot = branch.directory.slot_of(index - first)
+      child =
+        branch.children.change(slot, index, first + branch.directory.first(slot), added, apply)
+      if added != 0 { branch.directory.add_items(slot, added) }
+      branch.directory.settle(slot, child, branch.children.size())
+      if added > 0 and branch.children.is_full(slot) {
+        branch.regroup(slot, slot + 1)
+      } else if added < 0 and branch.children.is_sparse(slot) {
+        branch.regroup(max(slot - 1, 0), max(slot + 1, 2))
       }
 
-      leaf.value = Leaf.of(items)
-    }
-    :branch(more) => {
-      :branch(children) = edit @node else panic("a branch's siblings are branches")
-      children.append(more)
+      branch.directory.stretch()
     }
   }
-
-  (@count, @stretch) = @node.summarize()
-  rest
 }
 
-// Keeps the first half of the top node, and returns the second.
-fn Tree.split(edit self) -> Tree<T> {
-  second: Node<T> = match edit @node {
-    :leaf(leaf) => :leaf(Box.of(leaf.split_off(leaf.count() / 2)))
-    :branch(children) => :branch(children.split_off(children.size / 2))
-  }
-
-  (@count, @stretch) = @node.summarize()
-  Tree.of(second)
+fn Branch.of(take children: Nodes<T>) -> Branch<T> {
+  directory = Directory.of(children.summaries())
+  Branch { children, directory }
 }
 
-fn Node.summarize(self) -> (Size, Stretch) {
-  var stretch = Stretch {}
-  match self {
-    :leaf(leaf) => (leaf.count(), leaf.stretch())
-    :branch(children) => {
-      var count = 0
-      for at, child in children {
-        count += child.count
-        stretch = stretch.then(child.stretch)
+fn Branch.regroup(edit self, from: Size, to: Size) {
+  @children.regroup(from, to)
+  @directory = Directory.of(@children.summaries())
+}
+
+// Makes one node of those in `from..to`, or two even ones if it would be over three quarters full.
+fn Nodes.regroup(edit self, from: Size, to: Size) {
+  match edit self {
+    :leaves(leaves) => {
+      var items = List<Item<T>>()
+      for _ in from..to { items.append(leaves.remove(from).into_items()) }
+      if Leaf<T>.is_crowded(items.size) {
+        leaves.insert(from, Leaf.of(items.split_off(items.size / 2)))
       }
 
-      (count, stretch)
+      leaves.insert(from, Leaf.of(items))
+    }
+    :branches(branches) => {
+      var children = branches.remove(from).children
+      for _ in from + 1..to { children.append(branches.remove(from).children) }
+      if children.size() > width * 3 / 4 {
+        branches.insert(from, Branch.of(children.split_off(children.size() / 2)))
+      }
+
+      branches.insert(from, Branch.of(children))
     }
   }
 }
 
-fn Node.is_full(self) -> Bool {
+fn Nodes.size(self) -> Size {
   match self {
-    :leaf(leaf) => leaf.is_full()
-    :branch(children) => children.size >= branch_width
+    :leaves(leaves) => leaves.size
+    :branches(branches) => branches.size
   }
 }
 
-fn Node.is_sparse(self) -> Bool {
+fn Nodes.is_full(self, at: Size) -> Bool {
   match self {
-    :leaf(leaf) => leaf.is_sparse()
-    :branch(children) => children.size < branch_width / 4
+    :leaves(leaves) => leaves[at].is_full()
+    :branches(branches) => branches[at].children.size() == width - 1
+  }
+}
+
+fn Nodes.is_sparse(self, at: Size) -> Bool {
+  match self {
+    :leaves(leaves) => leaves[at].is_sparse()
+    :branches(branches) => branches[at].children.size() < width / 4
+  }
+}
+
+// Returns each node's count and summary.
+fn Nodes.summaries(self) -> List<(Size, Stretch)> {
+  match self {
+    :leaves(leaves) => leaves.map(leaf => (leaf.count(), leaf.stretch()))
+    :branches(branches) =>
+      branches.map(branch => (branch.directory.count(), branch.directory.stretch()))
+  }
+}
+
+fn Nodes.split_off(edit self, at: Size) -> Nodes<T> {
+  match edit self {
+    :leaves(leaves) => :leaves(leaves.split_off(at))
+    :branches(branches) => :branches(branches.split_off(at))
+  }
+}
+
+fn Nodes.append(edit self, take cousins: Nodes<T>) {
+  match take cousins {
+    :leaves(more) => {
+      :leaves(leaves) = edit self else panic("every leaf is at the same depth")
+      leaves.append(more)
+    }
+    :branches(more) => {
+      :branches(branches) = edit self else panic("every leaf is at the same depth")
+      branches.append(more)
+    }
   }
 }
 
 // All the items, in order.
-pub spec fn Tree.items(self) -> [Item<T>] { @node.items() }
+pub spec fn Tree.items(self) -> [Item<T>] { @root.items() }
 
-spec fn Node.items(self) -> [Item<T>] {
+spec fn Nodes.items(self) -> [Item<T>] {
   match self {
-    :leaf(leaf) => leaf.items()
-    :branch(children) => children.flat_map(child => child.node.items())
+    :leaves(leaves) => leaves.flat_map(leaf => leaf.items())
+    :branches(branches) => branches.flat_map(branch => branch.children.items())
   }
 }
 
-// Whether every subtree has the count and the summary of its items, and no node is too empty.
+// Whether every node has the counts and summaries of what's in it, and none is full or too empty.
 pub spec fn Tree.is_valid(self) -> Bool {
-  @count == @items().size and @stretch == summary_of(@items()) and match @node {
-    :leaf(leaf) => leaf.is_valid()
-    :branch(children) => children.size >= 2 and every child in children {
-      child.is_valid()
-        and not child.node.is_sparse()
-        and (child.node is :leaf(_)) == (children[0].node is :leaf(_))
+  @root.is_valid() and @root.summaries() == [(@count, @stretch)]
+}
+
+spec fn Nodes.is_valid(self) -> Bool {
+  match self {
+    :leaves(leaves) => every leaf in leaves { leaf.is_valid() }
+    :branches(branches) => every branch in branches {
+      2 <= branch.children.size() < width - 1
+        and branch.children.is_valid()
+        and (every at in 0..branch.children.size() { not branch.children.is_sparse(at) })
+        and identical(branch.directory, Directory.of(branch.children.summaries()))
     }
   }
 }

@@ -3,12 +3,21 @@ import random
 // Returns the height. Every leaf is at one depth and no node below the root is sparse, which is
 // what keeps the height logarithmic.
 fn checked_height(tree: Tree<Int>) -> Int {
-  expect not tree.node.is_full()
-  expect (tree.count, tree.stretch) == tree.node.summarize()
-  :branch(children) = tree.node else return 1
+  expect tree.root.summaries() == [(tree.count, tree.stretch)]
+  height_of(tree.root, 0)
+}
 
-  expect children.size >= 2 and not children.any(child => child.node.is_sparse())
-  heights = children.map(child => checked_height(child))
+fn height_of(nodes: Nodes<Int>, at: Size) -> Int {
+  expect not nodes.is_full(at)
+  :branches(branches) = nodes else return 1
+
+  Branch { children, directory } = branches[at]
+  expect children.size() >= 2 and directory == Directory.of(children.summaries())
+  heights = List.filled_by(children.size(), slot => {
+    expect not children.is_sparse(slot)
+    height_of(children, slot)
+  })
+
   expect heights.all(height => height == heights[0])
   heights[0] + 1
 }
@@ -31,14 +40,14 @@ test "the tree stays balanced and in order, wherever it grows and shrinks" {
     index = grows.index_below(tree.count + 1, edit rng)
     tree.insert(index, Item { size: value % 7, alignment: 1 << (value % 5), value })
     values.insert(index, value)
-    if value % 50 == 0 { expect checked_height(tree) <= 4 }
+    if value % 50 == 0 { expect checked_height(tree) <= 3 }
   }
 
-  expect checked_height(tree) == 4
+  expect checked_height(tree) == 3
   while tree.count > 0 {
     index = shrinks.index_below(tree.count, edit rng)
     expect tree.remove(index).value == values.remove(index)
-    if tree.count % 50 == 0 { expect checked_height(tree) <= 4 }
+    if tree.count % 50 == 0 { expect checked_height(tree) <= 3 }
   }
 
   expect checked_height(tree) == 1
