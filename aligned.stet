@@ -8,7 +8,7 @@ pub module
 import ./change { Change }
 import ./item as items
 import ./layout { differ_in_value, end_of, is_placed, offset_of, with_inserted, with_resized }
-import ./ripple { Ripple }
+import ./ripple
 import ./stretch
 import ./tree { Tree }
 
@@ -126,7 +126,7 @@ pub fn Sequence.push(edit self, take item: Item<T>) fails TooLarge {
   tested claim fails == (end_of(after, 0) > Int.max_value())
 
   if item.stretch().checked_end_from(@end()) is none { fail TooLarge {} }
-  @tree.insert(@count(), item)
+  _ = @tree.insert(@count(), item)
 }
 
 // Adds an item before the one at `index`, or at the end, and returns the ranges that moved.
@@ -148,10 +148,7 @@ pub fn Sequence.insert(edit self, index: Size, take item: Item<T>) -> List<Move>
     @check_room(index, item.stretch().checked_end_from(@end_before(index)))
   }
 
-  old_end = @end_before(index)
-  shift = item.stretch().end_from(old_end) - old_end
   @tree.insert(index, item)
-  @moves_from(index + 1, shift)
 }
 
 // Changes an item's size, and returns the ranges that moved. The item itself stays where it is.
@@ -166,9 +163,7 @@ pub fn Sequence.resize(edit self, index: Size, size: Bytes) -> List<Move> fails 
   tested claim if succeeds { change.has_moves(result) and change.leaves_first(index + 1) }
 
   if not @has_ample_room(size, 1) { @check_room(index + 1, @offset(index).checked_add(size)) }
-  shift = size - @tree.placement(index).size
   @tree.resize(index, size)
-  @moves_from(index + 1, shift)
 }
 
 // Takes an item out, and returns it with the ranges that moved.
@@ -181,9 +176,7 @@ pub fn Sequence.remove(edit self, index: Size) -> (Item<T>, List<Move>) {
   tested claim identical(result.0, before[index]) and identical(@items(), change.after)
   tested claim change.has_moves(result.1) and change.leaves_first(index)
 
-  placement = @tree.placement(index)
-  item = @tree.remove(index)
-  (item, @moves_from(index, -(placement.padding + placement.size)))
+  @tree.remove(index)
 }
 
 // Lets `change` edit an item's value in place.
@@ -205,13 +198,6 @@ fn Sequence.has_ample_room(self, size: Bytes, alignment: Alignment) -> Bool {
 fn Sequence.check_room(self, index: Size, new_end: Bytes?) fails TooLarge {
   start = new_end else fail TooLarge {}
   if @tree.checked_end_from(index, start) is none { fail TooLarge {} }
-}
-
-// Works out the moves of an edit that has shifted the end before an index.
-fn Sequence.moves_from(self, index: Size, shift: Int) -> List<Move> {
-  var ripple = Ripple.new(shift)
-  @tree.spread(index, edit ripple)
-  ripple.into_moves(@count(), @end())
 }
 
 // Returns where the items before an index end.

@@ -2,7 +2,7 @@
 
 import masks
 import ./powers { Powers }
-import ./stretch { Bytes, Stretch, power_of, shift_from }
+import ./stretch { Bytes, Power, Stretch, power_of, shift_from }
 
 // A branch has fewer children than this.
 pub const width = 32
@@ -74,8 +74,16 @@ pub inline fn Directory.add_items(edit self, slot: Size, added: Int) {
   }
 }
 
-// Notes a child's new summary, and lays out the later ones again, as `Leaf.settle` does its items.
-pub inline fn Directory.settle(edit self, changed: Size, child: Stretch, size: Size) {
+// Notes a child's new summary, lays out the later ones again as `Leaf.settle` does its items, and
+// returns the branch's new summary. Every later child that the ripple may have to enter is passed
+// to `visit`, as its power, its slot, its first index and the summary of the children before it.
+pub inline fn Directory.settle(
+  edit self,
+  changed: Size,
+  child: Stretch,
+  size: Size,
+  visit: fn(Power, Size, Size, Stretch),
+) -> Stretch {
   before = @before(changed)
   var through = before.then(child)
   @powers.set(changed, power_of(child.alignment))
@@ -88,16 +96,21 @@ pub inline fn Directory.settle(edit self, changed: Size, child: Stretch, size: S
   while slot < size {
     (start, power, slack) = (@starts[slot], @powers.at(slot), @slacks[slot])
     padding = Stretch { alignment: 1 << Int(power), slack }
-    padded = Stretch { ..through, size: start + shift }.then(padding)
+    through.size = start + shift
+    visit(power, slot, @firsts[slot], through)
+    padded = through.then(padding)
     @powers.note(slot, through, padded)
-    through = padded
+    through = copy padded
     shift = padded.size - padding.end_from(start)
     fill_from(edit shifts, slot + 1, shift)
     slot = @powers.next_over(slot + 1, power)
   }
 
+  through.size = @starts[width - 1] + shift
+
   // No start is past the sequence's end, which is known to fit.
   for k in 0..width { @starts[k] = @starts[k] +% shifts[k] }
+  through
 }
 
 inline fn fill_from(edit shifts: [Int; width], slot: Size, shift: Int) {

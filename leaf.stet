@@ -4,7 +4,6 @@
 // In its methods, `first` is the index of the leaf's first item, and `start` is where the item
 // before that one ends.
 
-import cpu/simd512
 import ./item { Item, Placement }
 import ./powers { Powers }
 import ./ripple { Ripple }
@@ -68,10 +67,9 @@ pub fn Leaf.each<T: Owned, E>(
   }
 }
 
-// Takes the ripple across the items from a slot on.
-pub simd fn Leaf.spread(self, from: Size, first: Size, start: Bytes, edit ripple: Ripple) {
-  simd512.enable()
-  var slot = @powers.next_over(from, ripple.tolerance)
+// Takes the ripple across the whole leaf.
+pub inline fn Leaf.spread(self, first: Size, start: Bytes, edit ripple: Ripple) {
+  var slot = @powers.next_over(0, ripple.tolerance)
   while slot < @count() {
     ripple.reach(first + slot, @before(slot).end_from(start), @powers.at(slot))
     slot = @powers.next_over(slot + 1, ripple.tolerance)
@@ -86,10 +84,17 @@ pub fn Leaf.checked_end_from(self, from: Size, start: Bytes) -> Bytes? {
   end
 }
 
-pub simd fn Leaf.insert(edit self, slot: Size, take item: Item<T>) {
+// Each edit starts the ripple and takes it across the leaf, and returns the leaf's new summary.
+pub inline fn Leaf.insert(
+  edit self,
+  slot: Size,
+  take item: Item<T>,
+  first: Size,
+  start: Bytes,
+  edit ripple: Ripple,
+) -> Stretch {
   require not @is_full()
 
-  simd512.enable()
   before = @before(slot)
   through = before.then(item.stretch())
   @powers.insert(slot, power_of(item.alignment))
@@ -97,28 +102,51 @@ pub simd fn Leaf.insert(edit self, slot: Size, take item: Item<T>) {
   @powers.note(slot, before, through)
   @starts.repeat(slot)
   @values.insert(slot, take item.value)
-  @settle(slot + 1, through)
+  @settle(slot + 1, before, through, first, start, edit ripple)
 }
 
-pub simd fn Leaf.remove(edit self, slot: Size) -> Item<T> {
-  simd512.enable()
-  before = @before(slot)
-  shape = @shape(slot)
+pub inline fn Leaf.remove(
+  edit self,
+  slot: Size,
+  first: Size,
+  start: Bytes,
+  edit ripple: Ripple,
+) -> (Item<T>, Stretch) {
+  (before, through, shape) = (@before(slot), @before(slot + 1), @shape(slot))
   @powers.remove(slot)
   @starts.remove(slot)
-  value = @values.remove(slot)
-  @settle(slot, before)
-  Item { size: shape.size, alignment: shape.alignment, value }
+  item = Item { size: shape.size, alignment: shape.alignment, value: @values.remove(slot) }
+  (item, @settle(slot, through, before, first, start, edit ripple))
 }
 
-pub simd fn Leaf.resize(edit self, slot: Size, size: Bytes) {
-  simd512.enable()
-  @settle(slot + 1, @before(slot).then(Stretch { size, alignment: @shape(slot).alignment }))
+pub inline fn Leaf.resize(
+  edit self,
+  slot: Size,
+  size: Bytes,
+  first: Size,
+  start: Bytes,
+  edit ripple: Ripple,
+) -> Stretch {
+  through = @before(slot + 1)
+  resized = Stretch { ..through, size: align_to(@starts.at(slot), @powers.at(slot)) + size }
+  @settle(slot + 1, through, resized, first, start, edit ripple)
 }
 
 pub fn Leaf.of(take items: List<Item<T>>) -> Leaf<T> {
-  var leaf = Leaf<T>.new()
-  for item in take items { leaf.insert(leaf.count(), item) }
+  require items.size < width
+
+  var leaf = Leaf<T>.new(), before = Stretch {}
+  leaf.values.reserve_exact(items.size)
+  for slot, item in take items {
+    through = before.then(item.stretch())
+    leaf.powers.set(slot, power_of(item.alignment))
+    leaf.powers.note(slot, before, through)
+    leaf.starts.set(slot + 1, through.size)
+    leaf.values.push(take item.value)
+    before = through
+  }
+
+  for slot in leaf.count() + 1..width { leaf.starts.set(slot, before.size) }
   leaf
 }
 
@@ -132,25 +160,38 @@ pub fn Leaf.into_items(take self) -> List<Item<T>> {
   items
 }
 
-// Lays out the items from a slot on again, now that those before them have a new summary. An item
-// keeps its padding unless it's stricter than all the others between the slot and it.
-inline fn Leaf.settle(edit self, from: Size, before: Stretch) {
+// Lays out the items from a slot on again, now that the summary of those before them has changed.
+// An item keeps its padding unless it's stricter than all the others between the slot and it.
+inline fn Leaf.settle(
+  edit self,
+  from: Size,
+  old_before: Stretch,
+  before: Stretch,
+  first: Size,
+  start: Bytes,
+  edit ripple: Ripple,
+) -> Stretch {
+  ripple.begin(before.end_from(start) - old_before.end_from(start))
   @powers.forget_from(from, before)
-  var through = before, shift = before.size - @starts.at(from), shifts = [u32(0); width]
+  var through = before, shift = before.size - old_before.size, shifts = [u32(0); width]
   fill_from(edit shifts, from, shift)
 
   var slot = from
   while slot < @count() {
-    (start, power) = (@starts.at(slot), @powers.at(slot))
-    padded = Stretch { ..through, size: start + shift }.then(Stretch { alignment: 1 << Int(power) })
+    (old_start, power) = (@starts.at(slot), @powers.at(slot))
+    through.size = old_start + shift
+    if power > ripple.tolerance { ripple.reach(first + slot, through.end_from(start), power) }
+    padded = through.then(Stretch { alignment: 1 << Int(power) })
     @powers.note(slot, through, padded)
-    through = padded
-    shift = padded.size - align_to(start, power)
+    through = copy padded
+    shift = padded.size - align_to(old_start, power)
     fill_from(edit shifts, slot + 1, shift)
     slot = @powers.next_over(slot + 1, power)
   }
 
+  through.size = @starts.last() + shift
   if not @starts.try_shift(shifts, shift) { @lay_out_singly(from, before.size) }
+  through
 }
 
 inline fn fill_from(edit shifts: [u32; width], slot: Size, shift: Int) {

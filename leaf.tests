@@ -29,19 +29,20 @@ test "a leaf places its items for any start, however large they are" (seed: u16)
   size_bits = each(2, 11, 28, 50)
   var rng = random.new(seed), leaf = Leaf<Int>.new(), items = List<Item<Int>>()
   for value in 0..150 {
+    var ripple = Ripple.new()
     size = rng.below(1 << size_bits)
     if items.is_empty() or (not leaf.is_full() and rng.below(5) < 3) {
       item = Item { size, alignment: 1 << rng.below(rng.below(size_bits + 5) + 1), value }
       slot = rng.below(items.size + 1)
-      leaf.insert(slot, item)
+      _ = leaf.insert(slot, item, 0, 0, edit ripple)
       items.insert(slot, item)
     } else if rng.below(2) == 0 {
       slot = rng.below(items.size)
-      leaf.resize(slot, size)
+      _ = leaf.resize(slot, size, 0, 0, edit ripple)
       items[slot].size = size
     } else {
       slot = rng.below(items.size)
-      expect leaf.remove(slot) == items.remove(slot)
+      expect leaf.remove(slot, 0, 0, edit ripple).0 == items.remove(slot)
     }
 
     if value % 5 == 0 { expect_same(leaf, items, rng.below(1 << (size_bits + 6))) }
@@ -52,7 +53,8 @@ test "a leaf can end just at the largest 32-bit offset, or just after it" {
   var items = List.filled_by(3, value => Item { size: 1, alignment: 1, value })
   var leaf = Leaf.of(items)
   for size in [(1 << 32) - 4, (1 << 32) - 3, (1 << 32) - 2, 0] {
-    leaf.resize(1, size)
+    var ripple = Ripple.new()
+    _ = leaf.resize(1, size, 0, 0, edit ripple)
     items[1].size = size
     expect_same(leaf, items, 5)
   }

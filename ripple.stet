@@ -12,7 +12,7 @@ pub data Move { index: Size, count: Size, old_offset: Bytes, new_offset: Bytes, 
 
 pub type Ripple {
   // How far the end of the latest item has moved.
-  shift: Int,
+  shift: Int = 0,
 
   // Items whose power is at most this join the open move, so the ripple needn't be shown them. It's
   // -1 until there is one.
@@ -25,7 +25,10 @@ pub type Ripple {
   moves: List<Move> = [],
 }
 
-internal fn Ripple.new(shift: Int) -> Ripple { Ripple { shift } }
+internal fn Ripple.new() -> Ripple { Ripple {} }
+
+// Says how far the edit has moved the end that the next item follows.
+internal fn Ripple.begin(edit self, shift: Int) { @shift = shift }
 
 // Takes the ripple to an item whose power is over its tolerance, which begins a new move. `new_end`
 // is where the item before that one ends after the edit.

@@ -7,7 +7,7 @@ import cpu/simd512
 import ./directory { Directory, width }
 import ./item { Item, Placement }
 import ./leaf { Leaf }
-import ./ripple { Ripple }
+import ./ripple { Move, Ripple }
 import ./stretch { Bytes, Stretch }
 
 // `root` always has one node.
@@ -115,22 +115,17 @@ fn Nodes.checked_end_from(self, at: Size, index: Size, start: Bytes) -> Bytes? {
   }
 }
 
-// Takes the ripple across the items from an index on.
-pub fn Tree.spread(self, index: Size, edit ripple: Ripple) {
-  if index < @count { @root.spread(0, index, 0, 0, edit ripple) }
-}
-
-// Apart from the path to the index, this only looks inside a child where a move begins.
-simd fn Nodes.spread(self, at: Size, index: Size, first: Size, start: Bytes, edit ripple: Ripple) {
+// Takes the ripple across a whole node. It only looks inside a child where a move begins.
+simd fn Nodes.spread(self, at: Size, first: Size, start: Bytes, edit ripple: Ripple) {
   simd512.enable()
   match self {
-    :leaves(leaves) => leaves[at].spread(max(index - first, 0), first, start, edit ripple)
+    :leaves(leaves) => leaves[at].spread(first, start, edit ripple)
     :branches(branches) => {
       Branch { children, directory } = branches[at]
-      var slot = directory.next_over(directory.slot_of(max(index - first, 0)), ripple.tolerance)
+      var slot = directory.next_over(0, ripple.tolerance)
       while slot < children.size() {
         child_start = directory.before(slot).end_from(start)
-        children.spread(slot, index, first + directory.first(slot), child_start, edit ripple)
+        children.spread(slot, first + directory.first(slot), child_start, edit ripple)
         slot = directory.next_over(slot + 1, ripple.tolerance)
       }
     }
@@ -138,27 +133,41 @@ simd fn Nodes.spread(self, at: Size, index: Size, first: Size, start: Bytes, edi
 }
 
 // The caller has to have checked that the items will still fit in an Int.
-pub fn Tree.insert(edit self, index: Size, take item: Item<T>) {
+pub fn Tree.insert(edit self, index: Size, take item: Item<T>) -> List<Move> {
   var new: Item<T>? = item
-  @change(min(index, @count - 1), 1, (edit leaf, first) => {
-    leaf.insert(index - first, new.take() else panic("an edit reaches one leaf"))
+  @change(min(index, @count - 1), 1, (edit leaf, first, start, edit ripple) => {
+    inserted = new.take() else panic("an edit reaches one leaf")
+    leaf.insert(index - first, inserted, first, start, edit ripple)
   })
 }
 
-pub fn Tree.remove(edit self, index: Size) -> Item<T> {
+pub fn Tree.remove(edit self, index: Size) -> (Item<T>, List<Move>) {
   var removed: Item<T>? = none
-  @change(index, -1, (edit leaf, first) => { removed = leaf.remove(index - first) })
-  removed else panic("an edit reaches one leaf")
+  moves = @change(index, -1, (edit leaf, first, start, edit ripple) => {
+    (item, stretch) = leaf.remove(index - first, first, start, edit ripple)
+    removed = item
+    stretch
+  })
+
+  (removed else panic("an edit reaches one leaf"), moves)
 }
 
 // The caller has to have checked that the items will still fit in an Int.
-pub fn Tree.resize(edit self, index: Size, size: Bytes) {
-  @change(index, 0, (edit leaf, first) => leaf.resize(index - first, size))
+pub fn Tree.resize(edit self, index: Size, size: Bytes) -> List<Move> {
+  @change(index, 0, (edit leaf, first, start, edit ripple) => {
+    leaf.resize(index - first, size, first, start, edit ripple)
+  })
 }
 
 // Has `apply` edit the leaf that has the item at an index, which adds `added` items to it.
-inline fn Tree.change(edit self, index: Int, added: Int, apply: fn(edit Leaf<T>, Size)) {
-  @stretch = @root.change(0, index, 0, added, apply)
+inline fn Tree.change(
+  edit self,
+  index: Int,
+  added: Int,
+  apply: fn(edit Leaf<T>, Size, Bytes, edit Ripple) -> Stretch,
+) -> List<Move> {
+  var ripple = Ripple.new()
+  @stretch = @root.change(0, index, 0, 0, added, edit ripple, apply)
   @count += added
   if @root.is_full(0) {
     @root.regroup(0, 1)
@@ -166,37 +175,50 @@ inline fn Tree.change(edit self, index: Int, added: Int, apply: fn(edit Leaf<T>,
   } else if edit @root is :branches(branches) and branches[0].children.size() == 1 {
     @root = branches.remove(0).children
   }
+
+  ripple.into_moves(@count, @stretch.size)
 }
 
-// Returns the node's new summary. It may be left full or sparse, for its parent to regroup.
+// Makes the edit on the way down, takes the ripple on across the later children on the way up, and
+// returns the node's new summary. The node may be left full or sparse, for its parent to regroup.
 simd fn Nodes.change(
   edit self,
   at: Size,
   index: Int,
   first: Size,
+  start: Bytes,
   added: Int,
-  apply: fn(edit Leaf<T>, Size),
+  edit ripple: Ripple,
+  apply: fn(edit Leaf<T>, Size, Bytes, edit Ripple) -> Stretch,
 ) -> Stretch {
   simd512.enable()
   match edit self {
     :leaves(leaves) => {
-      apply(edit leaves[at], first)
-      leaves[at].stretch()
+      leaves.prefetch(at)
+      apply(edit leaves[at], first, start, edit ripple)
     }
     :branches(branches) => {
       edit branch = branches[at]
-      slot = branch.directory.slot_of(index - first)
-      child =
-        branch.children.change(slot, index, first + branch.directory.first(slot), added, apply)
-      if added != 0 { branch.directory.add_items(slot, added) }
-      branch.directory.settle(slot, child, branch.children.size())
-      if added > 0 and branch.children.is_full(slot) {
+      edit children = branch.children
+      edit directory = branch.directory
+      slot = directory.slot_of(index - first)
+      child_first = first + directory.first(slot)
+      child_start = directory.before(slot).end_from(start)
+      child = children.change(slot, index, child_first, child_start, added, edit ripple, apply)
+      if added != 0 { directory.add_items(slot, added) }
+      stretch = directory.settle(slot, child, children.size(), (power, later, passed, before) => {
+        if power > ripple.tolerance {
+          children.spread(later, first + passed, before.end_from(start), edit ripple)
+        }
+      })
+
+      if added > 0 and children.is_full(slot) {
         branch.regroup(slot, slot + 1)
-      } else if added < 0 and branch.children.is_sparse(slot) {
+      } else if added < 0 and children.is_sparse(slot) {
         branch.regroup(max(slot - 1, 0), max(slot + 1, 2))
       }
 
-      branch.directory.stretch()
+      stretch
     }
   }
 }

@@ -38,7 +38,7 @@ test "the tree stays balanced and in order, wherever it grows and shrinks" {
   var rng = random.new(1), tree = Tree<Int>.new(), values = List<Int>()
   for value in 0..8000 {
     index = grows.index_below(tree.count + 1, edit rng)
-    tree.insert(index, Item { size: value % 7, alignment: 1 << (value % 5), value })
+    _ = tree.insert(index, Item { size: value % 7, alignment: 1 << (value % 5), value })
     values.insert(index, value)
     if value % 50 == 0 { expect checked_height(tree) <= 3 }
   }
@@ -46,7 +46,7 @@ test "the tree stays balanced and in order, wherever it grows and shrinks" {
   expect checked_height(tree) == 3
   while tree.count > 0 {
     index = shrinks.index_below(tree.count, edit rng)
-    expect tree.remove(index).value == values.remove(index)
+    expect tree.remove(index).0.value == values.remove(index)
     if tree.count % 50 == 0 { expect checked_height(tree) <= 3 }
   }
 
