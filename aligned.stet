@@ -126,7 +126,7 @@ pub fn Sequence.push(edit self, take item: Item<T>) fails TooLarge {
   tested claim fails == (end_of(after, 0) > Int.max_value())
 
   if item.stretch().checked_end_from(@end()) is none { fail TooLarge {} }
-  _ = @tree.insert(@count(), item)
+  @tree.push(item)
 }
 
 // Adds an item before the one at `index`, or at the end, and returns the ranges that moved.

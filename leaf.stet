@@ -4,6 +4,7 @@
 // In its methods, `first` is the index of the leaf's first item, and `start` is where the item
 // before that one ends.
 
+import cpu/simd512
 import ./item { Item, Placement }
 import ./powers { Powers }
 import ./ripple { Ripple }
@@ -12,6 +13,12 @@ import ./stretch { Bytes, Power, Stretch, align_to, next_multiple, power_of }
 
 // A slot's start is where the items before it end, so every unused slot has the leaf's whole size.
 pub type Leaf<T: Owned> { values: List<T>, powers: Powers<width>, starts: Starts }
+
+// Pushes fill a leaf this far, which leaves some room for inserts.
+pub const pushed_items = 56
+
+// A leaf that shares its items out among its neighbors leaves none with more than this.
+pub const shared_items = 59
 
 pub fn Leaf.new() -> Leaf<T> {
   Leaf { values: [], powers: Powers<width>(), starts: Starts() }
@@ -25,7 +32,6 @@ pub inline fn Leaf.stretch(self) -> Stretch { @before(width - 1) }
 // merging a leaf every time.
 pub fn Leaf.is_full(self) -> Bool { @count() == width - 1 }
 pub fn Leaf.is_sparse(self) -> Bool { @count() < width / 4 }
-pub fn Leaf.is_crowded(count: Size) -> Bool { count > width * 3 / 4 }
 
 pub fn Leaf.value_at(self, slot: Size) -> edit T { @values[slot] }
 
@@ -84,6 +90,20 @@ pub fn Leaf.checked_end_from(self, from: Size, start: Bytes) -> Bytes? {
   end
 }
 
+// Returns the leaf's new summary.
+pub inline fn Leaf.push(edit self, take item: Item<T>) -> Stretch {
+  require not @is_full()
+
+  slot = @count()
+  before = @before(slot)
+  through = before.then(item.stretch())
+  @powers.set(slot, power_of(item.alignment))
+  @powers.note(slot, before, through)
+  @starts.fill_from(slot + 1, through.size)
+  @values.push(take item.value)
+  through
+}
+
 // Each edit starts the ripple and takes it across the leaf, and returns the leaf's new summary.
 pub inline fn Leaf.insert(
   edit self,
@@ -132,21 +152,12 @@ pub inline fn Leaf.resize(
   @settle(slot + 1, through, resized, first, start, edit ripple)
 }
 
-pub fn Leaf.of(take items: List<Item<T>>) -> Leaf<T> {
-  require items.size < width
-
-  var leaf = Leaf<T>.new(), before = Stretch {}
-  leaf.values.reserve_exact(items.size)
-  for slot, item in take items {
-    through = before.then(item.stretch())
-    leaf.powers.set(slot, power_of(item.alignment))
-    leaf.powers.note(slot, before, through)
-    leaf.starts.set(slot + 1, through.size)
-    leaf.values.push(take item.value)
-    before = through
-  }
-
-  for slot in leaf.count() + 1..width { leaf.starts.set(slot, before.size) }
+// The leaf has room for all the values that it can ever hold, so that it never allocates again.
+pub simd fn Leaf.of(take items: List<Item<T>>) -> Leaf<T> {
+  simd512.enable()
+  var leaf = Leaf<T>.new()
+  leaf.values.reserve_exact(width - 1)
+  for item in take items { _ = leaf.push(item) }
   leaf
 }
 

@@ -60,6 +60,17 @@ pub inline fn Starts.try_shift(edit self, shifts: [u32; width], last_shift: Int)
   true
 }
 
+// Sets the offsets from a slot on.
+pub inline fn Starts.fill_from(edit self, slot: Size, offset: Bytes) {
+  if @wide is none and u32.of(offset) is some(narrow) {
+    for k in 0..width {
+      @narrow[k] = if u32(k) >= u32(slot) { narrow } else { @narrow[k] }
+    }
+  } else {
+    for k in slot..width { @set(k, offset) }
+  }
+}
+
 pub fn Starts.set(edit self, slot: Size, offset: Bytes) {
   if @wide is none and offset > u32.max_value() {
     var row: [Bytes; width] = [0; width]

@@ -6,9 +6,12 @@
 import cpu/simd512
 import ./directory { Directory, width }
 import ./item { Item, Placement }
-import ./leaf { Leaf }
+import ./leaf { Leaf, pushed_items, shared_items }
 import ./ripple { Move, Ripple }
 import ./stretch { Bytes, Stretch }
+
+// Pushes fill a branch this far, and sharing children out leaves none with more.
+const usual_children = 28
 
 // `root` always has one node.
 pub type Tree<T: Owned> { pub readonly count: Size, pub readonly stretch: Stretch, root: Nodes<T> }
@@ -133,6 +136,51 @@ simd fn Nodes.spread(self, at: Size, first: Size, start: Bytes, edit ripple: Rip
 }
 
 // The caller has to have checked that the items will still fit in an Int.
+pub fn Tree.push(edit self, take item: Item<T>) {
+  @stretch = @root.push(item)
+  @count += 1
+  if @root.size() > 1 { @add_level() }
+}
+
+// Adds an item to the last node, or to a new one after it, and returns the summary of that node.
+simd fn Nodes.push(edit self, take item: Item<T>) -> Stretch {
+  simd512.enable()
+  match edit self {
+    :leaves(leaves) => {
+      if leaves[leaves.size - 1].count() >= pushed_items { leaves.push(Leaf<T>.of([])) }
+      leaves[leaves.size - 1].push(item)
+    }
+    :branches(branches) => {
+      edit branch = branches[branches.size - 1]
+      slot = branch.children.size() - 1
+      child = branch.children.push(item)
+      if branch.children.size() == slot + 1 {
+        branch.directory.add_items(slot, 1)
+        return branch.directory.settle(slot, child, slot + 1, (_, _, _, _) => {})
+      }
+
+      if branch.children.size() < usual_children + 2 {
+        branch.update_directory()
+      } else {
+        // The new branch gets two children, so that a sparse one always has a sibling to join.
+        rest = branch.children.split_off(branch.children.size() - 2)
+        branch.update_directory()
+        branches.push(Branch.of(rest))
+      }
+
+      branches[branches.size - 1].directory.stretch()
+    }
+  }
+}
+
+// Puts the root's nodes under a new branch.
+fn Tree.add_level(edit self) {
+  branch = Branch.of(replace(edit @root, :leaves([])))
+  @stretch = branch.directory.stretch()
+  @root = :branches([branch])
+}
+
+// The caller has to have checked that the items will still fit in an Int.
 pub fn Tree.insert(edit self, index: Size, take item: Item<T>) -> List<Move> {
   var new: Item<T>? = item
   @change(min(index, @count - 1), 1, (edit leaf, first, start, edit ripple) => {
@@ -170,8 +218,8 @@ inline fn Tree.change(
   @stretch = @root.change(0, index, 0, 0, added, edit ripple, apply)
   @count += added
   if @root.is_full(0) {
-    @root.regroup(0, 1)
-    @root = :branches([Branch.of(replace(edit @root, :leaves([])))])
+    @root.regroup(0)
+    @add_level()
   } else if edit @root is :branches(branches) and branches[0].children.size() == 1 {
     @root = branches.remove(0).children
   }
@@ -212,10 +260,9 @@ simd fn Nodes.change(
         }
       })
 
-      if added > 0 and children.is_full(slot) {
-        branch.regroup(slot, slot + 1)
-      } else if added < 0 and children.is_sparse(slot) {
-        branch.regroup(max(slot - 1, 0), max(slot + 1, 2))
+      if (added > 0 and children.is_full(slot)) or (added < 0 and children.is_sparse(slot)) {
+        children.regroup(slot)
+        branch.update_directory()
       }
 
       stretch
@@ -228,31 +275,30 @@ fn Branch.of(take children: Nodes<T>) -> Branch<T> {
   Branch { children, directory }
 }
 
-fn Branch.regroup(edit self, from: Size, to: Size) {
-  @children.regroup(from, to)
-  @directory = Directory.of(@children.summaries())
-}
+fn Branch.update_directory(edit self) { @directory = Directory.of(@children.summaries()) }
 
-// Makes one node of those in `from..to`, or two even ones if it would be over three quarters full.
-fn Nodes.regroup(edit self, from: Size, to: Size) {
+// Shares the entries of a node and its neighbors evenly, among as few nodes as leave some room.
+fn Nodes.regroup(edit self, at: Size) {
+  (from, to) = (max(at - 1, 0), min(at + 2, @size()))
   match edit self {
     :leaves(leaves) => {
-      var items = List<Item<T>>()
-      for _ in from..to { items.append(leaves.remove(from).into_items()) }
-      if Leaf<T>.is_crowded(items.size) {
-        leaves.insert(from, Leaf.of(items.split_off(items.size / 2)))
+      var items = List<Item<T>>(), groups = List<Leaf<T>>()
+      for slot in from..to {
+        items.append(replace(edit leaves[slot], Leaf<T>.new()).into_items())
       }
 
-      leaves.insert(from, Leaf.of(items))
+      for left in reverse 0..items.size.ceil_div(shared_items) {
+        groups.insert(0, Leaf.of(items.split_off(items.size * left / (left + 1))))
+      }
+
+      leaves.replace_range(from, to, groups)
     }
     :branches(branches) => {
       var children = branches.remove(from).children
       for _ in from + 1..to { children.append(branches.remove(from).children) }
-      if children.size() > width * 3 / 4 {
-        branches.insert(from, Branch.of(children.split_off(children.size() / 2)))
+      for left in reverse 0..children.size().ceil_div(usual_children) {
+        branches.insert(from, Branch.of(children.split_off(children.size() * left / (left + 1))))
       }
-
-      branches.insert(from, Branch.of(children))
     }
   }
 }
@@ -318,6 +364,7 @@ spec fn Nodes.items(self) -> [Item<T>] {
 }
 
 // Whether every node has the counts and summaries of what's in it, and none is full or too empty.
+// Pushes may leave the last node at each depth sparse.
 pub spec fn Tree.is_valid(self) -> Bool {
   @root.is_valid() and @root.summaries() == [(@count, @stretch)]
 }
@@ -328,7 +375,7 @@ spec fn Nodes.is_valid(self) -> Bool {
     :branches(branches) => every branch in branches {
       2 <= branch.children.size() < width - 1
         and branch.children.is_valid()
-        and (every at in 0..branch.children.size() { not branch.children.is_sparse(at) })
+        and (every at in 0..branch.children.size() - 1 { not branch.children.is_sparse(at) })
         and identical(branch.directory, Directory.of(branch.children.summaries()))
     }
   }

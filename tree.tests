@@ -1,21 +1,22 @@
 import random
 
-// Returns the height. Every leaf is at one depth and no node below the root is sparse, which is
-// what keeps the height logarithmic.
+// Returns the height. Every leaf is at one depth and only the last node at a depth is sparse,
+// which is what keeps the height logarithmic.
 fn checked_height(tree: Tree<Int>) -> Int {
   expect tree.root.summaries() == [(tree.count, tree.stretch)]
-  height_of(tree.root, 0)
+  height_of(tree.root, 0, is_last: true)
 }
 
-fn height_of(nodes: Nodes<Int>, at: Size) -> Int {
+fn height_of(nodes: Nodes<Int>, at: Size, is_last: Bool) -> Int {
   expect not nodes.is_full(at)
   :branches(branches) = nodes else return 1
 
   Branch { children, directory } = branches[at]
   expect children.size() >= 2 and directory == Directory.of(children.summaries())
   heights = List.filled_by(children.size(), slot => {
-    expect not children.is_sparse(slot)
-    height_of(children, slot)
+    is_child_last = is_last and slot == children.size() - 1
+    expect is_child_last or not children.is_sparse(slot)
+    height_of(children, slot, is_child_last)
   })
 
   expect heights.all(height => height == heights[0])
@@ -51,4 +52,34 @@ test "the tree stays balanced and in order, wherever it grows and shrinks" {
   }
 
   expect checked_height(tree) == 1
+}
+
+test "pushes fill their nodes, and mix with edits at the back" {
+  var rng = random.new(2), tree = Tree<Int>.new(), values = List<Int>()
+  edits_in_100 = each(0, 3, 30)
+  for value in 0..6000 {
+    item = Item { size: value % 7, alignment: 1 << (value % 5), value }
+    index = max(tree.count - 1 - rng.below(80), 0)
+    if tree.count == 0 or rng.below(100) >= edits_in_100 {
+      tree.push(item)
+      values.push(value)
+    } else if rng.below(2) == 0 {
+      _ = tree.insert(index, item)
+      values.insert(index, value)
+    } else {
+      expect tree.remove(index).0.value == values.remove(index)
+    }
+
+    if value % 10 == 0 { expect checked_height(tree) <= 3 }
+  }
+
+  var visited = List<Int>()
+  tree.each(0, tree.count, (_, value) => visited.push(value))
+  expect visited == values
+  expect leaf_count(tree.root) <= values.size / 45
+}
+
+fn leaf_count(nodes: Nodes<Int>) -> Int {
+  :branches(branches) = nodes else return nodes.size()
+  branches.sum(branch => leaf_count(branch.children))
 }
