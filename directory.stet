@@ -1,8 +1,9 @@
 // What a branch knows about its children, so that it can choose one without reading any.
 
 import masks
-import ./powers { Powers }
-import ./stretch { Bytes, Power, Stretch, power_of, shift_from }
+import ./powers { Powers, Slot }
+import ./ripple { Ripple }
+import ./stretch { Bytes, Power, Stretch }
 
 // A branch has fewer children than this.
 pub const width = 32
@@ -25,7 +26,7 @@ pub fn Directory.of(children: [(Size, Stretch)]) -> Directory {
   for slot in 0..width - 1 {
     (child_count, child) = children.get(slot) else (0, Stretch {})
     through = before.then(child)
-    directory.powers.set(slot, power_of(child.alignment))
+    directory.powers.set(slot, child.power)
     directory.powers.note(slot, before, through)
     directory.slacks[slot] = child.slack
     count += child_count
@@ -42,14 +43,14 @@ pub fn Directory.count(self) -> Size { @firsts[width - 1] }
 pub inline fn Directory.stretch(self) -> Stretch { @before(width - 1) }
 
 // Returns the number of items in the children before a slot.
-pub inline fn Directory.first(self, slot: Size) -> Size { @firsts[slot] }
+pub inline fn Directory.first(self, slot: Slot) -> Int { @firsts[slot] }
 
 // Returns the summary of the children before a slot.
-pub inline fn Directory.before(self, slot: Size) -> Stretch { @powers.before(slot, @starts[slot]) }
+pub inline fn Directory.before(self, slot: Slot) -> Stretch { @powers.before(slot, @starts[slot]) }
 
 // Returns the first slot from `from` on whose child has a power over a limit, or 64 if there's
 // none.
-pub inline fn Directory.next_over(self, from: Size, limit: i8) -> Size {
+pub inline fn Directory.next_over(self, from: Slot, limit: i8) -> Size {
   @powers.next_over(from, limit)
 }
 
@@ -66,8 +67,20 @@ pub inline fn Directory.search(self, offset: Bytes, start: Bytes) -> Size {
   slot
 }
 
+// Notes the last child's summary, now that an item has been pushed onto it.
+pub inline fn Directory.push_item(edit self, last: Slot, child: Stretch) -> Stretch {
+  before = @before(last)
+  through = before.then(child)
+  @powers.set(last, child.power)
+  @powers.note(last, before, through)
+  @slacks[last] = child.slack
+  fill_from(edit @firsts, last + 1, @count() + 1)
+  fill_from(edit @starts, last + 1, through.size)
+  through
+}
+
 // Notes that the child in a slot has more items, or fewer.
-pub inline fn Directory.add_items(edit self, slot: Size, added: Int) {
+pub inline fn Directory.add_items(edit self, slot: Slot, added: Int) {
   // A count of what's in memory can't overflow.
   for k in 0..width {
     @firsts[k] = if k > slot { @firsts[k] +% added } else { @firsts[k] }
@@ -79,31 +92,34 @@ pub inline fn Directory.add_items(edit self, slot: Size, added: Int) {
 // to `visit`, as its power, its slot, its first index and the summary of the children before it.
 pub inline fn Directory.settle(
   edit self,
-  changed: Size,
+  changed: Slot,
   child: Stretch,
   size: Size,
-  visit: fn(Power, Size, Size, Stretch),
+  edit ripple: Ripple,
+  visit: fn(Slot, Int, Stretch, edit Ripple),
 ) -> Stretch {
   before = @before(changed)
   var through = before.then(child)
-  @powers.set(changed, power_of(child.alignment))
+  @powers.set(changed, child.power)
   @powers.forget_from(changed, before)
   @powers.note(changed, before, through)
   @slacks[changed] = child.slack
 
-  var slot = changed + 1, shift = through.size - @starts[slot], shifts = [0; width]
-  fill_from(edit shifts, slot, shift)
+  var shift = through.size - @starts[changed + 1], shifts = [0; width]
+  fill_from(edit shifts, changed + 1, shift)
+
+  var slot = @powers.next_over(changed + 1, limit_for(shift, through, ripple))
   while slot < size {
     (start, power, slack) = (@starts[slot], @powers.at(slot), @slacks[slot])
-    padding = Stretch { alignment: 1 << Int(power), slack }
+    padding = Stretch { power, slack }
     through.size = start + shift
-    visit(power, slot, @firsts[slot], through)
+    if power > ripple.tolerance { visit(slot, @firsts[slot], through, edit ripple) }
     padded = through.then(padding)
     @powers.note(slot, through, padded)
     through = copy padded
     shift = padded.size - padding.end_from(start)
     fill_from(edit shifts, slot + 1, shift)
-    slot = @powers.next_over(slot + 1, power)
+    slot = @powers.next_over(slot + 1, limit_for(shift, through, ripple))
   }
 
   through.size = @starts[width - 1] + shift
@@ -113,7 +129,11 @@ pub inline fn Directory.settle(
   through
 }
 
-inline fn fill_from(edit shifts: [Int; width], slot: Size, shift: Int) {
+inline fn limit_for(shift: Int, through: Stretch, ripple: Ripple) -> i8 {
+  min(min(i8(shift.trailing_zeros()), through.power), ripple.tolerance)
+}
+
+inline fn fill_from(edit shifts: [Int; width], slot: Slot, shift: Int) {
   for k in 0..width {
     shifts[k] = if k >= slot { shift } else { shifts[k] }
   }

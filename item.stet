@@ -1,6 +1,6 @@
 // One item, and where it's placed.
 
-import ./stretch { Alignment, Bytes, Stretch, align }
+import ./stretch { Alignment, Bytes, Power, Stretch, align, power_of }
 
 // The value is the caller's own, such as a name or an id. The size may be 0.
 pub data Item<T: Owned> { size: Bytes, alignment: Alignment, value: T }
@@ -18,10 +18,10 @@ TooLarge is Shown {
 // Returns the offset just past the item's last byte.
 pub fn Placement.end(self) -> Bytes { @offset + @size }
 
-// Returns the item's placement if the item before it ends at `start`.
-internal fn Item.place(self, index: Size, start: Bytes) -> Placement {
-  offset = align(start, @alignment)
-  Placement { index, offset, size: @size, alignment: @alignment, padding: offset - start }
+// Returns an item's placement if the item before it ends at `start`.
+internal inline fn place(index: Size, start: Bytes, size: Bytes, power: Power) -> Placement {
+  offset = align(start, power)
+  Placement { index, offset, size, alignment: 1 << Int(power), padding: offset - start }
 }
 
-internal fn Item.stretch(self) -> Stretch { Stretch { size: @size, alignment: @alignment } }
+internal fn Item.stretch(self) -> Stretch { Stretch { size: @size, power: power_of(@alignment) } }

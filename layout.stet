@@ -38,7 +38,7 @@ pub spec fn is_placed<T: Owned>(at: Placement, items: [Item<T>], first: Int, sta
 // Whether a summary ends where the items do, from any start that leaves room for them, and has an
 // alignment that's as strict as any of theirs.
 pub spec fn summarizes<T: Owned>(stretch: Stretch, items: [Item<T>]) -> Bool {
-  (every item in items { item.alignment <= stretch.alignment })
+  (every item in items { item.alignment <= stretch.alignment() })
     and every start: Bytes { is_same_end(stretch.exact_end(start), end_of(items, start)) }
 }
 

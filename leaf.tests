@@ -4,7 +4,7 @@ import random
 fn placements(items: [Item<Int>], start: Bytes) -> List<Placement> {
   var end = start
   List.filled_by(items.size, index => {
-    placement = items[index].place(index, end)
+    placement = place(index, end, items[index].size, power_of(items[index].alignment))
     end = placement.end()
     placement
   })

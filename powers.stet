@@ -2,23 +2,25 @@
 
 import ./stretch { Bytes, Power, Stretch, mask_of, power_of }
 
+pub type Slot = Int where 0 <= it < 64
+
 // A peak is an entry that's stricter than all before it, and `peaks` has a bit for each. `slack` is
 // that of the whole node. The last slot is never used, and every unused slot has the power 0.
 pub type Powers<n> { row: [Power; n] = [0; n], peaks: u64 = 0, slack: Bytes = 0 }
 
 pub fn Powers.new<n>() -> Powers<n> { Powers {} }
 
-pub fn Powers.at<n>(self, slot: Size) -> Power { @row[slot] }
+pub fn Powers.at<n>(self, slot: Slot) -> Power { @row[slot] }
 
 // Returns the summary of the entries before a slot, given where they end if they start at 0.
-pub inline fn Powers.before<n>(self, slot: Size, size: Bytes) -> Stretch {
+pub inline fn Powers.before<n>(self, slot: Slot, size: Bytes) -> Stretch {
   // If there's no peak before the slot, this reads the last slot.
   power = @row[((@peaks & bits_below(slot)).bit_width() - 1) & (n - 1)]
-  Stretch { size, alignment: 1 << Int(power), slack: @slack & mask_of(power) }
+  Stretch { size, power, slack: @slack & mask_of(power) }
 }
 
 // Returns the first slot from `from` on whose power is over a limit, or 64 if there's none.
-pub inline fn Powers.next_over<n>(self, from: Size, limit: i8) -> Size {
+pub inline fn Powers.next_over<n>(self, from: Slot, limit: i8) -> Size {
   var over: u64 = 0
   for k in 0..n {
     over |= if @row[k] > limit { u64(1) << k } else { 0 }
@@ -28,21 +30,21 @@ pub inline fn Powers.next_over<n>(self, from: Size, limit: i8) -> Size {
 }
 
 // Forgets the peaks from a slot on. Each later entry that may be one then has to be noted again.
-pub inline fn Powers.forget_from<n>(edit self, slot: Size, before: Stretch) {
+pub inline fn Powers.forget_from<n>(edit self, slot: Slot, before: Stretch) {
   @peaks &= bits_below(slot)
   @slack = before.slack
 }
 
 // Notes an entry, given the summaries of the entries before it, and of those together with it.
-pub inline fn Powers.note<n>(edit self, slot: Size, before: Stretch, through: Stretch) {
-  @peaks |= u64(Int(through.alignment > before.alignment)) << slot
+pub inline fn Powers.note<n>(edit self, slot: Slot, before: Stretch, through: Stretch) {
+  @peaks |= u64(Int(through.power > before.power)) << slot
   @slack = through.slack
 }
 
-pub inline fn Powers.set<n>(edit self, slot: Size, power: Power) { @row[slot] = power }
+pub inline fn Powers.set<n>(edit self, slot: Slot, power: Power) { @row[slot] = power }
 
 // These two leave the peaks from the slot on out of date.
-pub inline fn Powers.insert<n>(edit self, slot: Size, power: Power) {
+pub inline fn Powers.insert<n>(edit self, slot: Slot, power: Power) {
   var moved = copy @row
   for k in 0..n { moved[k] = @row[max(k - 1, 0)] }
   for k in 0..n {
@@ -54,7 +56,7 @@ pub inline fn Powers.insert<n>(edit self, slot: Size, power: Power) {
   }
 }
 
-pub inline fn Powers.remove<n>(edit self, slot: Size) {
+pub inline fn Powers.remove<n>(edit self, slot: Slot) {
   var moved = copy @row
   for k in 0..n { moved[k] = @row[min(k + 1, n - 1)] }
   for k in 0..n {
@@ -62,4 +64,4 @@ pub inline fn Powers.remove<n>(edit self, slot: Size) {
   }
 }
 
-fn bits_below(slot: Size) -> u64 { (u64(1) << slot) - 1 }
+fn bits_below(slot: Slot) -> u64 { (u64(1) << slot) - 1 }

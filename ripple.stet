@@ -4,7 +4,7 @@
 // shift to a multiple of its own alignment, so each new range's shift has more trailing zeros than
 // the last. That's why an edit has at most 63 moves, however many items there are.
 
-import ./stretch { Bytes, Power, align_to }
+import ./stretch { Bytes, Power, align }
 
 // The `count` items from `index` on, which all moved by the same distance. The index is from after
 // the edit. `size` runs from the first one's start to the last one's end, so it includes padding.
@@ -25,18 +25,23 @@ pub type Ripple {
   moves: List<Move> = [],
 }
 
-internal fn Ripple.new() -> Ripple { Ripple {} }
+internal inline fn Ripple.new() -> Ripple {
+  // Few edits have more moves than this.
+  var ripple = Ripple {}
+  ripple.moves.reserve_exact(6)
+  ripple
+}
 
 // Says how far the edit has moved the end that the next item follows.
 internal fn Ripple.begin(edit self, shift: Int) { @shift = shift }
 
 // Takes the ripple to an item whose power is over its tolerance, which begins a new move. `new_end`
 // is where the item before that one ends after the edit.
-internal fn Ripple.reach(edit self, index: Size, new_end: Bytes, power: Power) {
+internal inline fn Ripple.reach(edit self, index: Size, new_end: Bytes, power: Power) {
   @close_move(index, new_end)
   @index = index
-  @new_offset = align_to(new_end, power)
-  @shift = @new_offset - align_to(new_end - @shift, power)
+  @new_offset = align(new_end, power)
+  @shift = @new_offset - align(new_end - @shift, power)
   @tolerance = i8(@shift.trailing_zeros())
 }
 
@@ -50,7 +55,7 @@ internal fn Ripple.into_moves(take self, count: Size, new_end: Bytes) -> List<Mo
   moves
 }
 
-fn Ripple.close_move(edit self, next_index: Size, new_end: Bytes) {
+inline fn Ripple.close_move(edit self, next_index: Size, new_end: Bytes) {
   if @tolerance < 0 { return }
   @moves.push(Move {
     index: @index,

@@ -16,19 +16,16 @@ pub fn power_of(alignment: Alignment) -> Power { i8(alignment.trailing_zeros()) 
 // Returns the bits that are zero in an offset that's aligned to a power.
 pub fn mask_of(power: Power) -> Bytes { (1 << Int(power)) - 1 }
 
-pub fn align_to(offset: Bytes, power: Power) -> Bytes { align(offset, 1 << Int(power)) }
-
-// Returns the first multiple of the alignment that isn't before the offset. It only overflows if
+// Returns the first multiple of an alignment that isn't before the offset. It only overflows if
 // that multiple is too large for an Int.
-pub fn align(offset: Bytes, alignment: Alignment) -> Bytes {
-  claim result % alignment == 0 and offset <= result < offset + alignment
-  claim result == next_multiple(offset, alignment)
+pub fn align(offset: Bytes, power: Power) -> Bytes {
+  tested claim result == next_multiple(offset, 1 << Int(power))
 
-  (offset + (alignment - 1)) & ~(alignment - 1)
+  (offset + mask_of(power)) & ~mask_of(power)
 }
 
 // How a stretch of items behaves for any start. From offset 0 it takes `size` bytes. Its strictest
-// item can only be at a multiple of `alignment`, and from there on the padding is always the same,
+// item can only be at a multiple of 2^`power`, and from there on the padding is always the same,
 // so a later start moves its end by such a multiple. The padding up to that item absorbs the first
 // `slack` bytes.
 //
@@ -36,20 +33,13 @@ pub fn align(offset: Bytes, alignment: Alignment) -> Bytes {
 // the first few items is the low bits of the whole stretch's, and one number serves for them all.
 //
 // The defaults describe a stretch with no items.
-pub data Stretch { size: Bytes = 0, alignment: Alignment = 1, slack: Bytes = 0 }
-  where slack < alignment
-
-// Returns how much later a stretch ends if it starts at `start` than if it starts at 0. `mask` is
-// its alignment less 1, and `slack` may be that of a longer stretch that begins with this one.
-pub fn shift_from(start: Bytes, mask: Bytes, slack: Bytes) -> Bytes {
-  (start + (~slack & mask)) & ~mask
-}
+pub data Stretch { size: Bytes = 0, power: Power = 0, slack: Bytes = 0 }
 
 // Returns where the stretch ends if whatever is before it ends at `start`.
-pub fn Stretch.end_from(self, start: Bytes) -> Bytes {
+pub inline fn Stretch.end_from(self, start: Bytes) -> Bytes {
   tested claim result == @exact_end(start)
 
-  shift_from(start, @alignment - 1, @slack) + @size
+  @shift_from(start) + @size
 }
 
 // Like `end_from`, for a start that isn't known to leave room for the stretch.
@@ -60,19 +50,24 @@ pub fn Stretch.checked_end_from(self, start: Bytes) -> Bytes? {
     none => @exact_end(start) > Int.max_value()
   }
 
-  mask = @alignment - 1
-  if start > Int.max_value() - (~@slack & mask) { return none }
-  try shift_from(start, mask, @slack).checked_add(@size)
+  if start > Int.max_value() - (~@slack & mask_of(@power)) { return none }
+  try @shift_from(start).checked_add(@size)
+}
+
+// Returns how much later the stretch ends if it starts at `start` than if it starts at 0.
+pub inline fn Stretch.shift_from(self, start: Bytes) -> Bytes {
+  mask = mask_of(@power)
+  (start + (~@slack & mask)) & ~mask
 }
 
 // Returns the summary of this stretch followed by the next.
-pub fn Stretch.then(self, next: Stretch) -> Stretch {
-  tested claim result.alignment == max(@alignment, next.alignment)
+pub inline fn Stretch.then(self, next: Stretch) -> Stretch {
+  tested claim result.power == max(@power, next.power)
 
-  new_bits = (next.alignment - 1) & ~(@alignment - 1)
+  new_bits = mask_of(next.power) & ~mask_of(@power)
   Stretch {
     size: next.end_from(@size),
-    alignment: max(@alignment, next.alignment),
+    power: max(@power, next.power),
     slack: @slack | ((next.slack - @size) & new_bits),
   }
 }
@@ -85,6 +80,8 @@ pub spec fn next_multiple(n: Int, step: Int) -> Int {
   if step > 0 { (n + step - 1) / step * step } else { n }
 }
 
+pub spec fn Stretch.alignment(self) -> Alignment { 1 << Int(@power) }
+
 pub spec fn Stretch.exact_end(self, start: Int) -> Int {
-  next_multiple(start - @slack, @alignment) + @size
+  next_multiple(start - @slack % @alignment(), @alignment()) + @size
 }

@@ -1,25 +1,23 @@
-expect align(0, 16) == 0
-expect align(13, 4) == 16
-expect align(16, 16) == 16
-expect align(Int.max_value(), 1) == Int.max_value()
-expect align(1, 1 << 62) == 1 << 62
+expect align(0, 4) == 0
+expect align(13, 2) == 16
+expect align(16, 4) == 16
+expect align(Int.max_value(), 0) == Int.max_value()
+expect align(1, 62) == 1 << 62
 
 test "a summary gives the end of its items from any start" {
   // These are items of 3, 5 and 2 bytes, aligned to 2, 16 and 4.
-  summary = Stretch { alignment: 2, size: 3 }
-    .then(Stretch { alignment: 16, size: 5 })
-    .then(Stretch { alignment: 4, size: 2 })
+  summary = Stretch { power: 1, size: 3 }
+    .then(Stretch { power: 4, size: 5 })
+    .then(Stretch { power: 2, size: 2 })
 
-  expect summary == Stretch { size: 26, alignment: 16, slack: 12 }
+  expect summary == Stretch { size: 26, power: 4, slack: 12 }
   expect summary.end_from(each(0..=12)) == 26
   expect summary.end_from(each(13..=28)) == 42
 }
 
 fn summary_of(shapes: [(u32, Power)]) -> Stretch {
   var summary = Stretch {}
-  for (size, power) in shapes {
-    summary = summary.then(Stretch { size, alignment: 1 << Int(power) })
-  }
+  for (size, power) in shapes { summary = summary.then(Stretch { size, power }) }
 
   summary
 }

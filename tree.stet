@@ -49,8 +49,8 @@ pub simd fn Tree.value(self, index: Size) -> read T {
 // Follows the slots that `choose` returns, and returns the leaf with its first index and its start.
 inline fn Tree.descend(
   self,
-  choose: fn(Directory, Size, Bytes) -> Size,
-) -> (read Leaf<T>, Size, Bytes) {
+  choose: fn(Directory, Int, Bytes) -> Size,
+) -> (read Leaf<T>, Int, Bytes) {
   var nodes: read Nodes<T> = @root, slot = 0, first = 0, start = 0
   loop {
     match nodes {
@@ -76,7 +76,7 @@ pub fn Tree.each<T: Owned, E>(self, from: Size, to: Size, visit: fn(Placement, T
   }
 }
 
-simd fn Tree.leaf_of(self, index: Size) -> (read Leaf<T>, Size, Bytes) {
+simd fn Tree.leaf_of(self, index: Size) -> (read Leaf<T>, Int, Bytes) {
   simd512.enable()
   @descend((directory, first, _) => directory.slot_of(index - first))
 }
@@ -85,7 +85,7 @@ pub fn Tree.edit_value(edit self, index: Size, change: fn(edit T)) {
   @root.edit_value(0, index, change)
 }
 
-fn Nodes.edit_value(edit self, at: Size, index: Size, change: fn(edit T)) {
+fn Nodes.edit_value(edit self, at: Int, index: Size, change: fn(edit T)) {
   match edit self {
     :leaves(leaves) => change(edit leaves[at].value_at(index))
     :branches(branches) => {
@@ -102,7 +102,7 @@ pub fn Tree.checked_end_from(self, index: Size, start: Bytes) -> Bytes? {
   if index == @count { start } else { @root.checked_end_from(0, index, start) }
 }
 
-fn Nodes.checked_end_from(self, at: Size, index: Size, start: Bytes) -> Bytes? {
+fn Nodes.checked_end_from(self, at: Int, index: Size, start: Bytes) -> Bytes? {
   match self {
     :leaves(leaves) => leaves[at].checked_end_from(index, start)
     :branches(branches) => {
@@ -119,10 +119,10 @@ fn Nodes.checked_end_from(self, at: Size, index: Size, start: Bytes) -> Bytes? {
 }
 
 // Takes the ripple across a whole node. It only looks inside a child where a move begins.
-simd fn Nodes.spread(self, at: Size, first: Size, start: Bytes, edit ripple: Ripple) {
+simd fn Nodes.spread(self, at: Int, first: Int, start: Bytes, edit ripple: Ripple) {
   simd512.enable()
   match self {
-    :leaves(leaves) => leaves[at].spread(first, start, edit ripple)
+    :leaves(leaves) => leaves[at].spread(0, first, start, edit ripple)
     :branches(branches) => {
       Branch { children, directory } = branches[at]
       var slot = directory.next_over(0, ripple.tolerance)
@@ -154,10 +154,7 @@ simd fn Nodes.push(edit self, take item: Item<T>) -> Stretch {
       edit branch = branches[branches.size - 1]
       slot = branch.children.size() - 1
       child = branch.children.push(item)
-      if branch.children.size() == slot + 1 {
-        branch.directory.add_items(slot, 1)
-        return branch.directory.settle(slot, child, slot + 1, (_, _, _, _) => {})
-      }
+      if branch.children.size() == slot + 1 { return branch.directory.push_item(slot, child) }
 
       if branch.children.size() < usual_children + 2 {
         branch.update_directory()
@@ -212,7 +209,7 @@ inline fn Tree.change(
   edit self,
   index: Int,
   added: Int,
-  apply: fn(edit Leaf<T>, Size, Bytes, edit Ripple) -> Stretch,
+  apply: fn(edit Leaf<T>, Int, Bytes, edit Ripple) -> Stretch,
 ) -> List<Move> {
   var ripple = Ripple.new()
   @stretch = @root.change(0, index, 0, 0, added, edit ripple, apply)
@@ -231,13 +228,13 @@ inline fn Tree.change(
 // returns the node's new summary. The node may be left full or sparse, for its parent to regroup.
 simd fn Nodes.change(
   edit self,
-  at: Size,
+  at: Int,
   index: Int,
-  first: Size,
+  first: Int,
   start: Bytes,
   added: Int,
   edit ripple: Ripple,
-  apply: fn(edit Leaf<T>, Size, Bytes, edit Ripple) -> Stretch,
+  apply: fn(edit Leaf<T>, Int, Bytes, edit Ripple) -> Stretch,
 ) -> Stretch {
   simd512.enable()
   match edit self {
@@ -254,11 +251,15 @@ simd fn Nodes.change(
       child_start = directory.before(slot).end_from(start)
       child = children.change(slot, index, child_first, child_start, added, edit ripple, apply)
       if added != 0 { directory.add_items(slot, added) }
-      stretch = directory.settle(slot, child, children.size(), (power, later, passed, before) => {
-        if power > ripple.tolerance {
-          children.spread(later, first + passed, before.end_from(start), edit ripple)
-        }
-      })
+      stretch = directory.settle(
+        slot,
+        child,
+        children.size(),
+        edit ripple,
+        (later, passed, before, edit spreading) => {
+          children.spread(later, first + passed, before.end_from(start), edit spreading)
+        },
+      )
 
       if (added > 0 and children.is_full(slot)) or (added < 0 and children.is_sparse(slot)) {
         children.regroup(slot)
@@ -278,7 +279,7 @@ fn Branch.of(take children: Nodes<T>) -> Branch<T> {
 fn Branch.update_directory(edit self) { @directory = Directory.of(@children.summaries()) }
 
 // Shares the entries of a node and its neighbors evenly, among as few nodes as leave some room.
-fn Nodes.regroup(edit self, at: Size) {
+fn Nodes.regroup(edit self, at: Int) {
   (from, to) = (max(at - 1, 0), min(at + 2, @size()))
   match edit self {
     :leaves(leaves) => {
@@ -310,14 +311,14 @@ fn Nodes.size(self) -> Size {
   }
 }
 
-fn Nodes.is_full(self, at: Size) -> Bool {
+fn Nodes.is_full(self, at: Int) -> Bool {
   match self {
     :leaves(leaves) => leaves[at].is_full()
     :branches(branches) => branches[at].children.size() == width - 1
   }
 }
 
-fn Nodes.is_sparse(self, at: Size) -> Bool {
+fn Nodes.is_sparse(self, at: Int) -> Bool {
   match self {
     :leaves(leaves) => leaves[at].is_sparse()
     :branches(branches) => branches[at].children.size() < width / 4
@@ -333,7 +334,7 @@ fn Nodes.summaries(self) -> List<(Size, Stretch)> {
   }
 }
 
-fn Nodes.split_off(edit self, at: Size) -> Nodes<T> {
+fn Nodes.split_off(edit self, at: Int) -> Nodes<T> {
   match edit self {
     :leaves(leaves) => :leaves(leaves.split_off(at))
     :branches(branches) => :branches(branches.split_off(at))
