@@ -1,82 +1,120 @@
 // What a branch knows about its children, so that it can choose one without reading any.
 
 import masks
-import ./powers { Powers, Slot }
 import ./ripple { Ripple }
-import ./stretch { Bytes, Power, Stretch }
+import ./stretch { Bytes, Power, Stretch, mask_of }
+import ./summary { Front, Summary }
 
 // A branch has fewer children than this.
 pub const width = 32
 
-// For each slot, `firsts` counts the items in the children before it, and `starts` is where those
-// end if the branch starts at 0. So every unused slot has the branch's totals. `slacks` has each
-// child's own slack.
+pub type Slot = Int where 0 <= it < width
+
 pub type Directory {
-  powers: Powers<width>,
+  // These describe all the children before a slot, so every unused slot has the branch's totals:
+  // how many items they have, where they end if the branch starts at 0, and their greatest power.
   firsts: [Int; width] = [0; width],
   starts: [Int; width] = [0; width],
-  slacks: [Bytes; width] = [0; width],
+  strictest: [Power; width] = [0; width],
+
+  // These describe the child in a slot.
+  powers: [Power; width] = [0; width],
+  details: [Details; width] = [Details {}; width],
+
+  // The branch's own slack, and the slot of the first of its strictest children.
+  slack: Bytes = 0,
+  peak: Slot = 0,
 }
 
-// Takes each child's count and summary.
-pub fn Directory.of(children: [(Size, Stretch)]) -> Directory {
+// The rest of a child's summary. A front that doesn't fit is recorded as empty and as strict as the
+// whole child, so that a ripple has to look inside.
+data Details { slack: Bytes = 0, front_size: u32 = 0, front_count: u16 = 0, front_power: Power = 0 }
+
+inline fn Details.of(child: Summary) -> Details {
+  (slack, front) = (child.stretch.slack, child.front)
+  if u32.of(front.stretch.size) is some(front_size) and u16.of(front.count) is some(front_count) {
+    Details { slack, front_size, front_count, front_power: front.stretch.power }
+  } else {
+    Details { slack, front_power: child.stretch.power }
+  }
+}
+
+inline fn Details.front(self) -> Stretch {
+  Stretch { size: @front_size, power: @front_power, slack: @slack & mask_of(@front_power) }
+}
+
+pub fn Directory.of(children: [Summary]) -> Directory {
   require children.size < width
 
-  var directory = Directory { powers: Powers<width>() }, count = 0, before = Stretch {}
+  var directory = Directory {}, before = Stretch {}
   for slot in 0..width - 1 {
-    (child_count, child) = children.get(slot) else (0, Stretch {})
-    through = before.then(child)
-    directory.powers.set(slot, child.power)
-    directory.powers.note(slot, before, through)
-    directory.slacks[slot] = child.slack
-    count += child_count
-    directory.firsts[slot + 1] = count
-    directory.starts[slot + 1] = through.size
-    before = through
+    child = children.get(slot) else Summary {}
+    if child.stretch.power > before.power { directory.peak = slot }
+    directory.powers[slot] = child.stretch.power
+    directory.details[slot] = Details.of(child)
+    before = before.then(child.stretch)
+    directory.firsts[slot + 1] = directory.firsts[slot] + child.count
+    directory.starts[slot + 1] = before.size
+    directory.strictest[slot + 1] = before.power
   }
 
+  directory.slack = before.slack
   directory
 }
 
-pub fn Directory.count(self) -> Size { @firsts[width - 1] }
+pub inline fn Directory.summary(self) -> Summary {
+  details = @details[@peak]
+  front = Front {
+    count: @firsts[@peak] + details.front_count,
+    stretch: @before(@peak).then(details.front()),
+  }
 
-pub inline fn Directory.stretch(self) -> Stretch { @before(width - 1) }
+  Summary { count: @firsts[width - 1], stretch: @before(width - 1), front }
+}
 
 // Returns the number of items in the children before a slot.
 pub inline fn Directory.first(self, slot: Slot) -> Int { @firsts[slot] }
 
 // Returns the summary of the children before a slot.
-pub inline fn Directory.before(self, slot: Slot) -> Stretch { @powers.before(slot, @starts[slot]) }
+pub inline fn Directory.before(self, slot: Slot) -> Stretch {
+  power = @strictest[slot]
+  Stretch { size: @starts[slot], power, slack: @slack & mask_of(power) }
+}
 
-// Returns the first slot from `from` on whose child has a power over a limit, or 64 if there's
+pub inline fn Directory.power(self, slot: Slot) -> Power { @powers[slot] }
+
+// Returns the first slot from `from` on whose child has a power over a limit, or 32 if there's
 // none.
-pub inline fn Directory.next_over(self, from: Slot, limit: i8) -> Size {
-  @powers.next_over(from, limit)
+inline fn Directory.next_over(self, from: Slot, limit: i8) -> Size {
+  (masks.bitmask_x32(k => @powers[k] > limit) >> from <<% from).trailing_zeros()
 }
 
 // Returns the slot of the child that has the item at an index.
-pub inline fn Directory.slot_of(self, index: Int) -> Size { count_up_to(@firsts, index) - 1 }
+pub inline fn Directory.slot_of(self, index: Int) -> Slot { last_up_to(@firsts, index) }
 
 // Returns the slot of the first child that ends after the offset.
-pub inline fn Directory.search(self, offset: Bytes, start: Bytes) -> Size {
-  // The last child is shifted by the start as most others are, so the guess is seldom off.
-  shift = @stretch().end_from(start) - @starts[width - 1]
-  var slot = count_up_to(@starts, max(offset - shift, 0)) - 1
+pub inline fn Directory.search(self, offset: Bytes, start: Bytes) -> Slot {
+  // The children are shifted by about as much as the start, so the guess is seldom off.
+  var slot = min(last_up_to(@starts, offset - start), width - 2)
   while @before(slot).end_from(start) > offset { slot -= 1 }
   while @before(slot + 1).end_from(start) <= offset { slot += 1 }
   slot
 }
 
 // Notes the last child's summary, now that an item has been pushed onto it.
-pub inline fn Directory.push_item(edit self, last: Slot, child: Stretch) -> Stretch {
+pub inline fn Directory.push_item(edit self, last: Slot, child: Summary) {
   before = @before(last)
-  through = before.then(child)
-  @powers.set(last, child.power)
-  @powers.note(last, before, through)
-  @slacks[last] = child.slack
-  fill_from(edit @firsts, last + 1, @count() + 1)
+  through = before.then(child.stretch)
+  if child.stretch.power != @powers[last] {
+    @powers[last] = child.stretch.power
+    @strictest[last + 1..].fill(through.power)
+    if through.power > before.power { @peak = last }
+  }
+
+  @details[last] = Details.of(child)
+  @slack = through.slack
+  fill_from(edit @firsts, last + 1, @firsts[last] + child.count)
   fill_from(edit @starts, last + 1, through.size)
-  through
 }
 
 // Notes that the child in a slot has more items, or fewer.
@@ -87,60 +125,94 @@ pub inline fn Directory.add_items(edit self, slot: Slot, added: Int) {
   }
 }
 
-// Notes a child's new summary, lays out the later ones again as `Leaf.settle` does its items, and
-// returns the branch's new summary. Every later child that the ripple may have to enter is passed
-// to `visit`, as its power, its slot, its first index and the summary of the children before it.
+// Notes the new summary of a child whose power hasn't changed, lays out the later children again,
+// and takes the ripple across them. `enter` has to do that for a child whose front isn't enough,
+// given its slot, its first index and its start.
 pub inline fn Directory.settle(
   edit self,
   changed: Slot,
-  child: Stretch,
+  child: Summary,
   size: Size,
+  first: Int,
+  start: Bytes,
   edit ripple: Ripple,
-  visit: fn(Slot, Int, Stretch, edit Ripple),
-) -> Stretch {
-  before = @before(changed)
-  var through = before.then(child)
-  @powers.set(changed, child.power)
-  @powers.forget_from(changed, before)
-  @powers.note(changed, before, through)
-  @slacks[changed] = child.slack
-
-  var shift = through.size - @starts[changed + 1], shifts = [0; width]
+  enter: fn(Slot, Int, Bytes, edit Ripple),
+) {
+  @details[changed] = Details.of(child)
+  @note_slack(changed, @starts[changed], child.stretch)
+  var shift = child.stretch.end_from(@starts[changed]) - @starts[changed + 1], shifts = [0; width]
   fill_from(edit shifts, changed + 1, shift)
 
-  var slot = @powers.next_over(changed + 1, limit_for(shift, through, ripple))
+  // Both the shift and the ripple pass through a child whose alignment divides them.
+  var slot = @next_over(changed + 1, min(i8(shift.trailing_zeros()), ripple.tolerance))
   while slot < size {
-    (start, power, slack) = (@starts[slot], @powers.at(slot), @slacks[slot])
-    padding = Stretch { power, slack }
-    through.size = start + shift
-    if power > ripple.tolerance { visit(slot, @firsts[slot], through, edit ripple) }
-    padded = through.then(padding)
-    @powers.note(slot, through, padded)
-    through = copy padded
-    shift = padded.size - padding.end_from(start)
-    fill_from(edit shifts, slot + 1, shift)
-    slot = @powers.next_over(slot + 1, limit_for(shift, through, ripple))
-  }
+    old_start = @starts[slot]
+    later = Stretch { power: @powers[slot], slack: @details[slot].slack }
+    before = Stretch { ..@before(slot), size: old_start + shift }
+    if later.power > ripple.tolerance {
+      @cross(slot, first, before.end_from(start), edit ripple, enter)
+    }
 
-  through.size = @starts[width - 1] + shift
+    @note_slack(slot, before.size, later)
+    shift = later.shift_from(before.size) - later.shift_from(old_start)
+    fill_from(edit shifts, slot + 1, shift)
+    slot = @next_over(slot + 1, min(i8(shift.trailing_zeros()), ripple.tolerance))
+  }
 
   // No start is past the sequence's end, which is known to fit.
   for k in 0..width { @starts[k] = @starts[k] +% shifts[k] }
-  through
 }
 
-inline fn limit_for(shift: Int, through: Stretch, ripple: Ripple) -> i8 {
-  min(min(i8(shift.trailing_zeros()), through.power), ripple.tolerance)
-}
-
-inline fn fill_from(edit shifts: [Int; width], slot: Slot, shift: Int) {
-  for k in 0..width {
-    shifts[k] = if k >= slot { shift } else { shifts[k] }
+// Takes the ripple across the children from a slot on, as `settle` does.
+pub inline fn Directory.spread(
+  self,
+  from: Slot,
+  size: Size,
+  first: Int,
+  start: Bytes,
+  edit ripple: Ripple,
+  enter: fn(Slot, Int, Bytes, edit Ripple),
+) {
+  var slot = @next_over(from, ripple.tolerance)
+  while slot < size {
+    @cross(slot, first, @before(slot).end_from(start), edit ripple, enter)
+    slot = @next_over(slot + 1, ripple.tolerance)
   }
 }
 
-inline fn count_up_to(row: [Int; width], limit: Int) -> Size {
+// Takes the ripple across one child, whose power is over its tolerance.
+inline fn Directory.cross(
+  self,
+  slot: Slot,
+  first: Int,
+  child_start: Bytes,
+  edit ripple: Ripple,
+  enter: fn(Slot, Int, Bytes, edit Ripple),
+) {
+  (child_first, details) = (first + @firsts[slot], @details[slot])
+  if details.front_power > ripple.tolerance {
+    return enter(slot, child_first, child_start, edit ripple)
+  }
+
+  front_end = details.front().end_from(child_start)
+  ripple.reach(child_first + details.front_count, front_end, @powers[slot])
+}
+
+// Works out again the bits that a child adds to the branch's slack, as `Stretch.then` does.
+inline fn Directory.note_slack(edit self, slot: Slot, start: Int, child: Stretch) {
+  bits = mask_of(child.power) & ~mask_of(@strictest[slot])
+  @slack = (@slack & ~bits) | ((child.slack - start) & bits)
+}
+
+inline fn fill_from(edit row: [Int; width], slot: Slot, value: Int) {
+  for k in 0..width {
+    row[k] = if k >= slot { value } else { row[k] }
+  }
+}
+
+// Returns the last slot whose number is at most a limit. The first slot has 0.
+inline fn last_up_to(row: [Int; width], limit: Int) -> Slot {
   first = masks.bitmask_x16(k => row[k] > limit)
   second = masks.bitmask_x16(k => row[k + 16] > limit)
-  width - first.count_ones() - second.count_ones()
+  width - 1 - first.count_ones() - second.count_ones()
 }

@@ -13,6 +13,7 @@ import ./item { Item, Placement, place }
 import ./powers { Powers, Slot }
 import ./ripple { Ripple }
 import ./stretch { Bytes, Power, Stretch, align, next_multiple, power_of }
+import ./summary { Front, Summary }
 
 const width = 64
 
@@ -37,6 +38,15 @@ pub fn Leaf.new() -> Leaf<T> { Leaf { powers: Powers<width>() } }
 pub fn Leaf.count(self) -> Size { @values.size }
 
 pub inline fn Leaf.stretch(self) -> Stretch { @before(width - 1) }
+
+pub inline fn Leaf.summary(self) -> Summary {
+  peak = @powers.last_peak()
+  Summary {
+    count: @count(),
+    stretch: @stretch(),
+    front: Front { count: peak, stretch: @before(peak) },
+  }
+}
 
 // Merging at a quarter, and not at half, keeps an insert and a removal in turn from splitting and
 // merging a leaf every time.
@@ -102,8 +112,7 @@ pub fn Leaf.checked_end_from(self, from: Slot, start: Bytes) -> Bytes? {
   end
 }
 
-// Returns the leaf's new summary.
-pub inline fn Leaf.push(edit self, take item: Item<T>) -> Stretch {
+pub inline fn Leaf.push(edit self, take item: Item<T>) {
   require not @is_full()
 
   slot = @count()
@@ -113,10 +122,9 @@ pub inline fn Leaf.push(edit self, take item: Item<T>) -> Stretch {
   @powers.note(slot, before, through)
   @fill_starts_from(slot + 1, through.size)
   @values.push(take item.value)
-  through
 }
 
-// Each edit starts the ripple and takes it across the leaf, and returns the leaf's new summary.
+// Each edit starts the ripple and takes it across the leaf.
 pub inline fn Leaf.insert(
   edit self,
   slot: Slot,
@@ -124,7 +132,7 @@ pub inline fn Leaf.insert(
   first: Int,
   start: Bytes,
   edit ripple: Ripple,
-) -> Stretch {
+) {
   require not @is_full()
 
   before = @before(slot)
@@ -143,12 +151,13 @@ pub inline fn Leaf.remove(
   first: Int,
   start: Bytes,
   edit ripple: Ripple,
-) -> (Item<T>, Stretch) {
+) -> Item<T> {
   (before, through, shape) = (@before(slot), @before(slot + 1), @shape(slot))
   @powers.remove(slot)
   @remove_start(slot)
-  item = Item { size: shape.size, alignment: 1 << Int(shape.power), value: @values.remove(slot) }
-  (item, @settle(slot, through, before, first, start, edit ripple))
+  value = @values.remove(slot)
+  @settle(slot, through, before, first, start, edit ripple)
+  Item { size: shape.size, alignment: 1 << Int(shape.power), value }
 }
 
 pub inline fn Leaf.resize(
@@ -158,7 +167,7 @@ pub inline fn Leaf.resize(
   first: Int,
   start: Bytes,
   edit ripple: Ripple,
-) -> Stretch {
+) {
   through = @before(slot + 1)
   resized = Stretch { ..through, size: align(@start(slot), @powers.at(slot)) + size }
   @settle(slot + 1, through, resized, first, start, edit ripple)
@@ -169,7 +178,7 @@ pub simd fn Leaf.of(take items: List<Item<T>>) -> Leaf<T> {
   simd512.enable()
   var leaf = Leaf<T>.new()
   leaf.values.reserve_exact(width - 1)
-  for item in take items { _ = leaf.push(item) }
+  for item in take items { leaf.push(item) }
   leaf
 }
 
@@ -193,13 +202,12 @@ inline fn Leaf.settle(
   first: Int,
   start: Bytes,
   edit ripple: Ripple,
-) -> Stretch {
+) {
   ripple.begin(before.end_from(start) - old_before.end_from(start))
   if @wide is not none {
     hint.cold_path()
     @lay_out_singly(from, before)
-    @spread(from, first, start, edit ripple)
-    return @stretch()
+    return @spread(from, first, start, edit ripple)
   }
 
   // The loop works in Ints. If the new size turns out to fit in 32 bits then so does every start,
@@ -221,14 +229,11 @@ inline fn Leaf.settle(
     slot = @powers.next_over(slot + 1, power)
   }
 
-  through.size = Int(@narrow[width - 1]) + shift
-  if through.size <= u32.max_value() {
+  if Int(@narrow[width - 1]) + shift <= u32.max_value() {
     for k in 0..width { @narrow[k] = @narrow[k] +% shifts[k] }
   } else {
     @lay_out_singly(from, before)
   }
-
-  through
 }
 
 // Does the same one item at a time, for a leaf that takes 4 GB or more.

@@ -34,15 +34,15 @@ test "a leaf places its items for any start, however large they are" (seed: u16)
     if items.is_empty() or (not leaf.is_full() and rng.below(5) < 3) {
       item = Item { size, alignment: 1 << rng.below(rng.below(size_bits + 5) + 1), value }
       slot = rng.below(items.size + 1)
-      _ = leaf.insert(slot, item, 0, 0, edit ripple)
+      leaf.insert(slot, item, 0, 0, edit ripple)
       items.insert(slot, item)
     } else if rng.below(2) == 0 {
       slot = rng.below(items.size)
-      _ = leaf.resize(slot, size, 0, 0, edit ripple)
+      leaf.resize(slot, size, 0, 0, edit ripple)
       items[slot].size = size
     } else {
       slot = rng.below(items.size)
-      expect leaf.remove(slot, 0, 0, edit ripple).0 == items.remove(slot)
+      expect leaf.remove(slot, 0, 0, edit ripple) == items.remove(slot)
     }
 
     if value % 5 == 0 { expect_same(leaf, items, rng.below(1 << (size_bits + 6))) }
@@ -54,7 +54,7 @@ test "a leaf can end just at the largest 32-bit offset, or just after it" {
   var leaf = Leaf.of(items)
   for size in [(1 << 32) - 4, (1 << 32) - 3, (1 << 32) - 2, 0] {
     var ripple = Ripple.new()
-    _ = leaf.resize(1, size, 0, 0, edit ripple)
+    leaf.resize(1, size, 0, 0, edit ripple)
     items[1].size = size
     expect_same(leaf, items, 5)
   }

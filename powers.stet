@@ -19,6 +19,9 @@ pub inline fn Powers.before<n>(self, slot: Slot, size: Bytes) -> Stretch {
   Stretch { size, power, slack: @slack & mask_of(power) }
 }
 
+// Returns the slot of the first of the strictest entries.
+pub inline fn Powers.last_peak<n>(self) -> Slot { (@peaks | 1).bit_width() - 1 }
+
 // Returns the first slot from `from` on whose power is over a limit, or 64 if there's none.
 pub inline fn Powers.next_over<n>(self, from: Slot, limit: i8) -> Size {
   var over: u64 = 0

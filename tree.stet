@@ -3,12 +3,14 @@
 //
 // Below, `first` is the index of a node's first item, and `start` is where the one before it ends.
 
+import hint
 import cpu/simd512
-import ./directory { Directory, width }
+import ./directory { Directory, Slot, width }
 import ./item { Item, Placement }
 import ./leaf { Leaf, pushed_items, shared_items }
 import ./ripple { Move, Ripple }
 import ./stretch { Bytes, Stretch }
+import ./summary { Summary }
 
 // Pushes fill a branch this far, and sharing children out leaves none with more.
 const usual_children = 28
@@ -109,8 +111,8 @@ fn Nodes.checked_end_from(self, at: Int, index: Size, start: Bytes) -> Bytes? {
       Branch { children, directory } = branches[at]
       slot = directory.slot_of(index)
       var end = try children.checked_end_from(slot, index - directory.first(slot), start)
-      for (_, stretch) in children.summaries()[slot + 1..] {
-        end = try stretch.checked_end_from(end)
+      for later in children.summaries()[slot + 1..] {
+        end = try later.stretch.checked_end_from(end)
       }
 
       end
@@ -123,40 +125,46 @@ simd fn Nodes.spread(self, at: Int, first: Int, start: Bytes, edit ripple: Rippl
   simd512.enable()
   match self {
     :leaves(leaves) => leaves[at].spread(0, first, start, edit ripple)
-    :branches(branches) => {
-      Branch { children, directory } = branches[at]
-      var slot = directory.next_over(0, ripple.tolerance)
-      while slot < children.size() {
-        child_start = directory.before(slot).end_from(start)
-        children.spread(slot, first + directory.first(slot), child_start, edit ripple)
-        slot = directory.next_over(slot + 1, ripple.tolerance)
-      }
-    }
+    :branches(branches) => branches[at].spread(0, first, start, edit ripple)
   }
+}
+
+simd fn Branch.spread(self, from: Slot, first: Int, start: Bytes, edit ripple: Ripple) {
+  simd512.enable()
+  @directory.spread(
+    from,
+    @children.size(),
+    first,
+    start,
+    edit ripple,
+    (slot, passed, end, edit inner) => { @children.spread(slot, passed, end, edit inner) },
+  )
 }
 
 // The caller has to have checked that the items will still fit in an Int.
 pub fn Tree.push(edit self, take item: Item<T>) {
-  @stretch = @root.push(item)
+  @stretch = @root.push(item).stretch
   @count += 1
   if @root.size() > 1 { @add_level() }
 }
 
 // Adds an item to the last node, or to a new one after it, and returns the summary of that node.
-simd fn Nodes.push(edit self, take item: Item<T>) -> Stretch {
+simd fn Nodes.push(edit self, take item: Item<T>) -> Summary {
   simd512.enable()
   match edit self {
     :leaves(leaves) => {
       if leaves[leaves.size - 1].count() >= pushed_items { leaves.push(Leaf<T>.of([])) }
-      leaves[leaves.size - 1].push(item)
+      edit leaf = leaves[leaves.size - 1]
+      leaf.push(item)
+      leaf.summary()
     }
     :branches(branches) => {
       edit branch = branches[branches.size - 1]
       slot = branch.children.size() - 1
       child = branch.children.push(item)
-      if branch.children.size() == slot + 1 { return branch.directory.push_item(slot, child) }
-
-      if branch.children.size() < usual_children + 2 {
+      if branch.children.size() == slot + 1 {
+        branch.directory.push_item(slot, child)
+      } else if branch.children.size() < usual_children + 2 {
         branch.update_directory()
       } else {
         // The new branch gets two children, so that a sparse one always has a sibling to join.
@@ -165,7 +173,7 @@ simd fn Nodes.push(edit self, take item: Item<T>) -> Stretch {
         branches.push(Branch.of(rest))
       }
 
-      branches[branches.size - 1].directory.stretch()
+      branches[branches.size - 1].directory.summary()
     }
   }
 }
@@ -173,7 +181,7 @@ simd fn Nodes.push(edit self, take item: Item<T>) -> Stretch {
 // Puts the root's nodes under a new branch.
 fn Tree.add_level(edit self) {
   branch = Branch.of(replace(edit @root, :leaves([])))
-  @stretch = branch.directory.stretch()
+  @stretch = branch.directory.summary().stretch
   @root = :branches([branch])
 }
 
@@ -189,9 +197,7 @@ pub fn Tree.insert(edit self, index: Size, take item: Item<T>) -> List<Move> {
 pub fn Tree.remove(edit self, index: Size) -> (Item<T>, List<Move>) {
   var removed: Item<T>? = none
   moves = @change(index, -1, (edit leaf, first, start, edit ripple) => {
-    (item, stretch) = leaf.remove(index - first, first, start, edit ripple)
-    removed = item
-    stretch
+    removed = leaf.remove(index - first, first, start, edit ripple)
   })
 
   (removed else panic("an edit reaches one leaf"), moves)
@@ -205,14 +211,15 @@ pub fn Tree.resize(edit self, index: Size, size: Bytes) -> List<Move> {
 }
 
 // Has `apply` edit the leaf that has the item at an index, which adds `added` items to it.
-inline fn Tree.change(
+simd fn Tree.change(
   edit self,
   index: Int,
   added: Int,
-  apply: fn(edit Leaf<T>, Int, Bytes, edit Ripple) -> Stretch,
+  apply: fn(edit Leaf<T>, Int, Bytes, edit Ripple),
 ) -> List<Move> {
+  simd512.enable()
   var ripple = Ripple.new()
-  @stretch = @root.change(0, index, 0, 0, added, edit ripple, apply)
+  @stretch = @root.change(0, index, 0, 0, added, edit ripple, apply).stretch
   @count += added
   if @root.is_full(0) {
     @root.regroup(0)
@@ -226,7 +233,7 @@ inline fn Tree.change(
 
 // Makes the edit on the way down, takes the ripple on across the later children on the way up, and
 // returns the node's new summary. The node may be left full or sparse, for its parent to regroup.
-simd fn Nodes.change(
+inline fn Nodes.change(
   edit self,
   at: Int,
   index: Int,
@@ -234,40 +241,57 @@ simd fn Nodes.change(
   start: Bytes,
   added: Int,
   edit ripple: Ripple,
-  apply: fn(edit Leaf<T>, Int, Bytes, edit Ripple) -> Stretch,
-) -> Stretch {
-  simd512.enable()
+  apply: fn(edit Leaf<T>, Int, Bytes, edit Ripple),
+) -> Summary {
   match edit self {
     :leaves(leaves) => {
       leaves.prefetch(at)
-      apply(edit leaves[at], first, start, edit ripple)
+      edit leaf = leaves[at]
+      apply(edit leaf, first, start, edit ripple)
+      leaf.summary()
     }
     :branches(branches) => {
       edit branch = branches[at]
-      edit children = branch.children
-      edit directory = branch.directory
-      slot = directory.slot_of(index - first)
-      child_first = first + directory.first(slot)
-      child_start = directory.before(slot).end_from(start)
-      child = children.change(slot, index, child_first, child_start, added, edit ripple, apply)
-      if added != 0 { directory.add_items(slot, added) }
-      stretch = directory.settle(
-        slot,
-        child,
-        children.size(),
-        edit ripple,
-        (later, passed, before, edit spreading) => {
-          children.spread(later, first + passed, before.end_from(start), edit spreading)
-        },
-      )
-
-      if (added > 0 and children.is_full(slot)) or (added < 0 and children.is_sparse(slot)) {
-        children.regroup(slot)
-        branch.update_directory()
-      }
-
-      stretch
+      branch.change(index, first, start, added, edit ripple, apply)
+      branch.directory.summary()
     }
+  }
+}
+
+simd fn Branch.change(
+  edit self,
+  index: Int,
+  first: Int,
+  start: Bytes,
+  added: Int,
+  edit ripple: Ripple,
+  apply: fn(edit Leaf<T>, Int, Bytes, edit Ripple),
+) {
+  simd512.enable()
+  slot = @directory.slot_of(index - first)
+  child_first = first + @directory.first(slot)
+  child_start = @directory.before(slot).end_from(start)
+  child = @children.change(slot, index, child_first, child_start, added, edit ripple, apply)
+  if child.stretch.power == @directory.power(slot) {
+    if added != 0 { @directory.add_items(slot, added) }
+    @directory.settle(
+      slot,
+      child,
+      @children.size(),
+      first,
+      start,
+      edit ripple,
+      (later, passed, end, edit inner) => { @children.spread(later, passed, end, edit inner) },
+    )
+  } else {
+    hint.cold_path()
+    @update_directory()
+    @spread(slot + 1, first, start, edit ripple)
+  }
+
+  if (added > 0 and @children.is_full(slot)) or (added < 0 and @children.is_sparse(slot)) {
+    @children.regroup(slot)
+    @update_directory()
   }
 }
 
@@ -325,12 +349,10 @@ fn Nodes.is_sparse(self, at: Int) -> Bool {
   }
 }
 
-// Returns each node's count and summary.
-fn Nodes.summaries(self) -> List<(Size, Stretch)> {
+fn Nodes.summaries(self) -> List<Summary> {
   match self {
-    :leaves(leaves) => leaves.map(leaf => (leaf.count(), leaf.stretch()))
-    :branches(branches) =>
-      branches.map(branch => (branch.directory.count(), branch.directory.stretch()))
+    :leaves(leaves) => leaves.map(leaf => leaf.summary())
+    :branches(branches) => branches.map(branch => branch.directory.summary())
   }
 }
 
@@ -367,7 +389,8 @@ spec fn Nodes.items(self) -> [Item<T>] {
 // Whether every node has the counts and summaries of what's in it, and none is full or too empty.
 // Pushes may leave the last node at each depth sparse.
 pub spec fn Tree.is_valid(self) -> Bool {
-  @root.is_valid() and @root.summaries() == [(@count, @stretch)]
+  @root.is_valid()
+    and @root.summaries().map(root => (root.count, root.stretch)) == [(@count, @stretch)]
 }
 
 spec fn Nodes.is_valid(self) -> Bool {

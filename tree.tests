@@ -3,7 +3,8 @@ import random
 // Returns the height. Every leaf is at one depth and only the last node at a depth is sparse,
 // which is what keeps the height logarithmic.
 fn checked_height(tree: Tree<Int>) -> Int {
-  expect tree.root.summaries() == [(tree.count, tree.stretch)]
+  expect tree.root.summaries().map(root => (root.count, root.stretch))
+    == [(tree.count, tree.stretch)]
   height_of(tree.root, 0, is_last: true)
 }
 
