@@ -10,21 +10,25 @@ import hint
 import masks
 import cpu/simd512
 import ./item { Item, Placement, place }
-import ./powers { Powers, Slot }
+import ./powers { Powers, Slot, bits_below, width }
 import ./ripple { Ripple }
-import ./stretch { Bytes, Power, Stretch, align, next_multiple, power_of }
+import ./stretch { Bytes, Power, Stretch, align, mask_of, next_multiple, power_of }
 import ./summary { Front, Summary }
 
-const width = 64
-
+// A slot's start is where the items before it end, so every unused slot has the leaf's whole size.
+//
+// A lookup in a long sequence mostly waits for its leaf to come from memory, so a leaf is packed
+// into four cache lines. It keeps the low 16 bits of each start, and a bit in `wraps` for each item
+// across which they wrap. With an item of 64 KB or more, it keeps the starts in `wide` instead.
 pub type Leaf<T: Owned> {
-  // A slot's start is where the items before it end, so every unused slot has the leaf's whole
-  // size. The starts take 32 bits each, unless they don't fit. Then `wide` has them, and `narrow`
-  // is unused.
-  narrow: [u32; width] = [0; width],
-  powers: Powers<width>,
+  low_bits: [u16; width] = [0; width],
+  powers: Powers,
+  wraps: u64 = 0,
   wide: Box<[Bytes; width]>? = none,
   values: List<T> = [],
+
+  // This brings the size to 256 bytes, so that no leaf in a list lies across a fifth line.
+  _padding: u64 = 0,
 }
 
 // Pushes fill a leaf this far, which leaves some room for inserts.
@@ -33,7 +37,7 @@ pub const pushed_items = 56
 // A leaf that shares its items out among its neighbors leaves none with more than this.
 pub const shared_items = 59
 
-pub fn Leaf.new() -> Leaf<T> { Leaf { powers: Powers<width>() } }
+pub fn Leaf.new() -> Leaf<T> { Leaf { powers: Powers() } }
 
 pub fn Leaf.count(self) -> Size { @values.size }
 
@@ -64,7 +68,7 @@ pub inline fn Leaf.placement(self, slot: Slot, first: Int, start: Bytes) -> Plac
 pub inline fn Leaf.search(self, offset: Bytes, first: Int, start: Bytes) -> Placement {
   // The last item is shifted by the start as most others are, so the guess is seldom off.
   shift = @stretch().shift_from(start)
-  var slot = min(@count_starts_up_to(max(offset - shift, 0)), @count()) - 1
+  var slot = min(@last_start_up_to(max(offset - shift, 0)), @count() - 1)
   loop {
     placement = @placement(slot, first, start)
     if placement.end() <= offset {
@@ -95,9 +99,9 @@ pub fn Leaf.each<T: Owned, E>(
   }
 }
 
-// Takes the ripple across the items from a slot on.
-pub inline fn Leaf.spread(self, from: Slot, first: Int, start: Bytes, edit ripple: Ripple) {
-  var slot = @powers.next_over(from, ripple.tolerance)
+// Takes the ripple across the whole leaf.
+pub inline fn Leaf.spread(self, first: Int, start: Bytes, edit ripple: Ripple) {
+  var slot = @powers.next_over(0, ripple.tolerance)
   while slot < @count() {
     ripple.reach(first + slot, @before(slot).end_from(start), @powers.at(slot))
     slot = @powers.next_over(slot + 1, ripple.tolerance)
@@ -120,7 +124,9 @@ pub inline fn Leaf.push(edit self, take item: Item<T>) {
   through = before.then(item.stretch())
   @powers.set(slot, power_of(item.alignment))
   @powers.note(slot, before, through)
+  @make_room_for(item.stretch())
   @fill_starts_from(slot + 1, through.size)
+  @find_wraps()
   @values.push(take item.value)
 }
 
@@ -137,12 +143,12 @@ pub inline fn Leaf.insert(
 
   before = @before(slot)
   through = before.then(item.stretch())
-  @powers.insert(slot, power_of(item.alignment))
-  @powers.forget_from(slot, before)
-  @powers.note(slot, before, through)
-  @repeat_start(slot)
+  @make_room_for(item.stretch())
+  @settle(slot, before, through, first + 1, start, edit ripple)
+  @powers.insert(slot, power_of(item.alignment), is_peak: through.power > before.power)
+  @insert_start(slot, before.size)
+  @find_wraps()
   @values.insert(slot, take item.value)
-  @settle(slot + 1, before, through, first, start, edit ripple)
 }
 
 pub inline fn Leaf.remove(
@@ -153,11 +159,11 @@ pub inline fn Leaf.remove(
   edit ripple: Ripple,
 ) -> Item<T> {
   (before, through, shape) = (@before(slot), @before(slot + 1), @shape(slot))
+  @settle(slot + 1, through, before, first - 1, start, edit ripple)
   @powers.remove(slot)
   @remove_start(slot)
-  value = @values.remove(slot)
-  @settle(slot, through, before, first, start, edit ripple)
-  Item { size: shape.size, alignment: 1 << Int(shape.power), value }
+  @find_wraps()
+  Item { size: shape.size, alignment: 1 << Int(shape.power), value: @values.remove(slot) }
 }
 
 pub inline fn Leaf.resize(
@@ -170,7 +176,9 @@ pub inline fn Leaf.resize(
 ) {
   through = @before(slot + 1)
   resized = Stretch { ..through, size: align(@start(slot), @powers.at(slot)) + size }
+  @make_room_for(Stretch { size, power: @powers.at(slot) })
   @settle(slot + 1, through, resized, first, start, edit ripple)
+  @find_wraps()
 }
 
 // The leaf has room for all the values that it can ever hold, so that it never allocates again.
@@ -192,8 +200,9 @@ pub fn Leaf.into_items(take self) -> List<Item<T>> {
   items
 }
 
-// Lays out the items from a slot on again, now that the summary of those before them has changed.
-// An item keeps its padding unless it's stricter than all the others between the slot and it.
+// Lays out the items from a slot on again, now that the summary of those before them has changed,
+// and takes the ripple across them. They stay in their slots, and `first + slot` is an item's index
+// after the edit.
 inline fn Leaf.settle(
   edit self,
   from: Slot,
@@ -204,60 +213,82 @@ inline fn Leaf.settle(
   edit ripple: Ripple,
 ) {
   ripple.begin(before.end_from(start) - old_before.end_from(start))
-  if @wide is not none {
-    hint.cold_path()
-    @lay_out_singly(from, before)
-    return @spread(from, first, start, edit ripple)
-  }
+  if @wide is not none { return @settle_wide(from, before, first, start, edit ripple) }
 
-  // The loop works in Ints. If the new size turns out to fit in 32 bits then so does every start,
-  // and the low bits of the shifts are enough.
+  var shifts = [u16(0); width]
+  @find_shifts(
+    from,
+    before,
+    first,
+    start,
+    edit ripple,
+    (leaf, slot) => leaf.narrow_start(slot),
+    (slot, shift) => { fill_from(edit shifts, slot, u16.wrap(shift)) },
+  )
+
+  for k in 0..width { @low_bits[k] = @low_bits[k] +% shifts[k] }
+}
+
+simd fn Leaf.settle_wide(
+  edit self,
+  from: Slot,
+  before: Stretch,
+  first: Int,
+  start: Bytes,
+  edit ripple: Ripple,
+) {
+  hint.no_inline()
+  simd512.enable()
+  var shifts = [0; width]
+  @find_shifts(
+    from,
+    before,
+    first,
+    start,
+    edit ripple,
+    (leaf, slot) => leaf.start(slot),
+    (slot, shift) => {
+      for k in 0..width {
+        shifts[k] = if k >= slot { shift } else { shifts[k] }
+      }
+    },
+  )
+
+  edit wide = @wide else panic("the caller has checked")
+  for k in 0..width { wide.value[k] += shifts[k] }
+}
+
+// Does all of `settle` but move the starts. An item keeps its padding unless it's stricter than all
+// the others from `from` up to it, so only those are visited. `shift_from` is told how far the
+// starts from a slot on move, and each call overrides the ones before.
+inline fn Leaf.find_shifts(
+  edit self,
+  from: Slot,
+  before: Stretch,
+  first: Int,
+  start: Bytes,
+  edit ripple: Ripple,
+  start_of: fn(Leaf<T>, Slot) -> Bytes,
+  shift_from: fn(Slot, Int),
+) {
   @powers.forget_from(from, before)
-  var through = before, shift = before.size - old_before.size, shifts = [u32(0); width]
-  fill_from(edit shifts, from, u32.wrap(shift))
-
-  var slot: Size = from
+  var through = before, shift = before.size - start_of(self, from), slot: Size = from
+  shift_from(from, shift)
   while slot < @count() {
-    (old_start, power) = (Int(@narrow[slot]), @powers.at(slot))
+    (old_start, power) = (start_of(self, slot), @powers.at(slot))
     through.size = old_start + shift
     if power > ripple.tolerance { ripple.reach(first + slot, through.end_from(start), power) }
     padded = through.then(Stretch { power })
     @powers.note(slot, through, padded)
     through = copy padded
     shift = padded.size - align(old_start, power)
-    fill_from(edit shifts, slot + 1, u32.wrap(shift))
+    shift_from(slot + 1, shift)
     slot = @powers.next_over(slot + 1, power)
   }
-
-  if Int(@narrow[width - 1]) + shift <= u32.max_value() {
-    for k in 0..width { @narrow[k] = @narrow[k] +% shifts[k] }
-  } else {
-    @lay_out_singly(from, before)
-  }
-}
-
-// Does the same one item at a time, for a leaf that takes 4 GB or more.
-fn Leaf.lay_out_singly(edit self, from: Slot, first_part: Stretch) {
-  @powers.forget_from(from, first_part)
-  var before = first_part
-  for slot in from..@count() {
-    through = before.then(@shape(slot))
-    @powers.note(slot, before, through)
-    @set_start(slot, before.size)
-    before = through
-  }
-
-  @fill_starts_from(@count(), before.size)
 }
 
 // Returns the summary of the items before a slot.
 inline fn Leaf.before(self, slot: Slot) -> Stretch { @powers.before(slot, @start(slot)) }
-
-// Returns the summary of one item.
-inline fn Leaf.shape(self, slot: Slot) -> Stretch {
-  power = @powers.at(slot)
-  Stretch { size: @start(slot + 1) - align(@start(slot), power), power }
-}
 
 pub spec fn Leaf.items(self) -> [Item<T>] {
   List.filled_by(@count(), slot => Item {
@@ -271,6 +302,11 @@ pub spec fn Leaf.items(self) -> [Item<T>] {
 pub spec fn Leaf.is_valid(self) -> Bool {
   @count() < width - 1
     and @start(0) == 0
-    and (every slot in @count()..width { @powers.at(slot) == 0 and @start(slot) == @size() })
-    and every slot in 0..width - 1 { @before(slot + 1) == @before(slot).then(@shape(slot)) }
+    and (every slot in @count()..width {
+      @powers.at(slot) == 0 and @start(slot) == @start(width - 1)
+    })
+    and every slot in 0..width - 1 {
+      (@wide is not none or is_narrow(@shape(slot)))
+        and @before(slot + 1) == @before(slot).then(@shape(slot))
+    }
 }

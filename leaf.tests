@@ -24,9 +24,9 @@ fn expect_same(leaf: Leaf<Int>, items: [Item<Int>], start: Bytes) {
   }
 }
 
-// With 28 bits for a size or an alignment, a leaf grows past 4 GB and shrinks again.
+// With 15 bits for a size, a leaf starts narrow and has many wraps, until an item widens it.
 test "a leaf places its items for any start, however large they are" (seed: u16) {
-  size_bits = each(2, 11, 28, 50)
+  size_bits = each(2, 11, 15, 28, 50)
   var rng = random.new(seed), leaf = Leaf<Int>.new(), items = List<Item<Int>>()
   for value in 0..150 {
     var ripple = Ripple.new()
@@ -49,13 +49,27 @@ test "a leaf places its items for any start, however large they are" (seed: u16)
   }
 }
 
-test "a leaf can end just at the largest 32-bit offset, or just after it" {
+test "an item can be just small enough for a narrow leaf, or just too large" {
   var items = List.filled_by(3, value => Item { size: 1, alignment: 1, value })
+  items[1].alignment = each(1, 4, 1 << 15)
+  limit = (1 << 16) - items[1].alignment
   var leaf = Leaf.of(items)
-  for size in [(1 << 32) - 4, (1 << 32) - 3, (1 << 32) - 2, 0] {
+  for step, size in [limit, limit + 1, (1 << 32) - 4, (1 << 32) - 3, (1 << 32) - 2, 0] {
     var ripple = Ripple.new()
     leaf.resize(1, size, 0, 0, edit ripple)
     items[1].size = size
+    expect (leaf.wide is none) == (step == 0)
     expect_same(leaf, items, 5)
+  }
+}
+
+// `search` corrects a wrong guess, so only this test would show that the guesses were poor.
+test "the last start up to an offset is found across any number of wraps" (sizes: [u16]) {
+  leaf = Leaf.of(sizes.first_items(width - 2).map(size => Item { size, alignment: 1, value: 0 }))
+  starts = List.filled_by(width, slot => leaf.start(slot))
+  for start in starts[..=leaf.count()] {
+    for offset in [max(start - 1, 0), start, start + 1, start + 70_000] {
+      expect leaf.last_start_up_to(offset) == starts.find_last_where(other => other <= offset)
+    }
   }
 }

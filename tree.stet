@@ -124,7 +124,7 @@ fn Nodes.checked_end_from(self, at: Int, index: Size, start: Bytes) -> Bytes? {
 simd fn Nodes.spread(self, at: Int, first: Int, start: Bytes, edit ripple: Ripple) {
   simd512.enable()
   match self {
-    :leaves(leaves) => leaves[at].spread(0, first, start, edit ripple)
+    :leaves(leaves) => leaves[at].spread(first, start, edit ripple)
     :branches(branches) => branches[at].spread(0, first, start, edit ripple)
   }
 }
