@@ -32,10 +32,10 @@ pub type Leaf<T: Owned> {
 }
 
 // Pushes fill a leaf this far, which leaves some room for inserts.
-pub const pushed_items = 56
+pub const pushed_items = 54
 
 // A leaf that shares its items out among its neighbors leaves none with more than this.
-pub const shared_items = 59
+pub const shared_items = 61
 
 pub fn Leaf.new() -> Leaf<T> { Leaf { powers: Powers() } }
 

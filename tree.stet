@@ -296,11 +296,23 @@ simd fn Branch.change(
 }
 
 fn Branch.of(take children: Nodes<T>) -> Branch<T> {
-  directory = Directory.of(children.summaries())
-  Branch { children, directory }
+  var branch = Branch { children, directory: Directory.of([]) }
+  branch.update_directory()
+  branch
 }
 
-fn Branch.update_directory(edit self) { @directory = Directory.of(@children.summaries()) }
+// Children are added or dropped too seldom for their list to need spare room.
+fn Branch.update_directory(edit self) {
+  @children.shrink_to_fit()
+  @directory = Directory.of(@children.summaries())
+}
+
+fn Nodes.shrink_to_fit(edit self) {
+  match edit self {
+    :leaves(leaves) => leaves.shrink_to_fit()
+    :branches(branches) => branches.shrink_to_fit()
+  }
+}
 
 // Shares the entries of a node and its neighbors evenly, among as few nodes as leave some room.
 fn Nodes.regroup(edit self, at: Int) {
