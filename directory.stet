@@ -101,8 +101,8 @@ pub inline fn Directory.search(self, offset: Bytes, start: Bytes) -> Slot {
   slot
 }
 
-// Notes the last child's summary, now that an item has been pushed onto it.
-pub inline fn Directory.push_item(edit self, last: Slot, child: Summary) {
+// Notes the summary of the last child, which is new or has had items added at its end.
+pub inline fn Directory.set_last(edit self, last: Slot, child: Summary) {
   before = @before(last)
   through = before.then(child.stretch)
   if child.stretch.power != @powers[last] {

@@ -15,8 +15,15 @@ import ./summary { Summary }
 // Pushes fill a branch this far, and sharing children out leaves none with more.
 const usual_children = 28
 
-// `root` always has one node.
-pub type Tree<T: Owned> { pub readonly count: Size, pub readonly stretch: Stretch, root: Nodes<T> }
+// The last few items are in `tail`, so that most pushes touch nothing else. The rest are the body.
+// `root` has its top node, or nothing until the first tail has filled up.
+pub type Tree<T: Owned> {
+  pub readonly count: Size = 0,
+  pub readonly stretch: Stretch = Stretch {},
+  body: Summary = Summary {},
+  root: Nodes<T> = :leaves([]),
+  tail: Leaf<T>,
+}
 
 // Siblings lie side by side, so that a child's address follows from its slot with no pointer to
 // read.
@@ -24,13 +31,11 @@ type Nodes<T: Owned> = leaves(List<Leaf<T>>) | branches(List<Branch<T>>)
 
 type Branch<T: Owned> { children: Nodes<T>, directory: Directory }
 
-pub fn Tree.new() -> Tree<T> {
-  Tree { count: 0, stretch: Stretch {}, root: :leaves([Leaf<T>.new()]) }
-}
+pub fn Tree.new() -> Tree<T> { Tree { tail: Leaf<T>.new() } }
 
 pub simd fn Tree.placement(self, index: Size) -> Placement {
   simd512.enable()
-  (leaf, first, start) = @descend((directory, first, _) => directory.slot_of(index - first))
+  (leaf, first, start) = @descend_to(index)
   leaf.placement(index - first, first, start)
 }
 
@@ -38,21 +43,29 @@ pub simd fn Tree.placement(self, index: Size) -> Placement {
 // item or in the padding before it.
 pub simd fn Tree.first_ending_after(self, offset: Bytes) -> Placement {
   simd512.enable()
-  (leaf, first, start) = @descend((directory, _, start) => directory.search(offset, start))
+  (leaf, first, start) =
+    @descend(offset < @body.stretch.size, (directory, _, start) => directory.search(offset, start))
   leaf.search(offset, first, start)
 }
 
 pub simd fn Tree.value(self, index: Size) -> read T {
   simd512.enable()
-  (leaf, first, _) = @descend((directory, first, _) => directory.slot_of(index - first))
+  (leaf, first, _) = @descend_to(index)
   leaf.value_at(index - first)
+}
+
+inline fn Tree.descend_to(self, index: Size) -> (read Leaf<T>, Int, Bytes) {
+  @descend(index < @body.count, (directory, first, _) => directory.slot_of(index - first))
 }
 
 // Follows the slots that `choose` returns, and returns the leaf with its first index and its start.
 inline fn Tree.descend(
   self,
-  choose: fn(Directory, Int, Bytes) -> Size,
+  is_in_body: Bool,
+  choose: fn(Directory, Int, Bytes) -> Slot,
 ) -> (read Leaf<T>, Int, Bytes) {
+  if not is_in_body { return (@tail, @body.count, @body.stretch.size) }
+
   var nodes: read Nodes<T> = @root, slot = 0, first = 0, start = 0
   loop {
     match nodes {
@@ -80,11 +93,15 @@ pub fn Tree.each<T: Owned, E>(self, from: Size, to: Size, visit: fn(Placement, T
 
 simd fn Tree.leaf_of(self, index: Size) -> (read Leaf<T>, Int, Bytes) {
   simd512.enable()
-  @descend((directory, first, _) => directory.slot_of(index - first))
+  @descend_to(index)
 }
 
 pub fn Tree.edit_value(edit self, index: Size, change: fn(edit T)) {
-  @root.edit_value(0, index, change)
+  if index < @body.count {
+    @root.edit_value(0, index, change)
+  } else {
+    change(edit @tail.value_at(index - @body.count))
+  }
 }
 
 fn Nodes.edit_value(edit self, at: Int, index: Size, change: fn(edit T)) {
@@ -101,7 +118,8 @@ fn Nodes.edit_value(edit self, at: Int, index: Size, change: fn(edit T)) {
 // Returns where the items from an index on would end if those before them ended at `start`, or none
 // if that's past the largest Int.
 pub fn Tree.checked_end_from(self, index: Size, start: Bytes) -> Bytes? {
-  if index == @count { start } else { @root.checked_end_from(0, index, start) }
+  if index >= @body.count { return @tail.checked_end_from(index - @body.count, start) }
+  @tail.checked_end_from(0, try @root.checked_end_from(0, index, start))
 }
 
 fn Nodes.checked_end_from(self, at: Int, index: Size, start: Bytes) -> Bytes? {
@@ -142,30 +160,36 @@ simd fn Branch.spread(self, from: Slot, first: Int, start: Bytes, edit ripple: R
 }
 
 // The caller has to have checked that the items will still fit in an Int.
-pub fn Tree.push(edit self, take item: Item<T>) {
-  @stretch = @root.push(item).stretch
+pub simd fn Tree.push(edit self, take item: Item<T>) {
+  simd512.enable()
+  @stretch = @stretch.then(item.stretch())
   @count += 1
-  if @root.size() > 1 { @add_level() }
+  @tail.push(item)
+  if @tail.count() >= pushed_items { @move_tail_to_body() }
 }
 
-// Adds an item to the last node, or to a new one after it, and returns the summary of that node.
-simd fn Nodes.push(edit self, take item: Item<T>) -> Summary {
+fn Tree.move_tail_to_body(edit self) {
+  @body = @root.push(replace(edit @tail, Leaf<T>.of([])))
+  if @root.size() > 1 { @regroup_root() }
+}
+
+// Adds a leaf after all the others, and returns the summary of the last of these nodes.
+simd fn Nodes.push(edit self, take leaf: Leaf<T>) -> Summary {
   simd512.enable()
   match edit self {
     :leaves(leaves) => {
-      if leaves[leaves.size - 1].count() >= pushed_items { leaves.push(Leaf<T>.of([])) }
-      edit leaf = leaves[leaves.size - 1]
-      leaf.push(item)
-      leaf.summary()
+      leaves.push(leaf)
+      leaves[leaves.size - 1].summary()
     }
     :branches(branches) => {
       edit branch = branches[branches.size - 1]
       slot = branch.children.size() - 1
-      child = branch.children.push(item)
+      child = branch.children.push(leaf)
       if branch.children.size() == slot + 1 {
-        branch.directory.push_item(slot, child)
+        branch.directory.set_last(slot, child)
       } else if branch.children.size() < usual_children + 2 {
-        branch.update_directory()
+        branch.directory.set_last(slot, branch.children.summary(slot))
+        branch.directory.set_last(slot + 1, child)
       } else {
         // The new branch gets two children, so that a sparse one always has a sibling to join.
         rest = branch.children.split_off(branch.children.size() - 2)
@@ -178,17 +202,20 @@ simd fn Nodes.push(edit self, take item: Item<T>) -> Summary {
   }
 }
 
-// Puts the root's nodes under a new branch.
-fn Tree.add_level(edit self) {
-  branch = Branch.of(replace(edit @root, :leaves([])))
-  @stretch = branch.directory.summary().stretch
-  @root = :branches([branch])
+// Makes one node again of a root that's full or has two, by adding a level if need be.
+fn Tree.regroup_root(edit self) {
+  if @root.is_full(0) or @root.is_sparse(0) { @root.regroup(0) }
+  if @root.size() > 1 {
+    @root = :branches([Branch.of(replace(edit @root, :leaves([])))])
+  }
+
+  @body = @root.summary(0)
 }
 
 // The caller has to have checked that the items will still fit in an Int.
 pub fn Tree.insert(edit self, index: Size, take item: Item<T>) -> List<Move> {
   var new: Item<T>? = item
-  @change(min(index, @count - 1), 1, (edit leaf, first, start, edit ripple) => {
+  @change(index, 1, (edit leaf, first, start, edit ripple) => {
     inserted = new.take() else panic("an edit reaches one leaf")
     leaf.insert(index - first, inserted, first, start, edit ripple)
   })
@@ -219,15 +246,21 @@ simd fn Tree.change(
 ) -> List<Move> {
   simd512.enable()
   var ripple = Ripple.new()
-  @stretch = @root.change(0, index, 0, 0, added, edit ripple, apply).stretch
-  @count += added
-  if @root.is_full(0) {
-    @root.regroup(0)
-    @add_level()
-  } else if edit @root is :branches(branches) and branches[0].children.size() == 1 {
-    @root = branches.remove(0).children
+  if index < @body.count {
+    @body = @root.change(0, index, 0, 0, added, edit ripple, apply)
+    @tail.spread(@body.count, @body.stretch.size, edit ripple)
+    if added > 0 and @root.is_full(0) {
+      @regroup_root()
+    } else if added < 0 and edit @root is :branches(branches) and branches[0].children.size() == 1 {
+      @root = branches.remove(0).children
+    }
+  } else {
+    apply(edit @tail, @body.count, @body.stretch.size, edit ripple)
+    if @tail.count() >= pushed_items { @move_tail_to_body() }
   }
 
+  @count += added
+  @stretch = @body.stretch.then(@tail.stretch())
   ripple.into_moves(@count, @stretch.size)
 }
 
@@ -361,12 +394,14 @@ fn Nodes.is_sparse(self, at: Int) -> Bool {
   }
 }
 
-fn Nodes.summaries(self) -> List<Summary> {
+inline fn Nodes.summary(self, at: Int) -> Summary {
   match self {
-    :leaves(leaves) => leaves.map(leaf => leaf.summary())
-    :branches(branches) => branches.map(branch => branch.directory.summary())
+    :leaves(leaves) => leaves[at].summary()
+    :branches(branches) => branches[at].directory.summary()
   }
 }
+
+simd fn Nodes.summaries(self) -> List<Summary> { List.filled_by(@size(), at => @summary(at)) }
 
 fn Nodes.split_off(edit self, at: Int) -> Nodes<T> {
   match edit self {
@@ -389,7 +424,7 @@ fn Nodes.append(edit self, take cousins: Nodes<T>) {
 }
 
 // All the items, in order.
-pub spec fn Tree.items(self) -> [Item<T>] { @root.items() }
+pub spec fn Tree.items(self) -> [Item<T>] { @root.items() + @tail.items() }
 
 spec fn Nodes.items(self) -> [Item<T>] {
   match self {
@@ -402,7 +437,12 @@ spec fn Nodes.items(self) -> [Item<T>] {
 // Pushes may leave the last node at each depth sparse.
 pub spec fn Tree.is_valid(self) -> Bool {
   @root.is_valid()
-    and @root.summaries().map(root => (root.count, root.stretch)) == [(@count, @stretch)]
+    and @tail.is_valid()
+    and @tail.count() < pushed_items
+    and @root.size() <= 1
+    and @body == (@root.summaries().first() else Summary {})
+    and @count == @body.count + @tail.count()
+    and @stretch == @body.stretch.then(@tail.stretch())
 }
 
 spec fn Nodes.is_valid(self) -> Bool {

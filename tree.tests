@@ -1,10 +1,13 @@
 import random
 
-// Returns the height. Every leaf is at one depth and only the last node at a depth is sparse,
+// Returns the height. Every leaf is at one depth and only the last branch at a depth is sparse,
 // which is what keeps the height logarithmic.
 fn checked_height(tree: Tree<Int>) -> Int {
-  expect tree.root.summaries().map(root => (root.count, root.stretch))
-    == [(tree.count, tree.stretch)]
+  expect tree.body == (tree.root.summaries().first() else Summary {})
+  expect tree.count == tree.body.count + tree.tail.count()
+  expect tree.stretch == tree.body.stretch.then(tree.tail.stretch())
+  if tree.root.size() == 0 { return 1 }
+
   height_of(tree.root, 0, is_last: true)
 }
 
@@ -16,7 +19,7 @@ fn height_of(nodes: Nodes<Int>, at: Size, is_last: Bool) -> Int {
   expect children.size() >= 2 and directory == Directory.of(children.summaries())
   heights = List.filled_by(children.size(), slot => {
     is_child_last = is_last and slot == children.size() - 1
-    expect is_child_last or not children.is_sparse(slot)
+    expect (is_child_last and children is :branches(_)) or not children.is_sparse(slot)
     height_of(children, slot, is_child_last)
   })
 
