@@ -59,6 +59,12 @@ pub fn Leaf.is_sparse(self) -> Bool { @count() < width / 4 }
 
 pub fn Leaf.value_at(self, slot: Slot) -> edit T { @values[slot] }
 
+// Starts fetching the values from a slot on, which are seldom in the cache.
+pub inline fn Leaf.prefetch_values(self, from: Slot) {
+  // Eight Ints fill a cache line. With no test of the count, there's no branch to mispredict.
+  for line in 0..width / 8 { @values.prefetch(min(from + 8 * line, @count())) }
+}
+
 pub inline fn Leaf.placement(self, slot: Slot, first: Int, start: Bytes) -> Placement {
   shape = @shape(slot)
   place(first + slot, @before(slot).end_from(start), shape.size, shape.power)
@@ -81,17 +87,18 @@ pub inline fn Leaf.search(self, offset: Bytes, first: Int, start: Bytes) -> Plac
   }
 }
 
-// Visits the items whose slots are in `from..to`.
+// Visits the items whose indexes are in `from..to`.
 pub fn Leaf.each<T: Owned, E>(
   self,
-  from: Slot,
+  from: Size,
   to: Size,
   first: Int,
   start: Bytes,
   visit: fn(Placement, T) fails E,
 ) fails E {
-  var end = @before(from).end_from(start)
-  for slot in from..to {
+  from_slot = max(from - first, 0)
+  var end = @before(from_slot).end_from(start)
+  for slot in from_slot..min(to - first, @count()) {
     shape = @shape(slot)
     placement = place(first + slot, end, shape.size, shape.power)
     visit(placement, @values[slot])
@@ -141,6 +148,7 @@ pub inline fn Leaf.insert(
 ) {
   require not @is_full()
 
+  @prefetch_values(slot)
   before = @before(slot)
   through = before.then(item.stretch())
   @make_room_for(item.stretch())
@@ -158,6 +166,7 @@ pub inline fn Leaf.remove(
   start: Bytes,
   edit ripple: Ripple,
 ) -> Item<T> {
+  @prefetch_values(slot)
   (before, through, shape) = (@before(slot), @before(slot + 1), @shape(slot))
   @settle(slot + 1, through, before, first - 1, start, edit ripple)
   @powers.remove(slot)

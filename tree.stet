@@ -83,17 +83,35 @@ inline fn Tree.descend(
 
 // Visits the items whose indexes are in `from..to`, in order.
 pub fn Tree.each<T: Owned, E>(self, from: Size, to: Size, visit: fn(Placement, T) fails E) fails E {
-  var index = from
-  while index < to {
-    (leaf, first, start) = @leaf_of(index)
-    leaf.each(index - first, min(to - first, leaf.count()), first, start, visit)
-    index = first + leaf.count()
-  }
+  if from < min(to, @body.count) { @root.each(0, from, to, 0, 0, visit) }
+  if to > @body.count { @tail.each(from, to, @body.count, @body.stretch.size, visit) }
 }
 
-simd fn Tree.leaf_of(self, index: Size) -> (read Leaf<T>, Int, Bytes) {
-  simd512.enable()
-  @descend_to(index)
+fn Nodes.each<T: Owned, E>(
+  self,
+  at: Int,
+  from: Size,
+  to: Size,
+  first: Int,
+  start: Bytes,
+  visit: fn(Placement, T) fails E,
+) fails E {
+  match self {
+    :leaves(leaves) => {
+      // A leaf has to arrive before its values can be asked for.
+      leaves.prefetch(at + 4)
+      if leaves.get(at + 2) is some(later) { later.prefetch_values(0) }
+      leaves[at].each(from, to, first, start, visit)
+    }
+    :branches(branches) => {
+      Branch { children, directory } = branches[at]
+      for slot in directory.slot_of(max(from - first, 0))..children.size() {
+        child_first = first + directory.first(slot)
+        if child_first >= to { return }
+        children.each(slot, from, to, child_first, directory.before(slot).end_from(start), visit)
+      }
+    }
+  }
 }
 
 pub fn Tree.edit_value(edit self, index: Size, change: fn(edit T)) {
