@@ -50,7 +50,7 @@ pub fn Sequence.count(self) -> Size {
 pub fn Sequence.end(self) -> Bytes {
   tested claim result == end_of(@items(), 0)
 
-  @tree.stretch.size
+  @tree.end
 }
 
 pub fn Sequence.offset(self, index: Size) -> Bytes {
@@ -191,7 +191,7 @@ pub fn Sequence.edit_value(edit self, index: Size, change: fn(edit T)) {
 // Whether such an item would fit wherever it went. It adds no more than its size, its own padding
 // and the padding of the strictest item after it, so four numbers under 2^61 can't overflow.
 fn Sequence.has_ample_room(self, size: Bytes, alignment: Alignment) -> Bool {
-  (@end() | size | alignment) < 1 << 61 and @tree.stretch.power < 61
+  (@end() | size | alignment) < 1 << 61 and @tree.strictest() < 61
 }
 
 // Fails unless the items from an index on would fit after a new end, which is none if it doesn't.

@@ -21,7 +21,8 @@ pub type Directory {
   powers: [Power; width] = [0; width],
   details: [Details; width] = [Details {}; width],
 
-  // The branch's own slack, and the slot of the first of its strictest children.
+  // The branch's own size and slack, and the slot of the first of its strictest children.
+  size: Bytes = 0,
   slack: Bytes = 0,
   peak: Slot = 0,
 }
@@ -58,7 +59,7 @@ pub fn Directory.of(children: [Summary]) -> Directory {
     directory.strictest[slot + 1] = before.power
   }
 
-  directory.slack = before.slack
+  (directory.size, directory.slack) = (before.size, before.slack)
   directory
 }
 
@@ -69,7 +70,11 @@ pub inline fn Directory.summary(self) -> Summary {
     stretch: @before(@peak).then(details.front()),
   }
 
-  Summary { count: @firsts[width - 1], stretch: @before(width - 1), front }
+  Summary {
+    count: @firsts[width - 1],
+    stretch: Stretch { size: @size, power: @powers[@peak], slack: @slack },
+    front,
+  }
 }
 
 // Returns the number of items in the children before a slot.
@@ -112,7 +117,7 @@ pub inline fn Directory.set_last(edit self, last: Slot, child: Summary) {
   }
 
   @details[last] = Details.of(child)
-  @slack = through.slack
+  (@size, @slack) = (through.size, through.slack)
   fill_from(edit @firsts, last + 1, @firsts[last] + child.count)
   fill_from(edit @starts, last + 1, through.size)
 }
@@ -144,8 +149,11 @@ pub inline fn Directory.settle(
   fill_from(edit shifts, changed + 1, shift)
 
   // Both the shift and the ripple pass through a child whose alignment divides them.
-  var slot = @next_over(changed + 1, min(i8(shift.trailing_zeros()), ripple.tolerance))
-  while slot < size {
+  var slot = changed, limit = min(i8(shift.trailing_zeros()), ripple.tolerance)
+  while limit < @strictest[width - 1] {
+    slot = @next_over(slot + 1, limit)
+    if slot >= size { break }
+
     old_start = @starts[slot]
     later = Stretch { power: @powers[slot], slack: @details[slot].slack }
     before = Stretch { ..@before(slot), size: old_start + shift }
@@ -156,8 +164,10 @@ pub inline fn Directory.settle(
     @note_slack(slot, before.size, later)
     shift = later.shift_from(before.size) - later.shift_from(old_start)
     fill_from(edit shifts, slot + 1, shift)
-    slot = @next_over(slot + 1, min(i8(shift.trailing_zeros()), ripple.tolerance))
+    limit = min(i8(shift.trailing_zeros()), ripple.tolerance)
   }
+
+  @size += shift
 
   // No start is past the sequence's end, which is known to fit.
   for k in 0..width { @starts[k] = @starts[k] +% shifts[k] }

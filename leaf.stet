@@ -25,10 +25,8 @@ pub type Leaf<T: Owned> {
   powers: Powers,
   wraps: u64 = 0,
   wide: Box<[Bytes; width]>? = none,
+  size: Bytes = 0,
   values: List<T> = [],
-
-  // This brings the size to 256 bytes, so that no leaf in a list lies across a fifth line.
-  _padding: u64 = 0,
 }
 
 // Pushes fill a leaf this far, which leaves some room for inserts.
@@ -41,7 +39,7 @@ pub fn Leaf.new() -> Leaf<T> { Leaf { powers: Powers() } }
 
 pub fn Leaf.count(self) -> Size { @values.size }
 
-pub inline fn Leaf.stretch(self) -> Stretch { @before(width - 1) }
+pub inline fn Leaf.stretch(self) -> Stretch { @powers.before(width - 1, @size) }
 
 pub inline fn Leaf.summary(self) -> Summary {
   peak = @powers.last_peak()
@@ -127,8 +125,9 @@ pub inline fn Leaf.push(edit self, take item: Item<T>) {
   require not @is_full()
 
   slot = @count()
-  before = @before(slot)
+  before = @stretch()
   through = before.then(item.stretch())
+  @size = through.size
   @powers.set(slot, power_of(item.alignment))
   @powers.note(slot, before, through)
   @make_room_for(item.stretch())
@@ -294,6 +293,8 @@ inline fn Leaf.find_shifts(
     shift_from(slot + 1, shift)
     slot = @powers.next_over(slot + 1, power)
   }
+
+  @size += shift
 }
 
 // Returns the summary of the items before a slot.
@@ -311,9 +312,7 @@ pub spec fn Leaf.items(self) -> [Item<T>] {
 pub spec fn Leaf.is_valid(self) -> Bool {
   @count() < width - 1
     and @start(0) == 0
-    and (every slot in @count()..width {
-      @powers.at(slot) == 0 and @start(slot) == @start(width - 1)
-    })
+    and (every slot in @count()..width { @powers.at(slot) == 0 and @start(slot) == @size })
     and every slot in 0..width - 1 {
       (@wide is not none or is_narrow(@shape(slot)))
         and @before(slot + 1) == @before(slot).then(@shape(slot))

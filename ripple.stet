@@ -12,7 +12,7 @@ pub data Move { index: Size, count: Size, old_offset: Bytes, new_offset: Bytes, 
 
 pub type Ripple {
   // How far the end of the latest item has moved.
-  shift: Int = 0,
+  pub readonly shift: Int = 0,
 
   // Items whose power is at most this join the open move, so the ripple needn't be shown them. It's
   // -1 until there is one.
@@ -20,6 +20,7 @@ pub type Ripple {
 
   // Where the open move begins.
   index: Size = 0,
+  old_offset: Bytes = 0,
   new_offset: Bytes = 0,
 
   moves: List<Move> = [],
@@ -27,9 +28,9 @@ pub type Ripple {
 
 internal inline fn Ripple.new() -> Ripple {
   // Few edits have more moves than this.
-  var ripple = Ripple {}
-  ripple.moves.reserve_exact(6)
-  ripple
+  var moves = List<Move>()
+  moves.reserve_exact(6)
+  Ripple { moves }
 }
 
 // Says how far the edit has moved the end that the next item follows.
@@ -41,16 +42,16 @@ internal inline fn Ripple.reach(edit self, index: Size, new_end: Bytes, power: P
   @close_move(index, new_end)
   @index = index
   @new_offset = align(new_end, power)
-  @shift = @new_offset - align(new_end - @shift, power)
+  @old_offset = align(new_end - @shift, power)
+  @shift = @new_offset - @old_offset
   @tolerance = i8(@shift.trailing_zeros())
 }
 
 // Returns the moves in an order in which they can be copied within one buffer. They all go the same
 // way, and those that go forward have to start from the far end.
-internal fn Ripple.into_moves(take self, count: Size, new_end: Bytes) -> List<Move> {
-  var ripple = take self
-  if ripple.shift != 0 { ripple.close_move(count, new_end) }
-  var moves = take ripple.moves
+internal inline fn Ripple.finish(edit self, count: Size, new_end: Bytes) -> List<Move> {
+  if @shift != 0 { @close_move(count, new_end) }
+  var moves = @moves.take()
   if moves.size > 1 and moves[0].new_offset > moves[0].old_offset { moves.reverse() }
   moves
 }
@@ -60,7 +61,7 @@ inline fn Ripple.close_move(edit self, next_index: Size, new_end: Bytes) {
   @moves.push(Move {
     index: @index,
     count: next_index - @index,
-    old_offset: @new_offset - @shift,
+    old_offset: @old_offset,
     new_offset: @new_offset,
     size: new_end - @new_offset,
   })

@@ -9,7 +9,7 @@ import ./directory { Directory, Slot, width }
 import ./item { Item, Placement }
 import ./leaf { Leaf, pushed_items, shared_items }
 import ./ripple { Move, Ripple }
-import ./stretch { Bytes, Stretch }
+import ./stretch { Bytes, Power, Stretch }
 import ./summary { Summary }
 
 // Pushes fill a branch this far, and sharing children out leaves none with more.
@@ -19,8 +19,9 @@ const usual_children = 28
 // `root` has its top node, or nothing until the first tail has filled up.
 pub type Tree<T: Owned> {
   pub readonly count: Size = 0,
-  pub readonly stretch: Stretch = Stretch {},
-  body: Summary = Summary {},
+  pub readonly end: Bytes = 0,
+  body_count: Size = 0,
+  body: Stretch = Stretch {},
   root: Nodes<T> = :leaves([]),
   tail: Leaf<T>,
 }
@@ -33,6 +34,9 @@ type Branch<T: Owned> { children: Nodes<T>, directory: Directory }
 
 pub fn Tree.new() -> Tree<T> { Tree { tail: Leaf<T>.new() } }
 
+// Returns the greatest power of any item.
+pub inline fn Tree.strictest(self) -> Power { max(@body.power, @tail.stretch().power) }
+
 pub simd fn Tree.placement(self, index: Size) -> Placement {
   simd512.enable()
   (leaf, first, start) = @descend_to(index)
@@ -44,7 +48,7 @@ pub simd fn Tree.placement(self, index: Size) -> Placement {
 pub simd fn Tree.first_ending_after(self, offset: Bytes) -> Placement {
   simd512.enable()
   (leaf, first, start) =
-    @descend(offset < @body.stretch.size, (directory, _, start) => directory.search(offset, start))
+    @descend(offset < @body.size, (directory, _, start) => directory.search(offset, start))
   leaf.search(offset, first, start)
 }
 
@@ -55,7 +59,7 @@ pub simd fn Tree.value(self, index: Size) -> read T {
 }
 
 inline fn Tree.descend_to(self, index: Size) -> (read Leaf<T>, Int, Bytes) {
-  @descend(index < @body.count, (directory, first, _) => directory.slot_of(index - first))
+  @descend(index < @body_count, (directory, first, _) => directory.slot_of(index - first))
 }
 
 // Follows the slots that `choose` returns, and returns the leaf with its first index and its start.
@@ -64,12 +68,16 @@ inline fn Tree.descend(
   is_in_body: Bool,
   choose: fn(Directory, Int, Bytes) -> Slot,
 ) -> (read Leaf<T>, Int, Bytes) {
-  if not is_in_body { return (@tail, @body.count, @body.stretch.size) }
+  if not is_in_body { return (@tail, @body_count, @body.size) }
 
   var nodes: read Nodes<T> = @root, slot = 0, first = 0, start = 0
   loop {
     match nodes {
-      :leaves(leaves) => return (leaves[slot], first, start)
+      :leaves(leaves) => {
+        // Asking for the whole leaf saves this call, or one near it, a second trip to memory.
+        leaves.prefetch(slot)
+        return (leaves[slot], first, start)
+      }
       :branches(branches) => {
         branch = branches[slot]
         slot = choose(branch.directory, first, start)
@@ -83,8 +91,8 @@ inline fn Tree.descend(
 
 // Visits the items whose indexes are in `from..to`, in order.
 pub fn Tree.each<T: Owned, E>(self, from: Size, to: Size, visit: fn(Placement, T) fails E) fails E {
-  if from < min(to, @body.count) { @root.each(0, from, to, 0, 0, visit) }
-  if to > @body.count { @tail.each(from, to, @body.count, @body.stretch.size, visit) }
+  if from < min(to, @body_count) { @root.each(0, from, to, 0, 0, visit) }
+  if to > @body_count { @tail.each(from, to, @body_count, @body.size, visit) }
 }
 
 fn Nodes.each<T: Owned, E>(
@@ -115,10 +123,10 @@ fn Nodes.each<T: Owned, E>(
 }
 
 pub fn Tree.edit_value(edit self, index: Size, change: fn(edit T)) {
-  if index < @body.count {
+  if index < @body_count {
     @root.edit_value(0, index, change)
   } else {
-    change(edit @tail.value_at(index - @body.count))
+    change(edit @tail.value_at(index - @body_count))
   }
 }
 
@@ -136,7 +144,7 @@ fn Nodes.edit_value(edit self, at: Int, index: Size, change: fn(edit T)) {
 // Returns where the items from an index on would end if those before them ended at `start`, or none
 // if that's past the largest Int.
 pub fn Tree.checked_end_from(self, index: Size, start: Bytes) -> Bytes? {
-  if index >= @body.count { return @tail.checked_end_from(index - @body.count, start) }
+  if index >= @body_count { return @tail.checked_end_from(index - @body_count, start) }
   @tail.checked_end_from(0, try @root.checked_end_from(0, index, start))
 }
 
@@ -180,14 +188,14 @@ simd fn Branch.spread(self, from: Slot, first: Int, start: Bytes, edit ripple: R
 // The caller has to have checked that the items will still fit in an Int.
 pub simd fn Tree.push(edit self, take item: Item<T>) {
   simd512.enable()
-  @stretch = @stretch.then(item.stretch())
+  @end = item.stretch().end_from(@end)
   @count += 1
   @tail.push(item)
   if @tail.count() >= pushed_items { @move_tail_to_body() }
 }
 
 fn Tree.move_tail_to_body(edit self) {
-  @body = @root.push(replace(edit @tail, Leaf<T>.of([])))
+  @note_body(@root.push(replace(edit @tail, Leaf<T>.of([]))))
   if @root.size() > 1 { @regroup_root() }
 }
 
@@ -227,7 +235,11 @@ fn Tree.regroup_root(edit self) {
     @root = :branches([Branch.of(replace(edit @root, :leaves([])))])
   }
 
-  @body = @root.summary(0)
+  @note_body(@root.summary(0))
+}
+
+inline fn Tree.note_body(edit self, body: Summary) {
+  (@body_count, @body) = (body.count, body.stretch)
 }
 
 // The caller has to have checked that the items will still fit in an Int.
@@ -264,22 +276,22 @@ simd fn Tree.change(
 ) -> List<Move> {
   simd512.enable()
   var ripple = Ripple.new()
-  if index < @body.count {
-    @body = @root.change(0, index, 0, 0, added, edit ripple, apply)
-    @tail.spread(@body.count, @body.stretch.size, edit ripple)
+  if index < @body_count {
+    @note_body(@root.change(0, index, 0, 0, added, edit ripple, apply))
+    @tail.spread(@body_count, @body.size, edit ripple)
     if added > 0 and @root.is_full(0) {
       @regroup_root()
     } else if added < 0 and edit @root is :branches(branches) and branches[0].children.size() == 1 {
       @root = branches.remove(0).children
     }
   } else {
-    apply(edit @tail, @body.count, @body.stretch.size, edit ripple)
+    apply(edit @tail, @body_count, @body.size, edit ripple)
     if @tail.count() >= pushed_items { @move_tail_to_body() }
   }
 
   @count += added
-  @stretch = @body.stretch.then(@tail.stretch())
-  ripple.into_moves(@count, @stretch.size)
+  @end += ripple.shift
+  ripple.finish(@count, @end)
 }
 
 // Makes the edit on the way down, takes the ripple on across the later children on the way up, and
@@ -458,9 +470,10 @@ pub spec fn Tree.is_valid(self) -> Bool {
     and @tail.is_valid()
     and @tail.count() < pushed_items
     and @root.size() <= 1
-    and @body == (@root.summaries().first() else Summary {})
-    and @count == @body.count + @tail.count()
-    and @stretch == @body.stretch.then(@tail.stretch())
+    and @body_count == @root.summaries().sum(root => root.count)
+    and @body == (@root.summaries().first()?.stretch else Stretch {})
+    and @count == @body_count + @tail.count()
+    and @end == @tail.stretch().exact_end(@body.size)
 }
 
 spec fn Nodes.is_valid(self) -> Bool {

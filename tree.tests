@@ -3,9 +3,10 @@ import random
 // Returns the height. Every leaf is at one depth and only the last branch at a depth is sparse,
 // which is what keeps the height logarithmic.
 fn checked_height(tree: Tree<Int>) -> Int {
-  expect tree.body == (tree.root.summaries().first() else Summary {})
-  expect tree.count == tree.body.count + tree.tail.count()
-  expect tree.stretch == tree.body.stretch.then(tree.tail.stretch())
+  body = tree.root.summaries().first() else Summary {}
+  expect (tree.body_count, tree.body) == (body.count, body.stretch)
+  expect tree.count == body.count + tree.tail.count()
+  expect tree.end == body.stretch.then(tree.tail.stretch()).size
   if tree.root.size() == 0 { return 1 }
 
   height_of(tree.root, 0, is_last: true)
