@@ -44,7 +44,7 @@ inline fn Details.front(self) -> Stretch {
   Stretch { size: @front_size, power: @front_power, slack: @slack & mask_of(@front_power) }
 }
 
-pub fn Directory.of(children: [Summary]) -> Directory {
+pub simd fn Directory.of(children: [Summary]) -> Directory {
   require children.size < width
 
   var directory = Directory {}, before = Stretch {}
@@ -124,9 +124,8 @@ pub inline fn Directory.set_last(edit self, last: Slot, child: Summary) {
 
 // Notes that the child in a slot has more items, or fewer.
 pub inline fn Directory.add_items(edit self, slot: Slot, added: Int) {
-  // A count of what's in memory can't overflow.
   for k in 0..width {
-    @firsts[k] = if k > slot { @firsts[k] +% added } else { @firsts[k] }
+    @firsts[k] = if k > slot { @firsts[k] + added } else { @firsts[k] }
   }
 }
 
@@ -169,8 +168,7 @@ pub inline fn Directory.settle(
 
   @size += shift
 
-  // No start is past the sequence's end, which is known to fit.
-  for k in 0..width { @starts[k] = @starts[k] +% shifts[k] }
+  for k in 0..width { @starts[k] = @starts[k] + shifts[k] }
 }
 
 // Takes the ripple across the children from a slot on, as `settle` does.

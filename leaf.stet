@@ -189,23 +189,34 @@ pub inline fn Leaf.resize(
   @find_wraps()
 }
 
-// The leaf has room for all the values that it can ever hold, so that it never allocates again.
-pub simd fn Leaf.of(take items: List<Item<T>>) -> Leaf<T> {
+// Takes each item's summary and its value. The leaf has room for all the values that it can ever
+// hold, so that it never allocates again.
+pub simd fn Leaf.of(shapes: [Stretch], take values: List<T>) -> Leaf<T> {
+  require shapes.size == values.size, shapes.size < width
+
   simd512.enable()
-  var leaf = Leaf<T>.new()
+  var leaf = Leaf<T>.new(), before = Stretch {}
   leaf.values.reserve_exact(width - 1)
-  for item in take items { leaf.push(item) }
+  leaf.values.append(values)
+  if not shapes.all(is_narrow) { leaf.widen() }
+  for slot, shape in shapes {
+    through = before.then(shape)
+    leaf.powers.set(slot, shape.power)
+    leaf.powers.note(slot, before, through)
+    leaf.set_start(slot, before.size)
+    before = through
+  }
+
+  leaf.size = before.size
+  leaf.fill_starts_from(shapes.size, before.size)
+  leaf.find_wraps()
   leaf
 }
 
-pub fn Leaf.into_items(take self) -> List<Item<T>> {
-  shapes = List.filled_by(@count(), slot => @shape(slot))
-  var items = List<Item<T>>()
-  for slot, value in take @values {
-    items.push(Item { size: shapes[slot].size, alignment: 1 << Int(shapes[slot].power), value })
-  }
-
-  items
+// Adds each item's summary and its value to a list, as `Leaf.of` takes them.
+pub simd fn Leaf.take_apart(take self, edit shapes: List<Stretch>, edit values: List<T>) {
+  for slot in 0..@count() { shapes.push(@shape(slot)) }
+  values.append(take @values)
 }
 
 // Lays out the items from a slot on again, now that the summary of those before them has changed,

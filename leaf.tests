@@ -10,6 +10,10 @@ fn placements(items: [Item<Int>], start: Bytes) -> List<Placement> {
   })
 }
 
+fn leaf_of(items: [Item<Int>]) -> Leaf<Int> {
+  Leaf.of(items.map(item => item.stretch()), items.map(item => item.value))
+}
+
 fn expect_same(leaf: Leaf<Int>, items: [Item<Int>], start: Bytes) {
   all = placements(items, start)
   expect leaf.count() == items.size
@@ -53,7 +57,7 @@ test "an item can be just small enough for a narrow leaf, or just too large" {
   var items = List.filled_by(3, value => Item { size: 1, alignment: 1, value })
   items[1].alignment = each(1, 4, 1 << 15)
   limit = (1 << 16) - items[1].alignment
-  var leaf = Leaf.of(items)
+  var leaf = leaf_of(items)
   for step, size in [limit, limit + 1, (1 << 32) - 4, (1 << 32) - 3, (1 << 32) - 2, 0] {
     var ripple = Ripple.new()
     leaf.resize(1, size, 0, 0, edit ripple)
@@ -65,7 +69,7 @@ test "an item can be just small enough for a narrow leaf, or just too large" {
 
 // `search` corrects a wrong guess, so only this test would show that the guesses were poor.
 test "the last start up to an offset is found across any number of wraps" (sizes: [u16]) {
-  leaf = Leaf.of(sizes.first_items(width - 2).map(size => Item { size, alignment: 1, value: 0 }))
+  leaf = leaf_of(sizes.first_items(width - 2).map(size => Item { size, alignment: 1, value: 0 }))
   starts = List.filled_by(width, slot => leaf.start(slot))
   for start in starts[..=leaf.count()] {
     for offset in [max(start - 1, 0), start, start + 1, start + 70_000] {

@@ -84,6 +84,14 @@ inline fn Leaf.remove_start(edit self, slot: Slot) {
   }
 }
 
+inline fn Leaf.set_start(edit self, slot: Slot, start: Bytes) {
+  if edit @wide is some(wide) {
+    wide.value[slot] = start
+  } else {
+    @low_bits[slot] = u16.wrap(start)
+  }
+}
+
 inline fn Leaf.fill_starts_from(edit self, slot: Slot, start: Bytes) {
   if edit @wide is some(wide) { return wide.value[slot..].fill(start) }
   fill_from(edit @low_bits, slot, u16.wrap(start))

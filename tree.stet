@@ -8,6 +8,7 @@ import cpu/simd512
 import ./directory { Directory, Slot, width }
 import ./item { Item, Placement }
 import ./leaf { Leaf, pushed_items, shared_items }
+import ./powers
 import ./ripple { Move, Ripple }
 import ./stretch { Bytes, Power, Stretch }
 import ./summary { Summary }
@@ -195,7 +196,7 @@ pub simd fn Tree.push(edit self, take item: Item<T>) {
 }
 
 fn Tree.move_tail_to_body(edit self) {
-  @note_body(@root.push(replace(edit @tail, Leaf<T>.of([]))))
+  @note_body(@root.push(replace(edit @tail, Leaf<T>.of([], []))))
   if @root.size() > 1 { @regroup_root() }
 }
 
@@ -382,13 +383,20 @@ fn Nodes.regroup(edit self, at: Int) {
   (from, to) = (max(at - 1, 0), min(at + 2, @size()))
   match edit self {
     :leaves(leaves) => {
-      var items = List<Item<T>>(), groups = List<Leaf<T>>()
+      // The caller goes on to read every leaf's summary.
+      for slot in 0..leaves.size { leaves.prefetch(slot) }
+      for slot in from..to { leaves[slot].prefetch_values(0) }
+
+      var shapes = List<Stretch>(), values = List<T>(), groups = List<Leaf<T>>()
+      shapes.reserve((to - from) * powers.width)
+      values.reserve((to - from) * powers.width)
       for slot in from..to {
-        items.append(replace(edit leaves[slot], Leaf<T>.new()).into_items())
+        replace(edit leaves[slot], Leaf<T>.new()).take_apart(edit shapes, edit values)
       }
 
-      for left in reverse 0..items.size.ceil_div(shared_items) {
-        groups.insert(0, Leaf.of(items.split_off(items.size * left / (left + 1))))
+      for left in reverse 0..values.size.ceil_div(shared_items) {
+        cut = values.size * left / (left + 1)
+        groups.insert(0, Leaf.of(shapes[cut..values.size], values.split_off(cut)))
       }
 
       leaves.replace_range(from, to, groups)
