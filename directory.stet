@@ -1,5 +1,6 @@
 // What a branch knows about its children, so that it can choose one without reading any.
 
+import hint
 import masks
 import ./ripple { Ripple }
 import ./stretch { Bytes, Power, Stretch, mask_of }
@@ -86,8 +87,6 @@ pub inline fn Directory.before(self, slot: Slot) -> Stretch {
   Stretch { size: @starts[slot], power, slack: @slack & mask_of(power) }
 }
 
-pub inline fn Directory.power(self, slot: Slot) -> Power { @powers[slot] }
-
 // Returns the first slot from `from` on whose child has a power over a limit, or 32 if there's
 // none.
 inline fn Directory.next_over(self, from: Slot, limit: i8) -> Size {
@@ -129,9 +128,9 @@ pub inline fn Directory.add_items(edit self, slot: Slot, added: Int) {
   }
 }
 
-// Notes the new summary of a child whose power hasn't changed, lays out the later children again,
-// and takes the ripple across them. `enter` has to do that for a child whose front isn't enough,
-// given its slot, its first index and its start.
+// Notes a child's new summary, lays out the later children again, and takes the ripple across them.
+// `enter` has to do that for a child whose front isn't enough, given its slot, its first index and
+// its start.
 pub inline fn Directory.settle(
   edit self,
   changed: Slot,
@@ -142,6 +141,7 @@ pub inline fn Directory.settle(
   edit ripple: Ripple,
   enter: fn(Slot, Int, Bytes, edit Ripple),
 ) {
+  if child.stretch.power != @powers[changed] { @set_power(changed, child.stretch.power) }
   @details[changed] = Details.of(child)
   @note_slack(changed, @starts[changed], child.stretch)
   var shift = child.stretch.end_from(@starts[changed]) - @starts[changed + 1], shifts = [0; width]
@@ -154,7 +154,7 @@ pub inline fn Directory.settle(
     if slot >= size { break }
 
     old_start = @starts[slot]
-    later = Stretch { power: @powers[slot], slack: @details[slot].slack }
+    later = @padding_of(slot)
     before = Stretch { ..@before(slot), size: old_start + shift }
     if later.power > ripple.tolerance {
       @cross(slot, first, before.end_from(start), edit ripple, enter)
@@ -171,17 +171,16 @@ pub inline fn Directory.settle(
   for k in 0..width { @starts[k] = @starts[k] + shifts[k] }
 }
 
-// Takes the ripple across the children from a slot on, as `settle` does.
+// Takes the ripple across all the children, as `settle` does.
 pub inline fn Directory.spread(
   self,
-  from: Slot,
   size: Size,
   first: Int,
   start: Bytes,
   edit ripple: Ripple,
   enter: fn(Slot, Int, Bytes, edit Ripple),
 ) {
-  var slot = @next_over(from, ripple.tolerance)
+  var slot = @next_over(0, ripple.tolerance)
   while slot < size {
     @cross(slot, first, @before(slot).end_from(start), edit ripple, enter)
     slot = @next_over(slot + 1, ripple.tolerance)
@@ -204,6 +203,29 @@ inline fn Directory.cross(
 
   front_end = details.front().end_from(child_start)
   ripple.reach(child_first + details.front_count, front_end, @powers[slot])
+}
+
+// Changing a child's power can change which of the later ones add bits to the slack.
+fn Directory.set_power(edit self, changed: Slot, power: Power) {
+  hint.no_inline()
+  @powers[changed] = power
+  @slack = 0
+  var strictest: Power = 0, peak = 0
+  for slot in 0..width - 1 {
+    if @powers[slot] > strictest {
+      (strictest, peak) = (@powers[slot], slot)
+      @note_slack(slot, @starts[slot], @padding_of(slot))
+    }
+
+    @strictest[slot + 1] = strictest
+  }
+
+  @peak = peak
+}
+
+// Returns a child's summary without its size.
+inline fn Directory.padding_of(self, slot: Slot) -> Stretch {
+  Stretch { power: @powers[slot], slack: @details[slot].slack }
 }
 
 // Works out again the bits that a child adds to the branch's slack, as `Stretch.then` does.

@@ -3,7 +3,6 @@
 //
 // Below, `first` is the index of a node's first item, and `start` is where the one before it ends.
 
-import hint
 import cpu/simd512
 import ./directory { Directory, Slot, width }
 import ./item { Item, Placement }
@@ -170,20 +169,17 @@ simd fn Nodes.spread(self, at: Int, first: Int, start: Bytes, edit ripple: Rippl
   simd512.enable()
   match self {
     :leaves(leaves) => leaves[at].spread(first, start, edit ripple)
-    :branches(branches) => branches[at].spread(0, first, start, edit ripple)
+    :branches(branches) => {
+      Branch { children, directory } = branches[at]
+      directory.spread(
+        children.size(),
+        first,
+        start,
+        edit ripple,
+        (slot, passed, end, edit inner) => children.spread(slot, passed, end, edit inner),
+      )
+    }
   }
-}
-
-simd fn Branch.spread(self, from: Slot, first: Int, start: Bytes, edit ripple: Ripple) {
-  simd512.enable()
-  @directory.spread(
-    from,
-    @children.size(),
-    first,
-    start,
-    edit ripple,
-    (slot, passed, end, edit inner) => { @children.spread(slot, passed, end, edit inner) },
-  )
 }
 
 // The caller has to have checked that the items will still fit in an Int.
@@ -336,22 +332,16 @@ simd fn Branch.change(
   child_first = first + @directory.first(slot)
   child_start = @directory.before(slot).end_from(start)
   child = @children.change(slot, index, child_first, child_start, added, edit ripple, apply)
-  if child.stretch.power == @directory.power(slot) {
-    if added != 0 { @directory.add_items(slot, added) }
-    @directory.settle(
-      slot,
-      child,
-      @children.size(),
-      first,
-      start,
-      edit ripple,
-      (later, passed, end, edit inner) => { @children.spread(later, passed, end, edit inner) },
-    )
-  } else {
-    hint.cold_path()
-    @update_directory()
-    @spread(slot + 1, first, start, edit ripple)
-  }
+  if added != 0 { @directory.add_items(slot, added) }
+  @directory.settle(
+    slot,
+    child,
+    @children.size(),
+    first,
+    start,
+    edit ripple,
+    (later, passed, end, edit inner) => @children.spread(later, passed, end, edit inner),
+  )
 
   if (added > 0 and @children.is_full(slot)) or (added < 0 and @children.is_sparse(slot)) {
     @children.regroup(slot)
