@@ -1,0 +1,174 @@
+// The nodes of the tree's body, and the walks over them. `at` chooses one of a list of siblings.
+
+part of tree
+
+// Siblings lie side by side, so that a child's address follows from its slot with no pointer to
+// read.
+type Nodes<T: Owned> = leaves(List<Leaf<T>>) | branches(List<Branch<T>>)
+
+type Branch<T: Owned> { children: Nodes<T>, directory: Directory }
+
+fn Nodes.size(self) -> Size {
+  match self {
+    :leaves(leaves) => leaves.size
+    :branches(branches) => branches.size
+  }
+}
+
+inline fn Nodes.summary(self, at: Int) -> Summary {
+  match self {
+    :leaves(leaves) => leaves[at].summary()
+    :branches(branches) => branches[at].directory.summary()
+  }
+}
+
+simd fn Nodes.summaries(self) -> List<Summary> { List.filled_by(@size(), at => @summary(at)) }
+
+fn Nodes.each<T: Owned, E>(
+  self,
+  at: Int,
+  from: Size,
+  to: Size,
+  first: Int,
+  start: Bytes,
+  visit: fn(Placement, T) fails E,
+) fails E {
+  match self {
+    :leaves(leaves) => {
+      // A leaf has to arrive before its values can be asked for.
+      leaves.prefetch(at + 4)
+      if leaves.get(at + 2) is some(later) { later.prefetch_values(0) }
+      leaves[at].each(from, to, first, start, visit)
+    }
+    :branches(branches) => {
+      Branch { children, directory } = branches[at]
+      for slot in directory.slot_of(max(from - first, 0))..children.size() {
+        child_first = first + directory.first(slot)
+        if child_first >= to { return }
+        children.each(slot, from, to, child_first, directory.before(slot).end_from(start), visit)
+      }
+    }
+  }
+}
+
+fn Nodes.edit_value(edit self, at: Int, index: Size, change: fn(edit T)) {
+  match edit self {
+    :leaves(leaves) => change(edit leaves[at].value_at(index))
+    :branches(branches) => {
+      edit branch = branches[at]
+      slot = branch.directory.slot_of(index)
+      branch.children.edit_value(slot, index - branch.directory.first(slot), change)
+    }
+  }
+}
+
+fn Nodes.checked_end_from(self, at: Int, index: Size, start: Bytes) -> Bytes? {
+  match self {
+    :leaves(leaves) => leaves[at].checked_end_from(index, start)
+    :branches(branches) => {
+      Branch { children, directory } = branches[at]
+      slot = directory.slot_of(index)
+      var end = try children.checked_end_from(slot, index - directory.first(slot), start)
+      for later in children.summaries()[slot + 1..] {
+        end = try later.stretch.checked_end_from(end)
+      }
+
+      end
+    }
+  }
+}
+
+// Makes the edit on the way down, takes the ripple on across the later children on the way up, and
+// returns the node's new summary. The node may be left full or sparse, for its parent to regroup.
+inline fn Nodes.change(
+  edit self,
+  at: Int,
+  index: Int,
+  first: Int,
+  start: Bytes,
+  added: Int,
+  edit ripple: Ripple,
+  apply: fn(edit Leaf<T>, Int, Bytes, edit Ripple),
+) -> Summary {
+  match edit self {
+    :leaves(leaves) => {
+      leaves.prefetch(at)
+      edit leaf = leaves[at]
+      apply(edit leaf, first, start, edit ripple)
+      leaf.summary()
+    }
+    :branches(branches) => {
+      edit branch = branches[at]
+      branch.change(index, first, start, added, edit ripple, apply)
+      branch.directory.summary()
+    }
+  }
+}
+
+simd fn Branch.change(
+  edit self,
+  index: Int,
+  first: Int,
+  start: Bytes,
+  added: Int,
+  edit ripple: Ripple,
+  apply: fn(edit Leaf<T>, Int, Bytes, edit Ripple),
+) {
+  simd512.enable()
+  slot = @directory.slot_of(index - first)
+  child_first = first + @directory.first(slot)
+  child_start = @directory.before(slot).end_from(start)
+  child = @children.change(slot, index, child_first, child_start, added, edit ripple, apply)
+  if added != 0 { @directory.add_items(slot, added) }
+  @directory.settle(
+    slot,
+    child,
+    @children.size(),
+    first,
+    start,
+    edit ripple,
+    (later, passed, end, edit inner) => @children.spread(later, passed, end, edit inner),
+  )
+
+  if (added > 0 and @children.is_full(slot)) or (added < 0 and @children.is_sparse(slot)) {
+    @children.regroup(slot)
+    @update_directory()
+  }
+}
+
+// Takes the ripple across a whole node. It only looks inside a child where a move begins.
+simd fn Nodes.spread(self, at: Int, first: Int, start: Bytes, edit ripple: Ripple) {
+  simd512.enable()
+  match self {
+    :leaves(leaves) => leaves[at].spread(first, start, edit ripple)
+    :branches(branches) => {
+      Branch { children, directory } = branches[at]
+      directory.spread(
+        children.size(),
+        first,
+        start,
+        edit ripple,
+        (slot, passed, end, edit inner) => children.spread(slot, passed, end, edit inner),
+      )
+    }
+  }
+}
+
+spec fn Nodes.items(self) -> [Item<T>] {
+  match self {
+    :leaves(leaves) => leaves.flat_map(leaf => leaf.items())
+    :branches(branches) => branches.flat_map(branch => branch.children.items())
+  }
+}
+
+spec fn Nodes.is_valid(self) -> Bool {
+  match self {
+    :leaves(leaves) => every leaf in leaves { leaf.is_valid() }
+    :branches(branches) => every branch in branches {
+      2 <= branch.children.size() < width - 1
+        and branch.children.is_valid()
+        and (every at in 0..branch.children.size() - 1 { not branch.children.is_sparse(at) })
+        and identical(branch.directory, Directory.of(branch.children.summaries()))
+    }
+  }
+}
