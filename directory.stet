@@ -1,6 +1,5 @@
 // What a branch knows about its children, so that it can choose one without reading any.
 
-import hint
 import masks
 import ./ripple { Ripple }
 import ./stretch { Bytes, Power, Stretch, mask_of }
@@ -207,7 +206,6 @@ inline fn Directory.cross(
 
 // Changing a child's power can change which of the later ones add bits to the slack.
 fn Directory.set_power(edit self, changed: Slot, power: Power) {
-  hint.no_inline()
   @powers[changed] = power
   @slack = 0
   var strictest: Power = 0, peak = 0

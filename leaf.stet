@@ -6,7 +6,6 @@
 
 part starts
 
-import hint
 import masks
 import cpu/simd512
 import ./item { Item, Placement, place }
@@ -256,7 +255,6 @@ simd fn Leaf.settle_wide(
   start: Bytes,
   edit ripple: Ripple,
 ) {
-  hint.no_inline()
   simd512.enable()
   var shifts = [0; width]
   @find_shifts(
