@@ -142,3 +142,41 @@ test "copying the moves in the order given loses nothing" {
     })
   }
 }
+
+// Most items are within the limits, and one in `rarity` may be far larger or stricter.
+data Mix { size_bits: Int, power_limit: Int, rarity: Int }
+
+fn Mix.item(self, edit rng: random.Rng, value: Int) -> Item<Int> {
+  size_bits = if rng.below(@rarity) == 0 { rng.below(41) } else { @size_bits }
+  power_limit = if rng.below(@rarity) == 0 { 41 } else { @power_limit }
+  Item { size: rng.below(1 << size_bits), alignment: 1 << rng.below(power_limit), value }
+}
+
+// 1,800 items take two levels of branches. The edits are close together, so that leaves fill up,
+// run low and change their strictest item.
+test "any mix of sizes and alignments gives the model's answers" (seed: u32) {
+  var rng = random.new(seed), sequence = Sequence<Int>.new(), model = Model {}
+  mix = Mix { size_bits: rng.below(18), power_limit: 1 + rng.below(16), rarity: 1 << rng.below(12) }
+  for value in 0..1800 {
+    item = mix.item(edit rng, value)
+    sequence.push(item)
+    model.items.push(item)
+  }
+
+  (place, inserts_in_4) = (rng.below(1800), rng.below(5))
+  for step in 0..60 {
+    index = min(place + rng.below(20), sequence.count() - 1)
+    item = mix.item(edit rng, -1 - step)
+    change: Edit = if rng.below(4) == 0 {
+      :resize(index, item.size)
+    } else if rng.below(4) < inserts_in_4 {
+      :insert(index, item)
+    } else {
+      :remove(index)
+    }
+
+    edit_both(edit sequence, edit model, change)
+  }
+
+  model.expect_same_layout(sequence)
+}

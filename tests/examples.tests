@@ -149,3 +149,17 @@ test "a value needn't be one that can be copied" {
   (item, _) = tickets.remove(0)
   expect item.value.number == 7 and tickets.count() == 0
 }
+
+test "values that own memory stay with their items, and a copy is separate" {
+  var names = Sequence<Text>.new(), expected = List<Text>()
+  for n in 0..2000 {
+    _ = names.insert(n / 3, Item { size: n * n, alignment: 4, value: "item {n}" })
+    expected.insert(n / 3, "item {n}")
+  }
+
+  var shorter = copy names
+  for index in reverse 0..2000 by 2 { expect shorter.remove(index).0.value == expected[index] }
+  for index in 0..2000 { names.edit_value(index, (edit name) => name.add("!")) }
+  expect List.filled_by(2000, index => names.value(index) == expected[index] + "!").all(ok => ok)
+  expect shorter.count() == 1000 and not shorter.value(0).ends_with("!")
+}

@@ -17,3 +17,30 @@ test "an edit that moves half a million items is quick" {
     expect sequence.remove(0).1 == [Move { index: 0, count, old_offset: 16, new_offset: 0, size }]
   }
 }
+
+// A branch has 16 bits for the number of items before a child's strictest, and 32 for their size.
+test "a move begins at the right item, however far into a subtree that is" {
+  set_time_limit(120s)
+  (strict, size) = each((170_000, 1), (3000, 1 << 25))
+  var sequence = Sequence<Int>.new()
+  for value in 0..strict + 100 {
+    alignment = if value == strict { 4 } else { 1 }
+    sequence.push(Item { size, alignment, value })
+  }
+
+  end = strict * size
+  for index in [0, strict / 2, strict - 100] {
+    expect sequence.resize(index, size + 1) == [
+      Move { index: strict, count: 100, old_offset: end, new_offset: end + 4, size: 100 * size },
+      Move {
+        index: index + 1,
+        count: strict - index - 1,
+        old_offset: (index + 1) * size,
+        new_offset: (index + 1) * size + 1,
+        size: (strict - index - 1) * size,
+      },
+    ]
+
+    _ = sequence.resize(index, size)
+  }
+}

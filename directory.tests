@@ -1,0 +1,15 @@
+test "a front that's too long to record sends a ripple into the child" {
+  (count, size) = each((1 << 16, 1), (1, 1 << 32), ((1 << 16) - 1, (1 << 32) - 1))
+  front = Front { count, stretch: Stretch { size } }
+  child = Summary { count: count + 1, stretch: front.stretch.then(Stretch { power: 4 }), front }
+  directory = Directory.of([child, Summary { count: 1 }])
+  fits = count < 1 << 16 and size < 1 << 32
+
+  // This leaves the ripple with a shift of 1, which passes through the front.
+  var ripple = Ripple.new(), has_entered = false
+  ripple.begin(1)
+  ripple.reach(0, 1, 0)
+  directory.spread(1, 0, 1, edit ripple, (_, _, _, edit _) => { has_entered = true })
+  expect has_entered == not fits
+  expect directory.summary().front.stretch.power == if fits { 0 } else { 4 }
+}
