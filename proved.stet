@@ -1,5 +1,6 @@
 // This file is only here for its proofs. They're about harm that a caller must never come to by
-// following an edit's moves. Every edit claims `has_moves`, so they hold for all three.
+// following an edit's moves. They hold for any moves that satisfy `has_moves`, which every edit
+// claims, though for now those claims are only tested.
 
 import ./change { Change, is_forward, is_reported }
 import ./layout { end_before, end_of_range, offset_of }

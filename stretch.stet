@@ -19,7 +19,7 @@ pub fn mask_of(power: Power) -> Bytes { (1 << Int(power)) - 1 }
 // Returns the first multiple of an alignment that isn't before the offset. It only overflows if
 // that multiple is too large for an Int.
 pub fn align(offset: Bytes, power: Power) -> Bytes {
-  tested claim result == next_multiple(offset, 1 << Int(power))
+  claim result == next_multiple(offset, 1 << Int(power))
 
   (offset + mask_of(power)) & ~mask_of(power)
 }
@@ -37,15 +37,15 @@ pub data Stretch { size: Bytes = 0, power: Power = 0, slack: Bytes = 0 }
 
 // Returns where the stretch ends if whatever is before it ends at `start`.
 pub inline fn Stretch.end_from(self, start: Bytes) -> Bytes {
-  tested claim result == @exact_end(start)
+  claim result == @exact_end(start)
 
   @shift_from(start) + @size
 }
 
 // Like `end_from`, for a start that isn't known to leave room for the stretch.
 pub fn Stretch.checked_end_from(self, start: Bytes) -> Bytes? {
-  tested claim never panics
-  tested claim match result {
+  claim never panics
+  claim match result {
     some(end) => end == @exact_end(start)
     none => @exact_end(start) > Int.max_value()
   }
@@ -62,7 +62,13 @@ pub inline fn Stretch.shift_from(self, start: Bytes) -> Bytes {
 
 // Returns the summary of this stretch followed by the next.
 pub inline fn Stretch.then(self, next: Stretch) -> Stretch {
-  tested claim result.power == max(@power, next.power)
+  claim result.power == max(@power, next.power)
+  claim if @is_valid() { result.is_valid() }
+  claim if @is_valid() {
+    every start: Bytes { result.exact_end(start) == next.exact_end(@exact_end(start)) }
+  } by {
+    if @is_valid() { joining_is_exact(self, next, result) }
+  }
 
   new_bits = mask_of(next.power) & ~mask_of(@power)
   Stretch {
@@ -81,6 +87,9 @@ pub spec fn next_multiple(n: Int, step: Int) -> Int {
 }
 
 pub spec fn Stretch.alignment(self) -> Alignment { 1 << Int(@power) }
+
+// The slack is padding before a multiple of the alignment, so there is less of it than that.
+pub spec fn Stretch.is_valid(self) -> Bool { @slack < @alignment() }
 
 pub spec fn Stretch.exact_end(self, start: Int) -> Int {
   next_multiple(start - @slack % @alignment(), @alignment()) + @size
