@@ -51,9 +51,6 @@ proof fn looser_follows(n: Int, first: Alignment, between: Int, second: Alignmen
   claim next_multiple(aligned + between, second) == aligned + next_multiple(between, second)
 
   step_passes_through(n, first)
-  step_passes_through(between, second)
-  step_passes_through(aligned + between, second)
-  multiple_of_looser(aligned, second, first)
   multiple_passes_through(between + second, second, aligned)
 }
 
@@ -68,14 +65,9 @@ proof fn stricter_follows(n: Int, first: Alignment, between: Int, second: Alignm
     == next_multiple(n - absorbed, second) + padded
 
   step_passes_through(n, first)
-  step_passes_through(between, second)
-  multiple_of_looser(padded + second, first, second)
-  multiple_of_looser(second, first, second)
   prove next_multiple(between + second, first) == padded + second - absorbed
   multiple_passes_through(n + first, first, second - first)
-  prove next_multiple(n + second, first) == next_multiple(n, first) + second
   aligning_twice(n + second, first, between + second, second)
-  step_passes_through(next_multiple(n, first) + between, second)
   step_passes_through(next_multiple(n, first) + between + second, second)
   step_passes_through(n - absorbed, second)
   multiple_passes_through(n - absorbed + second, second, padded + second)
