@@ -51,27 +51,38 @@ A `Move` says that `count` items, starting at `index`, went from `old_offset` to
 The moves come in the order in which it's safe to copy them within one buffer, so moves toward the end come last first. Write the edited item's bytes after them. An edit has at most one move for each different alignment among the items, however many items move.
 
 ## How it works
-Any stretch of items acts like some bytes, one alignment, and some more bytes, wherever it starts. A B-tree keeps those three numbers for each subtree, and stores no offsets. A lookup takes O(log n) time, and an edit with k moves takes O((k + 1) log n). bench/main.stet measured these times for a call at a random position, with about two moves for each edit:
+Wherever a stretch of items starts, three numbers say where it ends: its size from offset 0, its strictest alignment, and how many bytes the padding before that item can absorb. A B-tree keeps each node laid out as if it started at 0, with those numbers for every prefix of it, so a lookup does a few steps at each level. An edit only visits the items whose padding can change, and shifts the rest with vector instructions. A lookup takes O(log n) time, and an edit with k moves takes O((k + 1) log n).
+
+bench/main.stet measured these times for a call at a random position, with about two moves for each edit:
 
 | Items | `offset` | `find` | `resize` |
 |-:|-:|-:|-:|
-| 1,000 | 40 ns | 45 ns | 230 ns |
-| 1,000,000 | 240 ns | 280 ns | 1 µs |
-| 10,000,000 | 520 ns | 600 ns | 1.8 µs |
+| 1,000 | 10 ns | 27 ns | 90 ns |
+| 1,000,000 | 30 ns | 70 ns | 165 ns |
+| 10,000,000 | 130 ns | 240 ns | 400 ns |
+
+bench/load.stet pushes a million items, makes five million mixed calls and visits every item ten times. That took 0.75 s and peaked at 15.4 MB, which is about 15 bytes for an item with an Int for its value. A long sequence mostly waits for memory, so when other programs were crowding the processor's cache, the load took up to 1.2 s and the table's larger times were about twice as long.
+
+Items of 64 KB or more, counting their alignment, take about 9 more bytes each, as do their neighbors, and are somewhat slower. bench/unusual.stet times those, tiny sequences and other odd cases.
 
 ## What's proved
-- `offset`, `placement` and `end` agree with laying the items out one by one with the least padding.
+- An offset is rounded up to an alignment with the least padding.
+- Joining the summaries of two stretches gives one that ends just where the second would after the first, for any start. Working out where a stretch ends is exact, and so is the test of whether that fits in an Int.
+- If an edit's moves are exact and in copying order, as change.stet defines those, then copying them never overwrites a range that has yet to be copied, or the new place of an item outside the move (proved.stet). That an edit returns such moves is only tested.
+
+The proofs are about calls that return, and the last is checked for values that are Ints. Nothing is proved about the tree that uses these pieces.
+
+## What's only tested
+These are stated as `tested` claims in aligned.stet, in terms that layout.stet and change.stet define:
+- `offset`, `placement` and `end` agree with laying the items out one by one with the least padding, and `count` and `value` with the list of items.
 - `find` returns an item exactly when the offset is one of that item's bytes. Otherwise it returns the padding that the offset is in, or says truly that it's outside.
 - `push`, `insert`, `resize` and `remove` change the list of items in just the way that was asked. They fail exactly when the result wouldn't fit in an Int, and then change nothing. `edit_value` changes nothing but the one value.
 - An edit's moves name every other item whose offset changed, with its true distance, and no item that stayed.
-- Copying the moves in order never overwrites a range that has yet to be copied, or the new place of an item outside the move (proved.stet).
 
-The proofs are about calls that return, and are checked for a sequence whose values are Ints. layout.stet and change.stet define their terms.
-
-## What's only tested
+Ordinary tests cover the rest:
 - Valid calls don't panic, even close to the largest Int. Indexes and sums that the compiler can't prove safe are checked at run time.
 - Neighbors that move equally far share one move, which is what limits the number of moves.
 - `each` and `each_in` visit the right items, and `edit_value` keeps your change.
 - The tree stays balanced, and an edit that moves half a million items is quick.
 
-The tests also compare all of the answers with a plain list that's laid out one by one.
+The tests also compare all of the answers with a plain list that's laid out one by one. test/load.sh checks that an optimized build gives the benchmark's load the answers that the package gave before it was tuned.

@@ -104,7 +104,8 @@ pub inline fn Directory.search(self, offset: Bytes, start: Bytes) -> Slot {
   slot
 }
 
-// Notes the summary of the last child, which is new or has had items added at its end.
+// Notes the summary of the last child, which is new or has changed at its end. If it has lost
+// its strictest item, the next call has to add the child that now has it.
 pub inline fn Directory.set_last(edit self, last: Slot, child: Summary) {
   before = @before(last)
   through = before.then(child.stretch)

@@ -19,6 +19,7 @@ import ./summary { Front, Summary }
 // A lookup in a long sequence mostly waits for its leaf to come from memory, so a leaf is packed
 // into four cache lines. It keeps the low 16 bits of each start, and a bit in `wraps` for each item
 // across which they wrap. With an item of 64 KB or more, it keeps the starts in `wide` instead.
+// These fields take just 256 bytes, so another would cost a fifth line.
 pub type Leaf<T: Owned> {
   low_bits: [u16; width] = [0; width],
   powers: Powers,
