@@ -4,6 +4,7 @@ import masks
 import ./ripple { Ripple }
 import ./stretch { Bytes, Power, Stretch, mask_of }
 import ./summary { Front, Summary }
+import ./tree { Nodes }
 
 // A branch has fewer children than this.
 pub const width = 32
@@ -129,17 +130,14 @@ pub inline fn Directory.add_items(edit self, slot: Slot, added: Int) {
 }
 
 // Notes a child's new summary, lays out the later children again, and takes the ripple across them.
-// `enter` has to do that for a child whose front isn't enough, given its slot, its first index and
-// its start.
-pub inline fn Directory.settle(
+pub inline fn Directory.settle<T: Owned>(
   edit self,
   changed: Slot,
   child: Summary,
-  size: Size,
+  children: Nodes<T>,
   first: Int,
   start: Bytes,
   edit ripple: Ripple,
-  enter: fn(Slot, Int, Bytes, edit Ripple),
 ) {
   if child.stretch.power != @powers[changed] { @set_power(changed, child.stretch.power) }
   @details[changed] = Details.of(child)
@@ -151,13 +149,13 @@ pub inline fn Directory.settle(
   var slot = changed, limit = min(i8(shift.trailing_zeros()), ripple.tolerance)
   while limit < @strictest[width - 1] {
     slot = @next_over(slot + 1, limit)
-    if slot >= size { break }
+    if slot >= children.size() { break }
 
     old_start = @starts[slot]
     later = @padding_of(slot)
     before = Stretch { ..@before(slot), size: old_start + shift }
     if later.power > ripple.tolerance {
-      @cross(slot, first, before.end_from(start), edit ripple, enter)
+      @cross(slot, children, first, before.end_from(start), edit ripple)
     }
 
     @note_slack(slot, before.size, later)
@@ -172,33 +170,32 @@ pub inline fn Directory.settle(
 }
 
 // Takes the ripple across all the children, as `settle` does.
-pub inline fn Directory.spread(
+pub inline fn Directory.spread<T: Owned>(
   self,
-  size: Size,
+  children: Nodes<T>,
   first: Int,
   start: Bytes,
   edit ripple: Ripple,
-  enter: fn(Slot, Int, Bytes, edit Ripple),
 ) {
   var slot = @next_over(0, ripple.tolerance)
-  while slot < size {
-    @cross(slot, first, @before(slot).end_from(start), edit ripple, enter)
+  while slot < children.size() {
+    @cross(slot, children, first, @before(slot).end_from(start), edit ripple)
     slot = @next_over(slot + 1, ripple.tolerance)
   }
 }
 
 // Takes the ripple across one child, whose power is over its tolerance.
-inline fn Directory.cross(
+inline fn Directory.cross<T: Owned>(
   self,
   slot: Slot,
+  children: Nodes<T>,
   first: Int,
   child_start: Bytes,
   edit ripple: Ripple,
-  enter: fn(Slot, Int, Bytes, edit Ripple),
 ) {
   (child_first, details) = (first + @firsts[slot], @details[slot])
   if details.front_power > ripple.tolerance {
-    return enter(slot, child_first, child_start, edit ripple)
+    return children.spread(slot, child_first, child_start, edit ripple)
   }
 
   front_end = details.front().end_from(child_start)

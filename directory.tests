@@ -1,3 +1,5 @@
+import ./leaf { Leaf }
+
 test "a front that's too long to record sends a ripple into the child" {
   (count, size) = each((1 << 16, 1), (1, 1 << 32), ((1 << 16) - 1, (1 << 32) - 1))
   front = Front { count, stretch: Stretch { size } }
@@ -6,10 +8,13 @@ test "a front that's too long to record sends a ripple into the child" {
   fits = count < 1 << 16 and size < 1 << 32
 
   // This leaves the ripple with a shift of 1, which passes through the front.
-  var ripple = Ripple.new(), has_entered = false
+  var ripple = Ripple.new()
   ripple.begin(1)
   ripple.reach(0, 1, 0)
-  directory.spread(1, 0, 1, edit ripple, (_, _, _, edit _) => { has_entered = true })
+
+  // The child is really empty, so a ripple that looks inside it is left as it was.
+  directory.spread(Nodes<Int>.leaves([Leaf<Int>.new()]), 0, 1, edit ripple)
+  has_entered = ripple.tolerance == 0
   expect has_entered == not fits
   expect directory.summary().front.stretch.power == if fits { 0 } else { 4 }
 }

@@ -10,6 +10,7 @@ import masks
 import cpu/simd512
 import ./item { Item, Placement, place }
 import ./powers { Powers, Slot, bits_below, width }
+import ./request { Request }
 import ./ripple { Ripple }
 import ./stretch { Bytes, Power, Stretch, align, mask_of, next_multiple, power_of }
 import ./summary { Front, Summary }
@@ -136,8 +137,24 @@ pub inline fn Leaf.push(edit self, take item: Item<T>) {
   @values.push(take item.value)
 }
 
-// Each edit starts the ripple and takes it across the leaf.
-pub inline fn Leaf.insert(
+// Each edit starts the ripple and takes it across the leaf. A removal leaves its item in `removed`.
+pub inline fn Leaf.change(
+  edit self,
+  index: Int,
+  first: Int,
+  start: Bytes,
+  take request: Request<T>,
+  edit removed: Item<T>?,
+  edit ripple: Ripple,
+) {
+  match take request {
+    :insert(item) => @insert(index - first, item, first, start, edit ripple)
+    :resize(size) => @resize(index - first, size, first, start, edit ripple)
+    :remove => removed = @remove(index - first, first, start, edit ripple)
+  }
+}
+
+inline fn Leaf.insert(
   edit self,
   slot: Slot,
   take item: Item<T>,
@@ -158,7 +175,7 @@ pub inline fn Leaf.insert(
   @values.insert(slot, take item.value)
 }
 
-pub inline fn Leaf.remove(
+inline fn Leaf.remove(
   edit self,
   slot: Slot,
   first: Int,
@@ -174,7 +191,7 @@ pub inline fn Leaf.remove(
   Item { size: shape.size, alignment: 1 << Int(shape.power), value: @values.remove(slot) }
 }
 
-pub inline fn Leaf.resize(
+inline fn Leaf.resize(
   edit self,
   slot: Slot,
   size: Bytes,
@@ -234,17 +251,15 @@ inline fn Leaf.settle(
   ripple.begin(before.end_from(start) - old_before.end_from(start))
   if @wide is not none { return @settle_wide(from, before, first, start, edit ripple) }
 
-  var shifts = [u16(0); width]
-  @find_shifts(
-    from,
-    before,
-    first,
-    start,
-    edit ripple,
-    (leaf, slot) => leaf.narrow_start(slot),
-    (slot, shift) => { fill_from(edit shifts, slot, u16.wrap(shift)) },
-  )
+  var shifts = [u16(0); width], sweep = @powers.begin_sweep(from, before, @narrow_start(from))
+  fill_from(edit shifts, from, u16.wrap(sweep.shift))
+  while sweep.slot < @count() {
+    slot = sweep.slot
+    @powers.advance(edit sweep, @narrow_start(slot), first, start, edit ripple)
+    fill_from(edit shifts, slot + 1, u16.wrap(sweep.shift))
+  }
 
+  @size += sweep.shift
   for k in 0..width { @low_bits[k] = @low_bits[k] +% shifts[k] }
 }
 
@@ -257,54 +272,17 @@ simd fn Leaf.settle_wide(
   edit ripple: Ripple,
 ) {
   simd512.enable()
-  var shifts = [0; width]
-  @find_shifts(
-    from,
-    before,
-    first,
-    start,
-    edit ripple,
-    (leaf, slot) => leaf.start(slot),
-    (slot, shift) => {
-      for k in 0..width {
-        shifts[k] = if k >= slot { shift } else { shifts[k] }
-      }
-    },
-  )
-
-  edit wide = @wide else panic("the caller has checked")
-  for k in 0..width { wide.value[k] += shifts[k] }
-}
-
-// Does all of `settle` but move the starts. An item keeps its padding unless it's stricter than all
-// the others from `from` up to it, so only those are visited. `shift_from` is told how far the
-// starts from a slot on move, and each call overrides the ones before.
-inline fn Leaf.find_shifts(
-  edit self,
-  from: Slot,
-  before: Stretch,
-  first: Int,
-  start: Bytes,
-  edit ripple: Ripple,
-  start_of: fn(Leaf<T>, Slot) -> Bytes,
-  shift_from: fn(Slot, Int),
-) {
-  @powers.forget_from(from, before)
-  var through = before, shift = before.size - start_of(self, from), slot: Size = from
-  shift_from(from, shift)
-  while slot < @count() {
-    (old_start, power) = (start_of(self, slot), @powers.at(slot))
-    through.size = old_start + shift
-    if power > ripple.tolerance { ripple.reach(first + slot, through.end_from(start), power) }
-    padded = through.then(Stretch { power })
-    @powers.note(slot, through, padded)
-    through = copy padded
-    shift = padded.size - align(old_start, power)
-    shift_from(slot + 1, shift)
-    slot = @powers.next_over(slot + 1, power)
+  var shifts = [0; width], sweep = @powers.begin_sweep(from, before, @start(from))
+  fill_wide_from(edit shifts, from, sweep.shift)
+  while sweep.slot < @count() {
+    slot = sweep.slot
+    @powers.advance(edit sweep, @start(slot), first, start, edit ripple)
+    fill_wide_from(edit shifts, slot + 1, sweep.shift)
   }
 
-  @size += shift
+  @size += sweep.shift
+  edit wide = @wide else panic("the caller has checked")
+  for k in 0..width { wide.value[k] += shifts[k] }
 }
 
 // Returns the summary of the items before a slot.

@@ -4,11 +4,11 @@ part of tree
 
 // Siblings lie side by side, so that a child's address follows from its slot with no pointer to
 // read.
-type Nodes<T: Owned> = leaves(List<Leaf<T>>) | branches(List<Branch<T>>)
+pub type Nodes<T: Owned> = leaves(List<Leaf<T>>) | branches(List<Branch<T>>)
 
-type Branch<T: Owned> { children: Nodes<T>, directory: Directory }
+pub type Branch<T: Owned> { children: Nodes<T>, directory: Directory }
 
-fn Nodes.size(self) -> Size {
+pub fn Nodes.size(self) -> Size {
   match self {
     :leaves(leaves) => leaves.size
     :branches(branches) => branches.size
@@ -86,20 +86,20 @@ inline fn Nodes.change(
   index: Int,
   first: Int,
   start: Bytes,
-  added: Int,
+  take request: Request<T>,
+  edit removed: Item<T>?,
   edit ripple: Ripple,
-  apply: fn(edit Leaf<T>, Int, Bytes, edit Ripple),
 ) -> Summary {
   match edit self {
     :leaves(leaves) => {
       leaves.prefetch(at)
       edit leaf = leaves[at]
-      apply(edit leaf, first, start, edit ripple)
+      leaf.change(index, first, start, request, edit removed, edit ripple)
       leaf.summary()
     }
     :branches(branches) => {
       edit branch = branches[at]
-      branch.change(index, first, start, added, edit ripple, apply)
+      branch.change(index, first, start, request, edit removed, edit ripple)
       branch.directory.summary()
     }
   }
@@ -110,25 +110,19 @@ simd fn Branch.change(
   index: Int,
   first: Int,
   start: Bytes,
-  added: Int,
+  take request: Request<T>,
+  edit removed: Item<T>?,
   edit ripple: Ripple,
-  apply: fn(edit Leaf<T>, Int, Bytes, edit Ripple),
 ) {
   simd512.enable()
+  added = request.added()
   slot = @directory.slot_of(index - first)
   child_first = first + @directory.first(slot)
   child_start = @directory.before(slot).end_from(start)
-  child = @children.change(slot, index, child_first, child_start, added, edit ripple, apply)
+  child =
+    @children.change(slot, index, child_first, child_start, request, edit removed, edit ripple)
   if added != 0 { @directory.add_items(slot, added) }
-  @directory.settle(
-    slot,
-    child,
-    @children.size(),
-    first,
-    start,
-    edit ripple,
-    (later, passed, end, edit inner) => @children.spread(later, passed, end, edit inner),
-  )
+  @directory.settle(slot, child, @children, first, start, edit ripple)
 
   if (added > 0 and @children.is_full(slot)) or (added < 0 and @children.is_sparse(slot)) {
     @children.regroup(slot)
@@ -137,19 +131,13 @@ simd fn Branch.change(
 }
 
 // Takes the ripple across a whole node. It only looks inside a child where a move begins.
-simd fn Nodes.spread(self, at: Int, first: Int, start: Bytes, edit ripple: Ripple) {
+pub simd fn Nodes.spread(self, at: Int, first: Int, start: Bytes, edit ripple: Ripple) {
   simd512.enable()
   match self {
     :leaves(leaves) => leaves[at].spread(first, start, edit ripple)
     :branches(branches) => {
       Branch { children, directory } = branches[at]
-      directory.spread(
-        children.size(),
-        first,
-        start,
-        edit ripple,
-        (slot, passed, end, edit inner) => children.spread(slot, passed, end, edit inner),
-      )
+      directory.spread(children, first, start, edit ripple)
     }
   }
 }

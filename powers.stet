@@ -1,7 +1,8 @@
 // The alignments of a leaf's items, from which the summary of any prefix takes a few steps.
 
 import masks
-import ./stretch { Bytes, Power, Stretch, mask_of }
+import ./ripple { Ripple }
+import ./stretch { Bytes, Power, Stretch, align, mask_of }
 
 // A leaf has fewer items than this.
 pub const width = 64
@@ -31,10 +32,45 @@ pub inline fn Powers.next_over(self, from: Slot, limit: i8) -> Size {
   (masks.bitmask_x64(k => @row[k] > limit) & ~bits_below(from)).trailing_zeros()
 }
 
-// Forgets the peaks from a slot on. Each later item that may be one then has to be noted again.
-pub inline fn Powers.forget_from(edit self, slot: Slot, before: Stretch) {
-  @peaks &= bits_below(slot)
+// How far a leaf has been laid out again after an edit. An item keeps its padding unless it's
+// stricter than all the others from the edit up to it, so only those are visited.
+pub type Sweep {
+  // The next item to visit, and how far the starts have moved since the latest one.
+  pub readonly slot: Size,
+  pub readonly shift: Int,
+
+  // The power and the slack of the items before that slot.
+  through: Stretch,
+}
+
+// Forgets the peaks from a slot on, given the new summary of the items before it and its old start.
+pub inline fn Powers.begin_sweep(
+  edit self,
+  from: Slot,
+  before: Stretch,
+  old_start: Bytes,
+) -> Sweep {
+  @peaks &= bits_below(from)
   @slack = before.slack
+  Sweep { slot: from, shift: before.size - old_start, through: before }
+}
+
+// Notes the sweep's next item again, and takes the ripple up to the one that's visited after it.
+pub inline fn Powers.advance(
+  edit self,
+  edit sweep: Sweep,
+  old_start: Bytes,
+  first: Int,
+  start: Bytes,
+  edit ripple: Ripple,
+) {
+  (slot, power) = (sweep.slot, @at(sweep.slot))
+  before = Stretch { ..sweep.through, size: old_start + sweep.shift }
+  if power > ripple.tolerance { ripple.reach(first + slot, before.end_from(start), power) }
+  padded = before.then(Stretch { power })
+  @note(slot, before, padded)
+  shift = padded.size - align(old_start, power)
+  sweep = Sweep { slot: @next_over(slot + 1, power), shift, through: padded }
 }
 
 // Notes an item, given the summaries of the items before it, and of those together with it.

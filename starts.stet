@@ -109,3 +109,9 @@ inline fn fill_from(edit row: [u16; width], slot: Slot, value: u16) {
     row[k] = if u16(k) >= u16(slot) { value } else { row[k] }
   }
 }
+
+inline fn fill_wide_from(edit row: [Int; width], slot: Slot, value: Int) {
+  for k in 0..width {
+    row[k] = if k >= slot { value } else { row[k] }
+  }
+}

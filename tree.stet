@@ -10,6 +10,7 @@ import ./directory { Directory, Slot, width }
 import ./item { Item, Placement }
 import ./leaf { Leaf, pushed_items, shared_items }
 import ./powers
+import ./request { Request }
 import ./ripple { Move, Ripple }
 import ./stretch { Bytes, Power, Stretch }
 import ./summary { Summary }
@@ -32,7 +33,7 @@ pub inline fn Tree.strictest(self) -> Power { max(@body.power, @tail.stretch().p
 
 pub simd fn Tree.placement(self, index: Size) -> Placement {
   simd512.enable()
-  (leaf, first, start) = @descend_to(index)
+  (leaf, first, start) = @descend(:index(index))
   leaf.placement(index - first, first, start)
 }
 
@@ -40,27 +41,26 @@ pub simd fn Tree.placement(self, index: Size) -> Placement {
 // item or in the padding before it.
 pub simd fn Tree.first_ending_after(self, offset: Bytes) -> Placement {
   simd512.enable()
-  (leaf, first, start) =
-    @descend(offset < @body.size, (directory, _, start) => directory.search(offset, start))
+  (leaf, first, start) = @descend(:offset(offset))
   leaf.search(offset, first, start)
 }
 
 pub simd fn Tree.value(self, index: Size) -> read T {
   simd512.enable()
-  (leaf, first, _) = @descend_to(index)
+  (leaf, first, _) = @descend(:index(index))
   leaf.value_at(index - first)
 }
 
-inline fn Tree.descend_to(self, index: Size) -> (read Leaf<T>, Int, Bytes) {
-  @descend(index < @body_count, (directory, first, _) => directory.slot_of(index - first))
-}
+// What a lookup is for.
+type Target = index(Size) | offset(Bytes)
 
-// Follows the slots that `choose` returns, and returns the leaf with its first index and its start.
-inline fn Tree.descend(
-  self,
-  is_in_body: Bool,
-  choose: fn(Directory, Int, Bytes) -> Slot,
-) -> (read Leaf<T>, Int, Bytes) {
+// Returns the leaf that has the target, with its first index and its start.
+inline fn Tree.descend(self, target: Target) -> (read Leaf<T>, Int, Bytes) {
+  is_in_body = match target {
+    :index(index) => index < @body_count
+    :offset(offset) => offset < @body.size
+  }
+
   if not is_in_body { return (@tail, @body_count, @body.size) }
 
   var nodes: read Nodes<T> = @root, slot = 0, first = 0, start = 0
@@ -73,7 +73,11 @@ inline fn Tree.descend(
       }
       :branches(branches) => {
         branch = branches[slot]
-        slot = choose(branch.directory, first, start)
+        slot = match target {
+          :index(index) => branch.directory.slot_of(index - first)
+          :offset(offset) => branch.directory.search(offset, start)
+        }
+
         first += branch.directory.first(slot)
         start = branch.directory.before(slot).end_from(start)
         nodes = branch.children
@@ -133,40 +137,34 @@ inline fn Tree.note_body(edit self, body: Summary) {
 
 // The caller has to have checked that the items will still fit in an Int.
 pub fn Tree.insert(edit self, index: Size, take item: Item<T>) -> List<Move> {
-  var new: Item<T>? = item
-  @change(index, 1, (edit leaf, first, start, edit ripple) => {
-    inserted = new.take() else panic("an edit reaches one leaf")
-    leaf.insert(index - first, inserted, first, start, edit ripple)
-  })
+  var removed: Item<T>? = none
+  @change(index, :insert(item), edit removed)
 }
 
 pub fn Tree.remove(edit self, index: Size) -> (Item<T>, List<Move>) {
   var removed: Item<T>? = none
-  moves = @change(index, -1, (edit leaf, first, start, edit ripple) => {
-    removed = leaf.remove(index - first, first, start, edit ripple)
-  })
-
+  moves = @change(index, :remove, edit removed)
   (removed else panic("an edit reaches one leaf"), moves)
 }
 
 // The caller has to have checked that the items will still fit in an Int.
 pub fn Tree.resize(edit self, index: Size, size: Bytes) -> List<Move> {
-  @change(index, 0, (edit leaf, first, start, edit ripple) => {
-    leaf.resize(index - first, size, first, start, edit ripple)
-  })
+  var removed: Item<T>? = none
+  @change(index, :resize(size), edit removed)
 }
 
-// Has `apply` edit the leaf that has the item at an index, which adds `added` items to it.
+// Makes an edit at an index. A removal leaves its item in `removed`.
 simd fn Tree.change(
   edit self,
   index: Int,
-  added: Int,
-  apply: fn(edit Leaf<T>, Int, Bytes, edit Ripple),
+  take request: Request<T>,
+  edit removed: Item<T>?,
 ) -> List<Move> {
   simd512.enable()
+  added = request.added()
   var ripple = Ripple.new()
   if index < @body_count {
-    @note_body(@root.change(0, index, 0, 0, added, edit ripple, apply))
+    @note_body(@root.change(0, index, 0, 0, request, edit removed, edit ripple))
     @tail.spread(@body_count, @body.size, edit ripple)
     if added > 0 and @root.is_full(0) {
       @regroup_root()
@@ -174,7 +172,7 @@ simd fn Tree.change(
       @root = branches.remove(0).children
     }
   } else {
-    apply(edit @tail, @body_count, @body.size, edit ripple)
+    @tail.change(index, @body_count, @body.size, request, edit removed, edit ripple)
     if @tail.count() >= pushed_items { @move_tail_to_body() }
   }
 
