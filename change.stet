@@ -3,9 +3,9 @@
 part proofs/change
 
 import ./item { Item }
-import ./layout { end_before, end_of, end_of_range, offset_of, shift_passes_through }
+import ./layout { end_before, end_of_one_more, offset_of }
 import ./ripple { Move }
-import ./stretch { Alignment }
+import ./stretch { aligned, shift_passes }
 
 // The items before and after an edit. `first` is the new index of the first item that follows the
 // edited one, and every other index here is a new one too.
@@ -23,6 +23,11 @@ pub spec fn Change.old_index(self, index: Int) -> Int { index + @before.size - @
 // Returns how far one of the items that follow the edit has moved.
 pub spec fn Change.shift(self, index: Int) -> Int {
   offset_of(@after, index) - offset_of(@before, @old_index(index))
+}
+
+// Returns how far the end of the items before an index has moved.
+pub spec fn Change.drift(self, index: Int) -> Int {
+  end_before(@after, index) - end_before(@before, @old_index(index))
 }
 
 // Whether the first `count` items stay where they were.

@@ -24,4 +24,16 @@ internal inline fn place(index: Size, start: Bytes, size: Bytes, power: Power) -
   Placement { index, offset, size, alignment: 1 << Int(power), padding: offset - start }
 }
 
-internal fn Item.stretch(self) -> Stretch { Stretch { size: @size, power: power_of(@alignment) } }
+internal fn Item.stretch(self) -> Stretch {
+  claim result == Stretch { size: @size, power: @power() }
+
+  Stretch { size: @size, power: power_of(@alignment) }
+}
+
+internal spec fn Item.power(self) -> Power {
+  opaque
+
+  claim 1 << Int(result) == @alignment
+
+  power_of(@alignment)
+}

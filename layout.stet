@@ -3,11 +3,14 @@
 part proofs/layout
 
 import ./item { Item, Placement }
-import ./stretch { Alignment, Bytes, Stretch, multiple_passes_through, next_multiple }
+import ./stretch { Bytes, aligned, aligning_keeps_order, next_multiple, shift_passes }
 
 // Where the items end, if whatever is before them ends at `start`.
 pub spec fn end_of<T: Owned>(items: [Item<T>], start: Int) -> Int {
+  opaque
+
   claim if start >= 0 { result >= start }
+  claim if items.size == 0 { result == start }
 
   if items.size == 0 { return start }
   last = items[items.size - 1]
@@ -35,14 +38,7 @@ pub spec fn is_placed<T: Owned>(at: Placement, items: [Item<T>], first: Int, sta
     and at.padding == at.offset - end_of(items[..index], start)
 }
 
-// Whether a summary ends where the items do, from any start that leaves room for them, and has an
-// alignment that's as strict as any of theirs.
-pub spec fn summarizes<T: Owned>(stretch: Stretch, items: [Item<T>]) -> Bool {
-  (every item in items { item.alignment <= stretch.alignment() })
-    and every start: Bytes { is_same_end(stretch.exact_end(start), end_of(items, start)) }
-}
-
-pub spec fn is_same_end(a: Int, b: Int) -> Bool { a == b or min(a, b) > Int.max_value() }
+pub spec fn fits<T: Owned>(items: [Item<T>]) -> Bool { end_of(items, 0) <= Int.max_value() }
 
 pub spec fn with_inserted<T: Owned>(items: [Item<T>], index: Size, item: Item<T>) -> [Item<T>] {
   if index > items.size { items } else { items[..index] + [item] + items[index..] }

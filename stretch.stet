@@ -11,7 +11,11 @@ pub type Alignment = Int where it.is_power_of_two()
 // An alignment as an exponent, so that 4 stands for 16.
 pub type Power = i8 where 0 <= it <= 62
 
-pub fn power_of(alignment: Alignment) -> Power { i8(alignment.trailing_zeros()) }
+pub fn power_of(alignment: Alignment) -> Power {
+  claim 1 << Int(result) == alignment
+
+  i8(alignment.trailing_zeros())
+}
 
 // Returns the bits that are zero in an offset that's aligned to a power.
 pub fn mask_of(power: Power) -> Bytes { (1 << Int(power)) - 1 }
@@ -19,7 +23,7 @@ pub fn mask_of(power: Power) -> Bytes { (1 << Int(power)) - 1 }
 // Returns the first multiple of an alignment that isn't before the offset. It only overflows if
 // that multiple is too large for an Int.
 pub fn align(offset: Bytes, power: Power) -> Bytes {
-  claim result == next_multiple(offset, 1 << Int(power))
+  claim result == aligned(offset, power)
 
   (offset + mask_of(power)) & ~mask_of(power)
 }
@@ -56,19 +60,15 @@ pub fn Stretch.checked_end_from(self, start: Bytes) -> Bytes? {
 
 // Returns how much later the stretch ends if it starts at `start` than if it starts at 0.
 pub inline fn Stretch.shift_from(self, start: Bytes) -> Bytes {
+  claim result == @exact_end(start) - @size
+
   mask = mask_of(@power)
   (start + (~@slack & mask)) & ~mask
 }
 
 // Returns the summary of this stretch followed by the next.
 pub inline fn Stretch.then(self, next: Stretch) -> Stretch {
-  claim result.power == max(@power, next.power)
-  claim if @is_valid() { result.is_valid() }
-  claim if @is_valid() {
-    every start: Bytes { result.exact_end(start) == next.exact_end(@exact_end(start)) }
-  } by {
-    if @is_valid() { joining_is_exact(self, next, result) }
-  }
+  claim are_joined(self, next, result)
 
   new_bits = mask_of(next.power) & ~mask_of(@power)
   Stretch {
@@ -81,9 +81,19 @@ pub inline fn Stretch.then(self, next: Stretch) -> Stretch {
 // The claims above are written in terms of these definitions, whose numbers have no limit.
 
 pub spec fn next_multiple(n: Int, step: Int) -> Int {
+  opaque
+
   claim if n >= 0 and step > 0 { result % step == 0 and n <= result < n + step }
 
   if step > 0 { (n + step - 1) / step * step } else { n }
+}
+
+pub spec fn aligned(n: Int, power: Power) -> Int {
+  opaque
+
+  claim if n >= 0 { result >= n }
+
+  next_multiple(n, 1 << Int(power))
 }
 
 pub spec fn Stretch.alignment(self) -> Alignment { 1 << Int(@power) }
@@ -92,5 +102,28 @@ pub spec fn Stretch.alignment(self) -> Alignment { 1 << Int(@power) }
 pub spec fn Stretch.is_valid(self) -> Bool { @slack < @alignment() }
 
 pub spec fn Stretch.exact_end(self, start: Int) -> Int {
+  opaque
   next_multiple(start - @slack % @alignment(), @alignment()) + @size
+}
+
+// Whether `both` is what `Stretch.then` makes of the other two.
+pub spec fn are_joined(first: Stretch, second: Stretch, both: Stretch) -> Bool {
+  both.size == second.exact_end(first.size)
+    and both.power == max(first.power, second.power)
+    and both.slack
+      == joined_slack(first.slack, first.power, second.slack - first.size, second.power)
+}
+
+// A slack, with the bits of `n` that a stricter power adds to it.
+pub spec fn joined_slack(slack: Bytes, power: Power, n: Int, stricter: Power) -> Bytes {
+  opaque
+
+  claim if stricter <= power { result == slack }
+
+  slack | (n & (mask_of(stricter) & ~mask_of(power)))
+}
+
+pub spec fn low_bits_of(n: Bytes, power: Power) -> Bytes {
+  opaque
+  n & mask_of(power)
 }

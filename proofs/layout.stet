@@ -22,25 +22,59 @@ pub proof fn end_of_range<T: Owned>(items: [Item<T>], from: Int, to: Int) {
   end_of_joined(items[..from], items[from..to], 0)
 }
 
-// Starts that differ by a multiple of the strictest alignment give the same padding throughout.
-pub proof fn shift_passes_through<T: Owned>(
-  items: [Item<T>],
-  a: Int,
-  b: Int,
-  strictest: Alignment,
-) {
-  require a >= 0, b >= 0, a % strictest == b % strictest
-  require every item in items { item.alignment <= strictest }
+pub proof fn end_of_one_more<T: Owned>(items: [Item<T>], index: Int, start: Int) {
+  spec offset = aligned(end_of(items[..index], start), items[index].power())
 
-  claim end_of(items, b) - end_of(items, a) == b - a
+  require 0 <= index < items.size
+
+  claim offset == next_multiple(end_of(items[..index], start), items[index].alignment)
+  claim end_of(items[..index + 1], start) == offset + items[index].size
+
+  unfold end_of(items[..index + 1], start)
+}
+
+pub proof fn ends_are_in_order<T: Owned>(items: [Item<T>], from: Int, to: Int, start: Int) {
+  require 0 <= from <= to <= items.size, start >= 0
+
+  claim end_of(items[..from], start) <= end_of(items[..to], start) <= end_of(items, start)
+
+  end_of_joined(items[..from], items[from..to], start)
+  end_of_joined(items[..to], items[to..], start)
+}
+
+// A shift that's a multiple of every alignment leaves the padding as it is.
+pub proof fn shift_passes_through<T: Owned>(items: [Item<T>], start: Int, shift: Int) {
+  require start >= 0, start + shift >= 0
+  require every item in items { item.power() <= shift.trailing_zeros() }
+  decreases items.size
+
+  claim end_of(items, start + shift) == end_of(items, start) + shift
 
   if items.size > 0 {
-    earlier = items[..items.size - 1]
-    alignment = items[items.size - 1].alignment
-    distance = max(a, b) - min(a, b)
-    shift_passes_through(earlier, a, b, strictest)
-    division_is_unique(distance, strictest, max(a, b) / strictest - min(a, b) / strictest, 0)
-    multiple_passes_through(end_of(earlier, min(a, b)), alignment, distance)
+    last = items.size - 1
+    shift_passes_through(items[..last], start, shift)
+    end_of_one_more(items, last, start)
+    end_of_one_more(items, last, start + shift)
+    shift_passes(end_of(items[..last], start), shift, items[last].power())
+  }
+}
+
+pub proof fn later_start_ends_later<T: Owned>(items: [Item<T>], start: Int, later: Int) {
+  require 0 <= start <= later
+  decreases items.size
+
+  claim end_of(items, start) <= end_of(items, later)
+
+  if items.size > 0 {
+    last = items.size - 1
+    later_start_ends_later(items[..last], start, later)
+    end_of_one_more(items, last, start)
+    end_of_one_more(items, last, later)
+    aligning_keeps_order(
+      end_of(items[..last], start),
+      end_of(items[..last], later),
+      items[last].power(),
+    )
   }
 }
 

@@ -2,32 +2,31 @@
 
 part of stretch
 
-// `both` is what `Stretch.then` makes of the other two.
-proof fn joining_is_exact(first: Stretch, second: Stretch, both: Stretch) {
-  spec new_bits = mask_of(second.power) & ~mask_of(first.power)
+pub proof fn joining_is_exact(first: Stretch, second: Stretch, both: Stretch, start: Int) {
+  require first.is_valid(), are_joined(first, second, both), start >= 0
 
-  require first.is_valid(), both.size == second.exact_end(first.size)
-  require both.power == max(first.power, second.power)
-  require both.slack == first.slack | ((second.slack - first.size) & new_bits)
+  claim both.is_valid()
+  claim both.exact_end(start) == second.exact_end(first.exact_end(start))
 
-  claim every start: Bytes {
-    both.exact_end(start) == second.exact_end(first.exact_end(start))
-  } by {
-    (a, b) = (first.alignment(), second.alignment())
-    between = first.size - second.slack % b
-    if b <= a {
-      prove both.slack == first.slack
-      looser_follows(start - first.slack, a, between, b)
-    } else {
-      padding = next_multiple(between, b) - between
-      prove padding == (second.slack - first.size) & (b - 1)
-      prove mask_of(first.power) == a - 1 and mask_of(second.power) == b - 1
-      new_bits_add(first.slack, first.power, second.slack - first.size, second.power)
-      prove both.slack == first.slack + padding - (padding & (a - 1))
-      prove padding & (a - 1) == padding % a
-      prove both.slack < b
-      stricter_follows(start - first.slack, a, between, b)
-    }
+  unfold both.exact_end(start)
+  unfold first.exact_end(start)
+  unfold second.exact_end(first.exact_end(start))
+  unfold second.exact_end(first.size)
+  unfold joined_slack(first.slack, first.power, second.slack - first.size, second.power)
+  (a, b) = (first.alignment(), second.alignment())
+  between = first.size - second.slack % b
+  if b <= a {
+    prove both.slack == first.slack
+    looser_follows(start - first.slack, a, between, b)
+  } else {
+    padding = next_multiple(between, b) - between
+    prove padding == (second.slack - first.size) & (b - 1)
+    prove mask_of(first.power) == a - 1 and mask_of(second.power) == b - 1
+    new_bits_add(first.slack, first.power, second.slack - first.size, second.power)
+    prove both.slack == first.slack + padding - (padding & (a - 1))
+    prove padding & (a - 1) == padding % a
+    prove both.slack < b
+    stricter_follows(start - first.slack, a, between, b)
   }
 }
 
@@ -47,11 +46,11 @@ proof fn new_bits_add(slack: Bytes, first: Power, n: Int, second: Power) {
 proof fn looser_follows(n: Int, first: Alignment, between: Int, second: Alignment) {
   require second <= first, n > -first, between > -second
 
-  spec aligned = next_multiple(n, first)
-  claim next_multiple(aligned + between, second) == aligned + next_multiple(between, second)
+  spec rounded = next_multiple(n, first)
+  claim next_multiple(rounded + between, second) == rounded + next_multiple(between, second)
 
   step_passes_through(n, first)
-  multiple_passes_through(between + second, second, aligned)
+  multiple_passes_through(between + second, second, rounded)
 }
 
 // The padding before the second alignment absorbs as many whole first ones as fit in it.
@@ -90,13 +89,13 @@ proof fn aligning_twice(start: Int, first: Alignment, between: Int, second: Alig
       next_multiple(start + next_multiple(between, first), second)
     }
 
-  aligned = next_multiple(start, first)
+  rounded = next_multiple(start, first)
   if second <= first {
-    multiple_passes_through(between, second, aligned)
+    multiple_passes_through(between, second, rounded)
   } else {
-    stricter_hides_looser(aligned + between, first, second)
+    stricter_hides_looser(rounded + between, first, second)
     stricter_hides_looser(start + next_multiple(between, first), first, second)
-    multiple_passes_through(between, first, aligned)
+    multiple_passes_through(between, first, rounded)
     multiple_passes_through(start, first, next_multiple(between, first))
   }
 }
@@ -133,4 +132,70 @@ pub proof fn next_is_least(n: Int, step: Int, multiple: Int) {
   require 0 <= n <= multiple, step > 0, multiple % step == 0
 
   claim next_multiple(n, step) <= multiple
+}
+
+// A shift that's a multiple of an alignment comes through it unchanged.
+pub proof fn shift_passes(n: Int, shift: Int, power: Power) {
+  require n >= 0, n + shift >= 0, power <= shift.trailing_zeros()
+
+  claim aligned(n + shift, power) == aligned(n, power) + shift
+
+  zeros_are_a_multiple(shift, power)
+  multiple_passes_through(min(n, n + shift), 1 << Int(power), max(shift, -shift))
+}
+
+proof fn zeros_are_a_multiple(n: Int, power: Power) {
+  claim (power <= n.trailing_zeros()) == (n % (1 << Int(power)) == 0)
+
+  prove (power <= n.trailing_zeros()) == (n & mask_of(power) == 0) by bits
+}
+
+pub proof fn aligning_keeps_order(a: Int, b: Int, power: Power) {
+  require 0 <= a <= b
+
+  claim aligned(a, power) <= aligned(b, power)
+
+  next_is_least(a, 1 << Int(power), next_multiple(b, 1 << Int(power)))
+}
+
+// Any other shift is rounded to a multiple, and is never turned round.
+pub proof fn shift_is_rounded(old_end: Bytes, new_end: Bytes, power: Power) {
+  spec shift = aligned(new_end, power) - aligned(old_end, power)
+
+  require aligned(old_end, power) <= Int.max_value(), aligned(new_end, power) <= Int.max_value()
+
+  claim power <= shift.trailing_zeros()
+  claim if new_end >= old_end { shift >= 0 }
+  claim if new_end <= old_end { shift <= 0 }
+
+  aligning_keeps_order(min(old_end, new_end), max(old_end, new_end), power)
+  step = 1 << Int(power)
+  (low, high) = (aligned(min(old_end, new_end), power), aligned(max(old_end, new_end), power))
+  division_is_unique(high - low, step, high / step - low / step, 0)
+  zeros_are_a_multiple(shift, power)
+}
+
+// A stretch's slack is the latest start from which it ends where it would from 0.
+pub proof fn slack_is_absorbed(stretch: Stretch) {
+  require stretch.is_valid()
+
+  claim stretch.exact_end(0) == stretch.size
+  claim every start: Bytes {
+    (stretch.exact_end(start) == stretch.size) == (start <= stretch.slack)
+  }
+}
+
+pub proof fn joined_slack_extends(slack: Bytes, power: Power, n: Int, stricter: Power) {
+  spec both = joined_slack(slack, power, n, stricter)
+
+  require slack <= mask_of(power)
+
+  claim both <= mask_of(max(power, stricter))
+  claim low_bits_of(both, power) == slack
+}
+
+pub proof fn low_bits_twice(n: Bytes, high: Power, low: Power) {
+  require low <= high
+
+  claim low_bits_of(low_bits_of(n, high), low) == low_bits_of(n, low)
 }
