@@ -3,7 +3,7 @@
 part proofs/change
 
 import ./item { Item }
-import ./layout { end_before, end_of_one_more, offset_of }
+import ./layout { end_before, end_of_one_more, ends_are_in_order, fits, offset_of }
 import ./ripple { Move }
 import ./stretch { aligned, shift_passes }
 
@@ -13,6 +13,10 @@ pub spec data Change<T: Owned> { before: List<Item<T>>, after: List<Item<T>>, fi
 
 // The items from `first` on are the ones that were there before.
 pub spec fn Change.is_valid(self) -> Bool {
+  opaque
+
+  claim if result { 0 <= @first <= @after.size and 0 <= @old_index(@first) }
+
   0 <= @first <= @after.size
     and 0 <= @old_index(@first)
     and identical(@after[@first..], @before[@old_index(@first)..])
@@ -45,12 +49,36 @@ pub spec fn Change.has_moves(self, moves: [Move]) -> Bool {
 
 // Every item that the move names did move, and by just the distance that it says.
 pub spec fn Change.has_move(self, move: Move) -> Bool {
+  opaque
+
+  claim if result {
+    @first <= move.index < move.index + move.count <= @after.size
+  }
+
   end = move.index + move.count
   @first <= move.index < end <= @after.size
     and move.new_offset != move.old_offset
     and move.new_offset == offset_of(@after, move.index)
     and move.new_offset + move.size == end_before(@after, end)
     and every index in move.index..end { @shift(index) == move.new_offset - move.old_offset }
+}
+
+// Whether neighbors that moved equally far share one move. Each further move from the edit also
+// begins at a stricter item, which is what limits their number.
+pub spec fn Change.needs_each(self, moves: [Move]) -> Bool {
+  every i in 1..moves.size {
+    if is_forward(moves[0]) {
+      @divides(moves[i], moves[i - 1])
+    } else {
+      @divides(moves[i - 1], moves[i])
+    }
+  }
+}
+
+pub spec fn Change.divides(self, earlier: Move, later: Move) -> Bool {
+  earlier.new_offset - earlier.old_offset != later.new_offset - later.old_offset
+    and earlier.index < later.index < @after.size
+    and @after[earlier.index].alignment < @after[later.index].alignment
 }
 
 pub spec fn is_reported(index: Int, moves: [Move]) -> Bool {

@@ -137,7 +137,7 @@ pub inline fn Directory.settle<T: Owned>(
   children: Nodes<T>,
   first: Int,
   start: Bytes,
-  edit ripple: Ripple,
+  edit ripple: Ripple<T>,
 ) {
   if child.stretch.power != @powers[changed] { @set_power(changed, child.stretch.power) }
   @details[changed] = Details.of(child)
@@ -175,7 +175,7 @@ pub inline fn Directory.spread<T: Owned>(
   children: Nodes<T>,
   first: Int,
   start: Bytes,
-  edit ripple: Ripple,
+  edit ripple: Ripple<T>,
 ) {
   var slot = @next_over(0, ripple.tolerance)
   while slot < children.size() {
@@ -191,7 +191,7 @@ inline fn Directory.cross<T: Owned>(
   children: Nodes<T>,
   first: Int,
   child_start: Bytes,
-  edit ripple: Ripple,
+  edit ripple: Ripple<T>,
 ) {
   (child_first, details) = (first + @firsts[slot], @details[slot])
   if details.front_power > ripple.tolerance {

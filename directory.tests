@@ -1,3 +1,4 @@
+import ./change { Change }
 import ./leaf { Leaf }
 
 test "a front that's too long to record sends a ripple into the child" {
@@ -8,7 +9,7 @@ test "a front that's too long to record sends a ripple into the child" {
   fits = count < 1 << 16 and size < 1 << 32
 
   // This leaves the ripple with a shift of 1, which passes through the front.
-  var ripple = Ripple.new()
+  var ripple = Ripple<Int>.new(proof_only(Change<Int> { before: [], after: [], first: 0 }))
   ripple.begin(1)
   ripple.reach(0, 1, 0)
 

@@ -56,3 +56,17 @@ pub spec fn differ_in_value<T: Owned>(a: [Item<T>], b: [Item<T>], index: Int) ->
     and a[index].alignment == b[index].alignment
     and every other in 0..a.size { other == index or identical(a[other], b[other]) }
 }
+
+// Whether `part` is the items from the index `first` on, and those before it end at `start`.
+pub spec fn lies_at<T: Owned>(part: [Item<T>], items: [Item<T>], first: Int, start: Int) -> Bool {
+  opaque
+
+  claim if result {
+    0 <= first and first + part.size <= items.size <= Int.max_value() and start >= 0
+  }
+
+  0 <= first
+    and first + part.size <= items.size <= Int.max_value()
+    and identical(items[first..first + part.size], part)
+    and start == end_before(items, first)
+}

@@ -106,7 +106,7 @@ pub fn Leaf.each<T: Owned, E>(
 }
 
 // Takes the ripple across the whole leaf.
-pub inline fn Leaf.spread(self, first: Int, start: Bytes, edit ripple: Ripple) {
+pub inline fn Leaf.spread(self, first: Int, start: Bytes, edit ripple: Ripple<T>) {
   var slot = @powers.next_over(0, ripple.tolerance)
   while slot < @count() {
     ripple.reach(first + slot, @before(slot).end_from(start), @powers.at(slot))
@@ -145,7 +145,7 @@ pub inline fn Leaf.change(
   start: Bytes,
   take request: Request<T>,
   edit removed: Item<T>?,
-  edit ripple: Ripple,
+  edit ripple: Ripple<T>,
 ) {
   match take request {
     :insert(item) => @insert(index - first, item, first, start, edit ripple)
@@ -160,7 +160,7 @@ inline fn Leaf.insert(
   take item: Item<T>,
   first: Int,
   start: Bytes,
-  edit ripple: Ripple,
+  edit ripple: Ripple<T>,
 ) {
   require not @is_full()
 
@@ -180,7 +180,7 @@ inline fn Leaf.remove(
   slot: Slot,
   first: Int,
   start: Bytes,
-  edit ripple: Ripple,
+  edit ripple: Ripple<T>,
 ) -> Item<T> {
   @prefetch_values(slot)
   (before, through, shape) = (@before(slot), @before(slot + 1), @shape(slot))
@@ -197,7 +197,7 @@ inline fn Leaf.resize(
   size: Bytes,
   first: Int,
   start: Bytes,
-  edit ripple: Ripple,
+  edit ripple: Ripple<T>,
 ) {
   through = @before(slot + 1)
   resized = Stretch { ..through, size: align(@start(slot), @powers.at(slot)) + size }
@@ -246,7 +246,7 @@ inline fn Leaf.settle(
   before: Stretch,
   first: Int,
   start: Bytes,
-  edit ripple: Ripple,
+  edit ripple: Ripple<T>,
 ) {
   ripple.begin(before.end_from(start) - old_before.end_from(start))
   if @wide is not none { return @settle_wide(from, before, first, start, edit ripple) }
@@ -269,7 +269,7 @@ simd fn Leaf.settle_wide(
   before: Stretch,
   first: Int,
   start: Bytes,
-  edit ripple: Ripple,
+  edit ripple: Ripple<T>,
 ) {
   simd512.enable()
   var shifts = [0; width], sweep = @powers.begin_sweep(from, before, @start(from))

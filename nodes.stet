@@ -88,7 +88,7 @@ inline fn Nodes.change(
   start: Bytes,
   take request: Request<T>,
   edit removed: Item<T>?,
-  edit ripple: Ripple,
+  edit ripple: Ripple<T>,
 ) -> Summary {
   match edit self {
     :leaves(leaves) => {
@@ -112,7 +112,7 @@ simd fn Branch.change(
   start: Bytes,
   take request: Request<T>,
   edit removed: Item<T>?,
-  edit ripple: Ripple,
+  edit ripple: Ripple<T>,
 ) {
   simd512.enable()
   added = request.added()
@@ -131,7 +131,7 @@ simd fn Branch.change(
 }
 
 // Takes the ripple across a whole node. It only looks inside a child where a move begins.
-pub simd fn Nodes.spread(self, at: Int, first: Int, start: Bytes, edit ripple: Ripple) {
+pub simd fn Nodes.spread(self, at: Int, first: Int, start: Bytes, edit ripple: Ripple<T>) {
   simd512.enable()
   match self {
     :leaves(leaves) => leaves[at].spread(first, start, edit ripple)

@@ -56,13 +56,13 @@ pub inline fn Powers.begin_sweep(
 }
 
 // Notes the sweep's next item again, and takes the ripple up to the one that's visited after it.
-pub inline fn Powers.advance(
+pub inline fn Powers.advance<T: Owned>(
   edit self,
   edit sweep: Sweep,
   old_start: Bytes,
   first: Int,
   start: Bytes,
-  edit ripple: Ripple,
+  edit ripple: Ripple<T>,
 ) {
   (slot, power) = (sweep.slot, @at(sweep.slot))
   before = Stretch { ..sweep.through, size: old_start + sweep.shift }

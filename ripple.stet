@@ -4,13 +4,18 @@
 // shift to a multiple of its own alignment, so each new range's shift has more trailing zeros than
 // the last. That's why an edit has at most 63 moves, however many items there are.
 
-import ./stretch { Bytes, Power, align }
+part proofs/ripple
+
+import ./change { Change, is_forward }
+import ./item { Item, stricter_is_larger }
+import ./layout { end_before, end_of, inside_part, lies_at, offset_of }
+import ./stretch { Bytes, Power, align, shift_is_rounded }
 
 // The `count` items from `index` on, which all moved by the same distance. The index is from after
 // the edit. `size` runs from the first one's start to the last one's end, so it includes padding.
 pub data Move { index: Size, count: Size, old_offset: Bytes, new_offset: Bytes, size: Bytes }
 
-pub type Ripple {
+pub type Ripple<T: Owned> {
   // How far the end of the latest item has moved.
   pub readonly shift: Int = 0,
 
@@ -24,39 +29,94 @@ pub type Ripple {
   new_offset: Bytes = 0,
 
   moves: List<Move> = [],
+
+  // The two layouts that the claims compare. It's never built.
+  pub readonly change: ProofOnly<Change<T>>,
 }
 
-internal inline fn Ripple.new() -> Ripple {
+internal inline fn Ripple.new(change: ProofOnly<Change<T>>) -> Ripple<T> {
+  claim result.is_new() and identical(result.change, change)
+
   // Few edits have more moves than this.
   var moves = List<Move>()
   moves.reserve_exact(6)
-  Ripple { moves }
+  Ripple { moves, change }
 }
 
 // Says how far the edit has moved the end that the next item follows.
-internal fn Ripple.begin(edit self, shift: Int) { @shift = shift }
+internal fn Ripple.begin(edit self, shift: Int) {
+  proved require @is_new() and @change.is_possible() and shift == @change.drift(@change.first)
+
+  claim @is_at(@change.first) and identical(@change, old @change)
+
+  @shift = shift
+}
 
 // Takes the ripple to an item whose power is over its tolerance, which begins a new move. `new_end`
 // is where the item before that one ends after the edit.
 internal inline fn Ripple.reach(edit self, index: Size, new_end: Bytes, power: Power) {
+  proved require @is_at(index) and index < @change.after.size
+  proved require new_end == end_before(@change.after, index)
+  proved require power == @change.after[index].power() and power > @tolerance
+
+  claim @is_at(index + 1) and @tolerance >= power and identical(@change, old @change)
+
+  spec before = self
+  proof {
+    unfold before.is_at(index)
+    @change.ends_of(index)
+    @change.ends_fit(index)
+    @change.ends_fit(index + 1)
+    shift_is_rounded(new_end - @shift, new_end, power)
+  }
+
   @close_move(index, new_end)
   @index = index
   @new_offset = align(new_end, power)
   @old_offset = align(new_end - @shift, power)
   @shift = @new_offset - @old_offset
   @tolerance = i8(@shift.trailing_zeros())
+  proof if before.tolerance >= 0 {
+    stricter_is_larger(@change.after[before.index], @change.after[index])
+  }
+
+  proof unfold @is_at(index + 1)
 }
 
 // Returns the moves in an order in which they can be copied within one buffer. They all go the same
 // way, and those that go forward have to start from the far end.
 internal inline fn Ripple.finish(edit self, count: Size, new_end: Bytes) -> List<Move> {
+  spec change = old @change
+
+  proved require @is_at(count) and count == change.after.size and new_end == end_of(change.after, 0)
+
+  claim change.has_moves(result) and change.needs_each(result)
+
+  spec end = if @shift == 0 and @tolerance >= 0 { @index } else { count }
+  proof unfold @is_at(count)
   if @shift != 0 { @close_move(count, new_end) }
+  spec in_order = @moves
   var moves = @moves.take()
   if moves.size > 1 and moves[0].new_offset > moves[0].old_offset { moves.reverse() }
+  proof change.moves_are_complete(in_order, end, moves)
   moves
 }
 
 inline fn Ripple.close_move(edit self, next_index: Size, new_end: Bytes) {
+  proved require @is_at(next_index) and (@tolerance < 0 or @shift != 0)
+  proved require new_end == end_before(@change.after, next_index)
+
+  claim identical(self, Ripple { ..old self, moves: @moves })
+  claim @change.leads_up_to(@moves, next_index)
+  claim if @tolerance < 0 {
+    @moves.is_empty()
+  } else {
+    @moves.last() is some(last)
+      and last.index == @index
+      and last.new_offset - last.old_offset == @shift
+  }
+
+  proof unfold @is_at(next_index)
   if @tolerance < 0 { return }
   @moves.push(Move {
     index: @index,
@@ -65,4 +125,7 @@ inline fn Ripple.close_move(edit self, next_index: Size, new_end: Bytes) {
     new_offset: @new_offset,
     size: new_end - @new_offset,
   })
+
+  proof unfold @change.has_move(@moves[@moves.size - 1])
+  proof @change.one_more_move(old @moves, @moves[@moves.size - 1])
 }

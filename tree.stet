@@ -156,13 +156,13 @@ pub fn Tree.resize(edit self, index: Size, size: Bytes) -> List<Move> {
 // Makes an edit at an index. A removal leaves its item in `removed`.
 simd fn Tree.change(
   edit self,
-  index: Int,
+  index: Size,
   take request: Request<T>,
   edit removed: Item<T>?,
 ) -> List<Move> {
   simd512.enable()
   added = request.added()
-  var ripple = Ripple.new()
+  var ripple = Ripple<T>.new(proof_only(request.change_to(@items(), index)))
   if index < @body_count {
     @note_body(@root.change(0, index, 0, 0, request, edit removed, edit ripple))
     @tail.spread(@body_count, @body.size, edit ripple)

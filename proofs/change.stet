@@ -31,3 +31,53 @@ pub proof fn Change.ends_of(self, index: Int) {
   end_of_one_more(@after, index, 0)
   end_of_one_more(@before, @old_index(index), 0)
 }
+
+pub spec fn Change.is_possible(self) -> Bool { @is_valid() and fits(@before) and fits(@after) }
+
+pub proof fn Change.ends_fit(self, index: Int) {
+  require @is_possible(), @first <= index <= @after.size
+
+  claim end_before(@after, index) <= Int.max_value()
+  claim end_before(@before, @old_index(index)) <= Int.max_value()
+
+  ends_are_in_order(@after, 0, index, 0)
+  ends_are_in_order(@before, 0, @old_index(index), 0)
+}
+
+// Whether the moves, from first to last, are those of all the items from the edit up to an index.
+pub spec fn Change.leads_up_to(self, moves: [Move], end: Int) -> Bool {
+  opaque
+  (every move in moves { @has_move(move) and is_forward(move) == is_forward(moves[0]) })
+    and (every i in 1..moves.size {
+      adjoin(moves[i - 1], moves[i]) and @divides(moves[i - 1], moves[i])
+    })
+    and (every index in @first..end { is_reported(index, moves) })
+    and if moves.last() is some(last) { last.index + last.count == end } else { end == @first }
+}
+
+pub spec fn Change.may_follow(self, moves: [Move], move: Move) -> Bool {
+  if moves.last() is some(last) {
+    @divides(last, move) and is_forward(last) == is_forward(move)
+  } else {
+    true
+  }
+}
+
+pub proof fn Change.one_more_move(self, moves: [Move], move: Move) {
+  require @leads_up_to(moves, move.index), @has_move(move), @may_follow(moves, move)
+
+  claim @leads_up_to(moves + [move], move.index + move.count)
+
+  unfold @leads_up_to(moves, move.index)
+  unfold @leads_up_to(moves + [move], move.index + move.count)
+}
+
+pub proof fn Change.moves_are_complete(self, moves: [Move], end: Int, ordered: [Move]) {
+  require @is_valid(), @leads_up_to(moves, end)
+  require every index in end..@after.size { @shift(index) == 0 }
+  require ordered == if moves.size > 1 and is_forward(moves[0]) { moves.reversed() } else { moves }
+
+  claim @has_moves(ordered) and @needs_each(ordered)
+
+  unfold @leads_up_to(moves, end)
+}

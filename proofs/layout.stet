@@ -83,3 +83,22 @@ pub proof fn values_take_no_room<T: Owned>(a: [Item<T>], b: [Item<T>], index: In
 
   claim every start: Bytes { end_of(a, start) == end_of(b, start) }
 }
+
+pub proof fn inside_part<T: Owned>(
+  part: [Item<T>],
+  items: [Item<T>],
+  first: Int,
+  start: Int,
+  index: Int,
+) {
+  require lies_at(part, items, first, start), 0 <= index <= part.size
+
+  claim end_before(items, first + index) == end_of(part[..index], start)
+  claim end_of(part[..index], 0) <= end_of(part[..index], start) <= end_of(items, 0)
+  claim if index < part.size { identical(items[first + index], part[index]) }
+
+  unfold lies_at(part, items, first, start)
+  end_of_range(items, first, first + index)
+  ends_are_in_order(items, 0, first + index, 0)
+  later_start_ends_later(part[..index], 0, start)
+}

@@ -40,6 +40,7 @@ pub proof fn strictest_of_joined<T: Owned>(first: [Item<T>], second: [Item<T>]) 
 }
 
 pub proof fn slack_is_small<T: Owned>(items: [Item<T>]) {
+  require fits(items)
   decreases items.size
 
   claim slack_of(items) <= mask_of(strictest_of(items))
@@ -47,6 +48,7 @@ pub proof fn slack_is_small<T: Owned>(items: [Item<T>]) {
   if items.size > 0 {
     earlier = items[..items.size - 1]
     power = items[items.size - 1].power()
+    end_of_one_more(items, items.size - 1, 0)
     slack_is_small(earlier)
     summary_of_one_more(items, items.size - 1)
     joined_slack_extends(slack_of(earlier), strictest_of(earlier), -end_of(earlier, 0), power)

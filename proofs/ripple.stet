@@ -1,0 +1,66 @@
+// What a ripple knows as it goes, and which items it can pass without being shown them.
+
+part of ripple
+
+internal spec fn Ripple.is_new(self) -> Bool { @tolerance == -1 and @moves.is_empty() }
+
+// Whether the ripple has been taken across all the items from the edit up to `next`.
+internal spec fn Ripple.is_at(self, next: Int) -> Bool {
+  opaque
+
+  claim if result {
+    @change.is_possible()
+      and @change.first <= next <= @change.after.size
+      and @shift == @change.drift(next)
+  }
+
+  @change.is_possible()
+    and @change.first <= next <= @change.after.size
+    and @shift == @change.drift(next)
+    and if @tolerance < 0 {
+      next == @change.first and @moves.is_empty()
+    } else {
+      @is_open_up_to(next)
+    }
+}
+
+// Once the shift is 0, the open move stands for the items that stay, and is never closed.
+spec fn Ripple.is_open_up_to(self, next: Int) -> Bool {
+  open = Move { index: @index, count: 0, old_offset: @old_offset, new_offset: @new_offset, size: 0 }
+  @change.first <= @index < next <= @change.after.size
+    and @tolerance == @shift.trailing_zeros()
+    and @tolerance >= @change.after[@index].power()
+    and @new_offset == offset_of(@change.after, @index)
+    and @new_offset - @old_offset == @shift
+    and (every index in @index..next { @change.shift(index) == @shift })
+    and @change.leads_up_to(@moves, @index)
+    and (@shift == 0 or @change.may_follow(@moves, open))
+}
+
+proof fn Ripple.passes(self, from: Int, to: Int) {
+  require @is_at(from), from <= to <= @change.after.size
+  require every index in from..to { @change.after[index].power() <= @tolerance }
+
+  claim @is_at(to)
+
+  if from < to {
+    unfold @is_at(from)
+    unfold @is_at(to)
+    prove @change.after[from].power() <= @tolerance
+    @change.carries(from, to, @shift)
+  }
+}
+
+// The same, for the items of a node.
+internal proof fn Ripple.skips(self, items: [Item<T>], first: Int, start: Int, from: Int, to: Int) {
+  require lies_at(items, @change.after, first, start), 0 <= from <= to <= items.size
+  require @is_at(first + from), every index in from..to { items[index].power() <= @tolerance }
+
+  claim @is_at(first + to)
+
+  prove every index in first + from..first + to { @change.after[index].power() <= @tolerance } by {
+    inside_part(items, @change.after, first, start, index - first)
+  }
+
+  @passes(first + from, first + to)
+}
