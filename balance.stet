@@ -61,12 +61,13 @@ fn Nodes.regroup(edit self, at: Int) {
       shapes.reserve((to - from) * powers.width)
       values.reserve((to - from) * powers.width)
       for slot in from..to {
-        replace(edit leaves[slot], Leaf<T>.new()).take_apart(edit shapes, edit values)
+        replace(edit leaves[slot], Leaf<T>.new())
+          .take_apart(edit shapes, edit values, proof_only([]))
       }
 
       for left in reverse 0..values.size.ceil_div(shared_items) {
         cut = values.size * left / (left + 1)
-        groups.insert(0, Leaf.of(shapes[cut..values.size], values.split_off(cut)))
+        groups.insert(0, Leaf.of(shapes[cut..values.size], values.split_off(cut), proof_only([])))
       }
 
       leaves.replace_range(from, to, groups)

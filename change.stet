@@ -3,9 +3,9 @@
 part proofs/change
 
 import ./item { Item }
-import ./layout { end_before, end_of_one_more, ends_are_in_order, fits, offset_of }
+import ./layout { end_before, end_of_one_more, ends_are_in_order, fits, lies_at, offset_of }
 import ./ripple { Move }
-import ./stretch { aligned, shift_passes }
+import ./stretch { aligned, shift_is_rounded, shift_passes }
 
 // The items before and after an edit. `first` is the new index of the first item that follows the
 // edited one, and every other index here is a new one too.
@@ -22,6 +22,8 @@ pub spec fn Change.is_valid(self) -> Bool {
     and identical(@after[@first..], @before[@old_index(@first)..])
 }
 
+pub spec fn Change.added(self) -> Int { @after.size - @before.size }
+
 pub spec fn Change.old_index(self, index: Int) -> Int { index + @before.size - @after.size }
 
 // Returns how far one of the items that follow the edit has moved.
@@ -32,6 +34,11 @@ pub spec fn Change.shift(self, index: Int) -> Int {
 // Returns how far the end of the items before an index has moved.
 pub spec fn Change.drift(self, index: Int) -> Int {
   end_before(@after, index) - end_before(@before, @old_index(index))
+}
+
+// Whether the first `count` items are the ones that were there before.
+pub spec fn Change.keeps_first(self, count: Int) -> Bool {
+  0 <= count <= min(@before.size, @after.size) and identical(@after[..count], @before[..count])
 }
 
 // Whether the first `count` items stay where they were.

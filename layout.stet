@@ -70,3 +70,12 @@ pub spec fn lies_at<T: Owned>(part: [Item<T>], items: [Item<T>], first: Int, sta
     and identical(items[first..first + part.size], part)
     and start == end_before(items, first)
 }
+
+// Whether this is where the items end, or is none because that's past the largest Int.
+pub spec fn is_checked_end<T: Owned>(end: Bytes?, items: [Item<T>], start: Int) -> Bool {
+  if end is some(exact) {
+    exact == end_of(items, start)
+  } else {
+    end_of(items, start) > Int.max_value()
+  }
+}

@@ -4,30 +4,34 @@
 // In its methods, `first` is the index of the leaf's first item, and `start` is where the item
 // before that one ends.
 
-part starts
+part proofs/leaf
 
-import masks
 import cpu/simd512
+import ./change { Change }
 import ./item { Item, Placement, place }
-import ./powers { Powers, Slot, bits_below, width }
+import ./layout {
+  differ_in_value, end_before, end_of, is_checked_end, values_take_no_room, end_of_one_more,
+  ends_are_in_order, inside_part, is_placed, lies_at,
+}
+import ./powers { Powers, Slot, width }
 import ./request { Request }
 import ./ripple { Ripple }
-import ./stretch { Bytes, Power, Stretch, align, mask_of, next_multiple, power_of }
-import ./summary { Front, Summary }
+import ./starts { Starts, are_narrow, fill_from, fill_wide_from, is_narrow }
+import ./stretch { Bytes, Stretch, align, are_joined, power_of }
+import ./summary {
+  Front, Summary, shape_is_exact, summarizes, summary_is_exact, summary_of_one_more,
+}
 
-// A slot's start is where the items before it end, so every unused slot has the leaf's whole size.
-//
 // A lookup in a long sequence mostly waits for its leaf to come from memory, so a leaf is packed
-// into four cache lines. It keeps the low 16 bits of each start, and a bit in `wraps` for each item
-// across which they wrap. With an item of 64 KB or more, it keeps the starts in `wide` instead.
-// These fields take just 256 bytes, so another would cost a fifth line.
+// into four cache lines. These fields take just 256 bytes, so another would cost a fifth line.
 pub type Leaf<T: Owned> {
-  low_bits: [u16; width] = [0; width],
+  starts: Starts,
   powers: Powers,
-  wraps: u64 = 0,
-  wide: Box<[Bytes; width]>? = none,
   size: Bytes = 0,
   values: List<T> = [],
+
+  // What the other fields stand for. It's never built.
+  pub readonly items: ProofOnly<List<Item<T>>> = proof_only([]),
 }
 
 // Pushes fill a leaf this far, which leaves some room for inserts.
@@ -36,14 +40,33 @@ pub const pushed_items = 54
 // A leaf that shares its items out among its neighbors leaves none with more than this.
 pub const shared_items = 61
 
-pub fn Leaf.new() -> Leaf<T> { Leaf { powers: Powers() } }
+pub fn Leaf.new() -> Leaf<T> {
+  claim result.is_valid() and result.items.size == 0 and not result.starts.is_wide()
+
+  leaf = Leaf<T> { starts: Starts(), powers: Powers() }
+  proof leaf.starts.starts_empty(leaf.items)
+  proof leaf.powers.starts_empty(leaf.items)
+  leaf
+}
 
 pub fn Leaf.count(self) -> Size { @values.size }
 
-pub inline fn Leaf.stretch(self) -> Stretch { @powers.before(width - 1, @size) }
+pub inline fn Leaf.stretch(self) -> Stretch {
+  proved require @is_valid()
+
+  claim summarizes(result, @items)
+
+  proof @powers.knows_prefix(@items, width - 1, @size)
+  @powers.before(width - 1, @size)
+}
 
 pub inline fn Leaf.summary(self) -> Summary {
+  proved require @is_valid()
+
+  claim result.is_of(@items)
+
   peak = @powers.last_peak()
+  proof @powers.last_peak_is_strictest(@items)
   Summary {
     count: @count(),
     stretch: @stretch(),
@@ -56,7 +79,28 @@ pub inline fn Leaf.summary(self) -> Summary {
 pub fn Leaf.is_full(self) -> Bool { @count() == width - 1 }
 pub fn Leaf.is_sparse(self) -> Bool { @count() < width / 4 }
 
-pub fn Leaf.value_at(self, slot: Slot) -> edit T { @values[slot] }
+pub fn Leaf.value_at(self, slot: Slot) -> read T {
+  proved require @is_valid() and slot < @items.size
+
+  claim identical(result, @items[slot].value)
+
+  proof unfold are_values_of(@values, @items)
+  @values[slot]
+}
+
+pub fn Leaf.edit_value(edit self, slot: Slot, change: fn(edit T)) {
+  proved require @is_valid() and slot < @items.size
+
+  claim @is_valid() and differ_in_value(@items, old @items, slot)
+
+  proof unfold are_values_of(@values, @items)
+  change(edit @values[slot])
+  @items = proof_only(@items.with_item_at(slot, Item { ..@items[slot], value: @values[slot] }))
+  proof unfold are_values_of(@values, @items)
+  proof values_take_no_room(@items, old @items, slot)
+  proof @starts.ignores_values(@items, old @items)
+  proof @powers.ignores_values(@items, old @items)
+}
 
 // Starts fetching the values from a slot on, which are seldom in the cache.
 pub inline fn Leaf.prefetch_values(self, from: Slot) {
@@ -65,17 +109,30 @@ pub inline fn Leaf.prefetch_values(self, from: Slot) {
 }
 
 pub inline fn Leaf.placement(self, slot: Slot, first: Int, start: Bytes) -> Placement {
+  proved require @is_valid() and slot < @items.size
+
+  claim result.index == first + slot and is_placed(result, @items, first, start)
+
   shape = @shape(slot)
-  place(first + slot, @before(slot).end_from(start), shape.size, shape.power)
+  proof end_of_one_more(@items, slot, start)
+  place(first + slot, @start_of(slot, start), shape.size, shape.power)
 }
 
 // Returns the placement of the first item that ends after the offset.
 pub inline fn Leaf.search(self, offset: Bytes, first: Int, start: Bytes) -> Placement {
+  proved require @is_valid() and start <= offset < end_of(@items, start)
+
+  claim is_placed(result, @items, first, start)
+  claim result.offset - result.padding <= offset < result.offset + result.size
+
   // The last item is shifted by the start as most others are, so the guess is seldom off.
   shift = @stretch().shift_from(start)
-  var slot = min(@last_start_up_to(max(offset - shift, 0)), @count() - 1)
+  var slot = min(@starts.last_up_to(max(offset - shift, 0)), @count() - 1)
   loop {
+    invariant 0 <= slot < @items.size
+
     placement = @placement(slot, first, start)
+    proof end_of_one_more(@items, slot, start)
     if placement.end() <= offset {
       slot += 1
     } else if placement.offset - placement.padding > offset {
@@ -95,8 +152,10 @@ pub fn Leaf.each<T: Owned, E>(
   start: Bytes,
   visit: fn(Placement, T) fails E,
 ) fails E {
+  proved require @is_valid()
+
   from_slot = max(from - first, 0)
-  var end = @before(from_slot).end_from(start)
+  var end = @start_of(from_slot, start)
   for slot in from_slot..min(to - first, @count()) {
     shape = @shape(slot)
     placement = place(first + slot, end, shape.size, shape.power)
@@ -107,50 +166,103 @@ pub fn Leaf.each<T: Owned, E>(
 
 // Takes the ripple across the whole leaf.
 pub inline fn Leaf.spread(self, first: Int, start: Bytes, edit ripple: Ripple<T>) {
+  spec after = old ripple.change.after
+
+  proved require @is_valid() and lies_at(@items, after, first, start) and ripple.is_at(first)
+
+  claim ripple.is_at(first + @items.size) and identical(ripple.change, old ripple.change)
+
+  proof @powers.has_each_power(@items)
   var slot = @powers.next_over(0, ripple.tolerance)
+  proof ripple.skips(@items, first, start, 0, min(slot, @items.size))
   while slot < @count() {
-    ripple.reach(first + slot, @before(slot).end_from(start), @powers.at(slot))
+    invariant identical(ripple.change, old ripple.change)
+    invariant ripple.is_at(first + min(slot, @items.size))
+    invariant slot >= @items.size or @items[slot].power() > ripple.tolerance
+
+    proof inside_part(@items, after, first, start, slot)
+    ripple.reach(first + slot, @start_of(slot, start), @powers.at(slot))
+    spec next = slot + 1
     slot = @powers.next_over(slot + 1, ripple.tolerance)
+    proof ripple.skips(@items, first, start, next, min(slot, @items.size))
   }
 }
 
 // Returns where the items from a slot on would end if those before them ended at `start`, or none
 // if that's past the largest Int.
 pub fn Leaf.checked_end_from(self, from: Slot, start: Bytes) -> Bytes? {
+  proved require @is_valid() and from <= @items.size
+
+  claim is_checked_end(result, @items[from..], start)
+
   var end = start
-  for slot in from..@count() { end = try @shape(slot).checked_end_from(end) }
+  for slot in from..@count() {
+    invariant end == end_of(@items[from..][..slot - from], start)
+
+    shape = @shape(slot)
+    proof {
+      shape_is_exact(shape, end)
+      end_of_one_more(@items[from..], slot - from, start)
+      ends_are_in_order(@items[from..], 0, slot - from + 1, start)
+    }
+
+    end = try shape.checked_end_from(end)
+  }
+
   end
 }
 
 pub inline fn Leaf.push(edit self, take item: Item<T>) {
   require not @is_full()
 
+  spec after = old @items + [old item]
+
+  proved require @is_valid()
+
+  claim @is_valid() and identical(@items, after)
+
   slot = @count()
   before = @stretch()
   through = before.then(item.stretch())
+  proof one_more_item(after, slot, before, through)
   @size = through.size
-  @powers.set(slot, power_of(item.alignment))
-  @powers.note(slot, before, through)
-  @make_room_for(item.stretch())
-  @fill_starts_from(slot + 1, through.size)
-  @find_wraps()
+  @powers.push<T>(slot, power_of(item.alignment), before, through, proof_only(after))
+  @starts.make_room_for(item.stretch(), @items)
+  proof @starts.has_each_start(@items)
+  proof same_ends(@items, after, slot)
+  @starts.set_from(slot + 1, through.size)
+  @starts.find_wraps<T>(proof_only(after))
+  proof unfold are_values_of(@values, @items)
   @values.push(take item.value)
+  @items = proof_only(after)
+  proof unfold are_values_of(@values, @items)
 }
 
 // Each edit starts the ripple and takes it across the leaf. A removal leaves its item in `removed`.
 pub inline fn Leaf.change(
   edit self,
-  index: Int,
+  index: Size,
   first: Int,
   start: Bytes,
   take request: Request<T>,
   edit removed: Item<T>?,
   edit ripple: Ripple<T>,
 ) {
+  proved require @is_valid() and ripple.awaits(request, index, @items, first, start)
+
+  claim @is_valid() and identical(@items, request.change_to(old @items, index - first).after)
+  claim ripple.is_at(first + @items.size) and identical(ripple.change, old ripple.change)
+  claim if request is :remove {
+    removed is some(item) and identical(item, (old @items)[index - first])
+  }
+
+  spec change = request.change_to(@items, index - first)
+  proof request.changes_part(ripple.change, index, @items, first, start)
+  proof unfold request.change_to(@items, index - first)
   match take request {
-    :insert(item) => @insert(index - first, item, first, start, edit ripple)
-    :resize(size) => @resize(index - first, size, first, start, edit ripple)
-    :remove => removed = @remove(index - first, first, start, edit ripple)
+    :insert(item) => @insert(index - first, item, first, start, edit ripple, proof_only(change))
+    :resize(size) => @resize(index - first, size, first, start, edit ripple, proof_only(change))
+    :remove => removed = @remove(index - first, first, start, edit ripple, proof_only(change))
   }
 }
 
@@ -161,18 +273,33 @@ inline fn Leaf.insert(
   first: Int,
   start: Bytes,
   edit ripple: Ripple<T>,
+  change: ProofOnly<Change<T>>,
 ) {
   require not @is_full()
+
+  proved require @is_ready(change, slot, first, start, ripple)
+  proved require change.added() == 1
+    and change.first == slot + 1
+    and identical(change.after[slot], item)
+
+  claim @is_valid() and identical(@items, change.after)
+  claim ripple.is_at(first + @items.size) and identical(ripple.change, old ripple.change)
 
   @prefetch_values(slot)
   before = @before(slot)
   through = before.then(item.stretch())
-  @make_room_for(item.stretch())
-  @settle(slot, before, through, first + 1, start, edit ripple)
-  @powers.insert(slot, power_of(item.alignment), is_peak: through.power > before.power)
-  @insert_start(slot, before.size)
-  @find_wraps()
+  proof one_more_item(change.after, slot, before, through)
+  @starts.make_room_for(item.stretch(), @items)
+  @settle(slot, before, through, first + 1, start, edit ripple, change)
+  @powers.insert(slot, power_of(item.alignment), through.power > before.power, change)
+  proof same_ends(change.before, change.after, slot)
+  proof change.has_same_items(slot)
+  @starts.insert(slot, before.size)
+  @starts.find_wraps<T>(proof_only(change.after))
+  proof unfold are_values_of(@values, @items)
   @values.insert(slot, take item.value)
+  @items = proof_only(change.after)
+  proof unfold are_values_of(@values, @items)
 }
 
 inline fn Leaf.remove(
@@ -181,14 +308,27 @@ inline fn Leaf.remove(
   first: Int,
   start: Bytes,
   edit ripple: Ripple<T>,
+  change: ProofOnly<Change<T>>,
 ) -> Item<T> {
+  proved require @is_ready(change, slot, first, start, ripple)
+  proved require change.added() == -1 and change.first == slot
+
+  claim @is_valid() and identical(@items, change.after) and identical(result, change.before[slot])
+  claim ripple.is_at(first + @items.size) and identical(ripple.change, old ripple.change)
+
   @prefetch_values(slot)
   (before, through, shape) = (@before(slot), @before(slot + 1), @shape(slot))
-  @settle(slot + 1, through, before, first - 1, start, edit ripple)
-  @powers.remove(slot)
-  @remove_start(slot)
-  @find_wraps()
-  Item { size: shape.size, alignment: 1 << Int(shape.power), value: @values.remove(slot) }
+  @settle(slot + 1, through, before, first - 1, start, edit ripple, change)
+  @powers.remove(slot, change)
+  proof same_ends(change.before, change.after, slot)
+  proof change.has_same_items(slot)
+  @starts.remove(slot)
+  @starts.find_wraps<T>(proof_only(change.after))
+  proof unfold are_values_of(@values, @items)
+  value = @values.remove(slot)
+  @items = proof_only(change.after)
+  proof unfold are_values_of(@values, @items)
+  Item { size: shape.size, alignment: 1 << Int(shape.power), value }
 }
 
 inline fn Leaf.resize(
@@ -198,42 +338,105 @@ inline fn Leaf.resize(
   first: Int,
   start: Bytes,
   edit ripple: Ripple<T>,
+  change: ProofOnly<Change<T>>,
 ) {
+  proved require @is_ready(change, slot, first, start, ripple)
+  proved require change.added() == 0 and change.first == slot + 1
+  proved require identical(change.after[slot], Item { ..change.before[slot], size })
+
+  claim @is_valid() and identical(@items, change.after)
+  claim ripple.is_at(first + @items.size) and identical(ripple.change, old ripple.change)
+
+  proof {
+    @starts.has_start(@items, slot)
+    @powers.has_each_power(@items)
+    summary_of_one_more(change.before, slot)
+    summary_of_one_more(change.after, slot)
+    end_of_one_more(change.after, slot, 0)
+  }
+
   through = @before(slot + 1)
-  resized = Stretch { ..through, size: align(@start(slot), @powers.at(slot)) + size }
-  @make_room_for(Stretch { size, power: @powers.at(slot) })
-  @settle(slot + 1, through, resized, first, start, edit ripple)
-  @find_wraps()
+  resized = Stretch { ..through, size: align(@starts.at(slot), @powers.at(slot)) + size }
+  @starts.make_room_for(Stretch { size, power: @powers.at(slot) }, @items)
+  @settle(slot + 1, through, resized, first, start, edit ripple, change)
+  proof @powers.is_resized(change, slot)
+  proof same_ends(change.before, change.after, slot)
+  proof change.has_same_items(slot)
+  @starts.find_wraps<T>(proof_only(change.after))
+  proof unfold are_values_of(@values, @items)
+  @items = proof_only(change.after)
+  proof unfold are_values_of(@values, @items)
 }
 
 // Takes each item's summary and its value. The leaf has room for all the values that it can ever
 // hold, so that it never allocates again.
-pub simd fn Leaf.of(shapes: [Stretch], take values: List<T>) -> Leaf<T> {
+pub simd fn Leaf.of(
+  shapes: [Stretch],
+  take values: List<T>,
+  items: ProofOnly<List<Item<T>>>,
+) -> Leaf<T> {
   require shapes.size == values.size, shapes.size < width
+
+  proved require are_shapes_of(shapes, items) and are_values_of(values, items)
+
+  claim result.is_valid() and identical(result.items, items)
 
   simd512.enable()
   var leaf = Leaf<T>.new(), before = Stretch {}
   leaf.values.reserve_exact(width - 1)
   leaf.values.append(values)
-  if not shapes.all(is_narrow) { leaf.widen() }
+  if not shapes.all(is_narrow) { leaf.starts.widen(leaf.items) }
+  proof unfold are_shapes_of(shapes, items)
+  spec is_wide = leaf.starts.is_wide()
+  prove is_wide or are_narrow(items)
   for slot, shape in shapes {
+    invariant summarizes(before, items[..slot]) and leaf.powers.describes(items[..slot])
+    invariant leaf.starts.is_wide() == is_wide
+    invariant every k in 0..slot {
+      leaf.starts.stored(k) == leaf.starts.form_of(end_before(items, k))
+    }
+
     through = before.then(shape)
-    leaf.powers.set(slot, shape.power)
-    leaf.powers.note(slot, before, through)
-    leaf.set_start(slot, before.size)
+    proof one_more_item(items, slot, before, through)
+    leaf.powers.push(slot, shape.power, before, through, items)
+    leaf.starts.set(slot, before.size)
     before = through
   }
 
   leaf.size = before.size
-  leaf.fill_starts_from(shapes.size, before.size)
-  leaf.find_wraps()
+  leaf.starts.set_from(shapes.size, before.size)
+  leaf.starts.find_wraps(items)
+  leaf.items = items
   leaf
 }
 
 // Adds each item's summary and its value to a list, as `Leaf.of` takes them.
-pub simd fn Leaf.take_apart(take self, edit shapes: List<Stretch>, edit values: List<T>) {
-  for slot in 0..@count() { shapes.push(@shape(slot)) }
+pub simd fn Leaf.take_apart(
+  take self,
+  edit shapes: List<Stretch>,
+  edit values: List<T>,
+  earlier: ProofOnly<List<Item<T>>>,
+) {
+  proved require @is_valid() and are_shapes_of(shapes, earlier) and are_values_of(values, earlier)
+
+  claim are_shapes_of(shapes, earlier + @items) and are_values_of(values, earlier + @items)
+
+  spec all = earlier + @items
+  proof unfold are_shapes_of(shapes, earlier)
+  proof unfold are_values_of(values, earlier)
+  proof unfold are_values_of(@values, @items)
+  for slot in 0..@count() {
+    invariant shapes.size == earlier.size + slot
+    invariant every k in 0..shapes.size {
+      shapes[k] == Stretch { size: all[k].size, power: all[k].power() }
+    }
+
+    shapes.push(@shape(slot))
+  }
+
   values.append(take @values)
+  proof unfold are_shapes_of(shapes, all)
+  proof unfold are_values_of(values, all)
 }
 
 // Lays out the items from a slot on again, now that the summary of those before them has changed,
@@ -247,20 +450,65 @@ inline fn Leaf.settle(
   first: Int,
   start: Bytes,
   edit ripple: Ripple<T>,
+  change: ProofOnly<Change<T>>,
 ) {
-  ripple.begin(before.end_from(start) - old_before.end_from(start))
-  if @wide is not none { return @settle_wide(from, before, first, start, edit ripple) }
+  proved require @is_valid() and identical(@items, change.before) and ripple.is_new()
+  proved require change.is_part_of(ripple.change, first - change.added(), start)
+  proved require from == change.old_index(change.first)
+  proved require summarizes(old_before, change.before[..from])
+  proved require summarizes(before, change.after[..change.first])
 
-  var shifts = [u16(0); width], sweep = @powers.begin_sweep(from, before, @narrow_start(from))
+  claim @is_settled(old self, change)
+  claim ripple.is_at(first + @items.size) and identical(ripple.change, old ripple.change)
+
+  proof {
+    summary_is_exact(old_before, change.before[..from], start)
+    summary_is_exact(before, change.after[..change.first], start)
+    inside_part(change.before, ripple.change.before, first - change.added(), start, from)
+    inside_part(change.after, ripple.change.after, first - change.added(), start, change.first)
+  }
+
+  ripple.begin(before.end_from(start) - old_before.end_from(start))
+  if @starts.is_wide() {
+    @settle_wide(from, before, first, start, edit ripple, change)
+  } else {
+    @settle_narrow(from, before, first, start, edit ripple, change)
+  }
+}
+
+inline fn Leaf.settle_narrow(
+  edit self,
+  from: Slot,
+  before: Stretch,
+  first: Int,
+  start: Bytes,
+  edit ripple: Ripple<T>,
+  change: ProofOnly<Change<T>>,
+) {
+  proved require not @starts.is_wide() and @can_sweep(change, from, before)
+  proved require lies_at(change.after, ripple.change.after, first - change.added(), start)
+  proved require ripple.is_at(first + from)
+
+  claim @is_settled(old self, change)
+  claim ripple.is_at(first + @items.size) and identical(ripple.change, old ripple.change)
+
+  proof @starts.has_each_start(@items)
+  var sweep = @powers.begin_sweep(from, before, @starts.narrow_at(from), change)
+  var shifts = [u16(0); width]
   fill_from(edit shifts, from, u16.wrap(sweep.shift))
   while sweep.slot < @count() {
+    invariant sweep.is_under_way(@powers) and identical(sweep.change, change)
+    invariant ripple.is_at(first + sweep.position()) and identical(ripple.change, old ripple.change)
+    invariant every k in 0..width { shifts[k] == shift_at(change, sweep.position(), k) & 0xffff }
+
     slot = sweep.slot
-    @powers.advance(edit sweep, @narrow_start(slot), first, start, edit ripple)
+    @powers.advance(edit sweep, @starts.narrow_at(slot), first, start, edit ripple)
     fill_from(edit shifts, slot + 1, u16.wrap(sweep.shift))
   }
 
+  proof sweep.has_ended(@powers)
   @size += sweep.shift
-  for k in 0..width { @low_bits[k] = @low_bits[k] +% shifts[k] }
+  @starts.shift_narrow(shifts)
 }
 
 simd fn Leaf.settle_wide(
@@ -270,39 +518,65 @@ simd fn Leaf.settle_wide(
   first: Int,
   start: Bytes,
   edit ripple: Ripple<T>,
+  change: ProofOnly<Change<T>>,
 ) {
+  proved require @starts.is_wide() and @can_sweep(change, from, before)
+  proved require lies_at(change.after, ripple.change.after, first - change.added(), start)
+  proved require ripple.is_at(first + from)
+
+  claim @is_settled(old self, change)
+  claim ripple.is_at(first + @items.size) and identical(ripple.change, old ripple.change)
+
   simd512.enable()
-  var shifts = [0; width], sweep = @powers.begin_sweep(from, before, @start(from))
+  proof @starts.has_each_start(@items)
+  var sweep = @powers.begin_sweep(from, before, @starts.at(from), change)
+  var shifts = [0; width]
   fill_wide_from(edit shifts, from, sweep.shift)
   while sweep.slot < @count() {
+    invariant sweep.is_under_way(@powers) and identical(sweep.change, change)
+    invariant ripple.is_at(first + sweep.position()) and identical(ripple.change, old ripple.change)
+    invariant every k in 0..width { shifts[k] == shift_at(change, sweep.position(), k) }
+
     slot = sweep.slot
-    @powers.advance(edit sweep, @start(slot), first, start, edit ripple)
+    @powers.advance(edit sweep, @starts.at(slot), first, start, edit ripple)
     fill_wide_from(edit shifts, slot + 1, sweep.shift)
   }
 
+  proof sweep.has_ended(@powers)
   @size += sweep.shift
-  edit wide = @wide else panic("the caller has checked")
-  for k in 0..width { wide.value[k] += shifts[k] }
+  @starts.shift_wide(shifts)
 }
 
 // Returns the summary of the items before a slot.
-inline fn Leaf.before(self, slot: Slot) -> Stretch { @powers.before(slot, @start(slot)) }
+inline fn Leaf.before(self, slot: Slot) -> Stretch {
+  proved require @is_valid()
 
-pub spec fn Leaf.items(self) -> [Item<T>] {
-  List.filled_by(@count(), slot => Item {
-    size: @start(slot + 1) - next_multiple(@start(slot), 1 << Int(@powers.at(slot))),
-    alignment: 1 << Int(@powers.at(slot)),
-    value: @values[slot],
-  })
+  claim summarizes(result, @items[..min(slot, @items.size)])
+
+  proof @starts.has_start(@items, slot)
+  size = @starts.at(slot)
+  proof @powers.knows_prefix(@items, slot, size)
+  @powers.before(slot, size)
 }
 
-// Whether the leaf has the summary of each of its prefixes, and nothing in its unused slots.
-pub spec fn Leaf.is_valid(self) -> Bool {
-  @count() < width - 1
-    and @start(0) == 0
-    and (every slot in @count()..width { @powers.at(slot) == 0 and @start(slot) == @size })
-    and every slot in 0..width - 1 {
-      (@wide is not none or is_narrow(@shape(slot)))
-        and @before(slot + 1) == @before(slot).then(@shape(slot))
-    }
+// Returns where the items before a slot end.
+inline fn Leaf.start_of(self, slot: Slot, start: Bytes) -> Bytes {
+  proved require @is_valid()
+
+  claim result == end_of(@items[..min(slot, @items.size)], start)
+
+  before = @before(slot)
+  proof summary_is_exact(before, @items[..min(slot, @items.size)], start)
+  before.end_from(start)
+}
+
+// Returns the summary of one item.
+inline fn Leaf.shape(self, slot: Slot) -> Stretch {
+  proved require @is_valid() and slot < @items.size
+
+  claim result == Stretch { size: @items[slot].size, power: @items[slot].power() }
+
+  proof @powers.has_each_power(@items)
+  power = @powers.at(slot)
+  Stretch { size: @starts.size_at(slot, power, @items), power }
 }

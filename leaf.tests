@@ -1,5 +1,4 @@
 import random
-import ./change { Change }
 
 // Lays the items out one by one, after an end at `start`.
 fn placements(items: [Item<Int>], start: Bytes) -> List<Placement> {
@@ -12,7 +11,7 @@ fn placements(items: [Item<Int>], start: Bytes) -> List<Placement> {
 }
 
 fn leaf_of(items: [Item<Int>]) -> Leaf<Int> {
-  Leaf.of(items.map(item => item.stretch()), items.map(item => item.value))
+  Leaf.of(items.map(item => item.stretch()), items.map(item => item.value), proof_only(items))
 }
 
 fn expect_same(leaf: Leaf<Int>, items: [Item<Int>], start: Bytes) {
@@ -39,15 +38,15 @@ test "a leaf places its items for any start, however large they are" (seed: u16)
     if items.is_empty() or (not leaf.is_full() and rng.below(5) < 3) {
       item = Item { size, alignment: 1 << rng.below(rng.below(size_bits + 5) + 1), value }
       slot = rng.below(items.size + 1)
-      leaf.insert(slot, item, 0, 0, edit ripple)
+      leaf.insert(slot, item, 0, 0, edit ripple, ripple.change)
       items.insert(slot, item)
     } else if rng.below(2) == 0 {
       slot = rng.below(items.size)
-      leaf.resize(slot, size, 0, 0, edit ripple)
+      leaf.resize(slot, size, 0, 0, edit ripple, ripple.change)
       items[slot].size = size
     } else {
       slot = rng.below(items.size)
-      expect leaf.remove(slot, 0, 0, edit ripple) == items.remove(slot)
+      expect leaf.remove(slot, 0, 0, edit ripple, ripple.change) == items.remove(slot)
     }
 
     if value % 5 == 0 { expect_same(leaf, items, rng.below(1 << (size_bits + 6))) }
@@ -61,9 +60,9 @@ test "an item can be just small enough for a narrow leaf, or just too large" {
   var leaf = leaf_of(items)
   for step, size in [limit, limit + 1, (1 << 32) - 4, (1 << 32) - 3, (1 << 32) - 2, 0] {
     var ripple = Ripple<Int>.new(proof_only(Change<Int> { before: [], after: [], first: 0 }))
-    leaf.resize(1, size, 0, 0, edit ripple)
+    leaf.resize(1, size, 0, 0, edit ripple, ripple.change)
     items[1].size = size
-    expect (leaf.wide is none) == (step == 0)
+    expect (not leaf.starts.is_wide()) == (step == 0)
     expect_same(leaf, items, 5)
   }
 }
@@ -71,10 +70,10 @@ test "an item can be just small enough for a narrow leaf, or just too large" {
 // `search` corrects a wrong guess, so only this test would show that the guesses were poor.
 test "the last start up to an offset is found across any number of wraps" (sizes: [u16]) {
   leaf = leaf_of(sizes.first_items(width - 2).map(size => Item { size, alignment: 1, value: 0 }))
-  starts = List.filled_by(width, slot => leaf.start(slot))
+  starts = List.filled_by(width, slot => leaf.starts.at(slot))
   for start in starts[..=leaf.count()] {
     for offset in [max(start - 1, 0), start, start + 1, start + 70_000] {
-      expect leaf.last_start_up_to(offset) == starts.find_last_where(other => other <= offset)
+      expect leaf.starts.last_up_to(offset) == starts.find_last_where(other => other <= offset)
     }
   }
 }

@@ -53,7 +53,7 @@ fn Nodes.each<T: Owned, E>(
 
 fn Nodes.edit_value(edit self, at: Int, index: Size, change: fn(edit T)) {
   match edit self {
-    :leaves(leaves) => change(edit leaves[at].value_at(index))
+    :leaves(leaves) => leaves[at].edit_value(index, change)
     :branches(branches) => {
       edit branch = branches[at]
       slot = branch.directory.slot_of(index)
@@ -144,7 +144,7 @@ pub simd fn Nodes.spread(self, at: Int, first: Int, start: Bytes, edit ripple: R
 
 spec fn Nodes.items(self) -> [Item<T>] {
   match self {
-    :leaves(leaves) => leaves.flat_map(leaf => leaf.items())
+    :leaves(leaves) => leaves.flat_map(leaf => leaf.items)
     :branches(branches) => branches.flat_map(branch => branch.children.items())
   }
 }

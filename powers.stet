@@ -1,8 +1,17 @@
 // The alignments of a leaf's items, from which the summary of any prefix takes a few steps.
 
+part proofs/powers
+
 import masks
+import ./change { Change }
+import ./item { Item }
+import ./layout { end_before, end_of, have_same_shapes, inside_part, lies_at }
 import ./ripple { Ripple }
-import ./stretch { Bytes, Power, Stretch, align, mask_of }
+import ./stretch { Bytes, Power, Stretch, align, aligned, low_bits_of, mask_of }
+import ./summary {
+  same_shapes_have_one_summary, shape_is_exact, slack_of, slack_of_prefix, strictest_of, summarizes,
+  summary_is_exact, summary_of_one_more,
+}
 
 // A leaf has fewer items than this.
 pub const width = 64
@@ -19,6 +28,8 @@ pub fn Powers.at(self, slot: Slot) -> Power { @row[slot] }
 
 // Returns the summary of the items before a slot, given where they end if they start at 0.
 pub inline fn Powers.before(self, slot: Slot, size: Bytes) -> Stretch {
+  claim result == @summary_before(slot, size)
+
   // If there's no peak before the slot, this reads the last slot.
   power = @row[((@peaks & bits_below(slot)).bit_width() - 1) & (width - 1)]
   Stretch { size, power, slack: @slack & mask_of(power) }
@@ -29,83 +40,208 @@ pub inline fn Powers.last_peak(self) -> Slot { (@peaks | 1).bit_width() - 1 }
 
 // Returns the first slot from `from` on whose power is over a limit, or 64 if there's none.
 pub inline fn Powers.next_over(self, from: Slot, limit: i8) -> Size {
-  (masks.bitmask_x64(k => @row[k] > limit) & ~bits_below(from)).trailing_zeros()
+  claim from <= result <= width and (result == width or @at(result) > limit)
+  claim every slot in from..result { @at(slot) <= limit }
+
+  over = masks.bitmask_x64(k => @row[k] > limit)
+  proof first_bit_from(over, from)
+  (over & ~bits_below(from)).trailing_zeros()
 }
 
 // How far a leaf has been laid out again after an edit. An item keeps its padding unless it's
 // stricter than all the others from the edit up to it, so only those are visited.
-pub type Sweep {
+pub type Sweep<T: Owned> {
   // The next item to visit, and how far the starts have moved since the latest one.
   pub readonly slot: Size,
   pub readonly shift: Int,
 
   // The power and the slack of the items before that slot.
   through: Stretch,
+
+  // The leaf's items before and after the edit. A slot is an index from before it.
+  pub readonly change: ProofOnly<Change<T>>,
 }
 
 // Forgets the peaks from a slot on, given the new summary of the items before it and its old start.
-pub inline fn Powers.begin_sweep(
+pub inline fn Powers.begin_sweep<T: Owned>(
   edit self,
   from: Slot,
   before: Stretch,
   old_start: Bytes,
-) -> Sweep {
+  change: ProofOnly<Change<T>>,
+) -> Sweep<T> {
+  proved require @describes(change.before) and change.is_possible()
+  proved require from == change.old_index(change.first)
+  proved require summarizes(before, change.after[..change.first])
+  proved require old_start == end_before(change.before, from)
+
+  claim result.is_under_way(self) and result.slot == from and identical(result.change, change)
+
+  proof unfold @describes(change.before)
+  proof bits_are_kept_below(@peaks, from)
   @peaks &= bits_below(from)
   @slack = before.slack
-  Sweep { slot: from, shift: before.size - old_start, through: before }
+  sweep = Sweep { slot: from, shift: before.size - old_start, through: before, change }
+  proof unfold sweep.is_under_way(self)
+  sweep
 }
 
 // Notes the sweep's next item again, and takes the ripple up to the one that's visited after it.
 pub inline fn Powers.advance<T: Owned>(
   edit self,
-  edit sweep: Sweep,
+  edit sweep: Sweep<T>,
   old_start: Bytes,
   first: Int,
   start: Bytes,
   edit ripple: Ripple<T>,
 ) {
+  spec change = old sweep.change
+
+  proved require sweep.is_under_way(self) and sweep.slot < change.before.size
+  proved require old_start == end_before(change.before, sweep.slot)
+  proved require lies_at(change.after, ripple.change.after, first - change.added(), start)
+  proved require ripple.is_at(first + sweep.slot)
+
+  claim sweep.is_under_way(self) and sweep.slot > old sweep.slot
+  claim identical(sweep.change, change) and identical(ripple.change, old ripple.change)
+  claim every slot in old sweep.slot + 1..sweep.position() + 1 {
+    change.drift(slot + change.added()) == sweep.shift
+  }
+
+  claim ripple.is_at(first + sweep.position())
+
+  spec index = sweep.slot + change.added()
+  spec (was, leaf_first) = (self, first - change.added())
+  spec old_sweep = sweep
   (slot, power) = (sweep.slot, @at(sweep.slot))
+  proof sweep.next_item(self)
   before = Stretch { ..sweep.through, size: old_start + sweep.shift }
+  proof summary_is_exact(before, change.after[..index], start)
+  proof inside_part(change.after, ripple.change.after, leaf_first, start, index)
+  proof if power <= ripple.tolerance {
+    ripple.skips(change.after, leaf_first, start, index, index + 1)
+  }
+
   if power > ripple.tolerance { ripple.reach(first + slot, before.end_from(start), power) }
   padded = before.then(Stretch { power })
+  proof shape_is_exact(Stretch { power }, before.size)
+  proof summary_of_one_more(change.after, index)
   @note(slot, before, padded)
   shift = padded.size - align(old_start, power)
-  sweep = Sweep { slot: @next_over(slot + 1, power), shift, through: padded }
+  sweep = Sweep { slot: @next_over(slot + 1, power), shift, through: padded, change: sweep.change }
+  proof old_sweep.goes_on(was, sweep, self)
+  proof ripple.skips(change.after, leaf_first, start, index + 1, sweep.position() + change.added())
 }
 
 // Notes an item, given the summaries of the items before it, and of those together with it.
-pub inline fn Powers.note(edit self, slot: Slot, before: Stretch, through: Stretch) {
+inline fn Powers.note(edit self, slot: Slot, before: Stretch, through: Stretch) {
+  claim @row == old @row and @slack == through.slack
+  claim every k in 0..width {
+    has_bit(@peaks, k) == (has_bit(old @peaks, k) or (k == slot and through.power > before.power))
+  }
+
   @peaks |= u64(Int(through.power > before.power)) << slot
   @slack = through.slack
 }
 
+// Adds the item that comes next, given the summaries of the items without it and with it.
+pub inline fn Powers.push<T: Owned>(
+  edit self,
+  slot: Slot,
+  power: Power,
+  before: Stretch,
+  through: Stretch,
+  items: ProofOnly<List<Item<T>>>,
+) {
+  proved require slot < items.size < width and @describes(items[..slot])
+  proved require power == items[slot].power()
+  proved require summarizes(before, items[..slot]) and summarizes(through, items[..slot + 1])
+
+  claim @describes(items[..slot + 1])
+
+  proof unfold @describes(items[..slot])
+  @row[slot] = power
+  @note(slot, before, through)
+  proof {
+    same_peaks(items[..slot], items[..slot + 1], slot)
+    summary_of_one_more(items, slot)
+    unfold is_peak(items[..slot + 1], slot)
+    unfold @describes(items[..slot + 1])
+  }
+}
+
 // Adds an item, when those after it have been noted as they'll be with it.
-pub inline fn Powers.insert(edit self, slot: Slot, power: Power, is_peak: Bool) {
-  var row = copy @row
-  for k in 0..width { row[k] = @row[max(k - 1, 0)] }
-  for k in 0..width {
-    row[k] = if u8(k) > u8(slot) { row[k] } else { @row[k] }
-  }
+pub inline fn Powers.insert<T: Owned>(
+  edit self,
+  slot: Slot,
+  power: Power,
+  is_stricter: Bool,
+  change: ProofOnly<Change<T>>,
+) {
+  proved require @is_swept(change) and change.added() == 1 and change.after.size < width
+  proved require change.first == slot + 1 and change.keeps_first(slot)
+  proved require power == change.after[slot].power()
+  proved require is_stricter == (power > strictest_of(change.after[..slot]))
 
-  for k in 0..width {
-    @row[k] = if u8(k) == u8(slot) { power } else { row[k] }
-  }
+  claim @describes(change.after)
 
-  @peaks = (@peaks & bits_below(slot)) | ((@peaks & ~bits_below(slot)) << 1)
-  @peaks |= u64(Int(is_peak)) << slot
+  proof unfold @is_swept(change)
+  proof bit_is_inserted(@peaks, slot, is_stricter)
+  insert_in_row(edit @row, slot, power)
+  @peaks = (@peaks & bits_below(slot)) | ((@peaks & ~bits_below(slot)) <<% 1)
+  @peaks |= u64(Int(is_stricter)) << slot
+  proof {
+    same_peaks(change.before, change.after, slot)
+    same_powers(change)
+    unfold is_peak(change.after, slot)
+    unfold @describes(change.after)
+  }
 }
 
 // Drops an item, when those after it have been noted as they'll be without it.
-pub inline fn Powers.remove(edit self, slot: Slot) {
-  var row = copy @row
-  for k in 0..width { row[k] = @row[min(k + 1, width - 1)] }
-  for k in 0..width {
-    @row[k] = if u8(k) >= u8(slot) { row[k] } else { @row[k] }
-  }
+pub inline fn Powers.remove<T: Owned>(edit self, slot: Slot, change: ProofOnly<Change<T>>) {
+  proved require @is_swept(change) and change.added() == -1
+  proved require change.first == slot and change.keeps_first(slot)
 
+  claim @describes(change.after)
+
+  proof unfold @is_swept(change)
+  proof bit_is_removed(@peaks, slot)
+  remove_from_row(edit @row, slot)
   @peaks = (@peaks & bits_below(slot)) | ((@peaks >> 1) & ~bits_below(slot))
+  proof {
+    same_peaks(change.before, change.after, slot)
+    same_powers(change)
+    unfold @describes(change.after)
+  }
 }
 
-pub inline fn Powers.set(edit self, slot: Slot, power: Power) { @row[slot] = power }
+inline fn insert_in_row(edit row: [Power; width], slot: Slot, power: Power) {
+  claim every k in 0..width {
+    row[k] == if k < slot { (old row)[k] } else if k == slot { power } else { (old row)[k - 1] }
+  }
+
+  var moved = copy row
+  for k in 0..width { moved[k] = row[max(k - 1, 0)] }
+  for k in 0..width {
+    moved[k] = if u8(k) > u8(slot) { moved[k] } else { row[k] }
+  }
+
+  for k in 0..width {
+    row[k] = if u8(k) == u8(slot) { power } else { moved[k] }
+  }
+}
+
+inline fn remove_from_row(edit row: [Power; width], slot: Slot) {
+  claim every k in 0..width {
+    row[k] == (old row)[if k < slot { k } else { min(k + 1, width - 1) }]
+  }
+
+  var moved = copy row
+  for k in 0..width { moved[k] = row[min(k + 1, width - 1)] }
+  for k in 0..width {
+    row[k] = if u8(k) >= u8(slot) { moved[k] } else { row[k] }
+  }
+}
 
 pub fn bits_below(slot: Slot) -> u64 { (u64(1) << slot) - 1 }

@@ -3,7 +3,7 @@
 
 import ./change { Change }
 import ./item { Item }
-import ./layout { with_inserted, with_resized }
+import ./layout { inside_part, lies_at, with_inserted, with_resized }
 import ./stretch { Bytes }
 
 pub type Request<T: Owned> = insert(Item<T>) | resize(Bytes) | remove
@@ -22,6 +22,13 @@ pub spec fn Request.is_within(self, index: Int, count: Int) -> Bool {
   0 <= index < count or (0 <= index == count and self is :insert(_))
 }
 
+// Whether this is the edit that makes a change, whose layouts both fit.
+pub spec fn Request.makes(self, change: Change<T>, index: Size) -> Bool {
+  @is_within(index, change.before.size)
+    and identical(change, @change_to(change.before, index))
+    and change.is_possible()
+}
+
 // The items before and after the edit.
 pub spec fn Request.change_to(self, items: [Item<T>], index: Size) -> Change<T> {
   opaque
@@ -29,7 +36,7 @@ pub spec fn Request.change_to(self, items: [Item<T>], index: Size) -> Change<T> 
   claim identical(result.before, items)
   claim result.first == if self is :remove { index } else { index + 1 }
   claim if @is_within(index, items.size) {
-    result.is_valid() and result.after.size == items.size + @added()
+    result.is_valid() and result.added() == @added() and result.keeps_first(index)
   }
 
   match self {
@@ -49,4 +56,50 @@ pub spec fn Request.change_to(self, items: [Item<T>], index: Size) -> Change<T> 
       first: index,
     }
   }
+}
+
+// An edit within a node changes that node's items, and leaves the others as they are.
+pub proof fn Request.changes_part(
+  self,
+  whole: Change<T>,
+  index: Size,
+  items: [Item<T>],
+  first: Int,
+  start: Int,
+) {
+  spec change = @change_to(items, index - first)
+
+  require @makes(whole, index), lies_at(items, whole.before, first, start)
+  require @is_within(index - first, items.size)
+
+  claim lies_at(change.after, whole.after, first, start) and change.is_possible()
+
+  unfold lies_at(items, whole.before, first, start)
+  (earlier, later) = (whole.before[..first], whole.before[first + items.size..])
+  prove identical(whole.before, earlier + items + later)
+  @changes_middle(earlier, items, later, index - first)
+  unfold lies_at(change.after, whole.after, first, start)
+  prove lies_at(change.after, whole.after, first, start)
+  inside_part(items, whole.before, first, start, items.size)
+  inside_part(change.after, whole.after, first, start, change.after.size)
+}
+
+pub proof fn Request.changes_middle(
+  self,
+  earlier: [Item<T>],
+  items: [Item<T>],
+  later: [Item<T>],
+  index: Size,
+) {
+  spec all = earlier + items + later
+
+  require @is_within(index, items.size), earlier.size + index <= 1 << 56
+
+  claim identical(
+    @change_to(all, earlier.size + index).after,
+    earlier + @change_to(items, index).after + later,
+  )
+
+  unfold @change_to(all, earlier.size + index)
+  unfold @change_to(items, index)
 }

@@ -9,6 +9,7 @@ part proofs/ripple
 import ./change { Change, is_forward }
 import ./item { Item, stricter_is_larger }
 import ./layout { end_before, end_of, inside_part, lies_at, offset_of }
+import ./request { Request }
 import ./stretch { Bytes, Power, align, shift_is_rounded }
 
 // The `count` items from `index` on, which all moved by the same distance. The index is from after

@@ -1,31 +1,66 @@
 // A leaf's row of starts, in its narrow and wide forms.
 
-part of leaf
+part proofs/starts
+
+import masks
+import ./item { Item }
+import ./layout {
+  end_before, end_of_one_more, ends_are_in_order, fits, have_same_shapes, same_shapes_end_alike,
+}
+import ./powers { Slot, bits_below, width }
+import ./stretch { Bytes, Power, Stretch, align, aligned, mask_of, shift_passes }
+
+// A slot's start is where the items before it end, so every unused slot has the leaf's whole size.
+//
+// The narrow form keeps the low 16 bits of each start, and a bit in `wraps` for each item across
+// which they wrap. With an item of 64 KB or more, the starts are in `wide` instead.
+pub type Starts {
+  low_bits: [u16; width] = [0; width],
+  wraps: u64 = 0,
+  wide: Box<[Bytes; width]>? = none,
+}
+
+pub fn Starts.new() -> Starts { Starts {} }
+
+pub fn Starts.is_wide(self) -> Bool { @wide is not none }
 
 // Whether an item and any padding that it can have take under 64 KB, so that the low 16 bits of the
 // starts wrap at most once across it.
-fn is_narrow(item: Stretch) -> Bool { item.size <= u16.max_value() - mask_of(item.power) }
+pub fn is_narrow(item: Stretch) -> Bool { item.size <= u16.max_value() - mask_of(item.power) }
 
-inline fn Leaf.start(self, slot: Slot) -> Bytes {
-  if @wide is some(wide) { wide.value[slot] } else { @narrow_start(slot) }
+pub inline fn Starts.at(self, slot: Slot) -> Bytes {
+  claim result == @start(slot)
+
+  if @wide is some(wide) { wide.value[slot] } else { @narrow_at(slot) }
 }
 
-inline fn Leaf.narrow_start(self, slot: Slot) -> Bytes {
+pub inline fn Starts.narrow_at(self, slot: Slot) -> Bytes {
+  claim if not @is_wide() { result == @start(slot) }
+
   ((@wraps & bits_below(slot)).count_ones() << 16) + @low_bits[slot]
 }
 
-// Returns the summary of one item.
-inline fn Leaf.shape(self, slot: Slot) -> Stretch {
-  power = @powers.at(slot)
-  if @wide is some(wide) {
-    return Stretch { size: wide.value[slot + 1] - align(wide.value[slot], power), power }
-  }
+// Returns the size of the item in a slot.
+pub inline fn Starts.size_at<T: Owned>(
+  self,
+  slot: Slot,
+  power: Power,
+  items: ProofOnly<List<Item<T>>>,
+) -> Bytes {
+  proved require @describes(items) and slot < items.size and power == items[slot].power()
 
-  Stretch { size: @low_bits[slot + 1] -% u16.wrap(align(@low_bits[slot], power)), power }
+  claim result == items[slot].size
+
+  proof unfold @describes(items)
+  proof end_of_one_more(items, slot, 0)
+  proof ends_are_in_order(items, slot, slot + 1, 0)
+  if @wide is some(wide) { return wide.value[slot + 1] - align(wide.value[slot], power) }
+  proof low_bits_align_alike(end_before(items, slot), power)
+  @low_bits[slot + 1] -% u16.wrap(align(@low_bits[slot], power))
 }
 
 // Returns the last slot whose start is at an offset or before it.
-inline fn Leaf.last_start_up_to(self, offset: Bytes) -> Slot {
+pub inline fn Starts.last_up_to(self, offset: Bytes) -> Slot {
   if @wide is some(wide) {
     return wide.value.partition_point(start => start <= offset) - 1
   }
@@ -41,19 +76,50 @@ inline fn Leaf.last_start_up_to(self, offset: Bytes) -> Slot {
   min(((ends_later & from_page) | next_pages).trailing_zeros(), width - 1)
 }
 
-// Has the leaf keep its starts in full, if an item of this shape needs that.
-inline fn Leaf.make_room_for(edit self, item: Stretch) {
-  if not is_narrow(item) and @wide is none { @widen() }
+// Keeps the starts in full, if an item of this shape needs that.
+pub inline fn Starts.make_room_for<T: Owned>(
+  edit self,
+  item: Stretch,
+  items: ProofOnly<List<Item<T>>>,
+) {
+  proved require @describes(items)
+
+  claim @describes(items) and (@is_wide() or is_narrow(item))
+
+  if not is_narrow(item) and @wide is none { @widen(items) }
 }
 
-fn Leaf.widen(edit self) {
+pub fn Starts.widen<T: Owned>(edit self, items: ProofOnly<List<Item<T>>>) {
+  proved require @describes(items) and not @is_wide()
+
+  claim @describes(items) and @is_wide()
+
+  proof @has_each_start(items)
   var row: [Bytes; width] = [0; width]
-  for slot in 0..width { row[slot] = @narrow_start(slot) }
+  for slot in 0..width {
+    invariant every k in 0..slot { row[k] == end_before(items, k) }
+
+    row[slot] = @narrow_at(slot)
+  }
+
   @wide = Box.of(row)
+  proof unfold @describes(items)
 }
 
 // Adds a start at a slot, and drops the last.
-inline fn Leaf.insert_start(edit self, slot: Slot, start: Bytes) {
+pub inline fn Starts.insert(edit self, slot: Slot, start: Bytes) {
+  claim @is_wide() == (old self).is_wide()
+  claim every k in 0..width {
+    @stored(k)
+      == if k < slot {
+        (old self).stored(k)
+      } else if k == slot {
+        @form_of(start)
+      } else {
+        (old self).stored(k - 1)
+      }
+  }
+
   if edit @wide is some(wide) {
     wide.value.copy_items(slot, slot + 1, width - 1 - slot)
     wide.value[slot] = start
@@ -72,7 +138,12 @@ inline fn Leaf.insert_start(edit self, slot: Slot, start: Bytes) {
 }
 
 // Drops the start in a slot, and repeats the last.
-inline fn Leaf.remove_start(edit self, slot: Slot) {
+pub inline fn Starts.remove(edit self, slot: Slot) {
+  claim @is_wide() == (old self).is_wide()
+  claim every k in 0..width {
+    @stored(k) == (old self).stored(if k < slot { k } else { min(k + 1, width - 1) })
+  }
+
   if edit @wide is some(wide) {
     return wide.value.copy_items(slot + 1, slot, width - 1 - slot)
   }
@@ -84,7 +155,12 @@ inline fn Leaf.remove_start(edit self, slot: Slot) {
   }
 }
 
-inline fn Leaf.set_start(edit self, slot: Slot, start: Bytes) {
+pub inline fn Starts.set(edit self, slot: Slot, start: Bytes) {
+  claim @is_wide() == (old self).is_wide()
+  claim every k in 0..width {
+    @stored(k) == if k == slot { @form_of(start) } else { (old self).stored(k) }
+  }
+
   if edit @wide is some(wide) {
     wide.value[slot] = start
   } else {
@@ -92,25 +168,62 @@ inline fn Leaf.set_start(edit self, slot: Slot, start: Bytes) {
   }
 }
 
-inline fn Leaf.fill_starts_from(edit self, slot: Slot, start: Bytes) {
+pub inline fn Starts.set_from(edit self, slot: Slot, start: Bytes) {
+  claim @is_wide() == (old self).is_wide()
+  claim every k in 0..width {
+    @stored(k) == if k >= slot { @form_of(start) } else { (old self).stored(k) }
+  }
+
   if edit @wide is some(wide) { return wide.value[slot..].fill(start) }
   fill_from(edit @low_bits, slot, u16.wrap(start))
 }
 
+pub inline fn Starts.shift_narrow(edit self, shifts: [u16; width]) {
+  proved require not @is_wide()
+
+  claim not @is_wide()
+  claim every k in 0..width { @stored(k) == @form_of((old self).stored(k) + shifts[k]) }
+
+  for k in 0..width { @low_bits[k] = @low_bits[k] +% shifts[k] }
+}
+
+pub inline fn Starts.shift_wide(edit self, shifts: [Int; width]) {
+  proved require @is_wide()
+
+  claim @is_wide()
+  claim every k in 0..width { @stored(k) == (old self).stored(k) + shifts[k] }
+
+  edit wide = @wide else panic("the caller has checked")
+  for k in 0..width { wide.value[k] += shifts[k] }
+}
+
 // This has to follow any change to the low bits.
-inline fn Leaf.find_wraps(edit self) {
+pub inline fn Starts.find_wraps<T: Owned>(edit self, items: ProofOnly<List<Item<T>>>) {
+  proved require @stores(items)
+
+  claim @describes(items)
+
   var ends = copy @low_bits
   for k in 0..width { ends[k] = @low_bits[min(k + 1, width - 1)] }
   @wraps = masks.bitmask_x64(k => ends[k] < @low_bits[k])
+  proof unfold @describes(items)
 }
 
-inline fn fill_from(edit row: [u16; width], slot: Slot, value: u16) {
+pub inline fn fill_from(edit row: [u16; width], slot: Slot, value: u16) {
+  claim every k in 0..width {
+    row[k] == if k >= slot { value } else { (old row)[k] }
+  }
+
   for k in 0..width {
     row[k] = if u16(k) >= u16(slot) { value } else { row[k] }
   }
 }
 
-inline fn fill_wide_from(edit row: [Int; width], slot: Slot, value: Int) {
+pub inline fn fill_wide_from(edit row: [Int; width], slot: Slot, value: Int) {
+  claim every k in 0..width {
+    row[k] == if k >= slot { value } else { (old row)[k] }
+  }
+
   for k in 0..width {
     row[k] = if k >= slot { value } else { row[k] }
   }

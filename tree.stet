@@ -96,7 +96,7 @@ pub fn Tree.edit_value(edit self, index: Size, change: fn(edit T)) {
   if index < @body_count {
     @root.edit_value(0, index, change)
   } else {
-    change(edit @tail.value_at(index - @body_count))
+    @tail.edit_value(index - @body_count, change)
   }
 }
 
@@ -117,7 +117,7 @@ pub simd fn Tree.push(edit self, take item: Item<T>) {
 }
 
 fn Tree.move_tail_to_body(edit self) {
-  @note_body(@root.push(replace(edit @tail, Leaf<T>.of([], []))))
+  @note_body(@root.push(replace(edit @tail, Leaf<T>.of([], [], proof_only([])))))
   if @root.size() > 1 { @regroup_root() }
 }
 
@@ -182,7 +182,7 @@ simd fn Tree.change(
 }
 
 // All the items, in order.
-pub spec fn Tree.items(self) -> [Item<T>] { @root.items() + @tail.items() }
+pub spec fn Tree.items(self) -> [Item<T>] { @root.items() + @tail.items }
 
 // Whether every node has the counts and summaries of what's in it, and none is full or too empty.
 // Pushes may leave the last node at each depth sparse.

@@ -32,7 +32,9 @@ pub proof fn Change.ends_of(self, index: Int) {
   end_of_one_more(@before, @old_index(index), 0)
 }
 
-pub spec fn Change.is_possible(self) -> Bool { @is_valid() and fits(@before) and fits(@after) }
+pub spec fn Change.is_possible(self) -> Bool {
+  @is_valid() and fits(@before) and fits(@after) and @after.size <= Int.max_value()
+}
 
 pub proof fn Change.ends_fit(self, index: Int) {
   require @is_possible(), @first <= index <= @after.size
@@ -80,4 +82,35 @@ pub proof fn Change.moves_are_complete(self, moves: [Move], end: Int, ordered: [
   claim @has_moves(ordered) and @needs_each(ordered)
 
   unfold @leads_up_to(moves, end)
+}
+
+pub proof fn Change.shift_is_a_multiple(self, index: Int) {
+  require @is_possible(), @first <= index < @after.size
+
+  claim @after[index].power() <= @shift(index).trailing_zeros()
+  claim @drift(index + 1) == @shift(index) and -Int.max_value() <= @shift(index) <= Int.max_value()
+
+  @ends_of(index)
+  @ends_fit(index + 1)
+  power = @after[index].power()
+  shift_is_rounded(end_before(@before, @old_index(index)), end_before(@after, index), power)
+}
+
+// Whether this is what a change to the whole sequence does to one node's items.
+pub spec fn Change.is_part_of(self, whole: Change<T>, first: Int, start: Int) -> Bool {
+  @is_possible()
+    and whole.is_possible()
+    and whole.first == first + @first
+    and whole.added() == @added()
+    and lies_at(@before, whole.before, first, start)
+    and lies_at(@after, whole.after, first, start)
+}
+
+pub proof fn Change.has_same_items(self, index: Int) {
+  require @is_valid(), @keeps_first(index)
+
+  claim every k in 0..index { identical(@after[k], @before[k]) }
+  claim every k in @first..@after.size { identical(@after[k], @before[@old_index(k)]) } by {
+    @ends_of(k)
+  }
 }

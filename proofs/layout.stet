@@ -81,7 +81,28 @@ pub proof fn later_start_ends_later<T: Owned>(items: [Item<T>], start: Int, late
 pub proof fn values_take_no_room<T: Owned>(a: [Item<T>], b: [Item<T>], index: Int) {
   require differ_in_value(a, b, index)
 
-  claim every start: Bytes { end_of(a, start) == end_of(b, start) }
+  claim have_same_shapes(a, b)
+  claim every start: Bytes { end_of(a, start) == end_of(b, start) } by {
+    same_shapes_end_alike(a, b, a.size, start)
+  }
+}
+
+pub spec fn have_same_shapes<T: Owned>(a: [Item<T>], b: [Item<T>]) -> Bool {
+  a.size == b.size
+    and every k in 0..a.size { a[k].size == b[k].size and a[k].alignment == b[k].alignment }
+}
+
+pub proof fn same_shapes_end_alike<T: Owned>(a: [Item<T>], b: [Item<T>], count: Int, start: Int) {
+  require have_same_shapes(a, b), 0 <= count <= a.size
+  decreases count
+
+  claim end_of(a[..count], start) == end_of(b[..count], start)
+
+  if count > 0 {
+    same_shapes_end_alike(a, b, count - 1, start)
+    end_of_one_more(a, count - 1, start)
+    end_of_one_more(b, count - 1, start)
+  }
 }
 
 pub proof fn inside_part<T: Owned>(

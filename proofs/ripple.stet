@@ -64,3 +64,18 @@ internal proof fn Ripple.skips(self, items: [Item<T>], first: Int, start: Int, f
 
   @passes(first + from, first + to)
 }
+
+// Whether the ripple is for an edit that has yet to be made, among the items of some node.
+internal spec fn Ripple.awaits(
+  self,
+  request: Request<T>,
+  index: Size,
+  items: [Item<T>],
+  first: Int,
+  start: Int,
+) -> Bool {
+  @is_new()
+    and request.makes(@change, index)
+    and lies_at(items, @change.before, first, start)
+    and request.is_within(index - first, items.size)
+}

@@ -160,3 +160,19 @@ pub proof fn summaries_join<T: Owned>(
   strictest_of_joined(first, second)
   slack_of_joined(first, second)
 }
+
+pub proof fn same_shapes_have_one_summary<T: Owned>(a: [Item<T>], b: [Item<T>], count: Int) {
+  require have_same_shapes(a, b), 0 <= count <= a.size
+  decreases count
+
+  claim end_of(a[..count], 0) == end_of(b[..count], 0)
+  claim strictest_of(a[..count]) == strictest_of(b[..count])
+  claim slack_of(a[..count]) == slack_of(b[..count])
+
+  same_shapes_end_alike(a, b, count, 0)
+  if count > 0 {
+    same_shapes_have_one_summary(a, b, count - 1)
+    summary_of_one_more(a, count - 1)
+    summary_of_one_more(b, count - 1)
+  }
+}
