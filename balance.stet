@@ -30,12 +30,16 @@ simd fn Nodes.push(edit self, take leaf: Leaf<T>) -> Summary {
     :branches(branches) => {
       edit branch = branches[branches.size - 1]
       slot = branch.children.size() - 1
+      spec was = branch.children.parts()
       child = branch.children.push(leaf)
+      spec parts = branch.children.parts()
       if branch.children.size() == slot + 1 {
-        branch.directory.set_last(slot, child)
+        branch.directory.set_last<T>(slot, child, proof_only(parts), proof_only(was))
       } else if branch.children.size() < usual_children + 2 {
-        branch.directory.set_last(slot, branch.children.summary(slot))
-        branch.directory.set_last(slot + 1, child)
+        spec fewer = parts[..slot + 1]
+        earlier = branch.children.summary(slot)
+        branch.directory.set_last<T>(slot, earlier, proof_only(fewer), proof_only(was))
+        branch.directory.set_last<T>(slot + 1, child, proof_only(parts), proof_only(fewer))
       } else {
         // The new branch gets two children, so that a sparse one always has a sibling to join.
         rest = branch.children.split_off(branch.children.size() - 2)
@@ -43,7 +47,7 @@ simd fn Nodes.push(edit self, take leaf: Leaf<T>) -> Summary {
         branches.push(Branch.of(rest))
       }
 
-      branches[branches.size - 1].directory.summary()
+      branches[branches.size - 1].summary()
     }
   }
 }
@@ -83,7 +87,7 @@ fn Nodes.regroup(edit self, at: Int) {
 }
 
 fn Branch.of(take children: Nodes<T>) -> Branch<T> {
-  var branch = Branch { children, directory: Directory.of([]) }
+  var branch = Branch { children, directory: Directory.of<T>([], proof_only([])) }
   branch.update_directory()
   branch
 }
@@ -91,7 +95,7 @@ fn Branch.of(take children: Nodes<T>) -> Branch<T> {
 // Children are added or dropped too seldom for their list to need spare room.
 fn Branch.update_directory(edit self) {
   @children.shrink_to_fit()
-  @directory = Directory.of(@children.summaries())
+  @directory = Directory.of<T>(@children.summaries(), proof_only(@children.parts()))
 }
 
 fn Nodes.shrink_to_fit(edit self) {

@@ -1,9 +1,24 @@
 // What a branch knows about its children, so that it can choose one without reading any.
 
+part proofs/directory
+
 import masks
+import ./item { Item }
+import ./layout { end_of, fits, inside_part, lies_at, shift_passes_through }
+import ./proofs/parts {
+  Parts, around_part, differ_at, has_slack_before, items_before, joined, later_parts_follow,
+  one_more_part, part_at, part_fits, part_lies_at, parts_are_in_order, same_parts_before,
+  slack_of_one_more_part,
+}
 import ./ripple { Ripple }
-import ./stretch { Bytes, Power, Stretch, mask_of }
-import ./summary { Front, Summary }
+import ./stretch {
+  Bytes, Power, Stretch, agree, are_joined, agree_outside, joined_slack_extends, low_bits_of,
+  mask_of, other_bits_agree, other_bits_stay, shift_keeps_low_bits,
+}
+import ./summary {
+  Front, Summary, none_is_stricter, slack_is_small, slack_of, slack_of_prefix, strictest_of,
+  summaries_join, summarizes, summary_is_exact, summary_of,
+}
 import ./tree { Nodes }
 
 // A branch has fewer children than this.
@@ -32,45 +47,82 @@ pub type Directory {
 // whole child, so that a ripple has to look inside.
 data Details { slack: Bytes = 0, front_size: u32 = 0, front_count: u16 = 0, front_power: Power = 0 }
 
-inline fn Details.of(child: Summary) -> Details {
+inline fn Details.of<T: Owned>(child: Summary, items: ProofOnly<List<Item<T>>>) -> Details {
+  proved require child.is_of(items)
+
+  claim result.is_of(items)
+
   (slack, front) = (child.stretch.slack, child.front)
-  if u32.of(front.stretch.size) is some(front_size) and u16.of(front.count) is some(front_count) {
+  proof if front.stretch.power != child.stretch.power { slack_of_prefix(items, front.count) }
+  details = if u32.of(front.stretch.size) is some(front_size)
+      and u16.of(front.count) is some(front_count) {
     Details { slack, front_size, front_count, front_power: front.stretch.power }
   } else {
     Details { slack, front_power: child.stretch.power }
   }
+
+  proof unfold details.is_of(items)
+  details
 }
 
 inline fn Details.front(self) -> Stretch {
   Stretch { size: @front_size, power: @front_power, slack: @slack & mask_of(@front_power) }
 }
 
-pub simd fn Directory.of(children: [Summary]) -> Directory {
+pub simd fn Directory.of<T: Owned>(children: [Summary], parts: ProofOnly<Parts<T>>) -> Directory {
   require children.size < width
+
+  proved require children.size == parts.size
+    and every slot, child in children { child.is_of(parts[slot]) }
+
+  claim result.describes(parts)
 
   var directory = Directory {}, before = Stretch {}
   for slot in 0..width - 1 {
+    invariant summarizes(before, items_before(parts, slot))
+    invariant is_peak(parts, directory.peak, max(slot, 1)) or (slot == 0 and directory.peak == 0)
+    invariant every k in 0..slot + 1 { directory.has_prefix(parts, k) }
+    invariant every k in 0..slot { directory.has_child(parts, k) }
+    invariant directory.has_child(parts, width - 1)
+
     child = children.get(slot) else Summary {}
     if child.stretch.power > before.power { directory.peak = slot }
     directory.powers[slot] = child.stretch.power
-    directory.details[slot] = Details.of(child)
-    before = before.then(child.stretch)
+    directory.details[slot] = Details.of<T>(child, proof_only(part_at(parts, slot)))
+    through = before.then(child.stretch)
+    proof one_more_part(parts, slot, 0)
+    proof summaries_join(
+      before,
+      items_before(parts, slot),
+      child.stretch,
+      part_at(parts, slot),
+      through,
+    )
+    before = through
     directory.firsts[slot + 1] = directory.firsts[slot] + child.count
     directory.starts[slot + 1] = before.size
     directory.strictest[slot + 1] = before.power
   }
 
   (directory.size, directory.slack) = (before.size, before.slack)
+  proof directory.is_complete(parts)
   directory
 }
 
-pub inline fn Directory.summary(self) -> Summary {
+pub inline fn Directory.summary<T: Owned>(self, parts: ProofOnly<Parts<T>>) -> Summary {
+  proved require @describes(parts)
+
+  claim result.is_of(joined(parts))
+
   details = @details[@peak]
   front = Front {
     count: @firsts[@peak] + details.front_count,
     stretch: @before(@peak).then(details.front()),
   }
 
+  proof @has_front(parts, front)
+  proof @knows_slot(parts, width - 1)
+  proof @knows_slot(parts, @peak)
   Summary {
     count: @firsts[width - 1],
     stretch: Stretch { size: @size, power: @powers[@peak], slack: @slack },
@@ -82,48 +134,139 @@ pub inline fn Directory.summary(self) -> Summary {
 pub inline fn Directory.first(self, slot: Slot) -> Int { @firsts[slot] }
 
 // Returns the summary of the children before a slot.
-pub inline fn Directory.before(self, slot: Slot) -> Stretch {
+inline fn Directory.before(self, slot: Slot) -> Stretch {
   power = @strictest[slot]
   Stretch { size: @starts[slot], power, slack: @slack & mask_of(power) }
+}
+
+// Returns where the children before a slot end, if the branch follows an end at `start`.
+pub inline fn Directory.start_of<T: Owned>(
+  self,
+  slot: Slot,
+  start: Bytes,
+  parts: ProofOnly<Parts<T>>,
+) -> Bytes {
+  proved require @describes(parts)
+
+  claim result == end_of(items_before(parts, slot), start)
+
+  before = @before(slot)
+  proof @knows_slot(parts, slot)
+  proof summary_is_exact(before, items_before(parts, slot), start)
+  before.end_from(start)
 }
 
 // Returns the first slot from `from` on whose child has a power over a limit, or 32 if there's
 // none.
 inline fn Directory.next_over(self, from: Slot, limit: i8) -> Size {
-  (masks.bitmask_x32(k => @powers[k] > limit) >> from <<% from).trailing_zeros()
+  claim from <= result <= width and (result == width or @powers[result] > limit)
+  claim every slot in from..result { @powers[slot] <= limit }
+
+  over = masks.bitmask_x32(k => @powers[k] > limit)
+  proof first_bit_from(over, from)
+  (over >> from <<% from).trailing_zeros()
 }
 
 // Returns the slot of the child that has the item at an index.
-pub inline fn Directory.slot_of(self, index: Int) -> Slot { last_up_to(@firsts, index) }
+pub inline fn Directory.slot_of<T: Owned>(self, index: Int, parts: ProofOnly<Parts<T>>) -> Slot {
+  proved require @describes(parts) and 0 <= index < joined(parts).size
+
+  claim result < parts.size and @first(result) == items_before(parts, result).size
+  claim 0 <= index - @first(result) < parts[result].size
+
+  proof @has_sorted_firsts(parts)
+  slot = last_up_to(@firsts, index)
+  proof @knows_slot(parts, slot)
+  proof @knows_slot(parts, min(slot + 1, width - 1))
+  proof one_more_part(parts, slot, 0)
+  slot
+}
 
 // Returns the slot of the first child that ends after the offset.
-pub inline fn Directory.search(self, offset: Bytes, start: Bytes) -> Slot {
+pub inline fn Directory.search<T: Owned>(
+  self,
+  offset: Bytes,
+  start: Bytes,
+  parts: ProofOnly<Parts<T>>,
+) -> Slot {
+  proved require @describes(parts) and start <= offset < end_of(joined(parts), start)
+
+  claim result < parts.size and @first(result) == items_before(parts, result).size
+  claim end_of(items_before(parts, result), start) <= offset
+  claim offset < end_of(items_before(parts, result + 1), start)
+
   // The children are shifted by about as much as the start, so the guess is seldom off.
   var slot = min(last_up_to(@starts, offset - start), width - 2)
-  while @before(slot).end_from(start) > offset { slot -= 1 }
-  while @before(slot + 1).end_from(start) <= offset { slot += 1 }
+  while @start_of(slot, start, parts) > offset { slot -= 1 }
+  while @start_of(slot + 1, start, parts) <= offset {
+    invariant end_of(items_before(parts, slot), start) <= offset
+
+    slot += 1
+  }
+
+  proof @knows_slot(parts, slot)
   slot
 }
 
 // Notes the summary of the last child, which is new or has changed at its end. If it has lost
 // its strictest item, the next call has to add the child that now has it.
-pub inline fn Directory.set_last(edit self, last: Slot, child: Summary) {
+pub inline fn Directory.set_last<T: Owned>(
+  edit self,
+  last: Slot,
+  child: Summary,
+  parts: ProofOnly<Parts<T>>,
+  was: ProofOnly<Parts<T>>,
+) {
+  spec old_power = strictest_of(part_at(was, last))
+  spec earlier = strictest_of(items_before(parts, last))
+
+  proved require @lays_out(was)
+    and last <= was.size <= parts.size
+    and parts.size == last + 1
+    and parts.size < width
+  proved require child.is_of(parts[last])
+    and every slot in 0..last { identical(parts[slot], was[slot]) }
+
+  claim @lays_out(parts)
+  claim if (old self).has_peak(was) and old_power <= max(child.stretch.power, earlier) {
+    @has_peak(parts)
+  }
+
+  claim if child.stretch.power > max(old_power, earlier) { @has_peak(parts) }
+
+  proof {
+    @knows_each_slot(was)
+    @knows_slot(was, last)
+    same_parts_before(parts, was, last)
+    one_more_part(parts, last, 0)
+    one_more_part(was, last, 0)
+  }
+
   before = @before(last)
   through = before.then(child.stretch)
+  proof summaries_join(before, items_before(parts, last), child.stretch, parts[last], through)
   if child.stretch.power != @powers[last] {
     @powers[last] = child.stretch.power
     @strictest[last + 1..].fill(through.power)
     if through.power > before.power { @peak = last }
   }
 
-  @details[last] = Details.of(child)
+  @details[last] = Details.of<T>(child, proof_only(parts[last]))
   (@size, @slack) = (through.size, through.slack)
   fill_from(edit @firsts, last + 1, @firsts[last] + child.count)
   fill_from(edit @starts, last + 1, through.size)
+  prove every slot in 0..width { @has_prefix(parts, slot) }
+  prove every slot in 0..width { @has_child(parts, slot) }
+  proof @is_complete(parts)
 }
 
 // Notes that the child in a slot has more items, or fewer.
-pub inline fn Directory.add_items(edit self, slot: Slot, added: Int) {
+inline fn Directory.add_items(edit self, slot: Slot, added: Int) {
+  claim identical(self, Directory { ..old self, firsts: @firsts })
+  claim every k in 0..width {
+    @firsts[k] == (old @firsts)[k] + if k > slot { added } else { 0 }
+  }
+
   for k in 0..width {
     @firsts[k] = if k > slot { @firsts[k] + added } else { @firsts[k] }
   }
@@ -134,39 +277,161 @@ pub inline fn Directory.settle<T: Owned>(
   edit self,
   changed: Slot,
   child: Summary,
+  added: Int,
   children: Nodes<T>,
   first: Int,
   start: Bytes,
   edit ripple: Ripple<T>,
+  was: ProofOnly<Parts<T>>,
 ) {
-  if child.stretch.power != @powers[changed] { @set_power(changed, child.stretch.power) }
-  @details[changed] = Details.of(child)
-  @note_slack(changed, @starts[changed], child.stretch)
-  var shift = child.stretch.end_from(@starts[changed]) - @starts[changed + 1], shifts = [0; width]
+  spec parts = children.parts()
+
+  proved require @describes(was) and differ_at(parts, was, changed) and child.is_of(parts[changed])
+  proved require added == parts[changed].size - was[changed].size and fits(joined(parts))
+  proved require children.is_valid() and lies_at(joined(parts), ripple.change.after, first, start)
+  proved require ripple.is_at(first + items_before(parts, changed + 1).size)
+
+  claim @describes(parts)
+  claim ripple.is_at(first + joined(parts).size) and identical(ripple.change, old ripple.change)
+
+  var shift = @note_child<T>(changed, child, added, proof_only(parts), was), shifts = [0; width]
   fill_from(edit shifts, changed + 1, shift)
 
   // Both the shift and the ripple pass through a child whose alignment divides them.
   var slot = changed, limit = min(i8(shift.trailing_zeros()), ripple.tolerance)
+  spec var next = changed + 1
   while limit < @strictest[width - 1] {
+    invariant next == slot + 1 and 0 < next <= parts.size
+    invariant limit == min(shift.trailing_zeros(), ripple.tolerance)
+    invariant @is_settled_before(parts, next, shift)
+      and are_shifts(@starts, shifts, parts, next, shift)
+    invariant ripple.is_at(first + items_before(parts, next).size)
+    invariant identical(ripple.change, old ripple.change)
+
     slot = @next_over(slot + 1, limit)
     if slot >= children.size() { break }
 
-    old_start = @starts[slot]
-    later = @padding_of(slot)
-    before = Stretch { ..@before(slot), size: old_start + shift }
-    if later.power > ripple.tolerance {
-      @cross(slot, children, first, before.end_from(start), edit ripple)
-    }
-
-    @note_slack(slot, before.size, later)
-    shift = later.shift_from(before.size) - later.shift_from(old_start)
+    proof @skips(parts, next, slot, shifts, shift)
+    proof @is_crossed(parts, ripple, first, start, next, slot)
+    shift = @settle_child(slot, shift, children, first, start, edit ripple)
     fill_from(edit shifts, slot + 1, shift)
     limit = min(i8(shift.trailing_zeros()), ripple.tolerance)
+    spec next = slot + 1
   }
 
-  @size += shift
+  proof @top_is_strictest(parts)
+  proof @skips(parts, next, width - 1, shifts, shift)
+  proof @is_crossed(parts, ripple, first, start, next, width - 1)
+  @move_starts<T>(shifts, shift, proof_only(parts))
+}
 
+// Notes all of a child's new summary but its size, and returns how far its end has moved.
+inline fn Directory.note_child<T: Owned>(
+  edit self,
+  changed: Slot,
+  child: Summary,
+  added: Int,
+  parts: ProofOnly<Parts<T>>,
+  was: ProofOnly<Parts<T>>,
+) -> Int {
+  proved require @describes(was) and differ_at(parts, was, changed) and child.is_of(parts[changed])
+  proved require added == parts[changed].size - was[changed].size and fits(joined(parts))
+
+  claim @is_settled_before(parts, changed + 1, result)
+  claim every slot in 0..changed + 1 { @starts[slot] == end_of(items_before(parts, slot), 0) }
+
+  proof {
+    @knows_each_slot(was)
+    @has_all_bits(was)
+    same_parts_before(parts, was, changed)
+    prove every slot in 0..width {
+      items_before(parts, slot).size
+        == items_before(was, slot).size + if slot > changed { added } else { 0 }
+    } by {
+      later_parts_follow(parts, was, changed, slot)
+    }
+  }
+
+  if added != 0 { @add_items(changed, added) }
+  proof if child.stretch.power == @powers[changed] { @keeps_powers(parts, was, changed) }
+  if child.stretch.power != @powers[changed] { @set_power(changed, child.stretch.power, parts) }
+  spec unnoted = self
+  proof unfold are_powers_of(@strictest, @powers, parts)
+  @details[changed] = Details.of<T>(child, proof_only(parts[changed]))
+  @note_slack(changed, @starts[changed], child.stretch)
+  proof summary_is_exact(child.stretch, parts[changed], @starts[changed])
+  shift = child.stretch.end_from(@starts[changed]) - @starts[changed + 1]
+  proof {
+    @keeps_other_bits(unnoted, parts, changed, 0)
+    unfold are_firsts_of(@firsts, parts)
+    unfold are_details_of(@details, parts)
+    prove @knows(parts)
+    @bits_give_slack(parts, changed + 1)
+    one_more_part(parts, changed, 0)
+    unfold @is_settled_before(parts, changed + 1, shift)
+  }
+
+  shift
+}
+
+// Lays out one of the later children again, given how far its start has moved, and returns how far
+// its end has.
+inline fn Directory.settle_child<T: Owned>(
+  edit self,
+  slot: Slot,
+  shift: Int,
+  children: Nodes<T>,
+  first: Int,
+  start: Bytes,
+  edit ripple: Ripple<T>,
+) -> Int {
+  spec parts = children.parts()
+
+  proved require slot < parts.size and @is_settled_before(parts, slot, shift)
+  proved require children.is_valid() and lies_at(joined(parts), ripple.change.after, first, start)
+  proved require ripple.is_at(first + items_before(parts, slot).size)
+
+  claim @is_settled_before(parts, slot + 1, result) and @starts == old @starts
+  claim ripple.is_at(first + items_before(parts, slot + 1).size)
+  claim identical(ripple.change, old ripple.change)
+
+  spec unnoted = self
+  proof @next_child(parts, slot, shift)
+  old_start = @starts[slot]
+  later = @padding_of(slot)
+  before = Stretch { ..@before(slot), size: old_start + shift }
+  proof summary_is_exact(before, items_before(parts, slot), start)
+  proof if later.power <= ripple.tolerance {
+    @is_crossed(parts, ripple, first, start, slot, slot + 1)
+  }
+
+  if later.power > ripple.tolerance {
+    @cross(slot, children, first, before.end_from(start), edit ripple, proof_only(start))
+  }
+
+  @note_slack(slot, before.size, later)
+  proof padding_is_exact(later, parts[slot], before.size)
+  proof padding_is_exact(later, parts[slot], old_start)
+  end_shift = later.shift_from(before.size) - later.shift_from(old_start)
+  proof @has_settled_child(unnoted, parts, slot, shift, end_shift)
+  end_shift
+}
+
+inline fn Directory.move_starts<T: Owned>(
+  edit self,
+  shifts: [Int; width],
+  shift: Int,
+  parts: ProofOnly<Parts<T>>,
+) {
+  proved require @is_settled_before(parts, width - 1, shift)
+  proved require are_shifts(@starts, shifts, parts, width - 1, shift)
+
+  claim @describes(parts)
+
+  proof @has_settled_all(parts, shift)
+  @size += shift
   for k in 0..width { @starts[k] = @starts[k] + shifts[k] }
+  proof unfold are_starts_of(@starts, parts)
 }
 
 // Takes the ripple across all the children, as `settle` does.
@@ -177,10 +442,25 @@ pub inline fn Directory.spread<T: Owned>(
   start: Bytes,
   edit ripple: Ripple<T>,
 ) {
+  spec parts = children.parts()
+
+  proved require @describes(parts) and children.is_valid()
+  proved require lies_at(joined(parts), ripple.change.after, first, start) and ripple.is_at(first)
+
+  claim ripple.is_at(first + joined(parts).size) and identical(ripple.change, old ripple.change)
+
   var slot = @next_over(0, ripple.tolerance)
+  proof @is_crossed(parts, ripple, first, start, 0, slot)
   while slot < children.size() {
-    @cross(slot, children, first, @before(slot).end_from(start), edit ripple)
+    invariant identical(ripple.change, old ripple.change)
+    invariant ripple.is_at(first + items_before(parts, slot).size)
+    invariant slot >= parts.size or @powers[slot] > ripple.tolerance
+
+    child_start = @start_of<T>(slot, start, proof_only(parts))
+    @cross(slot, children, first, child_start, edit ripple, proof_only(start))
+    spec next = slot + 1
     slot = @next_over(slot + 1, ripple.tolerance)
+    proof @is_crossed(parts, ripple, first, start, next, slot)
   }
 }
 
@@ -192,31 +472,102 @@ inline fn Directory.cross<T: Owned>(
   first: Int,
   child_start: Bytes,
   edit ripple: Ripple<T>,
+  start: ProofOnly<Bytes>,
 ) {
+  spec parts = children.parts()
+  spec after = old ripple.change.after
+
+  proved require @knows(parts) and children.is_valid() and slot < parts.size
+  proved require lies_at(joined(parts), after, first, start)
+  proved require child_start == end_of(items_before(parts, slot), start)
+  proved require ripple.is_at(first + items_before(parts, slot).size)
+    and @powers[slot] > ripple.tolerance
+
+  claim ripple.is_at(first + items_before(parts, slot + 1).size)
+  claim identical(ripple.change, old ripple.change)
+
   (child_first, details) = (first + @firsts[slot], @details[slot])
+  proof {
+    @knows_child(parts, slot)
+    one_more_part(parts, slot, 0)
+    part_lies_at(parts, after, first, start, slot)
+    unfold details.is_of(parts[slot])
+  }
+
   if details.front_power > ripple.tolerance {
     return children.spread(slot, child_first, child_start, edit ripple)
   }
 
+  spec (items, count) = (parts[slot], Int(details.front_count))
+  proof {
+    none_is_stricter(items[..count])
+    ripple.skips(items, child_first, child_start, 0, count)
+    summary_is_exact(details.front(), items[..count], child_start)
+    inside_part(items, after, child_first, child_start, count)
+  }
+
   front_end = details.front().end_from(child_start)
   ripple.reach(child_first + details.front_count, front_end, @powers[slot])
+  proof none_is_stricter(items)
+  proof ripple.skips(items, child_first, child_start, count + 1, items.size)
 }
 
 // Changing a child's power can change which of the later ones add bits to the slack.
-fn Directory.set_power(edit self, changed: Slot, power: Power) {
+fn Directory.set_power<T: Owned>(
+  edit self,
+  changed: Slot,
+  power: Power,
+  parts: ProofOnly<Parts<T>>,
+) {
+  proved require parts.size < width
+    and @strictest[0] == 0
+    and power == strictest_of(part_at(parts, changed))
+  proved require every slot in 0..width {
+    slot == changed or @powers[slot] == strictest_of(part_at(parts, slot))
+  }
+
+  proved require every start in @starts { start >= 0 }
+
+  claim are_powers_of(@strictest, @powers, parts) and @has_peak(parts) and @has_bits_from(0)
+  claim @firsts == old @firsts
+    and @starts == old @starts
+    and @details == old @details
+    and @size == old @size
+
   @powers[changed] = power
   @slack = 0
   var strictest: Power = 0, peak = 0
   for slot in 0..width - 1 {
+    invariant strictest == strictest_of(items_before(parts, slot)) and @slack <= mask_of(strictest)
+    invariant every k in 0..slot + 1 { @strictest[k] == strictest_of(items_before(parts, k)) }
+    invariant every k in 0..slot { @powers[k] <= strictest and @has_bits(k) }
+    invariant 0 <= peak < width
+      and (is_peak(parts, peak, max(slot, 1)) or (slot == 0 and peak == 0))
+
+    proof one_more_part(parts, slot, 0)
     if @powers[slot] > strictest {
+      spec (old_slack, low) = (@slack, strictest)
       (strictest, peak) = (@powers[slot], slot)
       @note_slack(slot, @starts[slot], @padding_of(slot))
+      proof other_bits_stay(@slack, old_slack, low, strictest, strictest)
+      prove every k in 0..slot { @has_bits(k) } by {
+        other_bits_agree(
+          @slack,
+          old_slack,
+          low,
+          strictest,
+          @details[k].slack - @starts[k],
+          @strictest[k],
+          @powers[k],
+        )
+      }
     }
 
     @strictest[slot + 1] = strictest
   }
 
   @peak = peak
+  proof unfold are_powers_of(@strictest, @powers, parts)
 }
 
 // Returns a child's summary without its size.
@@ -226,11 +577,19 @@ inline fn Directory.padding_of(self, slot: Slot) -> Stretch {
 
 // Works out again the bits that a child adds to the branch's slack, as `Stretch.then` does.
 inline fn Directory.note_slack(edit self, slot: Slot, start: Int, child: Stretch) {
+  claim identical(self, Directory { ..old self, slack: @slack })
+  claim agree(@slack, child.slack - start, @strictest[slot], child.power)
+  claim agree_outside(@slack, old @slack, @strictest[slot], child.power)
+
   bits = mask_of(child.power) & ~mask_of(@strictest[slot])
   @slack = (@slack & ~bits) | ((child.slack - start) & bits)
 }
 
 inline fn fill_from(edit row: [Int; width], slot: Slot, value: Int) {
+  claim every k in 0..width {
+    row[k] == if k >= slot { value } else { (old row)[k] }
+  }
+
   for k in 0..width {
     row[k] = if k >= slot { value } else { row[k] }
   }
@@ -238,7 +597,15 @@ inline fn fill_from(edit row: [Int; width], slot: Slot, value: Int) {
 
 // Returns the last slot whose number is at most a limit. The first slot has 0.
 inline fn last_up_to(row: [Int; width], limit: Int) -> Slot {
+  claim if is_ascending(row) and row[0] <= limit {
+    row[result] <= limit and (result == width - 1 or row[result + 1] > limit)
+  }
+
   first = masks.bitmask_x16(k => row[k] > limit)
   second = masks.bitmask_x16(k => row[k + 16] > limit)
+  proof if is_ascending(row) and row[0] <= limit {
+    masks_count_later_slots(row, limit, first, second)
+  }
+
   width - 1 - first.count_ones() - second.count_ones()
 }

@@ -15,10 +15,39 @@ pub fn Nodes.size(self) -> Size {
   }
 }
 
+inline fn Branch.summary(self) -> Summary {
+  proved require @is_valid()
+
+  claim result.is_of(@children.items())
+
+  @directory.summary<T>(proof_only(@children.parts()))
+}
+
+// Returns the slot of the child that has the item at an index.
+inline fn Branch.slot_of(self, index: Int) -> Slot {
+  spec parts = @children.parts()
+
+  proved require @is_valid() and 0 <= index < joined(parts).size
+
+  claim result < parts.size and @directory.first(result) == items_before(parts, result).size
+  claim 0 <= index - @directory.first(result) < parts[result].size
+
+  @directory.slot_of<T>(index, proof_only(parts))
+}
+
+// Returns where the children before a slot end.
+inline fn Branch.start_of(self, slot: Slot, start: Bytes) -> Bytes {
+  proved require @is_valid()
+
+  claim result == end_of(items_before(@children.parts(), slot), start)
+
+  @directory.start_of<T>(slot, start, proof_only(@children.parts()))
+}
+
 inline fn Nodes.summary(self, at: Int) -> Summary {
   match self {
     :leaves(leaves) => leaves[at].summary()
-    :branches(branches) => branches[at].directory.summary()
+    :branches(branches) => branches[at].summary()
   }
 }
 
@@ -41,11 +70,11 @@ fn Nodes.each<T: Owned, E>(
       leaves[at].each(from, to, first, start, visit)
     }
     :branches(branches) => {
-      Branch { children, directory } = branches[at]
-      for slot in directory.slot_of(max(from - first, 0))..children.size() {
-        child_first = first + directory.first(slot)
+      branch = branches[at]
+      for slot in branch.slot_of(max(from - first, 0))..branch.children.size() {
+        child_first = first + branch.directory.first(slot)
         if child_first >= to { return }
-        children.each(slot, from, to, child_first, directory.before(slot).end_from(start), visit)
+        branch.children.each(slot, from, to, child_first, branch.start_of(slot, start), visit)
       }
     }
   }
@@ -56,7 +85,7 @@ fn Nodes.edit_value(edit self, at: Int, index: Size, change: fn(edit T)) {
     :leaves(leaves) => leaves[at].edit_value(index, change)
     :branches(branches) => {
       edit branch = branches[at]
-      slot = branch.directory.slot_of(index)
+      slot = branch.slot_of(index)
       branch.children.edit_value(slot, index - branch.directory.first(slot), change)
     }
   }
@@ -67,7 +96,7 @@ fn Nodes.checked_end_from(self, at: Int, index: Size, start: Bytes) -> Bytes? {
     :leaves(leaves) => leaves[at].checked_end_from(index, start)
     :branches(branches) => {
       Branch { children, directory } = branches[at]
-      slot = directory.slot_of(index)
+      slot = branches[at].slot_of(index)
       var end = try children.checked_end_from(slot, index - directory.first(slot), start)
       for later in children.summaries()[slot + 1..] {
         end = try later.stretch.checked_end_from(end)
@@ -100,7 +129,7 @@ inline fn Nodes.change(
     :branches(branches) => {
       edit branch = branches[at]
       branch.change(index, first, start, request, edit removed, edit ripple)
-      branch.directory.summary()
+      branch.summary()
     }
   }
 }
@@ -115,14 +144,14 @@ simd fn Branch.change(
   edit ripple: Ripple<T>,
 ) {
   simd512.enable()
+  spec was = @children.parts()
   added = request.added()
-  slot = @directory.slot_of(index - first)
+  slot = @slot_of(index - first)
   child_first = first + @directory.first(slot)
-  child_start = @directory.before(slot).end_from(start)
+  child_start = @start_of(slot, start)
   child =
     @children.change(slot, index, child_first, child_start, request, edit removed, edit ripple)
-  if added != 0 { @directory.add_items(slot, added) }
-  @directory.settle(slot, child, @children, first, start, edit ripple)
+  @directory.settle(slot, child, added, @children, first, start, edit ripple, proof_only(was))
 
   if (added > 0 and @children.is_full(slot)) or (added < 0 and @children.is_sparse(slot)) {
     @children.regroup(slot)
@@ -132,6 +161,17 @@ simd fn Branch.change(
 
 // Takes the ripple across a whole node. It only looks inside a child where a move begins.
 pub simd fn Nodes.spread(self, at: Int, first: Int, start: Bytes, edit ripple: Ripple<T>) {
+  spec items = part_at(@parts(), at)
+
+  proved require @is_valid() and 0 <= at < @size()
+  proved require lies_at(items, ripple.change.after, first, start) and ripple.is_at(first)
+
+  // A node is only entered for an item that the ripple has to be shown. That's what keeps an edit's
+  // time from growing with the number of items that it moves.
+  proved require strictest_of(items) > ripple.tolerance
+
+  claim ripple.is_at(first + items.size) and identical(ripple.change, old ripple.change)
+
   simd512.enable()
   match self {
     :leaves(leaves) => leaves[at].spread(first, start, edit ripple)
@@ -142,21 +182,27 @@ pub simd fn Nodes.spread(self, at: Int, first: Int, start: Bytes, edit ripple: R
   }
 }
 
-spec fn Nodes.items(self) -> [Item<T>] {
+// The items of each node.
+pub spec fn Nodes.parts(self) -> Parts<T> {
+  claim result.size == @size()
+
   match self {
-    :leaves(leaves) => leaves.flat_map(leaf => leaf.items)
-    :branches(branches) => branches.flat_map(branch => branch.children.items())
+    :leaves(leaves) => leaves.map(leaf => leaf.items)
+    :branches(branches) => branches.map(branch => joined(branch.children.parts()))
   }
 }
 
-spec fn Nodes.is_valid(self) -> Bool {
+spec fn Nodes.items(self) -> [Item<T>] { joined(@parts()) }
+
+pub spec fn Nodes.is_valid(self) -> Bool {
   match self {
     :leaves(leaves) => every leaf in leaves { leaf.is_valid() }
     :branches(branches) => every branch in branches {
-      2 <= branch.children.size() < width - 1
-        and branch.children.is_valid()
-        and (every at in 0..branch.children.size() - 1 { not branch.children.is_sparse(at) })
-        and identical(branch.directory, Directory.of(branch.children.summaries()))
+      branch.children.is_valid() and branch.directory.describes(branch.children.parts())
     }
   }
+}
+
+spec fn Branch.is_valid(self) -> Bool {
+  @children.is_valid() and @directory.describes(@children.parts())
 }

@@ -8,12 +8,14 @@ part balance, nodes
 import cpu/simd512
 import ./directory { Directory, Slot, width }
 import ./item { Item, Placement }
+import ./layout { end_of, lies_at }
 import ./leaf { Leaf, pushed_items, shared_items }
 import ./powers
+import ./proofs/parts { Parts, items_before, joined, part_at }
 import ./request { Request }
 import ./ripple { Move, Ripple }
 import ./stretch { Bytes, Power, Stretch }
-import ./summary { Summary }
+import ./summary { Summary, strictest_of }
 
 // The last few items are in `tail`, so that most pushes touch nothing else. The rest are the body.
 // `root` has its top node, or nothing until the first tail has filled up.
@@ -74,12 +76,13 @@ inline fn Tree.descend(self, target: Target) -> (read Leaf<T>, Int, Bytes) {
       :branches(branches) => {
         branch = branches[slot]
         slot = match target {
-          :index(index) => branch.directory.slot_of(index - first)
-          :offset(offset) => branch.directory.search(offset, start)
+          :index(index) => branch.slot_of(index - first)
+          :offset(offset) =>
+            branch.directory.search<T>(offset, start, proof_only(branch.children.parts()))
         }
 
         first += branch.directory.first(slot)
-        start = branch.directory.before(slot).end_from(start)
+        start = branch.start_of(slot, start)
         nodes = branch.children
       }
     }

@@ -17,7 +17,8 @@ fn height_of(nodes: Nodes<Int>, at: Size, is_last: Bool) -> Int {
   :branches(branches) = nodes else return 1
 
   Branch { children, directory } = branches[at]
-  expect children.size() >= 2 and directory == Directory.of(children.summaries())
+  expect children.size() >= 2
+    and directory == Directory.of<Int>(children.summaries(), proof_only([]))
   heights = List.filled_by(children.size(), slot => {
     is_child_last = is_last and slot == children.size() - 1
     expect (is_child_last and children is :branches(_)) or not children.is_sparse(slot)

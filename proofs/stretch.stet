@@ -199,3 +199,114 @@ pub proof fn low_bits_twice(n: Bytes, high: Power, low: Power) {
 
   claim low_bits_of(low_bits_of(n, high), low) == low_bits_of(n, low)
 }
+
+pub spec fn bits_between(low: Power, high: Power) -> Int { mask_of(high) & ~mask_of(low) }
+
+// Whether two numbers have the same bits from one power up to another.
+pub spec fn agree(word: Bytes, n: Int, low: Power, high: Power) -> Bool {
+  opaque
+
+  claim if high <= low { result }
+
+  word & bits_between(low, high) == n & bits_between(low, high)
+}
+
+// Whether they have the same bits everywhere else.
+pub spec fn agree_outside(a: Bytes, b: Bytes, low: Power, high: Power) -> Bool {
+  opaque
+  a & ~bits_between(low, high) == b & ~bits_between(low, high)
+}
+
+pub proof fn joined_slack_agrees(word: Bytes, slack: Bytes, low: Power, n: Int, high: Power) {
+  require slack <= mask_of(low)
+
+  claim (low_bits_of(word, max(low, high)) == joined_slack(slack, low, n, high))
+    == (low_bits_of(word, low) == slack and agree(word, n, low, high))
+
+  unfold low_bits_of(word, max(low, high))
+  unfold low_bits_of(word, low)
+  unfold joined_slack(slack, low, n, high)
+  unfold agree(word, n, low, high)
+  masks_are_nested(low, high)
+  word_splits(word, slack, n, mask_of(low), bits_between(low, high))
+}
+
+proof fn masks_are_nested(low: Power, high: Power) {
+  claim mask_of(max(low, high)) == mask_of(low) | bits_between(low, high) by bits
+  claim mask_of(low) & bits_between(low, high) == 0 by bits
+  claim every n: Bytes { n > mask_of(low) or n & mask_of(low) == n }
+}
+
+proof fn word_splits(word: Bytes, slack: Bytes, n: Int, low: Bytes, high: Bytes) {
+  require low & high == 0, slack & low == slack
+
+  claim (word & (low | high) == slack | (n & high))
+    == (word & low == slack and word & high == n & high) by bits
+}
+
+pub proof fn shift_keeps_low_bits(
+  word: Bytes,
+  n: Int,
+  shifted: Int,
+  shift: Int,
+  low: Power,
+  high: Power,
+) {
+  require shifted == n - shift, high <= shift.trailing_zeros()
+
+  claim agree(word, shifted, low, high) == agree(word, n, low, high)
+
+  unfold agree(word, shifted, low, high)
+  unfold agree(word, n, low, high)
+  low_bits_stay(n, shifted, shift, high)
+  prove mask_of(high) & bits_between(low, high) == bits_between(low, high)
+  same_within(shifted, n, mask_of(high), bits_between(low, high))
+}
+
+proof fn low_bits_stay(n: Int, shifted: Int, shift: Int, power: Power) {
+  require shifted == n - shift, power <= shift.trailing_zeros()
+
+  claim shifted & mask_of(power) == n & mask_of(power) by bits
+}
+
+pub proof fn other_bits_agree(
+  a: Bytes,
+  b: Bytes,
+  low: Power,
+  high: Power,
+  n: Int,
+  from: Power,
+  to: Power,
+) {
+  require agree_outside(a, b, low, high), to <= low or high <= from
+
+  claim agree(a, n, from, to) == agree(b, n, from, to)
+
+  unfold agree_outside(a, b, low, high)
+  unfold agree(a, n, from, to)
+  unfold agree(b, n, from, to)
+  ranges_are_apart(low, high, from, to)
+  same_within(a, b, ~bits_between(low, high), bits_between(from, to))
+}
+
+proof fn ranges_are_apart(low: Power, high: Power, from: Power, to: Power) {
+  require to <= low or high <= from
+
+  claim ~bits_between(low, high) & bits_between(from, to) == bits_between(from, to) by bits
+}
+
+proof fn same_within(a: Int, b: Int, wide: Int, narrow: Int) {
+  require every n in [a, b, wide, narrow] { Int.min_value() <= n <= Int.max_value() }
+  require a & wide == b & wide, wide & narrow == narrow
+
+  claim a & narrow == b & narrow by bits
+}
+
+pub proof fn other_bits_stay(a: Bytes, b: Bytes, low: Power, high: Power, top: Power) {
+  require agree_outside(a, b, low, high), high <= top, b <= mask_of(top)
+
+  claim a <= mask_of(top) and low_bits_of(a, low) == low_bits_of(b, low)
+
+  unfold agree_outside(a, b, low, high)
+  prove a <= mask_of(top) and a & mask_of(low) == b & mask_of(low) by bits
+}

@@ -1,0 +1,191 @@
+// A branch's items, as the parts that its children have.
+
+import ../item { Item }
+import ../layout { end_of, end_of_joined, fits, inside_part, later_start_ends_later, lies_at }
+import ../stretch { Bytes, agree, joined_slack_agrees, low_bits_of }
+import ../summary { slack_is_small, slack_of, slack_of_joined, strictest_of, strictest_of_joined }
+
+pub type Parts<T: Owned> = List<List<Item<T>>>
+
+pub spec fn joined<T: Owned>(parts: Parts<T>) -> [Item<T>] {
+  opaque
+
+  claim if parts.size == 0 { result.size == 0 }
+  claim if parts.size == 1 { identical(result, parts[0]) }
+
+  parts.flat_map(items => items)
+}
+
+// An unused slot has no items.
+pub spec fn part_at<T: Owned>(parts: Parts<T>, slot: Int) -> [Item<T>] {
+  if 0 <= slot < parts.size { parts[slot] } else { [] }
+}
+
+pub spec fn items_before<T: Owned>(parts: Parts<T>, slot: Int) -> [Item<T>] {
+  opaque
+
+  claim if slot <= 0 { result.size == 0 }
+  claim if slot >= parts.size { identical(result, joined(parts)) }
+
+  joined(parts[..min(max(slot, 0), parts.size)])
+}
+
+pub spec fn differ_at<T: Owned>(a: Parts<T>, b: Parts<T>, slot: Int) -> Bool {
+  0 <= slot < a.size
+    and a.size == b.size
+    and every other in 0..a.size { other == slot or identical(a[other], b[other]) }
+}
+
+pub proof fn parts_join<T: Owned>(a: Parts<T>, b: Parts<T>) {
+  claim identical(joined(a + b), joined(a) + joined(b))
+
+  unfold joined(a + b)
+  unfold joined(a)
+  unfold joined(b)
+  flat_map_join(a, b, items => items)
+}
+
+pub proof fn one_more_part<T: Owned>(parts: Parts<T>, slot: Int, start: Int) {
+  spec (earlier, through) = (items_before(parts, slot), items_before(parts, slot + 1))
+
+  require slot >= 0
+
+  claim identical(through, earlier + part_at(parts, slot))
+  claim end_of(through, start) == end_of(part_at(parts, slot), end_of(earlier, start))
+  claim strictest_of(through) == max(strictest_of(earlier), strictest_of(part_at(parts, slot)))
+
+  if slot < parts.size {
+    unfold items_before(parts, slot)
+    unfold items_before(parts, slot + 1)
+    parts_join(parts[..slot], [parts[slot]])
+    prove identical(parts[..slot + 1], parts[..slot] + [parts[slot]])
+  }
+
+  end_of_joined(earlier, part_at(parts, slot), start)
+  strictest_of_joined(earlier, part_at(parts, slot))
+}
+
+pub proof fn around_part<T: Owned>(parts: Parts<T>, slot: Int) {
+  require 0 <= slot < parts.size
+
+  claim identical(
+    joined(parts),
+    items_before(parts, slot) + parts[slot] + joined(parts[slot + 1..]),
+  )
+
+  one_more_part(parts, slot, 0)
+  unfold items_before(parts, slot + 1)
+  parts_join(parts[..slot + 1], parts[slot + 1..])
+}
+
+pub proof fn parts_are_in_order<T: Owned>(parts: Parts<T>, from: Int, to: Int, start: Int) {
+  spec (a, b) = (items_before(parts, from), items_before(parts, to))
+
+  require 0 <= from <= to, start >= 0
+  decreases to
+
+  claim a.size <= b.size and identical(b[..a.size], a)
+  claim end_of(a, start) <= end_of(b, start) and strictest_of(a) <= strictest_of(b)
+  claim if from < to { strictest_of(part_at(parts, from)) <= strictest_of(b) }
+
+  if from < to {
+    parts_are_in_order(parts, from, to - 1, start)
+    one_more_part(parts, to - 1, start)
+  }
+}
+
+pub proof fn part_fits<T: Owned>(parts: Parts<T>, slot: Int) {
+  require slot >= 0, fits(joined(parts))
+
+  claim fits(items_before(parts, slot)) and fits(items_before(parts, slot + 1))
+  claim fits(part_at(parts, slot))
+
+  parts_are_in_order(parts, slot + 1, max(slot + 1, parts.size), 0)
+  one_more_part(parts, slot, 0)
+  later_start_ends_later(part_at(parts, slot), 0, end_of(items_before(parts, slot), 0))
+}
+
+pub proof fn part_lies_at<T: Owned>(
+  parts: Parts<T>,
+  all: [Item<T>],
+  first: Int,
+  start: Int,
+  slot: Int,
+) {
+  spec earlier = items_before(parts, slot)
+
+  require lies_at(joined(parts), all, first, start), 0 <= slot < parts.size
+
+  claim lies_at(parts[slot], all, first + earlier.size, end_of(earlier, start))
+
+  around_part(parts, slot)
+  inside_part(joined(parts), all, first, start, earlier.size)
+  unfold lies_at(joined(parts), all, first, start)
+  unfold lies_at(parts[slot], all, first + earlier.size, end_of(earlier, start))
+}
+
+pub proof fn same_parts_before<T: Owned>(a: Parts<T>, b: Parts<T>, count: Int) {
+  require 0 <= count <= min(a.size, b.size), every slot in 0..count { identical(a[slot], b[slot]) }
+
+  claim every slot in 0..count + 1 { identical(items_before(a, slot), items_before(b, slot)) } by {
+    prove identical(a[..slot], b[..slot])
+    unfold items_before(a, slot)
+    unfold items_before(b, slot)
+  }
+}
+
+pub proof fn one_part_changed<T: Owned>(now: Parts<T>, was: Parts<T>, changed: Int) {
+  spec (earlier, later) = (items_before(was, changed), joined(was[changed + 1..]))
+
+  require differ_at(now, was, changed)
+
+  claim identical(items_before(now, changed), earlier)
+  claim identical(joined(was), earlier + was[changed] + later)
+  claim identical(joined(now), earlier + now[changed] + later)
+
+  same_parts_before(now, was, changed)
+  around_part(now, changed)
+  around_part(was, changed)
+  prove identical(now[changed + 1..], was[changed + 1..])
+}
+
+pub proof fn later_parts_follow<T: Owned>(now: Parts<T>, was: Parts<T>, changed: Int, slot: Int) {
+  spec (a, b) = (items_before(now, slot), items_before(was, slot))
+
+  require differ_at(now, was, changed), slot >= 0
+  decreases slot
+
+  claim a.size == b.size + if slot > changed { now[changed].size - was[changed].size } else { 0 }
+  claim if strictest_of(now[changed]) == strictest_of(was[changed]) {
+    strictest_of(a) == strictest_of(b)
+  }
+
+  if slot > 0 {
+    later_parts_follow(now, was, changed, slot - 1)
+    one_more_part(now, slot - 1, 0)
+    one_more_part(was, slot - 1, 0)
+  }
+}
+
+// Whether a word's low bits are the slack of the items before a slot.
+pub spec fn has_slack_before<T: Owned>(word: Bytes, parts: Parts<T>, slot: Int) -> Bool {
+  low_bits_of(word, strictest_of(items_before(parts, slot))) == slack_of(items_before(parts, slot))
+}
+
+// Each part decides just the bits by which it's stricter than the parts before it.
+pub proof fn slack_of_one_more_part<T: Owned>(word: Bytes, parts: Parts<T>, slot: Int) {
+  spec (earlier, items) = (items_before(parts, slot), part_at(parts, slot))
+  spec n = slack_of(items) - end_of(earlier, 0)
+
+  require slot >= 0, fits(joined(parts))
+
+  claim has_slack_before(word, parts, slot + 1)
+    == (has_slack_before(word, parts, slot)
+      and agree(word, n, strictest_of(earlier), strictest_of(items)))
+
+  part_fits(parts, slot)
+  one_more_part(parts, slot, 0)
+  slack_of_joined(earlier, items)
+  slack_is_small(earlier)
+  joined_slack_agrees(word, slack_of(earlier), strictest_of(earlier), n, strictest_of(items))
+}
