@@ -7,9 +7,14 @@ pub module
 
 import ./change { Change }
 import ./item as items
-import ./layout { differ_in_value, end_of, is_placed, offset_of, with_inserted, with_resized }
+import ./layout {
+  differ_in_value, end_of, end_of_one_more, is_placed, items_are_in_order, offset_of, with_inserted,
+  with_resized,
+}
+import ./proofs/edits { end_after_insert, end_after_resize, removal_fits }
 import ./ripple
 import ./stretch
+import ./summary { shape_is_exact }
 import ./tree { Tree }
 
 // An Int that isn't negative. Check one from outside with `Bytes.of(n)`.
@@ -30,25 +35,25 @@ pub type Found = item(Placement) | padding(Gap) | outside
 pub data Gap { offset: Bytes, size: Bytes, next_index: Size }
 
 pub type Sequence<T: Owned> { tree: Tree<T> }
-  tested claim end_of(@tree.items(), 0) <= Int.max_value()
-  tested claim @tree.is_valid()
+  claim end_of(@tree.items(), 0) <= Int.max_value()
+  claim @tree.is_valid()
 
 pub fn Sequence.new() -> Sequence<T> {
-  tested claim result.count() == 0
+  claim result.count() == 0
 
   Sequence { tree: Tree<T>.new() }
 }
 
 // Returns the number of items.
 pub fn Sequence.count(self) -> Size {
-  tested claim result == @items().size
+  claim result == @items().size
 
   @tree.count
 }
 
 // Returns where the last item ends, which is the size that a buffer for them all has to have.
 pub fn Sequence.end(self) -> Bytes {
-  tested claim result == end_of(@items(), 0)
+  claim result == end_of(@items(), 0)
 
   @tree.end
 }
@@ -56,7 +61,7 @@ pub fn Sequence.end(self) -> Bytes {
 pub fn Sequence.offset(self, index: Size) -> Bytes {
   require index < @count()
 
-  tested claim result == offset_of(@items(), index)
+  claim result == offset_of(@items(), index)
 
   @tree.placement(index).offset
 }
@@ -64,7 +69,7 @@ pub fn Sequence.offset(self, index: Size) -> Bytes {
 pub fn Sequence.placement(self, index: Size) -> Placement {
   require index < @count()
 
-  tested claim result.index == index and is_placed(result, @items(), 0, 0)
+  claim result.index == index and is_placed(result, @items(), 0, 0)
 
   @tree.placement(index)
 }
@@ -72,14 +77,14 @@ pub fn Sequence.placement(self, index: Size) -> Placement {
 pub fn Sequence.value(self, index: Size) -> read T {
   require index < @count()
 
-  tested claim identical(result, @items()[index].value)
+  claim identical(result, @items()[index].value)
 
   @tree.value(index)
 }
 
 // Says what the byte at an offset belongs to. An item of size 0 has no bytes, so it's never found.
 pub fn Sequence.find(self, offset: Int) -> Found {
-  tested claim match result {
+  claim match result {
     :item(at) => is_placed(at, @items(), 0, 0) and at.offset <= offset < at.offset + at.size
     :padding(gap) => gap.offset <= offset < gap.offset + gap.size
       and gap.next_index < @count()
@@ -89,12 +94,13 @@ pub fn Sequence.find(self, offset: Int) -> Found {
   }
 
   // No item's byte is taken for padding or for another item's.
-  tested claim every index, item in @items() {
+  claim every index, item in @items() {
     if 0 <= offset - offset_of(@items(), index) < item.size {
       result is :item(at) and at.index == index
     }
   }
 
+  proof items_are_in_order(@items())
   if not 0 <= offset < @end() { return :outside }
   next = @tree.first_ending_after(offset)
   if offset >= next.offset { return :item(next) }
@@ -122,9 +128,11 @@ pub fn Sequence.each_in<T: Owned, E>(
 pub fn Sequence.push(edit self, take item: Item<T>) fails TooLarge {
   spec after = (old self).items() + [old item]
 
-  tested claim if succeeds { identical(@items(), after) } else { identical(self, old self) }
-  tested claim fails == (end_of(after, 0) > Int.max_value())
+  claim if succeeds { identical(@items(), after) } else { identical(self, old self) }
+  claim fails == (end_of(after, 0) > Int.max_value())
 
+  proof end_of_one_more(after, @count(), 0)
+  proof shape_is_exact(item.stretch(), @end())
   if item.stretch().checked_end_from(@end()) is none { fail TooLarge {} }
   @tree.push(item)
 }
@@ -140,10 +148,12 @@ pub fn Sequence.insert(edit self, index: Size, take item: Item<T>) -> List<Move>
   spec after = with_inserted((old self).items(), index, old item)
   spec change = Change { before: (old self).items(), after, first: index + 1 }
 
-  tested claim if succeeds { identical(@items(), after) } else { identical(self, old self) }
-  tested claim fails == (end_of(after, 0) > Int.max_value())
-  tested claim if succeeds { change.has_moves(result) and change.leaves_first(index) }
+  claim if succeeds { identical(@items(), after) } else { identical(self, old self) }
+  claim fails == (end_of(after, 0) > Int.max_value())
+  claim if succeeds { change.has_moves(result) and change.leaves_first(index) }
+  claim if succeeds { change.needs_each(result) }
 
+  proof end_after_insert(@items(), index, item)
   if not @has_ample_room(item.size, item.alignment) {
     @check_room(index, item.stretch().checked_end_from(@end_before(index)))
   }
@@ -158,10 +168,12 @@ pub fn Sequence.resize(edit self, index: Size, size: Bytes) -> List<Move> fails 
   spec after = with_resized((old self).items(), index, size)
   spec change = Change { before: (old self).items(), after, first: index + 1 }
 
-  tested claim if succeeds { identical(@items(), after) } else { identical(self, old self) }
-  tested claim fails == (end_of(after, 0) > Int.max_value())
-  tested claim if succeeds { change.has_moves(result) and change.leaves_first(index + 1) }
+  claim if succeeds { identical(@items(), after) } else { identical(self, old self) }
+  claim fails == (end_of(after, 0) > Int.max_value())
+  claim if succeeds { change.has_moves(result) and change.leaves_first(index + 1) }
+  claim if succeeds { change.needs_each(result) }
 
+  proof end_after_resize(@items(), index, size)
   if not @has_ample_room(size, 1) { @check_room(index + 1, @offset(index).checked_add(size)) }
   @tree.resize(index, size)
 }
@@ -173,9 +185,11 @@ pub fn Sequence.remove(edit self, index: Size) -> (Item<T>, List<Move>) {
   spec before = (old self).items()
   spec change = Change { before, after: before.without(index), first: index }
 
-  tested claim identical(result.0, before[index]) and identical(@items(), change.after)
-  tested claim change.has_moves(result.1) and change.leaves_first(index)
+  claim identical(result.0, before[index]) and identical(@items(), change.after)
+  claim change.has_moves(result.1) and change.leaves_first(index)
+  claim change.needs_each(result.1)
 
+  proof removal_fits(before, index)
   @tree.remove(index)
 }
 
@@ -183,7 +197,7 @@ pub fn Sequence.remove(edit self, index: Size) -> (Item<T>, List<Move>) {
 pub fn Sequence.edit_value(edit self, index: Size, change: fn(edit T)) {
   require index < @count()
 
-  tested claim differ_in_value(@items(), (old self).items(), index)
+  claim differ_in_value(@items(), (old self).items(), index)
 
   @tree.edit_value(index, change)
 }
@@ -191,17 +205,28 @@ pub fn Sequence.edit_value(edit self, index: Size, change: fn(edit T)) {
 // Whether such an item would fit wherever it went. It adds no more than its size, its own padding
 // and the padding of the strictest item after it, so four numbers under 2^61 can't overflow.
 fn Sequence.has_ample_room(self, size: Bytes, alignment: Alignment) -> Bool {
+  claim if result { max(@end(), max(size, alignment)) < 1 << 61 }
+
   (@end() | size | alignment) < 1 << 61 and @tree.strictest() < 61
 }
 
 // Fails unless the items from an index on would fit after a new end, which is none if it doesn't.
 fn Sequence.check_room(self, index: Size, new_end: Bytes?) fails TooLarge {
+  require index <= @count()
+
+  claim succeeds == (new_end is some(end) and end_of(@items()[index..], end) <= Int.max_value())
+
   start = new_end else fail TooLarge {}
   if @tree.checked_end_from(index, start) is none { fail TooLarge {} }
 }
 
 // Returns where the items before an index end.
 fn Sequence.end_before(self, index: Size) -> Bytes {
+  require index <= @count()
+
+  claim result == end_of(@items()[..index], 0)
+
+  proof if index > 0 { end_of_one_more(@items(), index - 1, 0) }
   if index == 0 { 0 } else { @tree.placement(index - 1).end() }
 }
 

@@ -21,72 +21,196 @@ fn Nodes.is_sparse(self, at: Int) -> Bool {
 
 // Adds a leaf after all the others, and returns the summary of the last of these nodes.
 simd fn Nodes.push(edit self, take leaf: Leaf<T>) -> Summary {
+  spec before = (old self).parts()
+
+  proved require @is_valid() and leaf.is_valid()
+
+  claim @is_valid() and identical(@items(), joined(before) + leaf.items)
+  claim max(before.size, 1) <= @size() <= before.size + 1 and result.is_of(@parts()[@size() - 1])
+  claim every at in 0..before.size - 1 { identical(@parts()[at], before[at]) }
+
   simd512.enable()
+  spec added = leaf.items
   match edit self {
     :leaves(leaves) => {
       leaves.push(leaf)
+      proof parts_join(before, [added])
+      prove identical(leaf_parts(leaves), before + [added])
       leaves[leaves.size - 1].summary()
     }
     :branches(branches) => {
-      edit branch = branches[branches.size - 1]
-      slot = branch.children.size() - 1
-      spec was = branch.children.parts()
-      child = branch.children.push(leaf)
-      spec parts = branch.children.parts()
-      if branch.children.size() == slot + 1 {
-        branch.directory.set_last<T>(slot, child, proof_only(parts), proof_only(was))
-      } else if branch.children.size() < usual_children + 2 {
-        spec fewer = parts[..slot + 1]
-        earlier = branch.children.summary(slot)
-        branch.directory.set_last<T>(slot, earlier, proof_only(fewer), proof_only(was))
-        branch.directory.set_last<T>(slot + 1, child, proof_only(parts), proof_only(fewer))
-      } else {
-        // The new branch gets two children, so that a sparse one always has a sibling to join.
-        rest = branch.children.split_off(branch.children.size() - 2)
-        branch.update_directory()
-        branches.push(Branch.of(rest))
-      }
-
+      if branches[branches.size - 1].push(leaf) is some(next) { branches.push(next) }
+      proof last_parts_changed(branch_parts(branches), before, added)
       branches[branches.size - 1].summary()
     }
   }
 }
 
+// Adds a leaf after all the others. If that overfills the branch, it returns one to follow it.
+inline fn Branch.push(edit self, take leaf: Leaf<T>) -> Branch<T>? {
+  spec items = (old self).children.items() + (old leaf).items
+
+  proved require @is_valid() and leaf.is_valid()
+
+  claim @is_valid()
+  claim match result {
+    some(next) => next.is_valid() and identical(@children.items() + next.children.items(), items)
+    none => identical(@children.items(), items)
+  }
+
+  spec was = @children.parts()
+  spec added = leaf.items
+  slot = @children.size() - 1
+  child = @children.push(leaf)
+  spec parts = @children.parts()
+  proof if slot >= 0 { last_part_is_as_strict(parts, was, added) }
+  if @children.size() == slot + 1 {
+    @directory.set_last<T>(slot, child, proof_only(parts), proof_only(was))
+  } else if @children.size() < usual_children + 2 {
+    spec fewer = parts[..slot + 1]
+    proof same_parts_before(fewer, parts, slot + 1)
+    @directory.set_last<T>(slot, @children.summary(slot), proof_only(fewer), proof_only(was))
+    @directory.set_last<T>(slot + 1, child, proof_only(parts), proof_only(fewer))
+  } else {
+    // The new branch gets two children, so that a sparse one always has a sibling to join.
+    rest = @children.split_off(@children.size() - 2)
+    @update_directory()
+    return Branch.of(rest)
+  }
+
+  none
+}
+
 // Shares the entries of a node and its neighbors evenly, among as few nodes as leave some room.
 fn Nodes.regroup(edit self, at: Int) {
+  proved require @is_valid() and 0 <= at < @size()
+
+  claim @is_valid() and identical(@items(), (old self).items())
+
   (from, to) = (max(at - 1, 0), min(at + 2, @size()))
   match edit self {
     :leaves(leaves) => {
       // The caller goes on to read every leaf's summary.
       for slot in 0..leaves.size { leaves.prefetch(slot) }
       for slot in from..to { leaves[slot].prefetch_values(0) }
-
-      var shapes = List<Stretch>(), values = List<T>(), groups = List<Leaf<T>>()
-      shapes.reserve((to - from) * powers.width)
-      values.reserve((to - from) * powers.width)
-      for slot in from..to {
-        replace(edit leaves[slot], Leaf<T>.new())
-          .take_apart(edit shapes, edit values, proof_only([]))
-      }
-
-      for left in reverse 0..values.size.ceil_div(shared_items) {
-        cut = values.size * left / (left + 1)
-        groups.insert(0, Leaf.of(shapes[cut..values.size], values.split_off(cut), proof_only([])))
-      }
-
-      leaves.replace_range(from, to, groups)
+      regroup_leaves(edit leaves, from, to)
     }
-    :branches(branches) => {
-      var children = branches.remove(from).children
-      for _ in from + 1..to { children.append(branches.remove(from).children) }
-      for left in reverse 0..children.size().ceil_div(usual_children) {
-        branches.insert(from, Branch.of(children.split_off(children.size() * left / (left + 1))))
-      }
-    }
+    :branches(branches) => regroup_branches(edit branches, from, to)
   }
 }
 
+fn regroup_leaves<T: Owned>(edit leaves: List<Leaf<T>>, from: Size, to: Size) {
+  proved require from < to <= leaves.size and are_valid_leaves(leaves)
+
+  claim are_valid_leaves(leaves)
+    and identical(joined(leaf_parts(leaves)), joined(leaf_parts(old leaves)))
+
+  spec parts = leaf_parts(leaves)
+  var shapes = List<Stretch>(), values = List<T>()
+  shapes.reserve((to - from) * powers.width)
+  values.reserve((to - from) * powers.width)
+  for slot in from..to {
+    invariant leaves.size == parts.size
+    invariant every k in 0..leaves.size {
+      from <= k < slot or identical(leaves[k], (old leaves)[k])
+    }
+
+    invariant are_shapes_of(shapes, joined(parts[from..slot]))
+    invariant are_values_of(values, joined(parts[from..slot]))
+
+    leaf = replace(edit leaves[slot], Leaf<T>.new())
+    leaf.take_apart(edit shapes, edit values, proof_only(joined(parts[from..slot])))
+    proof range_splits(parts, from, slot, slot + 1)
+  }
+
+  groups = leaves_of<T>(shapes, values, proof_only(joined(parts[from..to])))
+  spec group_parts = leaf_parts(groups)
+  leaves.replace_range(from, to, groups)
+  prove identical(leaf_parts(leaves), parts[..from] + group_parts + parts[to..])
+  proof range_is_replaced(parts, from, to, group_parts)
+}
+
+inline fn leaves_of<T: Owned>(
+  shapes: [Stretch],
+  take all_values: List<T>,
+  items: ProofOnly<List<Item<T>>>,
+) -> List<Leaf<T>> {
+  proved require are_shapes_of(shapes, items) and are_values_of(all_values, items)
+
+  claim are_valid_leaves(result) and identical(joined(leaf_parts(result)), items)
+
+  var values = all_values, groups = List<Leaf<T>>()
+  for left in reverse 0..values.size.ceil_div(shared_items) {
+    invariant values.size <= items.size and (left > 0 or values.size == 0)
+    invariant are_values_of(values, items[..values.size])
+    invariant are_valid_leaves(groups)
+      and identical(joined(leaf_parts(groups)), items[values.size..])
+
+    (cut, end) = (values.size * left / (left + 1), values.size)
+    proof range_of_entries(shapes, values, items, cut)
+    spec later = leaf_parts(groups)
+    groups.insert(
+      0,
+      Leaf<T>.of(shapes[cut..end], values.split_off(cut), proof_only(items[cut..end])),
+    )
+    prove identical(leaf_parts(groups), [items[cut..end]] + later)
+    proof parts_join([items[cut..end]], later)
+  }
+
+  groups
+}
+
+fn regroup_branches<T: Owned>(edit branches: List<Branch<T>>, from: Size, to: Size) {
+  proved require from < to <= branches.size and are_valid_branches(branches)
+
+  claim are_valid_branches(branches)
+  claim identical(joined(branch_parts(branches)), joined(branch_parts(old branches)))
+
+  spec parts = branch_parts(branches)
+  var children = branches.remove(from).children
+  for slot in from + 1..to {
+    invariant identical(branches, (old branches)[..from] + (old branches)[slot..])
+    invariant children.is_valid() and identical(children.items(), joined(parts[from..slot]))
+
+    children.append(branches.remove(from).children)
+    proof range_splits(parts, from, slot, slot + 1)
+  }
+
+  groups = branches_of(children)
+  spec group_parts = branch_parts(groups)
+  branches.replace_range(from, from, groups)
+  prove identical(branch_parts(branches), parts[..from] + group_parts + parts[to..])
+  proof range_is_replaced(parts, from, to, group_parts)
+}
+
+fn branches_of<T: Owned>(take all_children: Nodes<T>) -> List<Branch<T>> {
+  proved require all_children.is_valid()
+
+  claim are_valid_branches(result) and identical(joined(branch_parts(result)), all_children.items())
+
+  spec items = all_children.items()
+  var children = all_children, groups = List<Branch<T>>()
+  for left in reverse 0..children.size().ceil_div(usual_children) {
+    invariant children.is_valid()
+      and are_valid_branches(groups)
+      and (left > 0 or children.size() == 0)
+    invariant identical(children.items() + joined(branch_parts(groups)), items)
+
+    group = Branch.of(children.split_off(children.size() * left / (left + 1)))
+    spec (first, later) = (group.children.items(), branch_parts(groups))
+    groups.insert(0, group)
+    prove identical(branch_parts(groups), [first] + later)
+    proof parts_join([first], later)
+  }
+
+  groups
+}
+
 fn Branch.of(take children: Nodes<T>) -> Branch<T> {
+  proved require children.is_valid()
+
+  claim result.is_valid() and identical(result.children, children)
+
   var branch = Branch { children, directory: Directory.of<T>([], proof_only([])) }
   branch.update_directory()
   branch
@@ -94,11 +218,17 @@ fn Branch.of(take children: Nodes<T>) -> Branch<T> {
 
 // Children are added or dropped too seldom for their list to need spare room.
 fn Branch.update_directory(edit self) {
+  proved require @children.is_valid()
+
+  claim @is_valid() and identical(@children, old @children)
+
   @children.shrink_to_fit()
   @directory = Directory.of<T>(@children.summaries(), proof_only(@children.parts()))
 }
 
 fn Nodes.shrink_to_fit(edit self) {
+  claim identical(self, old self)
+
   match edit self {
     :leaves(leaves) => leaves.shrink_to_fit()
     :branches(branches) => branches.shrink_to_fit()
@@ -106,13 +236,30 @@ fn Nodes.shrink_to_fit(edit self) {
 }
 
 fn Nodes.split_off(edit self, at: Int) -> Nodes<T> {
-  match edit self {
+  proved require @is_valid()
+
+  claim @is_valid()
+    and result.is_valid()
+    and identical(@items() + result.items(), (old self).items())
+  claim @size() == at and result.size() == (old self).size() - at
+
+  rest: Nodes<T> = match edit self {
     :leaves(leaves) => :leaves(leaves.split_off(at))
     :branches(branches) => :branches(branches.split_off(at))
   }
+
+  prove identical(@parts() + rest.parts(), (old self).parts())
+  proof parts_join(@parts(), rest.parts())
+  rest
 }
 
 fn Nodes.append(edit self, take cousins: Nodes<T>) {
+  proved require @is_valid() and cousins.is_valid()
+
+  claim @is_valid() and identical(@items(), (old self).items() + cousins.items())
+  claim @size() == (old self).size() + cousins.size()
+
+  spec (earlier, later) = (@parts(), cousins.parts())
   match take cousins {
     :leaves(more) => {
       :leaves(leaves) = edit self else panic("every leaf is at the same depth")
@@ -123,4 +270,7 @@ fn Nodes.append(edit self, take cousins: Nodes<T>) {
       branches.append(more)
     }
   }
+
+  prove identical(@parts(), earlier + later)
+  proof parts_join(earlier, later)
 }

@@ -4,11 +4,11 @@ part proofs/directory
 
 import masks
 import ./item { Item }
-import ./layout { end_of, fits, inside_part, lies_at, shift_passes_through }
+import ./layout { have_same_shapes, end_of, fits, inside_part, lies_at, shift_passes_through }
 import ./proofs/parts {
   Parts, around_part, differ_at, has_slack_before, items_before, joined, later_parts_follow,
   one_more_part, part_at, part_fits, part_lies_at, parts_are_in_order, same_parts_before,
-  slack_of_one_more_part,
+  same_shapes_before, slack_of_one_more_part,
 }
 import ./ripple { Ripple }
 import ./stretch {
@@ -16,8 +16,8 @@ import ./stretch {
   mask_of, other_bits_agree, other_bits_stay, shift_keeps_low_bits,
 }
 import ./summary {
-  Front, Summary, none_is_stricter, slack_is_small, slack_of, slack_of_prefix, strictest_of,
-  summaries_join, summarizes, summary_is_exact, summary_of,
+  Front, Summary, none_is_stricter, same_shapes_have_one_summary, slack_is_small, slack_of,
+  slack_of_prefix, strictest_of, summaries_join, summarizes, summary_is_exact, summary_of,
 }
 import ./tree { Nodes }
 
@@ -169,10 +169,12 @@ inline fn Directory.next_over(self, from: Slot, limit: i8) -> Size {
 
 // Returns the slot of the child that has the item at an index.
 pub inline fn Directory.slot_of<T: Owned>(self, index: Int, parts: ProofOnly<Parts<T>>) -> Slot {
-  proved require @describes(parts) and 0 <= index < joined(parts).size
+  proved require @describes(parts) and index >= 0
 
-  claim result < parts.size and @first(result) == items_before(parts, result).size
-  claim 0 <= index - @first(result) < parts[result].size
+  claim @first(result) == items_before(parts, result).size and @first(result) <= index
+  claim if index < joined(parts).size {
+    result < parts.size and index - @first(result) < parts[result].size
+  }
 
   proof @has_sorted_firsts(parts)
   slot = last_up_to(@firsts, index)

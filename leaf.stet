@@ -250,11 +250,8 @@ pub inline fn Leaf.change(
 ) {
   proved require @is_valid() and ripple.awaits(request, index, @items, first, start)
 
-  claim @is_valid() and identical(@items, request.change_to(old @items, index - first).after)
-  claim ripple.is_at(first + @items.size) and identical(ripple.change, old ripple.change)
-  claim if request is :remove {
-    removed is some(item) and identical(item, (old @items)[index - first])
-  }
+  claim @is_valid() and identical(ripple.change, old ripple.change)
+  claim ripple.has_followed(request, index - first, old @items, @items, first, removed)
 
   spec change = request.change_to(@items, index - first)
   proof request.changes_part(ripple.change, index, @items, first, start)

@@ -27,10 +27,13 @@ inline fn Branch.summary(self) -> Summary {
 inline fn Branch.slot_of(self, index: Int) -> Slot {
   spec parts = @children.parts()
 
-  proved require @is_valid() and 0 <= index < joined(parts).size
+  proved require @is_valid() and index >= 0
 
-  claim result < parts.size and @directory.first(result) == items_before(parts, result).size
-  claim 0 <= index - @directory.first(result) < parts[result].size
+  claim @directory.first(result) == items_before(parts, result).size
+    and @directory.first(result) <= index
+  claim if index < joined(parts).size {
+    result < parts.size and index - @directory.first(result) < parts[result].size
+  }
 
   @directory.slot_of<T>(index, proof_only(parts))
 }
@@ -45,13 +48,23 @@ inline fn Branch.start_of(self, slot: Slot, start: Bytes) -> Bytes {
 }
 
 inline fn Nodes.summary(self, at: Int) -> Summary {
+  proved require @is_valid()
+
+  claim result.is_of(part_at(@parts(), at))
+
   match self {
     :leaves(leaves) => leaves[at].summary()
     :branches(branches) => branches[at].summary()
   }
 }
 
-simd fn Nodes.summaries(self) -> List<Summary> { List.filled_by(@size(), at => @summary(at)) }
+simd fn Nodes.summaries(self) -> List<Summary> {
+  proved require @is_valid()
+
+  claim result.size == @size() and every at, summary in result { summary.is_of(@parts()[at]) }
+
+  List.filled_by(@size(), at => @summary(at))
+}
 
 fn Nodes.each<T: Owned, E>(
   self,
@@ -62,6 +75,8 @@ fn Nodes.each<T: Owned, E>(
   start: Bytes,
   visit: fn(Placement, T) fails E,
 ) fails E {
+  proved require @is_valid()
+
   match self {
     :leaves(leaves) => {
       // A leaf has to arrive before its values can be asked for.
@@ -81,25 +96,49 @@ fn Nodes.each<T: Owned, E>(
 }
 
 fn Nodes.edit_value(edit self, at: Int, index: Size, change: fn(edit T)) {
+  spec was = (old self).parts()
+
+  proved require @is_valid() and index < part_at(was, at).size
+
+  claim @is_valid()
+    and differ_at(@parts(), was, at)
+    and differ_in_value(@parts()[at], was[at], index)
+
   match edit self {
     :leaves(leaves) => leaves[at].edit_value(index, change)
     :branches(branches) => {
       edit branch = branches[at]
+      spec before = branch.children.parts()
       slot = branch.slot_of(index)
       branch.children.edit_value(slot, index - branch.directory.first(slot), change)
+      proof one_value_changed(branch.children.parts(), before, slot, index)
+      proof branch.directory.ignores_values(branch.children.parts(), before, slot)
     }
   }
 }
 
 fn Nodes.checked_end_from(self, at: Int, index: Size, start: Bytes) -> Bytes? {
+  spec items = part_at(@parts(), at)
+
+  proved require @is_valid() and index < items.size
+
+  claim is_checked_end(result, items[index..], start)
+
   match self {
     :leaves(leaves) => leaves[at].checked_end_from(index, start)
     :branches(branches) => {
       Branch { children, directory } = branches[at]
+      spec parts = children.parts()
       slot = branches[at].slot_of(index)
+      proof rest_begins_in_part(parts, slot, index, start)
       var end = try children.checked_end_from(slot, index - directory.first(slot), start)
-      for later in children.summaries()[slot + 1..] {
-        end = try later.stretch.checked_end_from(end)
+      for later in slot + 1..children.size() {
+        invariant end_of(items[index..], start) == end_of(joined(parts[later..]), end)
+
+        stretch = children.summary(later).stretch
+        proof summary_is_exact(stretch, parts[later], end)
+        proof rest_after_part(parts, later, end)
+        end = try stretch.checked_end_from(end)
       }
 
       end
@@ -112,13 +151,24 @@ fn Nodes.checked_end_from(self, at: Int, index: Size, start: Bytes) -> Bytes? {
 inline fn Nodes.change(
   edit self,
   at: Int,
-  index: Int,
+  index: Size,
   first: Int,
   start: Bytes,
   take request: Request<T>,
   edit removed: Item<T>?,
   edit ripple: Ripple<T>,
 ) -> Summary {
+  spec was = (old self).parts()
+
+  proved require @is_valid()
+    and 0 <= at < was.size
+    and ripple.awaits(request, index, was[at], first, start)
+  proved require index - first < was[at].size
+
+  claim @is_valid() and differ_at(@parts(), was, at) and result.is_of(@parts()[at])
+  claim ripple.has_followed(request, index - first, was[at], @parts()[at], first, removed)
+  claim identical(ripple.change, old ripple.change)
+
   match edit self {
     :leaves(leaves) => {
       leaves.prefetch(at)
@@ -136,21 +186,33 @@ inline fn Nodes.change(
 
 simd fn Branch.change(
   edit self,
-  index: Int,
+  index: Size,
   first: Int,
   start: Bytes,
   take request: Request<T>,
   edit removed: Item<T>?,
   edit ripple: Ripple<T>,
 ) {
+  spec items = (old self).children.items()
+
+  proved require @is_valid() and ripple.awaits(request, index, items, first, start)
+  proved require index - first < items.size
+
+  claim @is_valid() and identical(ripple.change, old ripple.change)
+  claim ripple.has_followed(request, index - first, items, @children.items(), first, removed)
+
   simd512.enable()
   spec was = @children.parts()
+  spec asked = request
   added = request.added()
   slot = @slot_of(index - first)
+  proof part_lies_at(was, ripple.change.before, first, start, slot)
+  proof request.changes_part(ripple.change, index, items, first, start)
   child_first = first + @directory.first(slot)
   child_start = @start_of(slot, start)
   child =
     @children.change(slot, index, child_first, child_start, request, edit removed, edit ripple)
+  proof asked.changes_child(@children.parts(), was, slot, index - first)
   @directory.settle(slot, child, added, @children, first, start, edit ripple, proof_only(was))
 
   if (added > 0 and @children.is_full(slot)) or (added < 0 and @children.is_sparse(slot)) {
@@ -180,29 +242,4 @@ pub simd fn Nodes.spread(self, at: Int, first: Int, start: Bytes, edit ripple: R
       directory.spread(children, first, start, edit ripple)
     }
   }
-}
-
-// The items of each node.
-pub spec fn Nodes.parts(self) -> Parts<T> {
-  claim result.size == @size()
-
-  match self {
-    :leaves(leaves) => leaves.map(leaf => leaf.items)
-    :branches(branches) => branches.map(branch => joined(branch.children.parts()))
-  }
-}
-
-spec fn Nodes.items(self) -> [Item<T>] { joined(@parts()) }
-
-pub spec fn Nodes.is_valid(self) -> Bool {
-  match self {
-    :leaves(leaves) => every leaf in leaves { leaf.is_valid() }
-    :branches(branches) => every branch in branches {
-      branch.children.is_valid() and branch.directory.describes(branch.children.parts())
-    }
-  }
-}
-
-spec fn Branch.is_valid(self) -> Bool {
-  @children.is_valid() and @directory.describes(@children.parts())
 }

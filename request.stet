@@ -4,6 +4,7 @@
 import ./change { Change }
 import ./item { Item }
 import ./layout { inside_part, lies_at, with_inserted, with_resized }
+import ./proofs/parts { Parts, differ_at, items_before, joined, one_more_part, one_part_changed }
 import ./stretch { Bytes }
 
 pub type Request<T: Owned> = insert(Item<T>) | resize(Bytes) | remove
@@ -102,4 +103,20 @@ pub proof fn Request.changes_middle(
 
   unfold @change_to(all, earlier.size + index)
   unfold @change_to(items, index)
+}
+
+// An edit to one of a branch's children is the same edit to the branch.
+pub proof fn Request.changes_child(self, now: Parts<T>, was: Parts<T>, slot: Int, index: Size) {
+  spec inner = index - items_before(was, slot).size
+
+  require differ_at(now, was, slot), 0 <= inner < was[slot].size
+  require identical(now[slot], @change_to(was[slot], inner).after)
+
+  claim identical(joined(now), @change_to(joined(was), index).after)
+  claim index < joined(was).size and identical(joined(was)[index], was[slot][inner])
+  claim items_before(now, slot + 1).size == items_before(was, slot).size + now[slot].size
+
+  one_part_changed(now, was, slot)
+  one_more_part(now, slot, 0)
+  @changes_middle(items_before(was, slot), was[slot], joined(was[slot + 1..]), inner)
 }

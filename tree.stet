@@ -3,19 +3,30 @@
 //
 // Below, `first` is the index of a node's first item, and `start` is where the one before it ends.
 
-part balance, nodes
+part balance, nodes, proofs/tree
 
 import cpu/simd512
+import ./change { Change }
 import ./directory { Directory, Slot, width }
 import ./item { Item, Placement }
-import ./layout { end_of, lies_at }
-import ./leaf { Leaf, pushed_items, shared_items }
+import ./layout {
+  differ_in_value, end_of, end_of_joined, end_of_one_more, fits, values_take_no_room, inside_part,
+  is_checked_end, is_placed, lies_at, placed_in_part,
+}
+import ./leaf { Leaf, are_shapes_of, are_values_of, pushed_items, range_of_entries, shared_items }
 import ./powers
-import ./proofs/parts { Parts, items_before, joined, part_at }
+import ./proofs/parts {
+  Parts, differ_at, items_before, joined, last_part_is_as_strict, last_parts_changed, one_more_part,
+  one_value_changed, part_at, part_lies_at, parts_join, range_is_replaced, range_splits,
+  rest_after_part, rest_begins_in_part, same_parts_before,
+}
 import ./request { Request }
 import ./ripple { Move, Ripple }
 import ./stretch { Bytes, Power, Stretch }
-import ./summary { Summary, strictest_of }
+import ./summary {
+  Summary, same_shapes_have_one_summary, shape_is_exact, strictest_of, strictest_of_joined,
+  summarizes, summary_is_exact,
+}
 
 // The last few items are in `tail`, so that most pushes touch nothing else. The rest are the body.
 // `root` has its top node, or nothing until the first tail has filled up.
@@ -28,28 +39,57 @@ pub type Tree<T: Owned> {
   tail: Leaf<T>,
 }
 
-pub fn Tree.new() -> Tree<T> { Tree { tail: Leaf<T>.new() } }
+pub fn Tree.new() -> Tree<T> {
+  claim result.is_valid() and result.items().size == 0
+
+  Tree { tail: Leaf<T>.new() }
+}
 
 // Returns the greatest power of any item.
-pub inline fn Tree.strictest(self) -> Power { max(@body.power, @tail.stretch().power) }
+pub inline fn Tree.strictest(self) -> Power {
+  proved require @is_valid()
+
+  claim result == strictest_of(@items())
+
+  proof strictest_of_joined(@root.items(), @tail.items)
+  max(@body.power, @tail.stretch().power)
+}
 
 pub simd fn Tree.placement(self, index: Size) -> Placement {
+  proved require @is_valid() and index < @count
+
+  claim result.index == index and is_placed(result, @items(), 0, 0)
+
   simd512.enable()
   (leaf, first, start) = @descend(:index(index))
-  leaf.placement(index - first, first, start)
+  placement = leaf.placement(index - first, first, start)
+  proof placed_in_part(placement, leaf.items, @items(), first, start)
+  placement
 }
 
 // Returns the placement of the first item that ends after the offset. The offset is either in that
 // item or in the padding before it.
 pub simd fn Tree.first_ending_after(self, offset: Bytes) -> Placement {
+  proved require @is_valid() and offset < @end
+
+  claim is_placed(result, @items(), 0, 0)
+  claim result.offset - result.padding <= offset < result.offset + result.size
+
   simd512.enable()
   (leaf, first, start) = @descend(:offset(offset))
-  leaf.search(offset, first, start)
+  placement = leaf.search(offset, first, start)
+  proof placed_in_part(placement, leaf.items, @items(), first, start)
+  placement
 }
 
 pub simd fn Tree.value(self, index: Size) -> read T {
+  proved require @is_valid() and index < @count
+
+  claim identical(result, @items()[index].value)
+
   simd512.enable()
-  (leaf, first, _) = @descend(:index(index))
+  (leaf, first, _start) = @descend(:index(index))
+  proof inside_part(leaf.items, @items(), first, _start, index - first)
   leaf.value_at(index - first)
 }
 
@@ -58,6 +98,12 @@ type Target = index(Size) | offset(Bytes)
 
 // Returns the leaf that has the target, with its first index and its start.
 inline fn Tree.descend(self, target: Target) -> (read Leaf<T>, Int, Bytes) {
+  proved require @is_valid() and target.is_in(@items(), 0, 0)
+
+  claim result.0.is_valid() and lies_at(result.0.items, @items(), result.1, result.2)
+  claim target.is_in(result.0.items, result.1, result.2)
+
+  proof body_and_tail(@root.items(), @tail.items)
   is_in_body = match target {
     :index(index) => index < @body_count
     :offset(offset) => offset < @body.size
@@ -67,6 +113,10 @@ inline fn Tree.descend(self, target: Target) -> (read Leaf<T>, Int, Bytes) {
 
   var nodes: read Nodes<T> = @root, slot = 0, first = 0, start = 0
   loop {
+    invariant nodes.is_valid() and 0 <= slot < nodes.size()
+    invariant lies_at(nodes.parts()[slot], @items(), first, start)
+    invariant target.is_in(nodes.parts()[slot], first, start)
+
     match nodes {
       :leaves(leaves) => {
         // Asking for the whole leaf saves this call, or one near it, a second trip to memory.
@@ -81,6 +131,8 @@ inline fn Tree.descend(self, target: Target) -> (read Leaf<T>, Int, Bytes) {
             branch.directory.search<T>(offset, start, proof_only(branch.children.parts()))
         }
 
+        proof part_lies_at(branch.children.parts(), @items(), first, start, slot)
+        proof one_more_part(branch.children.parts(), slot, start)
         first += branch.directory.first(slot)
         start = branch.start_of(slot, start)
         nodes = branch.children
@@ -91,28 +143,57 @@ inline fn Tree.descend(self, target: Target) -> (read Leaf<T>, Int, Bytes) {
 
 // Visits the items whose indexes are in `from..to`, in order.
 pub fn Tree.each<T: Owned, E>(self, from: Size, to: Size, visit: fn(Placement, T) fails E) fails E {
+  proved require @is_valid()
+
   if from < min(to, @body_count) { @root.each(0, from, to, 0, 0, visit) }
   if to > @body_count { @tail.each(from, to, @body_count, @body.size, visit) }
 }
 
 pub fn Tree.edit_value(edit self, index: Size, change: fn(edit T)) {
+  proved require @is_valid() and index < @count
+
+  claim @is_valid() and differ_in_value(@items(), (old self).items(), index)
+
+  spec body = @root.items()
   if index < @body_count {
     @root.edit_value(0, index, change)
   } else {
     @tail.edit_value(index - @body_count, change)
   }
+
+  proof same_shapes_have_one_summary(@root.items(), body, body.size)
+  proof values_take_no_room(@items(), (old self).items(), index)
 }
 
 // Returns where the items from an index on would end if those before them ended at `start`, or none
 // if that's past the largest Int.
 pub fn Tree.checked_end_from(self, index: Size, start: Bytes) -> Bytes? {
+  proved require @is_valid() and index <= @count
+
+  claim is_checked_end(result, @items()[index..], start)
+
+  proof if index < @body_count {
+    prove identical(@items()[index..], @root.items()[index..] + @tail.items)
+    end_of_joined(@root.items()[index..], @tail.items, start)
+  } else {
+    prove identical(@items()[index..], @tail.items[index - @body_count..])
+  }
+
   if index >= @body_count { return @tail.checked_end_from(index - @body_count, start) }
   @tail.checked_end_from(0, try @root.checked_end_from(0, index, start))
 }
 
 // The caller has to have checked that the items will still fit in an Int.
 pub simd fn Tree.push(edit self, take item: Item<T>) {
+  spec after = (old self).items() + [old item]
+
+  proved require @is_valid() and fits(after)
+
+  claim @is_valid() and identical(@items(), after)
+
   simd512.enable()
+  proof end_of_one_more(after, @count, 0)
+  proof shape_is_exact(item.stretch(), @end)
   @end = item.stretch().end_from(@end)
   @count += 1
   @tail.push(item)
@@ -120,12 +201,22 @@ pub simd fn Tree.push(edit self, take item: Item<T>) {
 }
 
 fn Tree.move_tail_to_body(edit self) {
+  proved require @has_body() and @tail.is_valid()
+
+  claim @has_body() and @tail.is_valid() and identical(@items(), (old self).items())
+  claim @count == old @count and @end == old @end
+
   @note_body(@root.push(replace(edit @tail, Leaf<T>.of([], [], proof_only([])))))
   if @root.size() > 1 { @regroup_root() }
 }
 
 // Makes one node again of a root that's full or has two, by adding a level if need be.
 fn Tree.regroup_root(edit self) {
+  proved require @root.is_valid() and @root.size() > 0
+
+  claim @has_body() and identical(@root.items(), (old self).root.items())
+  claim @count == old @count and @end == old @end and identical(@tail, old @tail)
+
   if @root.is_full(0) or @root.is_sparse(0) { @root.regroup(0) }
   if @root.size() > 1 {
     @root = :branches([Branch.of(replace(edit @root, :leaves([])))])
@@ -140,11 +231,23 @@ inline fn Tree.note_body(edit self, body: Summary) {
 
 // The caller has to have checked that the items will still fit in an Int.
 pub fn Tree.insert(edit self, index: Size, take item: Item<T>) -> List<Move> {
+  spec change = Request<T>.insert(old item).change_to((old self).items(), index)
+
+  proved require @is_valid() and index <= @count and fits(change.after)
+
+  claim @has_had(change, result)
+
   var removed: Item<T>? = none
   @change(index, :insert(item), edit removed)
 }
 
 pub fn Tree.remove(edit self, index: Size) -> (Item<T>, List<Move>) {
+  spec change = Request<T>.remove.change_to((old self).items(), index)
+
+  proved require @is_valid() and index < @count and fits(change.after)
+
+  claim @has_had(change, result.1) and identical(result.0, change.before[index])
+
   var removed: Item<T>? = none
   moves = @change(index, :remove, edit removed)
   (removed else panic("an edit reaches one leaf"), moves)
@@ -152,6 +255,12 @@ pub fn Tree.remove(edit self, index: Size) -> (Item<T>, List<Move>) {
 
 // The caller has to have checked that the items will still fit in an Int.
 pub fn Tree.resize(edit self, index: Size, size: Bytes) -> List<Move> {
+  spec change = Request<T>.resize(size).change_to((old self).items(), index)
+
+  proved require @is_valid() and index < @count and fits(change.after)
+
+  claim @has_had(change, result)
+
   var removed: Item<T>? = none
   @change(index, :resize(size), edit removed)
 }
@@ -163,11 +272,25 @@ simd fn Tree.change(
   take request: Request<T>,
   edit removed: Item<T>?,
 ) -> List<Move> {
+  spec change = (old request).change_to((old self).items(), index)
+
+  proved require @is_valid() and request.is_within(index, @count) and fits(change.after)
+
+  claim @has_had(change, result)
+  claim if request is :remove {
+    removed is some(item) and identical(item, change.before[index])
+  }
+
   simd512.enable()
+  spec (body, tail) = (@root.items(), @tail.items)
   added = request.added()
-  var ripple = Ripple<T>.new(proof_only(request.change_to(@items(), index)))
+  var ripple = Ripple<T>.new(proof_only(change))
+  proof body_and_tail(body, tail)
   if index < @body_count {
+    proof request.changes_middle([], body, tail, index)
     @note_body(@root.change(0, index, 0, 0, request, edit removed, edit ripple))
+    proof body_and_tail(@root.items(), tail)
+    prove identical(@items(), change.after)
     @tail.spread(@body_count, @body.size, edit ripple)
     if added > 0 and @root.is_full(0) {
       @regroup_root()
@@ -175,10 +298,14 @@ simd fn Tree.change(
       @root = branches.remove(0).children
     }
   } else {
+    proof request.changes_middle(body, tail, [], index - @body_count)
     @tail.change(index, @body_count, @body.size, request, edit removed, edit ripple)
+    prove identical(@items(), change.after)
     if @tail.count() >= pushed_items { @move_tail_to_body() }
   }
 
+  prove @has_body() and @tail.is_valid() and identical(@items(), change.after)
+  prove ripple.is_at(change.after.size)
   @count += added
   @end += ripple.shift
   ripple.finish(@count, @end)
@@ -187,15 +314,15 @@ simd fn Tree.change(
 // All the items, in order.
 pub spec fn Tree.items(self) -> [Item<T>] { @root.items() + @tail.items }
 
-// Whether every node has the counts and summaries of what's in it, and none is full or too empty.
-// Pushes may leave the last node at each depth sparse.
+// Whether every node has the counts and summaries of what's in it.
 pub spec fn Tree.is_valid(self) -> Bool {
-  @root.is_valid()
-    and @tail.is_valid()
-    and @tail.count() < pushed_items
-    and @root.size() <= 1
-    and @body_count == @root.summaries().sum(root => root.count)
-    and @body == (@root.summaries().first()?.stretch else Stretch {})
-    and @count == @body_count + @tail.count()
-    and @end == @tail.stretch().exact_end(@body.size)
+  @has_body() and @tail.is_valid() and @count == @items().size and @end == end_of(@items(), 0)
+}
+
+// Whether the tree is as a change leaves it, and these are that change's moves.
+pub spec fn Tree.has_had(self, change: Change<T>, moves: [Move]) -> Bool {
+  @is_valid()
+    and identical(@items(), change.after)
+    and change.has_moves(moves)
+    and change.needs_each(moves)
 }

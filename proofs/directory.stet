@@ -481,3 +481,37 @@ proof fn Directory.has_settled_all<T: Owned>(self, parts: Parts<T>, shift: Int) 
   @knows_child(parts, width - 1)
   joined_slack_extends(@slack, @strictest[width - 1], 0, 0)
 }
+
+pub proof fn Directory.ignores_values<T: Owned>(
+  self,
+  parts: Parts<T>,
+  was: Parts<T>,
+  changed: Int,
+) {
+  require @describes(was),
+    differ_at(parts, was, changed),
+    have_same_shapes(parts[changed], was[changed])
+
+  claim @describes(parts)
+
+  @knows_each_slot(was)
+  prove every slot in 0..width { @has_prefix(parts, slot) } by {
+    same_shapes_before(parts, was, changed, slot)
+    same_shapes_have_one_summary(items_before(parts, slot), items_before(was, slot), @firsts[slot])
+  }
+
+  same_shapes_before(parts, was, changed, width)
+  same_shapes_have_one_summary(joined(parts), joined(was), joined(was).size)
+  same_shapes_have_one_summary(parts[changed], was[changed], was[changed].size)
+  details = @details[changed]
+  same_shapes_have_one_summary(
+    parts[changed],
+    was[changed],
+    min(details.front_count, was[changed].size),
+  )
+  unfold details.is_of(was[changed])
+  unfold details.is_of(parts[changed])
+  prove @has_child(parts, changed)
+  @is_complete(parts)
+  @keeps_powers(parts, was, changed)
+}

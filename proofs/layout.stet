@@ -123,3 +123,17 @@ pub proof fn inside_part<T: Owned>(
   ends_are_in_order(items, 0, first + index, 0)
   later_start_ends_later(part[..index], 0, start)
 }
+
+pub proof fn placed_in_part<T: Owned>(
+  at: Placement,
+  part: [Item<T>],
+  items: [Item<T>],
+  first: Int,
+  start: Int,
+) {
+  require lies_at(part, items, first, start), is_placed(at, part, first, start)
+
+  claim is_placed(at, items, 0, 0)
+
+  inside_part(part, items, first, start, at.index - first)
+}

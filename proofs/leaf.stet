@@ -101,3 +101,22 @@ proof fn same_ends<T: Owned>(a: [Item<T>], b: [Item<T>], count: Int) {
     prove identical(a[..index], b[..index])
   }
 }
+
+pub proof fn range_of_entries<T: Owned>(
+  shapes: [Stretch],
+  values: [T],
+  items: [Item<T>],
+  cut: Int,
+) {
+  spec end = values.size
+
+  require 0 <= cut <= end <= items.size,
+    are_shapes_of(shapes, items),
+    are_values_of(values, items[..end])
+
+  claim are_shapes_of(shapes[cut..end], items[cut..end])
+  claim are_values_of(values[cut..], items[cut..end]) and are_values_of(values[..cut], items[..cut])
+
+  unfold are_shapes_of(shapes, items)
+  unfold are_values_of(values, items[..end])
+}

@@ -1,7 +1,10 @@
 // A branch's items, as the parts that its children have.
 
 import ../item { Item }
-import ../layout { end_of, end_of_joined, fits, inside_part, later_start_ends_later, lies_at }
+import ../layout {
+  differ_in_value, have_same_shapes, end_of, end_of_joined, fits, inside_part,
+  later_start_ends_later, lies_at,
+}
 import ../stretch { Bytes, agree, joined_slack_agrees, low_bits_of }
 import ../summary { slack_is_small, slack_of, slack_of_joined, strictest_of, strictest_of_joined }
 
@@ -188,4 +191,107 @@ pub proof fn slack_of_one_more_part<T: Owned>(word: Bytes, parts: Parts<T>, slot
   slack_of_joined(earlier, items)
   slack_is_small(earlier)
   joined_slack_agrees(word, slack_of(earlier), strictest_of(earlier), n, strictest_of(items))
+}
+
+pub proof fn rest_begins_in_part<T: Owned>(parts: Parts<T>, slot: Int, index: Int, start: Int) {
+  spec inner = index - items_before(parts, slot).size
+
+  require 0 <= slot < parts.size, 0 <= inner < parts[slot].size
+
+  claim index < joined(parts).size
+    and end_of(joined(parts)[index..], start)
+      == end_of(joined(parts[slot + 1..]), end_of(parts[slot][inner..], start))
+
+  around_part(parts, slot)
+  prove identical(joined(parts)[index..], parts[slot][inner..] + joined(parts[slot + 1..]))
+  end_of_joined(parts[slot][inner..], joined(parts[slot + 1..]), start)
+}
+
+pub proof fn rest_after_part<T: Owned>(parts: Parts<T>, slot: Int, start: Int) {
+  require 0 <= slot < parts.size
+
+  claim end_of(joined(parts[slot..]), start)
+    == end_of(joined(parts[slot + 1..]), end_of(parts[slot], start))
+
+  prove identical(parts[slot..], [parts[slot]] + parts[slot + 1..])
+
+  parts_join([parts[slot]], parts[slot + 1..])
+  end_of_joined(parts[slot], joined(parts[slot + 1..]), start)
+}
+
+pub proof fn one_value_changed<T: Owned>(now: Parts<T>, was: Parts<T>, slot: Int, index: Int) {
+  require differ_at(now, was, slot)
+  require differ_in_value(now[slot], was[slot], index - items_before(was, slot).size)
+
+  claim differ_in_value(joined(now), joined(was), index) and have_same_shapes(now[slot], was[slot])
+
+  one_part_changed(now, was, slot)
+}
+
+pub proof fn same_shapes_before<T: Owned>(now: Parts<T>, was: Parts<T>, changed: Int, slot: Int) {
+  require differ_at(now, was, changed), have_same_shapes(now[changed], was[changed]), slot >= 0
+  decreases slot
+
+  claim have_same_shapes(items_before(now, slot), items_before(was, slot))
+
+  if slot > 0 {
+    same_shapes_before(now, was, changed, slot - 1)
+    one_more_part(now, slot - 1, 0)
+    one_more_part(was, slot - 1, 0)
+  }
+}
+
+pub proof fn range_splits<T: Owned>(parts: Parts<T>, from: Int, middle: Int, to: Int) {
+  require 0 <= from <= middle <= to <= parts.size
+
+  claim identical(joined(parts[from..to]), joined(parts[from..middle]) + joined(parts[middle..to]))
+
+  prove identical(parts[from..to], parts[from..middle] + parts[middle..to])
+
+  parts_join(parts[from..middle], parts[middle..to])
+}
+
+pub proof fn range_is_replaced<T: Owned>(parts: Parts<T>, from: Int, to: Int, groups: Parts<T>) {
+  require 0 <= from <= to <= parts.size, identical(joined(groups), joined(parts[from..to]))
+
+  claim identical(joined(parts[..from] + groups + parts[to..]), joined(parts))
+
+  range_splits(parts, 0, from, to)
+  range_splits(parts, 0, to, parts.size)
+  parts_join(parts[..from], groups)
+  parts_join(parts[..from] + groups, parts[to..])
+}
+
+// A push adds some items to the last part, and may divide it in two.
+pub proof fn last_parts_changed<T: Owned>(now: Parts<T>, was: Parts<T>, added: [Item<T>]) {
+  spec last = was.size - 1
+
+  require 0 < was.size <= now.size <= was.size + 1,
+    every slot in 0..last { identical(now[slot], was[slot]) }
+  require identical(now[last] + part_at(now, last + 1), was[last] + added)
+
+  claim identical(joined(now), joined(was) + added)
+
+  same_parts_before(now, was, last)
+  one_more_part(was, last, 0)
+  one_more_part(now, last, 0)
+  one_more_part(now, last + 1, 0)
+}
+
+pub proof fn last_part_is_as_strict<T: Owned>(now: Parts<T>, was: Parts<T>, added: [Item<T>]) {
+  spec last = was.size - 1
+
+  require 0 < was.size <= now.size <= was.size + 1,
+    every slot in 0..last { identical(now[slot], was[slot]) }
+  require identical(joined(now), joined(was) + added)
+
+  claim strictest_of(items_before(now, last + 1))
+    == max(strictest_of(items_before(now, last)), strictest_of(now[last]))
+  claim strictest_of(was[last])
+    <= max(strictest_of(items_before(now, last + 1)), strictest_of(part_at(now, last + 1)))
+
+  strictest_of_joined(joined(was), added)
+  one_more_part(was, last, 0)
+  one_more_part(now, last, 0)
+  one_more_part(now, last + 1, 0)
 }

@@ -79,3 +79,19 @@ internal spec fn Ripple.awaits(
     and lies_at(items, @change.before, first, start)
     and request.is_within(index - first, items.size)
 }
+
+// Whether a node's items have had the edit, and the ripple has been taken across them.
+internal spec fn Ripple.has_followed(
+  self,
+  request: Request<T>,
+  index: Size,
+  was: [Item<T>],
+  now: [Item<T>],
+  first: Int,
+  removed: Item<T>?,
+) -> Bool {
+  identical(now, request.change_to(was, index).after)
+    and @is_at(first + now.size)
+    and (request is not :remove
+      or (removed is some(item) and index < was.size and identical(item, was[index])))
+}

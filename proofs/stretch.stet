@@ -253,6 +253,7 @@ pub proof fn shift_keeps_low_bits(
   high: Power,
 ) {
   require shifted == n - shift, high <= shift.trailing_zeros()
+  require Int.min_value() <= min(n, shifted), max(n, shifted) <= Int.max_value()
 
   claim agree(word, shifted, low, high) == agree(word, n, low, high)
 
