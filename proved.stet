@@ -1,55 +1,161 @@
-// This file is only here for its proofs. They're about harm that a caller must never come to by
-// following an edit's moves. They hold for any moves that satisfy `has_moves`, which every edit
-// claims, though for now those claims are only tested.
+// This file is only here for its proofs. They're about harm that a caller must never come to, so
+// they make the calls that a caller would.
 
+part proofs/proved
+
+import ./aligned { Bytes, Item, Move, Sequence, TooLarge }
 import ./change { Change, is_forward, is_reported }
-import ./layout { end_before, end_of_range, offset_of }
-import ./ripple { Move }
+import ./item { stricter_is_larger }
+import ./layout { end_of, end_of_one_more, end_of_range, ends_are_in_order, offset_of }
 
-// Copying a move never overwrites the bytes that a later one has yet to copy.
-pub proof fn no_move_overwrites_a_later_one(change: Change<Int>, moves: [Move], i: Int, j: Int) {
-  require change.has_moves(moves), 0 <= i < j < moves.size
+// After an insert and its copies, the buffer has every other item's bytes at its new offset.
+pub fn insert_and_copy(
+  edit layout: Sequence<Int>,
+  edit buffer: List<u8>,
+  index: Size,
+  item: Item<Int>,
+) fails TooLarge {
+  spec before = (old layout).items()
 
-  claim are_apart(moves[i].new_offset, moves[i].size, moves[j].old_offset, moves[j].size)
+  require index <= layout.count(), buffer.size == layout.end()
 
-  moves_keep_their_order(change, moves, i, j)
-  (low, high) = if is_forward(moves[0]) { (moves[j], moves[i]) } else { (moves[i], moves[j]) }
-  end_of_range(change.after, low.index + low.count, high.index)
+  claim if succeeds {
+    every other, kept in before {
+      have_same_bytes(
+        buffer,
+        offset_of(layout.items(), if other < index { other } else { other + 1 }),
+        old buffer,
+        offset_of(before, other),
+        kept.size,
+      )
+    }
+  }
+
+  moves = layout.insert(index, item)
+  spec change = Change { before, after: layout.items(), first: index + 1 }
+  copy_moves(edit buffer, moves, layout.end(), proof_only(change))
+  proof items_are_in_buffer(before)
+  proof items_are_in_buffer(change.after)
 }
 
-// Copying a move never overwrites the new place of an item that isn't its own. That covers the
-// items that stayed, and those that were already copied.
-pub proof fn no_move_lands_on_another_item(change: Change<Int>, move: Move, index: Int) {
-  require change.is_valid(), change.has_move(move)
-  require 0 <= index < change.after.size, not is_reported(index, [move])
+// The same goes for a resize, and the item itself keeps as many of its bytes as it has room for.
+pub fn resize_and_copy(edit layout: Sequence<Int>, edit buffer: List<u8>, index: Size, size: Bytes)
+    fails TooLarge {
+  spec before = (old layout).items()
 
-  claim are_apart(
-    move.new_offset,
-    move.size,
-    offset_of(change.after, index),
-    change.after[index].size,
-  )
+  require index < layout.count(), buffer.size == layout.end()
 
-  if index < move.index {
-    end_of_range(change.after, index + 1, move.index)
-  } else {
-    end_of_range(change.after, move.index + move.count, index)
+  claim if succeeds {
+    every other, kept in before {
+      have_same_bytes(
+        buffer,
+        offset_of(layout.items(), other),
+        old buffer,
+        offset_of(before, other),
+        if other == index { min(kept.size, size) } else { kept.size },
+      )
+    }
+  }
+
+  moves = layout.resize(index, size)
+  spec change = Change { before, after: layout.items(), first: index + 1 }
+  copy_moves(edit buffer, moves, layout.end(), proof_only(change))
+  proof items_are_in_buffer(before)
+  proof items_are_in_buffer(change.after)
+}
+
+pub fn remove_and_copy(edit layout: Sequence<Int>, edit buffer: List<u8>, index: Size) {
+  spec before = (old layout).items()
+
+  require index < layout.count(), buffer.size == layout.end()
+
+  claim every other, kept in before {
+    other == index
+      or have_same_bytes(
+        buffer,
+        offset_of(layout.items(), if other < index { other } else { other - 1 }),
+        old buffer,
+        offset_of(before, other),
+        kept.size,
+      )
+  }
+
+  (_, moves) = layout.remove(index)
+  spec change = Change { before, after: layout.items(), first: index }
+  copy_moves(edit buffer, moves, layout.end(), proof_only(change))
+  proof items_are_in_buffer(before)
+  proof items_are_in_buffer(change.after)
+}
+
+// Whether two ranges of some size are inside their buffers, and have the same bytes.
+spec fn have_same_bytes(a: [u8], a_offset: Int, b: [u8], b_offset: Int, size: Int) -> Bool {
+  0 <= a_offset <= a.size - size
+    and 0 <= b_offset <= b.size - size
+    and every k in 0..size { a[a_offset + k] == b[b_offset + k] }
+}
+
+// This is the loop in README.md.
+fn copy_moves(edit buffer: List<u8>, moves: [Move], end: Bytes, change: ProofOnly<Change<Int>>) {
+  proved require change.has_moves(moves)
+    and buffer.size == end_of(change.before, 0)
+    and end == end_of(change.after, 0)
+
+  claim buffer.size == end
+  claim every index, item in change.after {
+    carries(buffer, offset_of(change.after, index), old buffer, source_of(change, index), item.size)
+  }
+
+  buffer.grow_to(max(buffer.size, end), 0)
+  for copied, move in moves {
+    invariant buffer.size == max(old buffer.size, end)
+    invariant every index, item in change.after {
+      carries(
+        buffer,
+        place_of(change, moves, copied, index),
+        old buffer,
+        source_of(change, index),
+        item.size,
+      )
+    }
+
+    spec was = buffer
+    proof move_is_in_buffer(change, move)
+    prove max(move.old_offset, move.new_offset) + move.size <= buffer.size
+    buffer.copy_items(move.old_offset, move.new_offset, move.size)
+    prove every index, item in change.after {
+      carries(
+        buffer,
+        place_of(change, moves, copied + 1, index),
+        old buffer,
+        source_of(change, index),
+        item.size,
+      )
+    } by {
+      copy_carries_or_spares(change, moves, copied, index)
+    }
+  }
+
+  buffer.truncate(end)
+  prove every index, item in change.after {
+    carries(buffer, offset_of(change.after, index), old buffer, source_of(change, index), item.size)
+  } by {
+    every_item_arrives(change, moves, index)
+    item_is_in_buffer(change.after, index)
   }
 }
 
-proof fn moves_keep_their_order(change: Change<Int>, moves: [Move], i: Int, j: Int) {
-  require change.has_moves(moves), 0 <= i < j < moves.size
-  decreases j
+// An edit has at most one move for each different alignment, however many items move.
+pub proof fn moves_are_few(change: Change<Int>, moves: [Move]) {
+  require change.has_moves(moves), change.needs_each(moves)
 
-  claim if is_forward(moves[0]) {
-    moves[j].index + moves[j].count <= moves[i].index
-  } else {
-    moves[i].index + moves[i].count <= moves[j].index
+  claim moves.size <= 63
+  claim every j in 0..moves.size {
+    every i in 0..j {
+      change.after[moves[i].index].alignment != change.after[moves[j].index].alignment
+    }
+  } by {
+    alignments_rise(change, moves, i, j)
   }
 
-  if i < j - 1 { moves_keep_their_order(change, moves, i, j - 1) }
-}
-
-spec fn are_apart(offset: Int, size: Int, other_offset: Int, other_size: Int) -> Bool {
-  offset + size <= other_offset or other_offset + other_size <= offset
+  if moves.size > 0 { alignments_rise(change, moves, 0, moves.size - 1) }
 }

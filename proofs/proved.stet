@@ -1,0 +1,181 @@
+// Why copying an edit's moves is safe, and why there are few of them.
+
+part of proved
+
+// Copying a move never overwrites the bytes that a later one has yet to copy.
+pub proof fn no_move_overwrites_a_later_one(change: Change<Int>, moves: [Move], i: Int, j: Int) {
+  require change.has_moves(moves), 0 <= i < j < moves.size
+
+  claim are_apart(moves[i].new_offset, moves[i].size, moves[j].old_offset, moves[j].size)
+
+  moves_keep_their_order(change, moves, i, j)
+  (low, high) = if is_forward(moves[0]) { (moves[j], moves[i]) } else { (moves[i], moves[j]) }
+  end_of_range(change.after, low.index + low.count, high.index)
+}
+
+// Copying a move never overwrites the new place of an item that isn't its own. That covers the
+// items that stayed, and those that were already copied.
+pub proof fn no_move_lands_on_another_item(change: Change<Int>, move: Move, index: Int) {
+  require change.is_valid(), change.has_move(move)
+  require 0 <= index < change.after.size, not is_reported(index, [move])
+
+  claim are_apart(
+    move.new_offset,
+    move.size,
+    offset_of(change.after, index),
+    change.after[index].size,
+  )
+
+  if index < move.index {
+    end_of_range(change.after, index + 1, move.index)
+  } else {
+    end_of_range(change.after, move.index + move.count, index)
+  }
+}
+
+proof fn moves_keep_their_order(change: Change<Int>, moves: [Move], i: Int, j: Int) {
+  require change.has_moves(moves), 0 <= i < j < moves.size
+  decreases j
+
+  claim if is_forward(moves[0]) {
+    moves[j].index + moves[j].count <= moves[i].index
+  } else {
+    moves[i].index + moves[i].count <= moves[j].index
+  }
+
+  if i < j - 1 { moves_keep_their_order(change, moves, i, j - 1) }
+}
+
+spec fn are_apart(offset: Int, size: Int, other_offset: Int, other_size: Int) -> Bool {
+  offset + size <= other_offset or other_offset + other_size <= offset
+}
+
+// Where an item's bytes are before any copy. The edited item, and those before it, stay put.
+spec fn source_of(change: Change<Int>, index: Int) -> Int {
+  offset_of(change.after, index) - if index < change.first { 0 } else { change.shift(index) }
+}
+
+// Where they are once some of the moves have been copied.
+spec fn place_of(change: Change<Int>, moves: [Move], copied: Int, index: Int) -> Int {
+  opaque
+
+  claim if copied <= 0 { result == source_of(change, index) }
+
+  has_moved = any i in 0..min(copied, moves.size) { names(moves[i], index) }
+  if has_moved { offset_of(change.after, index) } else { source_of(change, index) }
+}
+
+spec fn names(move: Move, index: Int) -> Bool { move.index <= index < move.index + move.count }
+
+proof fn move_holds_item(change: Change<Int>, move: Move, index: Int) {
+  spec offset = offset_of(change.after, index)
+
+  require change.has_move(move), names(move, index)
+
+  claim move.new_offset <= offset
+    and offset + change.after[index].size <= move.new_offset + move.size
+  claim source_of(change, index) == offset - move.new_offset + move.old_offset
+
+  unfold change.has_move(move)
+  end_of_one_more(change.after, index, 0)
+  end_of_one_more(change.after, move.index, 0)
+  ends_are_in_order(change.after, index + 1, move.index + move.count, 0)
+  if move.index < index { ends_are_in_order(change.after, move.index + 1, index, 0) }
+}
+
+proof fn move_is_in_buffer(change: Change<Int>, move: Move) {
+  spec end = move.index + move.count
+
+  require change.is_valid(), change.has_move(move)
+
+  claim move.new_offset + move.size <= end_of(change.after, 0)
+  claim move.old_offset + move.size <= end_of(change.before, 0)
+
+  unfold change.has_move(move)
+  change.ends_of(end - 1)
+  ends_are_in_order(change.after, 0, end, 0)
+  ends_are_in_order(change.before, 0, change.old_index(end), 0)
+}
+
+// The next copy either carries an item to its new offset, or doesn't touch it.
+proof fn copy_carries_or_spares(change: Change<Int>, moves: [Move], copied: Int, index: Int) {
+  spec move = moves[copied]
+  spec was = place_of(change, moves, copied, index)
+  spec now = place_of(change, moves, copied + 1, index)
+  spec size = change.after[index].size
+
+  require change.has_moves(moves), 0 <= copied < moves.size, 0 <= index < change.after.size
+
+  claim if names(move, index) {
+    now - move.new_offset == was - move.old_offset
+      and move.new_offset <= now
+      and now + size <= move.new_offset + move.size
+  } else {
+    now == was and are_apart(move.new_offset, move.size, was, size)
+  }
+
+  unfold place_of(change, moves, copied, index)
+  unfold place_of(change, moves, copied + 1, index)
+  if names(move, index) {
+    move_holds_item(change, move, index)
+    prove every i in 0..copied { not names(moves[i], index) } by {
+      moves_keep_their_order(change, moves, i, copied)
+    }
+  } else {
+    no_move_lands_on_another_item(change, move, index)
+    if moves.find_where(other => names(other, index)) is some(later) and later > copied {
+      move_holds_item(change, moves[later], index)
+      no_move_overwrites_a_later_one(change, moves, copied, later)
+    }
+  }
+}
+
+proof fn every_item_arrives(change: Change<Int>, moves: [Move], index: Int) {
+  require change.has_moves(moves), 0 <= index < change.after.size
+
+  claim place_of(change, moves, moves.size, index) == offset_of(change.after, index)
+
+  unfold place_of(change, moves, moves.size, index)
+}
+
+proof fn alignments_rise(change: Change<Int>, moves: [Move], i: Int, j: Int) {
+  spec a = change.after[moves[i].index].power()
+  spec b = change.after[moves[j].index].power()
+
+  require change.has_moves(moves), change.needs_each(moves), 0 <= i <= j < moves.size
+  decreases j
+
+  claim if is_forward(moves[0]) { a >= b + (j - i) } else { b >= a + (j - i) }
+
+  if i < j {
+    alignments_rise(change, moves, i, j - 1)
+    stricter_is_larger(change.after[moves[j].index], change.after[moves[j - 1].index])
+    stricter_is_larger(change.after[moves[j - 1].index], change.after[moves[j].index])
+  }
+}
+
+// Whether each byte of a range that was in the old buffer is now at another offset.
+spec fn carries(buffer: [u8], offset: Int, was: [u8], source: Int, size: Int) -> Bool {
+  every k in 0..size {
+    if 0 <= source + k < was.size {
+      0 <= offset + k < buffer.size and buffer[offset + k] == was[source + k]
+    }
+  }
+}
+
+proof fn item_is_in_buffer(items: [Item<Int>], index: Int) {
+  require 0 <= index < items.size
+
+  claim 0 <= offset_of(items, index) <= end_of(items, 0) - items[index].size
+
+  end_of_one_more(items, index, 0)
+  ends_are_in_order(items, 0, index + 1, 0)
+}
+
+proof fn items_are_in_buffer(items: [Item<Int>]) {
+  claim every index, item in items {
+    0 <= offset_of(items, index) <= end_of(items, 0) - item.size
+  } by {
+    item_is_in_buffer(items, index)
+  }
+}
