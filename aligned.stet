@@ -134,6 +134,7 @@ pub fn Sequence.push(edit self, take item: Item<T>) fails TooLarge {
   proof end_of_one_more(after, @count(), 0)
   proof shape_is_exact(item.stretch(), @end())
   if item.stretch().checked_end_from(@end()) is none { fail TooLarge {} }
+  @check_count()
   @tree.push(item)
 }
 
@@ -158,6 +159,7 @@ pub fn Sequence.insert(edit self, index: Size, take item: Item<T>) -> List<Move>
     @check_room(index, item.stretch().checked_end_from(@end_before(index)))
   }
 
+  @check_count()
   @tree.insert(index, item)
 }
 
@@ -209,6 +211,13 @@ fn Sequence.has_ample_room(self, size: Bytes, alignment: Alignment) -> Bool {
 
   (@end() | size | alignment) < 1 << 61 and @tree.strictest() < 61
 }
+
+// Memory runs out long before the count could pass the largest Size, but a proof doesn't know that.
+inline fn Sequence.check_count(self) {
+  if @count() == 1 << 56 { too_many_items() }
+}
+
+fn too_many_items() -> never { panic("a sequence can't have more than 2^56 items") }
 
 // Fails unless the items from an index on would fit after a new end, which is none if it doesn't.
 fn Sequence.check_room(self, index: Size, new_end: Bytes?) fails TooLarge {

@@ -20,10 +20,20 @@ fn Nodes.is_sparse(self, at: Int) -> Bool {
 }
 
 // Adds a leaf after all the others, and returns the summary of the last of these nodes.
-simd fn Nodes.push(edit self, take leaf: Leaf<T>) -> Summary {
+simd fn Nodes.push(edit self, take leaf: Leaf<T>, height: ProofOnly<Size>) -> Summary {
   spec before = (old self).parts()
 
-  proved require @is_valid() and leaf.is_valid()
+  proved require @is_valid() and leaf.is_valid() and leaf.count() == pushed_items
+  proved require if height == 0 { self is :leaves(_) } else { @is_balanced(height) and @size() > 0 }
+
+  claim if height == 0 {
+    self is :leaves(_)
+      and @size() == before.size + 1
+      and @entries(before.size) == pushed_items
+      and every at in 0..before.size { @entries(at) == (old self).entries(at) }
+  } else {
+    @is_balanced(height)
+  }
 
   claim @is_valid() and identical(@items(), joined(before) + leaf.items)
   claim max(before.size, 1) <= @size() <= before.size + 1 and result.is_of(@parts()[@size() - 1])
@@ -39,7 +49,10 @@ simd fn Nodes.push(edit self, take leaf: Leaf<T>) -> Summary {
       leaves[leaves.size - 1].summary()
     }
     :branches(branches) => {
-      if branches[branches.size - 1].push(leaf) is some(next) { branches.push(next) }
+      if branches[branches.size - 1].push(leaf, proof_only(height - 1)) is some(next) {
+        branches.push(next)
+      }
+
       proof last_parts_changed(branch_parts(branches), before, added)
       branches[branches.size - 1].summary()
     }
@@ -47,23 +60,25 @@ simd fn Nodes.push(edit self, take leaf: Leaf<T>) -> Summary {
 }
 
 // Adds a leaf after all the others. If that overfills the branch, it returns one to follow it.
-inline fn Branch.push(edit self, take leaf: Leaf<T>) -> Branch<T>? {
+inline fn Branch.push(edit self, take leaf: Leaf<T>, height: ProofOnly<Size>) -> Branch<T>? {
   spec items = (old self).children.items() + (old leaf).items
 
-  proved require @is_valid() and leaf.is_valid()
+  proved require @is_sound(height) and leaf.is_valid() and leaf.count() == pushed_items
 
-  claim @is_valid()
+  claim @is_sound(height)
   claim match result {
-    some(next) => next.is_valid() and identical(@children.items() + next.children.items(), items)
+    some(next) =>
+      next.is_sound(height) and identical(@children.items() + next.children.items(), items)
     none => identical(@children.items(), items)
   }
 
   spec was = @children.parts()
   spec added = leaf.items
   slot = @children.size() - 1
-  child = @children.push(leaf)
+  child = @children.push(leaf, height)
   spec parts = @children.parts()
-  proof if slot >= 0 { last_part_is_as_strict(parts, was, added) }
+  proof last_part_is_as_strict(parts, was, added)
+  prove @children.is_balanced(height)
   if @children.size() == slot + 1 {
     @directory.set_last<T>(slot, child, proof_only(parts), proof_only(was))
   } else if @children.size() < usual_children + 2 {
@@ -73,7 +88,7 @@ inline fn Branch.push(edit self, take leaf: Leaf<T>) -> Branch<T>? {
     @directory.set_last<T>(slot + 1, child, proof_only(parts), proof_only(fewer))
   } else {
     // The new branch gets two children, so that a sparse one always has a sibling to join.
-    rest = @children.split_off(@children.size() - 2)
+    rest = @children.split_off(@children.size() - 2, height)
     @update_directory()
     return Branch.of(rest)
   }
@@ -82,9 +97,13 @@ inline fn Branch.push(edit self, take leaf: Leaf<T>) -> Branch<T>? {
 }
 
 // Shares the entries of a node and its neighbors evenly, among as few nodes as leave some room.
-fn Nodes.regroup(edit self, at: Int) {
-  proved require @is_valid() and 0 <= at < @size()
+fn Nodes.regroup(edit self, at: Int, height: ProofOnly<Size>) {
+  proved require @is_valid() and 0 <= at < @size() and @is_balanced_but(height, at)
+  proved require @size() >= 2 or @entries(at) >= 2
 
+  claim @is_balanced(height) and 1 <= @size() <= (old self).size() + 1
+  claim if (old self).entries(at) == (old self).limit() { @size() >= 2 }
+  claim if (old self).entries(at) < (old self).limit() / 4 + 1 { @size() <= (old self).size() }
   claim @is_valid() and identical(@items(), (old self).items())
 
   (from, to) = (max(at - 1, 0), min(at + 2, @size()))
@@ -95,13 +114,17 @@ fn Nodes.regroup(edit self, at: Int) {
       for slot in from..to { leaves[slot].prefetch_values(0) }
       regroup_leaves(edit leaves, from, to)
     }
-    :branches(branches) => regroup_branches(edit branches, from, to)
+    :branches(branches) => regroup_branches(edit branches, from, to, proof_only(height - 1))
   }
 }
 
 fn regroup_leaves<T: Owned>(edit leaves: List<Leaf<T>>, from: Size, to: Size) {
-  proved require from < to <= leaves.size and are_valid_leaves(leaves)
+  spec was = Nodes<T>.leaves(old leaves)
 
+  proved require from < to <= leaves.size and are_valid_leaves(leaves) and was.can_share(from, to)
+
+  claim every leaf in leaves { 2 <= leaf.count() <= powers.width - 2 }
+  claim leaves.size == was.size() - (to - from) + was.entries_in(from, to).ceil_div(shared_items)
   claim are_valid_leaves(leaves)
     and identical(joined(leaf_parts(leaves)), joined(leaf_parts(old leaves)))
 
@@ -110,7 +133,7 @@ fn regroup_leaves<T: Owned>(edit leaves: List<Leaf<T>>, from: Size, to: Size) {
   shapes.reserve((to - from) * powers.width)
   values.reserve((to - from) * powers.width)
   for slot in from..to {
-    invariant leaves.size == parts.size
+    invariant leaves.size == parts.size and values.size == was.entries_in(from, slot)
     invariant every k in 0..leaves.size {
       from <= k < slot or identical(leaves[k], (old leaves)[k])
     }
@@ -135,17 +158,24 @@ inline fn leaves_of<T: Owned>(
   take all_values: List<T>,
   items: ProofOnly<List<Item<T>>>,
 ) -> List<Leaf<T>> {
-  proved require are_shapes_of(shapes, items) and are_values_of(all_values, items)
+  proved require are_shapes_of(shapes, items)
+    and are_values_of(all_values, items)
+    and items.size >= 2
 
+  claim result.size == items.size.ceil_div(shared_items)
+    and every leaf in result { 2 <= leaf.count() <= shared_items }
   claim are_valid_leaves(result) and identical(joined(leaf_parts(result)), items)
 
   var values = all_values, groups = List<Leaf<T>>()
   for left in reverse 0..values.size.ceil_div(shared_items) {
-    invariant values.size <= items.size and (left > 0 or values.size == 0)
+    invariant values.size <= items.size and 2 * left <= values.size <= shared_items * left
+    invariant groups.size + left == items.size.ceil_div(shared_items)
+    invariant every leaf in groups { 2 <= leaf.count() <= shared_items }
     invariant are_values_of(values, items[..values.size])
     invariant are_valid_leaves(groups)
       and identical(joined(leaf_parts(groups)), items[values.size..])
 
+    proof share_is_fair(values.size, left + 1, shared_items)
     (cut, end) = (values.size * left / (left + 1), values.size)
     proof range_of_entries(shapes, values, items, cut)
     spec later = leaf_parts(groups)
@@ -160,10 +190,22 @@ inline fn leaves_of<T: Owned>(
   groups
 }
 
-fn regroup_branches<T: Owned>(edit branches: List<Branch<T>>, from: Size, to: Size) {
-  proved require from < to <= branches.size and are_valid_branches(branches)
+fn regroup_branches<T: Owned>(
+  edit branches: List<Branch<T>>,
+  from: Size,
+  to: Size,
+  height: ProofOnly<Size>,
+) {
+  spec was = Nodes<T>.branches(old branches)
 
-  claim are_valid_branches(branches)
+  proved require from < to <= branches.size
+    and are_valid_branches(branches)
+    and was.can_share(from, to)
+  proved require every branch in branches { branch.children.is_balanced(height) }
+
+  claim every branch in branches { branch.is_sound(height) }
+  claim branches.size
+    == was.size() - (to - from) + was.entries_in(from, to).ceil_div(usual_children)
   claim identical(joined(branch_parts(branches)), joined(branch_parts(old branches)))
 
   spec parts = branch_parts(branches)
@@ -171,32 +213,38 @@ fn regroup_branches<T: Owned>(edit branches: List<Branch<T>>, from: Size, to: Si
   for slot in from + 1..to {
     invariant identical(branches, (old branches)[..from] + (old branches)[slot..])
     invariant children.is_valid() and identical(children.items(), joined(parts[from..slot]))
+    invariant children.is_balanced(height) and children.size() == was.entries_in(from, slot)
 
-    children.append(branches.remove(from).children)
+    children.append(branches.remove(from).children, height)
     proof range_splits(parts, from, slot, slot + 1)
   }
 
-  groups = branches_of(children)
+  groups = branches_of(children, height)
   spec group_parts = branch_parts(groups)
   branches.replace_range(from, from, groups)
   prove identical(branch_parts(branches), parts[..from] + group_parts + parts[to..])
   proof range_is_replaced(parts, from, to, group_parts)
 }
 
-fn branches_of<T: Owned>(take all_children: Nodes<T>) -> List<Branch<T>> {
+fn branches_of<T: Owned>(take all_children: Nodes<T>, height: ProofOnly<Size>) -> List<Branch<T>> {
   proved require all_children.is_valid()
+    and all_children.is_balanced(height)
+    and all_children.size() >= 2
 
-  claim are_valid_branches(result) and identical(joined(branch_parts(result)), all_children.items())
+  claim result.size == all_children.size().ceil_div(usual_children)
+    and every branch in result { branch.is_sound(height) }
+  claim identical(joined(branch_parts(result)), all_children.items())
 
-  spec items = all_children.items()
+  spec (items, count) = (all_children.items(), all_children.size().ceil_div(usual_children))
   var children = all_children, groups = List<Branch<T>>()
   for left in reverse 0..children.size().ceil_div(usual_children) {
-    invariant children.is_valid()
-      and are_valid_branches(groups)
-      and (left > 0 or children.size() == 0)
+    invariant children.is_valid() and children.is_balanced(height)
+    invariant 2 * left <= children.size() <= usual_children * left
+    invariant groups.size + left == count and every branch in groups { branch.is_sound(height) }
     invariant identical(children.items() + joined(branch_parts(groups)), items)
 
-    group = Branch.of(children.split_off(children.size() * left / (left + 1)))
+    proof share_is_fair(children.size(), left + 1, usual_children)
+    group = Branch.of(children.split_off(children.size() * left / (left + 1), height))
     spec (first, later) = (group.children.items(), branch_parts(groups))
     groups.insert(0, group)
     prove identical(branch_parts(groups), [first] + later)
@@ -235,9 +283,10 @@ fn Nodes.shrink_to_fit(edit self) {
   }
 }
 
-fn Nodes.split_off(edit self, at: Int) -> Nodes<T> {
-  proved require @is_valid()
+fn Nodes.split_off(edit self, at: Int, height: ProofOnly<Size>) -> Nodes<T> {
+  proved require @is_valid() and @is_balanced(height) and 0 <= at <= @size()
 
+  claim @is_balanced(height) and result.is_balanced(height)
   claim @is_valid()
     and result.is_valid()
     and identical(@items() + result.items(), (old self).items())
@@ -253,9 +302,13 @@ fn Nodes.split_off(edit self, at: Int) -> Nodes<T> {
   rest
 }
 
-fn Nodes.append(edit self, take cousins: Nodes<T>) {
-  proved require @is_valid() and cousins.is_valid()
+fn Nodes.append(edit self, take cousins: Nodes<T>, height: ProofOnly<Size>) {
+  proved require @is_valid()
+    and cousins.is_valid()
+    and @is_balanced(height)
+    and cousins.is_balanced(height)
 
+  claim @is_balanced(height)
   claim @is_valid() and identical(@items(), (old self).items() + cousins.items())
   claim @size() == (old self).size() + cousins.size()
 

@@ -95,11 +95,13 @@ fn Nodes.each<T: Owned, E>(
   }
 }
 
-fn Nodes.edit_value(edit self, at: Int, index: Size, change: fn(edit T)) {
+fn Nodes.edit_value(edit self, at: Int, index: Size, change: fn(edit T), height: ProofOnly<Size>) {
   spec was = (old self).parts()
 
-  proved require @is_valid() and index < part_at(was, at).size
+  proved require @is_valid() and @is_level(height) and index < part_at(was, at).size
 
+  claim every other in 0..was.size { @entries(other) == (old self).entries(other) }
+  claim @limit() == (old self).limit() and @is_level(height)
   claim @is_valid()
     and differ_at(@parts(), was, at)
     and differ_in_value(@parts()[at], was[at], index)
@@ -110,7 +112,12 @@ fn Nodes.edit_value(edit self, at: Int, index: Size, change: fn(edit T)) {
       edit branch = branches[at]
       spec before = branch.children.parts()
       slot = branch.slot_of(index)
-      branch.children.edit_value(slot, index - branch.directory.first(slot), change)
+      branch.children.edit_value(
+        slot,
+        index - branch.directory.first(slot),
+        change,
+        proof_only(height - 1),
+      )
       proof one_value_changed(branch.children.parts(), before, slot, index)
       proof branch.directory.ignores_values(branch.children.parts(), before, slot)
     }
@@ -157,17 +164,23 @@ inline fn Nodes.change(
   take request: Request<T>,
   edit removed: Item<T>?,
   edit ripple: Ripple<T>,
+  height: ProofOnly<Size>,
 ) -> Summary {
   spec was = (old self).parts()
 
   proved require @is_valid()
     and 0 <= at < was.size
     and ripple.awaits(request, index, was[at], first, start)
-  proved require index - first < was[at].size
+  proved require index - first < was[at].size and @is_level(height) and @entries(at) < @limit()
+  proved require height == 0 or @is_sound(at)
 
   claim @is_valid() and differ_at(@parts(), was, at) and result.is_of(@parts()[at])
   claim ripple.has_followed(request, index - first, was[at], @parts()[at], first, removed)
   claim identical(ripple.change, old ripple.change)
+  claim @is_level(height) and @entries(at) <= @limit()
+  claim every other in 0..was.size { other == at or @entries(other) == (old self).entries(other) }
+  claim if request.added() <= 0 { @entries(at) < @limit() }
+  claim if (old self).is_sound(at) { may_be_left(@entries(at), @limit(), request.added()) }
 
   match edit self {
     :leaves(leaves) => {
@@ -178,7 +191,7 @@ inline fn Nodes.change(
     }
     :branches(branches) => {
       edit branch = branches[at]
-      branch.change(index, first, start, request, edit removed, edit ripple)
+      branch.change(index, first, start, request, edit removed, edit ripple, proof_only(height - 1))
       branch.summary()
     }
   }
@@ -192,12 +205,15 @@ simd fn Branch.change(
   take request: Request<T>,
   edit removed: Item<T>?,
   edit ripple: Ripple<T>,
+  height: ProofOnly<Size>,
 ) {
   spec items = (old self).children.items()
 
   proved require @is_valid() and ripple.awaits(request, index, items, first, start)
   proved require index - first < items.size
+  proved require @children.is_balanced(height) and 2 <= @children.size() < width - 1
 
+  claim @children.is_balanced(height) and may_be_left(@children.size(), width - 1, request.added())
   claim @is_valid() and identical(ripple.change, old ripple.change)
   claim ripple.has_followed(request, index - first, items, @children.items(), first, removed)
 
@@ -210,13 +226,21 @@ simd fn Branch.change(
   proof request.changes_part(ripple.change, index, items, first, start)
   child_first = first + @directory.first(slot)
   child_start = @start_of(slot, start)
-  child =
-    @children.change(slot, index, child_first, child_start, request, edit removed, edit ripple)
+  child = @children.change(
+    slot,
+    index,
+    child_first,
+    child_start,
+    request,
+    edit removed,
+    edit ripple,
+    height,
+  )
   proof asked.changes_child(@children.parts(), was, slot, index - first)
   @directory.settle(slot, child, added, @children, first, start, edit ripple, proof_only(was))
 
   if (added > 0 and @children.is_full(slot)) or (added < 0 and @children.is_sparse(slot)) {
-    @children.regroup(slot)
+    @children.regroup(slot, height)
     @update_directory()
   }
 }

@@ -3,7 +3,7 @@
 //
 // Below, `first` is the index of a node's first item, and `start` is where the one before it ends.
 
-part balance, nodes, proofs/tree
+part balance, nodes, proofs/balance, proofs/tree
 
 import cpu/simd512
 import ./change { Change }
@@ -16,9 +16,9 @@ import ./layout {
 import ./leaf { Leaf, are_shapes_of, are_values_of, pushed_items, range_of_entries, shared_items }
 import ./powers
 import ./proofs/parts {
-  Parts, differ_at, items_before, joined, last_part_is_as_strict, last_parts_changed, one_more_part,
-  one_value_changed, part_at, part_lies_at, parts_join, range_is_replaced, range_splits,
-  rest_after_part, rest_begins_in_part, same_parts_before,
+  Parts, around_part, differ_at, items_before, joined, last_part_is_as_strict, last_parts_changed,
+  one_more_part, one_value_changed, part_at, part_lies_at, parts_are_in_order, parts_join,
+  range_is_replaced, range_splits, rest_after_part, rest_begins_in_part, same_parts_before,
 }
 import ./request { Request }
 import ./ripple { Move, Ripple }
@@ -37,6 +37,9 @@ pub type Tree<T: Owned> {
   body: Stretch = Stretch {},
   root: Nodes<T> = :leaves([]),
   tail: Leaf<T>,
+
+  // How many levels of branches there are. It's never built.
+  pub readonly height: ProofOnly<Size> = proof_only(0),
 }
 
 pub fn Tree.new() -> Tree<T> {
@@ -156,7 +159,7 @@ pub fn Tree.edit_value(edit self, index: Size, change: fn(edit T)) {
 
   spec body = @root.items()
   if index < @body_count {
-    @root.edit_value(0, index, change)
+    @root.edit_value(0, index, change, @height)
   } else {
     @tail.edit_value(index - @body_count, change)
   }
@@ -187,7 +190,7 @@ pub fn Tree.checked_end_from(self, index: Size, start: Bytes) -> Bytes? {
 pub simd fn Tree.push(edit self, take item: Item<T>) {
   spec after = (old self).items() + [old item]
 
-  proved require @is_valid() and fits(after)
+  proved require @is_valid() and @count < 1 << 56 and fits(after)
 
   claim @is_valid() and identical(@items(), after)
 
@@ -201,25 +204,36 @@ pub simd fn Tree.push(edit self, take item: Item<T>) {
 }
 
 fn Tree.move_tail_to_body(edit self) {
-  proved require @has_body() and @tail.is_valid()
+  proved require @has_body() and @tail.is_valid() and @tail.count() == pushed_items
+  proved require @items().size <= 1 << 56
 
-  claim @has_body() and @tail.is_valid() and identical(@items(), (old self).items())
+  claim @has_body()
+    and @tail.is_valid()
+    and @tail.count() == 0
+    and identical(@items(), (old self).items())
   claim @count == old @count and @end == old @end
 
-  @note_body(@root.push(replace(edit @tail, Leaf<T>.of([], [], proof_only([])))))
+  full = replace(edit @tail, Leaf<T>.of([], [], proof_only([])))
+  @note_body(@root.push(full, @height))
   if @root.size() > 1 { @regroup_root() }
 }
 
 // Makes one node again of a root that's full or has two, by adding a level if need be.
 fn Tree.regroup_root(edit self) {
-  proved require @root.is_valid() and @root.size() > 0
+  proved require @root.is_valid()
+    and @root.is_balanced_but(@height, 0)
+    and @root.items().size <= 1 << 56
+  proved require @root.size() == 2 or (@root.size() == 1 and @root.entries(0) == @root.limit())
 
   claim @has_body() and identical(@root.items(), (old self).root.items())
   claim @count == old @count and @end == old @end and identical(@tail, old @tail)
 
-  if @root.is_full(0) or @root.is_sparse(0) { @root.regroup(0) }
+  if @root.is_full(0) or @root.is_sparse(0) { @root.regroup(0, @height) }
   if @root.size() > 1 {
+    proof @root.has_many_items(@height, 0)
+    proof around_part(@root.parts(), 0)
     @root = :branches([Branch.of(replace(edit @root, :leaves([])))])
+    @height = proof_only(@height + 1)
   }
 
   @note_body(@root.summary(0))
@@ -233,7 +247,7 @@ inline fn Tree.note_body(edit self, body: Summary) {
 pub fn Tree.insert(edit self, index: Size, take item: Item<T>) -> List<Move> {
   spec change = Request<T>.insert(old item).change_to((old self).items(), index)
 
-  proved require @is_valid() and index <= @count and fits(change.after)
+  proved require @is_valid() and index <= @count < 1 << 56 and fits(change.after)
 
   claim @has_had(change, result)
 
@@ -275,6 +289,7 @@ simd fn Tree.change(
   spec change = (old request).change_to((old self).items(), index)
 
   proved require @is_valid() and request.is_within(index, @count) and fits(change.after)
+  proved require change.after.size <= 1 << 56
 
   claim @has_had(change, result)
   claim if request is :remove {
@@ -288,7 +303,7 @@ simd fn Tree.change(
   proof body_and_tail(body, tail)
   if index < @body_count {
     proof request.changes_middle([], body, tail, index)
-    @note_body(@root.change(0, index, 0, 0, request, edit removed, edit ripple))
+    @note_body(@root.change(0, index, 0, 0, request, edit removed, edit ripple, @height))
     proof body_and_tail(@root.items(), tail)
     prove identical(@items(), change.after)
     @tail.spread(@body_count, @body.size, edit ripple)
@@ -296,6 +311,7 @@ simd fn Tree.change(
       @regroup_root()
     } else if added < 0 and edit @root is :branches(branches) and branches[0].children.size() == 1 {
       @root = branches.remove(0).children
+      @height = proof_only(@height - 1)
     }
   } else {
     proof request.changes_middle(body, tail, [], index - @body_count)
@@ -314,9 +330,13 @@ simd fn Tree.change(
 // All the items, in order.
 pub spec fn Tree.items(self) -> [Item<T>] { @root.items() + @tail.items }
 
-// Whether every node has the counts and summaries of what's in it.
+// Whether every node has the counts and summaries of what's in it, and none is full or too empty.
 pub spec fn Tree.is_valid(self) -> Bool {
-  @has_body() and @tail.is_valid() and @count == @items().size and @end == end_of(@items(), 0)
+  @has_body()
+    and @tail.is_valid()
+    and @tail.count() < pushed_items
+    and @count == @items().size
+    and @end == end_of(@items(), 0)
 }
 
 // Whether the tree is as a change leaves it, and these are that change's moves.

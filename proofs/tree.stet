@@ -45,6 +45,7 @@ spec fn Branch.is_valid(self) -> Bool {
 spec fn Tree.has_body(self) -> Bool {
   @root.is_valid()
     and @root.size() <= 1
+    and @has_sound_root()
     and @body_count == @root.items().size
     and summarizes(@body, @root.items())
 }
