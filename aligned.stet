@@ -47,6 +47,8 @@ pub fn Sequence.new() -> Sequence<T> {
 // Returns the number of items.
 pub fn Sequence.count(self) -> Size {
   claim result == @items().size
+  claim never panics
+  claim terminates
 
   @tree.count
 }
@@ -54,6 +56,8 @@ pub fn Sequence.count(self) -> Size {
 // Returns where the last item ends, which is the size that a buffer for them all has to have.
 pub fn Sequence.end(self) -> Bytes {
   claim result == end_of(@items(), 0)
+  claim never panics
+  claim terminates
 
   @tree.end
 }
@@ -62,6 +66,8 @@ pub fn Sequence.offset(self, index: Size) -> Bytes {
   require index < @count()
 
   claim result == offset_of(@items(), index)
+  claim never panics
+  claim terminates
 
   @tree.placement(index).offset
 }
@@ -70,6 +76,8 @@ pub fn Sequence.placement(self, index: Size) -> Placement {
   require index < @count()
 
   claim result.index == index and is_placed(result, @items(), 0, 0)
+  claim never panics
+  claim terminates
 
   @tree.placement(index)
 }
@@ -78,6 +86,8 @@ pub fn Sequence.value(self, index: Size) -> read T {
   require index < @count()
 
   claim identical(result, @items()[index].value)
+  claim never panics
+  claim terminates
 
   @tree.value(index)
 }
@@ -99,6 +109,9 @@ pub fn Sequence.find(self, offset: Int) -> Found {
       result is :item(at) and at.index == index
     }
   }
+
+  claim never panics
+  claim terminates
 
   proof items_are_in_order(@items())
   if not 0 <= offset < @end() { return :outside }
@@ -130,6 +143,8 @@ pub fn Sequence.push(edit self, take item: Item<T>) fails TooLarge {
 
   claim if succeeds { identical(@items(), after) } else { identical(self, old self) }
   claim fails == (end_of(after, 0) > Int.max_value())
+  claim never panics except [too_many_items, "deep recursion"]
+  claim terminates
 
   proof end_of_one_more(after, @count(), 0)
   proof shape_is_exact(item.stretch(), @end())
@@ -153,6 +168,8 @@ pub fn Sequence.insert(edit self, index: Size, take item: Item<T>) -> List<Move>
   claim fails == (end_of(after, 0) > Int.max_value())
   claim if succeeds { change.has_moves(result) and change.leaves_first(index) }
   claim if succeeds { change.needs_each(result) }
+  claim never panics except [too_many_items, "deep recursion"]
+  claim terminates
 
   proof end_after_insert(@items(), index, item)
   if not @has_ample_room(item.size, item.alignment) {
@@ -174,6 +191,8 @@ pub fn Sequence.resize(edit self, index: Size, size: Bytes) -> List<Move> fails 
   claim fails == (end_of(after, 0) > Int.max_value())
   claim if succeeds { change.has_moves(result) and change.leaves_first(index + 1) }
   claim if succeeds { change.needs_each(result) }
+  claim never panics except ["deep recursion"]
+  claim terminates
 
   proof end_after_resize(@items(), index, size)
   if not @has_ample_room(size, 1) { @check_room(index + 1, @offset(index).checked_add(size)) }
@@ -190,6 +209,8 @@ pub fn Sequence.remove(edit self, index: Size) -> (Item<T>, List<Move>) {
   claim identical(result.0, before[index]) and identical(@items(), change.after)
   claim change.has_moves(result.1) and change.leaves_first(index)
   claim change.needs_each(result.1)
+  claim never panics except ["deep recursion"]
+  claim terminates
 
   proof removal_fits(before, index)
   @tree.remove(index)

@@ -24,6 +24,7 @@ simd fn Nodes.push(edit self, take leaf: Leaf<T>, height: ProofOnly<Size>) -> Su
   spec before = (old self).parts()
 
   proved require @is_valid() and leaf.is_valid() and leaf.count() == pushed_items
+  proved require fits_at(joined(before) + leaf.items, 0, 0)
   proved require if height == 0 { self is :leaves(_) } else { @is_balanced(height) and @size() > 0 }
 
   claim if height == 0 {
@@ -49,6 +50,8 @@ simd fn Nodes.push(edit self, take leaf: Leaf<T>, height: ProofOnly<Size>) -> Su
       leaves[leaves.size - 1].summary()
     }
     :branches(branches) => {
+      proof one_more_part(before, before.size - 1, 0)
+      proof halves_fit(items_before(before, before.size - 1), before[before.size - 1] + added)
       if branches[branches.size - 1].push(leaf, proof_only(height - 1)) is some(next) {
         branches.push(next)
       }
@@ -63,6 +66,7 @@ simd fn Nodes.push(edit self, take leaf: Leaf<T>, height: ProofOnly<Size>) -> Su
 inline fn Branch.push(edit self, take leaf: Leaf<T>, height: ProofOnly<Size>) -> Branch<T>? {
   spec items = (old self).children.items() + (old leaf).items
 
+  proved require fits_at(items, 0, 0)
   proved require @is_sound(height) and leaf.is_valid() and leaf.count() == pushed_items
 
   claim @is_sound(height)
@@ -83,12 +87,14 @@ inline fn Branch.push(edit self, take leaf: Leaf<T>, height: ProofOnly<Size>) ->
     @directory.set_last<T>(slot, child, proof_only(parts), proof_only(was))
   } else if @children.size() < usual_children + 2 {
     spec fewer = parts[..slot + 1]
+    proof parts_fit(parts, 0, slot + 1)
     proof same_parts_before(fewer, parts, slot + 1)
     @directory.set_last<T>(slot, @children.summary(slot), proof_only(fewer), proof_only(was))
     @directory.set_last<T>(slot + 1, child, proof_only(parts), proof_only(fewer))
   } else {
     // The new branch gets two children, so that a sparse one always has a sibling to join.
     rest = @children.split_off(@children.size() - 2, height)
+    proof halves_fit(@children.items(), rest.items())
     @update_directory()
     return Branch.of(rest)
   }
@@ -99,7 +105,7 @@ inline fn Branch.push(edit self, take leaf: Leaf<T>, height: ProofOnly<Size>) ->
 // Shares the entries of a node and its neighbors evenly, among as few nodes as leave some room.
 fn Nodes.regroup(edit self, at: Int, height: ProofOnly<Size>) {
   proved require @is_valid() and 0 <= at < @size() and @is_balanced_but(height, at)
-  proved require @size() >= 2 or @entries(at) >= 2
+  proved require (@size() >= 2 or @entries(at) >= 2) and fits_at(@items(), 0, 0)
 
   claim @is_balanced(height) and 1 <= @size() <= (old self).size() + 1
   claim if (old self).entries(at) == (old self).limit() { @size() >= 2 }
@@ -107,6 +113,7 @@ fn Nodes.regroup(edit self, at: Int, height: ProofOnly<Size>) {
   claim @is_valid() and identical(@items(), (old self).items())
 
   (from, to) = (max(at - 1, 0), min(at + 2, @size()))
+  proof parts_fit(@parts(), from, to)
   match edit self {
     :leaves(leaves) => {
       // The caller goes on to read every leaf's summary.
@@ -122,6 +129,8 @@ fn regroup_leaves<T: Owned>(edit leaves: List<Leaf<T>>, from: Size, to: Size) {
   spec was = Nodes<T>.leaves(old leaves)
 
   proved require from < to <= leaves.size and are_valid_leaves(leaves) and was.can_share(from, to)
+
+  proved require fits_at(joined(leaf_parts(leaves)[from..to]), 0, 0)
 
   claim every leaf in leaves { 2 <= leaf.count() <= powers.width - 2 }
   claim leaves.size == was.size() - (to - from) + was.entries_in(from, to).ceil_div(shared_items)
@@ -162,6 +171,8 @@ inline fn leaves_of<T: Owned>(
     and are_values_of(all_values, items)
     and items.size >= 2
 
+  proved require fits_at(items, 0, 0) and items.size <= 3 * powers.width
+
   claim result.size == items.size.ceil_div(shared_items)
     and every leaf in result { 2 <= leaf.count() <= shared_items }
   claim are_valid_leaves(result) and identical(joined(leaf_parts(result)), items)
@@ -177,6 +188,7 @@ inline fn leaves_of<T: Owned>(
 
     proof share_is_fair(values.size, left + 1, shared_items)
     (cut, end) = (values.size * left / (left + 1), values.size)
+    proof range_fits(items, cut, end)
     proof range_of_entries(shapes, values, items, cut)
     spec later = leaf_parts(groups)
     groups.insert(
@@ -201,6 +213,7 @@ fn regroup_branches<T: Owned>(
   proved require from < to <= branches.size
     and are_valid_branches(branches)
     and was.can_share(from, to)
+  proved require fits_at(joined(branch_parts(branches)[from..to]), 0, 0)
   proved require every branch in branches { branch.children.is_balanced(height) }
 
   claim every branch in branches { branch.is_sound(height) }
@@ -231,6 +244,8 @@ fn branches_of<T: Owned>(take all_children: Nodes<T>, height: ProofOnly<Size>) -
     and all_children.is_balanced(height)
     and all_children.size() >= 2
 
+  proved require fits_at(all_children.items(), 0, 0) and all_children.size() <= 3 * width
+
   claim result.size == all_children.size().ceil_div(usual_children)
     and every branch in result { branch.is_sound(height) }
   claim identical(joined(branch_parts(result)), all_children.items())
@@ -244,7 +259,10 @@ fn branches_of<T: Owned>(take all_children: Nodes<T>, height: ProofOnly<Size>) -
     invariant identical(children.items() + joined(branch_parts(groups)), items)
 
     proof share_is_fair(children.size(), left + 1, usual_children)
-    group = Branch.of(children.split_off(children.size() * left / (left + 1), height))
+    proof halves_fit(children.items(), joined(branch_parts(groups)))
+    share = children.split_off(children.size() * left / (left + 1), height)
+    proof halves_fit(children.items(), share.items())
+    group = Branch.of(share)
     spec (first, later) = (group.children.items(), branch_parts(groups))
     groups.insert(0, group)
     prove identical(branch_parts(groups), [first] + later)
@@ -255,7 +273,7 @@ fn branches_of<T: Owned>(take all_children: Nodes<T>, height: ProofOnly<Size>) -
 }
 
 fn Branch.of(take children: Nodes<T>) -> Branch<T> {
-  proved require children.is_valid()
+  proved require children.is_valid() and children.size() < width and fits_at(children.items(), 0, 0)
 
   claim result.is_valid() and identical(result.children, children)
 
@@ -267,6 +285,8 @@ fn Branch.of(take children: Nodes<T>) -> Branch<T> {
 // Children are added or dropped too seldom for their list to need spare room.
 fn Branch.update_directory(edit self) {
   proved require @children.is_valid()
+    and @children.size() < width
+    and fits_at(@children.items(), 0, 0)
 
   claim @is_valid() and identical(@children, old @children)
 

@@ -3,7 +3,7 @@
 part proofs/change
 
 import ./item { Item }
-import ./layout { end_before, end_of_one_more, ends_are_in_order, fits, lies_at, offset_of }
+import ./layout { end_before, end_of_one_more, ends_are_in_order, fits_at, lies_at, offset_of }
 import ./ripple { Move }
 import ./stretch { aligned, shift_is_rounded, shift_passes }
 

@@ -4,7 +4,10 @@ part proofs/directory
 
 import masks
 import ./item { Item }
-import ./layout { have_same_shapes, end_of, fits, inside_part, lies_at, shift_passes_through }
+import ./layout {
+  have_same_shapes, end_of, ends_are_in_order, fits, fits_at, inside_part, lies_at,
+  shift_passes_through,
+}
 import ./proofs/parts {
   Parts, around_part, differ_at, has_slack_before, items_before, joined, later_parts_follow,
   one_more_part, part_at, part_fits, part_lies_at, parts_are_in_order, same_parts_before,
@@ -53,7 +56,7 @@ inline fn Details.of<T: Owned>(child: Summary, items: ProofOnly<List<Item<T>>>) 
   claim result.is_of(items)
 
   (slack, front) = (child.stretch.slack, child.front)
-  proof if front.stretch.power != child.stretch.power { slack_of_prefix(items, front.count) }
+  proof if 0 <= front.count <= items.size { slack_of_prefix(items, front.count) }
   details = if u32.of(front.stretch.size) is some(front_size)
       and u16.of(front.count) is some(front_count) {
     Details { slack, front_size, front_count, front_power: front.stretch.power }
@@ -72,6 +75,7 @@ inline fn Details.front(self) -> Stretch {
 pub simd fn Directory.of<T: Owned>(children: [Summary], parts: ProofOnly<Parts<T>>) -> Directory {
   require children.size < width
 
+  proved require fits_at(joined(parts), 0, 0)
   proved require children.size == parts.size
     and every slot, child in children { child.is_of(parts[slot]) }
 
@@ -89,8 +93,10 @@ pub simd fn Directory.of<T: Owned>(children: [Summary], parts: ProofOnly<Parts<T
     if child.stretch.power > before.power { directory.peak = slot }
     directory.powers[slot] = child.stretch.power
     directory.details[slot] = Details.of<T>(child, proof_only(part_at(parts, slot)))
-    through = before.then(child.stretch)
     proof one_more_part(parts, slot, 0)
+    proof parts_are_in_order(parts, slot + 1, width, 0)
+    proof summary_is_exact(child.stretch, part_at(parts, slot), before.size)
+    through = before.then(child.stretch)
     proof summaries_join(
       before,
       items_before(parts, slot),
@@ -114,6 +120,7 @@ pub inline fn Directory.summary<T: Owned>(self, parts: ProofOnly<Parts<T>>) -> S
 
   claim result.is_of(joined(parts))
 
+  proof @front_fits(parts)
   details = @details[@peak]
   front = Front {
     count: @firsts[@peak] + details.front_count,
@@ -146,10 +153,11 @@ pub inline fn Directory.start_of<T: Owned>(
   start: Bytes,
   parts: ProofOnly<Parts<T>>,
 ) -> Bytes {
-  proved require @describes(parts)
+  proved require @describes(parts) and end_of(joined(parts), start) <= Int.max_value()
 
   claim result == end_of(items_before(parts, slot), start)
 
+  proof parts_are_in_order(parts, slot, width, start)
   before = @before(slot)
   proof @knows_slot(parts, slot)
   proof summary_is_exact(before, items_before(parts, slot), start)
@@ -191,17 +199,24 @@ pub inline fn Directory.search<T: Owned>(
   start: Bytes,
   parts: ProofOnly<Parts<T>>,
 ) -> Slot {
-  proved require @describes(parts) and start <= offset < end_of(joined(parts), start)
+  proved require @describes(parts)
+    and start <= offset < end_of(joined(parts), start) <= Int.max_value()
 
   claim result < parts.size and @first(result) == items_before(parts, result).size
   claim end_of(items_before(parts, result), start) <= offset
   claim offset < end_of(items_before(parts, result + 1), start)
 
   // The children are shifted by about as much as the start, so the guess is seldom off.
+  proof @knows_slot(parts, 0)
   var slot = min(last_up_to(@starts, offset - start), width - 2)
-  while @start_of(slot, start, parts) > offset { slot -= 1 }
+  while @start_of(slot, start, parts) > offset {
+    invariant 0 <= slot < width - 1
+
+    slot -= 1
+  }
+
   while @start_of(slot + 1, start, parts) <= offset {
-    invariant end_of(items_before(parts, slot), start) <= offset
+    invariant 0 <= slot < width - 1 and end_of(items_before(parts, slot), start) <= offset
 
     slot += 1
   }
@@ -226,6 +241,7 @@ pub inline fn Directory.set_last<T: Owned>(
     and last <= was.size <= parts.size
     and parts.size == last + 1
     and parts.size < width
+  proved require fits_at(joined(parts), 0, 0)
   proved require child.is_of(parts[last])
     and every slot in 0..last { identical(parts[slot], was[slot]) }
 
@@ -245,6 +261,7 @@ pub inline fn Directory.set_last<T: Owned>(
   }
 
   before = @before(last)
+  proof summary_is_exact(child.stretch, parts[last], before.size)
   through = before.then(child.stretch)
   proof summaries_join(before, items_before(parts, last), child.stretch, parts[last], through)
   if child.stretch.power != @powers[last] {
@@ -264,6 +281,8 @@ pub inline fn Directory.set_last<T: Owned>(
 
 // Notes that the child in a slot has more items, or fewer.
 inline fn Directory.add_items(edit self, slot: Slot, added: Int) {
+  proved require -1 <= added <= 1 and every count in @firsts { 0 <= count <= 1 << 56 }
+
   claim identical(self, Directory { ..old self, firsts: @firsts })
   claim every k in 0..width {
     @firsts[k] == (old @firsts)[k] + if k > slot { added } else { 0 }
@@ -289,7 +308,8 @@ pub inline fn Directory.settle<T: Owned>(
   spec parts = children.parts()
 
   proved require @describes(was) and differ_at(parts, was, changed) and child.is_of(parts[changed])
-  proved require added == parts[changed].size - was[changed].size and fits(joined(parts))
+  proved require added == parts[changed].size - was[changed].size and -1 <= added <= 1
+  proved require fits_at(joined(parts), 0, 0)
   proved require children.is_valid() and lies_at(joined(parts), ripple.change.after, first, start)
   proved require ripple.is_at(first + items_before(parts, changed + 1).size)
 
@@ -304,6 +324,7 @@ pub inline fn Directory.settle<T: Owned>(
   spec var next = changed + 1
   while limit < @strictest[width - 1] {
     invariant next == slot + 1 and 0 < next <= parts.size
+    decreases width - slot
     invariant limit == min(shift.trailing_zeros(), ripple.tolerance)
     invariant @is_settled_before(parts, next, shift)
       and are_shifts(@starts, shifts, parts, next, shift)
@@ -337,7 +358,8 @@ inline fn Directory.note_child<T: Owned>(
   was: ProofOnly<Parts<T>>,
 ) -> Int {
   proved require @describes(was) and differ_at(parts, was, changed) and child.is_of(parts[changed])
-  proved require added == parts[changed].size - was[changed].size and fits(joined(parts))
+  proved require added == parts[changed].size - was[changed].size and -1 <= added <= 1
+  proved require fits_at(joined(parts), 0, 0)
 
   claim @is_settled_before(parts, changed + 1, result)
   claim every slot in 0..changed + 1 { @starts[slot] == end_of(items_before(parts, slot), 0) }
@@ -346,6 +368,10 @@ inline fn Directory.note_child<T: Owned>(
     @knows_each_slot(was)
     @has_all_bits(was)
     same_parts_before(parts, was, changed)
+    prove every slot in 0..width { @firsts[slot] <= 1 << 56 } by {
+      parts_are_in_order(was, slot, width, 0)
+    }
+
     prove every slot in 0..width {
       items_before(parts, slot).size
         == items_before(was, slot).size + if slot > changed { added } else { 0 }
@@ -362,6 +388,8 @@ inline fn Directory.note_child<T: Owned>(
   @details[changed] = Details.of<T>(child, proof_only(parts[changed]))
   @note_slack(changed, @starts[changed], child.stretch)
   proof summary_is_exact(child.stretch, parts[changed], @starts[changed])
+  proof one_more_part(parts, changed, 0)
+  proof part_fits(parts, changed)
   shift = child.stretch.end_from(@starts[changed]) - @starts[changed + 1]
   proof {
     @keeps_other_bits(unnoted, parts, changed, 0)
@@ -369,7 +397,6 @@ inline fn Directory.note_child<T: Owned>(
     unfold are_details_of(@details, parts)
     prove @knows(parts)
     @bits_give_slack(parts, changed + 1)
-    one_more_part(parts, changed, 0)
     unfold @is_settled_before(parts, changed + 1, shift)
   }
 
@@ -399,6 +426,7 @@ inline fn Directory.settle_child<T: Owned>(
 
   spec unnoted = self
   proof @next_child(parts, slot, shift)
+  proof parts_are_in_order(parts, slot, width, start)
   old_start = @starts[slot]
   later = @padding_of(slot)
   before = Stretch { ..@before(slot), size: old_start + shift }
@@ -431,6 +459,7 @@ inline fn Directory.move_starts<T: Owned>(
   claim @describes(parts)
 
   proof @has_settled_all(parts, shift)
+  prove every slot in 0..width { fits(items_before(parts, slot)) } by { part_fits(parts, slot) }
   @size += shift
   for k in 0..width { @starts[k] = @starts[k] + shifts[k] }
   proof unfold are_starts_of(@starts, parts)
@@ -488,14 +517,14 @@ inline fn Directory.cross<T: Owned>(
   claim ripple.is_at(first + items_before(parts, slot + 1).size)
   claim identical(ripple.change, old ripple.change)
 
-  (child_first, details) = (first + @firsts[slot], @details[slot])
   proof {
     @knows_child(parts, slot)
     one_more_part(parts, slot, 0)
     part_lies_at(parts, after, first, start, slot)
-    unfold details.is_of(parts[slot])
+    unfold @details[slot].is_of(parts[slot])
   }
 
+  (child_first, details) = (first + @firsts[slot], @details[slot])
   if details.front_power > ripple.tolerance {
     return children.spread(slot, child_first, child_start, edit ripple)
   }
@@ -579,6 +608,8 @@ inline fn Directory.padding_of(self, slot: Slot) -> Stretch {
 
 // Works out again the bits that a child adds to the branch's slack, as `Stretch.then` does.
 inline fn Directory.note_slack(edit self, slot: Slot, start: Int, child: Stretch) {
+  proved require start >= 0
+
   claim identical(self, Directory { ..old self, slack: @slack })
   claim agree(@slack, child.slack - start, @strictest[slot], child.power)
   claim agree_outside(@slack, old @slack, @strictest[slot], child.power)
@@ -599,15 +630,16 @@ inline fn fill_from(edit row: [Int; width], slot: Slot, value: Int) {
 
 // Returns the last slot whose number is at most a limit. The first slot has 0.
 inline fn last_up_to(row: [Int; width], limit: Int) -> Slot {
-  claim if is_ascending(row) and row[0] <= limit {
+  proved require row[0] <= limit
+
+  claim if is_ascending(row) {
     row[result] <= limit and (result == width - 1 or row[result + 1] > limit)
   }
 
   first = masks.bitmask_x16(k => row[k] > limit)
   second = masks.bitmask_x16(k => row[k + 16] > limit)
-  proof if is_ascending(row) and row[0] <= limit {
-    masks_count_later_slots(row, limit, first, second)
-  }
+  proof first_slot_is_counted(first, second)
+  proof if is_ascending(row) { masks_count_later_slots(row, limit, first, second) }
 
   width - 1 - first.count_ones() - second.count_ones()
 }

@@ -1,6 +1,6 @@
 // One item, and where it's placed.
 
-import ./stretch { Alignment, Bytes, Power, Stretch, align, power_of }
+import ./stretch { Alignment, Bytes, Power, Stretch, align, aligned, power_of }
 
 // The value is the caller's own, such as a name or an id. The size may be 0.
 pub data Item<T: Owned> { size: Bytes, alignment: Alignment, value: T }
@@ -20,6 +20,8 @@ pub fn Placement.end(self) -> Bytes { @offset + @size }
 
 // Returns an item's placement if the item before it ends at `start`.
 internal inline fn place(index: Size, start: Bytes, size: Bytes, power: Power) -> Placement {
+  proved require aligned(start, power) <= Int.max_value()
+
   offset = align(start, power)
   Placement { index, offset, size, alignment: 1 << Int(power), padding: offset - start }
 }

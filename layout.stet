@@ -40,6 +40,14 @@ pub spec fn is_placed<T: Owned>(at: Placement, items: [Item<T>], first: Int, sta
 
 pub spec fn fits<T: Owned>(items: [Item<T>]) -> Bool { end_of(items, 0) <= Int.max_value() }
 
+// Whether the items' indexes and offsets would all fit, if they began at an index and an offset.
+pub spec fn fits_at<T: Owned>(items: [Item<T>], first: Int, start: Int) -> Bool {
+  0 <= first
+    and first + items.size <= 1 << 56
+    and 0 <= start
+    and end_of(items, start) <= Int.max_value()
+}
+
 pub spec fn with_inserted<T: Owned>(items: [Item<T>], index: Size, item: Item<T>) -> [Item<T>] {
   if index > items.size { items } else { items[..index] + [item] + items[index..] }
 }
@@ -62,11 +70,17 @@ pub spec fn lies_at<T: Owned>(part: [Item<T>], items: [Item<T>], first: Int, sta
   opaque
 
   claim if result {
-    0 <= first and first + part.size <= items.size <= Int.max_value() and start >= 0
+    first + part.size <= items.size and fits_at(part, first, start) and fits_at(items, 0, 0)
+  } by {
+    if result {
+      end_of_range(items, first, first + part.size)
+      ends_are_in_order(items, 0, first + part.size, 0)
+    }
   }
 
   0 <= first
-    and first + part.size <= items.size <= Int.max_value()
+    and first + part.size <= items.size
+    and fits_at(items, 0, 0)
     and identical(items[first..first + part.size], part)
     and start == end_before(items, first)
 }

@@ -11,7 +11,7 @@ import ./change { Change }
 import ./item { Item, Placement, place }
 import ./layout {
   differ_in_value, end_before, end_of, is_checked_end, values_take_no_room, end_of_one_more,
-  ends_are_in_order, inside_part, is_placed, lies_at,
+  ends_are_in_order, fits, fits_at, inside_part, is_placed, lies_at,
 }
 import ./powers { Powers, Slot, width }
 import ./request { Request }
@@ -109,33 +109,45 @@ pub inline fn Leaf.prefetch_values(self, from: Slot) {
 }
 
 pub inline fn Leaf.placement(self, slot: Slot, first: Int, start: Bytes) -> Placement {
-  proved require @is_valid() and slot < @items.size
+  proved require @is_valid() and slot < @items.size and fits_at(@items, first, start)
 
+  claim result.offset + result.size <= Int.max_value()
   claim result.index == first + slot and is_placed(result, @items, first, start)
 
   shape = @shape(slot)
   proof end_of_one_more(@items, slot, start)
+  proof ends_are_in_order(@items, 0, slot + 1, start)
   place(first + slot, @start_of(slot, start), shape.size, shape.power)
 }
 
 // Returns the placement of the first item that ends after the offset.
 pub inline fn Leaf.search(self, offset: Bytes, first: Int, start: Bytes) -> Placement {
-  proved require @is_valid() and start <= offset < end_of(@items, start)
+  proved require @is_valid()
+    and start <= offset < end_of(@items, start)
+    and fits_at(@items, first, start)
 
   claim is_placed(result, @items, first, start)
   claim result.offset - result.padding <= offset < result.offset + result.size
 
   // The last item is shifted by the start as most others are, so the guess is seldom off.
-  shift = @stretch().shift_from(start)
+  stretch = @stretch()
+  proof summary_is_exact(stretch, @items, start)
+  proof @starts.has_each_start(@items)
+  shift = stretch.shift_from(start)
+  spec var low = 0, high = @items.size
   var slot = min(@starts.last_up_to(max(offset - shift, 0)), @count() - 1)
   loop {
-    invariant 0 <= slot < @items.size
+    invariant 0 <= low <= slot < high <= @items.size
+    invariant end_of(@items[..low], start) <= offset < end_of(@items[..high], start)
+    decreases high - low
 
     placement = @placement(slot, first, start)
     proof end_of_one_more(@items, slot, start)
     if placement.end() <= offset {
       slot += 1
+      spec low = slot
     } else if placement.offset - placement.padding > offset {
+      spec high = slot
       slot -= 1
     } else {
       return placement
@@ -152,12 +164,16 @@ pub fn Leaf.each<T: Owned, E>(
   start: Bytes,
   visit: fn(Placement, T) fails E,
 ) fails E {
-  proved require @is_valid()
+  proved require @is_valid() and fits_at(@items, first, start)
 
   from_slot = max(from - first, 0)
   var end = @start_of(from_slot, start)
   for slot in from_slot..min(to - first, @count()) {
+    invariant end == end_of(@items[..min(slot, @items.size)], start)
+
     shape = @shape(slot)
+    proof end_of_one_more(@items, slot, start)
+    proof ends_are_in_order(@items, 0, slot + 1, start)
     placement = place(first + slot, end, shape.size, shape.power)
     visit(placement, @values[slot])
     end = placement.end()
@@ -217,12 +233,13 @@ pub inline fn Leaf.push(edit self, take item: Item<T>) {
 
   spec after = old @items + [old item]
 
-  proved require @is_valid()
+  proved require @is_valid() and @count() < width - 1 and fits(after)
 
   claim @is_valid() and identical(@items, after)
 
   slot = @count()
   before = @stretch()
+  proof next_item_fits(after, slot, before)
   through = before.then(item.stretch())
   proof one_more_item(after, slot, before, through)
   @size = through.size
@@ -248,7 +265,9 @@ pub inline fn Leaf.change(
   edit removed: Item<T>?,
   edit ripple: Ripple<T>,
 ) {
-  proved require @is_valid() and ripple.awaits(request, index, @items, first, start)
+  proved require @is_valid()
+    and not @is_full()
+    and ripple.awaits(request, index, @items, first, start)
 
   claim @is_valid() and identical(ripple.change, old ripple.change)
   claim ripple.has_followed(request, index - first, old @items, @items, first, removed)
@@ -284,6 +303,7 @@ inline fn Leaf.insert(
 
   @prefetch_values(slot)
   before = @before(slot)
+  proof next_item_fits(change.after, slot, before)
   through = before.then(item.stretch())
   proof one_more_item(change.after, slot, before, through)
   @starts.make_room_for(item.stretch(), @items)
@@ -350,6 +370,7 @@ inline fn Leaf.resize(
     summary_of_one_more(change.before, slot)
     summary_of_one_more(change.after, slot)
     end_of_one_more(change.after, slot, 0)
+    ends_are_in_order(change.after, 0, slot + 1, 0)
   }
 
   through = @before(slot + 1)
@@ -374,7 +395,7 @@ pub simd fn Leaf.of(
 ) -> Leaf<T> {
   require shapes.size == values.size, shapes.size < width
 
-  proved require are_shapes_of(shapes, items) and are_values_of(values, items)
+  proved require are_shapes_of(shapes, items) and are_values_of(values, items) and fits(items)
 
   claim result.is_valid() and identical(result.items, items)
 
@@ -393,6 +414,7 @@ pub simd fn Leaf.of(
       leaf.starts.stored(k) == leaf.starts.form_of(end_before(items, k))
     }
 
+    proof next_item_fits(items, slot, before)
     through = before.then(shape)
     proof one_more_item(items, slot, before, through)
     leaf.powers.push(slot, shape.power, before, through, items)
@@ -497,6 +519,7 @@ inline fn Leaf.settle_narrow(
     invariant sweep.is_under_way(@powers) and identical(sweep.change, change)
     invariant ripple.is_at(first + sweep.position()) and identical(ripple.change, old ripple.change)
     invariant every k in 0..width { shifts[k] == shift_at(change, sweep.position(), k) & 0xffff }
+    decreases width - sweep.position()
 
     slot = sweep.slot
     @powers.advance(edit sweep, @starts.narrow_at(slot), first, start, edit ripple)
@@ -533,6 +556,7 @@ simd fn Leaf.settle_wide(
     invariant sweep.is_under_way(@powers) and identical(sweep.change, change)
     invariant ripple.is_at(first + sweep.position()) and identical(ripple.change, old ripple.change)
     invariant every k in 0..width { shifts[k] == shift_at(change, sweep.position(), k) }
+    decreases width - sweep.position()
 
     slot = sweep.slot
     @powers.advance(edit sweep, @starts.at(slot), first, start, edit ripple)
@@ -541,6 +565,8 @@ simd fn Leaf.settle_wide(
 
   proof sweep.has_ended(@powers)
   @size += sweep.shift
+  proof every_end_fits(change.before)
+  proof every_end_fits(change.after)
   @starts.shift_wide(shifts)
 }
 
@@ -558,10 +584,11 @@ inline fn Leaf.before(self, slot: Slot) -> Stretch {
 
 // Returns where the items before a slot end.
 inline fn Leaf.start_of(self, slot: Slot, start: Bytes) -> Bytes {
-  proved require @is_valid()
+  proved require @is_valid() and end_of(@items, start) <= Int.max_value()
 
   claim result == end_of(@items[..min(slot, @items.size)], start)
 
+  proof ends_are_in_order(@items, 0, min(slot, @items.size), start)
   before = @before(slot)
   proof summary_is_exact(before, @items[..min(slot, @items.size)], start)
   before.end_from(start)

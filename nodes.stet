@@ -40,7 +40,7 @@ inline fn Branch.slot_of(self, index: Int) -> Slot {
 
 // Returns where the children before a slot end.
 inline fn Branch.start_of(self, slot: Slot, start: Bytes) -> Bytes {
-  proved require @is_valid()
+  proved require @is_valid() and end_of(@children.items(), start) <= Int.max_value()
 
   claim result == end_of(items_before(@children.parts(), slot), start)
 
@@ -48,7 +48,7 @@ inline fn Branch.start_of(self, slot: Slot, start: Bytes) -> Bytes {
 }
 
 inline fn Nodes.summary(self, at: Int) -> Summary {
-  proved require @is_valid()
+  proved require @is_valid() and 0 <= at < @size()
 
   claim result.is_of(part_at(@parts(), at))
 
@@ -75,7 +75,7 @@ fn Nodes.each<T: Owned, E>(
   start: Bytes,
   visit: fn(Placement, T) fails E,
 ) fails E {
-  proved require @is_valid()
+  proved require @is_valid() and fits_at(part_at(@parts(), at), first, start)
 
   match self {
     :leaves(leaves) => {
@@ -87,6 +87,7 @@ fn Nodes.each<T: Owned, E>(
     :branches(branches) => {
       branch = branches[at]
       for slot in branch.slot_of(max(from - first, 0))..branch.children.size() {
+        proof part_fits_at(branch.children.parts(), first, start, slot)
         child_first = first + branch.directory.first(slot)
         if child_first >= to { return }
         branch.children.each(slot, from, to, child_first, branch.start_of(slot, start), visit)

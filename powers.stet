@@ -115,16 +115,19 @@ pub inline fn Powers.advance<T: Owned>(
   spec old_sweep = sweep
   (slot, power) = (sweep.slot, @at(sweep.slot))
   proof sweep.next_item(self)
+  proof change.ends_fit(index)
   before = Stretch { ..sweep.through, size: old_start + sweep.shift }
   proof summary_is_exact(before, change.after[..index], start)
   proof inside_part(change.after, ripple.change.after, leaf_first, start, index)
+  proof change.ends_of(index)
+  proof change.ends_fit(index + 1)
   proof if power <= ripple.tolerance {
     ripple.skips(change.after, leaf_first, start, index, index + 1)
   }
 
   if power > ripple.tolerance { ripple.reach(first + slot, before.end_from(start), power) }
-  padded = before.then(Stretch { power })
   proof shape_is_exact(Stretch { power }, before.size)
+  padded = before.then(Stretch { power })
   proof summary_of_one_more(change.after, index)
   @note(slot, before, padded)
   shift = padded.size - align(old_start, power)

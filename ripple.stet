@@ -8,7 +8,7 @@ part proofs/ripple
 
 import ./change { Change, is_forward }
 import ./item { Item, stricter_is_larger }
-import ./layout { end_before, end_of, inside_part, lies_at, offset_of }
+import ./layout { end_before, end_of, ends_are_in_order, inside_part, lies_at, offset_of }
 import ./request { Request }
 import ./stretch { Bytes, Power, align, shift_is_rounded }
 
@@ -119,6 +119,8 @@ inline fn Ripple.close_move(edit self, next_index: Size, new_end: Bytes) {
 
   proof unfold @is_at(next_index)
   if @tolerance < 0 { return }
+  proof @change.ends_of(@index)
+  proof ends_are_in_order(@change.after, @index + 1, next_index, 0)
   @moves.push(Move {
     index: @index,
     count: next_index - @index,

@@ -61,6 +61,8 @@ pub inline fn Starts.size_at<T: Owned>(
 
 // Returns the last slot whose start is at an offset or before it.
 pub inline fn Starts.last_up_to(self, offset: Bytes) -> Slot {
+  proved require @stored(0) == 0
+
   if @wide is some(wide) {
     return wide.value.partition_point(start => start <= offset) - 1
   }
@@ -189,6 +191,7 @@ pub inline fn Starts.shift_narrow(edit self, shifts: [u16; width]) {
 
 pub inline fn Starts.shift_wide(edit self, shifts: [Int; width]) {
   proved require @is_wide()
+    and every k in 0..width { 0 <= @stored(k) + shifts[k] <= Int.max_value() }
 
   claim @is_wide()
   claim every k in 0..width { @stored(k) == (old self).stored(k) + shifts[k] }

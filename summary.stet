@@ -25,7 +25,7 @@ pub spec fn Summary.is_of<T: Owned>(self, items: [Item<T>]) -> Bool {
 }
 
 pub spec fn Front.is_of<T: Owned>(self, items: [Item<T>]) -> Bool {
-  @stretch.power == strictest_of(items)
+  (@stretch.power == strictest_of(items) and @stretch.size <= end_of(items, 0))
     or (0 <= @count < items.size
       and summarizes(@stretch, items[..@count])
       and items[@count].power() == strictest_of(items))

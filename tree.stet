@@ -10,15 +10,16 @@ import ./change { Change }
 import ./directory { Directory, Slot, width }
 import ./item { Item, Placement }
 import ./layout {
-  differ_in_value, end_of, end_of_joined, end_of_one_more, fits, values_take_no_room, inside_part,
-  is_checked_end, is_placed, lies_at, placed_in_part,
+  differ_in_value, end_of, end_of_joined, end_of_one_more, fits, fits_at, halves_fit, range_fits,
+  values_take_no_room, inside_part, is_checked_end, is_placed, lies_at, placed_in_part,
 }
 import ./leaf { Leaf, are_shapes_of, are_values_of, pushed_items, range_of_entries, shared_items }
 import ./powers
 import ./proofs/parts {
   Parts, around_part, differ_at, items_before, joined, last_part_is_as_strict, last_parts_changed,
-  one_more_part, one_value_changed, part_at, part_lies_at, parts_are_in_order, parts_join,
-  range_is_replaced, range_splits, rest_after_part, rest_begins_in_part, same_parts_before,
+  one_more_part, one_value_changed, part_at, part_fits_at, part_lies_at, parts_fit,
+  parts_are_in_order, parts_join, range_is_replaced, range_splits, rest_after_part,
+  rest_begins_in_part, same_parts_before,
 }
 import ./request { Request }
 import ./ripple { Move, Ripple }
@@ -115,7 +116,10 @@ inline fn Tree.descend(self, target: Target) -> (read Leaf<T>, Int, Bytes) {
   if not is_in_body { return (@tail, @body_count, @body.size) }
 
   var nodes: read Nodes<T> = @root, slot = 0, first = 0, start = 0
+  spec var height: Int = @height
   loop {
+    invariant nodes.is_level(height)
+    decreases height
     invariant nodes.is_valid() and 0 <= slot < nodes.size()
     invariant lies_at(nodes.parts()[slot], @items(), first, start)
     invariant target.is_in(nodes.parts()[slot], first, start)
@@ -139,6 +143,7 @@ inline fn Tree.descend(self, target: Target) -> (read Leaf<T>, Int, Bytes) {
         first += branch.directory.first(slot)
         start = branch.start_of(slot, start)
         nodes = branch.children
+        spec height -= 1
       }
     }
   }
@@ -148,6 +153,7 @@ inline fn Tree.descend(self, target: Target) -> (read Leaf<T>, Int, Bytes) {
 pub fn Tree.each<T: Owned, E>(self, from: Size, to: Size, visit: fn(Placement, T) fails E) fails E {
   proved require @is_valid()
 
+  proof body_and_tail(@root.items(), @tail.items)
   if from < min(to, @body_count) { @root.each(0, from, to, 0, 0, visit) }
   if to > @body_count { @tail.each(from, to, @body_count, @body.size, visit) }
 }
@@ -197,6 +203,7 @@ pub simd fn Tree.push(edit self, take item: Item<T>) {
   simd512.enable()
   proof end_of_one_more(after, @count, 0)
   proof shape_is_exact(item.stretch(), @end)
+  proof halves_fit(@root.items(), @tail.items + [item])
   @end = item.stretch().end_from(@end)
   @count += 1
   @tail.push(item)
@@ -205,7 +212,7 @@ pub simd fn Tree.push(edit self, take item: Item<T>) {
 
 fn Tree.move_tail_to_body(edit self) {
   proved require @has_body() and @tail.is_valid() and @tail.count() == pushed_items
-  proved require @items().size <= 1 << 56
+  proved require fits_at(@items(), 0, 0)
 
   claim @has_body()
     and @tail.is_valid()
@@ -222,7 +229,7 @@ fn Tree.move_tail_to_body(edit self) {
 fn Tree.regroup_root(edit self) {
   proved require @root.is_valid()
     and @root.is_balanced_but(@height, 0)
-    and @root.items().size <= 1 << 56
+    and fits_at(@root.items(), 0, 0)
   proved require @root.size() == 2 or (@root.size() == 1 and @root.entries(0) == @root.limit())
 
   claim @has_body() and identical(@root.items(), (old self).root.items())

@@ -55,6 +55,7 @@ spec fn Nodes.entries_in(self, from: Int, to: Int) -> Int {
 spec fn Nodes.can_share(self, from: Int, to: Int) -> Bool {
   to <= from + 3
     and @entries_in(from, to) >= 2
+    and (every at in from..to { @entries(at) <= @limit() })
     and every at in 0..@size() { from <= at < to or @is_sound(at) }
 }
 

@@ -33,7 +33,7 @@ pub proof fn Change.ends_of(self, index: Int) {
 }
 
 pub spec fn Change.is_possible(self) -> Bool {
-  @is_valid() and fits(@before) and fits(@after) and @after.size <= Int.max_value()
+  @is_valid() and fits_at(@before, 0, 0) and fits_at(@after, 0, 0)
 }
 
 pub proof fn Change.ends_fit(self, index: Int) {

@@ -16,6 +16,7 @@ pub spec fn Directory.lays_out<T: Owned>(self, parts: Parts<T>) -> Bool {
 // This is all that doesn't depend on where the children are.
 spec fn Directory.knows<T: Owned>(self, parts: Parts<T>) -> Bool {
   parts.size < width
+    and fits_at(joined(parts), 0, 0)
     and are_firsts_of(@firsts, parts)
     and are_powers_of(@strictest, @powers, parts)
     and are_details_of(@details, parts)
@@ -79,7 +80,10 @@ spec fn Directory.has_child<T: Owned>(self, parts: Parts<T>, slot: Slot) -> Bool
 }
 
 proof fn Directory.is_complete<T: Owned>(self, parts: Parts<T>) {
-  require parts.size < width, @size == end_of(joined(parts), 0), @slack == slack_of(joined(parts))
+  require parts.size < width,
+    fits_at(joined(parts), 0, 0),
+    @size == end_of(joined(parts), 0),
+    @slack == slack_of(joined(parts))
   require every slot in 0..width { @has_prefix(parts, slot) and @has_child(parts, slot) }
 
   claim @lays_out(parts)
@@ -122,6 +126,30 @@ proof fn Directory.knows_each_slot<T: Owned>(self, parts: Parts<T>) {
   }
 }
 
+proof fn Directory.front_fits<T: Owned>(self, parts: Parts<T>) {
+  spec details = @details[@peak]
+
+  require @describes(parts)
+
+  claim details.front().exact_end(@starts[@peak]) <= @size and @firsts[@peak] <= joined(parts).size
+
+  (items, start) = (part_at(parts, @peak), @starts[@peak])
+  @knows_slot(parts, @peak)
+  part_fits(parts, @peak)
+  one_more_part(parts, @peak, 0)
+  parts_are_in_order(parts, @peak + 1, width, 0)
+  unfold details.is_of(items)
+  if details.front_power == strictest_of(items) and details.front_size <= end_of(items, 0) {
+    slack_of_prefix(items, items.size)
+    summary_is_exact(summary_of(items), items, start)
+    unfold summary_of(items).exact_end(start)
+    unfold details.front().exact_end(start)
+  } else {
+    summary_is_exact(details.front(), items[..details.front_count], start)
+    ends_are_in_order(items, 0, details.front_count, start)
+  }
+}
+
 proof fn Directory.has_front<T: Owned>(self, parts: Parts<T>, front: Front) {
   spec details = @details[@peak]
 
@@ -130,10 +158,11 @@ proof fn Directory.has_front<T: Owned>(self, parts: Parts<T>, front: Front) {
 
   claim front.is_of(joined(parts))
 
+  @front_fits(parts)
   (earlier, items) = (items_before(parts, @peak), part_at(parts, @peak))
   @knows_slot(parts, @peak)
   unfold details.is_of(items)
-  if details.front_power != strictest_of(items) {
+  if details.front_power != strictest_of(items) or details.front_size > end_of(items, 0) {
     summaries_join(
       @before(@peak),
       earlier,
@@ -183,6 +212,12 @@ proof fn masks_count_later_slots(row: [Int; width], limit: Int, first: u16, seco
   prove every k in 0..width { (row[k] > limit) == (k >= end) }
   count_of_high_bits(first, min(end, 16))
   count_of_high_bits(second, max(end - 16, 0))
+}
+
+proof fn first_slot_is_counted(first: u16, second: u16) {
+  require not has_bit(first, 0)
+
+  claim first.count_ones() + second.count_ones() < width by bits
 }
 
 proof fn count_of_high_bits(mask: u16, from: Int) {
@@ -265,7 +300,6 @@ spec fn Directory.is_settled_before<T: Owned>(
   0 <= next < width
     and @knows(parts)
     and @has_peak(parts)
-    and fits(joined(parts))
     and @size == @starts[width - 1]
     and @starts[next] + shift == end_of(items_before(parts, next), 0)
     and has_slack_before(@slack, parts, next)
@@ -358,7 +392,7 @@ proof fn Directory.keeps_other_bits<T: Owned>(
 }
 
 proof fn Directory.bits_give_slack<T: Owned>(self, parts: Parts<T>, end: Slot) {
-  require @knows(parts), fits(joined(parts))
+  require @knows(parts)
   require every slot in 0..end {
     @has_bits(slot) and @starts[slot] == end_of(items_before(parts, slot), 0)
   }
@@ -379,9 +413,13 @@ proof fn Directory.next_child<T: Owned>(self, parts: Parts<T>, slot: Slot, shift
 
   claim @has_child(parts, slot) and @strictest[slot] == strictest_of(items_before(parts, slot))
   claim has_slack_before(@slack, parts, slot) and fits(part_at(parts, slot)) and @starts[slot] >= 0
+  claim fits(items_before(parts, slot))
+    and end_of(part_at(parts, slot), @starts[slot] + shift) <= Int.max_value()
+  claim slot == width - 1 or end_of(part_at(parts, slot), @starts[slot]) <= Int.max_value()
 
   unfold @is_settled_before(parts, slot, shift)
   @knows_child(parts, slot)
+  one_more_part(parts, slot, 0)
   part_fits(parts, slot)
 }
 

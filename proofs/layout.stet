@@ -137,3 +137,22 @@ pub proof fn placed_in_part<T: Owned>(
 
   inside_part(part, items, first, start, at.index - first)
 }
+
+pub proof fn halves_fit<T: Owned>(first: [Item<T>], second: [Item<T>]) {
+  require fits_at(first + second, 0, 0)
+
+  claim fits_at(first, 0, 0) and fits_at(second, 0, 0)
+  claim end_of(second, end_of(first, 0)) == end_of(first + second, 0)
+
+  end_of_joined(first, second, 0)
+  later_start_ends_later(second, 0, end_of(first, 0))
+}
+
+pub proof fn range_fits<T: Owned>(items: [Item<T>], from: Int, to: Int) {
+  require fits_at(items, 0, 0), 0 <= from <= to <= items.size
+
+  claim fits_at(items[from..to], 0, 0)
+
+  halves_fit(items[..to], items[to..])
+  halves_fit(items[..from], items[from..to])
+}

@@ -120,3 +120,23 @@ pub proof fn range_of_entries<T: Owned>(
   unfold are_shapes_of(shapes, items)
   unfold are_values_of(values, items[..end])
 }
+
+proof fn next_item_fits<T: Owned>(items: [Item<T>], index: Int, before: Stretch) {
+  spec shape = Stretch { size: items[index].size, power: items[index].power() }
+
+  require 0 <= index < items.size, summarizes(before, items[..index]), fits(items)
+
+  claim shape.exact_end(before.size) <= Int.max_value()
+
+  shape_is_exact(shape, before.size)
+  end_of_one_more(items, index, 0)
+  ends_are_in_order(items, 0, index + 1, 0)
+}
+
+proof fn every_end_fits<T: Owned>(items: [Item<T>]) {
+  require fits(items)
+
+  claim every index in 0..items.size + 1 { end_before(items, index) <= Int.max_value() } by {
+    ends_are_in_order(items, 0, index, 0)
+  }
+}

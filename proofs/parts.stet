@@ -2,7 +2,7 @@
 
 import ../item { Item }
 import ../layout {
-  differ_in_value, have_same_shapes, end_of, end_of_joined, fits, inside_part,
+  differ_in_value, have_same_shapes, end_of, end_of_joined, fits, fits_at, halves_fit, inside_part,
   later_start_ends_later, lies_at,
 }
 import ../stretch { Bytes, agree, joined_slack_agrees, low_bits_of }
@@ -294,4 +294,26 @@ pub proof fn last_part_is_as_strict<T: Owned>(now: Parts<T>, was: Parts<T>, adde
   one_more_part(was, last, 0)
   one_more_part(now, last, 0)
   one_more_part(now, last + 1, 0)
+}
+
+pub proof fn part_fits_at<T: Owned>(parts: Parts<T>, first: Int, start: Int, slot: Int) {
+  spec earlier = items_before(parts, slot)
+
+  require fits_at(joined(parts), first, start), slot >= 0
+
+  claim fits_at(part_at(parts, slot), first + earlier.size, end_of(earlier, start))
+
+  one_more_part(parts, slot, start)
+  parts_are_in_order(parts, slot + 1, max(slot + 1, parts.size), start)
+}
+
+pub proof fn parts_fit<T: Owned>(parts: Parts<T>, from: Int, to: Int) {
+  require fits_at(joined(parts), 0, 0), 0 <= from <= to <= parts.size
+
+  claim fits_at(joined(parts[from..to]), 0, 0)
+
+  range_splits(parts, 0, to, parts.size)
+  range_splits(parts, 0, from, to)
+  halves_fit(joined(parts[..to]), joined(parts[to..]))
+  halves_fit(joined(parts[..from]), joined(parts[from..to]))
 }

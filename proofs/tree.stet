@@ -59,7 +59,7 @@ spec fn Target.is_in<T: Owned>(self, items: [Item<T>], first: Int, start: Int) -
 }
 
 proof fn body_and_tail<T: Owned>(body: [Item<T>], tail: [Item<T>]) {
-  require body.size + tail.size <= Int.max_value()
+  require fits_at(body + tail, 0, 0)
 
   claim lies_at(body, body + tail, 0, 0) and lies_at(tail, body + tail, body.size, end_of(body, 0))
   claim end_of(body + tail, 0) == end_of(tail, end_of(body, 0))
