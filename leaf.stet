@@ -7,11 +7,12 @@
 part proofs/leaf
 
 import cpu/simd512
+import ./callbacks { Loan, Tour }
 import ./change { Change }
 import ./item { Item, Placement, place }
 import ./layout {
   differ_in_value, end_before, end_of, is_checked_end, values_take_no_room, end_of_one_more,
-  ends_are_in_order, fits, fits_at, inside_part, is_placed, lies_at,
+  ends_are_in_order, fits, fits_at, inside_part, is_placed, lies_at, placed_in_part,
 }
 import ./powers { Powers, Slot, width }
 import ./request { Request }
@@ -88,13 +89,15 @@ pub fn Leaf.value_at(self, slot: Slot) -> read T {
   @values[slot]
 }
 
-pub fn Leaf.edit_value(edit self, slot: Slot, change: fn(edit T)) {
+pub fn Leaf.edit_value(edit self, slot: Slot, change: fn(edit T), edit loan: Loan<T>) {
   proved require @is_valid() and slot < @items.size
+  proved require not loan.is_back and identical(loan.value, @items[slot].value)
 
   claim @is_valid() and differ_in_value(@items, old @items, slot)
+  claim loan.is_back and identical(loan.value, @items[slot].value)
 
   proof unfold are_values_of(@values, @items)
-  change(edit @values[slot])
+  loan.lend(edit @values[slot], change)
   @items = proof_only(@items.with_item_at(slot, Item { ..@items[slot], value: @values[slot] }))
   proof unfold are_values_of(@values, @items)
   proof values_take_no_room(@items, old @items, slot)
@@ -163,19 +166,27 @@ pub fn Leaf.each<T: Owned, E>(
   first: Int,
   start: Bytes,
   visit: fn(Placement, T) fails E,
+  edit tour: Tour<T>,
 ) fails E {
-  proved require @is_valid() and fits_at(@items, first, start)
+  proved require @is_valid() and lies_at(@items, tour.items, first, start)
+  proved require from <= min(to, first + @items.size) and tour.has_reached(first, from, to)
+
+  claim identical(tour.items, old tour.items)
+  claim if succeeds { tour.has_reached(first + @items.size, from, to) }
 
   from_slot = max(from - first, 0)
   var end = @start_of(from_slot, start)
   for slot in from_slot..min(to - first, @count()) {
     invariant end == end_of(@items[..min(slot, @items.size)], start)
+    invariant identical(tour.items, old tour.items) and tour.has_reached(first + slot, from, to)
 
     shape = @shape(slot)
     proof end_of_one_more(@items, slot, start)
     proof ends_are_in_order(@items, 0, slot + 1, start)
     placement = place(first + slot, end, shape.size, shape.power)
-    visit(placement, @values[slot])
+    proof placed_in_part(placement, @items, tour.items, first, start)
+    proof inside_part(@items, tour.items, first, start, slot)
+    tour.show(placement, @value_at(slot), visit)
     end = placement.end()
   }
 }

@@ -74,49 +74,84 @@ fn Nodes.each<T: Owned, E>(
   first: Int,
   start: Bytes,
   visit: fn(Placement, T) fails E,
+  edit tour: Tour<T>,
 ) fails E {
-  proved require @is_valid() and fits_at(part_at(@parts(), at), first, start)
+  spec items = part_at(@parts(), at)
+
+  proved require @is_valid() and 0 <= at < @size() and lies_at(items, tour.items, first, start)
+  proved require from <= to and (from <= first or from < first + items.size)
+  proved require tour.has_reached(first, from, to)
+
+  claim identical(tour.items, old tour.items)
+  claim if succeeds { tour.has_reached(first + items.size, from, to) }
 
   match self {
     :leaves(leaves) => {
       // A leaf has to arrive before its values can be asked for.
       leaves.prefetch(at + 4)
       if leaves.get(at + 2) is some(later) { later.prefetch_values(0) }
-      leaves[at].each(from, to, first, start, visit)
+      leaves[at].each(from, to, first, start, visit, edit tour)
     }
     :branches(branches) => {
       branch = branches[at]
+      spec parts = branch.children.parts()
       for slot in branch.slot_of(max(from - first, 0))..branch.children.size() {
-        proof part_fits_at(branch.children.parts(), first, start, slot)
+        spec passed = first + items_before(parts, slot).size
+
+        invariant identical(tour.items, old tour.items) and tour.has_reached(passed, from, to)
+        invariant from <= passed or from < passed + part_at(parts, slot).size
+
+        proof part_lies_at(parts, tour.items, first, start, slot)
+        proof one_more_part(parts, slot, start)
+        proof branch.directory.knows_slot(parts, slot)
         child_first = first + branch.directory.first(slot)
         if child_first >= to { return }
-        branch.children.each(slot, from, to, child_first, branch.start_of(slot, start), visit)
+        branch.children.each(
+          slot,
+          from,
+          to,
+          child_first,
+          branch.start_of(slot, start),
+          visit,
+          edit tour,
+        )
       }
     }
   }
 }
 
-fn Nodes.edit_value(edit self, at: Int, index: Size, change: fn(edit T), height: ProofOnly<Size>) {
+fn Nodes.edit_value(
+  edit self,
+  at: Int,
+  index: Size,
+  change: fn(edit T),
+  edit loan: Loan<T>,
+  height: ProofOnly<Size>,
+) {
   spec was = (old self).parts()
 
   proved require @is_valid() and @is_level(height) and index < part_at(was, at).size
+  proved require not loan.is_back and identical(loan.value, was[at][index].value)
 
   claim every other in 0..was.size { @entries(other) == (old self).entries(other) }
   claim @limit() == (old self).limit() and @is_level(height)
   claim @is_valid()
     and differ_at(@parts(), was, at)
     and differ_in_value(@parts()[at], was[at], index)
+  claim loan.is_back and identical(loan.value, @parts()[at][index].value)
 
   match edit self {
-    :leaves(leaves) => leaves[at].edit_value(index, change)
+    :leaves(leaves) => leaves[at].edit_value(index, change, edit loan)
     :branches(branches) => {
       edit branch = branches[at]
       spec before = branch.children.parts()
       slot = branch.slot_of(index)
+      proof around_part(before, slot)
       branch.children.edit_value(
         slot,
         index - branch.directory.first(slot),
         change,
+        edit loan,
         proof_only(height - 1),
       )
       proof one_value_changed(branch.children.parts(), before, slot, index)

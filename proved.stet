@@ -100,6 +100,7 @@ fn copy_moves(edit buffer: List<u8>, moves: [Move], end: Bytes, change: ProofOnl
     and buffer.size == end_of(change.before, 0)
     and end == end_of(change.after, 0)
 
+  claim never panics
   claim buffer.size == end
   claim every index, item in change.after {
     carries(buffer, offset_of(change.after, index), old buffer, source_of(change, index), item.size)
@@ -158,4 +159,18 @@ pub proof fn moves_are_few(change: Change<Int>, moves: [Move]) {
   }
 
   if moves.size > 0 { alignments_rise(change, moves, 0, moves.size - 1) }
+}
+
+// The calls that take a closure end, and don't panic, if that is true of the closure. This isn't
+// claimed on the calls themselves, since then every caller would have to prove it of their own
+// closure.
+pub fn visit_and_edit(edit layout: Sequence<Int>, index: Size, count: Size) {
+  require index < layout.count(), index + count <= layout.count()
+
+  claim never panics except ["deep recursion"]
+  claim terminates
+
+  layout.each((_, _) => {})
+  layout.each_in(index, count, (_, _) => {})
+  layout.edit_value(index, (edit value) => { value = 0 })
 }

@@ -6,6 +6,7 @@
 part balance, nodes, proofs/balance, proofs/tree
 
 import cpu/simd512
+import ./callbacks { Loan, Tour }
 import ./change { Change }
 import ./directory { Directory, Slot, width }
 import ./item { Item, Placement }
@@ -17,9 +18,9 @@ import ./leaf { Leaf, are_shapes_of, are_values_of, pushed_items, range_of_entri
 import ./powers
 import ./proofs/parts {
   Parts, around_part, differ_at, items_before, joined, last_part_is_as_strict, last_parts_changed,
-  one_more_part, one_value_changed, part_at, part_fits_at, part_lies_at, parts_fit,
-  parts_are_in_order, parts_join, range_is_replaced, range_splits, rest_after_part,
-  rest_begins_in_part, same_parts_before,
+  one_more_part, one_value_changed, part_at, part_lies_at, parts_fit, parts_are_in_order,
+  parts_join, range_is_replaced, range_splits, rest_after_part, rest_begins_in_part,
+  same_parts_before,
 }
 import ./request { Request }
 import ./ripple { Move, Ripple }
@@ -151,11 +152,16 @@ inline fn Tree.descend(self, target: Target) -> (read Leaf<T>, Int, Bytes) {
 
 // Visits the items whose indexes are in `from..to`, in order.
 pub fn Tree.each<T: Owned, E>(self, from: Size, to: Size, visit: fn(Placement, T) fails E) fails E {
-  proved require @is_valid()
+  proved require @is_valid() and from <= to <= @count
 
   proof body_and_tail(@root.items(), @tail.items)
-  if from < min(to, @body_count) { @root.each(0, from, to, 0, 0, visit) }
-  if to > @body_count { @tail.each(from, to, @body_count, @body.size, visit) }
+  var tour = Tour<T>.new(proof_only(@items()), from, to)
+  if from < min(to, @body_count) { @root.each(0, from, to, 0, 0, visit, edit tour) }
+  if to > @body_count {
+    @tail.each(from, to, @body_count, @body.size, visit, edit tour)
+  }
+
+  tour.finish()
 }
 
 pub fn Tree.edit_value(edit self, index: Size, change: fn(edit T)) {
@@ -164,12 +170,14 @@ pub fn Tree.edit_value(edit self, index: Size, change: fn(edit T)) {
   claim @is_valid() and differ_in_value(@items(), (old self).items(), index)
 
   spec body = @root.items()
+  var loan = Loan<T>.new(proof_only(@items()[index].value))
   if index < @body_count {
-    @root.edit_value(0, index, change, @height)
+    @root.edit_value(0, index, change, edit loan, @height)
   } else {
-    @tail.edit_value(index - @body_count, change)
+    @tail.edit_value(index - @body_count, change, edit loan)
   }
 
+  loan.finish(proof_only(@items()[index].value))
   proof same_shapes_have_one_summary(@root.items(), body, body.size)
   proof values_take_no_room(@items(), (old self).items(), index)
 }

@@ -224,6 +224,8 @@ pub proof fn one_value_changed<T: Owned>(now: Parts<T>, was: Parts<T>, slot: Int
   require differ_in_value(now[slot], was[slot], index - items_before(was, slot).size)
 
   claim differ_in_value(joined(now), joined(was), index) and have_same_shapes(now[slot], was[slot])
+  claim identical(joined(now)[index], now[slot][index - items_before(was, slot).size])
+  claim identical(joined(was)[index], was[slot][index - items_before(was, slot).size])
 
   one_part_changed(now, was, slot)
 }
@@ -294,17 +296,6 @@ pub proof fn last_part_is_as_strict<T: Owned>(now: Parts<T>, was: Parts<T>, adde
   one_more_part(was, last, 0)
   one_more_part(now, last, 0)
   one_more_part(now, last + 1, 0)
-}
-
-pub proof fn part_fits_at<T: Owned>(parts: Parts<T>, first: Int, start: Int, slot: Int) {
-  spec earlier = items_before(parts, slot)
-
-  require fits_at(joined(parts), first, start), slot >= 0
-
-  claim fits_at(part_at(parts, slot), first + earlier.size, end_of(earlier, start))
-
-  one_more_part(parts, slot, start)
-  parts_are_in_order(parts, slot + 1, max(slot + 1, parts.size), start)
 }
 
 pub proof fn parts_fit<T: Owned>(parts: Parts<T>, from: Int, to: Int) {
