@@ -89,3 +89,45 @@ fn leaf_count(nodes: Nodes<Int>) -> Int {
   :branches(branches) = nodes else return nodes.size()
   branches.sum(branch => leaf_count(branch.children))
 }
+
+// Makes some edits, and returns how many moves each had. Apart from an edit's own path, its ripple
+// may enter one node at each of the three lower levels for each move, and for the item that absorbs
+// it. Counting those shows a needless walk, which a time limit only would in a far larger tree.
+fn edit_counting_nodes(edit tree: Tree<Int>, edits: [(Size, Request<Int>)]) -> List<Size> {
+  expect checked_height(tree) == 4
+  edits.map(((index, request)) => {
+    tested claim Nodes.spread.calls.size <= 3 * (result + 1)
+
+    var removed: Item<Int>? = none
+    tree.change(index, request, edit removed).size
+  })
+}
+
+test "an edit doesn't enter the nodes between its moves" {
+  count = 100_000
+  var tree = Tree<Int>.new()
+  for value in 0..count {
+    alignment = if value == count - 200 { 4 } else if value == count - 100 { 16 } else { 1 }
+    tree.push(Item { size: 16, alignment, value })
+  }
+
+  expect edit_counting_nodes(edit tree, [(0, :resize(17)), (0, :resize(16))]) == [3, 3]
+}
+
+test "an edit enters few nodes, however the strict items are scattered" {
+  var rng = random.new(each(0..4)), tree = Tree<Int>.new()
+  for value in 0..50_000 {
+    power = (1 + rng.below(1 << 16)).trailing_zeros() - rng.below(8)
+    tree.push(Item { size: rng.below(20), alignment: 1 << max(power, 0), value })
+  }
+
+  var edits = List<(Size, Request<Int>)>()
+  for value in 0..20 {
+    item = Item { size: rng.below(5000), alignment: 1 << rng.below(8), value }
+    edits.push((rng.below(tree.count), :insert(item)))
+    edits.push((rng.below(tree.count), :resize(rng.below(5000))))
+    edits.push((rng.below(tree.count), :remove))
+  }
+
+  expect edit_counting_nodes(edit tree, edits).any(moves => moves >= 4)
+}
