@@ -5,6 +5,7 @@
 
 pub module
 
+import cost
 import ./change { Change }
 import ./item as items
 import ./layout {
@@ -67,7 +68,7 @@ pub fn Sequence.offset(self, index: Size) -> Bytes {
 
   claim result == offset_of(@items(), index)
   claim never panics
-  claim terminates
+  claim cost.steps() <= 1000 * @levels()
 
   @tree.placement(index).offset
 }
@@ -77,7 +78,7 @@ pub fn Sequence.placement(self, index: Size) -> Placement {
 
   claim result.index == index and is_placed(result, @items(), 0, 0)
   claim never panics
-  claim terminates
+  claim cost.steps() <= 1000 * @levels()
 
   @tree.placement(index)
 }
@@ -87,7 +88,7 @@ pub fn Sequence.value(self, index: Size) -> read T {
 
   claim identical(result, @items()[index].value)
   claim never panics
-  claim terminates
+  claim cost.steps() <= 1000 * @levels()
 
   @tree.value(index)
 }
@@ -111,7 +112,7 @@ pub fn Sequence.find(self, offset: Int) -> Found {
   }
 
   claim never panics
-  claim terminates
+  claim cost.steps() <= 1000 * @levels()
 
   proof items_are_in_order(@items())
   if not 0 <= offset < @end() { return :outside }
@@ -262,3 +263,10 @@ fn Sequence.end_before(self, index: Size) -> Bytes {
 
 // All the items, in order, for claims.
 pub spec fn Sequence.items(self) -> [Item<T>] { @tree.items() }
+
+// How many nodes there are on the way to an item. It's at most the logarithm of the count.
+pub spec fn Sequence.levels(self) -> Int {
+  claim result >= 1 and 1 << result <= max(@count(), 2) by { @tree.is_shallow() }
+
+  @tree.height + 1
+}

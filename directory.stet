@@ -2,6 +2,7 @@
 
 part proofs/directory
 
+import cost
 import masks
 import ./item { Item }
 import ./layout {
@@ -205,6 +206,7 @@ pub inline fn Directory.search<T: Owned>(
   claim result < parts.size and @first(result) == items_before(parts, result).size
   claim end_of(items_before(parts, result), start) <= offset
   claim offset < end_of(items_before(parts, result + 1), start)
+  claim cost.steps() <= 200
 
   // The children are shifted by about as much as the start, so the guess is seldom off.
   proof @knows_slot(parts, 0)

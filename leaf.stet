@@ -6,6 +6,7 @@
 
 part proofs/leaf
 
+import cost
 import cpu/simd512
 import ./callbacks { Loan, Tour }
 import ./change { Change }
@@ -131,6 +132,7 @@ pub inline fn Leaf.search(self, offset: Bytes, first: Int, start: Bytes) -> Plac
 
   claim is_placed(result, @items, first, start)
   claim result.offset - result.padding <= offset < result.offset + result.size
+  claim cost.steps() <= 500
 
   // The last item is shifted by the start as most others are, so the guess is seldom off.
   stretch = @stretch()

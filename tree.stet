@@ -5,6 +5,7 @@
 
 part balance, nodes, proofs/balance, proofs/tree
 
+import cost
 import cpu/simd512
 import ./callbacks { Loan, Tour }
 import ./change { Change }
@@ -64,6 +65,7 @@ pub simd fn Tree.placement(self, index: Size) -> Placement {
   proved require @is_valid() and index < @count
 
   claim result.index == index and is_placed(result, @items(), 0, 0)
+  claim cost.steps() <= 250 * @height + 600
 
   simd512.enable()
   (leaf, first, start) = @descend(:index(index))
@@ -79,6 +81,7 @@ pub simd fn Tree.first_ending_after(self, offset: Bytes) -> Placement {
 
   claim is_placed(result, @items(), 0, 0)
   claim result.offset - result.padding <= offset < result.offset + result.size
+  claim cost.steps() <= 250 * @height + 600
 
   simd512.enable()
   (leaf, first, start) = @descend(:offset(offset))
@@ -91,6 +94,7 @@ pub simd fn Tree.value(self, index: Size) -> read T {
   proved require @is_valid() and index < @count
 
   claim identical(result, @items()[index].value)
+  claim cost.steps() <= 250 * @height + 600
 
   simd512.enable()
   (leaf, first, _start) = @descend(:index(index))
@@ -107,6 +111,7 @@ inline fn Tree.descend(self, target: Target) -> (read Leaf<T>, Int, Bytes) {
 
   claim result.0.is_valid() and lies_at(result.0.items, @items(), result.1, result.2)
   claim target.is_in(result.0.items, result.1, result.2)
+  claim cost.steps() <= 250 * @height + 10
 
   proof body_and_tail(@root.items(), @tail.items)
   is_in_body = match target {
@@ -119,7 +124,7 @@ inline fn Tree.descend(self, target: Target) -> (read Leaf<T>, Int, Bytes) {
   var nodes: read Nodes<T> = @root, slot = 0, first = 0, start = 0
   spec var height: Int = @height
   loop {
-    invariant nodes.is_level(height)
+    invariant nodes.is_level(height) and cost.steps() <= 250 * (@height - height) + 5
     decreases height
     invariant nodes.is_valid() and 0 <= slot < nodes.size()
     invariant lies_at(nodes.parts()[slot], @items(), first, start)
