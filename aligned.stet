@@ -145,7 +145,7 @@ pub fn Sequence.push(edit self, take item: Item<T>) fails TooLarge {
   claim if succeeds { identical(@items(), after) } else { identical(self, old self) }
   claim fails == (end_of(after, 0) > Int.max_value())
   claim never panics except [too_many_items, "deep recursion"]
-  claim terminates
+  claim cost.steps() <= 200_000 * (old self).levels()
 
   proof end_of_one_more(after, @count(), 0)
   proof shape_is_exact(item.stretch(), @end())
@@ -170,7 +170,7 @@ pub fn Sequence.insert(edit self, index: Size, take item: Item<T>) -> List<Move>
   claim if succeeds { change.has_moves(result) and change.leaves_first(index) }
   claim if succeeds { change.needs_each(result) }
   claim never panics except [too_many_items, "deep recursion"]
-  claim terminates
+  claim cost.steps() <= 300_000 * (old self).levels() * if succeeds { result.size + 1 } else { 1 }
 
   proof end_after_insert(@items(), index, item)
   if not @has_ample_room(item.size, item.alignment) {
@@ -193,7 +193,7 @@ pub fn Sequence.resize(edit self, index: Size, size: Bytes) -> List<Move> fails 
   claim if succeeds { change.has_moves(result) and change.leaves_first(index + 1) }
   claim if succeeds { change.needs_each(result) }
   claim never panics except ["deep recursion"]
-  claim terminates
+  claim cost.steps() <= 300_000 * (old self).levels() * if succeeds { result.size + 1 } else { 1 }
 
   proof end_after_resize(@items(), index, size)
   if not @has_ample_room(size, 1) { @check_room(index + 1, @offset(index).checked_add(size)) }
@@ -211,7 +211,7 @@ pub fn Sequence.remove(edit self, index: Size) -> (Item<T>, List<Move>) {
   claim change.has_moves(result.1) and change.leaves_first(index)
   claim change.needs_each(result.1)
   claim never panics except ["deep recursion"]
-  claim terminates
+  claim cost.steps() <= 300_000 * (old self).levels() * (result.1.size + 1)
 
   proof removal_fits(before, index)
   @tree.remove(index)

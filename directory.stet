@@ -20,8 +20,8 @@ import ./stretch {
   mask_of, other_bits_agree, other_bits_stay, shift_keeps_low_bits,
 }
 import ./summary {
-  Front, Summary, none_is_stricter, same_shapes_have_one_summary, slack_is_small, slack_of,
-  slack_of_prefix, strictest_of, summaries_join, summarizes, summary_is_exact, summary_of,
+  Front, Summary, has_stricter, none_is_stricter, same_shapes_have_one_summary, slack_is_small,
+  slack_of, slack_of_prefix, strictest_of, summaries_join, summarizes, summary_is_exact, summary_of,
 }
 import ./tree { Nodes }
 
@@ -81,6 +81,7 @@ pub simd fn Directory.of<T: Owned>(children: [Summary], parts: ProofOnly<Parts<T
     and every slot, child in children { child.is_of(parts[slot]) }
 
   claim result.describes(parts)
+  claim cost.steps() <= 1000
 
   var directory = Directory {}, before = Stretch {}
   for slot in 0..width - 1 {
@@ -306,17 +307,23 @@ pub inline fn Directory.settle<T: Owned>(
   start: Bytes,
   edit ripple: Ripple<T>,
   was: ProofOnly<Parts<T>>,
+  height: ProofOnly<Size>,
 ) {
   spec parts = children.parts()
 
   proved require @describes(was) and differ_at(parts, was, changed) and child.is_of(parts[changed])
   proved require added == parts[changed].size - was[changed].size and -1 <= added <= 1
   proved require fits_at(joined(parts), 0, 0)
-  proved require children.is_valid() and lies_at(joined(parts), ripple.change.after, first, start)
+  proved require children.is_valid()
+    and children.is_level(height)
+    and children.is_sound_from(changed + 1)
+    and lies_at(joined(parts), ripple.change.after, first, start)
   proved require ripple.is_at(first + items_before(parts, changed + 1).size)
 
   claim @describes(parts)
   claim ripple.is_at(first + joined(parts).size) and identical(ripple.change, old ripple.change)
+  claim ripple.shown() >= (old ripple).shown()
+  claim cost.steps() <= 10_000 + ripple.steps_since(old ripple, height)
 
   var shift = @note_child<T>(changed, child, added, proof_only(parts), was), shifts = [0; width]
   fill_from(edit shifts, changed + 1, shift)
@@ -325,8 +332,10 @@ pub inline fn Directory.settle<T: Owned>(
   var slot = changed, limit = min(i8(shift.trailing_zeros()), ripple.tolerance)
   spec var next = changed + 1
   while limit < @strictest[width - 1] {
-    invariant next == slot + 1 and 0 < next <= parts.size
+    invariant next == slot + 1 and changed < next <= parts.size
     decreases width - slot
+    invariant ripple.shown() >= (old ripple).shown()
+    invariant cost.steps() <= 2000 + 200 * next + ripple.steps_since(old ripple, height)
     invariant limit == min(shift.trailing_zeros(), ripple.tolerance)
     invariant @is_settled_before(parts, next, shift)
       and are_shifts(@starts, shifts, parts, next, shift)
@@ -338,7 +347,7 @@ pub inline fn Directory.settle<T: Owned>(
 
     proof @skips(parts, next, slot, shifts, shift)
     proof @is_crossed(parts, ripple, first, start, next, slot)
-    shift = @settle_child(slot, shift, children, first, start, edit ripple)
+    shift = @settle_child(slot, shift, children, first, start, edit ripple, height)
     fill_from(edit shifts, slot + 1, shift)
     limit = min(i8(shift.trailing_zeros()), ripple.tolerance)
     spec next = slot + 1
@@ -365,6 +374,7 @@ inline fn Directory.note_child<T: Owned>(
 
   claim @is_settled_before(parts, changed + 1, result)
   claim every slot in 0..changed + 1 { @starts[slot] == end_of(items_before(parts, slot), 0) }
+  claim cost.steps() <= 1000
 
   proof {
     @knows_each_slot(was)
@@ -415,16 +425,22 @@ inline fn Directory.settle_child<T: Owned>(
   first: Int,
   start: Bytes,
   edit ripple: Ripple<T>,
+  height: ProofOnly<Size>,
 ) -> Int {
   spec parts = children.parts()
 
   proved require slot < parts.size and @is_settled_before(parts, slot, shift)
-  proved require children.is_valid() and lies_at(joined(parts), ripple.change.after, first, start)
+  proved require children.is_valid()
+    and children.is_level(height)
+    and children.is_sound_from(slot)
+    and lies_at(joined(parts), ripple.change.after, first, start)
   proved require ripple.is_at(first + items_before(parts, slot).size)
 
   claim @is_settled_before(parts, slot + 1, result) and @starts == old @starts
   claim ripple.is_at(first + items_before(parts, slot + 1).size)
   claim identical(ripple.change, old ripple.change)
+  claim ripple.shown() >= (old ripple).shown()
+  claim cost.steps() <= 20 + ripple.steps_since(old ripple, height)
 
   spec unnoted = self
   proof @next_child(parts, slot, shift)
@@ -438,7 +454,7 @@ inline fn Directory.settle_child<T: Owned>(
   }
 
   if later.power > ripple.tolerance {
-    @cross(slot, children, first, before.end_from(start), edit ripple, proof_only(start))
+    @cross(slot, children, first, before.end_from(start), edit ripple, proof_only(start), height)
   }
 
   @note_slack(slot, before.size, later)
@@ -474,23 +490,35 @@ pub inline fn Directory.spread<T: Owned>(
   first: Int,
   start: Bytes,
   edit ripple: Ripple<T>,
+  height: ProofOnly<Size>,
 ) {
   spec parts = children.parts()
 
-  proved require @describes(parts) and children.is_valid()
+  proved require @describes(parts)
+    and children.is_valid()
+    and children.is_level(height)
+    and children.is_sound_from(0)
   proved require lies_at(joined(parts), ripple.change.after, first, start) and ripple.is_at(first)
 
   claim ripple.is_at(first + joined(parts).size) and identical(ripple.change, old ripple.change)
+  claim ripple.shown()
+    >= (old ripple).shown() + Int(has_stricter(joined(parts), old ripple.tolerance))
+  claim cost.steps() <= 10_000 + ripple.steps_since(old ripple, height)
 
   var slot = @next_over(0, ripple.tolerance)
   proof @is_crossed(parts, ripple, first, start, 0, slot)
+  proof @peak_is_a_child(parts)
+  spec first_slot = slot
   while slot < children.size() {
     invariant identical(ripple.change, old ripple.change)
     invariant ripple.is_at(first + items_before(parts, slot).size)
+    invariant ripple.shown() >= (old ripple).shown() + Int(slot != first_slot)
+      and first_slot <= slot <= width
+    invariant cost.steps() <= 200 + 200 * slot + ripple.steps_since(old ripple, height)
     invariant slot >= parts.size or @powers[slot] > ripple.tolerance
 
     child_start = @start_of<T>(slot, start, proof_only(parts))
-    @cross(slot, children, first, child_start, edit ripple, proof_only(start))
+    @cross(slot, children, first, child_start, edit ripple, proof_only(start), height)
     spec next = slot + 1
     slot = @next_over(slot + 1, ripple.tolerance)
     proof @is_crossed(parts, ripple, first, start, next, slot)
@@ -506,11 +534,16 @@ inline fn Directory.cross<T: Owned>(
   child_start: Bytes,
   edit ripple: Ripple<T>,
   start: ProofOnly<Bytes>,
+  height: ProofOnly<Size>,
 ) {
   spec parts = children.parts()
   spec after = old ripple.change.after
 
-  proved require @knows(parts) and children.is_valid() and slot < parts.size
+  proved require @knows(parts)
+    and children.is_valid()
+    and children.is_level(height)
+    and children.is_sound_from(slot)
+    and slot < parts.size
   proved require lies_at(joined(parts), after, first, start)
   proved require child_start == end_of(items_before(parts, slot), start)
   proved require ripple.is_at(first + items_before(parts, slot).size)
@@ -518,6 +551,8 @@ inline fn Directory.cross<T: Owned>(
 
   claim ripple.is_at(first + items_before(parts, slot + 1).size)
   claim identical(ripple.change, old ripple.change)
+  claim ripple.shown() > (old ripple).shown()
+  claim cost.steps() <= 10 + ripple.steps_since(old ripple, height)
 
   proof {
     @knows_child(parts, slot)
@@ -528,7 +563,7 @@ inline fn Directory.cross<T: Owned>(
 
   (child_first, details) = (first + @firsts[slot], @details[slot])
   if details.front_power > ripple.tolerance {
-    return children.spread(slot, child_first, child_start, edit ripple)
+    return children.spread(slot, child_first, child_start, edit ripple, height)
   }
 
   spec (items, count) = (parts[slot], Int(details.front_count))

@@ -14,7 +14,7 @@ test "a front that's too long to record sends a ripple into the child" {
   ripple.reach(0, 1, 0)
 
   // The child is really empty, so a ripple that looks inside it is left as it was.
-  directory.spread(Nodes<Int>.leaves([Leaf<Int>.new()]), 0, 1, edit ripple)
+  directory.spread(Nodes<Int>.leaves([Leaf<Int>.new()]), 0, 1, edit ripple, proof_only(0))
   has_entered = ripple.tolerance == 0
   expect has_entered == not is_recorded
   expect directory.summary<Int>(proof_only([])).front.stretch.power

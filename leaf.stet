@@ -21,7 +21,8 @@ import ./ripple { Ripple }
 import ./starts { Starts, are_narrow, fill_from, fill_wide_from, is_narrow }
 import ./stretch { Bytes, Stretch, align, are_joined, power_of }
 import ./summary {
-  Front, Summary, shape_is_exact, summarizes, summary_is_exact, summary_of_one_more,
+  Front, Summary, has_stricter, one_is_strictest, shape_is_exact, summarizes, summary_is_exact,
+  summary_of_one_more,
 }
 
 // A lookup in a long sequence mostly waits for its leaf to come from memory, so a leaf is packed
@@ -200,13 +201,19 @@ pub inline fn Leaf.spread(self, first: Int, start: Bytes, edit ripple: Ripple<T>
   proved require @is_valid() and lies_at(@items, after, first, start) and ripple.is_at(first)
 
   claim ripple.is_at(first + @items.size) and identical(ripple.change, old ripple.change)
+  claim ripple.shown() >= (old ripple).shown() + Int(has_stricter(@items, old ripple.tolerance))
+  claim cost.steps() <= 10_000
 
   proof @powers.has_each_power(@items)
   var slot = @powers.next_over(0, ripple.tolerance)
   proof ripple.skips(@items, first, start, 0, min(slot, @items.size))
+  proof one_is_strictest(@items)
+  spec first_slot = slot
   while slot < @count() {
     invariant identical(ripple.change, old ripple.change)
     invariant ripple.is_at(first + min(slot, @items.size))
+    invariant ripple.shown() >= (old ripple).shown() + Int(slot != first_slot)
+      and slot >= first_slot
     invariant slot >= @items.size or @items[slot].power() > ripple.tolerance
 
     proof inside_part(@items, after, first, start, slot)
@@ -284,6 +291,7 @@ pub inline fn Leaf.change(
 
   claim @is_valid() and identical(ripple.change, old ripple.change)
   claim ripple.has_followed(request, index - first, old @items, @items, first, removed)
+  claim cost.steps() <= 20_000
 
   spec change = request.change_to(@items, index - first)
   proof request.changes_part(ripple.change, index, @items, first, start)
@@ -411,6 +419,7 @@ pub simd fn Leaf.of(
   proved require are_shapes_of(shapes, items) and are_values_of(values, items) and fits(items)
 
   claim result.is_valid() and identical(result.items, items)
+  claim cost.steps() <= 2000
 
   simd512.enable()
   var leaf = Leaf<T>.new(), before = Stretch {}
@@ -452,6 +461,7 @@ pub simd fn Leaf.take_apart(
   proved require @is_valid() and are_shapes_of(shapes, earlier) and are_values_of(values, earlier)
 
   claim are_shapes_of(shapes, earlier + @items) and are_values_of(values, earlier + @items)
+  claim cost.steps() <= 1000
 
   spec all = earlier + @items
   proof unfold are_shapes_of(shapes, earlier)
@@ -523,6 +533,7 @@ inline fn Leaf.settle_narrow(
 
   claim @is_settled(old self, change)
   claim ripple.is_at(first + @items.size) and identical(ripple.change, old ripple.change)
+  claim cost.steps() <= 15_000
 
   proof @starts.has_each_start(@items)
   var sweep = @powers.begin_sweep(from, before, @starts.narrow_at(from), change)
@@ -532,6 +543,7 @@ inline fn Leaf.settle_narrow(
     invariant sweep.is_under_way(@powers) and identical(sweep.change, change)
     invariant ripple.is_at(first + sweep.position()) and identical(ripple.change, old ripple.change)
     invariant every k in 0..width { shifts[k] == shift_at(change, sweep.position(), k) & 0xffff }
+    invariant cost.steps() <= 1000 + 200 * sweep.position()
     decreases width - sweep.position()
 
     slot = sweep.slot
@@ -559,6 +571,7 @@ simd fn Leaf.settle_wide(
 
   claim @is_settled(old self, change)
   claim ripple.is_at(first + @items.size) and identical(ripple.change, old ripple.change)
+  claim cost.steps() <= 15_000
 
   simd512.enable()
   proof @starts.has_each_start(@items)
@@ -569,6 +582,7 @@ simd fn Leaf.settle_wide(
     invariant sweep.is_under_way(@powers) and identical(sweep.change, change)
     invariant ripple.is_at(first + sweep.position()) and identical(ripple.change, old ripple.change)
     invariant every k in 0..width { shifts[k] == shift_at(change, sweep.position(), k) }
+    invariant cost.steps() <= 1000 + 200 * sweep.position()
     decreases width - sweep.position()
 
     slot = sweep.slot

@@ -160,12 +160,19 @@ fn Nodes.edit_value(
   }
 }
 
-fn Nodes.checked_end_from(self, at: Int, index: Size, start: Bytes) -> Bytes? {
+fn Nodes.checked_end_from(
+  self,
+  at: Int,
+  index: Size,
+  start: Bytes,
+  height: ProofOnly<Size>,
+) -> Bytes? {
   spec items = part_at(@parts(), at)
 
-  proved require @is_valid() and index < items.size
+  proved require @is_valid() and @is_level(height) and index < items.size
 
   claim is_checked_end(result, items[index..], start)
+  claim cost.steps() <= 200 * (height + 1)
 
   match self {
     :leaves(leaves) => leaves[at].checked_end_from(index, start)
@@ -174,7 +181,12 @@ fn Nodes.checked_end_from(self, at: Int, index: Size, start: Bytes) -> Bytes? {
       spec parts = children.parts()
       slot = branches[at].slot_of(index)
       proof rest_begins_in_part(parts, slot, index, start)
-      var end = try children.checked_end_from(slot, index - directory.first(slot), start)
+      var end = try children.checked_end_from(
+        slot,
+        index - directory.first(slot),
+        start,
+        proof_only(height - 1),
+      )
       for later in slot + 1..children.size() {
         invariant end_of(items[index..], start) == end_of(joined(parts[later..]), end)
 
@@ -217,6 +229,7 @@ inline fn Nodes.change(
   claim every other in 0..was.size { other == at or @entries(other) == (old self).entries(other) }
   claim if request.added() <= 0 { @entries(at) < @limit() }
   claim if (old self).is_sound(at) { may_be_left(@entries(at), @limit(), request.added()) }
+  claim cost.steps() <= steps_to_edit(height, ripple.shown())
 
   match edit self {
     :leaves(leaves) => {
@@ -252,6 +265,7 @@ simd fn Branch.change(
   claim @children.is_balanced(height) and may_be_left(@children.size(), width - 1, request.added())
   claim @is_valid() and identical(ripple.change, old ripple.change)
   claim ripple.has_followed(request, index - first, items, @children.items(), first, removed)
+  claim cost.steps() + 1000 <= steps_to_edit(height + 1, ripple.shown())
 
   simd512.enable()
   spec was = @children.parts()
@@ -273,7 +287,17 @@ simd fn Branch.change(
     height,
   )
   proof asked.changes_child(@children.parts(), was, slot, index - first)
-  @directory.settle(slot, child, added, @children, first, start, edit ripple, proof_only(was))
+  @directory.settle(
+    slot,
+    child,
+    added,
+    @children,
+    first,
+    start,
+    edit ripple,
+    proof_only(was),
+    height,
+  )
 
   if (added > 0 and @children.is_full(slot)) or (added < 0 and @children.is_sparse(slot)) {
     @children.regroup(slot, height)
@@ -282,10 +306,17 @@ simd fn Branch.change(
 }
 
 // Takes the ripple across a whole node. It only looks inside a child where a move begins.
-pub simd fn Nodes.spread(self, at: Int, first: Int, start: Bytes, edit ripple: Ripple<T>) {
+pub simd fn Nodes.spread(
+  self,
+  at: Int,
+  first: Int,
+  start: Bytes,
+  edit ripple: Ripple<T>,
+  height: ProofOnly<Size>,
+) {
   spec items = part_at(@parts(), at)
 
-  proved require @is_valid() and 0 <= at < @size()
+  proved require @is_valid() and @is_level(height) and 0 <= at < @size() and @is_sound(at)
   proved require lies_at(items, ripple.change.after, first, start) and ripple.is_at(first)
 
   // A node is only entered for an item that the ripple has to be shown. That's what keeps an edit's
@@ -293,13 +324,16 @@ pub simd fn Nodes.spread(self, at: Int, first: Int, start: Bytes, edit ripple: R
   proved require strictest_of(items) > ripple.tolerance
 
   claim ripple.is_at(first + items.size) and identical(ripple.change, old ripple.change)
+  claim ripple.shown() > (old ripple).shown()
+  claim cost.steps() <= ripple.steps_since(old ripple, height)
 
   simd512.enable()
+  proof @has_many_items(height, at)
   match self {
     :leaves(leaves) => leaves[at].spread(first, start, edit ripple)
     :branches(branches) => {
       Branch { children, directory } = branches[at]
-      directory.spread(children, first, start, edit ripple)
+      directory.spread(children, first, start, edit ripple, proof_only(height - 1))
     }
   }
 }

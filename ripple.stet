@@ -6,6 +6,7 @@
 
 part proofs/ripple
 
+import cost
 import ./change { Change, is_forward }
 import ./item { Item, stricter_is_larger }
 import ./layout { end_before, end_of, ends_are_in_order, inside_part, lies_at, offset_of }
@@ -61,6 +62,7 @@ internal inline fn Ripple.reach(edit self, index: Size, new_end: Bytes, power: P
   proved require power == @change.after[index].power() and power > @tolerance
 
   claim @is_at(index + 1) and @tolerance >= power and identical(@change, old @change)
+  claim @shown() == (old self).shown() + 1
 
   spec before = self
   proof {
@@ -92,6 +94,8 @@ internal inline fn Ripple.finish(edit self, count: Size, new_end: Bytes) -> List
   proved require @is_at(count) and count == change.after.size and new_end == end_of(change.after, 0)
 
   claim change.has_moves(result) and change.needs_each(result)
+  claim (old self).shown() <= result.size + 1
+  claim cost.steps() <= 10 * (result.size + 5)
 
   spec end = if @shift == 0 and @tolerance >= 0 { @index } else { count }
   proof unfold @is_at(count)
@@ -116,6 +120,8 @@ inline fn Ripple.close_move(edit self, next_index: Size, new_end: Bytes) {
       and last.index == @index
       and last.new_offset - last.old_offset == @shift
   }
+
+  claim @moves.size == (old self).shown()
 
   proof unfold @is_at(next_index)
   if @tolerance < 0 { return }

@@ -124,7 +124,8 @@ inline fn Tree.descend(self, target: Target) -> (read Leaf<T>, Int, Bytes) {
   var nodes: read Nodes<T> = @root, slot = 0, first = 0, start = 0
   spec var height: Int = @height
   loop {
-    invariant nodes.is_level(height) and cost.steps() <= 250 * (@height - height) + 5
+    invariant nodes.is_level(height)
+    invariant cost.steps() <= 250 * (@height - height) + 5
     decreases height
     invariant nodes.is_valid() and 0 <= slot < nodes.size()
     invariant lies_at(nodes.parts()[slot], @items(), first, start)
@@ -193,6 +194,7 @@ pub fn Tree.checked_end_from(self, index: Size, start: Bytes) -> Bytes? {
   proved require @is_valid() and index <= @count
 
   claim is_checked_end(result, @items()[index..], start)
+  claim cost.steps() <= 400 * (@height + 1)
 
   proof if index < @body_count {
     prove identical(@items()[index..], @root.items()[index..] + @tail.items)
@@ -202,7 +204,7 @@ pub fn Tree.checked_end_from(self, index: Size, start: Bytes) -> Bytes? {
   }
 
   if index >= @body_count { return @tail.checked_end_from(index - @body_count, start) }
-  @tail.checked_end_from(0, try @root.checked_end_from(0, index, start))
+  @tail.checked_end_from(0, try @root.checked_end_from(0, index, start, @height))
 }
 
 // The caller has to have checked that the items will still fit in an Int.
@@ -212,6 +214,7 @@ pub simd fn Tree.push(edit self, take item: Item<T>) {
   proved require @is_valid() and @count < 1 << 56 and fits(after)
 
   claim @is_valid() and identical(@items(), after)
+  claim cost.steps() <= 100_000 * (old @height + 1)
 
   simd512.enable()
   proof end_of_one_more(after, @count, 0)
@@ -232,6 +235,7 @@ fn Tree.move_tail_to_body(edit self) {
     and @tail.count() == 0
     and identical(@items(), (old self).items())
   claim @count == old @count and @end == old @end
+  claim cost.steps() <= 10_000 * (old @height + 1) + 55_000
 
   full = replace(edit @tail, Leaf<T>.of([], [], proof_only([])))
   @note_body(@root.push(full, @height))
@@ -247,6 +251,7 @@ fn Tree.regroup_root(edit self) {
 
   claim @has_body() and identical(@root.items(), (old self).root.items())
   claim @count == old @count and @end == old @end and identical(@tail, old @tail)
+  claim cost.steps() <= 50_000
 
   if @root.is_full(0) or @root.is_sparse(0) { @root.regroup(0, @height) }
   if @root.size() > 1 {
@@ -270,6 +275,7 @@ pub fn Tree.insert(edit self, index: Size, take item: Item<T>) -> List<Move> {
   proved require @is_valid() and index <= @count < 1 << 56 and fits(change.after)
 
   claim @has_had(change, result)
+  claim cost.steps() + 19000 <= 200_000 * (old @height + 1) * (result.size + 1)
 
   var removed: Item<T>? = none
   @change(index, :insert(item), edit removed)
@@ -281,6 +287,7 @@ pub fn Tree.remove(edit self, index: Size) -> (Item<T>, List<Move>) {
   proved require @is_valid() and index < @count and fits(change.after)
 
   claim @has_had(change, result.1) and identical(result.0, change.before[index])
+  claim cost.steps() + 19000 <= 200_000 * (old @height + 1) * (result.1.size + 1)
 
   var removed: Item<T>? = none
   moves = @change(index, :remove, edit removed)
@@ -294,6 +301,7 @@ pub fn Tree.resize(edit self, index: Size, size: Bytes) -> List<Move> {
   proved require @is_valid() and index < @count and fits(change.after)
 
   claim @has_had(change, result)
+  claim cost.steps() + 19000 <= 200_000 * (old @height + 1) * (result.size + 1)
 
   var removed: Item<T>? = none
   @change(index, :resize(size), edit removed)
@@ -315,6 +323,8 @@ simd fn Tree.change(
   claim if request is :remove {
     removed is some(item) and identical(item, change.before[index])
   }
+
+  claim cost.steps() + 20000 <= 200_000 * (old @height + 1) * (result.size + 1)
 
   simd512.enable()
   spec (body, tail) = (@root.items(), @tail.items)

@@ -16,8 +16,12 @@ spec fn Nodes.limit(self) -> Int {
 
 spec fn Nodes.is_sound(self, at: Int) -> Bool { 2 <= @entries(at) < @limit() }
 
+pub spec fn Nodes.is_sound_from(self, from: Int) -> Bool {
+  every at in from..@size() { @is_sound(at) }
+}
+
 // Whether every leaf is `height` levels down, and every node below these is sound.
-spec fn Nodes.is_level(self, height: Int) -> Bool {
+pub spec fn Nodes.is_level(self, height: Int) -> Bool {
   match self {
     :leaves(_) => height == 0
     :branches(branches) => height > 0
@@ -84,21 +88,18 @@ proof fn share_is_fair(total: Int, groups: Int, most: Int) {
 
 // Each level at least doubles the number of items.
 proof fn Nodes.has_many_items(self, height: Int, at: Int) {
-  require @is_valid(), @is_balanced(height), 0 <= at < @size()
+  require @is_valid(), @is_level(height), 0 <= at < @size(), @is_sound(at)
   decreases height
 
   claim height >= 0 and @parts()[at].size >= 2 << height
 
   if self is :branches(branches) {
     children = branches[at].children
-    prove @is_sound(at)
     children.has_many_items(height - 1, 0)
     children.has_many_items(height - 1, 1)
     one_more_part(children.parts(), 0, 0)
     one_more_part(children.parts(), 1, 0)
     parts_are_in_order(children.parts(), 2, children.size(), 0)
-  } else {
-    prove @is_sound(at)
   }
 }
 
@@ -110,3 +111,7 @@ pub proof fn Tree.is_shallow(self) {
 
   if @height > 0 { @root.has_many_items(@height, 0) }
 }
+
+// At each level, an edit lays one node out again and may regroup three. Its ripple also goes down
+// once to each item that it's shown.
+spec fn steps_to_edit(height: Int, shown: Int) -> Int { (height + 1) * (80_000 + 20_000 * shown) }

@@ -553,3 +553,12 @@ pub proof fn Directory.ignores_values<T: Owned>(
   @is_complete(parts)
   @keeps_powers(parts, was, changed)
 }
+
+proof fn Directory.peak_is_a_child<T: Owned>(self, parts: Parts<T>) {
+  require @describes(parts)
+
+  claim joined(parts).size == 0
+    or (@peak < parts.size and @powers[@peak] == strictest_of(joined(parts)))
+
+  @knows_child(parts, @peak)
+}

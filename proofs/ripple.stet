@@ -95,3 +95,11 @@ internal spec fn Ripple.has_followed(
     and (request is not :remove
       or (removed is some(item) and index < was.size and identical(item, was[index])))
 }
+
+// How many items the ripple has been shown. Each begins a move, unless it absorbs the shift.
+internal spec fn Ripple.shown(self) -> Int { @moves.size + Int(@tolerance >= 0) }
+
+// The steps that a ripple may take on the way down to the items that it has been shown since.
+internal spec fn Ripple.steps_since(self, was: Ripple<T>, height: Int) -> Int {
+  20_000 * (height + 1) * (@shown() - was.shown())
+}

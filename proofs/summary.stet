@@ -176,3 +176,18 @@ pub proof fn same_shapes_have_one_summary<T: Owned>(a: [Item<T>], b: [Item<T>], 
     summary_of_one_more(b, count - 1)
   }
 }
+
+pub spec fn has_stricter<T: Owned>(items: [Item<T>], limit: Int) -> Bool {
+  items.size > 0 and strictest_of(items) > limit
+}
+
+pub proof fn one_is_strictest<T: Owned>(items: [Item<T>]) {
+  decreases items.size
+
+  claim items.size == 0 or any item in items { item.power() == strictest_of(items) }
+
+  if items.size > 0 {
+    one_is_strictest(items[..items.size - 1])
+    summary_of_one_more(items, items.size - 1)
+  }
+}
