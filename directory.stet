@@ -11,8 +11,8 @@ import ./layout {
 }
 import ./proofs/parts {
   Parts, around_part, differ_at, has_slack_before, items_before, joined, later_parts_follow,
-  one_more_part, part_at, part_fits, part_lies_at, parts_are_in_order, same_parts_before,
-  same_shapes_before, slack_of_one_more_part,
+  looser_parts_add_nothing, one_more_part, part_at, part_fits, part_lies_at, parts_are_in_order,
+  same_parts_before, same_shapes_before, slack_of_one_more_part,
 }
 import ./ripple { Ripple }
 import ./stretch {
@@ -323,7 +323,7 @@ pub inline fn Directory.settle<T: Owned>(
   claim @describes(parts)
   claim ripple.is_at(first + joined(parts).size) and identical(ripple.change, old ripple.change)
   claim ripple.shown() >= (old ripple).shown()
-  claim cost.steps() <= 10_000 + ripple.steps_since(old ripple, height)
+  claim cost.steps() <= 15_000 + ripple.steps_since(old ripple, height)
 
   var shift = @note_child<T>(changed, child, added, proof_only(parts), was), shifts = [0; width]
   fill_from(edit shifts, changed + 1, shift)
@@ -333,9 +333,8 @@ pub inline fn Directory.settle<T: Owned>(
   spec var next = changed + 1
   while limit < @strictest[width - 1] {
     invariant next == slot + 1 and changed < next <= parts.size
-    decreases width - slot
     invariant ripple.shown() >= (old ripple).shown()
-    invariant cost.steps() <= 2000 + 200 * next + ripple.steps_since(old ripple, height)
+    invariant cost.steps() <= 6000 + 200 * next + ripple.steps_since(old ripple, height)
     invariant limit == min(shift.trailing_zeros(), ripple.tolerance)
     invariant @is_settled_before(parts, next, shift)
       and are_shifts(@starts, shifts, parts, next, shift)
@@ -374,7 +373,7 @@ inline fn Directory.note_child<T: Owned>(
 
   claim @is_settled_before(parts, changed + 1, result)
   claim every slot in 0..changed + 1 { @starts[slot] == end_of(items_before(parts, slot), 0) }
-  claim cost.steps() <= 1000
+  claim cost.steps() <= 5000
 
   proof {
     @knows_each_slot(was)
@@ -581,15 +580,13 @@ inline fn Directory.cross<T: Owned>(
 }
 
 // Changing a child's power can change which of the later ones add bits to the slack.
-fn Directory.set_power<T: Owned>(
+inline fn Directory.set_power<T: Owned>(
   edit self,
   changed: Slot,
   power: Power,
   parts: ProofOnly<Parts<T>>,
 ) {
-  proved require parts.size < width
-    and @strictest[0] == 0
-    and power == strictest_of(part_at(parts, changed))
+  proved require parts.size < width and power == strictest_of(part_at(parts, changed))
   proved require every slot in 0..width {
     slot == changed or @powers[slot] == strictest_of(part_at(parts, slot))
   }
@@ -601,40 +598,40 @@ fn Directory.set_power<T: Owned>(
     and @starts == old @starts
     and @details == old @details
     and @size == old @size
+  claim cost.steps() <= 4000
 
   @powers[changed] = power
-  @slack = 0
-  var strictest: Power = 0, peak = 0
-  for slot in 0..width - 1 {
-    invariant strictest == strictest_of(items_before(parts, slot)) and @slack <= mask_of(strictest)
-    invariant every k in 0..slot + 1 { @strictest[k] == strictest_of(items_before(parts, k)) }
-    invariant every k in 0..slot { @powers[k] <= strictest and @has_bits(k) }
-    invariant 0 <= peak < width
-      and (is_peak(parts, peak, max(slot, 1)) or (slot == 0 and peak == 0))
+  (@strictest, @slack, @peak) = ([0; width], 0, 0)
+  var slot = @next_over(0, 0)
+  proof looser_parts_add_nothing(parts, 0, min(slot, width - 1))
+  while slot < width {
+    spec end = min(slot, width - 1)
+    spec top = strictest_of(items_before(parts, end))
 
-    proof one_more_part(parts, slot, 0)
-    if @powers[slot] > strictest {
-      spec (old_slack, low) = (@slack, strictest)
-      (strictest, peak) = (@powers[slot], slot)
-      @note_slack(slot, @starts[slot], @padding_of(slot))
-      proof other_bits_stay(@slack, old_slack, low, strictest, strictest)
-      prove every k in 0..slot { @has_bits(k) } by {
-        other_bits_agree(
-          @slack,
-          old_slack,
-          low,
-          strictest,
-          @details[k].slack - @starts[k],
-          @strictest[k],
-          @powers[k],
-        )
-      }
+    invariant slot <= width and (slot == width or @powers[slot] > top) and @slack <= mask_of(top)
+    invariant every k in 0..width {
+      @strictest[k] == strictest_of(items_before(parts, min(k, end)))
     }
 
-    @strictest[slot + 1] = strictest
+    invariant every k in 0..end { @powers[k] <= top and @has_bits(k) }
+    invariant is_peak(parts, @peak, end) or slot == 0
+    invariant cost.steps() <= 200 + 100 * slot
+
+    spec (old_slack, noted, low) = (@slack, slot, top)
+    @peak = slot
+    @note_slack(slot, @starts[slot], @padding_of(slot))
+    proof other_bits_stay(@slack, old_slack, low, @powers[slot], @powers[slot])
+    prove every k in 0..slot { @has_bits(k) } by {
+      n = @details[k].slack - @starts[k]
+      other_bits_agree(@slack, old_slack, low, @powers[slot], n, @strictest[k], @powers[k])
+    }
+
+    fill_powers_after(edit @strictest, slot, @powers[slot])
+    slot = @next_over(slot + 1, @powers[slot])
+    proof one_more_part(parts, noted, 0)
+    proof looser_parts_add_nothing(parts, noted + 1, min(slot, width - 1))
   }
 
-  @peak = peak
   proof unfold are_powers_of(@strictest, @powers, parts)
 }
 
@@ -662,6 +659,16 @@ inline fn fill_from(edit row: [Int; width], slot: Slot, value: Int) {
 
   for k in 0..width {
     row[k] = if k >= slot { value } else { row[k] }
+  }
+}
+
+inline fn fill_powers_after(edit row: [Power; width], slot: Slot, power: Power) {
+  claim every k in 0..width {
+    row[k] == if k > slot { power } else { (old row)[k] }
+  }
+
+  for k in 0..width {
+    row[k] = if u8(k) > u8(slot) { power } else { row[k] }
   }
 }
 

@@ -308,3 +308,17 @@ pub proof fn parts_fit<T: Owned>(parts: Parts<T>, from: Int, to: Int) {
   halves_fit(joined(parts[..to]), joined(parts[to..]))
   halves_fit(joined(parts[..from]), joined(parts[from..to]))
 }
+
+pub proof fn looser_parts_add_nothing<T: Owned>(parts: Parts<T>, from: Int, to: Int) {
+  spec power = strictest_of(items_before(parts, from))
+
+  require 0 <= from <= to, every slot in from..to { strictest_of(part_at(parts, slot)) <= power }
+  decreases to
+
+  claim every slot in from..to + 1 { strictest_of(items_before(parts, slot)) == power }
+
+  if from < to {
+    looser_parts_add_nothing(parts, from, to - 1)
+    one_more_part(parts, to - 1, 0)
+  }
+}
