@@ -16,7 +16,7 @@ pub inline fn Tour.new(items: ProofOnly<List<Item<T>>>, from: Size, to: Size) ->
 }
 
 // Only the next item in the range is visited, with its true placement and its own value.
-pub inline fn Tour.show<T: Owned, E>(
+internal inline fn Tour.show<T: Owned, E>(
   edit self,
   at: Placement,
   value: T,
@@ -33,7 +33,7 @@ pub inline fn Tour.show<T: Owned, E>(
 }
 
 // No item in the range is left out.
-pub inline fn Tour.finish(self) {
+internal inline fn Tour.finish(self) {
   proved require @next == @end
 }
 
@@ -50,7 +50,7 @@ pub inline fn Loan.new(value: ProofOnly<T>) -> Loan<T> {
 }
 
 // The closure is only called once, and with that value.
-pub inline fn Loan.lend(edit self, edit value: T, change: fn(edit T)) {
+internal inline fn Loan.lend(edit self, edit value: T, change: fn(edit T)) {
   proved require not @is_back and identical(value, @value)
 
   claim @is_back and identical(value, @value)
@@ -60,6 +60,6 @@ pub inline fn Loan.lend(edit self, edit value: T, change: fn(edit T)) {
 }
 
 // It was called, and the sequence has kept what it left.
-pub inline fn Loan.finish(self, kept: ProofOnly<T>) {
+internal inline fn Loan.finish(self, kept: ProofOnly<T>) {
   proved require @is_back and identical(kept, @value)
 }

@@ -73,7 +73,10 @@ inline fn Details.front(self) -> Stretch {
   Stretch { size: @front_size, power: @front_power, slack: @slack & mask_of(@front_power) }
 }
 
-pub simd fn Directory.of<T: Owned>(children: [Summary], parts: ProofOnly<Parts<T>>) -> Directory {
+internal simd fn Directory.of<T: Owned>(
+  children: [Summary],
+  parts: ProofOnly<Parts<T>>,
+) -> Directory {
   require children.size < width
 
   proved require fits_at(joined(parts), 0, 0)
@@ -117,7 +120,7 @@ pub simd fn Directory.of<T: Owned>(children: [Summary], parts: ProofOnly<Parts<T
   directory
 }
 
-pub inline fn Directory.summary<T: Owned>(self, parts: ProofOnly<Parts<T>>) -> Summary {
+internal inline fn Directory.summary<T: Owned>(self, parts: ProofOnly<Parts<T>>) -> Summary {
   proved require @describes(parts)
 
   claim result.is_of(joined(parts))
@@ -149,7 +152,7 @@ inline fn Directory.before(self, slot: Slot) -> Stretch {
 }
 
 // Returns where the children before a slot end, if the branch follows an end at `start`.
-pub inline fn Directory.start_of<T: Owned>(
+internal inline fn Directory.start_of<T: Owned>(
   self,
   slot: Slot,
   start: Bytes,
@@ -178,7 +181,11 @@ inline fn Directory.next_over(self, from: Slot, limit: i8) -> Size {
 }
 
 // Returns the slot of the child that has the item at an index.
-pub inline fn Directory.slot_of<T: Owned>(self, index: Int, parts: ProofOnly<Parts<T>>) -> Slot {
+internal inline fn Directory.slot_of<T: Owned>(
+  self,
+  index: Int,
+  parts: ProofOnly<Parts<T>>,
+) -> Slot {
   proved require @describes(parts) and index >= 0
 
   claim @first(result) == items_before(parts, result).size and @first(result) <= index
@@ -195,7 +202,7 @@ pub inline fn Directory.slot_of<T: Owned>(self, index: Int, parts: ProofOnly<Par
 }
 
 // Returns the slot of the first child that ends after the offset.
-pub inline fn Directory.search<T: Owned>(
+internal inline fn Directory.search<T: Owned>(
   self,
   offset: Bytes,
   start: Bytes,
@@ -230,7 +237,7 @@ pub inline fn Directory.search<T: Owned>(
 
 // Notes the summary of the last child, which is new or has changed at its end. If it has lost
 // its strictest item, the next call has to add the child that now has it.
-pub inline fn Directory.set_last<T: Owned>(
+internal inline fn Directory.set_last<T: Owned>(
   edit self,
   last: Slot,
   child: Summary,
@@ -297,7 +304,7 @@ inline fn Directory.add_items(edit self, slot: Slot, added: Int) {
 }
 
 // Notes a child's new summary, lays out the later children again, and takes the ripple across them.
-pub inline fn Directory.settle<T: Owned>(
+internal inline fn Directory.settle<T: Owned>(
   edit self,
   changed: Slot,
   child: Summary,
@@ -483,7 +490,7 @@ inline fn Directory.move_starts<T: Owned>(
 }
 
 // Takes the ripple across all the children, as `settle` does.
-pub inline fn Directory.spread<T: Owned>(
+internal inline fn Directory.spread<T: Owned>(
   self,
   children: Nodes<T>,
   first: Int,

@@ -54,7 +54,7 @@ pub fn Leaf.new() -> Leaf<T> {
 
 pub fn Leaf.count(self) -> Size { @values.size }
 
-pub inline fn Leaf.stretch(self) -> Stretch {
+internal inline fn Leaf.stretch(self) -> Stretch {
   proved require @is_valid()
 
   claim summarizes(result, @items)
@@ -63,7 +63,7 @@ pub inline fn Leaf.stretch(self) -> Stretch {
   @powers.before(width - 1, @size)
 }
 
-pub inline fn Leaf.summary(self) -> Summary {
+internal inline fn Leaf.summary(self) -> Summary {
   proved require @is_valid()
 
   claim result.is_of(@items)
@@ -82,7 +82,7 @@ pub inline fn Leaf.summary(self) -> Summary {
 pub fn Leaf.is_full(self) -> Bool { @count() == width - 1 }
 pub fn Leaf.is_sparse(self) -> Bool { @count() < width / 4 }
 
-pub fn Leaf.value_at(self, slot: Slot) -> read T {
+internal fn Leaf.value_at(self, slot: Slot) -> read T {
   proved require @is_valid() and slot < @items.size
 
   claim identical(result, @items[slot].value)
@@ -91,7 +91,7 @@ pub fn Leaf.value_at(self, slot: Slot) -> read T {
   @values[slot]
 }
 
-pub fn Leaf.edit_value(edit self, slot: Slot, change: fn(edit T), edit loan: Loan<T>) {
+internal fn Leaf.edit_value(edit self, slot: Slot, change: fn(edit T), edit loan: Loan<T>) {
   proved require @is_valid() and slot < @items.size
   proved require not loan.is_back and identical(loan.value, @items[slot].value)
 
@@ -113,7 +113,7 @@ pub inline fn Leaf.prefetch_values(self, from: Slot) {
   for line in 0..width / 8 { @values.prefetch(min(from + 8 * line, @count())) }
 }
 
-pub inline fn Leaf.placement(self, slot: Slot, first: Int, start: Bytes) -> Placement {
+internal inline fn Leaf.placement(self, slot: Slot, first: Int, start: Bytes) -> Placement {
   proved require @is_valid() and slot < @items.size and fits_at(@items, first, start)
 
   claim result.offset + result.size <= Int.max_value()
@@ -126,7 +126,7 @@ pub inline fn Leaf.placement(self, slot: Slot, first: Int, start: Bytes) -> Plac
 }
 
 // Returns the placement of the first item that ends after the offset.
-pub inline fn Leaf.search(self, offset: Bytes, first: Int, start: Bytes) -> Placement {
+internal inline fn Leaf.search(self, offset: Bytes, first: Int, start: Bytes) -> Placement {
   proved require @is_valid()
     and start <= offset < end_of(@items, start)
     and fits_at(@items, first, start)
@@ -162,7 +162,7 @@ pub inline fn Leaf.search(self, offset: Bytes, first: Int, start: Bytes) -> Plac
 }
 
 // Visits the items whose indexes are in `from..to`.
-pub fn Leaf.each<T: Owned, E>(
+internal fn Leaf.each<T: Owned, E>(
   self,
   from: Size,
   to: Size,
@@ -195,7 +195,7 @@ pub fn Leaf.each<T: Owned, E>(
 }
 
 // Takes the ripple across the whole leaf.
-pub inline fn Leaf.spread(self, first: Int, start: Bytes, edit ripple: Ripple<T>) {
+internal inline fn Leaf.spread(self, first: Int, start: Bytes, edit ripple: Ripple<T>) {
   spec after = old ripple.change.after
 
   proved require @is_valid() and lies_at(@items, after, first, start) and ripple.is_at(first)
@@ -226,7 +226,7 @@ pub inline fn Leaf.spread(self, first: Int, start: Bytes, edit ripple: Ripple<T>
 
 // Returns where the items from a slot on would end if those before them ended at `start`, or none
 // if that's past the largest Int.
-pub fn Leaf.checked_end_from(self, from: Slot, start: Bytes) -> Bytes? {
+internal fn Leaf.checked_end_from(self, from: Slot, start: Bytes) -> Bytes? {
   proved require @is_valid() and from <= @items.size
 
   claim is_checked_end(result, @items[from..], start)
@@ -248,7 +248,7 @@ pub fn Leaf.checked_end_from(self, from: Slot, start: Bytes) -> Bytes? {
   end
 }
 
-pub inline fn Leaf.push(edit self, take item: Item<T>) {
+internal inline fn Leaf.push(edit self, take item: Item<T>) {
   require not @is_full()
 
   spec after = old @items + [old item]
@@ -276,7 +276,7 @@ pub inline fn Leaf.push(edit self, take item: Item<T>) {
 }
 
 // Each edit starts the ripple and takes it across the leaf. A removal leaves its item in `removed`.
-pub inline fn Leaf.change(
+internal inline fn Leaf.change(
   edit self,
   index: Size,
   first: Int,
@@ -409,7 +409,7 @@ inline fn Leaf.resize(
 
 // Takes each item's summary and its value. The leaf has room for all the values that it can ever
 // hold, so that it never allocates again.
-pub simd fn Leaf.of(
+internal simd fn Leaf.of(
   shapes: [Stretch],
   take values: List<T>,
   items: ProofOnly<List<Item<T>>>,
@@ -452,7 +452,7 @@ pub simd fn Leaf.of(
 }
 
 // Adds each item's summary and its value to a list, as `Leaf.of` takes them.
-pub simd fn Leaf.take_apart(
+internal simd fn Leaf.take_apart(
   take self,
   edit shapes: List<Stretch>,
   edit values: List<T>,

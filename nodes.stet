@@ -306,7 +306,7 @@ simd fn Branch.change(
 }
 
 // Takes the ripple across a whole node. It only looks inside a child where a move begins.
-pub simd fn Nodes.spread(
+internal simd fn Nodes.spread(
   self,
   at: Int,
   first: Int,

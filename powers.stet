@@ -63,7 +63,7 @@ pub type Sweep<T: Owned> {
 }
 
 // Forgets the peaks from a slot on, given the new summary of the items before it and its old start.
-pub inline fn Powers.begin_sweep<T: Owned>(
+internal inline fn Powers.begin_sweep<T: Owned>(
   edit self,
   from: Slot,
   before: Stretch,
@@ -87,7 +87,7 @@ pub inline fn Powers.begin_sweep<T: Owned>(
 }
 
 // Notes the sweep's next item again, and takes the ripple up to the one that's visited after it.
-pub inline fn Powers.advance<T: Owned>(
+internal inline fn Powers.advance<T: Owned>(
   edit self,
   edit sweep: Sweep<T>,
   old_start: Bytes,
@@ -148,7 +148,7 @@ inline fn Powers.note(edit self, slot: Slot, before: Stretch, through: Stretch) 
 }
 
 // Adds the item that comes next, given the summaries of the items without it and with it.
-pub inline fn Powers.push<T: Owned>(
+internal inline fn Powers.push<T: Owned>(
   edit self,
   slot: Slot,
   power: Power,
@@ -174,7 +174,7 @@ pub inline fn Powers.push<T: Owned>(
 }
 
 // Adds an item, when those after it have been noted as they'll be with it.
-pub inline fn Powers.insert<T: Owned>(
+internal inline fn Powers.insert<T: Owned>(
   edit self,
   slot: Slot,
   power: Power,
@@ -202,7 +202,7 @@ pub inline fn Powers.insert<T: Owned>(
 }
 
 // Drops an item, when those after it have been noted as they'll be without it.
-pub inline fn Powers.remove<T: Owned>(edit self, slot: Slot, change: ProofOnly<Change<T>>) {
+internal inline fn Powers.remove<T: Owned>(edit self, slot: Slot, change: ProofOnly<Change<T>>) {
   proved require @is_swept(change) and change.added() == -1
   proved require change.first == slot and change.keeps_first(slot)
 

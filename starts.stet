@@ -41,7 +41,7 @@ pub inline fn Starts.narrow_at(self, slot: Slot) -> Bytes {
 }
 
 // Returns the size of the item in a slot.
-pub inline fn Starts.size_at<T: Owned>(
+internal inline fn Starts.size_at<T: Owned>(
   self,
   slot: Slot,
   power: Power,
@@ -60,7 +60,7 @@ pub inline fn Starts.size_at<T: Owned>(
 }
 
 // Returns the last slot whose start is at an offset or before it.
-pub inline fn Starts.last_up_to(self, offset: Bytes) -> Slot {
+internal inline fn Starts.last_up_to(self, offset: Bytes) -> Slot {
   proved require @stored(0) == 0
 
   if @wide is some(wide) {
@@ -79,7 +79,7 @@ pub inline fn Starts.last_up_to(self, offset: Bytes) -> Slot {
 }
 
 // Keeps the starts in full, if an item of this shape needs that.
-pub inline fn Starts.make_room_for<T: Owned>(
+internal inline fn Starts.make_room_for<T: Owned>(
   edit self,
   item: Stretch,
   items: ProofOnly<List<Item<T>>>,
@@ -91,7 +91,7 @@ pub inline fn Starts.make_room_for<T: Owned>(
   if not is_narrow(item) and @wide is none { @widen(items) }
 }
 
-pub fn Starts.widen<T: Owned>(edit self, items: ProofOnly<List<Item<T>>>) {
+internal fn Starts.widen<T: Owned>(edit self, items: ProofOnly<List<Item<T>>>) {
   proved require @describes(items) and not @is_wide()
 
   claim @describes(items) and @is_wide()
@@ -180,7 +180,7 @@ pub inline fn Starts.set_from(edit self, slot: Slot, start: Bytes) {
   fill_from(edit @low_bits, slot, u16.wrap(start))
 }
 
-pub inline fn Starts.shift_narrow(edit self, shifts: [u16; width]) {
+internal inline fn Starts.shift_narrow(edit self, shifts: [u16; width]) {
   proved require not @is_wide()
 
   claim not @is_wide()
@@ -189,7 +189,7 @@ pub inline fn Starts.shift_narrow(edit self, shifts: [u16; width]) {
   for k in 0..width { @low_bits[k] = @low_bits[k] +% shifts[k] }
 }
 
-pub inline fn Starts.shift_wide(edit self, shifts: [Int; width]) {
+internal inline fn Starts.shift_wide(edit self, shifts: [Int; width]) {
   proved require @is_wide()
     and every k in 0..width { 0 <= @stored(k) + shifts[k] <= Int.max_value() }
 
@@ -201,7 +201,7 @@ pub inline fn Starts.shift_wide(edit self, shifts: [Int; width]) {
 }
 
 // This has to follow any change to the low bits.
-pub inline fn Starts.find_wraps<T: Owned>(edit self, items: ProofOnly<List<Item<T>>>) {
+internal inline fn Starts.find_wraps<T: Owned>(edit self, items: ProofOnly<List<Item<T>>>) {
   proved require @stores(items)
 
   claim @describes(items)

@@ -22,7 +22,7 @@ pub fn mask_of(power: Power) -> Bytes { (1 << Int(power)) - 1 }
 
 // Returns the first multiple of an alignment that isn't before the offset. It only overflows if
 // that multiple is too large for an Int.
-pub fn align(offset: Bytes, power: Power) -> Bytes {
+internal fn align(offset: Bytes, power: Power) -> Bytes {
   proved require aligned(offset, power) <= Int.max_value()
 
   claim result == aligned(offset, power)
@@ -42,7 +42,7 @@ pub fn align(offset: Bytes, power: Power) -> Bytes {
 pub data Stretch { size: Bytes = 0, power: Power = 0, slack: Bytes = 0 }
 
 // Returns where the stretch ends if whatever is before it ends at `start`.
-pub inline fn Stretch.end_from(self, start: Bytes) -> Bytes {
+internal inline fn Stretch.end_from(self, start: Bytes) -> Bytes {
   proved require @exact_end(start) <= Int.max_value()
 
   claim result == @exact_end(start)
@@ -63,7 +63,7 @@ pub fn Stretch.checked_end_from(self, start: Bytes) -> Bytes? {
 }
 
 // Returns how much later the stretch ends if it starts at `start` than if it starts at 0.
-pub inline fn Stretch.shift_from(self, start: Bytes) -> Bytes {
+internal inline fn Stretch.shift_from(self, start: Bytes) -> Bytes {
   proved require @exact_end(start) - @size <= Int.max_value()
 
   claim result == @exact_end(start) - @size
@@ -73,7 +73,7 @@ pub inline fn Stretch.shift_from(self, start: Bytes) -> Bytes {
 }
 
 // Returns the summary of this stretch followed by the next.
-pub inline fn Stretch.then(self, next: Stretch) -> Stretch {
+internal inline fn Stretch.then(self, next: Stretch) -> Stretch {
   proved require next.exact_end(@size) <= Int.max_value()
 
   claim are_joined(self, next, result)

@@ -52,7 +52,7 @@ pub fn Tree.new() -> Tree<T> {
 }
 
 // Returns the greatest power of any item.
-pub inline fn Tree.strictest(self) -> Power {
+internal inline fn Tree.strictest(self) -> Power {
   proved require @is_valid()
 
   claim result == strictest_of(@items())
@@ -61,7 +61,7 @@ pub inline fn Tree.strictest(self) -> Power {
   max(@body.power, @tail.stretch().power)
 }
 
-pub simd fn Tree.placement(self, index: Size) -> Placement {
+internal simd fn Tree.placement(self, index: Size) -> Placement {
   proved require @is_valid() and index < @count
 
   claim result.index == index and is_placed(result, @items(), 0, 0)
@@ -76,7 +76,7 @@ pub simd fn Tree.placement(self, index: Size) -> Placement {
 
 // Returns the placement of the first item that ends after the offset. The offset is either in that
 // item or in the padding before it.
-pub simd fn Tree.first_ending_after(self, offset: Bytes) -> Placement {
+internal simd fn Tree.first_ending_after(self, offset: Bytes) -> Placement {
   proved require @is_valid() and offset < @end
 
   claim is_placed(result, @items(), 0, 0)
@@ -90,7 +90,7 @@ pub simd fn Tree.first_ending_after(self, offset: Bytes) -> Placement {
   placement
 }
 
-pub simd fn Tree.value(self, index: Size) -> read T {
+internal simd fn Tree.value(self, index: Size) -> read T {
   proved require @is_valid() and index < @count
 
   claim identical(result, @items()[index].value)
@@ -157,7 +157,8 @@ inline fn Tree.descend(self, target: Target) -> (read Leaf<T>, Int, Bytes) {
 }
 
 // Visits the items whose indexes are in `from..to`, in order.
-pub fn Tree.each<T: Owned, E>(self, from: Size, to: Size, visit: fn(Placement, T) fails E) fails E {
+internal fn Tree.each<T: Owned, E>(self, from: Size, to: Size, visit: fn(Placement, T) fails E)
+    fails E {
   proved require @is_valid() and from <= to <= @count
 
   proof body_and_tail(@root.items(), @tail.items)
@@ -170,7 +171,7 @@ pub fn Tree.each<T: Owned, E>(self, from: Size, to: Size, visit: fn(Placement, T
   tour.finish()
 }
 
-pub fn Tree.edit_value(edit self, index: Size, change: fn(edit T)) {
+internal fn Tree.edit_value(edit self, index: Size, change: fn(edit T)) {
   proved require @is_valid() and index < @count
 
   claim @is_valid() and differ_in_value(@items(), (old self).items(), index)
@@ -190,7 +191,7 @@ pub fn Tree.edit_value(edit self, index: Size, change: fn(edit T)) {
 
 // Returns where the items from an index on would end if those before them ended at `start`, or none
 // if that's past the largest Int.
-pub fn Tree.checked_end_from(self, index: Size, start: Bytes) -> Bytes? {
+internal fn Tree.checked_end_from(self, index: Size, start: Bytes) -> Bytes? {
   proved require @is_valid() and index <= @count
 
   claim is_checked_end(result, @items()[index..], start)
@@ -208,7 +209,7 @@ pub fn Tree.checked_end_from(self, index: Size, start: Bytes) -> Bytes? {
 }
 
 // The caller has to have checked that the items will still fit in an Int.
-pub simd fn Tree.push(edit self, take item: Item<T>) {
+internal simd fn Tree.push(edit self, take item: Item<T>) {
   spec after = (old self).items() + [old item]
 
   proved require @is_valid() and @count < 1 << 56 and fits(after)
@@ -269,7 +270,7 @@ inline fn Tree.note_body(edit self, body: Summary) {
 }
 
 // The caller has to have checked that the items will still fit in an Int.
-pub fn Tree.insert(edit self, index: Size, take item: Item<T>) -> List<Move> {
+internal fn Tree.insert(edit self, index: Size, take item: Item<T>) -> List<Move> {
   spec change = Request<T>.insert(old item).change_to((old self).items(), index)
 
   proved require @is_valid() and index <= @count < 1 << 56 and fits(change.after)
@@ -281,7 +282,7 @@ pub fn Tree.insert(edit self, index: Size, take item: Item<T>) -> List<Move> {
   @change(index, :insert(item), edit removed)
 }
 
-pub fn Tree.remove(edit self, index: Size) -> (Item<T>, List<Move>) {
+internal fn Tree.remove(edit self, index: Size) -> (Item<T>, List<Move>) {
   spec change = Request<T>.remove.change_to((old self).items(), index)
 
   proved require @is_valid() and index < @count and fits(change.after)
@@ -295,7 +296,7 @@ pub fn Tree.remove(edit self, index: Size) -> (Item<T>, List<Move>) {
 }
 
 // The caller has to have checked that the items will still fit in an Int.
-pub fn Tree.resize(edit self, index: Size, size: Bytes) -> List<Move> {
+internal fn Tree.resize(edit self, index: Size, size: Bytes) -> List<Move> {
   spec change = Request<T>.resize(size).change_to((old self).items(), index)
 
   proved require @is_valid() and index < @count and fits(change.after)
