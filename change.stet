@@ -5,7 +5,7 @@ part proofs/change
 import ./item { Item }
 import ./layout { end_before, end_of_one_more, ends_are_in_order, fits_at, lies_at, offset_of }
 import ./ripple { Move }
-import ./stretch { aligned, shift_is_rounded, shift_passes }
+import ./stretch { Word, aligned, shift_is_rounded, shift_passes }
 
 // The items before and after an edit. `first` is the new index of the first item that follows the
 // edited one, and every other index here is a new one too.

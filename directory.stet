@@ -16,7 +16,7 @@ import ./proofs/parts {
 }
 import ./ripple { Ripple }
 import ./stretch {
-  Bytes, Power, Stretch, agree, are_joined, agree_outside, joined_slack_extends, low_bits_of,
+  Bytes, Power, Stretch, Word, agree, are_joined, agree_outside, joined_slack_extends, low_bits_of,
   mask_of, other_bits_agree, other_bits_stay, shift_keeps_low_bits,
 }
 import ./summary {

@@ -3,7 +3,7 @@
 part proofs/layout
 
 import ./item { Item, Placement }
-import ./stretch { Bytes, aligned, aligning_keeps_order, next_multiple, shift_passes }
+import ./stretch { Bytes, Word, aligned, aligning_keeps_order, next_multiple, shift_passes }
 
 // Where the items end, if whatever is before them ends at `start`.
 pub spec fn end_of<T: Owned>(items: [Item<T>], start: Int) -> Int {

@@ -3,7 +3,7 @@
 part of change
 
 // A shift that's a multiple of every alignment in a range reaches each of its items unchanged.
-pub proof fn Change.carries(self, from: Int, to: Int, shift: Int) {
+pub proof fn Change.carries(self, from: Int, to: Int, shift: Word) {
   require @is_valid(), @first <= from <= to <= @after.size, shift == @drift(from)
   require every index in from..to { @after[index].power() <= shift.trailing_zeros() }
   decreases to

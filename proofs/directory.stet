@@ -466,7 +466,7 @@ proof fn Directory.skips<T: Owned>(
   from: Int,
   to: Slot,
   shifts: [Int; width],
-  shift: Int,
+  shift: Word,
 ) {
   require @is_settled_before(parts, from, shift),
     are_shifts(@starts, shifts, parts, from, shift),
@@ -482,7 +482,7 @@ proof fn Directory.skips<T: Owned>(
   }
 }
 
-proof fn Directory.skips_child<T: Owned>(self, parts: Parts<T>, slot: Slot, shift: Int) {
+proof fn Directory.skips_child<T: Owned>(self, parts: Parts<T>, slot: Slot, shift: Word) {
   require @is_settled_before(parts, slot, shift), slot < width - 1
   require slot >= parts.size or @powers[slot] <= shift.trailing_zeros()
 

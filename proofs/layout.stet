@@ -43,7 +43,7 @@ pub proof fn ends_are_in_order<T: Owned>(items: [Item<T>], from: Int, to: Int, s
 }
 
 // A shift that's a multiple of every alignment leaves the padding as it is.
-pub proof fn shift_passes_through<T: Owned>(items: [Item<T>], start: Int, shift: Int) {
+pub proof fn shift_passes_through<T: Owned>(items: [Item<T>], start: Int, shift: Word) {
   require start >= 0, start + shift >= 0
   require every item in items { item.power() <= shift.trailing_zeros() }
   decreases items.size

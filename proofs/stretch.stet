@@ -2,6 +2,9 @@
 
 part of stretch
 
+// A lemma's Int can be any size, but a fact about bits needs one that fits in 64.
+pub type Word = Int where Int.min_value() <= it <= Int.max_value()
+
 pub proof fn joining_is_exact(first: Stretch, second: Stretch, both: Stretch, start: Int) {
   require first.is_valid(), are_joined(first, second, both), start >= 0
 
@@ -31,7 +34,7 @@ pub proof fn joining_is_exact(first: Stretch, second: Stretch, both: Stretch, st
 }
 
 // The bits that a stricter stretch adds to the slack are all above the old ones.
-proof fn new_bits_add(slack: Bytes, first: Power, n: Int, second: Power) {
+proof fn new_bits_add(slack: Bytes, first: Power, n: Word, second: Power) {
   spec (low, high) = (mask_of(first), mask_of(second))
 
   require slack <= low, first < second
@@ -135,7 +138,7 @@ pub proof fn next_is_least(n: Int, step: Int, multiple: Int) {
 }
 
 // A shift that's a multiple of an alignment comes through it unchanged.
-pub proof fn shift_passes(n: Int, shift: Int, power: Power) {
+pub proof fn shift_passes(n: Int, shift: Word, power: Power) {
   require n >= 0, n + shift >= 0, power <= shift.trailing_zeros()
 
   claim aligned(n + shift, power) == aligned(n, power) + shift
@@ -144,7 +147,7 @@ pub proof fn shift_passes(n: Int, shift: Int, power: Power) {
   multiple_passes_through(min(n, n + shift), 1 << Int(power), max(shift, -shift))
 }
 
-proof fn zeros_are_a_multiple(n: Int, power: Power) {
+proof fn zeros_are_a_multiple(n: Word, power: Power) {
   claim (power <= n.trailing_zeros()) == (n % (1 << Int(power)) == 0)
 
   prove (power <= n.trailing_zeros()) == (n & mask_of(power) == 0) by bits
@@ -185,7 +188,7 @@ pub proof fn slack_is_absorbed(stretch: Stretch) {
   }
 }
 
-pub proof fn joined_slack_extends(slack: Bytes, power: Power, n: Int, stricter: Power) {
+pub proof fn joined_slack_extends(slack: Bytes, power: Power, n: Word, stricter: Power) {
   spec both = joined_slack(slack, power, n, stricter)
 
   require slack <= mask_of(power)
@@ -217,7 +220,7 @@ pub spec fn agree_outside(a: Bytes, b: Bytes, low: Power, high: Power) -> Bool {
   a & ~bits_between(low, high) == b & ~bits_between(low, high)
 }
 
-pub proof fn joined_slack_agrees(word: Bytes, slack: Bytes, low: Power, n: Int, high: Power) {
+pub proof fn joined_slack_agrees(word: Bytes, slack: Bytes, low: Power, n: Word, high: Power) {
   require slack <= mask_of(low)
 
   claim (low_bits_of(word, max(low, high)) == joined_slack(slack, low, n, high))
@@ -237,7 +240,7 @@ proof fn masks_are_nested(low: Power, high: Power) {
   claim every n: Bytes { n > mask_of(low) or n & mask_of(low) == n }
 }
 
-proof fn word_splits(word: Bytes, slack: Bytes, n: Int, low: Bytes, high: Bytes) {
+proof fn word_splits(word: Bytes, slack: Bytes, n: Word, low: Bytes, high: Bytes) {
   require low & high == 0, slack & low == slack
 
   claim (word & (low | high) == slack | (n & high))
@@ -246,14 +249,13 @@ proof fn word_splits(word: Bytes, slack: Bytes, n: Int, low: Bytes, high: Bytes)
 
 pub proof fn shift_keeps_low_bits(
   word: Bytes,
-  n: Int,
-  shifted: Int,
-  shift: Int,
+  n: Word,
+  shifted: Word,
+  shift: Word,
   low: Power,
   high: Power,
 ) {
   require shifted == n - shift, high <= shift.trailing_zeros()
-  require Int.min_value() <= min(n, shifted), max(n, shifted) <= Int.max_value()
 
   claim agree(word, shifted, low, high) == agree(word, n, low, high)
 
@@ -264,7 +266,7 @@ pub proof fn shift_keeps_low_bits(
   same_within(shifted, n, mask_of(high), bits_between(low, high))
 }
 
-proof fn low_bits_stay(n: Int, shifted: Int, shift: Int, power: Power) {
+proof fn low_bits_stay(n: Word, shifted: Word, shift: Word, power: Power) {
   require shifted == n - shift, power <= shift.trailing_zeros()
 
   claim shifted & mask_of(power) == n & mask_of(power) by bits
@@ -296,8 +298,7 @@ proof fn ranges_are_apart(low: Power, high: Power, from: Power, to: Power) {
   claim ~bits_between(low, high) & bits_between(from, to) == bits_between(from, to) by bits
 }
 
-proof fn same_within(a: Int, b: Int, wide: Int, narrow: Int) {
-  require every n in [a, b, wide, narrow] { Int.min_value() <= n <= Int.max_value() }
+proof fn same_within(a: Word, b: Word, wide: Word, narrow: Word) {
   require a & wide == b & wide, wide & narrow == narrow
 
   claim a & narrow == b & narrow by bits
