@@ -257,7 +257,6 @@ fn Sequence.end_before(self, index: Size) -> Bytes {
 
   claim result == end_of(@items()[..index], 0)
 
-  proof if index > 0 { end_of_one_more(@items(), index - 1, 0) }
   if index == 0 { 0 } else { @tree.placement(index - 1).end() }
 }
 

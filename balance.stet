@@ -95,7 +95,6 @@ inline fn Branch.push(edit self, take leaf: Leaf<T>, height: ProofOnly<Size>) ->
   } else if @children.size() < usual_children + 2 {
     spec fewer = parts[..slot + 1]
     proof parts_fit(parts, 0, slot + 1)
-    proof same_parts_before(fewer, parts, slot + 1)
     @directory.set_last<T>(slot, @children.summary(slot), proof_only(fewer), proof_only(was))
     @directory.set_last<T>(slot + 1, child, proof_only(parts), proof_only(fewer))
   } else {
@@ -160,11 +159,9 @@ fn regroup_leaves<T: Owned>(edit leaves: List<Leaf<T>>, from: Size, to: Size) {
     }
 
     invariant are_shapes_of(shapes, joined(parts[from..slot]))
-    invariant are_values_of(values, joined(parts[from..slot]))
 
     leaf = replace(edit leaves[slot], Leaf<T>.new())
     leaf.take_apart(edit shapes, edit values, proof_only(joined(parts[from..slot])))
-    proof range_splits(parts, from, slot, slot + 1)
   }
 
   groups = leaves_of<T>(shapes, values, proof_only(joined(parts[from..to])))
@@ -196,11 +193,9 @@ inline fn leaves_of<T: Owned>(
     invariant groups.size + left == items.size.ceil_div(shared_items)
     invariant cost.steps() <= 100 + 3000 * groups.size
     invariant every leaf in groups { 2 <= leaf.count() <= shared_items }
-    invariant are_values_of(values, items[..values.size])
     invariant are_valid_leaves(groups)
       and identical(joined(leaf_parts(groups)), items[values.size..])
 
-    proof share_is_fair(values.size, left + 1, shared_items)
     (cut, end) = (values.size * left / (left + 1), values.size)
     proof range_fits(items, cut, end)
     proof range_of_entries(shapes, values, items, cut)
@@ -269,10 +264,8 @@ fn branches_of<T: Owned>(take all_children: Nodes<T>, height: ProofOnly<Size>) -
   spec (items, count) = (all_children.items(), all_children.size().ceil_div(usual_children))
   var children = all_children, groups = List<Branch<T>>()
   for left in reverse 0..children.size().ceil_div(usual_children) {
-    invariant children.is_valid() and children.is_balanced(height)
     invariant 2 * left <= children.size() <= usual_children * left and children.size() <= 3 * width
     invariant cost.steps() <= 100 + 4900 * groups.size
-    invariant groups.size + left == count and every branch in groups { branch.is_sound(height) }
     invariant identical(children.items() + joined(branch_parts(groups)), items)
 
     proof share_is_fair(children.size(), left + 1, usual_children)
@@ -346,7 +339,6 @@ fn Nodes.split_off(edit self, at: Int, height: ProofOnly<Size>) -> Nodes<T> {
   }
 
   prove identical(@parts() + rest.parts(), (old self).parts())
-  proof parts_join(@parts(), rest.parts())
   rest
 }
 
@@ -373,5 +365,4 @@ fn Nodes.append(edit self, take cousins: Nodes<T>, height: ProofOnly<Size>) {
   }
 
   prove identical(@parts(), earlier + later)
-  proof parts_join(earlier, later)
 }

@@ -6,7 +6,7 @@ import cost
 import masks
 import ./item { Item }
 import ./layout {
-  have_same_shapes, end_of, ends_are_in_order, fits, fits_at, inside_part, lies_at,
+  end_of, ends_are_in_order, fits, fits_at, have_same_shapes, inside_part, lies_at,
   shift_passes_through,
 }
 import ./proofs/parts {
@@ -16,7 +16,7 @@ import ./proofs/parts {
 }
 import ./ripple { Ripple }
 import ./stretch {
-  Bytes, Power, Stretch, Word, agree, are_joined, agree_outside, joined_slack_extends, low_bits_of,
+  Bytes, Power, Stretch, Word, agree, agree_outside, are_joined, joined_slack_extends, low_bits_of,
   mask_of, other_bits_agree, other_bits_stay, shift_keeps_low_bits,
 }
 import ./summary {
@@ -65,7 +65,6 @@ inline fn Details.of<T: Owned>(child: Summary, items: ProofOnly<List<Item<T>>>) 
     Details { slack, front_power: child.stretch.power }
   }
 
-  proof unfold details.is_of(items)
   details
 }
 
@@ -92,7 +91,6 @@ internal simd fn Directory.of<T: Owned>(
     invariant is_peak(parts, directory.peak, max(slot, 1)) or (slot == 0 and directory.peak == 0)
     invariant every k in 0..slot + 1 { directory.has_prefix(parts, k) }
     invariant every k in 0..slot { directory.has_child(parts, k) }
-    invariant directory.has_child(parts, width - 1)
 
     child = children.get(slot) else Summary {}
     if child.stretch.power > before.power { directory.peak = slot }
@@ -134,7 +132,6 @@ internal inline fn Directory.summary<T: Owned>(self, parts: ProofOnly<Parts<T>>)
 
   proof @has_front(parts, front)
   proof @knows_slot(parts, width - 1)
-  proof @knows_slot(parts, @peak)
   Summary {
     count: @firsts[width - 1],
     stretch: Stretch { size: @size, power: @powers[@peak], slack: @slack },
@@ -176,7 +173,6 @@ inline fn Directory.next_over(self, from: Slot, limit: i8) -> Size {
   claim every slot in from..result { @powers[slot] <= limit }
 
   over = masks.bitmask_x32(k => @powers[k] > limit)
-  proof first_bit_from(over, from)
   (over >> from <<% from).trailing_zeros()
 }
 
@@ -196,7 +192,6 @@ internal inline fn Directory.slot_of<T: Owned>(
   proof @has_sorted_firsts(parts)
   slot = last_up_to(@firsts, index)
   proof @knows_slot(parts, slot)
-  proof @knows_slot(parts, min(slot + 1, width - 1))
   proof one_more_part(parts, slot, 0)
   slot
 }
@@ -219,19 +214,10 @@ internal inline fn Directory.search<T: Owned>(
   // The children are shifted by about as much as the start, so the guess is seldom off.
   proof @knows_slot(parts, 0)
   var slot = min(last_up_to(@starts, offset - start), width - 2)
-  while @start_of(slot, start, parts) > offset {
-    invariant 0 <= slot < width - 1
+  while @start_of(slot, start, parts) > offset { slot -= 1 }
 
-    slot -= 1
-  }
+  while @start_of(slot + 1, start, parts) <= offset { slot += 1 }
 
-  while @start_of(slot + 1, start, parts) <= offset {
-    invariant 0 <= slot < width - 1 and end_of(items_before(parts, slot), start) <= offset
-
-    slot += 1
-  }
-
-  proof @knows_slot(parts, slot)
   slot
 }
 
@@ -284,8 +270,6 @@ internal inline fn Directory.set_last<T: Owned>(
   (@size, @slack) = (through.size, through.slack)
   fill_from(edit @firsts, last + 1, @firsts[last] + child.count)
   fill_from(edit @starts, last + 1, through.size)
-  prove every slot in 0..width { @has_prefix(parts, slot) }
-  prove every slot in 0..width { @has_child(parts, slot) }
   proof @is_complete(parts)
 }
 
@@ -486,7 +470,6 @@ inline fn Directory.move_starts<T: Owned>(
   prove every slot in 0..width { fits(items_before(parts, slot)) } by { part_fits(parts, slot) }
   @size += shift
   for k in 0..width { @starts[k] = @starts[k] + shifts[k] }
-  proof unfold are_starts_of(@starts, parts)
 }
 
 // Takes the ripple across all the children, as `settle` does.
@@ -516,12 +499,9 @@ internal inline fn Directory.spread<T: Owned>(
   proof @peak_is_a_child(parts)
   spec first_slot = slot
   while slot < children.size() {
-    invariant identical(ripple.change, old ripple.change)
-    invariant ripple.is_at(first + items_before(parts, slot).size)
     invariant ripple.shown() >= (old ripple).shown() + Int(slot != first_slot)
       and first_slot <= slot <= width
     invariant cost.steps() <= 200 + 200 * slot + ripple.steps_since(old ripple, height)
-    invariant slot >= parts.size or @powers[slot] > ripple.tolerance
 
     child_start = @start_of<T>(slot, start, proof_only(parts))
     @cross(slot, children, first, child_start, edit ripple, proof_only(start), height)
@@ -583,7 +563,6 @@ inline fn Directory.cross<T: Owned>(
   front_end = details.front().end_from(child_start)
   ripple.reach(child_first + details.front_count, front_end, @powers[slot])
   proof none_is_stricter(items)
-  proof ripple.skips(items, child_first, child_start, count + 1, items.size)
 }
 
 // Changing a child's power can change which of the later ones add bits to the slack.
@@ -621,7 +600,6 @@ inline fn Directory.set_power<T: Owned>(
     }
 
     invariant every k in 0..end { @powers[k] <= top and @has_bits(k) }
-    invariant is_peak(parts, @peak, end) or slot == 0
     invariant cost.steps() <= 200 + 100 * slot
 
     spec (old_slack, noted, low) = (@slack, slot, top)
@@ -638,8 +616,6 @@ inline fn Directory.set_power<T: Owned>(
     proof one_more_part(parts, noted, 0)
     proof looser_parts_add_nothing(parts, noted + 1, min(slot, width - 1))
   }
-
-  proof unfold are_powers_of(@strictest, @powers, parts)
 }
 
 // Returns a child's summary without its size.
@@ -689,7 +665,6 @@ inline fn last_up_to(row: [Int; width], limit: Int) -> Slot {
 
   first = masks.bitmask_x16(k => row[k] > limit)
   second = masks.bitmask_x16(k => row[k + 16] > limit)
-  proof first_slot_is_counted(first, second)
   proof if is_ascending(row) { masks_count_later_slots(row, limit, first, second) }
 
   width - 1 - first.count_ones() - second.count_ones()

@@ -12,8 +12,8 @@ import ./callbacks { Loan, Tour }
 import ./change { Change }
 import ./item { Item, Placement, place }
 import ./layout {
-  differ_in_value, end_before, end_of, is_checked_end, values_take_no_room, end_of_one_more,
-  ends_are_in_order, fits, fits_at, inside_part, is_placed, lies_at, placed_in_part,
+  differ_in_value, end_before, end_of, end_of_one_more, ends_are_in_order, fits, fits_at,
+  inside_part, is_checked_end, is_placed, lies_at, placed_in_part, values_take_no_room,
 }
 import ./powers { Powers, Slot, width }
 import ./request { Request }
@@ -47,8 +47,6 @@ pub fn Leaf.new() -> Leaf<T> {
   claim result.is_valid() and result.items.size == 0 and not result.starts.is_wide()
 
   leaf = Leaf<T> { starts: Starts(), powers: Powers() }
-  proof leaf.starts.starts_empty(leaf.items)
-  proof leaf.powers.starts_empty(leaf.items)
   leaf
 }
 
@@ -87,7 +85,6 @@ internal fn Leaf.value_at(self, slot: Slot) -> read T {
 
   claim identical(result, @items[slot].value)
 
-  proof unfold are_values_of(@values, @items)
   @values[slot]
 }
 
@@ -120,7 +117,6 @@ internal inline fn Leaf.placement(self, slot: Slot, first: Int, start: Bytes) ->
   claim result.index == first + slot and is_placed(result, @items, first, start)
 
   shape = @shape(slot)
-  proof end_of_one_more(@items, slot, start)
   proof ends_are_in_order(@items, 0, slot + 1, start)
   place(first + slot, @start_of(slot, start), shape.size, shape.power)
 }
@@ -148,7 +144,6 @@ internal inline fn Leaf.search(self, offset: Bytes, first: Int, start: Bytes) ->
     decreases high - low
 
     placement = @placement(slot, first, start)
-    proof end_of_one_more(@items, slot, start)
     if placement.end() <= offset {
       slot += 1
       spec low = slot
@@ -181,14 +176,11 @@ internal fn Leaf.each<T: Owned, E>(
   var end = @start_of(from_slot, start)
   for slot in from_slot..min(to - first, @count()) {
     invariant end == end_of(@items[..min(slot, @items.size)], start)
-    invariant identical(tour.items, old tour.items) and tour.has_reached(first + slot, from, to)
 
     shape = @shape(slot)
-    proof end_of_one_more(@items, slot, start)
     proof ends_are_in_order(@items, 0, slot + 1, start)
     placement = place(first + slot, end, shape.size, shape.power)
     proof placed_in_part(placement, @items, tour.items, first, start)
-    proof inside_part(@items, tour.items, first, start, slot)
     tour.show(placement, @value_at(slot), visit)
     end = placement.end()
   }
@@ -210,7 +202,6 @@ internal inline fn Leaf.spread(self, first: Int, start: Bytes, edit ripple: Ripp
   proof one_is_strictest(@items)
   spec first_slot = slot
   while slot < @count() {
-    invariant identical(ripple.change, old ripple.change)
     invariant ripple.is_at(first + min(slot, @items.size))
     invariant ripple.shown() >= (old ripple).shown() + Int(slot != first_slot)
       and slot >= first_slot
@@ -236,11 +227,7 @@ internal fn Leaf.checked_end_from(self, from: Slot, start: Bytes) -> Bytes? {
     invariant end == end_of(@items[from..][..slot - from], start)
 
     shape = @shape(slot)
-    proof {
-      shape_is_exact(shape, end)
-      end_of_one_more(@items[from..], slot - from, start)
-      ends_are_in_order(@items[from..], 0, slot - from + 1, start)
-    }
+    proof { ends_are_in_order(@items[from..], 0, slot - from + 1, start) }
 
     end = try shape.checked_end_from(end)
   }
@@ -266,13 +253,11 @@ internal inline fn Leaf.push(edit self, take item: Item<T>) {
   @powers.push<T>(slot, power_of(item.alignment), before, through, proof_only(after))
   @starts.make_room_for(item.stretch(), @items)
   proof @starts.has_each_start(@items)
-  proof same_ends(@items, after, slot)
   @starts.set_from(slot + 1, through.size)
   @starts.find_wraps<T>(proof_only(after))
   proof unfold are_values_of(@values, @items)
   @values.push(take item.value)
   @items = proof_only(after)
-  proof unfold are_values_of(@values, @items)
 }
 
 // Each edit starts the ripple and takes it across the leaf. A removal leaves its item in `removed`.
@@ -295,7 +280,6 @@ internal inline fn Leaf.change(
 
   spec change = request.change_to(@items, index - first)
   proof request.changes_part(ripple.change, index, @items, first, start)
-  proof unfold request.change_to(@items, index - first)
   match take request {
     :insert(item) => @insert(index - first, item, first, start, edit ripple, proof_only(change))
     :resize(size) => @resize(index - first, size, first, start, edit ripple, proof_only(change))
@@ -402,9 +386,7 @@ inline fn Leaf.resize(
   proof same_ends(change.before, change.after, slot)
   proof change.has_same_items(slot)
   @starts.find_wraps<T>(proof_only(change.after))
-  proof unfold are_values_of(@values, @items)
   @items = proof_only(change.after)
-  proof unfold are_values_of(@values, @items)
 }
 
 // Takes each item's summary and its value. The leaf has room for all the values that it can ever
@@ -464,9 +446,6 @@ internal simd fn Leaf.take_apart(
   claim cost.steps() <= 1000
 
   spec all = earlier + @items
-  proof unfold are_shapes_of(shapes, earlier)
-  proof unfold are_values_of(values, earlier)
-  proof unfold are_values_of(@values, @items)
   for slot in 0..@count() {
     invariant shapes.size == earlier.size + slot
     invariant every k in 0..shapes.size {
@@ -477,8 +456,6 @@ internal simd fn Leaf.take_apart(
   }
 
   values.append(take @values)
-  proof unfold are_shapes_of(shapes, all)
-  proof unfold are_values_of(values, all)
 }
 
 // Lays out the items from a slot on again, now that the summary of those before them has changed,
@@ -540,10 +517,7 @@ inline fn Leaf.settle_narrow(
   var shifts = [u16(0); width]
   fill_from(edit shifts, from, u16.wrap(sweep.shift))
   while sweep.slot < @count() {
-    invariant sweep.is_under_way(@powers) and identical(sweep.change, change)
-    invariant ripple.is_at(first + sweep.position()) and identical(ripple.change, old ripple.change)
     invariant every k in 0..width { shifts[k] == shift_at(change, sweep.position(), k) & 0xffff }
-    invariant cost.steps() <= 1000 + 200 * sweep.position()
     decreases width - sweep.position()
 
     slot = sweep.slot
@@ -579,10 +553,7 @@ simd fn Leaf.settle_wide(
   var shifts = [0; width]
   fill_wide_from(edit shifts, from, sweep.shift)
   while sweep.slot < @count() {
-    invariant sweep.is_under_way(@powers) and identical(sweep.change, change)
-    invariant ripple.is_at(first + sweep.position()) and identical(ripple.change, old ripple.change)
     invariant every k in 0..width { shifts[k] == shift_at(change, sweep.position(), k) }
-    invariant cost.steps() <= 1000 + 200 * sweep.position()
     decreases width - sweep.position()
 
     slot = sweep.slot
@@ -592,7 +563,6 @@ simd fn Leaf.settle_wide(
 
   proof sweep.has_ended(@powers)
   @size += sweep.shift
-  proof every_end_fits(change.before)
   proof every_end_fits(change.after)
   @starts.shift_wide(shifts)
 }

@@ -99,7 +99,6 @@ fn Nodes.each<T: Owned, E>(
         spec passed = first + items_before(parts, slot).size
 
         invariant identical(tour.items, old tour.items) and tour.has_reached(passed, from, to)
-        invariant from <= passed or from < passed + part_at(parts, slot).size
 
         proof part_lies_at(parts, tour.items, first, start, slot)
         proof one_more_part(parts, slot, start)

@@ -44,7 +44,6 @@ pub inline fn Powers.next_over(self, from: Slot, limit: i8) -> Size {
   claim every slot in from..result { @at(slot) <= limit }
 
   over = masks.bitmask_x64(k => @row[k] > limit)
-  proof first_bit_from(over, from)
   (over & ~bits_below(from)).trailing_zeros()
 }
 
@@ -77,12 +76,9 @@ internal inline fn Powers.begin_sweep<T: Owned>(
 
   claim result.is_under_way(self) and result.slot == from and identical(result.change, change)
 
-  proof unfold @describes(change.before)
-  proof bits_are_kept_below(@peaks, from)
   @peaks &= bits_below(from)
   @slack = before.slack
   sweep = Sweep { slot: from, shift: before.size - old_start, through: before, change }
-  proof unfold sweep.is_under_way(self)
   sweep
 }
 
@@ -121,14 +117,9 @@ internal inline fn Powers.advance<T: Owned>(
   proof inside_part(change.after, ripple.change.after, leaf_first, start, index)
   proof change.ends_of(index)
   proof change.ends_fit(index + 1)
-  proof if power <= ripple.tolerance {
-    ripple.skips(change.after, leaf_first, start, index, index + 1)
-  }
 
   if power > ripple.tolerance { ripple.reach(first + slot, before.end_from(start), power) }
-  proof shape_is_exact(Stretch { power }, before.size)
   padded = before.then(Stretch { power })
-  proof summary_of_one_more(change.after, index)
   @note(slot, before, padded)
   shift = padded.size - align(old_start, power)
   sweep = Sweep { slot: @next_over(slot + 1, power), shift, through: padded, change: sweep.change }
@@ -162,14 +153,11 @@ internal inline fn Powers.push<T: Owned>(
 
   claim @describes(items[..slot + 1])
 
-  proof unfold @describes(items[..slot])
   @row[slot] = power
   @note(slot, before, through)
   proof {
     same_peaks(items[..slot], items[..slot + 1], slot)
     summary_of_one_more(items, slot)
-    unfold is_peak(items[..slot + 1], slot)
-    unfold @describes(items[..slot + 1])
   }
 }
 
@@ -208,15 +196,9 @@ internal inline fn Powers.remove<T: Owned>(edit self, slot: Slot, change: ProofO
 
   claim @describes(change.after)
 
-  proof unfold @is_swept(change)
-  proof bit_is_removed(@peaks, slot)
   remove_from_row(edit @row, slot)
   @peaks = (@peaks & bits_below(slot)) | ((@peaks >> 1) & ~bits_below(slot))
-  proof {
-    same_peaks(change.before, change.after, slot)
-    same_powers(change)
-    unfold @describes(change.after)
-  }
+  proof { same_peaks(change.before, change.after, slot) }
 }
 
 inline fn insert_in_row(edit row: [Power; width], slot: Slot, power: Power) {

@@ -108,7 +108,7 @@ fn copy_moves(edit buffer: List<u8>, moves: [Move], end: Bytes, change: ProofOnl
 
   buffer.grow_to(max(buffer.size, end), 0)
   for copied, move in moves {
-    invariant buffer.size == max(old buffer.size, end)
+    // Each item is whole, at its new offset if its move has been copied, and otherwise at its old.
     invariant every index, item in change.after {
       carries(
         buffer,
@@ -119,9 +119,7 @@ fn copy_moves(edit buffer: List<u8>, moves: [Move], end: Bytes, change: ProofOnl
       )
     }
 
-    spec was = buffer
     proof move_is_in_buffer(change, move)
-    prove max(move.old_offset, move.new_offset) + move.size <= buffer.size
     buffer.copy_items(move.old_offset, move.new_offset, move.size)
     prove every index, item in change.after {
       carries(

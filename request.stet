@@ -75,12 +75,8 @@ pub proof fn Request.changes_part(
 
   claim lies_at(change.after, whole.after, first, start) and change.is_possible()
 
-  unfold lies_at(items, whole.before, first, start)
   (earlier, later) = (whole.before[..first], whole.before[first + items.size..])
-  prove identical(whole.before, earlier + items + later)
   @changes_middle(earlier, items, later, index - first)
-  unfold lies_at(change.after, whole.after, first, start)
-  prove lies_at(change.after, whole.after, first, start)
   inside_part(items, whole.before, first, start, items.size)
   inside_part(change.after, whole.after, first, start, change.after.size)
 }
@@ -100,9 +96,6 @@ pub proof fn Request.changes_middle(
     @change_to(all, earlier.size + index).after,
     earlier + @change_to(items, index).after + later,
   )
-
-  unfold @change_to(all, earlier.size + index)
-  unfold @change_to(items, index)
 }
 
 // An edit to one of a branch's children is the same edit to the branch.
@@ -118,5 +111,4 @@ pub proof fn Request.changes_child(self, now: Parts<T>, was: Parts<T>, slot: Int
 
   one_part_changed(now, was, slot)
   one_more_part(now, slot, 0)
-  @changes_middle(items_before(was, slot), was[slot], joined(was[slot + 1..]), inner)
 }

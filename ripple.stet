@@ -64,11 +64,8 @@ internal inline fn Ripple.reach(edit self, index: Size, new_end: Bytes, power: P
   claim @is_at(index + 1) and @tolerance >= power and identical(@change, old @change)
   claim @shown() == (old self).shown() + 1
 
-  spec before = self
   proof {
-    unfold before.is_at(index)
     @change.ends_of(index)
-    @change.ends_fit(index)
     @change.ends_fit(index + 1)
     shift_is_rounded(new_end - @shift, new_end, power)
   }
@@ -79,11 +76,6 @@ internal inline fn Ripple.reach(edit self, index: Size, new_end: Bytes, power: P
   @old_offset = align(new_end - @shift, power)
   @shift = @new_offset - @old_offset
   @tolerance = i8(@shift.trailing_zeros())
-  proof if before.tolerance >= 0 {
-    stricter_is_larger(@change.after[before.index], @change.after[index])
-  }
-
-  proof unfold @is_at(index + 1)
 }
 
 // Returns the moves in an order in which they can be copied within one buffer. They all go the same
@@ -98,7 +90,6 @@ internal inline fn Ripple.finish(edit self, count: Size, new_end: Bytes) -> List
   claim cost.steps() <= 10 * (result.size + 5)
 
   spec end = if @shift == 0 and @tolerance >= 0 { @index } else { count }
-  proof unfold @is_at(count)
   if @shift != 0 { @close_move(count, new_end) }
   spec in_order = @moves
   var moves = @moves.take()
@@ -123,9 +114,7 @@ inline fn Ripple.close_move(edit self, next_index: Size, new_end: Bytes) {
 
   claim @moves.size == (old self).shown()
 
-  proof unfold @is_at(next_index)
   if @tolerance < 0 { return }
-  proof @change.ends_of(@index)
   proof ends_are_in_order(@change.after, @index + 1, next_index, 0)
   @moves.push(Move {
     index: @index,
@@ -134,7 +123,4 @@ inline fn Ripple.close_move(edit self, next_index: Size, new_end: Bytes) {
     new_offset: @new_offset,
     size: new_end - @new_offset,
   })
-
-  proof unfold @change.has_move(@moves[@moves.size - 1])
-  proof @change.one_more_move(old @moves, @moves[@moves.size - 1])
 }

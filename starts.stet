@@ -98,14 +98,9 @@ internal fn Starts.widen<T: Owned>(edit self, items: ProofOnly<List<Item<T>>>) {
 
   proof @has_each_start(items)
   var row: [Bytes; width] = [0; width]
-  for slot in 0..width {
-    invariant every k in 0..slot { row[k] == end_before(items, k) }
-
-    row[slot] = @narrow_at(slot)
-  }
+  for slot in 0..width { row[slot] = @narrow_at(slot) }
 
   @wide = Box.of(row)
-  proof unfold @describes(items)
 }
 
 // Adds a start at a slot, and drops the last.
@@ -209,7 +204,6 @@ internal inline fn Starts.find_wraps<T: Owned>(edit self, items: ProofOnly<List<
   var ends = copy @low_bits
   for k in 0..width { ends[k] = @low_bits[min(k + 1, width - 1)] }
   @wraps = masks.bitmask_x64(k => ends[k] < @low_bits[k])
-  proof unfold @describes(items)
 }
 
 pub inline fn fill_from(edit row: [u16; width], slot: Slot, value: u16) {

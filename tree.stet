@@ -12,14 +12,14 @@ import ./change { Change }
 import ./directory { Directory, Slot, width }
 import ./item { Item, Placement }
 import ./layout {
-  differ_in_value, end_of, end_of_joined, end_of_one_more, fits, fits_at, halves_fit, range_fits,
-  values_take_no_room, inside_part, is_checked_end, is_placed, lies_at, placed_in_part,
+  differ_in_value, end_of, end_of_joined, end_of_one_more, fits, fits_at, halves_fit, inside_part,
+  is_checked_end, is_placed, lies_at, placed_in_part, range_fits, values_take_no_room,
 }
 import ./leaf { Leaf, are_shapes_of, are_values_of, pushed_items, range_of_entries, shared_items }
 import ./powers
 import ./proofs/parts {
   Parts, around_part, differ_at, items_before, joined, last_part_is_as_strict, last_parts_changed,
-  one_more_part, one_value_changed, part_at, part_lies_at, parts_fit, parts_are_in_order,
+  one_more_part, one_value_changed, part_at, part_lies_at, parts_are_in_order, parts_fit,
   parts_join, range_is_replaced, range_splits, rest_after_part, rest_begins_in_part,
   same_parts_before,
 }
@@ -161,7 +161,6 @@ internal fn Tree.each<T: Owned, E>(self, from: Size, to: Size, visit: fn(Placeme
     fails E {
   proved require @is_valid() and from <= to <= @count
 
-  proof body_and_tail(@root.items(), @tail.items)
   var tour = Tour<T>.new(proof_only(@items()), from, to)
   if from < min(to, @body_count) { @root.each(0, from, to, 0, 0, visit, edit tour) }
   if to > @body_count {
@@ -197,12 +196,7 @@ internal fn Tree.checked_end_from(self, index: Size, start: Bytes) -> Bytes? {
   claim is_checked_end(result, @items()[index..], start)
   claim cost.steps() <= 400 * (@height + 1)
 
-  proof if index < @body_count {
-    prove identical(@items()[index..], @root.items()[index..] + @tail.items)
-    end_of_joined(@root.items()[index..], @tail.items, start)
-  } else {
-    prove identical(@items()[index..], @tail.items[index - @body_count..])
-  }
+  proof if index < @body_count { end_of_joined(@root.items()[index..], @tail.items, start) }
 
   if index >= @body_count { return @tail.checked_end_from(index - @body_count, start) }
   @tail.checked_end_from(0, try @root.checked_end_from(0, index, start, @height))
@@ -219,7 +213,6 @@ internal simd fn Tree.push(edit self, take item: Item<T>) {
 
   simd512.enable()
   proof end_of_one_more(after, @count, 0)
-  proof shape_is_exact(item.stretch(), @end)
   proof halves_fit(@root.items(), @tail.items + [item])
   @end = item.stretch().end_from(@end)
   @count += 1
@@ -331,11 +324,9 @@ simd fn Tree.change(
   spec (body, tail) = (@root.items(), @tail.items)
   added = request.added()
   var ripple = Ripple<T>.new(proof_only(change))
-  proof body_and_tail(body, tail)
   if index < @body_count {
     proof request.changes_middle([], body, tail, index)
     @note_body(@root.change(0, index, 0, 0, request, edit removed, edit ripple, @height))
-    proof body_and_tail(@root.items(), tail)
     prove identical(@items(), change.after)
     @tail.spread(@body_count, @body.size, edit ripple)
     if added > 0 and @root.is_full(0) {

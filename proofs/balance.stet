@@ -97,7 +97,6 @@ proof fn Nodes.has_many_items(self, height: Int, at: Int) {
     children = branches[at].children
     children.has_many_items(height - 1, 0)
     children.has_many_items(height - 1, 1)
-    one_more_part(children.parts(), 0, 0)
     one_more_part(children.parts(), 1, 0)
     parts_are_in_order(children.parts(), 2, children.size(), 0)
   }

@@ -13,7 +13,6 @@ pub proof fn Change.carries(self, from: Int, to: Int, shift: Word) {
 
   if from < to {
     @carries(from, to - 1, shift)
-    @ends_of(to - 1)
     shift_passes(end_before(@before, @old_index(to - 1)), shift, @after[to - 1].power())
   }
 }
@@ -27,9 +26,6 @@ pub proof fn Change.ends_of(self, index: Int) {
     == aligned(end_before(@before, @old_index(index)), @after[index].power())
   claim end_before(@after, index + 1) == offset_of(@after, index) + @after[index].size
   claim @drift(index + 1) == @shift(index)
-
-  end_of_one_more(@after, index, 0)
-  end_of_one_more(@before, @old_index(index), 0)
 }
 
 pub spec fn Change.is_possible(self) -> Bool {
@@ -69,9 +65,6 @@ pub proof fn Change.one_more_move(self, moves: [Move], move: Move) {
   require @leads_up_to(moves, move.index), @has_move(move), @may_follow(moves, move)
 
   claim @leads_up_to(moves + [move], move.index + move.count)
-
-  unfold @leads_up_to(moves, move.index)
-  unfold @leads_up_to(moves + [move], move.index + move.count)
 }
 
 pub proof fn Change.moves_are_complete(self, moves: [Move], end: Int, ordered: [Move]) {
@@ -80,8 +73,6 @@ pub proof fn Change.moves_are_complete(self, moves: [Move], end: Int, ordered: [
   require ordered == if moves.size > 1 and is_forward(moves[0]) { moves.reversed() } else { moves }
 
   claim @has_moves(ordered) and @needs_each(ordered)
-
-  unfold @leads_up_to(moves, end)
 }
 
 pub proof fn Change.shift_is_a_multiple(self, index: Int) {
@@ -110,7 +101,5 @@ pub proof fn Change.has_same_items(self, index: Int) {
   require @is_valid(), @keeps_first(index)
 
   claim every k in 0..index { identical(@after[k], @before[k]) }
-  claim every k in @first..@after.size { identical(@after[k], @before[@old_index(k)]) } by {
-    @ends_of(k)
-  }
+  claim every k in @first..@after.size { identical(@after[k], @before[@old_index(k)]) }
 }

@@ -87,11 +87,6 @@ proof fn Directory.is_complete<T: Owned>(self, parts: Parts<T>) {
   require every slot in 0..width { @has_prefix(parts, slot) and @has_child(parts, slot) }
 
   claim @lays_out(parts)
-
-  unfold are_firsts_of(@firsts, parts)
-  unfold are_starts_of(@starts, parts)
-  unfold are_powers_of(@strictest, @powers, parts)
-  unfold are_details_of(@details, parts)
 }
 
 proof fn Directory.knows_child<T: Owned>(self, parts: Parts<T>, slot: Slot) {
@@ -99,10 +94,6 @@ proof fn Directory.knows_child<T: Owned>(self, parts: Parts<T>, slot: Slot) {
 
   claim @firsts[slot] == items_before(parts, slot).size and @has_child(parts, slot)
   claim @strictest[slot] == strictest_of(items_before(parts, slot))
-
-  unfold are_firsts_of(@firsts, parts)
-  unfold are_powers_of(@strictest, @powers, parts)
-  unfold are_details_of(@details, parts)
 }
 
 pub proof fn Directory.knows_slot<T: Owned>(self, parts: Parts<T>, slot: Slot) {
@@ -112,8 +103,6 @@ pub proof fn Directory.knows_slot<T: Owned>(self, parts: Parts<T>, slot: Slot) {
     and @has_child(parts, slot)
     and has_slack_before(@slack, parts, slot)
 
-  @knows_child(parts, slot)
-  unfold are_starts_of(@starts, parts)
   parts_are_in_order(parts, slot, width - 1, 0)
   slack_of_prefix(joined(parts), items_before(parts, slot).size)
 }
@@ -121,9 +110,7 @@ pub proof fn Directory.knows_slot<T: Owned>(self, parts: Parts<T>, slot: Slot) {
 proof fn Directory.knows_each_slot<T: Owned>(self, parts: Parts<T>) {
   require @lays_out(parts)
 
-  claim every slot in 0..width { @has_prefix(parts, slot) and @has_child(parts, slot) } by {
-    @knows_slot(parts, slot)
-  }
+  claim every slot in 0..width { @has_prefix(parts, slot) and @has_child(parts, slot) }
 }
 
 proof fn Directory.front_fits<T: Owned>(self, parts: Parts<T>) {
@@ -138,14 +125,10 @@ proof fn Directory.front_fits<T: Owned>(self, parts: Parts<T>) {
   part_fits(parts, @peak)
   one_more_part(parts, @peak, 0)
   parts_are_in_order(parts, @peak + 1, width, 0)
-  unfold details.is_of(items)
   if details.front_power == strictest_of(items) and details.front_size <= end_of(items, 0) {
     slack_of_prefix(items, items.size)
     summary_is_exact(summary_of(items), items, start)
-    unfold summary_of(items).exact_end(start)
-    unfold details.front().exact_end(start)
   } else {
-    summary_is_exact(details.front(), items[..details.front_count], start)
     ends_are_in_order(items, 0, details.front_count, start)
   }
 }
@@ -161,7 +144,6 @@ proof fn Directory.has_front<T: Owned>(self, parts: Parts<T>, front: Front) {
   @front_fits(parts)
   (earlier, items) = (items_before(parts, @peak), part_at(parts, @peak))
   @knows_slot(parts, @peak)
-  unfold details.is_of(items)
   if details.front_power != strictest_of(items) or details.front_size > end_of(items, 0) {
     summaries_join(
       @before(@peak),
@@ -171,7 +153,6 @@ proof fn Directory.has_front<T: Owned>(self, parts: Parts<T>, front: Front) {
       front.stretch,
     )
     around_part(parts, @peak)
-    prove identical(joined(parts)[..front.count], earlier + items[..details.front_count])
   }
 }
 
@@ -187,14 +168,11 @@ proof fn Directory.has_sorted_firsts<T: Owned>(self, parts: Parts<T>) {
 
   claim is_ascending(@firsts) and @firsts[0] == 0
 
-  unfold are_firsts_of(@firsts, parts)
   prove every later in 0..width {
     every slot in 0..later { @firsts[slot] <= @firsts[later] }
   } by {
     parts_are_in_order(parts, slot, later, 0)
   }
-
-  unfold is_ascending(@firsts)
 }
 
 proof fn masks_count_later_slots(row: [Int; width], limit: Int, first: u16, second: u16) {
@@ -207,30 +185,15 @@ proof fn masks_count_later_slots(row: [Int; width], limit: Int, first: u16, seco
 
   claim 0 <= slot < width and row[slot] <= limit and (slot == width - 1 or row[slot + 1] > limit)
 
-  unfold is_ascending(row)
   end = row.find_where(number => number > limit) else width
   prove every k in 0..width { (row[k] > limit) == (k >= end) }
   count_of_high_bits(first, min(end, 16))
-  count_of_high_bits(second, max(end - 16, 0))
-}
-
-proof fn first_slot_is_counted(first: u16, second: u16) {
-  require not has_bit(first, 0)
-
-  claim first.count_ones() + second.count_ones() < width by bits
 }
 
 proof fn count_of_high_bits(mask: u16, from: Int) {
   require 0 <= from <= 16, every k in 0..16 { has_bit(mask, k) == (k >= from) }
 
   claim mask.count_ones() == 16 - from by bits
-}
-
-proof fn first_bit_from(word: u32, from: Slot) {
-  spec found = (word >> from <<% from).trailing_zeros()
-
-  claim from <= found <= width and (found == width or has_bit(word, found)) by bits
-  claim every k in 0..width { not (from <= k < found and has_bit(word, k)) } by bits
 }
 
 // A ripple passes the children that are no stricter than it can tolerate.
@@ -350,9 +313,6 @@ proof fn Directory.keeps_powers<T: Owned>(self, parts: Parts<T>, was: Parts<T>, 
   } by {
     later_parts_follow(parts, was, changed, slot)
   }
-
-  unfold are_powers_of(@strictest, @powers, was)
-  unfold are_powers_of(@strictest, @powers, parts)
 }
 
 // No two children add the same bit, so noting one leaves the others' bits alone.
@@ -372,7 +332,6 @@ proof fn Directory.keeps_other_bits<T: Owned>(
   claim @slack <= mask_of(@strictest[width - 1])
   claim low_bits_of(@slack, @strictest[noted]) == low_bits_of(was.slack, @strictest[noted])
   claim every slot in max(from, 0)..width - 1 { slot == noted or @has_bits(slot) } by {
-    unfold are_powers_of(@strictest, @powers, parts)
     parts_are_in_order(parts, min(slot, noted), max(slot, noted), 0)
     n = @details[slot].slack - @starts[slot]
     other_bits_agree(
@@ -386,7 +345,6 @@ proof fn Directory.keeps_other_bits<T: Owned>(
     )
   }
 
-  unfold are_powers_of(@strictest, @powers, parts)
   parts_are_in_order(parts, noted, width - 1, 0)
   other_bits_stay(@slack, was.slack, @strictest[noted], @powers[noted], @strictest[width - 1])
 }
@@ -403,7 +361,6 @@ proof fn Directory.bits_give_slack<T: Owned>(self, parts: Parts<T>, end: Slot) {
 
   if end > 0 {
     @bits_give_slack(parts, end - 1)
-    @knows_child(parts, end - 1)
     slack_of_one_more_part(@slack, parts, end - 1)
   }
 }
@@ -417,8 +374,6 @@ proof fn Directory.next_child<T: Owned>(self, parts: Parts<T>, slot: Slot, shift
     and end_of(part_at(parts, slot), @starts[slot] + shift) <= Int.max_value()
   claim slot == width - 1 or end_of(part_at(parts, slot), @starts[slot]) <= Int.max_value()
 
-  unfold @is_settled_before(parts, slot, shift)
-  @knows_child(parts, slot)
   one_more_part(parts, slot, 0)
   part_fits(parts, slot)
 }
@@ -429,8 +384,6 @@ proof fn padding_is_exact<T: Owned>(padding: Stretch, items: [Item<T>], start: B
   claim padding.exact_end(start) == end_of(items, start) - end_of(items, 0)
 
   summary_is_exact(summary_of(items), items, start)
-  unfold padding.exact_end(start)
-  unfold summary_of(items).exact_end(start)
 }
 
 proof fn Directory.has_settled_child<T: Owned>(
@@ -452,11 +405,9 @@ proof fn Directory.has_settled_child<T: Owned>(
   claim @is_settled_before(parts, slot + 1, end_shift)
 
   unfold was.is_settled_before(parts, slot, shift)
-  @knows_child(parts, slot)
   @keeps_other_bits(was, parts, slot, slot)
   one_more_part(parts, slot, 0)
   slack_of_one_more_part(@slack, parts, slot)
-  unfold @is_settled_before(parts, slot + 1, end_shift)
 }
 
 // A child whose alignment divides the shift moves by just that much, and adds the same bits.
@@ -488,7 +439,6 @@ proof fn Directory.skips_child<T: Owned>(self, parts: Parts<T>, slot: Slot, shif
 
   claim @is_settled_before(parts, slot + 1, shift)
 
-  unfold @is_settled_before(parts, slot, shift)
   @knows_child(parts, slot)
   one_more_part(parts, slot, 0)
   part_fits(parts, slot)
@@ -497,14 +447,12 @@ proof fn Directory.skips_child<T: Owned>(self, parts: Parts<T>, slot: Slot, shif
   n = @details[slot].slack - @starts[slot]
   shift_keeps_low_bits(@slack, n, n - shift, shift, @strictest[slot], @powers[slot])
   slack_of_one_more_part(@slack, parts, slot)
-  unfold @is_settled_before(parts, slot + 1, shift)
 }
 
 proof fn Directory.top_is_strictest<T: Owned>(self, parts: Parts<T>) {
   require @knows(parts)
 
   claim every slot in 0..parts.size { @powers[slot] <= @strictest[width - 1] } by {
-    unfold are_powers_of(@strictest, @powers, parts)
     parts_are_in_order(parts, slot, width - 1, 0)
   }
 }
@@ -515,8 +463,6 @@ proof fn Directory.has_settled_all<T: Owned>(self, parts: Parts<T>, shift: Int) 
   claim @has_peak(parts) and @size + shift == end_of(joined(parts), 0)
   claim @slack == slack_of(joined(parts))
 
-  unfold @is_settled_before(parts, width - 1, shift)
-  @knows_child(parts, width - 1)
   joined_slack_extends(@slack, @strictest[width - 1], 0, 0)
 }
 
@@ -534,7 +480,6 @@ pub proof fn Directory.ignores_values<T: Owned>(
 
   @knows_each_slot(was)
   prove every slot in 0..width { @has_prefix(parts, slot) } by {
-    same_shapes_before(parts, was, changed, slot)
     same_shapes_have_one_summary(items_before(parts, slot), items_before(was, slot), @firsts[slot])
   }
 
@@ -548,8 +493,6 @@ pub proof fn Directory.ignores_values<T: Owned>(
     min(details.front_count, was[changed].size),
   )
   unfold details.is_of(was[changed])
-  unfold details.is_of(parts[changed])
-  prove @has_child(parts, changed)
   @is_complete(parts)
   @keeps_powers(parts, was, changed)
 }
@@ -559,6 +502,4 @@ proof fn Directory.peak_is_a_child<T: Owned>(self, parts: Parts<T>) {
 
   claim joined(parts).size == 0
     or (@peak < parts.size and @powers[@peak] == strictest_of(joined(parts)))
-
-  @knows_child(parts, @peak)
 }

@@ -24,14 +24,10 @@ pub proof fn end_after_insert<T: Owned>(items: [Item<T>], index: Size, item: Ite
     end_of(change.after, 0) <= end_of(items, 0) + (1 << 62)
   }
 
-  unfold Request<T>.insert(item).change_to(items, index)
   first_items_stay(change, index)
   start = end_of(items[..index], 0)
   shape_is_exact(item.stretch(), start)
-  end_of_one_more(change.after, index, 0)
   end_splits(change.after, index + 1)
-  end_splits(items, index)
-  prove identical(change.after[index + 1..], items[index..])
   growth_is_limited(items[index..], start, end_of(change.after[..index + 1], 0))
 }
 
@@ -45,13 +41,7 @@ pub proof fn end_after_resize<T: Owned>(items: [Item<T>], index: Size, size: Byt
   claim end_of(change.after, 0) == end_of(items[index + 1..], offset_of(items, index) + size)
   claim if size <= 1 << 62 { end_of(change.after, 0) <= end_of(items, 0) + (1 << 62) }
 
-  unfold Request<T>.resize(size).change_to(items, index)
-  first_items_stay(change, index)
-  end_of_one_more(change.after, index, 0)
-  end_of_one_more(items, index, 0)
   end_splits(change.after, index + 1)
-  end_splits(items, index + 1)
-  prove identical(change.after[index + 1..], items[index + 1..])
   growth_is_limited(
     items[index + 1..],
     end_of(items[..index + 1], 0),
@@ -67,12 +57,7 @@ pub proof fn removal_fits<T: Owned>(items: [Item<T>], index: Size) {
   claim identical(change, Request<T>.remove.change_to(items, index)) and change.leaves_first(index)
   claim end_of(change.after, 0) <= end_of(items, 0)
 
-  unfold Request<T>.remove.change_to(items, index)
-  first_items_stay(change, index)
-  end_of_one_more(items, index, 0)
   end_splits(change.after, index)
-  end_splits(items, index + 1)
-  prove identical(change.after[index..], items[index + 1..])
   later_start_ends_later(
     items[index + 1..],
     end_of(items[..index], 0),
@@ -84,8 +69,6 @@ proof fn end_splits<T: Owned>(items: [Item<T>], index: Int) {
   require 0 <= index <= items.size
 
   claim end_of(items, 0) == end_of(items[index..], end_of(items[..index], 0))
-
-  end_of_joined(items[..index], items[index..], 0)
 }
 
 proof fn first_items_stay<T: Owned>(change: Change<T>, count: Int) {
@@ -93,8 +76,6 @@ proof fn first_items_stay<T: Owned>(change: Change<T>, count: Int) {
 
   claim every index in 0..count {
     offset_of(change.after, index) == offset_of(change.before, index)
-  } by {
-    prove identical(change.after[..index], change.before[..index])
   }
 }
 

@@ -18,8 +18,6 @@ pub proof fn end_of_range<T: Owned>(items: [Item<T>], from: Int, to: Int) {
   require 0 <= from <= to <= items.size
 
   claim end_before(items, to) == end_of(items[from..to], end_before(items, from))
-
-  end_of_joined(items[..from], items[from..to], 0)
 }
 
 pub proof fn end_of_one_more<T: Owned>(items: [Item<T>], index: Int, start: Int) {
@@ -29,17 +27,12 @@ pub proof fn end_of_one_more<T: Owned>(items: [Item<T>], index: Int, start: Int)
 
   claim offset == next_multiple(end_of(items[..index], start), items[index].alignment)
   claim end_of(items[..index + 1], start) == offset + items[index].size
-
-  unfold end_of(items[..index + 1], start)
 }
 
 pub proof fn ends_are_in_order<T: Owned>(items: [Item<T>], from: Int, to: Int, start: Int) {
   require 0 <= from <= to <= items.size, start >= 0
 
   claim end_of(items[..from], start) <= end_of(items[..to], start) <= end_of(items, start)
-
-  end_of_joined(items[..from], items[from..to], start)
-  end_of_joined(items[..to], items[to..], start)
 }
 
 // A shift that's a multiple of every alignment leaves the padding as it is.
@@ -53,8 +46,6 @@ pub proof fn shift_passes_through<T: Owned>(items: [Item<T>], start: Int, shift:
   if items.size > 0 {
     last = items.size - 1
     shift_passes_through(items[..last], start, shift)
-    end_of_one_more(items, last, start)
-    end_of_one_more(items, last, start + shift)
     shift_passes(end_of(items[..last], start), shift, items[last].power())
   }
 }
@@ -68,13 +59,6 @@ pub proof fn later_start_ends_later<T: Owned>(items: [Item<T>], start: Int, late
   if items.size > 0 {
     last = items.size - 1
     later_start_ends_later(items[..last], start, later)
-    end_of_one_more(items, last, start)
-    end_of_one_more(items, last, later)
-    aligning_keeps_order(
-      end_of(items[..last], start),
-      end_of(items[..last], later),
-      items[last].power(),
-    )
   }
 }
 
@@ -82,9 +66,7 @@ pub proof fn values_take_no_room<T: Owned>(a: [Item<T>], b: [Item<T>], index: In
   require differ_in_value(a, b, index)
 
   claim have_same_shapes(a, b)
-  claim every start: Bytes { end_of(a, start) == end_of(b, start) } by {
-    same_shapes_end_alike(a, b, a.size, start)
-  }
+  claim every start: Bytes { end_of(a, start) == end_of(b, start) }
 }
 
 pub spec fn have_same_shapes<T: Owned>(a: [Item<T>], b: [Item<T>]) -> Bool {
@@ -98,11 +80,7 @@ pub proof fn same_shapes_end_alike<T: Owned>(a: [Item<T>], b: [Item<T>], count: 
 
   claim end_of(a[..count], start) == end_of(b[..count], start)
 
-  if count > 0 {
-    same_shapes_end_alike(a, b, count - 1, start)
-    end_of_one_more(a, count - 1, start)
-    end_of_one_more(b, count - 1, start)
-  }
+  if count > 0 { same_shapes_end_alike(a, b, count - 1, start) }
 }
 
 pub proof fn inside_part<T: Owned>(
@@ -118,7 +96,6 @@ pub proof fn inside_part<T: Owned>(
   claim end_of(part[..index], 0) <= end_of(part[..index], start) <= end_of(items, 0)
   claim if index < part.size { identical(items[first + index], part[index]) }
 
-  unfold lies_at(part, items, first, start)
   end_of_range(items, first, first + index)
   ends_are_in_order(items, 0, first + index, 0)
   later_start_ends_later(part[..index], 0, start)
@@ -144,7 +121,6 @@ pub proof fn halves_fit<T: Owned>(first: [Item<T>], second: [Item<T>]) {
   claim fits_at(first, 0, 0) and fits_at(second, 0, 0)
   claim end_of(second, end_of(first, 0)) == end_of(first + second, 0)
 
-  end_of_joined(first, second, 0)
   later_start_ends_later(second, 0, end_of(first, 0))
 }
 

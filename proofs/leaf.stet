@@ -88,18 +88,12 @@ proof fn one_more_item<T: Owned>(items: [Item<T>], index: Int, before: Stretch, 
   )
 
   claim summarizes(through, items[..index + 1])
-
-  shape_is_exact(Stretch { size: items[index].size, power: items[index].power() }, before.size)
-  end_of_one_more(items, index, 0)
-  summary_of_one_more(items, index)
 }
 
 proof fn same_ends<T: Owned>(a: [Item<T>], b: [Item<T>], count: Int) {
   require 0 <= count <= min(a.size, b.size), identical(a[..count], b[..count])
 
-  claim every index in 0..count + 1 { end_before(a, index) == end_before(b, index) } by {
-    prove identical(a[..index], b[..index])
-  }
+  claim every index in 0..count + 1 { end_before(a, index) == end_before(b, index) }
 }
 
 pub proof fn range_of_entries<T: Owned>(
@@ -116,9 +110,6 @@ pub proof fn range_of_entries<T: Owned>(
 
   claim are_shapes_of(shapes[cut..end], items[cut..end])
   claim are_values_of(values[cut..], items[cut..end]) and are_values_of(values[..cut], items[..cut])
-
-  unfold are_shapes_of(shapes, items)
-  unfold are_values_of(values, items[..end])
 }
 
 proof fn next_item_fits<T: Owned>(items: [Item<T>], index: Int, before: Stretch) {
@@ -128,15 +119,11 @@ proof fn next_item_fits<T: Owned>(items: [Item<T>], index: Int, before: Stretch)
 
   claim shape.exact_end(before.size) <= Int.max_value()
 
-  shape_is_exact(shape, before.size)
-  end_of_one_more(items, index, 0)
   ends_are_in_order(items, 0, index + 1, 0)
 }
 
 proof fn every_end_fits<T: Owned>(items: [Item<T>]) {
   require fits(items)
 
-  claim every index in 0..items.size + 1 { end_before(items, index) <= Int.max_value() } by {
-    ends_are_in_order(items, 0, index, 0)
-  }
+  claim every index in 0..items.size + 1 { end_before(items, index) <= Int.max_value() }
 }

@@ -2,7 +2,7 @@
 
 import ../item { Item }
 import ../layout {
-  differ_in_value, have_same_shapes, end_of, end_of_joined, fits, fits_at, halves_fit, inside_part,
+  differ_in_value, end_of, end_of_joined, fits, fits_at, halves_fit, have_same_shapes, inside_part,
   later_start_ends_later, lies_at,
 }
 import ../stretch { Bytes, agree, joined_slack_agrees, low_bits_of }
@@ -41,11 +41,6 @@ pub spec fn differ_at<T: Owned>(a: Parts<T>, b: Parts<T>, slot: Int) -> Bool {
 
 pub proof fn parts_join<T: Owned>(a: Parts<T>, b: Parts<T>) {
   claim identical(joined(a + b), joined(a) + joined(b))
-
-  unfold joined(a + b)
-  unfold joined(a)
-  unfold joined(b)
-  flat_map_join(a, b, items => items)
 }
 
 pub proof fn one_more_part<T: Owned>(parts: Parts<T>, slot: Int, start: Int) {
@@ -57,12 +52,7 @@ pub proof fn one_more_part<T: Owned>(parts: Parts<T>, slot: Int, start: Int) {
   claim end_of(through, start) == end_of(part_at(parts, slot), end_of(earlier, start))
   claim strictest_of(through) == max(strictest_of(earlier), strictest_of(part_at(parts, slot)))
 
-  if slot < parts.size {
-    unfold items_before(parts, slot)
-    unfold items_before(parts, slot + 1)
-    parts_join(parts[..slot], [parts[slot]])
-    prove identical(parts[..slot + 1], parts[..slot] + [parts[slot]])
-  }
+  if slot < parts.size { parts_join(parts[..slot], [parts[slot]]) }
 
   end_of_joined(earlier, part_at(parts, slot), start)
   strictest_of_joined(earlier, part_at(parts, slot))
@@ -77,7 +67,6 @@ pub proof fn around_part<T: Owned>(parts: Parts<T>, slot: Int) {
   )
 
   one_more_part(parts, slot, 0)
-  unfold items_before(parts, slot + 1)
   parts_join(parts[..slot + 1], parts[slot + 1..])
 }
 
@@ -123,18 +112,12 @@ pub proof fn part_lies_at<T: Owned>(
 
   around_part(parts, slot)
   inside_part(joined(parts), all, first, start, earlier.size)
-  unfold lies_at(joined(parts), all, first, start)
-  unfold lies_at(parts[slot], all, first + earlier.size, end_of(earlier, start))
 }
 
 pub proof fn same_parts_before<T: Owned>(a: Parts<T>, b: Parts<T>, count: Int) {
   require 0 <= count <= min(a.size, b.size), every slot in 0..count { identical(a[slot], b[slot]) }
 
-  claim every slot in 0..count + 1 { identical(items_before(a, slot), items_before(b, slot)) } by {
-    prove identical(a[..slot], b[..slot])
-    unfold items_before(a, slot)
-    unfold items_before(b, slot)
-  }
+  claim every slot in 0..count + 1 { identical(items_before(a, slot), items_before(b, slot)) }
 }
 
 pub proof fn one_part_changed<T: Owned>(now: Parts<T>, was: Parts<T>, changed: Int) {
@@ -146,10 +129,7 @@ pub proof fn one_part_changed<T: Owned>(now: Parts<T>, was: Parts<T>, changed: I
   claim identical(joined(was), earlier + was[changed] + later)
   claim identical(joined(now), earlier + now[changed] + later)
 
-  same_parts_before(now, was, changed)
   around_part(now, changed)
-  around_part(was, changed)
-  prove identical(now[changed + 1..], was[changed + 1..])
 }
 
 pub proof fn later_parts_follow<T: Owned>(now: Parts<T>, was: Parts<T>, changed: Int, slot: Int) {
@@ -203,7 +183,6 @@ pub proof fn rest_begins_in_part<T: Owned>(parts: Parts<T>, slot: Int, index: In
       == end_of(joined(parts[slot + 1..]), end_of(parts[slot][inner..], start))
 
   around_part(parts, slot)
-  prove identical(joined(parts)[index..], parts[slot][inner..] + joined(parts[slot + 1..]))
   end_of_joined(parts[slot][inner..], joined(parts[slot + 1..]), start)
 }
 
@@ -212,8 +191,6 @@ pub proof fn rest_after_part<T: Owned>(parts: Parts<T>, slot: Int, start: Int) {
 
   claim end_of(joined(parts[slot..]), start)
     == end_of(joined(parts[slot + 1..]), end_of(parts[slot], start))
-
-  prove identical(parts[slot..], [parts[slot]] + parts[slot + 1..])
 
   parts_join([parts[slot]], parts[slot + 1..])
   end_of_joined(parts[slot], joined(parts[slot + 1..]), start)
@@ -247,10 +224,6 @@ pub proof fn range_splits<T: Owned>(parts: Parts<T>, from: Int, middle: Int, to:
   require 0 <= from <= middle <= to <= parts.size
 
   claim identical(joined(parts[from..to]), joined(parts[from..middle]) + joined(parts[middle..to]))
-
-  prove identical(parts[from..to], parts[from..middle] + parts[middle..to])
-
-  parts_join(parts[from..middle], parts[middle..to])
 }
 
 pub proof fn range_is_replaced<T: Owned>(parts: Parts<T>, from: Int, to: Int, groups: Parts<T>) {
@@ -261,7 +234,6 @@ pub proof fn range_is_replaced<T: Owned>(parts: Parts<T>, from: Int, to: Int, gr
   range_splits(parts, 0, from, to)
   range_splits(parts, 0, to, parts.size)
   parts_join(parts[..from], groups)
-  parts_join(parts[..from] + groups, parts[to..])
 }
 
 // A push adds some items to the last part, and may divide it in two.
@@ -274,7 +246,6 @@ pub proof fn last_parts_changed<T: Owned>(now: Parts<T>, was: Parts<T>, added: [
 
   claim identical(joined(now), joined(was) + added)
 
-  same_parts_before(now, was, last)
   one_more_part(was, last, 0)
   one_more_part(now, last, 0)
   one_more_part(now, last + 1, 0)

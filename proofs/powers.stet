@@ -28,16 +28,12 @@ pub proof fn Powers.starts_empty<T: Owned>(self, items: [Item<T>]) {
   require identical(self, Powers.new()), items.size == 0
 
   claim @describes(items)
-
-  unfold @describes(items)
 }
 
 pub proof fn Powers.has_each_power<T: Owned>(self, items: [Item<T>]) {
   require @describes(items)
 
   claim every slot in 0..width { @at(slot) == power_at(items, slot) }
-
-  unfold @describes(items)
 }
 
 pub spec fn Powers.summary_before(self, slot: Slot, size: Bytes) -> Stretch {
@@ -55,8 +51,6 @@ pub proof fn Powers.knows_prefix<T: Owned>(self, items: [Item<T>], slot: Slot, s
 
   claim summarizes(@summary_before(slot, size), items[..min(slot, items.size)])
 
-  unfold @describes(items)
-  unfold @summary_before(slot, size)
   @peak_is_strictest(items, slot)
   slack_of_prefix(items, min(slot, items.size))
 }
@@ -69,11 +63,7 @@ proof fn Powers.peak_is_strictest<T: Owned>(self, items: [Item<T>], slot: Slot) 
 
   unfold @describes(items)
   peak_before_next(@peaks, slot)
-  if slot > 0 {
-    @peak_is_strictest(items, slot - 1)
-    unfold is_peak(items, slot - 1)
-    if slot <= items.size { summary_of_one_more(items, slot - 1) }
-  }
+  if slot > 0 { @peak_is_strictest(items, slot - 1) }
 }
 
 proof fn peak_before_next(peaks: u64, slot: Slot) {
@@ -115,11 +105,7 @@ proof fn last_bit(peaks: u64) {
 proof fn same_peaks<T: Owned>(a: [Item<T>], b: [Item<T>], count: Int) {
   require 0 <= count <= min(a.size, b.size), identical(a[..count], b[..count])
 
-  claim every index in 0..count { is_peak(a, index) == is_peak(b, index) } by {
-    prove identical(a[..index], b[..index])
-    unfold is_peak(a, index)
-    unfold is_peak(b, index)
-  }
+  claim every index in 0..count { is_peak(a, index) == is_peak(b, index) }
 }
 
 pub proof fn Powers.ignores_values<T: Owned>(self, items: [Item<T>], was: [Item<T>]) {
@@ -129,13 +115,9 @@ pub proof fn Powers.ignores_values<T: Owned>(self, items: [Item<T>], was: [Item<
 
   prove every index in 0..items.size { is_peak(items, index) == is_peak(was, index) } by {
     same_shapes_have_one_summary(items, was, index)
-    unfold is_peak(items, index)
-    unfold is_peak(was, index)
   }
 
   same_shapes_have_one_summary(items, was, items.size)
-  unfold @describes(was)
-  unfold @describes(items)
 }
 
 proof fn same_powers<T: Owned>(change: Change<T>) {
@@ -143,8 +125,6 @@ proof fn same_powers<T: Owned>(change: Change<T>) {
 
   claim every index in change.first..change.after.size {
     change.after[index].power() == change.before[change.old_index(index)].power()
-  } by {
-    change.ends_of(index)
   }
 }
 
@@ -209,7 +189,6 @@ proof fn Sweep.next_item(self, powers: Powers) {
       - aligned(end_before(@change.before, @slot), powers.at(@slot))
 
   unfold @is_under_way(powers)
-  @change.ends_of(index)
 }
 
 // The items that a sweep skips keep their padding, and none of them is a peak.
@@ -245,8 +224,6 @@ proof fn Sweep.goes_on(self, powers: Powers, next: Sweep<T>, noted: Powers) {
   summary_of_one_more(change.after, index)
   looser_items_add_nothing(change.after, index + 1, end)
   unfold is_peak(change.after, index)
-  prove noted.has_peaks_up_to(change, next.position())
-  unfold next.is_under_way(noted)
 }
 
 proof fn looser_items_add_nothing<T: Owned>(items: [Item<T>], from: Int, to: Int) {
@@ -258,20 +235,13 @@ proof fn looser_items_add_nothing<T: Owned>(items: [Item<T>], from: Int, to: Int
   claim slack_of(items[..to]) == slack_of(items[..from])
   claim every index in from..to { not is_peak(items, index) }
 
-  if from < to {
-    looser_items_add_nothing(items, from, to - 1)
-    summary_of_one_more(items, to - 1)
-    unfold is_peak(items, to - 1)
-  }
+  if from < to { looser_items_add_nothing(items, from, to - 1) }
 }
 
 pub proof fn Sweep.has_ended(self, powers: Powers) {
   require @is_under_way(powers), @slot >= @change.before.size
 
   claim powers.is_swept(@change)
-
-  unfold @is_under_way(powers)
-  unfold powers.is_swept(@change)
 }
 
 // An item that's resized stays in its slot, so the sweep is all that's needed.
@@ -282,24 +252,7 @@ pub proof fn Powers.is_resized<T: Owned>(self, change: Change<T>, slot: Int) {
   claim @describes(change.after)
 
   unfold @is_swept(change)
-  same_peaks(change.before, change.after, slot)
   same_powers(change)
-  unfold is_peak(change.before, slot)
-  unfold is_peak(change.after, slot)
-  unfold @describes(change.after)
-}
-
-proof fn first_bit_from(word: u64, from: Slot) {
-  spec found = (word & ~bits_below(from)).trailing_zeros()
-
-  claim from <= found and (found == width or has_bit(word, found)) by bits
-  claim every k in 0..width { not (from <= k < found and has_bit(word, k)) } by bits
-}
-
-proof fn bits_are_kept_below(word: u64, slot: Slot) {
-  claim every k in 0..width {
-    has_bit(word & bits_below(slot), k) == (k < slot and has_bit(word, k))
-  } by bits
 }
 
 proof fn bit_is_inserted(word: u64, slot: Slot, bit: Bool) {
@@ -308,12 +261,5 @@ proof fn bit_is_inserted(word: u64, slot: Slot, bit: Bool) {
   claim every k in 0..width {
     has_bit(moved | (u64(Int(bit)) <<% slot), k)
       == if k < slot { has_bit(word, k) } else if k == slot { bit } else { has_bit(word, k - 1) }
-  } by bits
-}
-
-proof fn bit_is_removed(word: u64, slot: Slot) {
-  claim every k in 0..width {
-    has_bit((word & bits_below(slot)) | ((word >> 1) & ~bits_below(slot)), k)
-      == if k < slot { has_bit(word, k) } else { has_bit(word, k + 1) }
   } by bits
 }

@@ -76,9 +76,6 @@ proof fn move_holds_item(change: Change<Int>, move: Move, index: Int) {
     and offset + change.after[index].size <= move.new_offset + move.size
   claim source_of(change, index) == offset - move.new_offset + move.old_offset
 
-  unfold change.has_move(move)
-  end_of_one_more(change.after, index, 0)
-  end_of_one_more(change.after, move.index, 0)
   ends_are_in_order(change.after, index + 1, move.index + move.count, 0)
   if move.index < index { ends_are_in_order(change.after, move.index + 1, index, 0) }
 }
@@ -91,8 +88,6 @@ proof fn move_is_in_buffer(change: Change<Int>, move: Move) {
   claim move.new_offset + move.size <= end_of(change.after, 0)
   claim move.old_offset + move.size <= end_of(change.before, 0)
 
-  unfold change.has_move(move)
-  change.ends_of(end - 1)
   ends_are_in_order(change.after, 0, end, 0)
   ends_are_in_order(change.before, 0, change.old_index(end), 0)
 }
@@ -114,8 +109,6 @@ proof fn copy_carries_or_spares(change: Change<Int>, moves: [Move], copied: Int,
     now == was and are_apart(move.new_offset, move.size, was, size)
   }
 
-  unfold place_of(change, moves, copied, index)
-  unfold place_of(change, moves, copied + 1, index)
   if names(move, index) {
     move_holds_item(change, move, index)
     prove every i in 0..copied { not names(moves[i], index) } by {
@@ -134,8 +127,6 @@ proof fn every_item_arrives(change: Change<Int>, moves: [Move], index: Int) {
   require change.has_moves(moves), 0 <= index < change.after.size
 
   claim place_of(change, moves, moves.size, index) == offset_of(change.after, index)
-
-  unfold place_of(change, moves, moves.size, index)
 }
 
 proof fn alignments_rise(change: Change<Int>, moves: [Move], i: Int, j: Int) {
@@ -147,11 +138,7 @@ proof fn alignments_rise(change: Change<Int>, moves: [Move], i: Int, j: Int) {
 
   claim if is_forward(moves[0]) { a >= b + (j - i) } else { b >= a + (j - i) }
 
-  if i < j {
-    alignments_rise(change, moves, i, j - 1)
-    stricter_is_larger(change.after[moves[j].index], change.after[moves[j - 1].index])
-    stricter_is_larger(change.after[moves[j - 1].index], change.after[moves[j].index])
-  }
+  if i < j { alignments_rise(change, moves, i, j - 1) }
 }
 
 // Whether each byte of a range that was in the old buffer is now at another offset.
@@ -167,15 +154,8 @@ proof fn item_is_in_buffer(items: [Item<Int>], index: Int) {
   require 0 <= index < items.size
 
   claim 0 <= offset_of(items, index) <= end_of(items, 0) - items[index].size
-
-  end_of_one_more(items, index, 0)
-  ends_are_in_order(items, 0, index + 1, 0)
 }
 
 proof fn items_are_in_buffer(items: [Item<Int>]) {
-  claim every index, item in items {
-    0 <= offset_of(items, index) <= end_of(items, 0) - item.size
-  } by {
-    item_is_in_buffer(items, index)
-  }
+  claim every index, item in items { 0 <= offset_of(items, index) <= end_of(items, 0) - item.size }
 }

@@ -43,12 +43,7 @@ proof fn Ripple.passes(self, from: Int, to: Int) {
 
   claim @is_at(to)
 
-  if from < to {
-    unfold @is_at(from)
-    unfold @is_at(to)
-    prove @change.after[from].power() <= @tolerance
-    @change.carries(from, to, @shift)
-  }
+  if from < to { @change.carries(from, to, @shift) }
 }
 
 // The same, for the items of a node.
@@ -57,10 +52,6 @@ internal proof fn Ripple.skips(self, items: [Item<T>], first: Int, start: Int, f
   require @is_at(first + from), every index in from..to { items[index].power() <= @tolerance }
 
   claim @is_at(first + to)
-
-  prove every index in first + from..first + to { @change.after[index].power() <= @tolerance } by {
-    inside_part(items, @change.after, first, start, index - first)
-  }
 
   @passes(first + from, first + to)
 }

@@ -45,8 +45,6 @@ pub proof fn Starts.starts_empty<T: Owned>(self, items: [Item<T>]) {
   require identical(self, Starts.new()), items.size == 0
 
   claim @describes(items) and not @is_wide()
-
-  unfold @describes(items)
 }
 
 pub proof fn Starts.has_each_start<T: Owned>(self, items: [Item<T>]) {
@@ -56,8 +54,6 @@ pub proof fn Starts.has_each_start<T: Owned>(self, items: [Item<T>]) {
   claim every slot in 0..width { @start(slot) == end_before(items, slot) } by {
     @has_start(items, slot)
   }
-
-  unfold @describes(items)
 }
 
 pub proof fn Starts.has_start<T: Owned>(self, items: [Item<T>], slot: Slot) {
@@ -67,12 +63,10 @@ pub proof fn Starts.has_start<T: Owned>(self, items: [Item<T>], slot: Slot) {
   claim @start(slot) == end_before(items, slot)
 
   unfold @describes(items)
-  unfold @start(slot)
   if not @is_wide() {
     one_more_wrap(@wraps, slot)
     if slot > 0 {
       @has_start(items, slot - 1)
-      unfold @start(slot - 1)
       if slot <= items.size { end_of_one_more(items, slot - 1, 0) }
       prove 0 <= end_before(items, slot) - end_before(items, slot - 1) < 0x1_0000
     }
@@ -87,10 +81,6 @@ pub proof fn Starts.ignores_values<T: Owned>(self, items: [Item<T>], was: [Item<
   prove every slot in 0..width { end_before(items, slot) == end_before(was, slot) } by {
     same_shapes_end_alike(items, was, min(slot, items.size), 0)
   }
-
-  same_shapes_end_alike(items, was, items.size, 0)
-  unfold @describes(was)
-  unfold @describes(items)
 }
 
 proof fn one_more_wrap(wraps: u64, slot: Slot) {
@@ -106,8 +96,6 @@ proof fn low_bits_align_alike(start: Bytes, power: Power) {
   require mask_of(power) <= 0xffff
 
   claim aligned(start, power) == aligned(start & 0xffff, power) + start - (start & 0xffff)
-
-  prove power <= (start - (start & 0xffff)).trailing_zeros() by bits
 
   shift_passes(start & 0xffff, start - (start & 0xffff), power)
 }

@@ -157,8 +157,6 @@ pub proof fn aligning_keeps_order(a: Int, b: Int, power: Power) {
   require 0 <= a <= b
 
   claim aligned(a, power) <= aligned(b, power)
-
-  next_is_least(a, 1 << Int(power), next_multiple(b, 1 << Int(power)))
 }
 
 // Any other shift is rounded to a multiple, and is never turned round.
@@ -171,7 +169,6 @@ pub proof fn shift_is_rounded(old_end: Bytes, new_end: Bytes, power: Power) {
   claim if new_end >= old_end { shift >= 0 }
   claim if new_end <= old_end { shift <= 0 }
 
-  aligning_keeps_order(min(old_end, new_end), max(old_end, new_end), power)
   step = 1 << Int(power)
   (low, high) = (aligned(min(old_end, new_end), power), aligned(max(old_end, new_end), power))
   division_is_unique(high - low, step, high / step - low / step, 0)
@@ -226,10 +223,6 @@ pub proof fn joined_slack_agrees(word: Bytes, slack: Bytes, low: Power, n: Word,
   claim (low_bits_of(word, max(low, high)) == joined_slack(slack, low, n, high))
     == (low_bits_of(word, low) == slack and agree(word, n, low, high))
 
-  unfold low_bits_of(word, max(low, high))
-  unfold low_bits_of(word, low)
-  unfold joined_slack(slack, low, n, high)
-  unfold agree(word, n, low, high)
   masks_are_nested(low, high)
   word_splits(word, slack, n, mask_of(low), bits_between(low, high))
 }
@@ -259,17 +252,7 @@ pub proof fn shift_keeps_low_bits(
 
   claim agree(word, shifted, low, high) == agree(word, n, low, high)
 
-  unfold agree(word, shifted, low, high)
-  unfold agree(word, n, low, high)
-  low_bits_stay(n, shifted, shift, high)
-  prove mask_of(high) & bits_between(low, high) == bits_between(low, high)
   same_within(shifted, n, mask_of(high), bits_between(low, high))
-}
-
-proof fn low_bits_stay(n: Word, shifted: Word, shift: Word, power: Power) {
-  require shifted == n - shift, power <= shift.trailing_zeros()
-
-  claim shifted & mask_of(power) == n & mask_of(power) by bits
 }
 
 pub proof fn other_bits_agree(
@@ -285,17 +268,7 @@ pub proof fn other_bits_agree(
 
   claim agree(a, n, from, to) == agree(b, n, from, to)
 
-  unfold agree_outside(a, b, low, high)
-  unfold agree(a, n, from, to)
-  unfold agree(b, n, from, to)
-  ranges_are_apart(low, high, from, to)
   same_within(a, b, ~bits_between(low, high), bits_between(from, to))
-}
-
-proof fn ranges_are_apart(low: Power, high: Power, from: Power, to: Power) {
-  require to <= low or high <= from
-
-  claim ~bits_between(low, high) & bits_between(from, to) == bits_between(from, to) by bits
 }
 
 proof fn same_within(a: Word, b: Word, wide: Word, narrow: Word) {

@@ -11,9 +11,6 @@ pub proof fn summary_of_one_more<T: Owned>(items: [Item<T>], index: Int) {
   claim strictest_of(through) == max(strictest_of(earlier), power)
   claim slack_of(through)
     == joined_slack(slack_of(earlier), strictest_of(earlier), -end_of(earlier, 0), power)
-
-  unfold strictest_of(through)
-  unfold slack_of(through)
 }
 
 pub proof fn none_is_stricter<T: Owned>(items: [Item<T>]) {
@@ -21,10 +18,7 @@ pub proof fn none_is_stricter<T: Owned>(items: [Item<T>]) {
 
   claim every item in items { item.power() <= strictest_of(items) }
 
-  if items.size > 0 {
-    none_is_stricter(items[..items.size - 1])
-    summary_of_one_more(items, items.size - 1)
-  }
+  if items.size > 0 { none_is_stricter(items[..items.size - 1]) }
 }
 
 pub proof fn strictest_of_joined<T: Owned>(first: [Item<T>], second: [Item<T>]) {
@@ -32,11 +26,7 @@ pub proof fn strictest_of_joined<T: Owned>(first: [Item<T>], second: [Item<T>]) 
 
   claim strictest_of(first + second) == max(strictest_of(first), strictest_of(second))
 
-  if second.size > 0 {
-    strictest_of_joined(first, second[..second.size - 1])
-    summary_of_one_more(first + second, first.size + second.size - 1)
-    summary_of_one_more(second, second.size - 1)
-  }
+  if second.size > 0 { strictest_of_joined(first, second[..second.size - 1]) }
 }
 
 pub proof fn slack_is_small<T: Owned>(items: [Item<T>]) {
@@ -48,9 +38,7 @@ pub proof fn slack_is_small<T: Owned>(items: [Item<T>]) {
   if items.size > 0 {
     earlier = items[..items.size - 1]
     power = items[items.size - 1].power()
-    end_of_one_more(items, items.size - 1, 0)
     slack_is_small(earlier)
-    summary_of_one_more(items, items.size - 1)
     joined_slack_extends(slack_of(earlier), strictest_of(earlier), -end_of(earlier, 0), power)
   }
 }
@@ -67,14 +55,10 @@ pub proof fn slack_of_prefix<T: Owned>(items: [Item<T>], count: Int) {
 
   if count == items.size {
     slack_is_small(items)
-    joined_slack_extends(slack_of(items), strictest_of(items), 0, 0)
   } else {
     earlier = items[..items.size - 1]
     power = items[items.size - 1].power()
-    end_of_one_more(items, items.size - 1, 0)
     slack_of_prefix(earlier, count)
-    slack_is_small(earlier)
-    summary_of_one_more(items, items.size - 1)
     joined_slack_extends(slack_of(earlier), strictest_of(earlier), -end_of(earlier, 0), power)
     low_bits_twice(slack_of(items), strictest_of(earlier), strictest_of(prefix))
   }
@@ -92,21 +76,14 @@ pub proof fn summary_is_exact<T: Owned>(stretch: Stretch, items: [Item<T>], star
 
   claim stretch.exact_end(start) == end_of(items, start)
 
-  if items.size == 0 {
-    shape_is_exact(stretch, start)
-  } else {
+  if items.size == 0 {} else {
     last = items.size - 1
     earlier = items[..last]
-    end_of_one_more(items, last, 0)
-    end_of_one_more(items, last, start)
-    summary_of_one_more(items, last)
     slack_is_small(earlier)
     before = summary_of(earlier)
     shape = Stretch { size: items[last].size, power: items[last].power() }
     summary_is_exact(before, earlier, start)
-    shape_is_exact(shape, before.size)
     joining_is_exact(before, shape, stretch, start)
-    shape_is_exact(shape, end_of(earlier, start))
   }
 }
 
@@ -129,7 +106,6 @@ pub proof fn slack_of_joined<T: Owned>(first: [Item<T>], second: [Item<T>]) {
   later_start_ends_later(second, 0, end_of(first, 0))
   strictest_of_joined(first, second)
   slack_is_small(first)
-  slack_is_small(first + second)
   whole = summary_of(first + second)
   both = Stretch { ..whole, slack }
   start = max(slack, whole.slack)
@@ -141,7 +117,6 @@ pub proof fn slack_of_joined<T: Owned>(first: [Item<T>], second: [Item<T>]) {
   end_of_joined(first, second, start)
   slack_is_absorbed(whole)
   slack_is_absorbed(both)
-  prove both.exact_end(start) == whole.exact_end(start)
 }
 
 pub proof fn summaries_join<T: Owned>(
@@ -169,12 +144,7 @@ pub proof fn same_shapes_have_one_summary<T: Owned>(a: [Item<T>], b: [Item<T>], 
   claim strictest_of(a[..count]) == strictest_of(b[..count])
   claim slack_of(a[..count]) == slack_of(b[..count])
 
-  same_shapes_end_alike(a, b, count, 0)
-  if count > 0 {
-    same_shapes_have_one_summary(a, b, count - 1)
-    summary_of_one_more(a, count - 1)
-    summary_of_one_more(b, count - 1)
-  }
+  if count > 0 { same_shapes_have_one_summary(a, b, count - 1) }
 }
 
 pub spec fn has_stricter<T: Owned>(items: [Item<T>], limit: Int) -> Bool {
@@ -186,8 +156,5 @@ pub proof fn one_is_strictest<T: Owned>(items: [Item<T>]) {
 
   claim items.size == 0 or any item in items { item.power() == strictest_of(items) }
 
-  if items.size > 0 {
-    one_is_strictest(items[..items.size - 1])
-    summary_of_one_more(items, items.size - 1)
-  }
+  if items.size > 0 { one_is_strictest(items[..items.size - 1]) }
 }

@@ -63,8 +63,4 @@ proof fn body_and_tail<T: Owned>(body: [Item<T>], tail: [Item<T>]) {
 
   claim lies_at(body, body + tail, 0, 0) and lies_at(tail, body + tail, body.size, end_of(body, 0))
   claim end_of(body + tail, 0) == end_of(tail, end_of(body, 0))
-
-  unfold lies_at(body, body + tail, 0, 0)
-  unfold lies_at(tail, body + tail, body.size, end_of(body, 0))
-  end_of_joined(body, tail, 0)
 }
