@@ -499,6 +499,8 @@ internal inline fn Directory.spread<T: Owned>(
   proof @peak_is_a_child(parts)
   spec first_slot = slot
   while slot < children.size() {
+    // The ripple has crossed all the children before this one.
+    invariant ripple.is_at(first + items_before(parts, slot).size)
     invariant ripple.shown() >= (old ripple).shown() + Int(slot != first_slot)
       and first_slot <= slot <= width
     invariant cost.steps() <= 200 + 200 * slot + ripple.steps_since(old ripple, height)

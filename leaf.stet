@@ -517,6 +517,8 @@ inline fn Leaf.settle_narrow(
   var shifts = [u16(0); width]
   fill_from(edit shifts, from, u16.wrap(sweep.shift))
   while sweep.slot < @count() {
+    // The peaks, the ripple and the shifts are all right up to the sweep's slot.
+    invariant sweep.is_under_way(@powers) and ripple.is_at(first + sweep.position())
     invariant every k in 0..width { shifts[k] == shift_at(change, sweep.position(), k) & 0xffff }
     decreases width - sweep.position()
 
@@ -553,6 +555,8 @@ simd fn Leaf.settle_wide(
   var shifts = [0; width]
   fill_wide_from(edit shifts, from, sweep.shift)
   while sweep.slot < @count() {
+    // The peaks, the ripple and the shifts are all right up to the sweep's slot.
+    invariant sweep.is_under_way(@powers) and ripple.is_at(first + sweep.position())
     invariant every k in 0..width { shifts[k] == shift_at(change, sweep.position(), k) }
     decreases width - sweep.position()
 
