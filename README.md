@@ -66,23 +66,34 @@ bench/load.stet pushes a million items, makes five million mixed calls and visit
 Items of 64 KB or more, counting their alignment, take about 9 more bytes each, as do their neighbors, and are somewhat slower. bench/unusual.stet times those, tiny sequences and other odd cases.
 
 ## What's proved
-- An offset is rounded up to an alignment with the least padding.
-- Joining the summaries of two stretches gives one that ends just where the second would after the first, for any start. Working out where a stretch ends is exact, and so is the test of whether that fits in an Int.
-- If an edit's moves are exact and in copying order, as change.stet defines those, then copying them never overwrites a range that has yet to be copied, or the new place of an item outside the move (proved.stet). That an edit returns such moves is only tested.
+These are claims in aligned.stet, about the code that callers run, after any series of edits. layout.stet and change.stet define their terms, and proofs/ has the lemmas.
+- **Offsets.** `offset`, `placement` and `end` agree with laying the items out one by one with the least padding, and `count` and `value` with the list of items.
+- **Finding.** `find` returns an item exactly when the offset is one of that item's bytes. Otherwise it returns the padding that the offset is in, or says truly that it's outside.
+- **Edits.** `push`, `insert`, `resize` and `remove` change the list of items in just the way that was asked. They fail exactly when the result wouldn't fit in an Int, and then change nothing. `edit_value` changes nothing but the one value.
+- **Moves.** An edit's moves name every other item whose offset changed, with its true distance, and no item that stayed. They're in copying order, and neighbors that moved equally far share one.
+- **Time.** The tree has at most log2(n) levels, or one if it's tiny. A lookup or a push takes a limited number of steps for each level, and so does an edit with k moves, times k + 1.
+- **No panics.** A valid lookup or edit ends, and doesn't panic or overflow.
 
-The proofs are about calls that return, and the last is checked for values that are Ints. Nothing is proved about the tree that uses these pieces.
+proved.stet makes a caller's calls, and proves what follows for the caller:
+- **No byte is lost.** After an insert, a resize or a removal, and the copying loop shown above, the buffer has every other item's bytes at its new offset. A resized item keeps as many of its bytes as it has room for.
+- **Moves are few.** No two of an edit's moves begin at items of the same alignment, so there are at most 63.
+
+callbacks.stet has the rules for closures, which the tree has to prove at each call of one:
+- **Visits.** The tree's walk visits each item in the range once and in order, with its true placement and its value, unless a visit fails.
+- **Changing a value.** The closure is called once, with the item's value, and what it leaves there is kept.
+
+## Where the proofs stop
+- They're checked for values that are Ints, and for the closures that this repository uses. The tree never looks inside a value. To have a claim proved for your own type, put a claim on a function of yours that makes the call.
+- The claims that a call doesn't panic leave out running out of memory, having more than 2^56 items, and running out of stack in an edit or a visit, which recurses once for each level. For `each`, `each_in` and `edit_value`, ending without a panic is proved for closures that do next to nothing.
+- The limits on time are in Stet's model of steps, and their constants are very generous. They rule out time that grows with the number of items, but not a call that gets several times slower. There's no such limit on `each`, `each_in` or `edit_value`.
+- The rules in callbacks.stet only see calls that are made through it, and start from the range or the index that the tree is given. That `each`, `each_in` and `edit_value` pass on the right one is only tested.
+- An index, a size and an alignment from the caller are checked at run time. Many guards inside the package also stay in a build, though they're proved never to fail.
 
 ## What's only tested
-These are stated as `tested` claims in aligned.stet, in terms that layout.stet and change.stet define:
-- `offset`, `placement` and `end` agree with laying the items out one by one with the least padding, and `count` and `value` with the list of items.
-- `find` returns an item exactly when the offset is one of that item's bytes. Otherwise it returns the padding that the offset is in, or says truly that it's outside.
-- `push`, `insert`, `resize` and `remove` change the list of items in just the way that was asked. They fail exactly when the result wouldn't fit in an Int, and then change nothing. `edit_value` changes nothing but the one value.
-- An edit's moves name every other item whose offset changed, with its true distance, and no item that stayed.
+- Nodes stay at least a quarter full, apart from the last branch at each depth, and pushes fill them. The proof only needs two entries in each.
+- Apart from its own path, an edit enters at most one node at each level for each of its moves, and for the item that absorbs it. tree.tests counts them, which is a much tighter limit than the proved one.
+- A leaf's first guess at an offset is good, and an edit that moves half a million items is quick.
 
-Ordinary tests cover the rest:
-- Valid calls don't panic, even close to the largest Int. Indexes and sums that the compiler can't prove safe are checked at run time.
-- Neighbors that move equally far share one move, which is what limits the number of moves.
-- `each` and `each_in` visit the right items, and `edit_value` keeps your change.
-- The tree stays balanced, and an edit that moves half a million items is quick.
+The tests also compare all of the answers with a plain list that's laid out one by one. test/load.sh checks that an optimized build gives the benchmark's load the answers that the package gave before it was tuned. test/import.sh checks that a program can import the package without proving it again.
 
-The tests also compare all of the answers with a plain list that's laid out one by one. test/load.sh checks that an optimized build gives the benchmark's load the answers that the package gave before it was tuned.
+The times and the memory above were measured by hand, and nothing checks them.
