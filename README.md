@@ -71,7 +71,7 @@ These are claims in aligned.stet, about the code that callers run, after any ser
 - **Finding.** `find` returns an item exactly when the offset is one of that item's bytes. Otherwise it returns the padding that the offset is in, or says truly that it's outside.
 - **Edits.** `push`, `insert`, `resize` and `remove` change the list of items in just the way that was asked. They fail exactly when the result wouldn't fit in an Int, and then change nothing. `edit_value` changes nothing but the one value.
 - **Moves.** An edit's moves name every other item whose offset changed, with its true distance, and no item that stayed. They're in copying order, and neighbors that moved equally far share one.
-- **Time.** The tree has at most log2(n) levels, or one if it's tiny. A lookup or a push takes a limited number of steps for each level, and so does an edit with k moves, times k + 1.
+- **Time.** The tree has at most log2(n) levels, or one if it's tiny. A lookup goes through at most one branch at each level. An edit goes down the tree at most three times, and with k moves it asks where a child starts at most k + 3 times for each level.
 - **No panics.** A valid lookup or edit ends, and doesn't panic or overflow.
 
 proved.stet makes a caller's calls, and proves what follows for the caller:
@@ -85,13 +85,13 @@ callbacks.stet has the rules for closures, which the tree has to prove at each c
 ## Where the proofs stop
 - They're checked for values that are Ints, and for the closures that this repository uses. The tree never looks inside a value. To have a claim proved for your own type, put a claim on a function of yours that makes the call.
 - The claims that a call doesn't panic leave out running out of memory, having more than 2^56 items, and running out of stack in an edit or a visit, which recurses once for each level. For `each`, `each_in` and `edit_value`, ending without a panic is proved for closures that do next to nothing.
-- The limits on time are in Stet's model of steps, and their constants are very generous. They rule out time that grows with the number of items, but not a call that gets several times slower. There's no such limit on `each`, `each_in` or `edit_value`.
+- The claims about time count calls of the helpers that pick a child or say where it starts. They don't see a walk that avoids those helpers, or the work within one node, which has at most 64 entries. Nothing is counted for `push`, `each`, `each_in` or `edit_value`.
 - The rules in callbacks.stet only see calls that are made through it, and start from the range or the index that the tree is given. That `each`, `each_in` and `edit_value` pass on the right one is only tested.
 - An index, a size and an alignment from the caller are checked at run time. Many guards inside the package also stay in a build, though they're proved never to fail.
 
 ## What's only tested
 - Nodes stay at least a quarter full, apart from the last branch at each depth, and pushes fill them. The proof only needs two entries in each.
-- Apart from its own path, an edit enters at most one node at each level for each of its moves, and for the item that absorbs it. tree.tests counts them, which is a much tighter limit than the proved one.
+- Apart from its own path, an edit enters at most one node at each level for each of its moves, and for the item that absorbs it. tree.tests counts them.
 - A leaf's first guess at an offset is good, and an edit that moves half a million items is quick.
 
 The tests also compare all of the answers with a plain list that's laid out one by one. test/load.sh checks that an optimized build gives the benchmark's load the answers that the package gave before it was tuned. test/import.sh checks that a program can import the package without proving it again.

@@ -5,8 +5,8 @@
 
 pub module
 
-import cost
 import ./change { Change }
+import ./directory { Directory }
 import ./item as items
 import ./layout {
   differ_in_value, end_of, end_of_one_more, is_placed, items_are_in_order, offset_of, with_inserted,
@@ -16,7 +16,7 @@ import ./proofs/edits { end_after_insert, end_after_resize, removal_fits }
 import ./ripple
 import ./stretch
 import ./summary { shape_is_exact }
-import ./tree { Tree }
+import ./tree { Branch, Tree }
 
 // An Int that isn't negative. Check one from outside with `Bytes.of(n)`.
 pub type Bytes = stretch.Bytes
@@ -68,7 +68,8 @@ pub fn Sequence.offset(self, index: Size) -> Bytes {
 
   claim result == offset_of(@items(), index)
   claim never panics
-  claim cost.steps() <= 1000 * @levels()
+  claim terminates
+  claim Branch.start_of.calls.size < @levels()
 
   @tree.placement(index).offset
 }
@@ -78,7 +79,8 @@ pub fn Sequence.placement(self, index: Size) -> Placement {
 
   claim result.index == index and is_placed(result, @items(), 0, 0)
   claim never panics
-  claim cost.steps() <= 1000 * @levels()
+  claim terminates
+  claim Branch.start_of.calls.size < @levels()
 
   @tree.placement(index)
 }
@@ -88,7 +90,8 @@ pub fn Sequence.value(self, index: Size) -> read T {
 
   claim identical(result, @items()[index].value)
   claim never panics
-  claim cost.steps() <= 1000 * @levels()
+  claim terminates
+  claim Branch.start_of.calls.size < @levels()
 
   @tree.value(index)
 }
@@ -112,7 +115,8 @@ pub fn Sequence.find(self, offset: Int) -> Found {
   }
 
   claim never panics
-  claim cost.steps() <= 1000 * @levels()
+  claim terminates
+  claim Branch.start_of.calls.size < @levels()
 
   proof items_are_in_order(@items())
   if not 0 <= offset < @end() { return :outside }
@@ -145,7 +149,7 @@ pub fn Sequence.push(edit self, take item: Item<T>) fails TooLarge {
   claim if succeeds { identical(@items(), after) } else { identical(self, old self) }
   claim fails == (end_of(after, 0) > Int.max_value())
   claim never panics except [too_many_items, "deep recursion"]
-  claim cost.steps() <= 200_000 * (old self).levels()
+  claim terminates
 
   proof end_of_one_more(after, @count(), 0)
   proof shape_is_exact(item.stretch(), @end())
@@ -170,7 +174,11 @@ pub fn Sequence.insert(edit self, index: Size, take item: Item<T>) -> List<Move>
   claim if succeeds { change.has_moves(result) and change.leaves_first(index) }
   claim if succeeds { change.needs_each(result) }
   claim never panics except [too_many_items, "deep recursion"]
-  claim cost.steps() <= 300_000 * (old self).levels() * if succeeds { result.size + 1 } else { 1 }
+  claim terminates
+  claim Branch.slot_of.calls.size < 3 * (old self).levels()
+  claim if succeeds {
+    Directory.start_of.calls.size <= (old self).levels() * (result.size + 3)
+  }
 
   proof end_after_insert(@items(), index, item)
   if not @has_ample_room(item.size, item.alignment) {
@@ -193,7 +201,11 @@ pub fn Sequence.resize(edit self, index: Size, size: Bytes) -> List<Move> fails 
   claim if succeeds { change.has_moves(result) and change.leaves_first(index + 1) }
   claim if succeeds { change.needs_each(result) }
   claim never panics except ["deep recursion"]
-  claim cost.steps() <= 300_000 * (old self).levels() * if succeeds { result.size + 1 } else { 1 }
+  claim terminates
+  claim Branch.slot_of.calls.size < 3 * (old self).levels()
+  claim if succeeds {
+    Directory.start_of.calls.size <= (old self).levels() * (result.size + 3)
+  }
 
   proof end_after_resize(@items(), index, size)
   if not @has_ample_room(size, 1) { @check_room(index + 1, @offset(index).checked_add(size)) }
@@ -211,7 +223,9 @@ pub fn Sequence.remove(edit self, index: Size) -> (Item<T>, List<Move>) {
   claim change.has_moves(result.1) and change.leaves_first(index)
   claim change.needs_each(result.1)
   claim never panics except ["deep recursion"]
-  claim cost.steps() <= 300_000 * (old self).levels() * (result.1.size + 1)
+  claim terminates
+  claim Branch.slot_of.calls.size < (old self).levels()
+  claim Directory.start_of.calls.size <= (old self).levels() * (result.1.size + 3)
 
   proof removal_fits(before, index)
   @tree.remove(index)
@@ -263,7 +277,9 @@ fn Sequence.end_before(self, index: Size) -> Bytes {
 // All the items, in order, for claims.
 pub spec fn Sequence.items(self) -> [Item<T>] { @tree.items() }
 
-// How many nodes there are on the way to an item. It's at most the logarithm of the count.
+// How many nodes there are on the way to an item. It's at most the logarithm of the count. The
+// claims on calls of `Branch` and `Directory` above count the nodes that a lookup or an edit
+// enters.
 pub spec fn Sequence.levels(self) -> Int {
   claim result >= 1 and 1 << result <= max(@count(), 2) by { @tree.is_shallow() }
 

@@ -43,7 +43,6 @@ simd fn Nodes.push(edit self, take leaf: Leaf<T>, height: ProofOnly<Size>) -> Su
   claim @is_valid() and identical(@items(), joined(before) + leaf.items)
   claim max(before.size, 1) <= @size() <= before.size + 1 and result.is_of(@parts()[@size() - 1])
   claim every at in 0..before.size - 1 { identical(@parts()[at], before[at]) }
-  claim cost.steps() <= 10_000 * (height + 1)
 
   simd512.enable()
   spec added = leaf.items
@@ -81,8 +80,6 @@ inline fn Branch.push(edit self, take leaf: Leaf<T>, height: ProofOnly<Size>) ->
     none => identical(@children.items(), items)
   }
 
-  claim cost.steps() <= 10_000 * (height + 1) + 9000
-
   spec was = @children.parts()
   spec added = leaf.items
   slot = @children.size() - 1
@@ -118,7 +115,6 @@ fn Nodes.regroup(edit self, at: Int, height: ProofOnly<Size>) {
   claim if (old self).entries(at) == (old self).limit() { @size() >= 2 }
   claim if (old self).entries(at) < (old self).limit() / 4 + 1 { @size() <= (old self).size() }
   claim @is_valid() and identical(@items(), (old self).items())
-  claim cost.steps() <= 40_000
 
   (from, to) = (max(at - 1, 0), min(at + 2, @size()))
   proof parts_fit(@parts(), from, to)
@@ -146,7 +142,6 @@ fn regroup_leaves<T: Owned>(edit leaves: List<Leaf<T>>, from: Size, to: Size) {
   claim leaves.size == was.size() - (to - from) + was.entries_in(from, to).ceil_div(shared_items)
   claim are_valid_leaves(leaves)
     and identical(joined(leaf_parts(leaves)), joined(leaf_parts(old leaves)))
-  claim cost.steps() <= 30_000
 
   spec parts = leaf_parts(leaves)
   var shapes = List<Stretch>(), values = List<T>()
@@ -166,7 +161,7 @@ fn regroup_leaves<T: Owned>(edit leaves: List<Leaf<T>>, from: Size, to: Size) {
 
   groups = leaves_of<T>(shapes, values, proof_only(joined(parts[from..to])))
   spec group_parts = leaf_parts(groups)
-  splice(edit leaves, from, to, groups)
+  leaves.replace_range(from, to, groups)
   prove identical(leaf_parts(leaves), parts[..from] + group_parts + parts[to..])
   proof range_is_replaced(parts, from, to, group_parts)
 }
@@ -185,13 +180,11 @@ inline fn leaves_of<T: Owned>(
   claim result.size == items.size.ceil_div(shared_items)
     and every leaf in result { 2 <= leaf.count() <= shared_items }
   claim are_valid_leaves(result) and identical(joined(leaf_parts(result)), items)
-  claim cost.steps() <= 15_000
 
   var values = all_values, groups = List<Leaf<T>>()
   for left in reverse 0..values.size.ceil_div(shared_items) {
     invariant values.size <= items.size and 2 * left <= values.size <= shared_items * left
     invariant groups.size + left == items.size.ceil_div(shared_items)
-    invariant cost.steps() <= 100 + 3000 * groups.size
     invariant every leaf in groups { 2 <= leaf.count() <= shared_items }
     invariant are_valid_leaves(groups)
       and identical(joined(leaf_parts(groups)), items[values.size..])
@@ -229,7 +222,6 @@ fn regroup_branches<T: Owned>(
   claim branches.size
     == was.size() - (to - from) + was.entries_in(from, to).ceil_div(usual_children)
   claim identical(joined(branch_parts(branches)), joined(branch_parts(old branches)))
-  claim cost.steps() <= 30_000
 
   spec parts = branch_parts(branches)
   var children = branches.remove(from).children
@@ -244,7 +236,7 @@ fn regroup_branches<T: Owned>(
 
   groups = branches_of(children, height)
   spec group_parts = branch_parts(groups)
-  splice(edit branches, from, from, groups)
+  branches.replace_range(from, from, groups)
   prove identical(branch_parts(branches), parts[..from] + group_parts + parts[to..])
   proof range_is_replaced(parts, from, to, group_parts)
 }
@@ -259,13 +251,11 @@ fn branches_of<T: Owned>(take all_children: Nodes<T>, height: ProofOnly<Size>) -
   claim result.size == all_children.size().ceil_div(usual_children)
     and every branch in result { branch.is_sound(height) }
   claim identical(joined(branch_parts(result)), all_children.items())
-  claim cost.steps() <= 20_000
 
   spec (items, count) = (all_children.items(), all_children.size().ceil_div(usual_children))
   var children = all_children, groups = List<Branch<T>>()
   for left in reverse 0..children.size().ceil_div(usual_children) {
     invariant 2 * left <= children.size() <= usual_children * left and children.size() <= 3 * width
-    invariant cost.steps() <= 100 + 4900 * groups.size
     invariant identical(children.items() + joined(branch_parts(groups)), items)
 
     proof share_is_fair(children.size(), left + 1, usual_children)
@@ -282,19 +272,10 @@ fn branches_of<T: Owned>(take all_children: Nodes<T>, height: ProofOnly<Size>) -
   groups
 }
 
-// This does what `List.replace_range` does, but the prover can count its steps.
-inline fn splice<N: Owned>(edit nodes: List<N>, from: Size, to: Size, take groups: List<N>) {
-  later = nodes.split_off(to)
-  nodes.truncate(from)
-  nodes.append(groups)
-  nodes.append(later)
-}
-
 fn Branch.of(take children: Nodes<T>) -> Branch<T> {
   proved require children.is_valid() and children.size() < width and fits_at(children.items(), 0, 0)
 
   claim result.is_valid() and identical(result.children, children)
-  claim cost.steps() <= 4000
 
   var branch = Branch { children, directory: Directory.of<T>([], proof_only([])) }
   branch.update_directory()
@@ -308,7 +289,6 @@ fn Branch.update_directory(edit self) {
     and fits_at(@children.items(), 0, 0)
 
   claim @is_valid() and identical(@children, old @children)
-  claim cost.steps() <= 2500
 
   @children.shrink_to_fit()
   @directory = Directory.of<T>(@children.summaries(), proof_only(@children.parts()))
@@ -331,7 +311,6 @@ fn Nodes.split_off(edit self, at: Int, height: ProofOnly<Size>) -> Nodes<T> {
     and result.is_valid()
     and identical(@items() + result.items(), (old self).items())
   claim @size() == at and result.size() == (old self).size() - at
-  claim cost.steps() <= 10 + 25 * result.size()
 
   rest: Nodes<T> = match edit self {
     :leaves(leaves) => :leaves(leaves.split_off(at))

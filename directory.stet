@@ -2,7 +2,6 @@
 
 part proofs/directory
 
-import cost
 import masks
 import ./item { Item }
 import ./layout {
@@ -83,7 +82,6 @@ internal simd fn Directory.of<T: Owned>(
     and every slot, child in children { child.is_of(parts[slot]) }
 
   claim result.describes(parts)
-  claim cost.steps() <= 1000
 
   var directory = Directory {}, before = Stretch {}
   for slot in 0..width - 1 {
@@ -209,7 +207,6 @@ internal inline fn Directory.search<T: Owned>(
   claim result < parts.size and @first(result) == items_before(parts, result).size
   claim end_of(items_before(parts, result), start) <= offset
   claim offset < end_of(items_before(parts, result + 1), start)
-  claim cost.steps() <= 200
 
   // The children are shifted by about as much as the start, so the guess is seldom off.
   proof @knows_slot(parts, 0)
@@ -314,7 +311,7 @@ internal inline fn Directory.settle<T: Owned>(
   claim @describes(parts)
   claim ripple.is_at(first + joined(parts).size) and identical(ripple.change, old ripple.change)
   claim ripple.shown() >= (old ripple).shown()
-  claim cost.steps() <= 15_000 + ripple.steps_since(old ripple, height)
+  claim Directory.start_of.calls.size <= ripple.nodes_since(old ripple, height)
 
   var shift = @note_child<T>(changed, child, added, proof_only(parts), was), shifts = [0; width]
   fill_from(edit shifts, changed + 1, shift)
@@ -325,7 +322,7 @@ internal inline fn Directory.settle<T: Owned>(
   while limit < @strictest[width - 1] {
     invariant next == slot + 1 and changed < next <= parts.size
     invariant ripple.shown() >= (old ripple).shown()
-    invariant cost.steps() <= 6000 + 200 * next + ripple.steps_since(old ripple, height)
+    invariant Directory.start_of.calls.size <= ripple.nodes_since(old ripple, height)
     invariant limit == min(shift.trailing_zeros(), ripple.tolerance)
     invariant @is_settled_before(parts, next, shift)
       and are_shifts(@starts, shifts, parts, next, shift)
@@ -364,7 +361,6 @@ inline fn Directory.note_child<T: Owned>(
 
   claim @is_settled_before(parts, changed + 1, result)
   claim every slot in 0..changed + 1 { @starts[slot] == end_of(items_before(parts, slot), 0) }
-  claim cost.steps() <= 5000
 
   proof {
     @knows_each_slot(was)
@@ -430,7 +426,7 @@ inline fn Directory.settle_child<T: Owned>(
   claim ripple.is_at(first + items_before(parts, slot + 1).size)
   claim identical(ripple.change, old ripple.change)
   claim ripple.shown() >= (old ripple).shown()
-  claim cost.steps() <= 20 + ripple.steps_since(old ripple, height)
+  claim Directory.start_of.calls.size <= ripple.nodes_since(old ripple, height)
 
   spec unnoted = self
   proof @next_child(parts, slot, shift)
@@ -492,7 +488,7 @@ internal inline fn Directory.spread<T: Owned>(
   claim ripple.is_at(first + joined(parts).size) and identical(ripple.change, old ripple.change)
   claim ripple.shown()
     >= (old ripple).shown() + Int(has_stricter(joined(parts), old ripple.tolerance))
-  claim cost.steps() <= 10_000 + ripple.steps_since(old ripple, height)
+  claim Directory.start_of.calls.size <= ripple.nodes_since(old ripple, height + 1)
 
   var slot = @next_over(0, ripple.tolerance)
   proof @is_crossed(parts, ripple, first, start, 0, slot)
@@ -503,7 +499,7 @@ internal inline fn Directory.spread<T: Owned>(
     invariant ripple.is_at(first + items_before(parts, slot).size)
     invariant ripple.shown() >= (old ripple).shown() + Int(slot != first_slot)
       and first_slot <= slot <= width
-    invariant cost.steps() <= 200 + 200 * slot + ripple.steps_since(old ripple, height)
+    invariant Directory.start_of.calls.size <= ripple.nodes_since(old ripple, height + 1)
 
     child_start = @start_of<T>(slot, start, proof_only(parts))
     @cross(slot, children, first, child_start, edit ripple, proof_only(start), height)
@@ -540,7 +536,7 @@ inline fn Directory.cross<T: Owned>(
   claim ripple.is_at(first + items_before(parts, slot + 1).size)
   claim identical(ripple.change, old ripple.change)
   claim ripple.shown() > (old ripple).shown()
-  claim cost.steps() <= 10 + ripple.steps_since(old ripple, height)
+  claim Directory.start_of.calls.size <= ripple.nodes_since(old ripple, height)
 
   proof {
     @knows_child(parts, slot)
@@ -586,7 +582,6 @@ inline fn Directory.set_power<T: Owned>(
     and @starts == old @starts
     and @details == old @details
     and @size == old @size
-  claim cost.steps() <= 4000
 
   @powers[changed] = power
   (@strictest, @slack, @peak) = ([0; width], 0, 0)
@@ -602,7 +597,6 @@ inline fn Directory.set_power<T: Owned>(
     }
 
     invariant every k in 0..end { @powers[k] <= top and @has_bits(k) }
-    invariant cost.steps() <= 200 + 100 * slot
 
     spec (old_slack, noted, low) = (@slack, slot, top)
     @peak = slot

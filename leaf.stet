@@ -6,7 +6,6 @@
 
 part proofs/leaf
 
-import cost
 import cpu/simd512
 import ./callbacks { Loan, Tour }
 import ./change { Change }
@@ -129,7 +128,6 @@ internal inline fn Leaf.search(self, offset: Bytes, first: Int, start: Bytes) ->
 
   claim is_placed(result, @items, first, start)
   claim result.offset - result.padding <= offset < result.offset + result.size
-  claim cost.steps() <= 500
 
   // The last item is shifted by the start as most others are, so the guess is seldom off.
   stretch = @stretch()
@@ -194,7 +192,6 @@ internal inline fn Leaf.spread(self, first: Int, start: Bytes, edit ripple: Ripp
 
   claim ripple.is_at(first + @items.size) and identical(ripple.change, old ripple.change)
   claim ripple.shown() >= (old ripple).shown() + Int(has_stricter(@items, old ripple.tolerance))
-  claim cost.steps() <= 10_000
 
   proof @powers.has_each_power(@items)
   var slot = @powers.next_over(0, ripple.tolerance)
@@ -276,7 +273,6 @@ internal inline fn Leaf.change(
 
   claim @is_valid() and identical(ripple.change, old ripple.change)
   claim ripple.has_followed(request, index - first, old @items, @items, first, removed)
-  claim cost.steps() <= 20_000
 
   spec change = request.change_to(@items, index - first)
   proof request.changes_part(ripple.change, index, @items, first, start)
@@ -401,7 +397,6 @@ internal simd fn Leaf.of(
   proved require are_shapes_of(shapes, items) and are_values_of(values, items) and fits(items)
 
   claim result.is_valid() and identical(result.items, items)
-  claim cost.steps() <= 2000
 
   simd512.enable()
   var leaf = Leaf<T>.new(), before = Stretch {}
@@ -443,7 +438,6 @@ internal simd fn Leaf.take_apart(
   proved require @is_valid() and are_shapes_of(shapes, earlier) and are_values_of(values, earlier)
 
   claim are_shapes_of(shapes, earlier + @items) and are_values_of(values, earlier + @items)
-  claim cost.steps() <= 1000
 
   spec all = earlier + @items
   for slot in 0..@count() {
@@ -510,7 +504,6 @@ inline fn Leaf.settle_narrow(
 
   claim @is_settled(old self, change)
   claim ripple.is_at(first + @items.size) and identical(ripple.change, old ripple.change)
-  claim cost.steps() <= 15_000
 
   proof @starts.has_each_start(@items)
   var sweep = @powers.begin_sweep(from, before, @starts.narrow_at(from), change)
@@ -547,7 +540,6 @@ simd fn Leaf.settle_wide(
 
   claim @is_settled(old self, change)
   claim ripple.is_at(first + @items.size) and identical(ripple.change, old ripple.change)
-  claim cost.steps() <= 15_000
 
   simd512.enable()
   proof @starts.has_each_start(@items)

@@ -171,7 +171,7 @@ fn Nodes.checked_end_from(
   proved require @is_valid() and @is_level(height) and index < items.size
 
   claim is_checked_end(result, items[index..], start)
-  claim cost.steps() <= 200 * (height + 1)
+  claim Branch.slot_of.calls.size <= height
 
   match self {
     :leaves(leaves) => leaves[at].checked_end_from(index, start)
@@ -228,7 +228,8 @@ inline fn Nodes.change(
   claim every other in 0..was.size { other == at or @entries(other) == (old self).entries(other) }
   claim if request.added() <= 0 { @entries(at) < @limit() }
   claim if (old self).is_sound(at) { may_be_left(@entries(at), @limit(), request.added()) }
-  claim cost.steps() <= steps_to_edit(height, ripple.shown())
+  claim Branch.slot_of.calls.size <= height
+  claim Directory.start_of.calls.size <= height * (ripple.shown() + 1)
 
   match edit self {
     :leaves(leaves) => {
@@ -264,7 +265,8 @@ simd fn Branch.change(
   claim @children.is_balanced(height) and may_be_left(@children.size(), width - 1, request.added())
   claim @is_valid() and identical(ripple.change, old ripple.change)
   claim ripple.has_followed(request, index - first, items, @children.items(), first, removed)
-  claim cost.steps() + 1000 <= steps_to_edit(height + 1, ripple.shown())
+  claim Branch.slot_of.calls.size <= height + 1
+  claim Directory.start_of.calls.size <= (height + 1) * (ripple.shown() + 1)
 
   simd512.enable()
   spec was = @children.parts()
@@ -324,7 +326,7 @@ internal simd fn Nodes.spread(
 
   claim ripple.is_at(first + items.size) and identical(ripple.change, old ripple.change)
   claim ripple.shown() > (old ripple).shown()
-  claim cost.steps() <= ripple.steps_since(old ripple, height)
+  claim Directory.start_of.calls.size <= ripple.nodes_since(old ripple, height)
 
   simd512.enable()
   proof @has_many_items(height, at)

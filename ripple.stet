@@ -6,7 +6,6 @@
 
 part proofs/ripple
 
-import cost
 import ./change { Change, is_forward }
 import ./item { Item, stricter_is_larger }
 import ./layout { end_before, end_of, ends_are_in_order, inside_part, lies_at, offset_of }
@@ -87,7 +86,6 @@ internal inline fn Ripple.finish(edit self, count: Size, new_end: Bytes) -> List
 
   claim change.has_moves(result) and change.needs_each(result)
   claim (old self).shown() <= result.size + 1
-  claim cost.steps() <= 10 * (result.size + 5)
 
   spec end = if @shift == 0 and @tolerance >= 0 { @index } else { count }
   if @shift != 0 { @close_move(count, new_end) }

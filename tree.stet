@@ -5,7 +5,6 @@
 
 part balance, nodes, proofs/balance, proofs/tree
 
-import cost
 import cpu/simd512
 import ./callbacks { Loan, Tour }
 import ./change { Change }
@@ -65,7 +64,9 @@ internal simd fn Tree.placement(self, index: Size) -> Placement {
   proved require @is_valid() and index < @count
 
   claim result.index == index and is_placed(result, @items(), 0, 0)
-  claim cost.steps() <= 250 * @height + 600
+  claim Branch.start_of.calls.size <= @height
+  claim Branch.slot_of.calls.size <= @height
+  claim Directory.start_of.calls.size <= @height
 
   simd512.enable()
   (leaf, first, start) = @descend(:index(index))
@@ -81,7 +82,7 @@ internal simd fn Tree.first_ending_after(self, offset: Bytes) -> Placement {
 
   claim is_placed(result, @items(), 0, 0)
   claim result.offset - result.padding <= offset < result.offset + result.size
-  claim cost.steps() <= 250 * @height + 600
+  claim Branch.start_of.calls.size <= @height
 
   simd512.enable()
   (leaf, first, start) = @descend(:offset(offset))
@@ -94,7 +95,7 @@ internal simd fn Tree.value(self, index: Size) -> read T {
   proved require @is_valid() and index < @count
 
   claim identical(result, @items()[index].value)
-  claim cost.steps() <= 250 * @height + 600
+  claim Branch.start_of.calls.size <= @height
 
   simd512.enable()
   (leaf, first, _start) = @descend(:index(index))
@@ -111,7 +112,9 @@ inline fn Tree.descend(self, target: Target) -> (read Leaf<T>, Int, Bytes) {
 
   claim result.0.is_valid() and lies_at(result.0.items, @items(), result.1, result.2)
   claim target.is_in(result.0.items, result.1, result.2)
-  claim cost.steps() <= 250 * @height + 10
+  claim Branch.start_of.calls.size <= @height
+  claim Branch.slot_of.calls.size <= @height
+  claim if target is :index(_) { Directory.start_of.calls.size <= @height }
 
   proof body_and_tail(@root.items(), @tail.items)
   is_in_body = match target {
@@ -125,7 +128,9 @@ inline fn Tree.descend(self, target: Target) -> (read Leaf<T>, Int, Bytes) {
   spec var height: Int = @height
   loop {
     invariant nodes.is_level(height)
-    invariant cost.steps() <= 250 * (@height - height) + 5
+    invariant Branch.start_of.calls.size <= @height - height
+    invariant Branch.slot_of.calls.size <= @height - height
+    invariant if target is :index(_) { Directory.start_of.calls.size <= @height - height }
     decreases height
     invariant nodes.is_valid() and 0 <= slot < nodes.size()
     invariant lies_at(nodes.parts()[slot], @items(), first, start)
@@ -194,7 +199,7 @@ internal fn Tree.checked_end_from(self, index: Size, start: Bytes) -> Bytes? {
   proved require @is_valid() and index <= @count
 
   claim is_checked_end(result, @items()[index..], start)
-  claim cost.steps() <= 400 * (@height + 1)
+  claim Branch.slot_of.calls.size <= @height
 
   proof if index < @body_count { end_of_joined(@root.items()[index..], @tail.items, start) }
 
@@ -209,7 +214,6 @@ internal simd fn Tree.push(edit self, take item: Item<T>) {
   proved require @is_valid() and @count < 1 << 56 and fits(after)
 
   claim @is_valid() and identical(@items(), after)
-  claim cost.steps() <= 100_000 * (old @height + 1)
 
   simd512.enable()
   proof end_of_one_more(after, @count, 0)
@@ -229,7 +233,6 @@ fn Tree.move_tail_to_body(edit self) {
     and @tail.count() == 0
     and identical(@items(), (old self).items())
   claim @count == old @count and @end == old @end
-  claim cost.steps() <= 10_000 * (old @height + 1) + 55_000
 
   full = replace(edit @tail, Leaf<T>.of([], [], proof_only([])))
   @note_body(@root.push(full, @height))
@@ -245,7 +248,6 @@ fn Tree.regroup_root(edit self) {
 
   claim @has_body() and identical(@root.items(), (old self).root.items())
   claim @count == old @count and @end == old @end and identical(@tail, old @tail)
-  claim cost.steps() <= 50_000
 
   if @root.is_full(0) or @root.is_sparse(0) { @root.regroup(0, @height) }
   if @root.size() > 1 {
@@ -269,7 +271,8 @@ internal fn Tree.insert(edit self, index: Size, take item: Item<T>) -> List<Move
   proved require @is_valid() and index <= @count < 1 << 56 and fits(change.after)
 
   claim @has_had(change, result)
-  claim cost.steps() + 19000 <= 200_000 * (old @height + 1) * (result.size + 1)
+  claim Branch.slot_of.calls.size <= old @height
+  claim Directory.start_of.calls.size <= old @height * (result.size + 2)
 
   var removed: Item<T>? = none
   @change(index, :insert(item), edit removed)
@@ -281,7 +284,8 @@ internal fn Tree.remove(edit self, index: Size) -> (Item<T>, List<Move>) {
   proved require @is_valid() and index < @count and fits(change.after)
 
   claim @has_had(change, result.1) and identical(result.0, change.before[index])
-  claim cost.steps() + 19000 <= 200_000 * (old @height + 1) * (result.1.size + 1)
+  claim Branch.slot_of.calls.size <= old @height
+  claim Directory.start_of.calls.size <= old @height * (result.1.size + 2)
 
   var removed: Item<T>? = none
   moves = @change(index, :remove, edit removed)
@@ -295,7 +299,8 @@ internal fn Tree.resize(edit self, index: Size, size: Bytes) -> List<Move> {
   proved require @is_valid() and index < @count and fits(change.after)
 
   claim @has_had(change, result)
-  claim cost.steps() + 19000 <= 200_000 * (old @height + 1) * (result.size + 1)
+  claim Branch.slot_of.calls.size <= old @height
+  claim Directory.start_of.calls.size <= old @height * (result.size + 2)
 
   var removed: Item<T>? = none
   @change(index, :resize(size), edit removed)
@@ -318,7 +323,8 @@ simd fn Tree.change(
     removed is some(item) and identical(item, change.before[index])
   }
 
-  claim cost.steps() + 20000 <= 200_000 * (old @height + 1) * (result.size + 1)
+  claim Branch.slot_of.calls.size <= old @height
+  claim Directory.start_of.calls.size <= old @height * (result.size + 2)
 
   simd512.enable()
   spec (body, tail) = (@root.items(), @tail.items)

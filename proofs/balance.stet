@@ -110,7 +110,3 @@ pub proof fn Tree.is_shallow(self) {
 
   if @height > 0 { @root.has_many_items(@height, 0) }
 }
-
-// At each level, an edit lays one node out again and may regroup three. Its ripple also goes down
-// once to each item that it's shown.
-spec fn steps_to_edit(height: Int, shown: Int) -> Int { (height + 1) * (80_000 + 20_000 * shown) }

@@ -90,7 +90,7 @@ internal spec fn Ripple.has_followed(
 // How many items the ripple has been shown. Each begins a move, unless it absorbs the shift.
 internal spec fn Ripple.shown(self) -> Int { @moves.size + Int(@tolerance >= 0) }
 
-// The steps that a ripple may take on the way down to the items that it has been shown since.
-internal spec fn Ripple.steps_since(self, was: Ripple<T>, height: Int) -> Int {
-  20_000 * (height + 1) * (@shown() - was.shown())
+// The nodes that a ripple may enter on the way down to the items that it has been shown since.
+internal spec fn Ripple.nodes_since(self, was: Ripple<T>, height: Int) -> Int {
+  height * (@shown() - was.shown())
 }
