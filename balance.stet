@@ -153,8 +153,6 @@ fn regroup_leaves<T: Owned>(edit leaves: List<Leaf<T>>, from: Size, to: Size) {
       from <= k < slot or identical(leaves[k], (old leaves)[k])
     }
 
-    invariant are_shapes_of(shapes, joined(parts[from..slot]))
-
     leaf = replace(edit leaves[slot], Leaf<T>.new())
     leaf.take_apart(edit shapes, edit values, proof_only(joined(parts[from..slot])))
   }
@@ -184,7 +182,6 @@ inline fn leaves_of<T: Owned>(
   var values = all_values, groups = List<Leaf<T>>()
   for left in reverse 0..values.size.ceil_div(shared_items) {
     invariant values.size <= items.size and 2 * left <= values.size <= shared_items * left
-    invariant groups.size + left == items.size.ceil_div(shared_items)
     invariant every leaf in groups { 2 <= leaf.count() <= shared_items }
     invariant are_valid_leaves(groups)
       and identical(joined(leaf_parts(groups)), items[values.size..])
@@ -197,7 +194,6 @@ inline fn leaves_of<T: Owned>(
       0,
       Leaf<T>.of(shapes[cut..end], values.split_off(cut), proof_only(items[cut..end])),
     )
-    prove identical(leaf_parts(groups), [items[cut..end]] + later)
     proof parts_join([items[cut..end]], later)
   }
 
@@ -231,7 +227,6 @@ fn regroup_branches<T: Owned>(
     invariant children.is_balanced(height) and children.size() == was.entries_in(from, slot)
 
     children.append(branches.remove(from).children, height)
-    proof range_splits(parts, from, slot, slot + 1)
   }
 
   groups = branches_of(children, height)
@@ -255,7 +250,6 @@ fn branches_of<T: Owned>(take all_children: Nodes<T>, height: ProofOnly<Size>) -
   spec (items, count) = (all_children.items(), all_children.size().ceil_div(usual_children))
   var children = all_children, groups = List<Branch<T>>()
   for left in reverse 0..children.size().ceil_div(usual_children) {
-    invariant 2 * left <= children.size() <= usual_children * left and children.size() <= 3 * width
     invariant identical(children.items() + joined(branch_parts(groups)), items)
 
     proof share_is_fair(children.size(), left + 1, usual_children)
@@ -265,7 +259,6 @@ fn branches_of<T: Owned>(take all_children: Nodes<T>, height: ProofOnly<Size>) -
     group = Branch.of(share)
     spec (first, later) = (group.children.items(), branch_parts(groups))
     groups.insert(0, group)
-    prove identical(branch_parts(groups), [first] + later)
     proof parts_join([first], later)
   }
 

@@ -189,7 +189,6 @@ internal inline fn Directory.slot_of<T: Owned>(
 
   proof @has_sorted_firsts(parts)
   slot = last_up_to(@firsts, index)
-  proof @knows_slot(parts, slot)
   proof one_more_part(parts, slot, 0)
   slot
 }
@@ -321,13 +320,15 @@ internal inline fn Directory.settle<T: Owned>(
   spec var next = changed + 1
   while limit < @strictest[width - 1] {
     invariant next == slot + 1 and changed < next <= parts.size
-    invariant ripple.shown() >= (old ripple).shown()
-    invariant Directory.start_of.calls.size <= ripple.nodes_since(old ripple, height)
     invariant limit == min(shift.trailing_zeros(), ripple.tolerance)
+
+    // The children before `next` are done, and the ripple has come just that far.
     invariant @is_settled_before(parts, next, shift)
       and are_shifts(@starts, shifts, parts, next, shift)
     invariant ripple.is_at(first + items_before(parts, next).size)
-    invariant identical(ripple.change, old ripple.change)
+
+    // Each child that's entered is paid for by an item that the ripple is shown.
+    invariant Directory.start_of.calls.size <= ripple.nodes_since(old ripple, height)
 
     slot = @next_over(slot + 1, limit)
     if slot >= children.size() { break }

@@ -379,7 +379,6 @@ inline fn Leaf.resize(
   @starts.make_room_for(Stretch { size, power: @powers.at(slot) }, @items)
   @settle(slot + 1, through, resized, first, start, edit ripple, change)
   proof @powers.is_resized(change, slot)
-  proof same_ends(change.before, change.after, slot)
   proof change.has_same_items(slot)
   @starts.find_wraps<T>(proof_only(change.after))
   @items = proof_only(change.after)
@@ -407,6 +406,7 @@ internal simd fn Leaf.of(
   spec is_wide = leaf.starts.is_wide()
   prove is_wide or are_narrow(items)
   for slot, shape in shapes {
+    // The leaf is right for the items so far.
     invariant summarizes(before, items[..slot]) and leaf.powers.describes(items[..slot])
     invariant leaf.starts.is_wide() == is_wide
     invariant every k in 0..slot {
@@ -476,7 +476,6 @@ inline fn Leaf.settle(
 
   proof {
     summary_is_exact(old_before, change.before[..from], start)
-    summary_is_exact(before, change.after[..change.first], start)
     inside_part(change.before, ripple.change.before, first - change.added(), start, from)
     inside_part(change.after, ripple.change.after, first - change.added(), start, change.first)
   }

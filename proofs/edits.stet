@@ -24,9 +24,7 @@ pub proof fn end_after_insert<T: Owned>(items: [Item<T>], index: Size, item: Ite
     end_of(change.after, 0) <= end_of(items, 0) + (1 << 62)
   }
 
-  first_items_stay(change, index)
   start = end_of(items[..index], 0)
-  shape_is_exact(item.stretch(), start)
   end_splits(change.after, index + 1)
   growth_is_limited(items[index..], start, end_of(change.after[..index + 1], 0))
 }
@@ -57,7 +55,6 @@ pub proof fn removal_fits<T: Owned>(items: [Item<T>], index: Size) {
   claim identical(change, Request<T>.remove.change_to(items, index)) and change.leaves_first(index)
   claim end_of(change.after, 0) <= end_of(items, 0)
 
-  end_splits(change.after, index)
   later_start_ends_later(
     items[index + 1..],
     end_of(items[..index], 0),
@@ -69,14 +66,6 @@ proof fn end_splits<T: Owned>(items: [Item<T>], index: Int) {
   require 0 <= index <= items.size
 
   claim end_of(items, 0) == end_of(items[index..], end_of(items[..index], 0))
-}
-
-proof fn first_items_stay<T: Owned>(change: Change<T>, count: Int) {
-  require change.keeps_first(count)
-
-  claim every index in 0..count {
-    offset_of(change.after, index) == offset_of(change.before, index)
-  }
 }
 
 // Every alignment divides 2^62, so a start that's at most that much later ends at most that much

@@ -118,8 +118,6 @@ proof fn next_item_fits<T: Owned>(items: [Item<T>], index: Int, before: Stretch)
   require 0 <= index < items.size, summarizes(before, items[..index]), fits(items)
 
   claim shape.exact_end(before.size) <= Int.max_value()
-
-  ends_are_in_order(items, 0, index + 1, 0)
 }
 
 proof fn every_end_fits<T: Owned>(items: [Item<T>]) {

@@ -213,17 +213,13 @@ proof fn Sweep.goes_on(self, powers: Powers, next: Sweep<T>, noted: Powers) {
   claim every later in index + 1..end { change.after[later].power() <= powers.at(@slot) }
 
   @next_item(powers)
-  unfold @is_under_way(powers)
   same_powers(change)
-  prove every later in index + 1..end { change.after[later].power() <= powers.at(@slot) } by {
-    prove powers.at(later - change.added()) <= powers.at(@slot)
-  }
+  prove every later in index + 1..end { change.after[later].power() <= powers.at(@slot) }
 
   change.shift_is_a_multiple(index)
   change.carries(index + 1, end, next.shift)
   summary_of_one_more(change.after, index)
   looser_items_add_nothing(change.after, index + 1, end)
-  unfold is_peak(change.after, index)
 }
 
 proof fn looser_items_add_nothing<T: Owned>(items: [Item<T>], from: Int, to: Int) {
@@ -252,7 +248,6 @@ pub proof fn Powers.is_resized<T: Owned>(self, change: Change<T>, slot: Int) {
   claim @describes(change.after)
 
   unfold @is_swept(change)
-  same_powers(change)
 }
 
 proof fn bit_is_inserted(word: u64, slot: Slot, bit: Bool) {
