@@ -60,6 +60,29 @@ test "the tree stays balanced and in order, wherever it grows and shrinks" {
   expect checked_height(tree) == 1
 }
 
+// Returns how many items each leaf has, in the first of the lowest branches.
+fn first_leaf_counts(nodes: Nodes<Int>) -> List<Size> {
+  match nodes {
+    :leaves(leaves) => leaves.map(leaf => leaf.count())
+    :branches(branches) => first_leaf_counts(branches[0].children)
+  }
+}
+
+// The three leaves' items fit in two, so this insert takes a child from their branch.
+test "a branch stays a quarter full when a leaf fills up between two thin ones" {
+  var tree = Tree<Int>.new()
+  for value in 0..4000 { tree.push(Item { size: 1, alignment: 1, value }) }
+  while first_leaf_counts(tree.root).size > 8 { _ = tree.remove(0) }
+  for slot in 0..3 {
+    while first_leaf_counts(tree.root)[slot] > 16 { _ = tree.remove(16 * slot) }
+  }
+
+  expect first_leaf_counts(tree.root) == [16, 16, 16, 54, 54, 54, 54, 54]
+  expect checked_height(tree) == 3
+  for value in 16..63 { _ = tree.insert(20, Item { size: 1, alignment: 1, value }) }
+  expect checked_height(tree) == 3
+}
+
 test "pushes fill their nodes, and mix with edits at the back" {
   var rng = random.new(2), tree = Tree<Int>.new(), values = List<Int>()
   edits_in_100 = each(0, 3, 30)
