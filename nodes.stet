@@ -268,6 +268,9 @@ simd fn Branch.change(
   claim Branch.slot_of.calls.size <= height + 1
   claim Directory.start_of.calls.size <= (height + 1) * (ripple.shown() + 1)
 
+  // Only a removal takes a child from a branch, so no other edit has to look for a sparse one.
+  claim if request.added() >= 0 { @children.size() >= (old self).children.size() }
+
   simd512.enable()
   spec was = @children.parts()
   spec asked = request

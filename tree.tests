@@ -60,6 +60,28 @@ test "the tree stays balanced and in order, wherever it grows and shrinks" {
   expect checked_height(tree) == 1
 }
 
+// Removals leave nodes nearly sparse, and a run of inserts then fills one up among them.
+test "the tree stays balanced when it's thinned and grown in turn" (seed: u32) {
+  var rng = random.new(seed), tree = Tree<Int>.new()
+  for _ in 0..3 {
+    (high, low) = (2000 + rng.below(4000), rng.below(2000))
+    while tree.count < high {
+      (index, is_push) = (rng.below(tree.count + 1), rng.below(8) == 0)
+      for value in 0..rng.below(100) {
+        item = Item { size: 1, alignment: 1, value }
+        if is_push { tree.push(item) } else { _ = tree.insert(index, item) }
+      }
+
+      expect checked_height(tree) <= 3
+    }
+
+    while tree.count > low {
+      _ = tree.remove(rng.below(tree.count))
+      if tree.count % 100 == 0 { expect checked_height(tree) <= 3 }
+    }
+  }
+}
+
 // Returns how many items each leaf has, in the first of the lowest branches.
 fn first_leaf_counts(nodes: Nodes<Int>) -> List<Size> {
   match nodes {
