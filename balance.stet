@@ -106,40 +106,43 @@ inline fn Branch.push(edit self, take leaf: Leaf<T>, height: ProofOnly<Size>) ->
 }
 
 // Shares the entries of a node and its neighbors evenly, among as few nodes as leave some room.
+// A full node never merges with its neighbors, since that could leave their parent sparse.
 fn Nodes.regroup(edit self, at: Int, height: ProofOnly<Size>) {
   proved require @is_valid() and 0 <= at < @size() and @is_balanced_but(height, at)
   proved require @size() < width
   proved require (@size() >= 2 or @entries(at) >= 2) and fits_at(@items(), 0, 0)
 
   claim @is_balanced(height) and 1 <= @size() <= (old self).size() + 1
-  claim if (old self).entries(at) == (old self).limit() { @size() >= 2 }
+  claim if (old self).entries(at) == (old self).limit() { @size() >= max((old self).size(), 2) }
   claim if (old self).entries(at) < (old self).limit() / 4 + 1 { @size() <= (old self).size() }
   claim @is_valid() and identical(@items(), (old self).items())
 
   (from, to) = (max(at - 1, 0), min(at + 2, @size()))
+  fewest = if @is_full(at) { to - from } else { 1 }
   proof parts_fit(@parts(), from, to)
   match edit self {
     :leaves(leaves) => {
       // The caller goes on to read every leaf's summary.
       for slot in 0..leaves.size { leaves.prefetch(slot) }
       for slot in from..to { leaves[slot].prefetch_values(0) }
-      regroup_leaves(edit leaves, from, to)
+      regroup_leaves(edit leaves, from, to, fewest)
     }
-    :branches(branches) => regroup_branches(edit branches, from, to, proof_only(height - 1))
+    :branches(branches) => regroup_branches(edit branches, from, to, fewest, proof_only(height - 1))
   }
 }
 
-fn regroup_leaves<T: Owned>(edit leaves: List<Leaf<T>>, from: Size, to: Size) {
+fn regroup_leaves<T: Owned>(edit leaves: List<Leaf<T>>, from: Size, to: Size, fewest: Size) {
   spec was = Nodes<T>.leaves(old leaves)
 
   proved require from < to <= leaves.size < width
     and are_valid_leaves(leaves)
-    and was.can_share(from, to)
+    and was.can_share(from, to, fewest)
 
   proved require fits_at(joined(leaf_parts(leaves)[from..to]), 0, 0)
 
   claim every leaf in leaves { 2 <= leaf.count() <= powers.width - 2 }
-  claim leaves.size == was.size() - (to - from) + was.entries_in(from, to).ceil_div(shared_items)
+  claim leaves.size
+    == was.size() - (to - from) + max(was.entries_in(from, to).ceil_div(shared_items), fewest)
   claim are_valid_leaves(leaves)
     and identical(joined(leaf_parts(leaves)), joined(leaf_parts(old leaves)))
 
@@ -157,7 +160,8 @@ fn regroup_leaves<T: Owned>(edit leaves: List<Leaf<T>>, from: Size, to: Size) {
     leaf.take_apart(edit shapes, edit values, proof_only(joined(parts[from..slot])))
   }
 
-  groups = leaves_of<T>(shapes, values, proof_only(joined(parts[from..to])))
+  count = max(values.size.ceil_div(shared_items), fewest)
+  groups = leaves_of<T>(shapes, values, count, proof_only(joined(parts[from..to])))
   spec group_parts = leaf_parts(groups)
   leaves.replace_range(from, to, groups)
   prove identical(leaf_parts(leaves), parts[..from] + group_parts + parts[to..])
@@ -167,20 +171,20 @@ fn regroup_leaves<T: Owned>(edit leaves: List<Leaf<T>>, from: Size, to: Size) {
 inline fn leaves_of<T: Owned>(
   shapes: [Stretch],
   take all_values: List<T>,
+  count: Size,
   items: ProofOnly<List<Item<T>>>,
 ) -> List<Leaf<T>> {
   proved require are_shapes_of(shapes, items)
     and are_values_of(all_values, items)
-    and items.size >= 2
+    and 2 * count <= items.size <= shared_items * count
 
   proved require fits_at(items, 0, 0) and items.size <= 3 * powers.width
 
-  claim result.size == items.size.ceil_div(shared_items)
-    and every leaf in result { 2 <= leaf.count() <= shared_items }
+  claim result.size == count and every leaf in result { 2 <= leaf.count() <= shared_items }
   claim are_valid_leaves(result) and identical(joined(leaf_parts(result)), items)
 
   var values = all_values, groups = List<Leaf<T>>()
-  for left in reverse 0..values.size.ceil_div(shared_items) {
+  for left in reverse 0..count {
     invariant values.size <= items.size and 2 * left <= values.size <= shared_items * left
     invariant every leaf in groups { 2 <= leaf.count() <= shared_items }
     invariant are_valid_leaves(groups)
@@ -204,19 +208,20 @@ fn regroup_branches<T: Owned>(
   edit branches: List<Branch<T>>,
   from: Size,
   to: Size,
+  fewest: Size,
   height: ProofOnly<Size>,
 ) {
   spec was = Nodes<T>.branches(old branches)
 
   proved require from < to <= branches.size < width
     and are_valid_branches(branches)
-    and was.can_share(from, to)
+    and was.can_share(from, to, fewest)
   proved require fits_at(joined(branch_parts(branches)[from..to]), 0, 0)
   proved require every branch in branches { branch.children.is_balanced(height) }
 
   claim every branch in branches { branch.is_sound(height) }
   claim branches.size
-    == was.size() - (to - from) + was.entries_in(from, to).ceil_div(usual_children)
+    == was.size() - (to - from) + max(was.entries_in(from, to).ceil_div(usual_children), fewest)
   claim identical(joined(branch_parts(branches)), joined(branch_parts(old branches)))
 
   spec parts = branch_parts(branches)
@@ -229,27 +234,31 @@ fn regroup_branches<T: Owned>(
     children.append(branches.remove(from).children, height)
   }
 
-  groups = branches_of(children, height)
+  count = max(children.size().ceil_div(usual_children), fewest)
+  groups = branches_of(children, count, height)
   spec group_parts = branch_parts(groups)
   branches.replace_range(from, from, groups)
   prove identical(branch_parts(branches), parts[..from] + group_parts + parts[to..])
   proof range_is_replaced(parts, from, to, group_parts)
 }
 
-fn branches_of<T: Owned>(take all_children: Nodes<T>, height: ProofOnly<Size>) -> List<Branch<T>> {
+fn branches_of<T: Owned>(
+  take all_children: Nodes<T>,
+  count: Size,
+  height: ProofOnly<Size>,
+) -> List<Branch<T>> {
   proved require all_children.is_valid()
     and all_children.is_balanced(height)
-    and all_children.size() >= 2
+    and 2 * count <= all_children.size() <= usual_children * count
 
   proved require fits_at(all_children.items(), 0, 0) and all_children.size() <= 3 * width
 
-  claim result.size == all_children.size().ceil_div(usual_children)
-    and every branch in result { branch.is_sound(height) }
+  claim result.size == count and every branch in result { branch.is_sound(height) }
   claim identical(joined(branch_parts(result)), all_children.items())
 
-  spec (items, count) = (all_children.items(), all_children.size().ceil_div(usual_children))
+  spec items = all_children.items()
   var children = all_children, groups = List<Branch<T>>()
-  for left in reverse 0..children.size().ceil_div(usual_children) {
+  for left in reverse 0..count {
     invariant identical(children.items() + joined(branch_parts(groups)), items)
 
     proof share_is_fair(children.size(), left + 1, usual_children)

@@ -56,9 +56,9 @@ spec fn Nodes.entries_in(self, from: Int, to: Int) -> Int {
     + (if from + 2 < to { @entries(from + 2) } else { 0 })
 }
 
-spec fn Nodes.can_share(self, from: Int, to: Int) -> Bool {
+spec fn Nodes.can_share(self, from: Int, to: Int, fewest: Int) -> Bool {
   to <= from + 3
-    and @entries_in(from, to) >= 2
+    and 2 <= 2 * fewest <= @entries_in(from, to)
     and (every at in from..to { @entries(at) <= @limit() })
     and every at in 0..@size() { from <= at < to or @is_sound(at) }
 }
