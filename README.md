@@ -78,15 +78,15 @@ proved.stet makes a caller's calls, and proves what follows for the caller:
 - **No byte is lost.** After an insert, a resize or a removal, and the copying loop shown above, the buffer has every other item's bytes at its new offset. A resized item keeps as many of its bytes as it has room for.
 - **Moves are few.** No two of an edit's moves begin at items of the same alignment, so there are at most 63.
 
-callbacks.stet has the rules for closures, which the tree has to prove at each call of one:
-- **Visits.** The tree's walk visits each item in the range once and in order, with its true placement and its value, unless a visit fails.
-- **Changing a value.** The closure is called once, with the item's value, and what it leaves there is kept.
+callbacks.stet has the rules for closures, which the tree has to prove at each call of one. proved.stet shows that the tree is given the caller's range or index.
+- **Visits.** `each` and `each_in` visit each item in the range once and in order, with its true placement and its value, unless a visit fails.
+- **Changing a value.** `edit_value` calls the closure once, with the item's value, and what it leaves there is kept.
 
 ## Where the proofs stop
 - They're checked for values that are Ints, and for the closures that this repository uses. The tree never looks inside a value. To have a claim proved for your own type, put a claim on a function of yours that makes the call.
 - The claims that a call doesn't panic leave out running out of memory, having more than 2^56 items, and running out of stack in an edit or a visit, which recurses once for each level. For `each`, `each_in` and `edit_value`, ending without a panic is proved for closures that do next to nothing.
 - The claims about time count calls of the helpers that pick a child or say where it starts. They don't see a walk that avoids those helpers, or the work within one node, which has at most 64 entries. Nothing is counted for `push`, `each`, `each_in` or `edit_value`.
-- The rules in callbacks.stet only see calls that are made through it, and start from the range or the index that the tree is given. That `each`, `each_in` and `edit_value` pass on the right one is only tested.
+- The rules in callbacks.stet only see calls that are made through it.
 - An index, a size and an alignment from the caller are checked at run time. Many guards inside the package also stay in a build, though they're proved never to fail.
 
 ## What's only tested

@@ -7,6 +7,7 @@ import ./aligned { Bytes, Item, Move, Sequence, TooLarge }
 import ./change { Change, is_forward, is_reported }
 import ./item { stricter_is_larger }
 import ./layout { end_of, end_of_one_more, end_of_range, ends_are_in_order, offset_of }
+import ./tree { Tree }
 
 // After an insert and its copies, the buffer has every other item's bytes at its new offset.
 pub fn insert_and_copy(
@@ -170,5 +171,29 @@ pub fn visit_and_edit(edit layout: Sequence<Int>, index: Size, count: Size) {
 
   layout.each((_, _) => {})
   layout.each_in(index, count, (_, _) => {})
+  layout.edit_value(index, (edit value) => { value = 0 })
+}
+
+// The rules in callbacks.stet start from the range or the index that the tree is given. These show
+// that it's given the caller's, and just once.
+pub fn visit_all(layout: Sequence<Int>) {
+  claim Tree.each.calls.size == 1 and Tree.each(from: 0, to: layout.count()) called
+
+  layout.each((_, _) => {})
+}
+
+pub fn visit_range(layout: Sequence<Int>, index: Size, count: Size) {
+  require index + count <= layout.count()
+
+  claim Tree.each.calls.size == 1 and Tree.each(from: index, to: index + count) called
+
+  layout.each_in(index, count, (_, _) => {})
+}
+
+pub fn clear_value(edit layout: Sequence<Int>, index: Size) {
+  require index < layout.count()
+
+  claim Tree.edit_value.calls.size == 1 and Tree.edit_value(index: index) called
+
   layout.edit_value(index, (edit value) => { value = 0 })
 }
