@@ -85,13 +85,13 @@ callbacks.stet has the rules for closures, which the tree has to prove at each c
 ## Where the proofs stop
 - They're checked for values that are Ints, and for the closures that this repository uses. The tree never looks inside a value. To have a claim proved for your own type, put a claim on a function of yours that makes the call.
 - The claims that a call doesn't panic leave out running out of memory, having more than 2^56 items, and running out of stack in an edit or a visit, which recurses once for each level. For `each`, `each_in` and `edit_value`, ending without a panic is proved for closures that do next to nothing.
-- The claims about time count calls of the helpers that pick a child or say where it starts. They don't see a walk that avoids those helpers, or the work within one node, which has at most 64 entries. Nothing is counted for `push`, `each`, `each_in` or `edit_value`.
+- The claims about time count calls of the helpers that pick a child or say where it starts. They don't see a walk that avoids those helpers, or the work within one node, which has at most 64 entries. Nothing is proved about the time of `push`, `each`, `each_in` or `edit_value`.
 - The rules in callbacks.stet only see calls that are made through it.
 - An index, a size and an alignment from the caller are checked at run time. Many guards inside the package also stay in a build, though they're proved never to fail.
 
 ## What's only tested
 - Nodes stay at least a quarter full, apart from the last branch at each depth, and pushes fill them. The proof only needs two entries in each.
-- Apart from its own path, an edit enters at most one node at each level for each of its moves, and for the item that absorbs it. tree.tests counts them.
+- Apart from its own path, an edit enters at most one node at each level for each of its moves, and for the item that absorbs it. A push, a short visit and an edit of a value only enter the nodes on their way. tree.tests counts them.
 - A leaf's first guess at an offset is good, and an edit that moves half a million items is quick.
 
 The tests also compare all of the answers with a plain list that's laid out one by one. test/load.sh checks that an optimized build gives the benchmark's load the answers that the package gave before it was tuned. test/import.sh checks that a program can import the package without proving it again.

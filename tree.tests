@@ -176,3 +176,37 @@ test "an edit enters few nodes, however the strict items are scattered" {
 
   expect edit_counting_nodes(edit tree, edits).any(moves => moves >= 4)
 }
+
+// A push goes down the last nodes, and at each level reads no more than one branch's children.
+fn push_counting_nodes(edit tree: Tree<Int>, count: Size) {
+  _ = List.filled_by(count, value => {
+    tested claim Nodes.push.calls.size <= 4 and Nodes.summary.calls.size <= 3 * width
+
+    tree.push(Item { size: 1, alignment: 2, value })
+  })
+}
+
+// Clears the value at each index, and returns it with the next, which may be in another leaf. A
+// walk that went on past its range would give the same answers, but far more slowly.
+fn visit_counting_nodes(edit tree: Tree<Int>, indexes: [Size]) -> List<List<Int>> {
+  expect checked_height(tree) == 4
+  indexes.map(index => {
+    tested claim Nodes.edit_value.calls.size <= 4
+    tested claim Nodes.each.calls.size <= 7 and Leaf.each.calls.size <= 2
+
+    tree.edit_value(index, (edit value) => { value = 0 })
+    var values = List<Int>()
+    tree.each(index, index + 2, (_, value) => values.push(value))
+    values
+  })
+}
+
+test "a push, a short visit and an edit of a value only enter the nodes on their way" {
+  var tree = Tree<Int>.new()
+  push_counting_nodes(edit tree, 50_000)
+
+  // A leaf ends at 53, a branch at 1,511, a branch of branches at 42,335 and the body at 49,949.
+  indexes: List<Size> = [1, 53, 1511, 25_000, 42_335, 49_949, 49_998]
+  visited = visit_counting_nodes(edit tree, indexes)
+  for k, index in indexes { expect visited[k] == [0, index + 1] }
+}
