@@ -92,7 +92,8 @@ callbacks.stet has the rules for closures, which the tree has to prove at each c
 ## What's only tested
 - Nodes stay at least a quarter full, apart from the last branch at each depth, and pushes fill them. The proof only needs two entries in each.
 - Apart from its own path, an edit enters at most one node at each level for each of its moves, and for the item that absorbs it. A push, a short visit and an edit of a value only enter the nodes on their way. tree.tests counts them.
-- A leaf's first guess at an offset is good, and an edit that moves half a million items is quick.
+- `find`'s first guess within a leaf is right from the leaf's strictest item on. Before that item, it may have to step through the leaf.
+- An edit that moves half a million items is quick.
 
 The tests also compare all of the answers with a plain list that's laid out one by one. test/load.sh checks that an optimized build gives the benchmark's load the answers that the package gave before it was tuned. test/import.sh checks that a program can import the package without proving it again.
 

@@ -67,7 +67,7 @@ test "an item can be just small enough for a narrow leaf, or just too large" {
   }
 }
 
-// `search` corrects a wrong guess, so only this test would show that the guesses were poor.
+// `search` corrects a wrong guess, so only this test and the next would show a poor one.
 test "the last start up to an offset is found across any number of wraps" (sizes: [u16]) {
   leaf = leaf_of(sizes.first_items(width - 2).map(size => Item { size, alignment: 1, value: 0 }))
   starts = List.filled_by(width, slot => leaf.starts.at(slot))
@@ -75,5 +75,28 @@ test "the last start up to an offset is found across any number of wraps" (sizes
     for offset in [max(start - 1, 0), start, start + 1, start + 70_000] {
       expect leaf.starts.last_up_to(offset) == starts.find_last_where(other => other <= offset)
     }
+  }
+}
+
+// A guess that's right takes just one placement to confirm.
+fn search_at_first_guess(leaf: Leaf<Int>, offsets: [Bytes], start: Bytes) -> List<Placement> {
+  offsets.map(offset => {
+    tested claim Leaf.placement.calls.size == 1
+
+    leaf.search(offset, 0, start)
+  })
+}
+
+test "a search's first guess is right from a leaf's strictest item on" (
+  shapes: [(u16, u8)],
+  start: u32,
+) {
+  items = shapes.first_items(width - 2)
+    .map(((size, power)) => Item { size, alignment: 1 << Int(power % 12), value: 0 })
+
+  strictest = items.find_max_by(item => item.alignment) else return
+  leaf = leaf_of(items)
+  for at in placements(items, start)[strictest..].filter(at => at.size > 0) {
+    expect search_at_first_guess(leaf, [at.offset, at.end() - 1], start) == [at, at]
   }
 }
