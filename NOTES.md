@@ -2,6 +2,8 @@
 
 ## Open questions
 - SPEC.md doesn't say how a caller names an item. Here it's by index, as in a list, and each item carries a value of the caller's. There are no handles that outlast an insert or a removal.
+- Should an edit also report the padding that has to be cleared? Today it only reports moves. So if a caller just copies those, a removed item's bytes can stay in the padding and be shipped in the file. demo/main.stet works out what to clear.
+- Should a refused `push` or `insert` give its item back? Today it's dropped, which matters for a value that can't be copied. It takes a layout past the largest Int, as from a size that came from outside.
 
 ## Rules that must always hold
 1. Every item is where I'd put it by laying the items out one by one from offset 0, with the least padding that its alignment allows.

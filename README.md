@@ -28,7 +28,7 @@ fn main() {
 }
 ```
 
-Copying the moves can leave old bytes in padding. demo/main.stet is a small file builder that clears those too. Run it with `stet run demo/main.stet`.
+Copying the moves can leave old bytes in padding, even those of an item that you removed. demo/main.stet is a small file builder that clears those too. Run it with `stet run demo/main.stet`.
 
 | Call | What it does |
 |-|-|
@@ -43,7 +43,7 @@ Copying the moves can leave old bytes in padding. demo/main.stet is a small file
 | `find(offset)` | Returns `:item(placement)`, `:padding(gap)` or `:outside`. |
 | `each(visit)`, `each_in(index, count, visit)` | Visit placements and values in order. |
 
-An alignment is any power of two, and a size is 0 or more. Any other, or an index that's out of range, is the caller's mistake and panics, so check numbers from outside with `Alignment.of(n)` and `Bytes.of(n)`. An edit fails with `TooLarge` if the items would end past the largest Int.
+An alignment is any power of two, and a size is 0 or more. Any other, or an index that's out of range, is the caller's mistake and panics, so check numbers from outside with `Alignment.of(n)` and `Bytes.of(n)`. An edit fails with `TooLarge` if the items would end past the largest Int. A refused `push` or `insert` doesn't give its item back.
 
 ## Moves
 A `Move` says that `count` items, starting at `index`, went from `old_offset` to `new_offset`. They take `size` bytes, with the padding between them. The index is from after the edit, and the edited item is never in a move.
@@ -87,10 +87,10 @@ callbacks.stet has the rules for closures, which the tree has to prove at each c
 - The claims that a call doesn't panic leave out running out of memory, having more than 2^56 items, and running out of stack in an edit or a visit, which recurses once for each level. For `each`, `each_in` and `edit_value`, ending without a panic is proved for closures that do next to nothing.
 - The claims about time count calls of the helpers that pick a child or say where it starts. They don't see a walk that avoids those helpers, or the work within one node, which has at most 64 entries. Nothing is proved about the time of `push`, `each`, `each_in` or `edit_value`.
 - The rules in callbacks.stet only see calls that are made through it.
-- An index, a size and an alignment from the caller are checked at run time. Many guards inside the package also stay in a build, though they're proved never to fail.
+- An index, a size and an alignment from the caller are checked at run time. Many guards inside the package also stay in a build, though they're proved never to fail. So a program that says `must not panic` can't use the package. One that says `must only panic explicitly` can, if it tests each index against `count()` first.
 
 ## What's only tested
-- Nodes stay at least a quarter full, apart from the last branch at each depth, and pushes fill them. The proof only needs two entries in each.
+- Nodes stay at least a quarter full, apart from the root, the last leaf and the last branch at each depth, and pushes fill them. The proof only needs two entries in each.
 - Apart from its own path, an edit enters at most one node at each level for each of its moves, and for the item that absorbs it. A push, a short visit and an edit of a value only enter the nodes on their way. tree.tests counts them.
 - `find`'s first guess within a leaf is right from the leaf's strictest item on. Before that item, it may have to step through the leaf.
 - An edit that moves half a million items is quick.
