@@ -3,10 +3,10 @@
 
 part proofs/proved
 
-import ./aligned { Bytes, Item, Move, Sequence, TooLarge }
+import ./aligned { Alignment, Bytes, Item, Move, Sequence, TooLarge }
 import ./change { Change, is_forward, is_reported }
 import ./item { stricter_is_larger }
-import ./layout { end_of, end_of_one_more, end_of_range, ends_are_in_order, offset_of }
+import ./layout { end_before, end_of, end_of_one_more, end_of_range, ends_are_in_order, offset_of }
 import ./tree { Tree }
 
 // After an insert and its copies, the buffer has every other item's bytes at its new offset.
@@ -98,7 +98,7 @@ spec fn have_same_bytes(a: [u8], a_offset: Int, b: [u8], b_offset: Int, size: In
 // This is the loop in README.md.
 fn copy_moves(edit buffer: List<u8>, moves: [Move], end: Bytes, change: ProofOnly<Change<Int>>) {
   proved require change.has_moves(moves)
-    and buffer.size == end_of(change.before, 0)
+    and buffer.size >= end_of(change.before, 0)
     and end == end_of(change.after, 0)
 
   claim never panics
@@ -142,6 +142,92 @@ fn copy_moves(edit buffer: List<u8>, moves: [Move], end: Bytes, change: ProofOnl
     every_item_arrives(change, moves, index)
     item_is_in_buffer(change.after, index)
   }
+}
+
+// After an insert and all that README.md does about it, the buffer is the one that I'd get by
+// writing every item afresh into filler. `contents` has each item's bytes from before the edit.
+pub fn insert_and_patch(
+  edit layout: Sequence<Int>,
+  edit buffer: List<u8>,
+  contents: ProofOnly<List<List<u8>>>,
+  filler: u8,
+  index: Size,
+  alignment: Alignment,
+  bytes: List<u8>,
+) fails TooLarge {
+  require index <= layout.count(), buffer.size >= layout.end()
+
+  claim if succeeds and is_written(old buffer, (old layout).items(), contents, filler) {
+    is_written(buffer, layout.items(), contents[..index] + [bytes] + contents[index..], filler)
+      and buffer.size == layout.end()
+  }
+
+  spec before = layout.items()
+  moves = layout.insert(index, Item { size: bytes.size, alignment, value: 0 })
+  spec change = Change { before, after: layout.items(), first: index + 1 }
+  copy_moves(edit buffer, moves, layout.end(), proof_only(change))
+  at = layout.placement(index)
+  buffer[at.offset..at.end()].copy_from(bytes)
+}
+
+pub fn resize_and_patch(
+  edit layout: Sequence<Int>,
+  edit buffer: List<u8>,
+  contents: ProofOnly<List<List<u8>>>,
+  filler: u8,
+  index: Size,
+  bytes: List<u8>,
+) fails TooLarge {
+  require index < layout.count(), buffer.size >= layout.end()
+
+  claim if succeeds and is_written(old buffer, (old layout).items(), contents, filler) {
+    is_written(buffer, layout.items(), contents.with_item_at(index, bytes), filler)
+      and buffer.size == layout.end()
+  }
+
+  spec before = layout.items()
+  moves = layout.resize(index, bytes.size)
+  spec change = Change { before, after: layout.items(), first: index + 1 }
+  copy_moves(edit buffer, moves, layout.end(), proof_only(change))
+  at = layout.placement(index)
+  buffer[at.offset..at.end()].copy_from(bytes)
+}
+
+pub fn remove_and_patch(
+  edit layout: Sequence<Int>,
+  edit buffer: List<u8>,
+  contents: ProofOnly<List<List<u8>>>,
+  filler: u8,
+  index: Size,
+) {
+  require index < layout.count(), buffer.size >= layout.end()
+
+  claim if is_written(old buffer, (old layout).items(), contents, filler) {
+    is_written(buffer, layout.items(), contents.without(index), filler)
+      and buffer.size == layout.end()
+  }
+
+  spec before = layout.items()
+  (_, moves) = layout.remove(index)
+  spec change = Change { before, after: layout.items(), first: index }
+  copy_moves(edit buffer, moves, layout.end(), proof_only(change))
+}
+
+// Whether each item's bytes are at its offset, with only filler before them. Any bytes may follow
+// the last item, so the claims above hold whatever a buffer has grown with.
+spec fn is_written(buffer: [u8], items: [Item<Int>], contents: [List<u8>], filler: u8) -> Bool {
+  contents.size == items.size
+    and (every index, item in items {
+      contents[index].size == item.size
+        and have_same_bytes(buffer, offset_of(items, index), contents[index], 0, item.size)
+    })
+    and every index in 0..items.size {
+      is_filled(buffer, end_before(items, index), offset_of(items, index), filler)
+    }
+}
+
+spec fn is_filled(buffer: [u8], from: Int, to: Int, filler: u8) -> Bool {
+  every offset in from..to { 0 <= offset < buffer.size and buffer[offset] == filler }
 }
 
 // An edit has at most one move for each different alignment, however many items move.
