@@ -2,7 +2,6 @@
 
 ## Open questions
 - SPEC.md doesn't say how a caller names an item. Here it's by index, as in a list, and each item carries a value of the caller's. There are no handles that outlast an insert or a removal.
-- Should an edit also report the padding that has to be cleared? Today it only reports moves. So if a caller just copies those, a removed item's bytes can stay in the padding and be shipped in the file. demo/main.stet works out what to clear.
 - Should a refused `push` or `insert` give its item back? Today it's dropped, which matters for a value that can't be copied. It takes a layout past the largest Int, as from a size that came from outside.
 
 ## Rules that must always hold
@@ -12,6 +11,9 @@
 4. If I copy the moves within my buffer in the order given, I lose no byte of another item.
 5. An edit that's refused changes nothing, and no offset ever wraps around.
 6. A lookup takes logarithmic time, whatever edits came before, and an edit takes no longer for moving many items.
+7. If I copy the moves, clear the listed padding and write the edited item, my buffer is, byte for byte, the one that I'd get by writing every item afresh into filler.
+8. Nothing that I'm told to clear is an item's byte, or past the end.
+9. Learning what to clear takes logarithmic time for the edit and for each of its moves, however many items moved.
 
 ## Other rules
 - An item of size 0 is aligned like any other, and is reported when its offset changes, so a move's size can be 0. It has no bytes, so `find` never returns it.

@@ -1,24 +1,43 @@
 # aligned
-An editable sequence of sized items with alignment requirements, for file builders and graphics buffers. Items are laid out in order from offset 0, each after the least padding that its alignment allows. You can insert, resize and remove items, ask for any item's offset, and find what lies at an offset, all in logarithmic time. Each edit returns the ranges that moved. The bytes themselves stay with you.
+An editable sequence of sized items with alignment requirements, for file builders and graphics buffers. Items are laid out in order from offset 0, each after the least padding that its alignment allows. You can insert, resize and remove items, ask for any item's offset, and find what lies at an offset, all in logarithmic time. Each edit can tell you the ranges that moved and the padding to clear. The bytes themselves stay with you.
 
 Add it to a project with `stet add PATH_TO_THIS_FOLDER local/aligned`, and then:
 
 ```stet
-import local/aligned { Item, Sequence }
+import local/aligned { Item, Patch, Sequence }
+
+// A real file would have zeros here, but dots are easier to see.
+const filler: u8 = '.'
+
+// Copies an edit's moves, and then clears the padding that may have old bytes in it.
+fn apply(edit buffer: List<u8>, patch: Patch, end: Int) {
+  buffer.grow_to(end, filler)
+  for move in patch.moves { buffer.copy_items(move.old_offset, move.new_offset, move.size) }
+  buffer.truncate(end)
+  for gap in patch.gaps { buffer[gap.offset..gap.offset + gap.size].fill(filler) }
+}
+
+fn write(edit buffer: List<u8>, offset: Int, bytes: [u8]) {
+  buffer[offset..offset + bytes.size].copy_from(bytes)
+}
 
 fn main() {
   var layout = Sequence<Text>.new()
-  layout.push(Item { size: 3, alignment: 1, value: "header" })     // at 0
-  layout.push(Item { size: 8, alignment: 4, value: "index" })      // at 4
-  layout.push(Item { size: 64, alignment: 16, value: "vertices" }) // at 16
-  var buffer = List.filled(layout.end(), u8(0))
+  layout.push(Item { size: 3, alignment: 1, value: "header" })    // at 0
+  layout.push(Item { size: 8, alignment: 4, value: "index" })     // at 4
+  layout.push(Item { size: 4, alignment: 16, value: "vertices" }) // at 16
+  var buffer = List.filled(layout.end(), filler)
+  for index, bytes in ["HHH", "IIIIIIII", "VVVV"] {
+    write(edit buffer, layout.offset(index), bytes)
+  }
+
+  Console.print(buffer.utf8_lossy())  // HHH.IIIIIIII....VVVV
 
   // A longer header moves the index, but the padding before the vertices absorbs the change.
-  moves = layout.resize(0, 6)
-  buffer.grow_to(max(buffer.size, layout.end()), 0)
-  for move in moves { buffer.copy_items(move.old_offset, move.new_offset, move.size) }
-  buffer.truncate(layout.end())
-  Console.print("{moves.size} range moved, and the index is at {layout.offset(1)}")  // 1, and 8
+  patch = layout.resize_with_gaps(0, 6)
+  apply(edit buffer, patch, layout.end())
+  write(edit buffer, layout.offset(0), "HHHHHH")
+  Console.print(buffer.utf8_lossy())  // HHHHHH..IIIIIIIIVVVV
 
   match layout.find(7) {
     :item(at) => Console.print("7 is in {layout.value(at.index)}")
@@ -28,14 +47,15 @@ fn main() {
 }
 ```
 
-Copying the moves can leave old bytes in padding, even those of an item that you removed. demo/main.stet is a small file builder that clears those too. Run it with `stet run demo/main.stet`.
+An insert takes the same three steps: edit, apply and write. A removal has nothing to write. demo/main.stet is a small file builder that does all three edits. Run it with `stet run demo/main.stet`.
 
 | Call | What it does |
 |-|-|
 | `push(item)` | Adds an item at the end. |
-| `insert(index, item)` | Adds an item at an index, and returns the moves. |
-| `resize(index, size)` | Changes an item's size, and returns the moves. |
-| `remove(index)` | Returns the item that it took out, and the moves. |
+| `insert_with_gaps(index, item)` | Adds an item at an index, and returns a `Patch`, which has the `moves` to copy and the `gaps` to clear. |
+| `resize_with_gaps(index, size)` | Changes an item's size, and returns a `Patch`. |
+| `remove_with_gaps(index)` | Returns the item that it took out, and a `Patch`. |
+| `insert`, `resize`, `remove` | Make the same edits, and return just the moves in place of a `Patch`. They're faster, but copying only the moves can leave old bytes in padding, even those of an item that you removed. |
 | `count()`, `end()` | Return the number of items, and where the last one ends. |
 | `offset(index)` | Returns an item's offset. |
 | `placement(index)` | Returns its `index`, `offset`, `size` and `alignment`, and the `padding` before it. |
@@ -43,12 +63,17 @@ Copying the moves can leave old bytes in padding, even those of an item that you
 | `find(offset)` | Returns `:item(placement)`, `:padding(gap)` or `:outside`. |
 | `each(visit)`, `each_in(index, count, visit)` | Visit placements and values in order. |
 
-An alignment is any power of two, and a size is 0 or more. Any other, or an index that's out of range, is the caller's mistake and panics, so check numbers from outside with `Alignment.of(n)` and `Bytes.of(n)`. An edit fails with `TooLarge` if the items would end past the largest Int. A refused `push` or `insert` doesn't give its item back.
+An alignment is any power of two, and a size is 0 or more. Any other, or an index that's out of range, is the caller's mistake and panics, so check numbers from outside with `Alignment.of(n)` and `Bytes.of(n)`. An edit fails with `TooLarge` if the items would end past the largest Int. A refused `push` or `insert`, with gaps or without, doesn't give its item back.
 
 ## Moves
 A `Move` says that `count` items, starting at `index`, went from `old_offset` to `new_offset`. They take `size` bytes, with the padding between them. The index is from after the edit, and the edited item is never in a move.
 
 The moves come in the order in which it's safe to copy them within one buffer, so moves toward the end come last first. Write the edited item's bytes after them. An edit has at most one move for each different alignment among the items, however many items move.
+
+## Gaps
+A `Gap` is all the padding before the item at `next_index`, just as `find` describes it. A patch lists every gap that could hold anything but filler once you've copied the moves, if all padding held filler before. That's so for any filler, and whatever the buffer's new bytes held when it grew. Clear the gaps after you copy the moves, since a move's bytes may still be in one until then.
+
+The gaps are at their offsets after the edit, in order, and none is empty. One may be clean already, but each borders on the edited item, the removed item's place or a move, and none is inside a move. So an edit with k moves has at most k + 2, and it takes one lookup to find each. Bytes past the new end are yours to drop. A push has no patch, because its item's `placement` gives its padding.
 
 ## How it works
 Wherever a stretch of items starts, three numbers say where it ends: its size from offset 0, its strictest alignment, and how many bytes the padding before that item can absorb. A B-tree keeps each node laid out as if it started at 0, with those numbers for every prefix of it, so a lookup does a few steps at each level. An edit only visits the items whose padding can change, and shifts the rest with vector instructions. A lookup takes O(log n) time, and an edit with k moves takes O((k + 1) log n).

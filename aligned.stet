@@ -5,12 +5,14 @@
 
 pub module
 
-import ./change { Change }
+part gaps
+
+import ./change { Change, follows_move, is_inside_move }
 import ./directory { Directory }
 import ./item as items
 import ./layout {
-  differ_in_value, end_of, end_of_one_more, is_placed, items_are_in_order, offset_of, with_inserted,
-  with_resized,
+  differ_in_value, end_before, end_of, end_of_one_more, is_placed, items_are_in_order, offset_of,
+  with_inserted, with_resized,
 }
 import ./proofs/edits { end_after_insert, end_after_resize, removal_fits }
 import ./ripple
@@ -34,6 +36,10 @@ pub type Found = item(Placement) | padding(Gap) | outside
 
 // All the padding between two neighbors. `next_index` is the index of the item after it.
 pub data Gap { offset: Bytes, size: Bytes, next_index: Size }
+
+// What a buffer needs after an edit. Copy the moves in the order given, and then fill the gaps.
+// Those come in order of offset, and include all the padding that could hold anything but filler.
+pub data Patch { moves: List<Move>, gaps: List<Gap> }
 
 pub type Sequence<T: Owned> { tree: Tree<T> }
   claim end_of(@tree.items(), 0) <= Int.max_value()
@@ -122,7 +128,7 @@ pub fn Sequence.find(self, offset: Int) -> Found {
   if not 0 <= offset < @end() { return :outside }
   next = @tree.first_ending_after(offset)
   if offset >= next.offset { return :item(next) }
-  :padding(Gap { offset: next.offset - next.padding, size: next.padding, next_index: next.index })
+  :padding(gap_before(next))
 }
 
 // Calls `visit` with every item's placement and value, in order, and stops if it fails.
@@ -163,6 +169,8 @@ pub fn Sequence.push(edit self, take item: Item<T>) fails TooLarge {
 // As with every edit, the moves cover just the items whose offsets changed, and neighbors that
 // moved equally far share one. Copy them within a buffer in the order given, and none overwrites
 // another's bytes. Then write the new item. An edit that fails changes nothing.
+//
+// That can leave old bytes in padding, so if you keep a buffer, use the edits `_with_gaps` below.
 pub fn Sequence.insert(edit self, index: Size, take item: Item<T>) -> List<Move> fails TooLarge {
   require index <= @count()
 
@@ -231,6 +239,79 @@ pub fn Sequence.remove(edit self, index: Size) -> (Item<T>, List<Move>) {
   @tree.remove(index)
 }
 
+// Like `insert`, and also returns the padding to clear.
+pub fn Sequence.insert_with_gaps(edit self, index: Size, take item: Item<T>) -> Patch
+    fails TooLarge {
+  require index <= @count()
+
+  spec after = with_inserted((old self).items(), index, old item)
+  spec change = Change { before: (old self).items(), after, first: index + 1 }
+
+  claim if succeeds { identical(@items(), after) } else { identical(self, old self) }
+  claim fails == (end_of(after, 0) > Int.max_value())
+  claim if succeeds {
+    change.has_moves(result.moves) and change.needs_each(result.moves)
+  }
+
+  claim if succeeds {
+    change.leaves_first(index) and result.has_gaps_for(change, index)
+  }
+
+  claim never panics except [too_many_items, "deep recursion"]
+  claim terminates
+  claim if succeeds {
+    Directory.start_of.calls.size <= @starts_for(result, old self)
+  }
+
+  moves = @insert(index, item)
+  @patch(index, index + 1, moves, proof_only(change))
+}
+
+// Like `resize`, and also returns the padding to clear.
+pub fn Sequence.resize_with_gaps(edit self, index: Size, size: Bytes) -> Patch fails TooLarge {
+  require index < @count()
+
+  spec after = with_resized((old self).items(), index, size)
+  spec change = Change { before: (old self).items(), after, first: index + 1 }
+
+  claim if succeeds { identical(@items(), after) } else { identical(self, old self) }
+  claim fails == (end_of(after, 0) > Int.max_value())
+  claim if succeeds {
+    change.has_moves(result.moves) and change.needs_each(result.moves)
+  }
+
+  claim if succeeds {
+    change.leaves_first(index + 1) and result.has_gaps_for(change, index + 1)
+  }
+
+  claim never panics except ["deep recursion"]
+  claim terminates
+  claim if succeeds {
+    Directory.start_of.calls.size <= @starts_for(result, old self)
+  }
+
+  moves = @resize(index, size)
+  @patch(index + 1, index + 1, moves, proof_only(change))
+}
+
+// Like `remove`, and also returns the padding to clear.
+pub fn Sequence.remove_with_gaps(edit self, index: Size) -> (Item<T>, Patch) {
+  require index < @count()
+
+  spec before = (old self).items()
+  spec change = Change { before, after: before.without(index), first: index }
+
+  claim identical(result.0, before[index]) and identical(@items(), change.after)
+  claim change.has_moves(result.1.moves) and change.needs_each(result.1.moves)
+  claim change.leaves_first(index) and result.1.has_gaps_for(change, index)
+  claim never panics except ["deep recursion"]
+  claim terminates
+  claim Directory.start_of.calls.size <= @starts_for(result.1, old self)
+
+  (item, moves) = @remove(index)
+  (item, @patch(index, index, moves, proof_only(change)))
+}
+
 // Lets `change` edit an item's value in place.
 pub fn Sequence.edit_value(edit self, index: Size, change: fn(edit T)) {
   require index < @count()
@@ -274,6 +355,10 @@ fn Sequence.end_before(self, index: Size) -> Bytes {
   if index == 0 { 0 } else { @tree.placement(index - 1).end() }
 }
 
+inline fn gap_before(next: Placement) -> Gap {
+  Gap { offset: next.offset - next.padding, size: next.padding, next_index: next.index }
+}
+
 // All the items, in order, for claims.
 pub spec fn Sequence.items(self) -> [Item<T>] { @tree.items() }
 
@@ -284,4 +369,10 @@ pub spec fn Sequence.levels(self) -> Int {
   claim result >= 1 and 1 << result <= max(@count(), 2) by { @tree.is_shallow() }
 
   @tree.height + 1
+}
+
+// How often an edit with gaps may ask where a child starts: as often as the plain edit, and then
+// once at each level for each gap that it looks for.
+spec fn Sequence.starts_for(self, patch: Patch, before: Sequence<T>) -> Int {
+  before.levels() * (patch.moves.size + 3) + @levels() * (patch.moves.size + 2)
 }

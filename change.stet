@@ -46,6 +46,11 @@ pub spec fn Change.leaves_first(self, count: Int) -> Bool {
   every index in 0..count { offset_of(@after, index) == offset_of(@before, index) }
 }
 
+// Whether an item had the same neighbor before it, and the same padding between them.
+pub spec fn Change.keeps_padding(self, index: Int) -> Bool {
+  index > @first and @shift(index - 1) == @shift(index)
+}
+
 // Whether the moves are all true, leave out no item that moved, and come in copying order.
 pub spec fn Change.has_moves(self, moves: [Move]) -> Bool {
   @is_valid()
@@ -90,6 +95,16 @@ pub spec fn Change.divides(self, earlier: Move, later: Move) -> Bool {
 
 pub spec fn is_reported(index: Int, moves: [Move]) -> Bool {
   any move in moves { move.index <= index < move.index + move.count }
+}
+
+// Whether the item before an index is the last of a move.
+pub spec fn follows_move(index: Int, moves: [Move]) -> Bool {
+  any move in moves { move.index + move.count == index }
+}
+
+// Whether an item is in the same move as the one before it.
+pub spec fn is_inside_move(index: Int, moves: [Move]) -> Bool {
+  any move in moves { move.index < index < move.index + move.count }
 }
 
 // The moves all go one way, and each is for the items just behind those of the one before.

@@ -3,7 +3,7 @@
 
 part proofs/proved
 
-import ./aligned { Alignment, Bytes, Item, Move, Sequence, TooLarge }
+import ./aligned { Alignment, Bytes, Gap, Item, Move, Sequence, TooLarge }
 import ./change { Change, is_forward, is_reported }
 import ./item { stricter_is_larger }
 import ./layout { end_before, end_of, end_of_one_more, end_of_range, ends_are_in_order, offset_of }
@@ -95,7 +95,7 @@ spec fn have_same_bytes(a: [u8], a_offset: Int, b: [u8], b_offset: Int, size: In
     and every k in 0..size { a[a_offset + k] == b[b_offset + k] }
 }
 
-// This is the loop in README.md.
+// This is the first loop in README.md.
 fn copy_moves(edit buffer: List<u8>, moves: [Move], end: Bytes, change: ProofOnly<Change<Int>>) {
   proved require change.has_moves(moves)
     and buffer.size >= end_of(change.before, 0)
@@ -163,9 +163,10 @@ pub fn insert_and_patch(
   }
 
   spec before = layout.items()
-  moves = layout.insert(index, Item { size: bytes.size, alignment, value: 0 })
+  patch = layout.insert_with_gaps(index, Item { size: bytes.size, alignment, value: 0 })
   spec change = Change { before, after: layout.items(), first: index + 1 }
-  copy_moves(edit buffer, moves, layout.end(), proof_only(change))
+  copy_moves(edit buffer, patch.moves, layout.end(), proof_only(change))
+  clear_gaps(edit buffer, patch.gaps, filler)
   at = layout.placement(index)
   buffer[at.offset..at.end()].copy_from(bytes)
 }
@@ -186,9 +187,10 @@ pub fn resize_and_patch(
   }
 
   spec before = layout.items()
-  moves = layout.resize(index, bytes.size)
+  patch = layout.resize_with_gaps(index, bytes.size)
   spec change = Change { before, after: layout.items(), first: index + 1 }
-  copy_moves(edit buffer, moves, layout.end(), proof_only(change))
+  copy_moves(edit buffer, patch.moves, layout.end(), proof_only(change))
+  clear_gaps(edit buffer, patch.gaps, filler)
   at = layout.placement(index)
   buffer[at.offset..at.end()].copy_from(bytes)
 }
@@ -208,9 +210,15 @@ pub fn remove_and_patch(
   }
 
   spec before = layout.items()
-  (_, moves) = layout.remove(index)
+  (_, patch) = layout.remove_with_gaps(index)
   spec change = Change { before, after: layout.items(), first: index }
-  copy_moves(edit buffer, moves, layout.end(), proof_only(change))
+  copy_moves(edit buffer, patch.moves, layout.end(), proof_only(change))
+  clear_gaps(edit buffer, patch.gaps, filler)
+}
+
+// This is the second loop in README.md.
+fn clear_gaps(edit buffer: List<u8>, gaps: [Gap], filler: u8) {
+  for gap in gaps { buffer[gap.offset..gap.offset + gap.size].fill(filler) }
 }
 
 // Whether each item's bytes are at its offset, with only filler before them. Any bytes may follow

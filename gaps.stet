@@ -1,0 +1,69 @@
+// Finds the padding that an edit can leave old bytes in.
+//
+// Padding between two items that stayed is never written to, and padding within a move is copied
+// with it. That leaves the padding beside the edit, and the padding after each move. A move begins
+// at the edit or where another ends, so the padding before it is one of those.
+
+part of aligned
+
+// Adds the gaps to an edit's moves. The edit borders on the padding before the items `from..=to`.
+fn Sequence.patch(
+  self,
+  from: Size,
+  to: Size,
+  take moves: List<Move>,
+  change: ProofOnly<Change<T>>,
+) -> Patch {
+  proved require identical(change.after, @items()) and change.has_moves(moves)
+  proved require from <= to <= from + 1 and to == change.first
+
+  claim result.moves == old moves and result.has_gaps_for(change, from)
+  claim Directory.start_of.calls.size <= @levels() * (result.moves.size + 2)
+
+  var gaps = List<Gap>()
+  for index in from..to + 1 { @add_gap(edit gaps, index) }
+
+  // Moves toward the end come last first.
+  is_reversed = moves.size > 0 and moves[0].new_offset > moves[0].old_offset
+  for i in 0..moves.size {
+    move = moves[if is_reversed { moves.size - 1 - i } else { i }]
+    @add_gap(edit gaps, move.index + move.count)
+  }
+
+  Patch { moves, gaps }
+}
+
+// Adds the padding before an index, if there's any.
+fn Sequence.add_gap(self, edit gaps: List<Gap>, index: Size) {
+  if index >= @count() { return }
+  next = @tree.placement(index)
+  if next.padding > 0 { gaps.push(gap_before(next)) }
+}
+
+// Whether the gaps are the ones to clear after a change. The edit borders on the padding before the
+// items `from..=change.first`.
+internal spec fn Patch.has_gaps_for<T: Owned>(self, change: Change<T>, from: Int) -> Bool {
+  (every gap in @gaps {
+    gap.is_whole(change.after)
+      and (from <= gap.next_index <= change.first or follows_move(gap.next_index, @moves))
+      and not is_inside_move(gap.next_index, @moves)
+  })
+    and (every index in from..change.after.size {
+      change.keeps_padding(index) or is_covered(change.after, index, @gaps)
+    })
+    and (every i in 1..@gaps.size { @gaps[i - 1].offset + @gaps[i - 1].size <= @gaps[i].offset })
+    and @gaps.size <= @moves.size + 2
+}
+
+// Whether the gap is all the padding before one of the items, and isn't empty.
+internal spec fn Gap.is_whole<T: Owned>(self, items: [Item<T>]) -> Bool {
+  @next_index < items.size
+    and @size > 0
+    and @offset == end_before(items, @next_index)
+    and @offset + @size == offset_of(items, @next_index)
+}
+
+// Whether the padding before an index is listed, if there's any.
+internal spec fn is_covered<T: Owned>(items: [Item<T>], index: Int, gaps: [Gap]) -> Bool {
+  end_before(items, index) == offset_of(items, index) or any gap in gaps { gap.next_index == index }
+}
