@@ -1,7 +1,7 @@
 // A program that uses the package. It keeps a file's sections in one buffer, and after each edit
-// copies only the ranges that moved.
+// copies only the ranges that moved, and clears only the padding that it's told to.
 
-import aligned { Alignment, Item, Move, Sequence }
+import aligned { Alignment, Item, Move, Patch, Sequence }
 
 // A real file would have zeros here, but dots are easier to see.
 const filler: u8 = '.'
@@ -18,45 +18,36 @@ fn File.insert(
   alignment: Alignment,
   contents: [u8],
 ) -> List<Move> {
-  moves = @sections.insert(index, Item { size: contents.size, alignment, value: copy name })
-  @follow(index, moves)
+  item = Item { size: contents.size, alignment, value: copy name }
+  patch = @sections.insert_with_gaps(index, item)
+  @apply(patch)
   @write(index, contents)
-  moves
+  patch.moves
 }
 
 fn File.rewrite(edit self, index: Size, contents: [u8]) -> List<Move> {
-  moves = @sections.resize(index, contents.size)
-  @follow(index, moves)
+  patch = @sections.resize_with_gaps(index, contents.size)
+  @apply(patch)
   @write(index, contents)
-  moves
+  patch.moves
 }
 
 fn File.remove(edit self, index: Size) -> List<Move> {
-  (_, moves) = @sections.remove(index)
-  @follow(index, moves)
-  moves
+  (_, patch) = @sections.remove_with_gaps(index)
+  @apply(patch)
+  patch.moves
 }
 
-// Brings the buffer up to date after an edit at an index.
-fn File.follow(edit self, index: Size, moves: [Move]) {
+// Brings the buffer up to date after an edit, apart from the edited section's own bytes.
+fn File.apply(edit self, patch: Patch) {
   end = @sections.end()
-  @bytes.grow_to(max(@bytes.size, end), filler)
-  for move in moves {
+  @bytes.grow_to(end, filler)
+  for move in patch.moves {
     @bytes.copy_items(move.old_offset, move.new_offset, move.size)
   }
 
   @bytes.truncate(end)
-
-  // Old contents can be left in the padding around the edit and after each move, and nowhere else.
-  @clear_padding_before(index)
-  @clear_padding_before(index + 1)
-  for move in moves { @clear_padding_before(move.index + move.count) }
-}
-
-fn File.clear_padding_before(edit self, index: Size) {
-  if index >= @sections.count() { return }
-  at = @sections.placement(index)
-  @bytes[at.offset - at.padding..at.offset].fill(filler)
+  for gap in patch.gaps { @bytes[gap.offset..gap.offset + gap.size].fill(filler) }
 }
 
 fn File.write(edit self, index: Size, contents: [u8]) {
