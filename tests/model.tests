@@ -1,7 +1,7 @@
 // The spec, done the slow way: a list whose items are laid out one by one. It calls none of the
 // package's code, and works in i128 so that it can describe a layout that's too large.
 
-import aligned { Bytes, Found, Gap, Item, Move, Placement, Sequence, TooLarge }
+import aligned { Bytes, Found, Gap, Item, Move, Patch, Placement, Sequence, TooLarge }
 
 pub data Model { items: List<Item<Int>> = [] }
 
@@ -113,15 +113,70 @@ pub fn apply(edit sequence: Sequence<Int>, change: Edit) -> List<Move> {
   }
 }
 
-// Makes an edit in both, and compares their moves. It has to be refused just if it doesn't fit.
+fn apply_with_gaps(edit sequence: Sequence<Int>, change: Edit) -> Patch {
+  match change {
+    :insert(index, item) => sequence.insert_with_gaps(index, item)
+    :resize(index, size) => sequence.resize_with_gaps(index, size)
+    :remove(index) => {
+      value = copy sequence.value(index)
+      (item, patch) = sequence.remove_with_gaps(index)
+      expect item.value == value
+      patch
+    }
+  }
+}
+
+// Whether a gap's bytes were all padding, among placements that end at `end`.
+fn was_padding(gap: Gap, placements: [Placement], end: i128) -> Bool {
+  gap_end = gap.offset + gap.size
+  next = placements.partition_point(at => at.offset + at.size <= gap.offset)
+  gap_end <= end
+    and not (placements[next..].first_where(at => at.size > 0) is some(at) and at.offset < gap_end)
+}
+
+// A gap has to be listed if no move brings it and it wasn't padding already. It may be if it's
+// beside the edit or a move, and isn't inside one.
+fn expect_right_gaps(before: Model, after: Model, change: Edit, patch: Patch) {
+  (old_placements, old_end) = (before.placements(), before.end())
+  var listed = List<Gap>()
+  for at in after.placements() {
+    if at.padding == 0 { continue }
+
+    gap = Gap { offset: at.offset - at.padding, size: at.padding, next_index: at.index }
+    is_inside = patch.moves.any(move => move.index < at.index < move.index + move.count)
+    if not patch.gaps.has(gap) {
+      expect is_inside or was_padding(gap, old_placements, old_end)
+      continue
+    }
+
+    is_beside_edit = match change {
+      :insert(index, _) | :resize(index, _) => index <= at.index <= index + 1
+      :remove(index) => at.index == index
+    }
+
+    is_beside_move = patch.moves.any(move => [move.index, move.index + move.count].has(at.index))
+    expect (is_beside_edit or is_beside_move) and not is_inside
+    listed.push(gap)
+  }
+
+  expect patch.gaps == listed and listed.size <= patch.moves.size + 2
+}
+
+// Makes an edit in both, and compares their moves. It has to be refused just if it doesn't fit. A
+// copy of the sequence gets the same edit with gaps.
 pub fn edit_both(edit sequence: Sequence<Int>, edit model: Model, change: Edit) {
   after = model.after(change)
+  var twin = copy sequence
   if after.end() > Int.max_value() {
     expect apply(edit sequence, change) fails TooLarge {}
+    expect apply_with_gaps(edit twin, change) fails TooLarge {}
     return
   }
 
   moves = apply(edit sequence, change)
   expect moves.sorted_by(move => move.index) == moves_between(model, after)
+  patch = apply_with_gaps(edit twin, change)
+  expect patch.moves == moves
+  expect_right_gaps(model, after, change, patch)
   model = after
 }

@@ -1,4 +1,4 @@
-import aligned { Item, Move, Sequence }
+import aligned { Gap, Item, Move, Patch, Sequence }
 
 // If an edit or a lookup visited the items one by one, this would take 10^11 steps and time out.
 test "an edit that moves half a million items is quick" {
@@ -15,6 +15,24 @@ test "an edit that moves half a million items is quick" {
     expect sequence.offset(count) == 16 * count
     expect sequence.find(16 * count) == :item(sequence.placement(count))
     expect sequence.remove(0).1 == [Move { index: 0, count, old_offset: 16, new_offset: 0, size }]
+  }
+}
+
+// There's a gap before each of the million, so looking at them all would time out too.
+test "an edit that moves a million items has one gap, and finds it quickly" {
+  set_time_limit(120s)
+  count = 1_000_000
+  var sequence = Sequence<Int>.new()
+  sequence.push(Item { size: 1, alignment: 1, value: -1 })
+  for value in 0..count { sequence.push(Item { size: 3, alignment: 4, value }) }
+
+  for _ in 0..50_000 {
+    expect sequence.resize_with_gaps(0, 5) == Patch {
+      moves: [Move { index: 1, count, old_offset: 4, new_offset: 8, size: 4 * count - 1 }],
+      gaps: [Gap { offset: 5, size: 3, next_index: 1 }],
+    }
+
+    expect sequence.resize_with_gaps(0, 1).gaps == [Gap { offset: 1, size: 3, next_index: 1 }]
   }
 }
 
