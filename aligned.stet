@@ -5,9 +5,9 @@
 
 pub module
 
-part gaps
+part gaps, proofs/gaps
 
-import ./change { Change, follows_move, is_inside_move }
+import ./change { Change, follows_move, is_forward, is_inside_move }
 import ./directory { Directory }
 import ./item as items
 import ./layout {

@@ -21,20 +21,39 @@ fn Sequence.patch(
   claim Directory.start_of.calls.size <= @levels() * (result.moves.size + 2)
 
   var gaps = List<Gap>()
-  for index in from..to + 1 { @add_gap(edit gaps, index) }
+  if from < to { @add_gap(edit gaps, from) }
+  @add_gap(edit gaps, to)
 
   // Moves toward the end come last first.
   is_reversed = moves.size > 0 and moves[0].new_offset > moves[0].old_offset
   for i in 0..moves.size {
+    invariant Directory.start_of.calls.size <= @levels() * (i + 2)
+    invariant gaps.size <= i + 2
+    invariant are_gaps_up_to(gaps, change, moves, from, change.seam(moves, i))
+
     move = moves[if is_reversed { moves.size - 1 - i } else { i }]
+    proof change.next_seam(moves, i)
     @add_gap(edit gaps, move.index + move.count)
   }
 
+  proof change.last_seam(moves)
+  proof gaps_are_in_order(gaps, change.after)
   Patch { moves, gaps }
 }
 
 // Adds the padding before an index, if there's any.
 fn Sequence.add_gap(self, edit gaps: List<Gap>, index: Size) {
+  claim if index < @count() and end_before(@items(), index) < offset_of(@items(), index) {
+    gaps.last() is some(gap)
+      and gaps == old gaps + [gap]
+      and gap.next_index == index
+      and gap.is_whole(@items())
+  } else {
+    gaps == old gaps
+  }
+
+  claim Directory.start_of.calls.size <= @levels()
+
   if index >= @count() { return }
   next = @tree.placement(index)
   if next.padding > 0 { gaps.push(gap_before(next)) }
@@ -44,9 +63,7 @@ fn Sequence.add_gap(self, edit gaps: List<Gap>, index: Size) {
 // items `from..=change.first`.
 internal spec fn Patch.has_gaps_for<T: Owned>(self, change: Change<T>, from: Int) -> Bool {
   (every gap in @gaps {
-    gap.is_whole(change.after)
-      and (from <= gap.next_index <= change.first or follows_move(gap.next_index, @moves))
-      and not is_inside_move(gap.next_index, @moves)
+    gap.is_whole(change.after) and gap.may_be_listed(change, from, @moves)
   })
     and (every index in from..change.after.size {
       change.keeps_padding(index) or is_covered(change.after, index, @gaps)
@@ -61,6 +78,17 @@ internal spec fn Gap.is_whole<T: Owned>(self, items: [Item<T>]) -> Bool {
     and @size > 0
     and @offset == end_before(items, @next_index)
     and @offset + @size == offset_of(items, @next_index)
+}
+
+// Whether the gap borders on the edit or on a move, and isn't inside a move.
+internal spec fn Gap.may_be_listed<T: Owned>(
+  self,
+  change: Change<T>,
+  from: Int,
+  moves: [Move],
+) -> Bool {
+  (from <= @next_index <= change.first or follows_move(@next_index, moves))
+    and not is_inside_move(@next_index, moves)
 }
 
 // Whether the padding before an index is listed, if there's any.

@@ -103,3 +103,113 @@ pub proof fn Change.has_same_items(self, index: Int) {
   claim every k in 0..index { identical(@after[k], @before[k]) }
   claim every k in @first..@after.size { identical(@after[k], @before[@old_index(k)]) }
 }
+
+pub proof fn Change.moves_keep_their_order(self, moves: [Move], i: Int, j: Int) {
+  require @has_moves(moves), 0 <= i < j < moves.size
+  decreases j
+
+  claim if is_forward(moves[0]) {
+    moves[j].index + moves[j].count <= moves[i].index
+  } else {
+    moves[i].index + moves[i].count <= moves[j].index
+  }
+
+  if i < j - 1 { @moves_keep_their_order(moves, i, j - 1) }
+}
+
+// The index that follows the first `count` moves, counting from the edit.
+pub spec fn Change.seam(self, moves: [Move], count: Int) -> Int {
+  if not 0 < count <= moves.size { return @first }
+  move = moves[if is_forward(moves[0]) { moves.size - count } else { count - 1 }]
+  move.index + move.count
+}
+
+// Once an item has stayed, so do all that follow it.
+pub proof fn Change.stays(self, from: Int, to: Int) {
+  require @is_valid(), @first <= from <= to < @after.size, @shift(from) == 0
+  decreases to
+
+  claim @shift(to) == 0
+
+  if from < to {
+    @stays(from, to - 1)
+    @ends_of(to - 1)
+    @ends_of(to)
+  }
+}
+
+// Padding only changes at the edit, or where a move ends.
+pub proof fn Change.only_seams_change(self, moves: [Move], index: Int) {
+  require @has_moves(moves), @first < index < @after.size
+
+  claim @keeps_padding(index) or follows_move(index, moves)
+
+  if @shift(index - 1) == 0 { @stays(index - 1, index) }
+}
+
+pub proof fn Change.seam_is_not_inside(self, moves: [Move], index: Int) {
+  require @has_moves(moves), follows_move(index, moves)
+
+  claim not is_inside_move(index, moves)
+
+  prove every j in 0..moves.size {
+    every i in 0..j {
+      moves[j].index + moves[j].count <= moves[i].index
+        or moves[i].index + moves[i].count <= moves[j].index
+    }
+  } by {
+    @moves_keep_their_order(moves, i, j)
+  }
+}
+
+pub proof fn Change.seams_rise(self, moves: [Move], i: Int, j: Int) {
+  require @has_moves(moves), 0 <= i < j <= moves.size
+
+  claim @seam(moves, i) < @seam(moves, j)
+
+  if i > 0 {
+    if is_forward(moves[0]) {
+      @moves_keep_their_order(moves, moves.size - j, moves.size - i)
+    } else {
+      @moves_keep_their_order(moves, i - 1, j - 1)
+    }
+  }
+}
+
+// The padding between one seam and the next is as it was, and so is all that follows the last.
+pub proof fn Change.kept_after_seam(self, moves: [Move], count: Int, index: Int) {
+  require @has_moves(moves), 0 <= count <= moves.size, @seam(moves, count) < index < @after.size
+  require count == moves.size or index < @seam(moves, count + 1)
+
+  claim @keeps_padding(index)
+
+  if count > 0 { @seams_rise(moves, 0, count) }
+  @only_seams_change(moves, index)
+  if moves.find_where(move => move.index + move.count == index) is some(found) {
+    other = if is_forward(moves[0]) { moves.size - found } else { found + 1 }
+    if other < count { @seams_rise(moves, other, count) }
+    if other > count + 1 { @seams_rise(moves, count + 1, other) }
+  }
+}
+
+pub proof fn Change.next_seam(self, moves: [Move], count: Int) {
+  spec (seam, next) = (@seam(moves, count), @seam(moves, count + 1))
+
+  require @has_moves(moves), 0 <= count < moves.size
+
+  claim seam < next <= @after.size and follows_move(next, moves) and not is_inside_move(next, moves)
+  claim every index in seam + 1..next { @keeps_padding(index) } by {
+    @kept_after_seam(moves, count, index)
+  }
+
+  @seams_rise(moves, count, count + 1)
+  @seam_is_not_inside(moves, next)
+}
+
+pub proof fn Change.last_seam(self, moves: [Move]) {
+  require @has_moves(moves)
+
+  claim every index in @seam(moves, moves.size) + 1..@after.size { @keeps_padding(index) } by {
+    @kept_after_seam(moves, moves.size, index)
+  }
+}

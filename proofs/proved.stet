@@ -8,7 +8,7 @@ pub proof fn no_move_overwrites_a_later_one(change: Change<Int>, moves: [Move], 
 
   claim are_apart(moves[i].new_offset, moves[i].size, moves[j].old_offset, moves[j].size)
 
-  moves_keep_their_order(change, moves, i, j)
+  change.moves_keep_their_order(moves, i, j)
   (low, high) = if is_forward(moves[0]) { (moves[j], moves[i]) } else { (moves[i], moves[j]) }
   end_of_range(change.after, low.index + low.count, high.index)
 }
@@ -31,19 +31,6 @@ pub proof fn no_move_lands_on_another_item(change: Change<Int>, move: Move, inde
   } else {
     end_of_range(change.after, move.index + move.count, index)
   }
-}
-
-proof fn moves_keep_their_order(change: Change<Int>, moves: [Move], i: Int, j: Int) {
-  require change.has_moves(moves), 0 <= i < j < moves.size
-  decreases j
-
-  claim if is_forward(moves[0]) {
-    moves[j].index + moves[j].count <= moves[i].index
-  } else {
-    moves[i].index + moves[i].count <= moves[j].index
-  }
-
-  if i < j - 1 { moves_keep_their_order(change, moves, i, j - 1) }
 }
 
 spec fn are_apart(offset: Int, size: Int, other_offset: Int, other_size: Int) -> Bool {
@@ -112,7 +99,7 @@ proof fn copy_carries_or_spares(change: Change<Int>, moves: [Move], copied: Int,
   if names(move, index) {
     move_holds_item(change, move, index)
     prove every i in 0..copied { not names(moves[i], index) } by {
-      moves_keep_their_order(change, moves, i, copied)
+      change.moves_keep_their_order(moves, i, copied)
     }
   } else {
     no_move_lands_on_another_item(change, move, index)
