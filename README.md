@@ -96,11 +96,14 @@ These are claims in aligned.stet, about the code that callers run, after any ser
 - **Finding.** `find` returns an item exactly when the offset is one of that item's bytes. Otherwise it returns the padding that the offset is in, or says truly that it's outside.
 - **Edits.** `push`, `insert`, `resize` and `remove` change the list of items in just the way that was asked. They fail exactly when the result wouldn't fit in an Int, and then change nothing. `edit_value` changes nothing but the one value.
 - **Moves.** An edit's moves name every other item whose offset changed, with its true distance, and no item that stayed. They're in copying order, and neighbors that moved equally far share one.
-- **Time.** The tree has at most log2(n) levels, or one if it's tiny. A lookup goes through at most one branch at each level. An edit goes down the tree at most three times, and with k moves it asks where a child starts at most k + 3 times for each level.
+- **Gaps.** An edit `_with_gaps` has the same claims about its items, its failure and its moves. Its gaps are whole, in order and not empty. Each borders on the edit or on a move and isn't inside one, and there are at most k + 2. gaps.stet defines those terms.
+- **Time.** The tree has at most log2(n) levels, or one if it's tiny. A lookup goes through at most one branch at each level. An edit goes down the tree at most three times, and with k moves it asks where a child starts at most k + 3 times for each level. Finding its gaps asks at most k + 2 more times for each level.
 - **No panics.** A valid lookup or edit ends, and doesn't panic or overflow.
 
 proved.stet makes a caller's calls, and proves what follows for the caller:
-- **No byte is lost.** After an insert, a resize or a removal, and the copying loop shown above, the buffer has every other item's bytes at its new offset. A resized item keeps as many of its bytes as it has room for.
+- **No old byte is left.** Start with a buffer that has every item's bytes, and any one filler byte in all of its padding. After an edit with gaps, and the `apply` and `write` shown above, it's byte for byte what you'd get by writing every item afresh into that filler. That holds whatever the buffer has grown with.
+- **Only padding is cleared.** No byte of a listed gap is an item's, or past the end.
+- **No byte is lost.** After a plain insert, resize or removal, and just the loop that copies the moves, the buffer has every other item's bytes at its new offset. A resized item keeps as many of its bytes as it has room for.
 - **Moves are few.** No two of an edit's moves begin at items of the same alignment, so there are at most 63.
 
 callbacks.stet has the rules for closures, which the tree has to prove at each call of one. proved.stet shows that the tree is given the caller's range or index.
@@ -111,6 +114,7 @@ callbacks.stet has the rules for closures, which the tree has to prove at each c
 - They're checked for values that are Ints, and for the closures that this repository uses. The tree never looks inside a value. To have a claim proved for your own type, put a claim on a function of yours that makes the call.
 - The claims that a call doesn't panic leave out running out of memory, having more than 2^56 items, and running out of stack in an edit or a visit, which recurses once for each level. For `each`, `each_in` and `edit_value`, ending without a panic is proved for closures that do next to nothing.
 - The claims about time count calls of the helpers that pick a child or say where it starts. They don't see a walk that avoids those helpers, or the work within one node, which has at most 64 entries. Nothing is proved about the time of `push`, `each`, `each_in` or `edit_value`.
+- proved.stet has its own copy of the example's `apply` and `write`. The example itself is only tested, by test/readme.sh.
 - The rules in callbacks.stet only see calls that are made through it.
 - An index, a size and an alignment from the caller are checked at run time. Many guards inside the package also stay in a build, though they're proved never to fail. So a program that says `must not panic` can't use the package. One that says `must only panic explicitly` can, if it tests each index against `count()` first.
 
@@ -118,7 +122,7 @@ callbacks.stet has the rules for closures, which the tree has to prove at each c
 - Nodes stay at least a quarter full, apart from the root, the last leaf and the last branch at each depth, and pushes fill them. The proof only needs two entries in each.
 - Apart from its own path, an edit enters at most one node at each level for each of its moves, and for the item that absorbs it. A push, a short visit and an edit of a value only enter the nodes on their way. tree.tests counts them.
 - `find`'s first guess within a leaf is right from the leaf's strictest item on. Before that item, it may have to step through the leaf.
-- An edit that moves half a million items is quick.
+- An edit that moves half a million items is quick, and so is finding the gaps of one that moves a million.
 
 The tests also compare all of the answers with a plain list that's laid out one by one. test/load.sh checks that an optimized build gives the benchmark's load the answers that the package gave before it was tuned. test/import.sh checks that a program can import the package without proving it again.
 

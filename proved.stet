@@ -3,10 +3,13 @@
 
 part proofs/proved
 
-import ./aligned { Alignment, Bytes, Gap, Item, Move, Sequence, TooLarge }
+import ./aligned { Alignment, Bytes, Gap, Item, Move, Patch, Sequence, TooLarge }
 import ./change { Change, is_forward, is_reported }
 import ./item { stricter_is_larger }
-import ./layout { end_before, end_of, end_of_one_more, end_of_range, ends_are_in_order, offset_of }
+import ./layout {
+  end_before, end_of, end_of_one_more, end_of_range, ends_are_in_order, items_are_in_order,
+  offset_of,
+}
 import ./tree { Tree }
 
 // After an insert and its copies, the buffer has every other item's bytes at its new offset.
@@ -95,49 +98,38 @@ spec fn have_same_bytes(a: [u8], a_offset: Int, b: [u8], b_offset: Int, size: In
     and every k in 0..size { a[a_offset + k] == b[b_offset + k] }
 }
 
-// This is the first loop in README.md.
+// This is the first loop in README.md. An item takes its padding along, if the edit has kept that.
 fn copy_moves(edit buffer: List<u8>, moves: [Move], end: Bytes, change: ProofOnly<Change<Int>>) {
   proved require change.has_moves(moves)
+    and change.needs_each(moves)
     and buffer.size >= end_of(change.before, 0)
     and end == end_of(change.after, 0)
 
   claim never panics
   claim buffer.size == end
-  claim every index, item in change.after {
-    carries(buffer, offset_of(change.after, index), old buffer, source_of(change, index), item.size)
+  claim every index in 0..change.after.size {
+    is_whole_at(buffer, offset_of(change.after, index), old buffer, change, index)
   }
 
-  buffer.grow_to(max(buffer.size, end), 0)
+  buffer.grow_to(end, 0)
   for copied, move in moves {
     // Each item is whole, at its new offset if its move has been copied, and otherwise at its old.
-    invariant every index, item in change.after {
-      carries(
-        buffer,
-        place_of(change, moves, copied, index),
-        old buffer,
-        source_of(change, index),
-        item.size,
-      )
+    invariant every index in 0..change.after.size {
+      is_whole_at(buffer, place_of(change, moves, copied, index), old buffer, change, index)
     }
 
     proof move_is_in_buffer(change, move)
     buffer.copy_items(move.old_offset, move.new_offset, move.size)
-    prove every index, item in change.after {
-      carries(
-        buffer,
-        place_of(change, moves, copied + 1, index),
-        old buffer,
-        source_of(change, index),
-        item.size,
-      )
+    prove every index in 0..change.after.size {
+      is_whole_at(buffer, place_of(change, moves, copied + 1, index), old buffer, change, index)
     } by {
       copy_carries_or_spares(change, moves, copied, index)
     }
   }
 
   buffer.truncate(end)
-  prove every index, item in change.after {
-    carries(buffer, offset_of(change.after, index), old buffer, source_of(change, index), item.size)
+  prove every index in 0..change.after.size {
+    is_whole_at(buffer, offset_of(change.after, index), old buffer, change, index)
   } by {
     every_item_arrives(change, moves, index)
     item_is_in_buffer(change.after, index)
@@ -165,10 +157,8 @@ pub fn insert_and_patch(
   spec before = layout.items()
   patch = layout.insert_with_gaps(index, Item { size: bytes.size, alignment, value: 0 })
   spec change = Change { before, after: layout.items(), first: index + 1 }
-  copy_moves(edit buffer, patch.moves, layout.end(), proof_only(change))
-  clear_gaps(edit buffer, patch.gaps, filler)
-  at = layout.placement(index)
-  buffer[at.offset..at.end()].copy_from(bytes)
+  apply(edit buffer, patch, layout.end(), filler, proof_only(change), proof_only(index))
+  write(edit buffer, layout.offset(index), bytes, proof_only(change.after), proof_only(index))
 }
 
 pub fn resize_and_patch(
@@ -189,10 +179,8 @@ pub fn resize_and_patch(
   spec before = layout.items()
   patch = layout.resize_with_gaps(index, bytes.size)
   spec change = Change { before, after: layout.items(), first: index + 1 }
-  copy_moves(edit buffer, patch.moves, layout.end(), proof_only(change))
-  clear_gaps(edit buffer, patch.gaps, filler)
-  at = layout.placement(index)
-  buffer[at.offset..at.end()].copy_from(bytes)
+  apply(edit buffer, patch, layout.end(), filler, proof_only(change), proof_only(index + 1))
+  write(edit buffer, layout.offset(index), bytes, proof_only(change.after), proof_only(index))
 }
 
 pub fn remove_and_patch(
@@ -212,13 +200,113 @@ pub fn remove_and_patch(
   spec before = layout.items()
   (_, patch) = layout.remove_with_gaps(index)
   spec change = Change { before, after: layout.items(), first: index }
-  copy_moves(edit buffer, patch.moves, layout.end(), proof_only(change))
-  clear_gaps(edit buffer, patch.gaps, filler)
+  apply(edit buffer, patch, layout.end(), filler, proof_only(change), proof_only(index))
 }
 
-// This is the second loop in README.md.
-fn clear_gaps(edit buffer: List<u8>, gaps: [Gap], filler: u8) {
-  for gap in gaps { buffer[gap.offset..gap.offset + gap.size].fill(filler) }
+// This is `apply` in README.md. The padding before the items in `0..from` is as it was.
+fn apply(
+  edit buffer: List<u8>,
+  patch: Patch,
+  end: Bytes,
+  filler: u8,
+  change: ProofOnly<Change<Int>>,
+  from: ProofOnly<Int>,
+) {
+  proved require change.has_moves(patch.moves) and change.needs_each(patch.moves)
+  proved require patch.has_gaps_for(change, from) and 0 <= from <= change.first
+  proved require from <= change.before.size and change.leaves_first(from)
+  proved require every index in 0..from {
+    end_before(change.after, index) == end_before(change.before, index)
+  }
+
+  proved require buffer.size >= end_of(change.before, 0) and end == end_of(change.after, 0)
+
+  claim never panics
+  claim buffer.size == end
+  claim every index, item in change.after {
+    carries(buffer, offset_of(change.after, index), old buffer, source_of(change, index), item.size)
+  }
+
+  claim if is_padded(old buffer, change.before, filler) { is_padded(buffer, change.after, filler) }
+
+  copy_moves(edit buffer, patch.moves, end, proof_only(change))
+  spec copied = buffer
+  clear_gaps(edit buffer, patch.gaps, filler, proof_only(change.after))
+  proof items_are_in_buffer(change.after)
+  spec was_padded = is_padded(old buffer, change.before, filler)
+  prove every index in 0..change.after.size {
+    not was_padded
+      or is_filled(buffer, end_before(change.after, index), offset_of(change.after, index), filler)
+  } by {
+    if was_padded and (index < from or change.keeps_padding(index)) {
+      kept_padding_is_clean(copied, old buffer, change, from, index, filler)
+    }
+  }
+}
+
+fn clear_gaps(edit buffer: List<u8>, gaps: [Gap], filler: u8, items: ProofOnly<List<Item<Int>>>) {
+  proved require buffer.size == end_of(items, 0) and every gap in gaps { gap.is_whole(items) }
+
+  claim never panics
+  claim is_cleared(buffer, old buffer, gaps, filler, items)
+
+  for cleared, gap in gaps {
+    invariant is_cleared(buffer, old buffer, gaps[..cleared], filler, items)
+
+    proof gap_is_only_padding(gap, items)
+    buffer[gap.offset..gap.offset + gap.size].fill(filler)
+  }
+}
+
+// This is `write` in README.md, for the item at an index.
+fn write(
+  edit buffer: List<u8>,
+  offset: Bytes,
+  bytes: [u8],
+  items: ProofOnly<List<Item<Int>>>,
+  index: ProofOnly<Int>,
+) {
+  proved require 0 <= index < items.size and buffer.size == end_of(items, 0)
+  proved require offset == offset_of(items, index) and bytes.size == items[index].size
+
+  claim never panics
+  claim buffer.size == old buffer.size and have_same_bytes(buffer, offset, bytes, 0, bytes.size)
+  claim every other, item in items {
+    other == index
+      or have_same_bytes(
+        buffer,
+        offset_of(items, other),
+        old buffer,
+        offset_of(items, other),
+        item.size,
+      )
+  }
+
+  claim every filler: u8 {
+    if is_padded(old buffer, items, filler) { is_padded(buffer, items, filler) }
+  }
+
+  proof items_are_in_buffer(items)
+  proof items_are_in_order(items)
+  buffer[offset..offset + bytes.size].copy_from(bytes)
+}
+
+// No byte of a listed gap is an item's, or past the end.
+pub proof fn gap_is_only_padding(gap: Gap, items: [Item<Int>]) {
+  require gap.is_whole(items)
+
+  claim gap.offset + gap.size <= end_of(items, 0)
+  claim every index, item in items {
+    are_apart(gap.offset, gap.size, offset_of(items, index), item.size)
+  } by {
+    if index < gap.next_index {
+      ends_are_in_order(items, index + 1, gap.next_index, 0)
+    } else if index > gap.next_index {
+      ends_are_in_order(items, gap.next_index + 1, index, 0)
+    }
+  }
+
+  item_is_in_buffer(items, gap.next_index)
 }
 
 // Whether each item's bytes are at its offset, with only filler before them. Any bytes may follow
@@ -229,9 +317,13 @@ spec fn is_written(buffer: [u8], items: [Item<Int>], contents: [List<u8>], fille
       contents[index].size == item.size
         and have_same_bytes(buffer, offset_of(items, index), contents[index], 0, item.size)
     })
-    and every index in 0..items.size {
-      is_filled(buffer, end_before(items, index), offset_of(items, index), filler)
-    }
+    and is_padded(buffer, items, filler)
+}
+
+spec fn is_padded(buffer: [u8], items: [Item<Int>], filler: u8) -> Bool {
+  every index in 0..items.size {
+    is_filled(buffer, end_before(items, index), offset_of(items, index), filler)
+  }
 }
 
 spec fn is_filled(buffer: [u8], from: Int, to: Int, filler: u8) -> Bool {

@@ -13,8 +13,8 @@ pub proof fn no_move_overwrites_a_later_one(change: Change<Int>, moves: [Move], 
   end_of_range(change.after, low.index + low.count, high.index)
 }
 
-// Copying a move never overwrites the new place of an item that isn't its own. That covers the
-// items that stayed, and those that were already copied.
+// Copying a move never overwrites the new place of an item that isn't its own, or the padding
+// before it. That covers the items that stayed, and those that were already copied.
 pub proof fn no_move_lands_on_another_item(change: Change<Int>, move: Move, index: Int) {
   require change.is_valid(), change.has_move(move)
   require 0 <= index < change.after.size, not is_reported(index, [move])
@@ -22,8 +22,8 @@ pub proof fn no_move_lands_on_another_item(change: Change<Int>, move: Move, inde
   claim are_apart(
     move.new_offset,
     move.size,
-    offset_of(change.after, index),
-    change.after[index].size,
+    end_before(change.after, index),
+    end_before(change.after, index + 1) - end_before(change.after, index),
   )
 
   if index < move.index {
@@ -54,15 +54,52 @@ spec fn place_of(change: Change<Int>, moves: [Move], copied: Int, index: Int) ->
 
 spec fn names(move: Move, index: Int) -> Bool { move.index <= index < move.index + move.count }
 
-proof fn move_holds_item(change: Change<Int>, move: Move, index: Int) {
+// How much padding comes along with an item.
+spec fn lead_of(change: Change<Int>, index: Int) -> Int {
+  is_kept = index < change.first or change.keeps_padding(index)
+  if is_kept {
+    offset_of(change.after, index) - end_before(change.after, index)
+  } else {
+    0
+  }
+}
+
+// Whether an item's old bytes are at an offset, after the padding that comes along with it.
+spec fn is_whole_at(buffer: [u8], offset: Int, was: [u8], change: Change<Int>, index: Int) -> Bool {
+  lead = lead_of(change, index)
+  size = change.after.get(index)?.size else 0
+  carries(buffer, offset - lead, was, source_of(change, index) - lead, lead + size)
+}
+
+// Neighbors that moved equally far share a move, so a move's first item has new padding.
+proof fn move_begins_at_seam(change: Change<Int>, moves: [Move], i: Int) {
+  require change.has_moves(moves), change.needs_each(moves), 0 <= i < moves.size
+
+  claim not change.keeps_padding(moves[i].index)
+
+  index = moves[i].index
+  if moves.find_where(other => names(other, index - 1)) is some(j) {
+    if is_forward(moves[0]) {
+      if j < i { change.moves_keep_their_order(moves, j, i) }
+      if j > i + 1 { change.moves_keep_their_order(moves, i + 1, j) }
+    } else {
+      if j > i { change.moves_keep_their_order(moves, i, j) }
+      if j < i - 1 { change.moves_keep_their_order(moves, j, i - 1) }
+    }
+  }
+}
+
+proof fn move_holds_item(change: Change<Int>, moves: [Move], i: Int, index: Int) {
+  spec move = moves[i]
   spec offset = offset_of(change.after, index)
 
-  require change.has_move(move), names(move, index)
+  require change.has_moves(moves), change.needs_each(moves), 0 <= i < moves.size, names(move, index)
 
-  claim move.new_offset <= offset
+  claim move.new_offset <= offset - lead_of(change, index)
     and offset + change.after[index].size <= move.new_offset + move.size
   claim source_of(change, index) == offset - move.new_offset + move.old_offset
 
+  move_begins_at_seam(change, moves, i)
   ends_are_in_order(change.after, index + 1, move.index + move.count, 0)
   if move.index < index { ends_are_in_order(change.after, move.index + 1, index, 0) }
 }
@@ -85,26 +122,28 @@ proof fn copy_carries_or_spares(change: Change<Int>, moves: [Move], copied: Int,
   spec was = place_of(change, moves, copied, index)
   spec now = place_of(change, moves, copied + 1, index)
   spec size = change.after[index].size
+  spec lead = lead_of(change, index)
 
-  require change.has_moves(moves), 0 <= copied < moves.size, 0 <= index < change.after.size
+  require change.has_moves(moves), change.needs_each(moves)
+  require 0 <= copied < moves.size, 0 <= index < change.after.size
 
   claim if names(move, index) {
     now - move.new_offset == was - move.old_offset
-      and move.new_offset <= now
+      and move.new_offset <= now - lead
       and now + size <= move.new_offset + move.size
   } else {
-    now == was and are_apart(move.new_offset, move.size, was, size)
+    now == was and are_apart(move.new_offset, move.size, was - lead, lead + size)
   }
 
   if names(move, index) {
-    move_holds_item(change, move, index)
+    move_holds_item(change, moves, copied, index)
     prove every i in 0..copied { not names(moves[i], index) } by {
       change.moves_keep_their_order(moves, i, copied)
     }
   } else {
     no_move_lands_on_another_item(change, move, index)
     if moves.find_where(other => names(other, index)) is some(later) and later > copied {
-      move_holds_item(change, moves[later], index)
+      move_holds_item(change, moves, later, index)
       no_move_overwrites_a_later_one(change, moves, copied, later)
     }
   }
@@ -145,4 +184,45 @@ proof fn item_is_in_buffer(items: [Item<Int>], index: Int) {
 
 proof fn items_are_in_buffer(items: [Item<Int>]) {
   claim every index, item in items { 0 <= offset_of(items, index) <= end_of(items, 0) - item.size }
+}
+
+// Whether the gaps have been filled, no item's byte has changed, and no filler has been lost.
+spec fn is_cleared(buffer: [u8], was: [u8], gaps: [Gap], filler: u8, items: [Item<Int>]) -> Bool {
+  buffer.size == was.size
+    and (every gap in gaps { is_filled(buffer, gap.offset, gap.offset + gap.size, filler) })
+    and (every offset in 0..was.size { buffer[offset] == filler or buffer[offset] == was[offset] })
+    and every index, item in items {
+      carries(buffer, offset_of(items, index), was, offset_of(items, index), item.size)
+    }
+}
+
+proof fn kept_padding_is_clean(
+  buffer: [u8],
+  was: [u8],
+  change: Change<Int>,
+  from: Int,
+  index: Int,
+  filler: u8,
+) {
+  spec (start, offset) = (end_before(change.after, index), offset_of(change.after, index))
+
+  require change.is_valid(),
+    0 <= index < change.after.size,
+    from <= min(change.first, change.before.size)
+  require change.keeps_padding(index)
+    or (index < from
+      and offset == offset_of(change.before, index)
+      and start == end_before(change.before, index))
+  require is_padded(was, change.before, filler), is_whole_at(buffer, offset, was, change, index)
+
+  claim is_filled(buffer, start, offset, filler)
+
+  if index > change.first { change.ends_of(index - 1) }
+  old_index = if index < from { index } else { change.old_index(index) }
+  prove is_filled(
+    was,
+    end_before(change.before, old_index),
+    offset_of(change.before, old_index),
+    filler,
+  )
 }
