@@ -1,8 +1,7 @@
 # Notes
 
 ## Open questions
-- SPEC.md doesn't say how a caller names an item. Here it's by index, as in a list, and each item carries a value of the caller's. There are no handles that outlast an insert or a removal.
-- Should a refused `push` or `insert` give its item back? Today it's dropped, which matters for a value that can't be copied. It takes a layout past the largest Int, as from a size that came from outside.
+None.
 
 ## Rules that must always hold
 1. Every item is where I'd put it by laying the items out one by one from offset 0, with the least padding that its alignment allows.
@@ -16,6 +15,7 @@
 9. Learning what to clear takes logarithmic time for the edit and for each of its moves, however many items moved.
 
 ## Other rules
+- Items are named by index, as in a list. There are no handles that outlast an insert or a removal.
 - An item of size 0 is aligned like any other, and is reported when its offset changes, so a move's size can be 0. It has no bytes, so `find` never returns it.
 - A gap is the padding before one item, so an item of size 0 can divide a run of padding into two gaps.
 - There's no padding after the last item. To round a buffer's size up, end it with an item of size 0 that has that alignment.
