@@ -186,7 +186,6 @@ inline fn leaves_of<T: Owned>(
   var values = all_values, groups = List<Leaf<T>>()
   for left in reverse 0..count {
     invariant values.size <= items.size and 2 * left <= values.size <= shared_items * left
-    invariant every leaf in groups { 2 <= leaf.count() <= shared_items }
     invariant are_valid_leaves(groups)
       and identical(joined(leaf_parts(groups)), items[values.size..])
 

@@ -322,9 +322,11 @@ internal inline fn Directory.settle<T: Owned>(
     invariant next == slot + 1 and changed < next <= parts.size
     invariant limit == min(shift.trailing_zeros(), ripple.tolerance)
 
-    // The children before `next` are done, and the ripple has come just that far.
+    // The children before `next` are done.
     invariant @is_settled_before(parts, next, shift)
       and are_shifts(@starts, shifts, parts, next, shift)
+
+    // The ripple has come just that far.
     invariant ripple.is_at(first + items_before(parts, next).size)
 
     // Each child that's entered is paid for by an item that the ripple is shown.

@@ -27,8 +27,6 @@ fn Sequence.patch(
   // Moves toward the end come last first.
   is_reversed = moves.size > 0 and moves[0].new_offset > moves[0].old_offset
   for i in 0..moves.size {
-    invariant Directory.start_of.calls.size <= @levels() * (i + 2)
-    invariant gaps.size <= i + 2
     invariant are_gaps_up_to(gaps, change, moves, from, change.seam(moves, i))
 
     move = moves[if is_reversed { moves.size - 1 - i } else { i }]

@@ -250,9 +250,7 @@ fn clear_gaps(edit buffer: List<u8>, gaps: [Gap], filler: u8, items: ProofOnly<L
   claim never panics
   claim is_cleared(buffer, old buffer, gaps, filler, items)
 
-  for cleared, gap in gaps {
-    invariant is_cleared(buffer, old buffer, gaps[..cleared], filler, items)
-
+  for gap in gaps {
     proof gap_is_only_padding(gap, items)
     buffer[gap.offset..gap.offset + gap.size].fill(filler)
   }
@@ -299,14 +297,8 @@ pub proof fn gap_is_only_padding(gap: Gap, items: [Item<Int>]) {
   claim every index, item in items {
     are_apart(gap.offset, gap.size, offset_of(items, index), item.size)
   } by {
-    if index < gap.next_index {
-      ends_are_in_order(items, index + 1, gap.next_index, 0)
-    } else if index > gap.next_index {
-      ends_are_in_order(items, gap.next_index + 1, index, 0)
-    }
+    if index < gap.next_index { ends_are_in_order(items, index + 1, gap.next_index, 0) }
   }
-
-  item_is_in_buffer(items, gap.next_index)
 }
 
 // Whether each item's bytes are at its offset, with only filler before them. Any bytes may follow

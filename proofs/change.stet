@@ -124,27 +124,11 @@ pub spec fn Change.seam(self, moves: [Move], count: Int) -> Int {
   move.index + move.count
 }
 
-// Once an item has stayed, so do all that follow it.
-pub proof fn Change.stays(self, from: Int, to: Int) {
-  require @is_valid(), @first <= from <= to < @after.size, @shift(from) == 0
-  decreases to
-
-  claim @shift(to) == 0
-
-  if from < to {
-    @stays(from, to - 1)
-    @ends_of(to - 1)
-    @ends_of(to)
-  }
-}
-
 // Padding only changes at the edit, or where a move ends.
 pub proof fn Change.only_seams_change(self, moves: [Move], index: Int) {
   require @has_moves(moves), @first < index < @after.size
 
   claim @keeps_padding(index) or follows_move(index, moves)
-
-  if @shift(index - 1) == 0 { @stays(index - 1, index) }
 }
 
 pub proof fn Change.seam_is_not_inside(self, moves: [Move], index: Int) {
@@ -183,7 +167,6 @@ pub proof fn Change.kept_after_seam(self, moves: [Move], count: Int, index: Int)
 
   claim @keeps_padding(index)
 
-  if count > 0 { @seams_rise(moves, 0, count) }
   @only_seams_change(moves, index)
   if moves.find_where(move => move.index + move.count == index) is some(found) {
     other = if is_forward(moves[0]) { moves.size - found } else { found + 1 }
@@ -202,7 +185,6 @@ pub proof fn Change.next_seam(self, moves: [Move], count: Int) {
     @kept_after_seam(moves, count, index)
   }
 
-  @seams_rise(moves, count, count + 1)
   @seam_is_not_inside(moves, next)
 }
 

@@ -54,12 +54,6 @@ pub proof fn removal_fits<T: Owned>(items: [Item<T>], index: Size) {
 
   claim identical(change, Request<T>.remove.change_to(items, index)) and change.leaves_first(index)
   claim end_of(change.after, 0) <= end_of(items, 0)
-
-  later_start_ends_later(
-    items[index + 1..],
-    end_of(items[..index], 0),
-    end_of(items[..index + 1], 0),
-  )
 }
 
 proof fn end_splits<T: Owned>(items: [Item<T>], index: Int) {

@@ -81,7 +81,6 @@ proof fn move_begins_at_seam(change: Change<Int>, moves: [Move], i: Int) {
   if moves.find_where(other => names(other, index - 1)) is some(j) {
     if is_forward(moves[0]) {
       if j < i { change.moves_keep_their_order(moves, j, i) }
-      if j > i + 1 { change.moves_keep_their_order(moves, i + 1, j) }
     } else {
       if j > i { change.moves_keep_their_order(moves, i, j) }
       if j < i - 1 { change.moves_keep_their_order(moves, j, i - 1) }
