@@ -86,6 +86,8 @@ bench/main.stet measured these times for a call at a random position, with about
 | 1,000,000 | 30 ns | 70 ns | 165 ns |
 | 10,000,000 | 130 ns | 240 ns | 400 ns |
 
+With its gaps, a resize took between 1.3 and 1.9 times as long.
+
 bench/load.stet pushes a million items, makes five million mixed calls and visits every item ten times. That took 0.75 s and peaked at 15.4 MB, which is about 15 bytes for an item with an Int for its value. A long sequence mostly waits for memory, so when other programs were crowding the processor's cache, the load took up to 1.2 s and the table's larger times were about twice as long.
 
 Items of 64 KB or more, counting their alignment, take about 9 more bytes each, as do their neighbors, and are somewhat slower. bench/unusual.stet times those, tiny sequences and other odd cases.

@@ -32,6 +32,10 @@ fn time_operations(count: Size) {
   time("offset", calls, () => sequence.offset(rng.below(count)))
   time("find", calls, () => Int(sequence.find(rng.below(end)) is :padding(_)))
   time("resize", calls, () => sequence.resize(rng.below(count), rng.below(100)).size)
+  time("resize with gaps", calls, () => {
+    sequence.resize_with_gaps(rng.below(count), rng.below(100)).gaps.size
+  })
+
   time("empty by removals", count, () => sequence.remove(rng.below(sequence.count())).1.size)
 }
 
