@@ -13,9 +13,15 @@ None.
 7. If I copy the moves, clear the listed padding and write the edited item, my buffer is, byte for byte, the one that I'd get by writing every item afresh into filler.
 8. Nothing that I'm told to clear is an item's byte, or past the end.
 9. Learning what to clear takes logarithmic time for the edit and for each of its moves, however many items moved.
+10. If I copy a batch's moves in order, clear its gaps and write its items, my buffer is, byte for byte, the one that I'd get by writing every item afresh into filler.
+11. A batch happens wholly or not at all, and its end or its refusal is just what I was told beforehand.
+12. A batch, or asking about one, takes logarithmic time for each edit and each move, however many items there are or move.
 
 ## Other rules
 - Items are named by index, as in a list. There are no handles that outlast an insert or a removal.
 - An item of size 0 is aligned like any other, and is reported when its offset changes, so a move's size can be 0. It has no bytes, so `find` never returns it.
 - A gap is the padding before one item, so an item of size 0 can divide a run of padding into two gaps.
 - There's no padding after the last item. To round a buffer's size up, end it with an item of size 0 that has that alignment.
+- Every index in a batch is checked before anything else. So one that's out of range panics with nothing changed, whether I ask about the batch or make it, and even if the batch is also too large.
+- Turning an old index into a new one panics unless there was an item at that index. The old count isn't such an index.
+- A move of a batch can have a size of 0 because its item was resized to 0 or from 0.
