@@ -166,7 +166,7 @@ internal inline fn Directory.start_of<T: Owned>(
 
 // Returns the first slot from `from` on whose child has a power over a limit, or 32 if there's
 // none.
-inline fn Directory.next_over(self, from: Slot, limit: i8) -> Size {
+internal inline fn Directory.next_over(self, from: Slot, limit: i8) -> Size {
   claim from <= result <= width and (result == width or @powers[result] > limit)
   claim every slot in from..result { @powers[slot] <= limit }
 

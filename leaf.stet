@@ -212,6 +212,12 @@ internal inline fn Leaf.spread(self, first: Int, start: Bytes, edit ripple: Ripp
   }
 }
 
+// Returns the first slot from `from` on whose item has a power over a limit.
+internal inline fn Leaf.next_over(self, from: Slot, limit: i8) -> Size? {
+  slot = @powers.next_over(from, limit)
+  if slot < @count() { slot } else { none }
+}
+
 // Returns where the items from a slot on would end if those before them ended at `start`, or none
 // if that's past the largest Int.
 internal fn Leaf.checked_end_from(self, from: Slot, start: Bytes) -> Bytes? {

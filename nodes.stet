@@ -200,6 +200,29 @@ fn Nodes.checked_end_from(
   }
 }
 
+// Returns the index in a node of the first item from `from` on whose power is over a limit. Only
+// the first child that's entered can turn out to have none, so this follows at most two paths.
+simd fn Nodes.next_over(self, at: Int, from: Size, limit: i8) -> Size? {
+  simd512.enable()
+  match self {
+    :leaves(leaves) => leaves[at].next_over(from, limit)
+    :branches(branches) => {
+      Branch { children, directory } = branches[at]
+      var slot = directory.next_over(branches[at].slot_of(from), limit)
+      while slot < children.size() {
+        first = directory.first(slot)
+        if children.next_over(slot, max(from - first, 0), limit) is some(found) {
+          return first + found
+        }
+
+        slot = directory.next_over(slot + 1, limit)
+      }
+
+      none
+    }
+  }
+}
+
 // Makes the edit on the way down, takes the ripple on across the later children on the way up, and
 // returns the node's new summary. The node may be left full or sparse, for its parent to regroup.
 inline fn Nodes.change(

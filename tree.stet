@@ -207,6 +207,15 @@ internal fn Tree.checked_end_from(self, index: Size, start: Bytes) -> Bytes? {
   @tail.checked_end_from(0, try @root.checked_end_from(0, index, start, @height))
 }
 
+// Returns the index of the first item from `from` on whose power is over a limit, or the count if
+// there's none.
+internal simd fn Tree.next_over(self, from: Size, limit: i8) -> Size {
+  simd512.enable()
+  if from < @body_count and @root.next_over(0, from, limit) is some(index) { return index }
+  slot = @tail.next_over(max(from - @body_count, 0), limit) else return @count
+  @body_count + slot
+}
+
 // The caller has to have checked that the items will still fit in an Int.
 internal simd fn Tree.push(edit self, take item: Item<T>) {
   spec after = (old self).items() + [old item]

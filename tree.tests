@@ -210,3 +210,19 @@ test "a push, a short visit and an edit of a value only enter the nodes on their
   visited = visit_counting_nodes(edit tree, indexes)
   for k, index in indexes { expect visited[k] == [0, index + 1] }
 }
+
+test "the next stricter item is found from anywhere" {
+  var rng = random.new(each(0..3)), tree = Tree<Int>.new(), powers = List<Int>()
+  for value in 0..each(0, 30, 54, 4000) {
+    powers.push((1 + rng.below(1 << 12)).trailing_zeros())
+    tree.push(Item { size: 1, alignment: 1 << powers[value], value })
+  }
+
+  for limit in [0, 3, 7, 10, 64] {
+    var next = tree.count
+    for from in reverse 0..=tree.count {
+      if from < tree.count and powers[from] > limit { next = from }
+      expect tree.next_over(from, i8(limit)) == next
+    }
+  }
+}
