@@ -33,6 +33,7 @@ pub type Ripple<T: Owned> {
 
   // The two layouts that the claims compare. It's never built.
   pub readonly change: ProofOnly<Change<T>>,
+  pub readonly is_muted: ProofOnly<Bool> = proof_only(false),
 }
 
 internal inline fn Ripple.new(change: ProofOnly<Change<T>>) -> Ripple<T> {
@@ -42,6 +43,11 @@ internal inline fn Ripple.new(change: ProofOnly<Change<T>>) -> Ripple<T> {
   var moves = List<Move>()
   moves.reserve_exact(6)
   Ripple { moves, change }
+}
+
+// Returns a ripple that tolerates every item, so it's shown none and finds no moves.
+internal inline fn Ripple.muted(change: ProofOnly<Change<T>>) -> Ripple<T> {
+  Ripple { tolerance: 64, change, is_muted: proof_only(true) }
 }
 
 // Says how far the edit has moved the end that the next item follows.

@@ -336,9 +336,35 @@ simd fn Tree.change(
   claim Directory.start_of.calls.size <= old @height * (result.size + 2)
 
   simd512.enable()
+  var ripple = Ripple<T>.new(proof_only(change))
+  @change_nodes(index, request, edit removed, edit ripple)
+  @end += ripple.shift
+  ripple.finish(@count, @end)
+}
+
+// Like `change`, but spends no time on finding the moves, and returns the item that it removed.
+internal simd fn Tree.change_quietly(edit self, index: Size, take request: Request<T>) -> Item<T>? {
+  spec change = (old request).change_to((old self).items(), index)
+
+  simd512.enable()
+  var ripple = Ripple<T>.muted(proof_only(change)), removed: Item<T>? = none
+  @change_nodes(index, request, edit removed, edit ripple)
+  @end = @tail.stretch().end_from(@body.size)
+  removed
+}
+
+// Makes all of an edit but the change to `end`, and takes the ripple across the items after it.
+inline fn Tree.change_nodes(
+  edit self,
+  index: Size,
+  take request: Request<T>,
+  edit removed: Item<T>?,
+  edit ripple: Ripple<T>,
+) {
+  spec change = (old request).change_to((old self).items(), index)
+
   spec (body, tail) = (@root.items(), @tail.items)
   added = request.added()
-  var ripple = Ripple<T>.new(proof_only(change))
   if index < @body_count {
     proof request.changes_middle([], body, tail, index)
     @note_body(@root.change(0, index, 0, 0, request, edit removed, edit ripple, @height))
@@ -360,8 +386,6 @@ simd fn Tree.change(
   prove @has_body() and @tail.is_valid() and identical(@items(), change.after)
   prove ripple.is_at(change.after.size)
   @count += added
-  @end += ripple.shift
-  ripple.finish(@count, @end)
 }
 
 // All the items, in order.

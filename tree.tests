@@ -226,3 +226,36 @@ test "the next stricter item is found from anywhere" {
     }
   }
 }
+
+fn change_counting_nodes(edit tree: Tree<Int>, index: Size, request: Request<Int>) -> Item<Int>? {
+  removed = [request].map(asked => {
+    tested claim Nodes.spread.calls.size == 0
+
+    tree.change_quietly(index, asked)
+  })
+
+  removed[0]
+}
+
+test "a quiet edit leaves the tree that a plain one does, and enters no node for its moves" {
+  var rng = random.new(each(0..3)), tree = Tree<Int>.new(), twin = Tree<Int>.new()
+  for value in 0..4000 {
+    item = Item { size: rng.below(20), alignment: 1 << rng.below(1 + value / 200), value }
+    request: Request<Int> = match if tree.count == 0 { 0 } else { rng.below(5) } {
+      0..=2 => :insert(item)
+      3 => :resize(item.size)
+      else => :remove
+    }
+
+    index = rng.below(tree.count + Int(request is :insert(_)))
+    var removed: Item<Int>? = none
+    _ = twin.change(index, request, edit removed)
+    expect change_counting_nodes(edit tree, index, request) == removed
+    expect (tree.count, tree.end) == (twin.count, twin.end)
+  }
+
+  expect checked_height(tree) == checked_height(twin)
+  for index in 0..tree.count {
+    expect tree.placement(index) == twin.placement(index) and tree.value(index) == twin.value(index)
+  }
+}
