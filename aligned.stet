@@ -7,13 +7,15 @@ pub module
 
 part gaps, proofs/gaps
 
+import ./batch { steps_of }
 import ./change { Change, follows_move, is_forward, is_inside_move }
 import ./directory { Directory }
-import ./item as items
+import ./item as items { too_many_items }
 import ./layout {
   differ_in_value, end_before, end_of, end_of_one_more, is_placed, items_are_in_order, offset_of,
   with_inserted, with_resized,
 }
+import ./plan { Plan }
 import ./proofs/edits { end_after_insert, end_after_resize, removal_fits }
 import ./ripple
 import ./stretch
@@ -30,6 +32,9 @@ pub type Item<T: Owned> = items.Item<T>
 pub type Placement = items.Placement
 pub type Move = ripple.Move
 pub type TooLarge = items.TooLarge
+
+// One of a batch's edits: `:insert(index, item)`, `:resize(index, size)` or `:remove(index)`.
+pub type Edit<T: Owned> = batch.Edit<T>
 
 // What lies at an offset. `outside` is before 0, or at the sequence's end or after it.
 pub type Found = item(Placement) | padding(Gap) | outside
@@ -312,6 +317,13 @@ pub fn Sequence.remove_with_gaps(edit self, index: Size) -> (Item<T>, Patch) {
   (item, @patch(index, index, moves, proof_only(change)))
 }
 
+// Returns where the items would end after a batch, or fails if the batch would be refused.
+pub fn Sequence.end_after(self, edits: [Edit<T>]) -> Bytes fails TooLarge {
+  require edits.all(asked => asked.is_within(@count()))
+
+  Plan.of(@tree, steps_of(edits)).end
+}
+
 // Lets `change` edit an item's value in place.
 pub fn Sequence.edit_value(edit self, index: Size, change: fn(edit T)) {
   require index < @count()
@@ -333,8 +345,6 @@ fn Sequence.has_ample_room(self, size: Bytes, alignment: Alignment) -> Bool {
 inline fn Sequence.check_count(self) {
   if @count() == 1 << 56 { too_many_items() }
 }
-
-fn too_many_items() -> never { panic("a sequence can't have more than 2^56 items") }
 
 // Fails unless the items from an index on would fit after a new end, which is none if it doesn't.
 fn Sequence.check_room(self, index: Size, new_end: Bytes?) fails TooLarge {

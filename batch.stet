@@ -1,0 +1,63 @@
+// A batch of edits, and the steps that it comes to once they're put in order.
+
+import ./item { Item, checked_count }
+import ./stretch { Alignment, Bytes }
+
+// One of a batch's edits. Its index is from before the batch.
+pub type Edit<T: Owned> = insert(Size, Item<T>) | resize(Size, Bytes) | remove(Size)
+
+internal fn Edit.index(self) -> Size {
+  match self {
+    :insert(index, _) | :resize(index, _) | :remove(index) => index
+  }
+}
+
+// Whether the edit can be made among some number of items.
+internal fn Edit.is_within(self, count: Size) -> Bool {
+  @index() < count or (@index() == count and self is :insert(_, _))
+}
+
+// An edit that counts. `position` is where it is in the batch, which still has any new value.
+// `new_index` is how many items there are before it after the batch.
+pub data Step { index: Size, new_index: Size, position: Size, action: Action }
+
+pub type Action = insert(Bytes, Alignment) | resize(Bytes) | remove
+
+// Returns the old index of the first item that follows the step.
+pub fn Step.next_index(self) -> Int { @index + Int(@action is not :insert(_, _)) }
+
+// Returns the edits that count, in the order of the items. At one index, the inserts come first and
+// in the order given, and then at most one resize or removal.
+internal fn steps_of<T: Owned>(edits: [Edit<T>]) -> List<Step> {
+  var order: List<Size> = List.filled_by(edits.size, position => position)
+  order.sort_by_int(position => edits[position].rank())
+
+  var steps = List<Step>(), added = 0
+  for k, position in order {
+    (index, action) = (edits[position].index(), edits[position].action())
+    is_last_at_index = k + 1 == order.size or edits[order[k + 1]].index() != index
+    if action is :insert(_, _) or is_last_at_index {
+      steps.push(Step { index, new_index: checked_count(index + added), position, action })
+      added += Int(action is :insert(_, _)) - Int(action is :remove)
+    }
+  }
+
+  steps
+}
+
+// Sorting by this puts the resize or the removal that counts after the other edits at its index.
+fn Edit.rank(self) -> Int {
+  match self {
+    :insert(index, _) => 3 * index
+    :resize(index, _) => 3 * index + 1
+    :remove(index) => 3 * index + 2
+  }
+}
+
+fn Edit.action(self) -> Action {
+  match self {
+    :insert(_, item) => :insert(item.size, item.alignment)
+    :resize(_, size) => :resize(size)
+    :remove(_) => :remove
+  }
+}

@@ -1,0 +1,45 @@
+// What a batch does, worked out item by item from the rules in README.md.
+
+import aligned { Edit, Item, Sequence, TooLarge }
+import ./model { Model }
+
+// An item after the batch. One that was inserted has no old index.
+data Entry { item: Item<Int>, old_index: Size?, is_written: Bool }
+
+fn entries_after(before: Model, edits: [Edit<Int>]) -> List<Entry> {
+  var inserted = List.filled(before.items.size + 1, List<Item<Int>>())
+  var sizes = Map<Int, Int>(), removed = Set<Int>()
+  for asked in edits {
+    match asked {
+      :insert(index, item) => inserted[index].push(item)
+      :resize(index, size) => sizes[index] = size
+      :remove(index) => removed.add(index)
+    }
+  }
+
+  var entries = List<Entry>()
+  for index, items in inserted {
+    for item in items {
+      entries.push(Entry { item, old_index: none, is_written: true })
+    }
+
+    if before.items.get(index) is some(kept) and not removed.has(index) {
+      item = Item { ..kept, size: sizes.get(index) else kept.size }
+      entries.push(Entry { item, old_index: index, is_written: sizes.has(index) })
+    }
+  }
+
+  entries
+}
+
+// Asks about a batch, which has to be refused just if its final layout doesn't fit.
+pub fn batch_both(edit sequence: Sequence<Int>, edit model: Model, edits: [Edit<Int>]) {
+  entries = entries_after(model, edits)
+  after = Model { items: entries.map(entry => entry.item) }
+  if after.end() > Int.max_value() {
+    expect sequence.end_after(edits) fails TooLarge {}
+    return
+  }
+
+  expect sequence.end_after(edits) == after.end()
+}
