@@ -9,6 +9,7 @@ part gaps, proofs/gaps
 
 import ./batch { steps_of }
 import ./change { Change, follows_move, is_forward, is_inside_move }
+import ./commit { commit }
 import ./directory { Directory }
 import ./item as items { too_many_items }
 import ./layout {
@@ -36,6 +37,9 @@ pub type TooLarge = items.TooLarge
 // One of a batch's edits: `:insert(index, item)`, `:resize(index, size)` or `:remove(index)`.
 pub type Edit<T: Owned> = batch.Edit<T>
 
+// Turns an index from before a batch into the one after it, with `new_index(old_index)`.
+pub type Renumbering = batch.Renumbering
+
 // What lies at an offset. `outside` is before 0, or at the sequence's end or after it.
 pub type Found = item(Placement) | padding(Gap) | outside
 
@@ -45,6 +49,14 @@ pub data Gap { offset: Bytes, size: Bytes, next_index: Size }
 // What a buffer needs after an edit. Copy the moves in the order given, and then fill the gaps.
 // Those come in order of offset, and include all the padding that could hold anything but filler.
 pub data Patch { moves: List<Move>, gaps: List<Gap> }
+
+// What a batch did. Its indexes are from after the batch.
+pub data Outcome<T: Owned> {
+  // The items that it took out, in their old order and with their old sizes.
+  removed: List<Item<T>>,
+
+  renumbering: Renumbering,
+}
 
 pub type Sequence<T: Owned> { tree: Tree<T> }
   claim end_of(@tree.items(), 0) <= Int.max_value()
@@ -322,6 +334,21 @@ pub fn Sequence.end_after(self, edits: [Edit<T>]) -> Bytes fails TooLarge {
   require edits.all(asked => asked.is_within(@count()))
 
   Plan.of(@tree, steps_of(edits)).end
+}
+
+// Makes a batch of edits as one. They may come in any order, and their indexes are all from before
+// the batch. An insert goes before the item at its index, and inserts at one index keep their
+// order. An item's last resize counts, and a removal beats any resize.
+//
+// It fails just if the final layout wouldn't fit. Then nothing changes, and the new items are
+// dropped.
+pub fn Sequence.edit_all(edit self, take edits: List<Edit<T>>) -> Outcome<T> fails TooLarge {
+  require edits.all(asked => asked.is_within(@count()))
+
+  (steps, old_count) = (steps_of(edits), @count())
+  _ = Plan.of(@tree, steps)
+  removed = commit(edit @tree, steps, edits)
+  Outcome { removed, renumbering: Renumbering.of(steps, old_count, @count()) }
 }
 
 // Lets `change` edit an item's value in place.

@@ -45,6 +45,27 @@ internal fn steps_of<T: Owned>(edits: [Edit<T>]) -> List<Step> {
   steps
 }
 
+pub type Renumbering { steps: List<Step>, pub readonly old_count: Size, new_count: Size }
+
+internal fn Renumbering.of(
+  take steps: List<Step>,
+  old_count: Size,
+  new_count: Size,
+) -> Renumbering {
+  Renumbering { steps, old_count, new_count }
+}
+
+// Returns where an item is after the batch, or none if the batch removed it.
+pub fn Renumbering.new_index(self, old_index: Size) -> Size? {
+  require old_index < @old_count
+
+  // The items from this one up to the next step are as far from that step as they were.
+  passed = @steps.partition_point(step => step.next_index() <= old_index)
+  next = @steps.get(passed) else return @new_count - (@old_count - old_index)
+  if next.index == old_index and next.action is :remove { return none }
+  next.new_index - (next.index - old_index)
+}
+
 // Sorting by this puts the resize or the removal that counts after the other edits at its index.
 fn Edit.rank(self) -> Int {
   match self {

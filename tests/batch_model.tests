@@ -32,14 +32,31 @@ fn entries_after(before: Model, edits: [Edit<Int>]) -> List<Entry> {
   entries
 }
 
-// Asks about a batch, which has to be refused just if its final layout doesn't fit.
-pub fn batch_both(edit sequence: Sequence<Int>, edit model: Model, edits: [Edit<Int>]) {
+// Asks about a batch, and makes it in both. It has to be refused just if its final layout doesn't
+// fit.
+pub fn batch_both(edit sequence: Sequence<Int>, edit model: Model, edits: List<Edit<Int>>) {
   entries = entries_after(model, edits)
   after = Model { items: entries.map(entry => entry.item) }
   if after.end() > Int.max_value() {
     expect sequence.end_after(edits) fails TooLarge {}
+    expect sequence.edit_all(edits) fails TooLarge {}
     return
   }
 
   expect sequence.end_after(edits) == after.end()
+  outcome = sequence.edit_all(edits)
+  expect sequence.end() == after.end()
+
+  var new_indexes = List<Size?>.filled(model.items.size, none), removed = List<Item<Int>>()
+  for index, entry in entries {
+    if entry.old_index is some(old_index) { new_indexes[old_index] = index }
+  }
+
+  for old_index, index in new_indexes {
+    expect outcome.renumbering.new_index(old_index) == index
+    if index is none { removed.push(model.items[old_index]) }
+  }
+
+  expect outcome.removed == removed
+  model = after
 }
