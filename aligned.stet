@@ -52,6 +52,8 @@ pub data Patch { moves: List<Move>, gaps: List<Gap> }
 
 // What a batch did. Its indexes are from after the batch.
 pub data Outcome<T: Owned> {
+  moves: List<Move>,
+
   // The items that it took out, in their old order and with their old sizes.
   removed: List<Item<T>>,
 
@@ -346,9 +348,9 @@ pub fn Sequence.edit_all(edit self, take edits: List<Edit<T>>) -> Outcome<T> fai
   require edits.all(asked => asked.is_within(@count()))
 
   (steps, old_count) = (steps_of(edits), @count())
-  _ = Plan.of(@tree, steps)
+  moves = Plan.of(@tree, steps).finish()
   removed = commit(edit @tree, steps, edits)
-  Outcome { removed, renumbering: Renumbering.of(steps, old_count, @count()) }
+  Outcome { moves, removed, renumbering: Renumbering.of(steps, old_count, @count()) }
 }
 
 // Lets `change` edit an item's value in place.

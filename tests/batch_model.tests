@@ -1,6 +1,6 @@
 // What a batch does, worked out item by item from the rules in README.md.
 
-import aligned { Edit, Item, Sequence, TooLarge }
+import aligned { Edit, Item, Move, Placement, Sequence, TooLarge }
 import ./model { Model }
 
 // An item after the batch. One that was inserted has no old index.
@@ -32,6 +32,42 @@ fn entries_after(before: Model, edits: [Edit<Int>]) -> List<Entry> {
   entries
 }
 
+// Gives each item that moved a move of its own, unless it can share its neighbor's.
+fn moves_for(entries: [Entry], before: [Placement], after: [Placement]) -> List<Move> {
+  var moves = List<Move>()
+  for at in after {
+    was = before[entries[at.index].old_index else continue]
+    if was.offset == at.offset { continue }
+
+    size = min(was.size, at.size)
+    if moves.last() is some(last)
+        and last.index + last.count == at.index
+        and last.new_offset - last.old_offset == at.offset - was.offset
+        and entries[at.index - 1].old_index == was.index - 1
+        and after[at.index - 1].size == before[was.index - 1].size {
+      moves[moves.size - 1] = Move {
+        ..last,
+        count: last.count + 1,
+        size: at.offset + size - last.new_offset,
+      }
+    } else {
+      moves.push(Move {
+        index: at.index,
+        count: 1,
+        old_offset: was.offset,
+        new_offset: at.offset,
+        size,
+      })
+    }
+  }
+
+  moves.sorted_by(move => if move.new_offset < move.old_offset {
+    (0, move.index)
+  } else {
+    (1, -move.index)
+  })
+}
+
 // Asks about a batch, and makes it in both. It has to be refused just if its final layout doesn't
 // fit.
 pub fn batch_both(edit sequence: Sequence<Int>, edit model: Model, edits: List<Edit<Int>>) {
@@ -46,6 +82,7 @@ pub fn batch_both(edit sequence: Sequence<Int>, edit model: Model, edits: List<E
   expect sequence.end_after(edits) == after.end()
   outcome = sequence.edit_all(edits)
   expect sequence.end() == after.end()
+  expect outcome.moves == moves_for(entries, model.placements(), after.placements())
 
   var new_indexes = List<Size?>.filled(model.items.size, none), removed = List<Item<Int>>()
   for index, entry in entries {

@@ -79,6 +79,21 @@ test "every batch of three edits on three items gives the model's answers" {
   }
 }
 
+test "a batch of one edit has that edit's moves" (seed: u32) {
+  var rng = random.new(seed), mix = Mix.random(edit rng)
+  var (sequence, _) = layout_of(List.filled_by(100, _ => mix.item(edit rng)))
+  for _ in 0..30 {
+    var twin = copy sequence
+    (index, item) = (rng.below(sequence.count()), mix.item(edit rng))
+    match rng.below(3) {
+      0 => expect twin.edit_all([:insert(index, item)]).moves == sequence.insert(index, item)
+      1 => expect twin.edit_all([:resize(index, item.size)]).moves
+        == sequence.resize(index, item.size)
+      else => expect twin.edit_all([:remove(index)]).moves == sequence.remove(index).1
+    }
+  }
+}
+
 // A batch may grow some items by all that it takes from others, and the last bytes decide.
 test "a batch near the largest Int is refused just if its final layout doesn't fit" (seed: u32) {
   var rng = random.new(seed), mix = Mix.random(edit rng)
