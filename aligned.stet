@@ -52,7 +52,12 @@ pub data Patch { moves: List<Move>, gaps: List<Gap> }
 
 // What a batch did. Its indexes are from after the batch.
 pub data Outcome<T: Owned> {
-  moves: List<Move>,
+  // Apply this to a buffer as you would one edit's. The moves toward the start come first, by
+  // rising index, and then those toward the end, by falling index.
+  patch: Patch,
+
+  // Then write these: every inserted item, and every resized one that's left, in order of index.
+  writes: List<Placement>,
 
   // The items that it took out, in their old order and with their old sizes.
   removed: List<Item<T>>,
@@ -348,9 +353,9 @@ pub fn Sequence.edit_all(edit self, take edits: List<Edit<T>>) -> Outcome<T> fai
   require edits.all(asked => asked.is_within(@count()))
 
   (steps, old_count) = (steps_of(edits), @count())
-  moves = Plan.of(@tree, steps).finish()
+  (patch, writes) = Plan.of(@tree, steps).finish()
   removed = commit(edit @tree, steps, edits)
-  Outcome { moves, removed, renumbering: Renumbering.of(steps, old_count, @count()) }
+  Outcome { patch, writes, removed, renumbering: Renumbering.of(steps, old_count, @count()) }
 }
 
 // Lets `change` edit an item's value in place.
@@ -394,7 +399,7 @@ fn Sequence.end_before(self, index: Size) -> Bytes {
   if index == 0 { 0 } else { @tree.placement(index - 1).end() }
 }
 
-inline fn gap_before(next: Placement) -> Gap {
+internal inline fn gap_before(next: Placement) -> Gap {
   Gap { offset: next.offset - next.padding, size: next.padding, next_index: next.index }
 }
 

@@ -1,9 +1,10 @@
-// Works out a batch's final layout and its moves from the old layout, without changing the tree.
+// Works out a batch's final layout, and what a buffer needs to reach it, without changing the tree.
 //
 // The items between two steps keep their sizes, so a shift travels through them as it does after
 // one edit. It's only rounded at an item whose alignment doesn't divide it, and the tree finds the
 // next of those without visiting the rest.
 
+import ./aligned { Gap, Patch, gap_before }
 import ./batch { Step }
 import ./item { Placement, TooLarge, checked_count, place }
 import ./ripple { Move }
@@ -21,6 +22,11 @@ pub type Plan {
   // The moves toward the start and toward the end, each by rising index.
   backward: List<Move> = [],
   forward: List<Move> = [],
+
+  // Padding is either copied with the items on both sides of it, or stays between them, or is here.
+  gaps: List<Gap> = [],
+
+  writes: List<Placement> = [],
 }
 
 internal fn Plan.of<T: Owned>(tree: Tree<T>, steps: [Step]) -> Plan fails TooLarge {
@@ -40,13 +46,13 @@ internal fn Plan.of<T: Owned>(tree: Tree<T>, steps: [Step]) -> Plan fails TooLar
   plan
 }
 
-// Returns the moves in an order in which they can be copied within one buffer. Items keep their
-// order, so a move can only land on the old bytes of one that goes the same way and is ahead of it.
-internal fn Plan.finish(take self) -> List<Move> {
+// Returns the patch and the items to write. Items keep their order, so a move can only land on the
+// old bytes of one that goes the same way and is ahead of it, and that one is copied first.
+internal fn Plan.finish(take self) -> (Patch, List<Placement>) {
   var moves = take @backward, forward = take @forward
   forward.reverse()
   moves.append(forward)
-  moves
+  (Patch { moves, gaps: take @gaps }, take @writes)
 }
 
 // Lays out the items whose old indexes are in `from..to`, which the batch doesn't touch.
@@ -67,12 +73,15 @@ fn Plan.pass<T: Owned>(edit self, tree: Tree<T>, from: Size, to: Size) fails Too
 
 fn Plan.insert(edit self, size: Bytes, alignment: Alignment) fails TooLarge {
   at = @next_placement(size, alignment)
+  @add_gap(at)
+  @writes.push(at)
   (@count, @end, @shift) = (checked_count(@count + 1), at.end(), none)
 }
 
 fn Plan.resize(edit self, was: Placement, size: Bytes) fails TooLarge {
   at = @next_placement(size, was.alignment)
   @keep(at, was.offset, 1, min(size, was.size))
+  @writes.push(at)
   (@count, @end) = (checked_count(@count + 1), at.end())
   if size != was.size { @shift = none }
 }
@@ -82,6 +91,7 @@ fn Plan.keep(edit self, first: Placement, old_offset: Bytes, count: Size, size: 
   shift = first.offset - old_offset
   is_joined = @shift == shift
   @shift = shift
+  if not is_joined { @add_gap(first) }
   if shift == 0 { return }
 
   edit moves = if shift < 0 { @backward } else { @forward }
@@ -91,6 +101,10 @@ fn Plan.keep(edit self, first: Placement, old_offset: Bytes, count: Size, size: 
   } else {
     moves.push(Move { index: first.index, count, old_offset, new_offset: first.offset, size })
   }
+}
+
+fn Plan.add_gap(edit self, next: Placement) {
+  if next.padding > 0 { @gaps.push(gap_before(next)) }
 }
 
 // Returns where the next item goes.

@@ -1,4 +1,4 @@
-import aligned { Edit, Item, Move, Sequence, TooLarge }
+import aligned { Edit, Item, Move, Patch, Sequence, TooLarge }
 import sim
 import tasks
 
@@ -32,7 +32,7 @@ test "a batch that fits is accepted, though its first edit alone wouldn't be" {
   edits: List<Edit<Int>> = [:resize(1, huge), :resize(0, 1)]
   expect sequence.end_after(edits[..1]) fails TooLarge {}
   expect sequence.end_after(edits) == huge + 1
-  expect sequence.edit_all(edits).moves
+  expect sequence.edit_all(edits).patch.moves
     == [Move { index: 1, count: 1, old_offset: huge, new_offset: 1, size: 1 }]
   expect sequence.end() == huge + 1
 }
@@ -50,7 +50,8 @@ test "an empty batch changes nothing and lists nothing" {
   expect sequence.end_after([]) == sequence.end()
   outcome = sequence.edit_all([])
   expect sizes_and_values(sequence) == before
-  expect outcome.moves == [] and outcome.removed == []
+  expect outcome.patch == Patch { moves: [], gaps: [] }
+  expect outcome.writes == [] and outcome.removed == []
   for index in 0..before.size { expect outcome.renumbering.new_index(index) == index }
 }
 

@@ -86,10 +86,10 @@ test "a batch of one edit has that edit's moves" (seed: u32) {
     var twin = copy sequence
     (index, item) = (rng.below(sequence.count()), mix.item(edit rng))
     match rng.below(3) {
-      0 => expect twin.edit_all([:insert(index, item)]).moves == sequence.insert(index, item)
-      1 => expect twin.edit_all([:resize(index, item.size)]).moves
+      0 => expect twin.edit_all([:insert(index, item)]).patch.moves == sequence.insert(index, item)
+      1 => expect twin.edit_all([:resize(index, item.size)]).patch.moves
         == sequence.resize(index, item.size)
-      else => expect twin.edit_all([:remove(index)]).moves == sequence.remove(index).1
+      else => expect twin.edit_all([:remove(index)]).patch.moves == sequence.remove(index).1
     }
   }
 }

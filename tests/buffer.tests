@@ -1,6 +1,6 @@
 // What a caller's buffer holds after an edit, if they do as README.md says.
 
-import aligned { Alignment, Item, Patch, Sequence }
+import aligned { Alignment, Edit, Item, Outcome, Patch, Sequence }
 import random
 
 // Each item's value is its bytes.
@@ -45,6 +45,20 @@ fn File.remove(edit self, index: Size) -> Patch {
   (_, patch) = @layout.remove_with_gaps(index)
   @follow(patch)
   patch
+}
+
+// A resized item keeps its first bytes, and is filled up with copies of the first.
+fn File.edit_all(edit self, edits: List<Edit<List<u8>>>) -> Outcome<List<u8>> {
+  outcome = @layout.edit_all(edits)
+  @follow(outcome.patch)
+  for at in outcome.writes {
+    was = copy @layout.value(at.index)
+    bytes = List.filled_by(at.size, k => was.get(k) else was.first() else '+')
+    @layout.edit_value(at.index, (edit value) => { value = copy bytes })
+    @buffer[at.offset..at.end()].copy_from(bytes)
+  }
+
+  outcome
 }
 
 // These are the loops in README.md, except that the buffer grows with something other than filler.
@@ -136,6 +150,97 @@ test "after any edits, the buffer is the one that's written afresh" (seed: u32) 
     } else {
       _ = file.remove(rng.below(count))
     }
+
+    expect file.buffer == written_afresh(file.layout, file.filler)
+  }
+}
+
+fn item_of(bytes: [u8], alignment: Alignment = 1) -> Item<List<u8>> {
+  Item { size: bytes.size, alignment, value: copy bytes }
+}
+
+fn moves_of(patch: Patch) -> List<(Int, Int, Int, Int, Int)> {
+  patch.moves.map(move => (move.index, move.count, move.old_offset, move.new_offset, move.size))
+}
+
+fn writes_of(outcome: Outcome<List<u8>>) -> List<(Int, Int)> {
+  outcome.writes.map(at => (at.index, at.offset))
+}
+
+test "a resized item takes along as many bytes as it has room for" {
+  var file = file_of([("AAAA", 1), ("BBBB", 1), ("CC", 1), ("DD", 1)])
+  outcome = file.edit_all([:resize(0, 6), :resize(1, 2)])
+  expect moves_of(outcome.patch) == [(1, 1, 4, 6, 2)] and outcome.patch.gaps == []
+  expect writes_of(outcome) == [(0, 0), (1, 6)]
+  expect file.text() == "AAAAAABBCCDD"
+}
+
+test "a batch's moves toward the start come first, and those toward the end last first" {
+  var file = file_of([("AAAAA", 1), ("BB", 1), ("CC", 4), ("D", 1), ("EE", 4), ("F", 8)])
+  expect file.text() == "AAAAABB.CCD.EE..F"
+  edits: List<Edit<List<u8>>> = [:insert(3, item_of("NNNNNNNN")), :resize(0, 1)]
+  expect file.layout.end_after(edits) == 25 and file.layout.end() == 17
+  outcome = file.edit_all(edits)
+  expect moves_of(outcome.patch) == [(1, 2, 5, 1, 5), (6, 1, 16, 24, 1), (4, 2, 10, 14, 4)]
+  expect ranges_cleared(outcome.patch) == [(18, 6)] and writes_of(outcome) == [(0, 0), (3, 6)]
+  expect file.text() == "ABB.CCNNNNNNNND.EE......F"
+}
+
+test "neighbors don't share a move across a removed item's place" {
+  var file = file_of([("A", 4), ("ss", 1), ("B", 4)])
+  expect file.text() == "Ass.B"
+  outcome = file.edit_all([:remove(1), :insert(0, item_of("NNN"))])
+  expect moves_of(outcome.patch) == [(2, 1, 4, 8, 1), (1, 1, 0, 4, 1)]
+  expect ranges_cleared(outcome.patch) == [(3, 1), (5, 3)] and writes_of(outcome) == [(0, 0)]
+  expect outcome.removed == [item_of("ss")]
+  expect file.text() == "NNN.A...B"
+}
+
+test "inserts at one index keep their order, and take a removed item's place" {
+  var file = file_of([("AA", 1), ("BBB", 1), ("C", 4)])
+  expect file.text() == "AABBB...C"
+  outcome = file.edit_all([
+    :insert(3, item_of("Z")),
+    :insert(1, item_of("X")),
+    :remove(1),
+    :insert(1, item_of("YY", 2)),
+  ])
+  expect outcome.patch.moves == [] and ranges_cleared(outcome.patch) == [(3, 1), (6, 2)]
+  expect writes_of(outcome) == [(1, 2), (2, 4), (4, 9)]
+  expect List.filled_by(3, index => outcome.renumbering.new_index(index)) == [0, none, 3]
+  expect file.text() == "AAX.YY..CZ"
+}
+
+test "an item's last size counts, and a removal beats any resize and happens once" {
+  var file = file_of([("A", 1), ("BB", 1), ("CC", 1), ("DD", 1), ("E", 1)])
+  outcome = file.edit_all([
+    :resize(1, 9),
+    :remove(0),
+    :resize(0, 7),
+    :remove(0),
+    :resize(1, 2),
+    :resize(3, 4),
+  ])
+  expect moves_of(outcome.patch) == [(0, 3, 1, 0, 6), (3, 1, 7, 8, 1)] and outcome.patch.gaps == []
+  expect writes_of(outcome) == [(0, 0), (2, 4)] and outcome.removed == [item_of("A")]
+  expect file.text() == "BBCCDDDDE"
+}
+
+test "after any batches, the buffer is the one that's written afresh" (seed: u32) {
+  var rng = random.new(seed), file = file_of([], filler: u8(rng.below(256)))
+  (size_limit, power_limit) = (1 + rng.below(1 << rng.below(7)), 1 + rng.below(7))
+  for _ in 0..30 {
+    count = file.layout.count()
+    _ = file.edit_all(List.filled_by(rng.below(1 << rng.below(6)), _ => {
+      bytes = List.filled_by(rng.below(size_limit), _ => u8(rng.below(256)))
+      if rng.below(60) >= count {
+        Edit<List<u8>>.insert(rng.below(count + 1), item_of(bytes, 1 << rng.below(power_limit)))
+      } else if rng.below(2) == 0 {
+        :resize(rng.below(count), bytes.size)
+      } else {
+        :remove(rng.below(count))
+      }
+    }))
 
     expect file.buffer == written_afresh(file.layout, file.filler)
   }

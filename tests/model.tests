@@ -127,7 +127,7 @@ fn apply_with_gaps(edit sequence: Sequence<Int>, change: Edit) -> Patch {
 }
 
 // Whether a gap's bytes were all padding, among placements that end at `end`.
-fn was_padding(gap: Gap, placements: [Placement], end: i128) -> Bool {
+pub fn was_padding(gap: Gap, placements: [Placement], end: i128) -> Bool {
   gap_end = gap.offset + gap.size
   next = placements.partition_point(at => at.offset + at.size <= gap.offset)
   gap_end <= end
