@@ -1,6 +1,6 @@
 // Times each operation at random positions, in sequences of several lengths.
 
-import aligned { Item, Sequence, TooLarge }
+import aligned { Edit, Item, Sequence, TooLarge }
 import random
 
 const calls = 1_000_000
@@ -17,7 +17,7 @@ fn time(name: Str, times: Size, call: fn() -> Int fails TooLarge) {
   var total = 0
   for _ in 0..times { total += call() }
   nanoseconds = (Clock.monotonic() - start).micros() * 1000 / times
-  Console.print("  {name.pad_end(18)}{"{nanoseconds}".pad_start(5)} ns   (total {total})")
+  Console.print("  {name.pad_end(18)}{"{nanoseconds}".pad_start(7)} ns   (total {total})")
 }
 
 fn time_operations(count: Size) {
@@ -34,6 +34,11 @@ fn time_operations(count: Size) {
   time("resize", calls, () => sequence.resize(rng.below(count), rng.below(100)).size)
   time("resize with gaps", calls, () => {
     sequence.resize_with_gaps(rng.below(count), rng.below(100)).gaps.size
+  })
+
+  time("100 resizes as one", calls / 100, () => {
+    edits = List.filled_by(100, _ => Edit<Int>.resize(rng.below(count), rng.below(100)))
+    sequence.edit_all(edits).patch.moves.size
   })
 
   time("empty by removals", count, () => sequence.remove(rng.below(sequence.count())).1.size)
