@@ -1,5 +1,5 @@
 # aligned
-An editable sequence of sized items with alignment requirements, for file builders and graphics buffers. Items are laid out in order from offset 0, each after the least padding that its alignment allows. You can insert, resize and remove items, ask for any item's offset, and find what lies at an offset, all in logarithmic time. Each edit can tell you the ranges that moved and the padding to clear. The bytes themselves stay with you.
+An editable sequence of sized items with alignment requirements, for file builders and graphics buffers. Items are laid out in order from offset 0, each after the least padding that its alignment allows. You can insert, resize and remove items, ask for any item's offset, and find what lies at an offset, all in logarithmic time. Each edit, or each batch of edits, can tell you the ranges that moved and the padding to clear. The bytes themselves stay with you.
 
 Add it to a project with `stet add PATH_TO_THIS_FOLDER local/aligned`, and then:
 
@@ -56,6 +56,8 @@ An insert takes the same three steps: edit, apply and write. A removal has nothi
 | `resize_with_gaps(index, size)` | Changes an item's size, and returns a `Patch`. |
 | `remove_with_gaps(index)` | Returns the item that it took out, and a `Patch`. |
 | `insert`, `resize`, `remove` | Make the same edits, and return just the moves in place of a `Patch`. They're faster, but copying only the moves can leave old bytes in padding, even those of an item that you removed. |
+| `edit_all(edits)` | Makes a batch of edits as one, and returns an `Outcome`. See Batches, below. |
+| `end_after(edits)` | Returns where the items would end after a batch, and changes nothing. |
 | `count()`, `end()` | Return the number of items, and where the last one ends. |
 | `offset(index)` | Returns an item's offset. |
 | `placement(index)` | Returns its `index`, `offset`, `size` and `alignment`, and the `padding` before it. |
@@ -75,8 +77,80 @@ A `Gap` is all the padding before the item at `next_index`, just as `find` descr
 
 The gaps are at their offsets after the edit, in order, and none is empty. One may be clean already, but each borders on the edited item, the removed item's place or a move, and none is inside a move. So an edit with k moves has at most k + 2, and it takes one lookup to find each. Bytes past the new end are yours to drop. A push has no patch, because its item's `placement` gives its padding.
 
+## Batches
+Each single edit may shift all that follows it. A batch copies each byte at most once, straight to where it ends up, and happens wholly or not at all. `apply` and `write` are the same as above.
+
+```stet
+import local/aligned { Edit, Item, Patch, Sequence }
+
+const filler: u8 = '.'
+
+fn apply(edit buffer: List<u8>, patch: Patch, end: Int) {
+  buffer.grow_to(end, filler)
+  for move in patch.moves { buffer.copy_items(move.old_offset, move.new_offset, move.size) }
+  buffer.truncate(end)
+  for gap in patch.gaps { buffer[gap.offset..gap.offset + gap.size].fill(filler) }
+}
+
+fn write(edit buffer: List<u8>, offset: Int, bytes: [u8]) {
+  buffer[offset..offset + bytes.size].copy_from(bytes)
+}
+
+// Each mesh's value is the letter that it's drawn with.
+fn mesh(letter: Str, size: Int, alignment: Int) -> Item<Text> {
+  Item { size, alignment, value: letter }
+}
+
+fn main() {
+  var layout = Sequence<Text>.new()
+  for item in [mesh("A", 5, 1), mesh("B", 2, 1), mesh("C", 3, 4), mesh("D", 2, 4)] {
+    layout.push(item)
+  }
+
+  var buffer = List.filled(layout.end(), filler)
+  layout.each((at, letter) => write(edit buffer, at.offset, letter.repeat(at.size)))
+  Console.print(buffer.utf8_lossy())  // AAAAABB.CCC.DD
+
+  // Every index is from before the batch, so the order doesn't matter here.
+  edits: List<Edit<Text>> = [:insert(3, mesh("N", 6, 2)), :remove(1), :resize(0, 2)]
+
+  // This changes nothing. It fails with TooLarge if the batch would.
+  capacity = 32
+  if layout.end_after(edits) > capacity { return Console.print("the buffer is too small") }
+
+  outcome = layout.edit_all(edits)
+  apply(edit buffer, outcome.patch, layout.end())
+  for at in outcome.writes {
+    write(edit buffer, at.offset, layout.value(at.index).repeat(at.size))
+  }
+
+  Console.print(buffer.utf8_lossy())  // AA..CCC.NNNNNN..DD
+
+  for item in outcome.removed { Console.print("{item.value} was removed") }  // B
+  if outcome.renumbering.new_index(2) is some(index) { Console.print("C is now item {index}") }  // 1
+}
+```
+
+A batch is a list of `:insert(index, item)`, `:resize(index, size)` and `:remove(index)`, in any order.
+- Every index is from before the batch, and one that's out of range panics.
+- An insert goes before the item at its index, or in that item's place if it's removed, or at the end. Inserts at one index keep their order.
+- If an item is resized twice, the last size counts. A removal beats any resize, and removing an item twice removes it once.
+- `edit_all` and `end_after` fail with `TooLarge` exactly when the final layout wouldn't fit. Then nothing changes, and `edit_all` drops the new items.
+
+The indexes in an `Outcome` are from after the batch.
+
+| Field | What it has |
+|-|-|
+| `patch.moves` | Every surviving item whose offset changed, once. A resized item takes along as many of its first bytes as it has room for, and a move's size counts only those. Neighbors that moved equally far share a move, unless an item was inserted or removed between them, or the first one's size changed. Moves toward the start come first, by rising index, and then those toward the end, by falling index. |
+| `patch.gaps` | Every gap that could hold anything but filler after the copies, whole, not empty and in order. One may be clean already, but each borders on a move, an item to write or a removed item's place, and none is inside a move. |
+| `writes` | The `Placement` of every inserted item, and of every surviving item that was resized, even to the same size, in order. |
+| `removed` | The removed items, in their old order and with their old sizes. |
+| `renumbering` | `new_index(old_index)` returns an item's new index, or none if it was removed, in logarithmic time. |
+
 ## How it works
 Wherever a stretch of items starts, three numbers say where it ends: its size from offset 0, its strictest alignment, and how many bytes the padding before that item can absorb. A B-tree keeps each node laid out as if it started at 0, with those numbers for every prefix of it, so a lookup does a few steps at each level. An edit only visits the items whose padding can change, and shifts the rest with vector instructions. A lookup takes O(log n) time, and an edit with k moves takes O((k + 1) log n).
+
+A batch is sorted, and its final layout is worked out from the old tree, with a few lookups for each edit and each move. That's all that `end_after` does. `edit_all` then edits the tree without looking for moves, and makes the removals and shrinks first, so that the items fit at every step. With e edits and k moves, either takes O((e + k) log(n + e)) time.
 
 bench/main.stet measured these times for a call at a random position, with about two moves for each edit:
 
@@ -86,7 +160,7 @@ bench/main.stet measured these times for a call at a random position, with about
 | 1,000,000 | 30 ns | 70 ns | 165 ns |
 | 10,000,000 | 130 ns | 240 ns | 400 ns |
 
-With its gaps, a resize took between 1.3 and 1.9 times as long.
+With its gaps, a resize took between 1.3 and 1.9 times as long. In a batch of 100, it took between 2 and 4 times as long.
 
 bench/load.stet pushes a million items, makes five million mixed calls and visits every item ten times. That took 0.75 s and peaked at 15.4 MB, which is about 15 bytes for an item with an Int for its value. A long sequence mostly waits for memory, so when other programs were crowding the processor's cache, the load took up to 1.2 s and the table's larger times were about twice as long.
 

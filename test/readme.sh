@@ -1,6 +1,6 @@
 #!/bin/sh
-# Callers copy README.md's example, so this runs it as they would. Its resize leaves two bytes of
-# the index in padding, unless it clears them.
+# Callers copy README.md's examples, so this runs them as they would. Each leaves old bytes in
+# padding, unless it clears them.
 set -eu
 
 package=$PWD
@@ -10,11 +10,23 @@ trap 'rm -rf "$folder"' EXIT
 stet new "$folder/user" tool empty > /dev/null
 cd "$folder/user"
 stet add "$package" local/aligned > /dev/null
-sed -n '/^```stet$/,/^```$/p' "$package/README.md" | grep -v '^```' > src/main.stet
 
-# As in import.sh, it mustn't have to prove the package again.
-stet prove > proof.txt
-if grep '^Proved' proof.txt; then exit 1; fi
-test "$(stet run src/main.stet)" = "HHH.IIIIIIII....VVVV
+# Takes an example's number, and what it has to print.
+try_example() {
+  awk -v wanted="$1" '/^```$/ { keep = 0 } keep; /^```stet$/ { keep = ++seen == wanted }' \
+    "$package/README.md" > src/main.stet
+
+  # As in import.sh, it mustn't have to prove the package again.
+  stet prove > proof.txt
+  if grep '^Proved' proof.txt; then exit 1; fi
+  test "$(stet run src/main.stet)" = "$2"
+}
+
+try_example 1 "HHH.IIIIIIII....VVVV
 HHHHHH..IIIIIIIIVVVV
 7 is in 2 bytes of padding"
+
+try_example 2 "AAAAABB.CCC.DD
+AA..CCC.NNNNNN..DD
+B was removed
+C is now item 1"
