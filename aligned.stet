@@ -336,23 +336,21 @@ pub fn Sequence.remove_with_gaps(edit self, index: Size) -> (Item<T>, Patch) {
   (item, @patch(index, index, moves, proof_only(change)))
 }
 
-// Returns where the items would end after a batch, or fails if the batch would be refused.
+// Returns where the items would end after a batch, or fails if the batch would be refused. As in
+// `edit_all`, an index that's out of range panics.
 pub fn Sequence.end_after(self, edits: [Edit<T>]) -> Bytes fails TooLarge {
-  require edits.all(asked => asked.is_within(@count()))
-
-  Plan.of(@tree, steps_of(edits)).end
+  Plan.of(@tree, steps_of(edits, @count())).end
 }
 
 // Makes a batch of edits as one. They may come in any order, and their indexes are all from before
 // the batch. An insert goes before the item at its index, and inserts at one index keep their
-// order. An item's last resize counts, and a removal beats any resize.
+// order. An item's last resize counts, and a removal beats any resize. An index that's out of range
+// panics before anything has changed.
 //
 // It fails just if the final layout wouldn't fit. Then nothing changes, and the new items are
 // dropped.
 pub fn Sequence.edit_all(edit self, take edits: List<Edit<T>>) -> Outcome<T> fails TooLarge {
-  require edits.all(asked => asked.is_within(@count()))
-
-  (steps, old_count) = (steps_of(edits), @count())
+  (steps, old_count) = (steps_of(edits, @count()), @count())
   (patch, writes) = Plan.of(@tree, steps).finish()
   removed = commit(edit @tree, steps, edits)
   Outcome { patch, writes, removed, renumbering: Renumbering.of(steps, old_count, @count()) }

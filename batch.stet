@@ -6,14 +6,14 @@ import ./stretch { Alignment, Bytes }
 // One of a batch's edits. Its index is from before the batch.
 pub type Edit<T: Owned> = insert(Size, Item<T>) | resize(Size, Bytes) | remove(Size)
 
-internal fn Edit.index(self) -> Size {
+fn Edit.index(self) -> Size {
   match self {
     :insert(index, _) | :resize(index, _) | :remove(index) => index
   }
 }
 
 // Whether the edit can be made among some number of items.
-internal fn Edit.is_within(self, count: Size) -> Bool {
+fn Edit.is_within(self, count: Size) -> Bool {
   @index() < count or (@index() == count and self is :insert(_, _))
 }
 
@@ -28,7 +28,9 @@ pub fn Step.next_index(self) -> Int { @index + Int(@action is not :insert(_, _))
 
 // Returns the edits that count, in the order of the items. At one index, the inserts come first and
 // in the order given, and then at most one resize or removal.
-internal fn steps_of<T: Owned>(edits: [Edit<T>]) -> List<Step> {
+internal fn steps_of<T: Owned>(edits: [Edit<T>], count: Size) -> List<Step> {
+  if not edits.all(asked => asked.is_within(count)) { index_out_of_range() }
+
   var order: List<Size> = List.filled_by(edits.size, position => position)
   order.sort_by_int(position => edits[position].rank())
 
@@ -44,6 +46,9 @@ internal fn steps_of<T: Owned>(edits: [Edit<T>]) -> List<Step> {
 
   steps
 }
+
+// This isn't a `require`, since the compiler would warn every caller that checking it takes a loop.
+internal fn index_out_of_range() -> never { panic("an index in a batch is out of range") }
 
 pub type Renumbering { steps: List<Step>, pub readonly old_count: Size, new_count: Size }
 

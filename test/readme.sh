@@ -16,9 +16,9 @@ try_example() {
   awk -v wanted="$1" '/^```$/ { keep = 0 } keep; /^```stet$/ { keep = ++seen == wanted }' \
     "$package/README.md" > src/main.stet
 
-  # As in import.sh, it mustn't have to prove the package again.
-  stet prove > proof.txt
-  if grep '^Proved' proof.txt; then exit 1; fi
+  # As in import.sh, it mustn't have to prove the package again. Nor may it be warned of anything.
+  stet prove > proof.txt 2>&1
+  if grep -e '^Proved' -e 'warning:' proof.txt; then exit 1; fi
   test "$(stet run src/main.stet)" = "$2"
 }
 
