@@ -7,7 +7,7 @@ pub module
 
 part gaps, proofs/gaps
 
-import ./batch { steps_of }
+import ./batch { index_out_of_range, steps_of }
 import ./change { Change, follows_move, is_forward, is_inside_move }
 import ./commit { commit }
 import ./directory { Directory }
@@ -18,6 +18,7 @@ import ./layout {
 }
 import ./plan { Plan }
 import ./proofs/edits { end_after_insert, end_after_resize, removal_fits }
+import ./revision { Revision }
 import ./ripple
 import ./stretch
 import ./summary { shape_is_exact }
@@ -38,7 +39,7 @@ pub type TooLarge = items.TooLarge
 pub type Edit<T: Owned> = batch.Edit<T>
 
 // Turns an index from before a batch into the one after it, with `new_index(old_index)`.
-pub type Renumbering = batch.Renumbering
+pub type Renumbering<T: Owned> = batch.Renumbering<T>
 
 // What lies at an offset. `outside` is before 0, or at the sequence's end or after it.
 pub type Found = item(Placement) | padding(Gap) | outside
@@ -62,7 +63,7 @@ pub data Outcome<T: Owned> {
   // The items that it took out, in their old order and with their old sizes.
   removed: List<Item<T>>,
 
-  renumbering: Renumbering,
+  renumbering: Renumbering<T>,
 }
 
 pub type Sequence<T: Owned> { tree: Tree<T> }
@@ -339,7 +340,17 @@ pub fn Sequence.remove_with_gaps(edit self, index: Size) -> (Item<T>, Patch) {
 // Returns where the items would end after a batch, or fails if the batch would be refused. As in
 // `edit_all`, an index that's out of range panics.
 pub fn Sequence.end_after(self, edits: [Edit<T>]) -> Bytes fails TooLarge {
-  Plan.of(@tree, steps_of(edits, @count())).end
+  spec revision = Revision { before: @items(), edits }
+
+  claim fails == (end_of(revision.after(), 0) > Int.max_value())
+  claim if succeeds { result == end_of(revision.after(), 0) }
+  claim revision.is_valid()
+  claim if revision.is_valid() { index_out_of_range never called }
+  claim never panics except [index_out_of_range, too_many_items, "deep recursion"]
+  claim terminates
+
+  steps = steps_of(edits, @count(), proof_only(revision))
+  Plan.of(@tree, steps, proof_only(revision)).end
 }
 
 // Makes a batch of edits as one. They may come in any order, and their indexes are all from before
@@ -350,10 +361,26 @@ pub fn Sequence.end_after(self, edits: [Edit<T>]) -> Bytes fails TooLarge {
 // It fails just if the final layout wouldn't fit. Then nothing changes, and the new items are
 // dropped.
 pub fn Sequence.edit_all(edit self, take edits: List<Edit<T>>) -> Outcome<T> fails TooLarge {
-  (steps, old_count) = (steps_of(edits, @count()), @count())
-  (patch, writes) = Plan.of(@tree, steps).finish()
-  removed = commit(edit @tree, steps, edits)
-  Outcome { patch, writes, removed, renumbering: Renumbering.of(steps, old_count, @count()) }
+  spec revision = Revision { before: (old self).items(), edits: old edits }
+  spec count = revision.after().size
+
+  claim if succeeds { identical(@items(), revision.after()) } else { identical(self, old self) }
+  claim fails == (end_of(revision.after(), 0) > Int.max_value())
+  claim if succeeds { revision.has_moves(result.patch.moves) }
+  claim if succeeds { revision.has_gaps(result.patch.gaps, count) }
+  claim if succeeds { revision.has_writes(result.writes, count) }
+  claim if succeeds { identical(result.removed, revision.removed_from(0)) }
+  claim if succeeds { identical(result.renumbering.revision, revision) }
+  claim revision.is_valid()
+  claim if revision.is_valid() { index_out_of_range never called }
+  claim never panics except [index_out_of_range, too_many_items, "deep recursion"]
+  claim terminates
+
+  (steps, old_count) = (steps_of(edits, @count(), proof_only(revision)), @count())
+  (patch, writes) = Plan.of(@tree, steps, proof_only(revision)).finish<T>(proof_only(revision))
+  removed = commit(edit @tree, steps, edits, proof_only(revision))
+  renumbering = Renumbering<T>.of(steps, old_count, @count(), proof_only(revision))
+  Outcome { patch, writes, removed, renumbering }
 }
 
 // Lets `change` edit an item's value in place.

@@ -5,13 +5,13 @@ part proofs/directory
 import masks
 import ./item { Item }
 import ./layout {
-  end_of, ends_are_in_order, fits, fits_at, have_same_shapes, inside_part, lies_at,
-  shift_passes_through,
+  are_within_limit, end_of, ends_are_in_order, fits, fits_at, have_same_shapes, inside_part,
+  lies_at, shift_passes_through,
 }
 import ./proofs/parts {
   Parts, around_part, differ_at, has_slack_before, items_before, joined, later_parts_follow,
-  looser_parts_add_nothing, one_more_part, part_at, part_fits, part_lies_at, parts_are_in_order,
-  same_parts_before, same_shapes_before, slack_of_one_more_part,
+  looser_parts_add_nothing, looser_parts_are_within, one_more_part, part_at, part_fits,
+  part_lies_at, parts_are_in_order, same_parts_before, same_shapes_before, slack_of_one_more_part,
 }
 import ./ripple { Ripple }
 import ./stretch {

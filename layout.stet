@@ -85,6 +85,20 @@ pub spec fn lies_at<T: Owned>(part: [Item<T>], items: [Item<T>], first: Int, sta
     and start == end_before(items, first)
 }
 
+// Whether this is the first of the items from `from` on whose power is over a limit, or is none
+// because there's no such item.
+pub spec fn is_next_over<T: Owned>(found: Size?, items: [Item<T>], from: Int, limit: Int) -> Bool {
+  (if found is some(index) {
+    from <= index < items.size and items[index].power() > limit
+  } else {
+    true
+  }) and are_within_limit(items, from, found else items.size, limit)
+}
+
+pub spec fn are_within_limit<T: Owned>(items: [Item<T>], from: Int, to: Int, limit: Int) -> Bool {
+  every index in max(from, 0)..min(to, items.size) { items[index].power() <= limit }
+}
+
 // Whether this is where the items end, or is none because that's past the largest Int.
 pub spec fn is_checked_end<T: Owned>(end: Bytes?, items: [Item<T>], start: Int) -> Bool {
   if end is some(exact) {

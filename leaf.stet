@@ -12,7 +12,8 @@ import ./change { Change }
 import ./item { Item, Placement, place }
 import ./layout {
   differ_in_value, end_before, end_of, end_of_one_more, ends_are_in_order, fits, fits_at,
-  inside_part, is_checked_end, is_placed, lies_at, placed_in_part, values_take_no_room,
+  inside_part, is_checked_end, is_next_over, is_placed, lies_at, placed_in_part,
+  values_take_no_room,
 }
 import ./powers { Powers, Slot, width }
 import ./request { Request }
@@ -214,6 +215,11 @@ internal inline fn Leaf.spread(self, first: Int, start: Bytes, edit ripple: Ripp
 
 // Returns the first slot from `from` on whose item has a power over a limit.
 internal inline fn Leaf.next_over(self, from: Slot, limit: i8) -> Size? {
+  proved require @is_valid()
+
+  claim is_next_over(result, @items, from, limit)
+
+  proof @powers.has_each_power(@items)
   slot = @powers.next_over(from, limit)
   if slot < @count() { slot } else { none }
 }

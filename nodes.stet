@@ -202,20 +202,51 @@ fn Nodes.checked_end_from(
 
 // Returns the index in a node of the first item from `from` on whose power is over a limit. Only
 // the first child that's entered can turn out to have none, so this follows at most two paths.
-simd fn Nodes.next_over(self, at: Int, from: Size, limit: i8) -> Size? {
+simd fn Nodes.next_over(self, at: Int, from: Size, limit: i8, height: ProofOnly<Size>) -> Size? {
+  spec items = part_at(@parts(), at)
+
+  proved require @is_valid() and @is_level(height) and 0 <= at < @size()
+  proved require from < items.size
+
+  claim is_next_over(result, items, from, limit)
+  claim if succeeds {
+    Branch.slot_of.calls.size <= if from == 0 or result is none { height } else { 2 * height }
+  }
+
   simd512.enable()
   match self {
     :leaves(leaves) => leaves[at].next_over(from, limit)
     :branches(branches) => {
       Branch { children, directory } = branches[at]
-      var slot = directory.next_over(branches[at].slot_of(from), limit)
+      spec parts = children.parts()
+      from_slot = branches[at].slot_of(from)
+      var slot = directory.next_over(from_slot, limit)
+      proof directory.passes_over(parts, from_slot, slot, limit)
       while slot < children.size() {
-        first = directory.first(slot)
-        if children.next_over(slot, max(from - first, 0), limit) is some(found) {
-          return first + found
+        // No earlier child has such an item, and only the one that `from` is in has been entered.
+        invariant are_within_limit(items, from, items_before(parts, slot).size, limit)
+        invariant from_slot <= slot <= width
+          and (slot >= parts.size or strictest_of(parts[slot]) > limit)
+        invariant Branch.slot_of.calls.size
+          <= 1 + if from > 0 and slot > from_slot { height - 1 } else { 0 }
+
+        proof {
+          directory.knows_slot(parts, slot)
+          around_part(parts, slot)
+          one_more_part(parts, slot, 0)
+          one_more_part(parts, from_slot, 0)
+          parts_are_in_order(parts, min(from_slot + 1, slot), slot, 0)
+          one_is_strictest(parts[slot])
+          children.has_many_items(height - 1, slot)
         }
 
+        first = directory.first(slot)
+        found = children.next_over(slot, max(from - first, 0), limit, proof_only(height - 1))
+        if found is some(index) { return first + index }
+
+        spec next = slot + 1
         slot = directory.next_over(slot + 1, limit)
+        proof directory.passes_over(parts, next, slot, limit)
       }
 
       none

@@ -37,7 +37,7 @@ pub type Ripple<T: Owned> {
 }
 
 internal inline fn Ripple.new(change: ProofOnly<Change<T>>) -> Ripple<T> {
-  claim result.is_new() and identical(result.change, change)
+  claim result.is_new() and identical(result.change, change) and not result.is_muted
 
   // Few edits have more moves than this.
   var moves = List<Move>()
@@ -47,6 +47,8 @@ internal inline fn Ripple.new(change: ProofOnly<Change<T>>) -> Ripple<T> {
 
 // Returns a ripple that tolerates every item, so it's shown none and finds no moves.
 internal inline fn Ripple.muted(change: ProofOnly<Change<T>>) -> Ripple<T> {
+  claim result.is_new() and identical(result.change, change) and result.is_muted
+
   Ripple { tolerance: 64, change, is_muted: proof_only(true) }
 }
 
@@ -89,6 +91,7 @@ internal inline fn Ripple.finish(edit self, count: Size, new_end: Bytes) -> List
   spec change = old @change
 
   proved require @is_at(count) and count == change.after.size and new_end == end_of(change.after, 0)
+  proved require not @is_muted
 
   claim change.has_moves(result) and change.needs_each(result)
   claim (old self).shown() <= result.size + 1
@@ -103,7 +106,7 @@ internal inline fn Ripple.finish(edit self, count: Size, new_end: Bytes) -> List
 }
 
 inline fn Ripple.close_move(edit self, next_index: Size, new_end: Bytes) {
-  proved require @is_at(next_index) and (@tolerance < 0 or @shift != 0)
+  proved require @is_at(next_index) and (@tolerance < 0 or @shift != 0) and not @is_muted
   proved require new_end == end_before(@change.after, next_index)
 
   claim identical(self, Ripple { ..old self, moves: @moves })

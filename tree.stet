@@ -11,8 +11,9 @@ import ./change { Change }
 import ./directory { Directory, Slot, width }
 import ./item { Item, Placement }
 import ./layout {
-  differ_in_value, end_of, end_of_joined, end_of_one_more, fits, fits_at, halves_fit, inside_part,
-  is_checked_end, is_placed, lies_at, placed_in_part, range_fits, values_take_no_room,
+  are_within_limit, differ_in_value, end_of, end_of_joined, end_of_one_more, fits, fits_at,
+  halves_fit, inside_part, is_checked_end, is_next_over, is_placed, lies_at, placed_in_part,
+  range_fits, values_take_no_room,
 }
 import ./leaf { Leaf, are_shapes_of, are_values_of, pushed_items, range_of_entries, shared_items }
 import ./powers
@@ -26,8 +27,8 @@ import ./request { Request }
 import ./ripple { Move, Ripple }
 import ./stretch { Bytes, Power, Stretch }
 import ./summary {
-  Summary, same_shapes_have_one_summary, shape_is_exact, strictest_of, strictest_of_joined,
-  summarizes, summary_is_exact,
+  Summary, one_is_strictest, same_shapes_have_one_summary, shape_is_exact, strictest_of,
+  strictest_of_joined, summarizes, summary_is_exact,
 }
 
 // The last few items are in `tail`, so that most pushes touch nothing else. The rest are the body.
@@ -210,8 +211,14 @@ internal fn Tree.checked_end_from(self, index: Size, start: Bytes) -> Bytes? {
 // Returns the index of the first item from `from` on whose power is over a limit, or the count if
 // there's none.
 internal simd fn Tree.next_over(self, from: Size, limit: i8) -> Size {
+  proved require @is_valid() and from <= @count
+
+  claim from <= result <= @count and (result == @count or @items()[result].power() > limit)
+  claim every index in from..result { @items()[index].power() <= limit }
+  claim if succeeds { Branch.slot_of.calls.size <= 2 * @height }
+
   simd512.enable()
-  if from < @body_count and @root.next_over(0, from, limit) is some(index) { return index }
+  if from < @body_count and @root.next_over(0, from, limit, @height) is some(index) { return index }
   slot = @tail.next_over(max(from - @body_count, 0), limit) else return @count
   @body_count + slot
 }
@@ -346,9 +353,22 @@ simd fn Tree.change(
 internal simd fn Tree.change_quietly(edit self, index: Size, take request: Request<T>) -> Item<T>? {
   spec change = (old request).change_to((old self).items(), index)
 
+  proved require @is_valid() and request.is_within(index, @count) and fits(change.after)
+  proved require change.after.size <= 1 << 56
+
+  claim @is_valid() and identical(@items(), change.after)
+  claim if request is :remove {
+    result is some(item) and identical(item, change.before[index])
+  }
+
+  claim Branch.slot_of.calls.size <= old @height
+  claim if succeeds { Directory.start_of.calls.size <= old @height * 2 }
+
   simd512.enable()
   var ripple = Ripple<T>.muted(proof_only(change)), removed: Item<T>? = none
   @change_nodes(index, request, edit removed, edit ripple)
+  proof end_of_joined(@root.items(), @tail.items, 0)
+  proof summary_is_exact(@tail.stretch(), @tail.items, @body.size)
   @end = @tail.stretch().end_from(@body.size)
   removed
 }
@@ -362,6 +382,21 @@ inline fn Tree.change_nodes(
   edit ripple: Ripple<T>,
 ) {
   spec change = (old request).change_to((old self).items(), index)
+
+  proved require @is_valid() and request.is_within(index, @count) and fits(change.after)
+  proved require change.after.size <= 1 << 56
+  proved require ripple.is_new() and identical(ripple.change, change)
+
+  claim @has_body() and @tail.is_valid() and @tail.count() < pushed_items
+  claim identical(@items(), change.after) and @count == change.after.size and @end == old @end
+  claim ripple.is_at(change.after.size) and identical(ripple.change, change)
+  claim ripple.is_muted == old ripple.is_muted
+  claim if request is :remove {
+    removed is some(item) and identical(item, change.before[index])
+  }
+
+  claim Branch.slot_of.calls.size <= old @height
+  claim Directory.start_of.calls.size <= old @height * (ripple.shown() + 1)
 
   spec (body, tail) = (@root.items(), @tail.items)
   added = request.added()

@@ -503,3 +503,25 @@ proof fn Directory.peak_is_a_child<T: Owned>(self, parts: Parts<T>) {
   claim joined(parts).size == 0
     or (@peak < parts.size and @powers[@peak] == strictest_of(joined(parts)))
 }
+
+// The children that `next_over` passes have no item over its limit, and the one that it finds has.
+pub proof fn Directory.passes_over<T: Owned>(
+  self,
+  parts: Parts<T>,
+  from: Slot,
+  to: Int,
+  limit: i8,
+) {
+  require @lays_out(parts), from <= to <= width, to == @next_over(from, limit)
+
+  claim are_within_limit(
+    joined(parts),
+    items_before(parts, from).size,
+    items_before(parts, to).size,
+    limit,
+  )
+  claim to >= parts.size or strictest_of(parts[to]) > limit
+
+  @knows_each_slot(parts)
+  looser_parts_are_within(parts, from, min(to, max(from, parts.size)), limit)
+}

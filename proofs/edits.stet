@@ -56,6 +56,21 @@ pub proof fn removal_fits<T: Owned>(items: [Item<T>], index: Size) {
   claim end_of(change.after, 0) <= end_of(items, 0)
 }
 
+pub proof fn shrinking_fits<T: Owned>(items: [Item<T>], index: Size, size: Bytes) {
+  require index < items.size, fits(items), size <= items[index].size
+
+  claim fits(with_resized(items, index, size))
+
+  end_after_resize(items, index, size)
+  end_splits(items, index + 1)
+  end_of_one_more(items, index, 0)
+  later_start_ends_later(
+    items[index + 1..],
+    offset_of(items, index) + size,
+    end_of(items[..index + 1], 0),
+  )
+}
+
 proof fn end_splits<T: Owned>(items: [Item<T>], index: Int) {
   require 0 <= index <= items.size
 

@@ -2,11 +2,13 @@
 
 import ../item { Item }
 import ../layout {
-  differ_in_value, end_of, end_of_joined, fits, fits_at, halves_fit, have_same_shapes, inside_part,
-  later_start_ends_later, lies_at,
+  are_within_limit, differ_in_value, end_of, end_of_joined, fits, fits_at, halves_fit,
+  have_same_shapes, inside_part, later_start_ends_later, lies_at,
 }
 import ../stretch { Bytes, agree, joined_slack_agrees, low_bits_of }
-import ../summary { slack_is_small, slack_of, slack_of_joined, strictest_of, strictest_of_joined }
+import ../summary {
+  none_is_stricter, slack_is_small, slack_of, slack_of_joined, strictest_of, strictest_of_joined,
+}
 
 pub type Parts<T: Owned> = List<List<Item<T>>>
 
@@ -291,5 +293,24 @@ pub proof fn looser_parts_add_nothing<T: Owned>(parts: Parts<T>, from: Int, to: 
   if from < to {
     looser_parts_add_nothing(parts, from, to - 1)
     one_more_part(parts, to - 1, 0)
+  }
+}
+
+pub proof fn looser_parts_are_within<T: Owned>(parts: Parts<T>, from: Int, to: Int, limit: Int) {
+  require 0 <= from <= to, every slot in from..to { strictest_of(part_at(parts, slot)) <= limit }
+  decreases to
+
+  claim are_within_limit(
+    joined(parts),
+    items_before(parts, from).size,
+    items_before(parts, to).size,
+    limit,
+  )
+
+  if from < to {
+    looser_parts_are_within(parts, from, to - 1, limit)
+    one_more_part(parts, to - 1, 0)
+    none_is_stricter(part_at(parts, to - 1))
+    if to <= parts.size { around_part(parts, to - 1) }
   }
 }

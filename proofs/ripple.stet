@@ -2,7 +2,9 @@
 
 part of ripple
 
-internal spec fn Ripple.is_new(self) -> Bool { @tolerance == -1 and @moves.is_empty() }
+internal spec fn Ripple.is_new(self) -> Bool {
+  @tolerance == (if @is_muted { 64 } else { -1 }) and @moves.is_empty()
+}
 
 // Whether the ripple has been taken across all the items from the edit up to `next`.
 internal spec fn Ripple.is_at(self, next: Int) -> Bool {
@@ -11,16 +13,17 @@ internal spec fn Ripple.is_at(self, next: Int) -> Bool {
   claim if result {
     @change.is_possible()
       and @change.first <= next <= @change.after.size
-      and @shift == @change.drift(next)
+      and if @is_muted { @is_new() } else { @shift == @change.drift(next) }
   }
 
   @change.is_possible()
     and @change.first <= next <= @change.after.size
-    and @shift == @change.drift(next)
-    and if @tolerance < 0 {
-      next == @change.first and @moves.is_empty()
+    and if @is_muted {
+      @is_new()
+    } else if @tolerance < 0 {
+      @shift == @change.drift(next) and next == @change.first and @moves.is_empty()
     } else {
-      @is_open_up_to(next)
+      @shift == @change.drift(next) and @is_open_up_to(next)
     }
 }
 
@@ -43,7 +46,7 @@ proof fn Ripple.passes(self, from: Int, to: Int) {
 
   claim @is_at(to)
 
-  if from < to { @change.carries(from, to, @shift) }
+  if from < to and not @is_muted { @change.carries(from, to, @shift) }
 }
 
 // The same, for the items of a node.
