@@ -1,15 +1,16 @@
 // This file is only here for its proofs. They're about harm that a caller must never come to, so
 // they make the calls that a caller would.
 
-part proofs/proved
+part proved_batch, proofs/proved, proofs/proved_batch
 
-import ./aligned { Alignment, Bytes, Gap, Item, Move, Patch, Sequence, TooLarge }
-import ./change { Change, is_forward, is_reported }
+import ./aligned { Alignment, Bytes, Edit, Gap, Item, Move, Patch, Placement, Sequence, TooLarge }
+import ./change { Change, is_forward, is_inside_move, is_reported }
 import ./item { stricter_is_larger }
 import ./layout {
   end_before, end_of, end_of_one_more, end_of_range, ends_are_in_order, items_are_in_order,
   offset_of,
 }
+import ./revision { Revision }
 import ./tree { Tree }
 
 // After an insert and its copies, the buffer has every other item's bytes at its new offset.

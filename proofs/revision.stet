@@ -236,3 +236,59 @@ pub proof fn Revision.ends_at_last_turn(self) {
 
   @passes_item(@before.size)
 }
+
+// An item that needn't be written is an old one with its old size, and old items keep their order.
+pub proof fn Revision.has_old_items(self) {
+  claim every index in 0..@after().size {
+    @old_index(index) < @before.size
+      and (@is_written(index) or (@survives(index) and @new_size(index) == @old_size(index)))
+  } by {
+    @has_entry(index)
+  }
+
+  @has_old_entries(@before.size + 1)
+}
+
+pub proof fn Revision.keeps_order(self, index: Int, later: Int) {
+  require @survives(index), @survives(later), index < later
+
+  claim @old_index(index) < @old_index(later)
+
+  @has_old_entries(@before.size + 1)
+  @has_entry(index)
+  @has_entry(later)
+}
+
+proof fn Revision.has_old_entries(self, old_index: Int) {
+  spec entries = @entries_before(old_index)
+
+  require old_index >= 0
+  decreases old_index
+
+  claim every entry in entries {
+    entry.old_index < min(old_index, @before.size)
+      and (entry.is_written
+        or (entry.old_index >= 0 and identical(entry.item, @before[entry.old_index])))
+  }
+
+  claim every j in 0..entries.size {
+    every i in 0..j {
+      entries[j].old_index < 0 or entries[i].old_index < entries[j].old_index
+    }
+  }
+
+  if old_index > 0 {
+    @has_old_entries(old_index - 1)
+    @inserts_are_new(old_index - 1, @edits.size)
+    unfold @entries_before(old_index)
+  }
+}
+
+proof fn Revision.inserts_are_new(self, old_index: Int, count: Int) {
+  require count >= 0
+  decreases count
+
+  claim every entry in @inserted_at(old_index, count) { entry.old_index == -1 and entry.is_written }
+
+  if count > 0 { @inserts_are_new(old_index, count - 1) }
+}
