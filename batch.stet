@@ -89,13 +89,16 @@ internal fn steps_of<T: Owned>(
 fn order_of<T: Owned>(edits: [Edit<T>]) -> List<Size> {
   claim is_order_of(result, edits)
 
-  var order: List<Size> = List.filled_by(edits.size, position => position)
-  spec given = order
-  order.sort_by_int(position => edits[position].rank())
+  var keys = List.filled_by(edits.size, position => (edits[position].rank(), Size(position)))
+  spec given = keys
+
+  // A sort by a closure would make every claim on a sequence rest on one that std only assumes.
+  keys.sort()
+  order = keys.map(key => key.1)
   prove every position in 0..edits.size {
     any k in 0..order.size { order[k] == position }
   } by {
-    prove given[position] == position
+    prove given[position].1 == position
   }
 
   prove every j in 0..order.size {
