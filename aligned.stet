@@ -348,6 +348,8 @@ pub fn Sequence.end_after(self, edits: [Edit<T>]) -> Bytes fails TooLarge {
   claim if revision.is_valid() { index_out_of_range never called }
   claim never panics except [index_out_of_range, too_many_items, "deep recursion"]
   claim terminates
+  claim Tree.next_over.calls.size <= revision.most_runs()
+  claim Tree.placement.calls.size <= 2 * revision.most_runs() + edits.size
 
   steps = steps_of(edits, @count(), proof_only(revision))
   Plan.of(@tree, steps, proof_only(revision)).end
@@ -375,6 +377,10 @@ pub fn Sequence.edit_all(edit self, take edits: List<Edit<T>>) -> Outcome<T> fai
   claim if revision.is_valid() { index_out_of_range never called }
   claim never panics except [index_out_of_range, too_many_items, "deep recursion"]
   claim terminates
+  claim if succeeds { result.patch.moves.size == revision.move_count() }
+  claim Tree.next_over.calls.size <= revision.most_runs()
+  claim Tree.placement.calls.size <= 2 * revision.most_runs() + 3 * revision.edits.size
+  claim Tree.change_quietly.calls.size <= 2 * revision.edits.size
 
   (steps, old_count) = (steps_of(edits, @count(), proof_only(revision)), @count())
   (patch, writes) = Plan.of(@tree, steps, proof_only(revision)).finish<T>(proof_only(revision))

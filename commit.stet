@@ -28,6 +28,8 @@ internal fn commit<T: Owned>(
 
   claim tree.is_valid() and identical(tree.items(), revision.after())
   claim identical(result, revision.removed_from(0))
+  claim Tree.change_quietly.calls.size <= 2 * steps.size
+  claim Tree.placement.calls.size <= 2 * steps.size
 
   proof stages_meet(revision, steps)
   removed = shrink(edit tree, steps, revision)
@@ -46,6 +48,7 @@ fn shrink<T: Owned>(
 
   claim tree.is_valid() and identical(tree.items(), while_shrinking(revision, steps, 0))
   claim identical(result, revision.removed_from(0))
+  claim Tree.change_quietly.calls.size <= steps.size and Tree.placement.calls.size <= steps.size
 
   proof stages_meet(revision, steps)
   var removed = List<Item<T>>()
@@ -83,6 +86,7 @@ fn grow<T: Owned>(
   proved require identical(edits, revision.edits) and fits_at(revision.after(), 0, 0)
 
   claim tree.is_valid() and identical(tree.items(), while_growing(revision, steps, steps.size))
+  claim Tree.change_quietly.calls.size <= steps.size and Tree.placement.calls.size <= steps.size
 
   var unused = edits
   for k, step in steps {

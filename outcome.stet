@@ -56,6 +56,22 @@ pub spec fn Revision.has_moves(self, moves: [Move]) -> Bool {
     }
 }
 
+// How many moves begin among the first `count` items. A refused batch has them too.
+pub spec fn Revision.moves_before(self, count: Int) -> Int {
+  opaque
+
+  claim result >= 0 and (count > 0 or result == 0)
+
+  if count <= 0 { return 0 }
+  @moves_before(count - 1) + Int(@has_moved(count - 1) and not @is_joined(count - 1))
+}
+
+pub spec fn Revision.move_count(self) -> Int { @moves_before(@after().size) }
+
+// How many runs of items a batch's plan may look up: one for each move, and two more for each range
+// of untouched items.
+pub spec fn Revision.most_runs(self) -> Int { @move_count() + 2 * (@edits.size + 1) }
+
 // Moves toward the start come first, by rising index, and then the others, by falling index.
 pub spec fn is_copied_before(a: Move, b: Move) -> Bool {
   if is_forward(a) {

@@ -15,7 +15,7 @@ import ./layout {
 }
 import ./revision { Revision }
 import ./ripple { Move }
-import ./stretch { Alignment, Bytes, Stretch, Word, power_of, shift_passes }
+import ./stretch { Alignment, Bytes, Stretch, Word, power_of, shift_is_rounded, shift_passes }
 import ./summary { shape_is_exact }
 import ./tree { Tree }
 
@@ -43,16 +43,23 @@ internal fn Plan.of<T: Owned>(
   revision: ProofOnly<Revision<T>>,
 ) -> Plan fails TooLarge {
   proved require tree.is_valid() and identical(tree.items(), revision.before)
-  proved require are_steps_of(steps, revision)
+  proved require are_steps_of(steps, revision) and steps.size <= revision.edits.size
 
   claim if succeeds { result.is_complete(revision) } else { not fits(revision.after()) }
+
+  claim Tree.next_over.calls.size <= revision.most_runs()
+  claim Tree.placement.calls.size <= 2 * revision.most_runs() + steps.size
 
   var plan = Plan {}, next = 0
   for k, step in steps {
     invariant next == old_cursor(steps, k) and plan.count == new_cursor(steps, k)
     invariant plan.is_at(next, revision)
+    invariant Tree.next_over.calls.size <= revision.moves_before(plan.count) + 2 * k
+    invariant Tree.placement.calls.size <= 2 * revision.moves_before(plan.count) + 5 * k
 
     proof step_is_next(steps, k, revision)
+    proof revision.moves_add_up(step.new_index, new_cursor(steps, k + 1))
+    proof revision.moves_add_up(new_cursor(steps, k + 1), revision.after().size)
     plan.pass(tree, next, step.index, revision)
     match step.action {
       :insert(size, alignment) => plan.insert(size, alignment, proof_only(step.index), revision)
@@ -78,6 +85,7 @@ internal fn Plan.finish<T: Owned>(
   claim revision.has_moves(result.0.moves)
     and revision.has_gaps(result.0.gaps, revision.after().size)
   claim revision.has_writes(result.1, revision.after().size)
+  claim result.0.moves.size == revision.move_count()
 
   proof moves_are_complete(@backward, @forward, revision)
   var moves = take @backward, forward = take @forward
@@ -96,6 +104,7 @@ fn Plan.pass<T: Owned>(
 ) fails TooLarge {
   spec new_from = old @count
   spec new_to = new_from + to - from
+  spec most_runs = revision.moves_before(new_to) - revision.moves_before(new_from) + 2
 
   proved require tree.is_valid() and identical(tree.items(), revision.before)
   proved require @is_at(from, revision) and revision.keeps(from, to, new_from, new_to)
@@ -106,16 +115,36 @@ fn Plan.pass<T: Owned>(
     not fits(revision.after())
   }
 
+  claim Tree.next_over.calls.size <= most_runs and Tree.placement.calls.size <= 2 * most_runs
+
   var index = from
+  spec var runs = 0
+  proof revision.moves_add_up(new_from, new_to)
   while index < to {
     invariant from <= index <= to and @count == new_from + index - from and @is_at(index, revision)
     decreases to - index
 
+    // A later run's first item rounds the shift, so it begins a move unless it absorbs the shift.
+    invariant index == from
+      or index == to
+      or (@shift is some(latest) and revision.before[index].power() > latest.trailing_zeros())
+    invariant runs
+      <= revision.moves_before(@count)
+        - revision.moves_before(new_from)
+        + Int(index > from)
+        + Int(index == to)
+    invariant Tree.next_over.calls.size <= runs and Tree.placement.calls.size <= 2 * runs
+
+    proof revision.moves_add_up(@count, new_to)
     proof revision.keeps_rest(from, to, new_from, new_to, index)
     proof revision.keeps_item(index, to, @count, new_to, @count)
     was = tree.placement(index)
     first = @next_placement(was.size, was.alignment, revision)
     shift = first.offset - was.offset
+    proof end_of_one_more(revision.after(), @count, 0)
+    proof end_of_one_more(revision.before, index, 0)
+    proof shift_is_rounded(was.offset - was.padding, @end, revision.before[index].power())
+    prove index == from or not revision.is_joined(@count)
     next = min(tree.next_over(index + 1, i8(shift.trailing_zeros())), to)
     proof shift_carries(revision, index, to, @count, new_to, next - index, shift)
     proof end_of_one_more(revision.before, next - 1, 0)
@@ -126,6 +155,9 @@ fn Plan.pass<T: Owned>(
     count = checked_count(@count + next - index)
     proof writes_pass(@writes, @count, count, revision)
     @keep(first, was, next - index, size, revision)
+    proof unfold revision.moves_before(@count + 1)
+    proof revision.moves_add_up(@count + 1, count)
+    spec runs += 1
     (@count, @end) = (count, end)
     index = next
   }
@@ -152,6 +184,7 @@ fn Plan.insert<T: Owned>(
     moves_pass(@backward, false, @count, @count + 1, revision)
     moves_pass(@forward, true, @count, @count + 1, revision)
     one_more_write(@writes, at, revision)
+    unfold revision.moves_before(@count + 1)
   }
 
   add_gap(edit @gaps, at, revision)
@@ -199,6 +232,8 @@ fn Plan.keep<T: Owned>(
   shift = first.offset - was.offset
   is_joined = @shift == shift
   prove is_joined == revision.is_joined(first.index)
+  proof unfold revision.moves_before(first.index + 1)
+  proof revision.moves_add_up(first.index + 1, first.index + count)
   @shift = shift
   if not is_joined { add_gap(edit @gaps, first, revision) }
   proof gaps_pass(@gaps, first.index + Int(not is_joined), first.index + count, revision)
@@ -237,6 +272,7 @@ fn add_move<T: Owned>(
   proved require is_joined == revision.is_joined(move.index)
 
   claim are_moves_up_to(moves, is_forward(move), move.index + move.count, revision)
+  claim moves.size == old moves.size + Int(not is_joined)
 
   var whole = move
   if is_joined {

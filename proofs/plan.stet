@@ -24,6 +24,7 @@ spec fn Plan.has_lists<T: Owned>(self, count: Int, revision: Revision<T>) -> Boo
   are_moves_up_to(@backward, false, count, revision)
     and are_moves_up_to(@forward, true, count, revision)
     and revision.has_gaps(@gaps, count)
+    and @backward.size + @forward.size == revision.moves_before(count)
 }
 
 internal spec fn Plan.is_complete<T: Owned>(self, revision: Revision<T>) -> Bool {

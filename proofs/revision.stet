@@ -292,3 +292,15 @@ proof fn Revision.inserts_are_new(self, old_index: Int, count: Int) {
 
   if count > 0 { @inserts_are_new(old_index, count - 1) }
 }
+
+pub proof fn Revision.moves_add_up(self, from: Int, to: Int) {
+  require 0 <= from <= to
+  decreases to
+
+  claim @moves_before(from) <= @moves_before(to)
+  claim if every index in from..to { @is_joined(index) } {
+    @moves_before(from) == @moves_before(to)
+  }
+
+  if from < to { @moves_add_up(from, to - 1) }
+}
