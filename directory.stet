@@ -500,8 +500,12 @@ internal inline fn Directory.spread<T: Owned>(
   while slot < children.size() {
     // The ripple has crossed all the children before this one.
     invariant ripple.is_at(first + items_before(parts, slot).size)
+
+    // It has been shown an item in each child that it crossed here.
     invariant ripple.shown() >= (old ripple).shown() + Int(slot != first_slot)
       and first_slot <= slot <= width
+
+    // Those items pay for the children that it entered.
     invariant Directory.start_of.calls.size <= ripple.nodes_since(old ripple, height + 1)
 
     child_start = @start_of<T>(slot, start, proof_only(parts))

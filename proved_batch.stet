@@ -25,10 +25,7 @@ pub fn edit_all_and_patch(
 
   outcome = layout.edit_all(edits)
   apply_batch(edit buffer, outcome.patch, layout.end(), filler, proof_only(revision))
-  spec applied = buffer
   write_items(edit buffer, outcome.writes, new_contents, proof_only(revision))
-  proof revision.has_old_items()
-  proof items_are_in_buffer(revision.before)
   spec was_written = is_written(old buffer, revision.before, contents, filler)
   prove every index, item in revision.after() {
     not was_written
@@ -45,13 +42,6 @@ pub fn edit_all_and_patch(
       prove have_same_bytes(
         old buffer,
         offset_of(revision.before, old_index),
-        contents[old_index],
-        0,
-        item.size,
-      )
-      prove have_same_bytes(
-        applied,
-        offset_of(revision.after(), index),
         contents[old_index],
         0,
         item.size,
@@ -92,7 +82,6 @@ pub proof fn batch_gap_may_be_listed(revision: Revision<Int>, patch: Patch, k: I
     or revision.old_index(index) > revision.old_index(index - 1) + 1
   claim not is_inside_move(index, patch.moves)
 
-  unfold revision.has_gaps(patch.gaps, revision.after().size)
   revision.has_old_items()
   if revision.survives(index - 1) and revision.survives(index) {
     revision.keeps_order(index - 1, index)
@@ -220,18 +209,12 @@ fn write_items(
     if is_padded(old buffer, after, filler) { is_padded(buffer, after, filler) }
   }
 
-  proof unfold revision.has_writes(writes, after.size)
   proof items_are_in_buffer(after)
   for k, at in writes {
-    invariant buffer.size == old buffer.size
     invariant every index in 0..after.size {
       has_item(buffer, old buffer, contents, after, index, any i in 0..k {
         writes[i].index == index
       })
-    }
-
-    invariant every filler: u8 {
-      if is_padded(old buffer, after, filler) { is_padded(buffer, after, filler) }
     }
 
     write(edit buffer, at.offset, contents[at.index], proof_only(after), proof_only(at.index))

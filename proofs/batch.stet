@@ -79,10 +79,6 @@ proof fn one_more_step<T: Owned>(steps: [Step], step: Step, revision: Revision<T
   )
 
   claim are_first_steps(steps + [step], revision)
-
-  prove every k in 0..steps.size + 1 { is_next_step(steps + [step], k, revision) } by {
-    if k < steps.size { prove is_next_step(steps, k, revision) }
-  }
 }
 
 // Whether these are all of a batch's positions, by rank and then as they were given.
@@ -148,8 +144,6 @@ proof fn first_is_waiting<T: Owned>(order: [Size], revision: Revision<T>) {
   require is_order_of(order, revision.edits)
 
   claim is_waiting(order, 0, revision, 0, 0)
-
-  if order.size > 0 { order_has_no_holes(order, revision.edits, 0) }
 }
 
 // A resize or a removal that another follows at its index leaves the cursor where it is.
@@ -166,8 +160,6 @@ proof fn skips_edit<T: Owned>(
   require revision.index_of(order[k + 1]) == revision.index_of(order[k])
 
   claim is_waiting(order, k + 1, revision, old_index, turn)
-
-  order_has_no_holes(order, revision.edits, k)
 }
 
 // Any other edit is a step, and the cursor goes just past it.
@@ -198,15 +190,11 @@ proof fn takes_edit<T: Owned>(
     == step.new_index + Int(step.action is not :remove)
   claim is_waiting(order, k + 1, revision, step.next_index(), next_turn)
 
-  unfold is_waiting(order, k, revision, old_index, turn)
   order_has_no_holes(order, revision.edits, k)
   revision.passes_others(old_index, turn, step.index, revision.turn_of(step.position))
   match step.action {
     :insert(_, _) => revision.passes_insert(step.position)
-    :resize(_) => {
-      prove not revision.is_removed(step.index)
-      revision.passes_resize(step.position)
-    }
+    :resize(_) => revision.passes_resize(step.position)
     :remove => revision.passes_removal(step.position)
   }
 }
@@ -220,15 +208,4 @@ proof fn finds_old_item<T: Owned>(steps: [Step], k: Int, revision: Revision<T>, 
 
   claim if old_index < to { revision.is_untouched(new_to - (to - old_index), old_index) }
   claim if k < steps.size { steps[k].is_of(revision) }
-
-  if k < steps.size { step_is_next(steps, k, revision) }
-  if old_index < to {
-    revision.keeps_item(
-      old_cursor(steps, k),
-      to,
-      new_cursor(steps, k),
-      new_to,
-      new_to - (to - old_index),
-    )
-  }
 }

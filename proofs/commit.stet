@@ -72,13 +72,7 @@ proof fn shrinks_one_more<T: Owned>(revision: Revision<T>, steps: [Step], k: Int
     if steps[k].action is :remove { [revision.before[index]] + later } else { later },
   )
 
-  step_is_next(steps, k, revision)
   revision.keeps_range(old_cursor(steps, k), index, new_cursor(steps, k), steps[k].new_index)
-  unfold shrunk_from(revision.before, steps, k)
-  unfold revision.removed_from(index)
-  rest = shrunk_from(revision.before, steps, k + 1)
-  prove identical(now, revision.before[..index] + shrunk(revision.before, steps[k]) + rest)
-  prove identical(was, revision.before[..steps[k].next_index()] + rest)
 }
 
 proof fn grows_one_more<T: Owned>(revision: Revision<T>, steps: [Step], k: Int) {
@@ -99,10 +93,6 @@ proof fn grows_one_more<T: Owned>(revision: Revision<T>, steps: [Step], k: Int) 
 
   step_is_next(steps, k, revision)
   revision.keeps_range(old_cursor(steps, k), steps[k].index, new_cursor(steps, k), index)
-  unfold shrunk_from(revision.before, steps, k)
-  rest = shrunk_from(revision.before, steps, k + 1)
-  prove identical(was, revision.after()[..index] + shrunk(revision.before, steps[k]) + rest)
-  prove identical(now, revision.after()[..new_cursor(steps, k + 1)] + rest)
 }
 
 proof fn growing_fits<T: Owned>(revision: Revision<T>, steps: [Step], k: Int) {
@@ -120,14 +110,8 @@ proof fn growing_fits<T: Owned>(revision: Revision<T>, steps: [Step], k: Int) {
     growing_fits(revision, steps, k + 1)
     grows_one_more(revision, steps, k)
     match steps[k].action {
-      :insert(_, _) => {
-        prove identical(items, next.without(index))
-        removal_fits(next, index)
-      }
-      :resize(_) => {
-        prove identical(items, with_resized(next, index, items[index].size))
-        shrinking_fits(next, index, items[index].size)
-      }
+      :insert(_, _) => removal_fits(next, index)
+      :resize(_) => shrinking_fits(next, index, items[index].size)
       :remove => {}
     }
   }

@@ -522,6 +522,5 @@ pub proof fn Directory.passes_over<T: Owned>(
   )
   claim to >= parts.size or strictest_of(parts[to]) > limit
 
-  @knows_each_slot(parts)
   looser_parts_are_within(parts, from, min(to, max(from, parts.size)), limit)
 }

@@ -61,9 +61,7 @@ pub proof fn shrinking_fits<T: Owned>(items: [Item<T>], index: Size, size: Bytes
 
   claim fits(with_resized(items, index, size))
 
-  end_after_resize(items, index, size)
   end_splits(items, index + 1)
-  end_of_one_more(items, index, 0)
   later_start_ends_later(
     items[index + 1..],
     offset_of(items, index) + size,

@@ -117,13 +117,9 @@ proof fn shift_carries<T: Owned>(
   )
   claim every index in new_from..last + 1 { not revision.is_written(index) }
 
-  revision.keeps_item(from, to, new_from, new_to, last)
-  end_of_one_more(revision.after(), last, 0)
-  end_of_one_more(revision.before, old_last, 0)
   if count > 1 {
     shift_carries(revision, from, to, new_from, new_to, count - 1, shift)
     shift_passes(end_before(revision.before, old_last), shift, revision.before[old_last].power())
-    prove revision.shift(last) == shift and revision.is_joined(last)
   }
 }
 
@@ -153,10 +149,6 @@ proof fn last_move_is_open<T: Owned>(
     and last.index + last.count == count
     and revision.has_move(last)
     and last.new_offset - last.old_offset == revision.shift(count - 1)
-
-  unfold are_moves_up_to(moves, forward, count, revision)
-  prove is_reported(count - 1, moves)
-  unfold revision.has_move(moves[moves.size - 1])
 }
 
 proof fn one_more_move<T: Owned>(moves: [Move], move: Move, revision: Revision<T>) {
@@ -165,13 +157,6 @@ proof fn one_more_move<T: Owned>(moves: [Move], move: Move, revision: Revision<T
   require are_moves_up_to(moves, is_forward(move), move.index, revision), revision.has_move(move)
 
   claim are_moves_up_to(moves + [move], is_forward(move), end, revision)
-
-  unfold are_moves_up_to(moves, is_forward(move), move.index, revision)
-  prove every index in 0..end {
-    not goes(revision, index, is_forward(move)) or is_reported(index, moves + [move])
-  } by {
-    if index >= move.index { prove (moves + [move])[moves.size] == move }
-  }
 }
 
 // Without its last move, a list is right for the items before that one.
@@ -181,11 +166,6 @@ proof fn one_less_move<T: Owned>(moves: [Move], forward: Bool, count: Int, revis
   require are_moves_up_to(moves, forward, count, revision), moves.size > 0
 
   claim are_moves_up_to(moves[..last], forward, moves[last].index, revision)
-
-  unfold are_moves_up_to(moves, forward, count, revision)
-  prove every index in 0..moves[last].index {
-    not goes(revision, index, forward) or is_reported(index, moves[..last])
-  }
 }
 
 proof fn writes_pass<T: Owned>(writes: [Placement], from: Int, to: Int, revision: Revision<T>) {
@@ -216,14 +196,4 @@ proof fn moves_are_complete<T: Owned>(backward: [Move], forward: [Move], revisio
   require are_moves_up_to(forward, true, revision.after().size, revision)
 
   claim revision.has_moves(moves)
-
-  unfold are_moves_up_to(backward, false, revision.after().size, revision)
-  unfold are_moves_up_to(forward, true, revision.after().size, revision)
-  prove every index in 0..revision.after().size {
-    not revision.has_moved(index) or is_reported(index, moves)
-  } by {
-    if forward.find_where(move => move.index <= index < move.index + move.count) is some(k) {
-      prove moves[moves.size - 1 - k] == forward[k]
-    }
-  }
 }

@@ -72,13 +72,6 @@ proof fn survivor_has_room(revision: Revision<Int>, index: Int) {
   }
 
   revision.has_old_items()
-  end_of_one_more(after, index, 0)
-  end_of_one_more(before, old_index, 0)
-  if revision.is_joined(index) {
-    unfold revision.is_joined(index)
-    end_of_one_more(after, index - 1, 0)
-    end_of_one_more(before, old_index - 1, 0)
-  }
 }
 
 proof fn batch_move_is_in_buffer(revision: Revision<Int>, move: Move) {
@@ -94,7 +87,6 @@ proof fn batch_move_is_in_buffer(revision: Revision<Int>, move: Move) {
     <= end_before(revision.before, revision.old_index(last) + 1)
     <= end_of(revision.before, 0)
 
-  unfold revision.has_move(move)
   survivor_has_room(revision, last)
   ends_are_in_order(revision.after(), 0, last + 1, 0)
   ends_are_in_order(revision.before, 0, revision.old_index(last) + 1, 0)
@@ -110,10 +102,6 @@ proof fn batch_move_holds_item(revision: Revision<Int>, move: Move, index: Int) 
   claim move.new_offset <= offset - padding_kept(revision, index)
   claim offset + revision.kept_size(index) <= move.new_offset + move.size
 
-  unfold revision.has_move(move)
-  survivor_has_room(revision, index)
-  survivor_has_room(revision, last)
-  survivor_has_room(revision, move.index)
   if index < last { ends_are_in_order(revision.after(), index + 1, last, 0) }
   if move.index < index {
     ends_are_in_order(revision.after(), move.index + 1, index, 0)
@@ -144,9 +132,7 @@ proof fn batch_copy_carries_or_spares(
 
   if names(move, index) {
     batch_move_holds_item(revision, move, index)
-    prove every i in 0..copied { not names(moves[i], index) } by {
-      if names(moves[i], index) { batch_move_holds_item(revision, moves[i], index) }
-    }
+    prove every i in 0..copied { not names(moves[i], index) }
   } else {
     last = move.index + move.count - 1
     survivor_has_room(revision, index)
@@ -181,19 +167,11 @@ proof fn joined_padding_is_clean(
   filler: u8,
 ) {
   spec (start, offset) = (end_before(revision.after(), index), offset_of(revision.after(), index))
-  spec old_index = revision.old_index(index)
 
   require revision.is_joined(index), is_padded(was, revision.before, filler)
   require is_kept_at(buffer, offset, was, revision, index)
 
   claim is_filled(buffer, start, offset, filler)
 
-  unfold revision.is_joined(index)
   survivor_has_room(revision, index)
-  prove is_filled(
-    was,
-    end_before(revision.before, old_index),
-    offset_of(revision.before, old_index),
-    filler,
-  )
 }

@@ -80,10 +80,7 @@ pub proof fn Revision.keeps_range(self, from: Int, to: Int, new_from: Int, new_t
   claim identical(@before[from..to], @after()[new_from..new_to])
   claim identical(@removed_from(from), @removed_from(to))
 
-  if from < to {
-    @keeps_item(from, to, new_from, new_to, new_from)
-    @keeps_range(from + 1, to, new_from + 1, new_to)
-  }
+  if from < to { @keeps_range(from + 1, to, new_from + 1, new_to) }
 }
 
 proof fn Revision.entries_grow(self, old_index: Int, later: Int) {
@@ -156,8 +153,6 @@ pub proof fn Revision.passes_insert(self, position: Int) {
 
   @inserts_grow(old_index, position + 1, @edits.size)
   @entries_grow(old_index + 1, @before.size + 1)
-  unfold @entries_before(old_index + 1)
-  unfold @inserted_at(old_index, position + 1)
   @has_entry(index)
 }
 
@@ -175,8 +170,6 @@ proof fn Revision.passes_item(self, old_index: Int) {
   }
 
   @entries_grow(old_index + 1, @before.size + 1)
-  unfold @entries_before(old_index + 1)
-  if old_index < @before.size and not @is_removed(old_index) { @has_entry(index) }
 }
 
 pub proof fn Revision.passes_removal(self, position: Int) {
@@ -185,8 +178,6 @@ pub proof fn Revision.passes_removal(self, position: Int) {
   require 0 <= position < @edits.size, @edits[position] is :remove(_), old_index < @before.size
 
   claim @is_removed(old_index) and @count_at(old_index + 1, 0) == @count_at(old_index, @edits.size)
-
-  @passes_item(old_index)
 }
 
 pub proof fn Revision.passes_resize(self, position: Int) {
@@ -220,21 +211,16 @@ pub proof fn Revision.passes_others(self, from: Int, from_turn: Int, to: Int, to
     @has_no_inserts(to, from_turn, to_turn)
     @inserts_grow(to, to_turn, @edits.size)
     @passes_item(to)
-    prove @count_at(to, to_turn) <= @count_at(to, @edits.size)
   } else {
     @passes_others(from, from_turn, to - 1, @edits.size)
     @has_no_inserts(to, 0, to_turn)
     @resize_counts(to - 1, -1, @edits.size)
-    prove not @is_removed(to - 1)
     @passes_item(to - 1)
-    prove @is_untouched(@count_at(to - 1, @edits.size), to - 1)
   }
 }
 
 pub proof fn Revision.ends_at_last_turn(self) {
   claim @count_at(@before.size, @edits.size) == @after().size
-
-  @passes_item(@before.size)
 }
 
 // An item that needn't be written is an old one with its old size, and old items keep their order.
@@ -242,8 +228,6 @@ pub proof fn Revision.has_old_items(self) {
   claim every index in 0..@after().size {
     @old_index(index) < @before.size
       and (@is_written(index) or (@survives(index) and @new_size(index) == @old_size(index)))
-  } by {
-    @has_entry(index)
   }
 
   @has_old_entries(@before.size + 1)
@@ -255,8 +239,6 @@ pub proof fn Revision.keeps_order(self, index: Int, later: Int) {
   claim @old_index(index) < @old_index(later)
 
   @has_old_entries(@before.size + 1)
-  @has_entry(index)
-  @has_entry(later)
 }
 
 proof fn Revision.has_old_entries(self, old_index: Int) {
@@ -280,7 +262,6 @@ proof fn Revision.has_old_entries(self, old_index: Int) {
   if old_index > 0 {
     @has_old_entries(old_index - 1)
     @inserts_are_new(old_index - 1, @edits.size)
-    unfold @entries_before(old_index)
   }
 }
 
