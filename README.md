@@ -160,7 +160,7 @@ bench/main.stet measured these times for a call at a random position, with about
 | 1,000,000 | 30 ns | 70 ns | 165 ns |
 | 10,000,000 | 130 ns | 240 ns | 400 ns |
 
-With its gaps, a resize took between 1.3 and 1.9 times as long. In a batch of 100, it took between 2 and 4 times as long.
+With its gaps, a resize took between 1.3 and 1.9 times as long. In a batch of 100, it took between 1.5 and 3.5 times as long.
 
 bench/load.stet pushes a million items, makes five million mixed calls and visits every item ten times. That took 0.75 s and peaked at 15.4 MB, which is about 15 bytes for an item with an Int for its value. A long sequence mostly waits for memory, so when other programs were crowding the processor's cache, the load took up to 1.2 s and the table's larger times were about twice as long.
 
@@ -182,15 +182,23 @@ proved.stet makes a caller's calls, and proves what follows for the caller:
 - **No byte is lost.** After a plain insert, resize or removal, and just the loop that copies the moves, the buffer has every other item's bytes at its new offset. A resized item keeps as many of its bytes as it has room for.
 - **Moves are few.** No two of an edit's moves begin at items of the same alignment, so there are at most 63.
 
+For batches, revision.stet says item by item what a batch does, and outcome.stet what its answer has to be. The last two of these are in proved_batch.stet.
+- **All or nothing.** `edit_all` leaves just the items that the rules under Batches give. It fails exactly when those wouldn't fit, and then changes nothing. `end_after` gives the same end, or the same refusal.
+- **A batch's answer.** Its moves, gaps, items to write, removed items and new indexes are just as the table under Batches says.
+- **A batch's time.** With e edits and k moves, making a batch or asking about it searches the tree for a stricter item at most k + 2e + 2 times, and looks up at most 2k + 7e + 4 placements. Making it also edits the tree at most 2e times. Each of those enters at most two branches at each level. For a refused batch, k counts the moves that it would have had.
+- **No panics in a batch.** A batch ends, and doesn't panic or overflow unless an index is out of range. With such an index, it neither succeeds nor fails.
+- **No old byte is left by a batch.** From the same kind of buffer as above, `apply` and writing the listed items give, byte for byte, what you'd get by writing every item afresh.
+- **No byte is lost by a batch.** After `apply`, every surviving item has as many of its old bytes as it has room for, at its new offset.
+
 callbacks.stet has the rules for closures, which the tree has to prove at each call of one. proved.stet shows that the tree is given the caller's range or index.
 - **Visits.** `each` and `each_in` visit each item in the range once and in order, with its true placement and its value, unless a visit fails.
 - **Changing a value.** `edit_value` calls the closure once, with the item's value, and what it leaves there is kept.
 
 ## Where the proofs stop
 - They're checked for values that are Ints, and for the closures that this repository uses. The tree never looks inside a value. To have a claim proved for your own type, put a claim on a function of yours that makes the call.
-- The claims that a call doesn't panic leave out running out of memory, having more than 2^56 items, and running out of stack in an edit or a visit, which recurses once for each level. For `each`, `each_in` and `edit_value`, ending without a panic is proved for closures that do next to nothing.
-- The claims about time count calls of the helpers that pick a child or say where it starts. They don't see a walk that avoids those helpers, or the work within one node, which has at most 64 entries. Nothing is proved about the time of `push`, `each`, `each_in` or `edit_value`.
-- proved.stet has its own copy of the example's `apply` and `write`. The example itself is only tested, by test/readme.sh.
+- The claims that a call doesn't panic leave out running out of memory, having more than 2^56 items, and running out of stack in an edit, a batch or a visit, which recurses once for each level. For `each`, `each_in` and `edit_value`, ending without a panic is proved for closures that do next to nothing.
+- The claims about time count calls of the helpers that pick a child or say where it starts. They don't see a walk that avoids those helpers, or the work within one node, which has at most 64 entries. Nothing is proved about the time of `push`, `each`, `each_in` or `edit_value`, of sorting a batch, or of `new_index`.
+- proved.stet and proved_batch.stet have their own copies of the examples' `apply` and `write`. The examples themselves are only tested, by test/readme.sh.
 - The rules in callbacks.stet only see calls that are made through it.
 - An index, a size and an alignment from the caller are checked at run time. Many guards inside the package also stay in a build, though they're proved never to fail. So a program that says `must not panic` can't use the package. One that says `must only panic explicitly` can, if it tests each index against `count()` first.
 
@@ -199,6 +207,8 @@ callbacks.stet has the rules for closures, which the tree has to prove at each c
 - Apart from its own path, an edit enters at most one node at each level for each of its moves, and for the item that absorbs it. A push, a short visit and an edit of a value only enter the nodes on their way. tree.tests counts them.
 - `find`'s first guess within a leaf is right from the leaf's strictest item on. Before that item, it may have to step through the leaf.
 - An edit that moves half a million items is quick, and so is finding the gaps of one that moves a million.
+- A batch that moves a million items is quick, and so are asking about it, sorting 200,000 edits, and finding new indexes after 100,000.
+- A batch's edits of the tree enter no node to look for moves that a later edit would undo. tree.tests counts them.
 
 The tests also compare all of the answers with a plain list that's laid out one by one. test/load.sh checks that an optimized build gives the benchmark's load the answers that the package gave before it was tuned. test/import.sh checks that a program can import the package without proving it again.
 
