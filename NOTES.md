@@ -1,7 +1,7 @@
 # Notes
 
 ## Open questions
-None.
+- **May an item move back when its alignment is lowered?** The ticket "Change an item's alignment" says that an item that's already at a multiple of its new alignment "has no need to move". SPEC.md and rule 1 below ask for the least padding. They clash when a lower alignment needs less padding than the item has. I kept rule 1: in `A.......BBC`, lowering BB from 8 to 2 gives `A.BBC`, and the moves say so. If the item should stay, rule 1 has to change, since offsets would then depend on earlier edits.
 
 ## Rules that must always hold
 1. Every item is where I'd put it by laying the items out one by one from offset 0, with the least padding that its alignment allows.
@@ -16,6 +16,8 @@ None.
 10. If I copy a batch's moves in order, clear its gaps and write its items, my buffer is, byte for byte, the one that I'd get by writing every item afresh into filler.
 11. A batch happens wholly or not at all, and its end or its refusal is just what I was told beforehand.
 12. A batch, or asking about one, takes logarithmic time for each edit and each move, however many items there are or move.
+13. If I change an item's alignment, copy the moves and clear the gaps, the item has all its old bytes, and I have nothing to write.
+14. Changing an alignment takes logarithmic time for the edit and for each of its moves, however many items move.
 
 ## Other rules
 - Items are named by index, as in a list. There are no handles that outlast an insert or a removal.
@@ -25,3 +27,4 @@ None.
 - Every index in a batch is checked before anything else. So one that's out of range panics with nothing changed, whether I ask about the batch or make it, and even if the batch is also too large.
 - Turning an old index into a new one panics unless there was an item at that index. The old count isn't such an index.
 - A move of a batch can have a size of 0 because its item was resized to 0 or from 0.
+- Giving an item the alignment that it already has is allowed, and moves nothing.
