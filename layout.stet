@@ -3,7 +3,9 @@
 part proofs/layout
 
 import ./item { Item, Placement }
-import ./stretch { Bytes, Word, aligned, aligning_keeps_order, next_multiple, shift_passes }
+import ./stretch {
+  Alignment, Bytes, Word, aligned, aligning_keeps_order, next_multiple, shift_passes,
+}
 
 // Where the items end, if whatever is before them ends at `start`.
 pub spec fn end_of<T: Owned>(items: [Item<T>], start: Int) -> Int {
@@ -54,6 +56,15 @@ pub spec fn with_inserted<T: Owned>(items: [Item<T>], index: Size, item: Item<T>
 
 pub spec fn with_resized<T: Owned>(items: [Item<T>], index: Size, size: Bytes) -> [Item<T>] {
   if index >= items.size { items } else { items.with_item_at(index, Item { ..items[index], size }) }
+}
+
+pub spec fn with_realigned<T: Owned>(
+  items: [Item<T>],
+  index: Size,
+  alignment: Alignment,
+) -> [Item<T>] {
+  if index >= items.size { return items }
+  items.with_item_at(index, Item { ..items[index], alignment })
 }
 
 // Whether two lists are the same, apart from the value of the item at an index.

@@ -19,7 +19,7 @@ import ./powers { Powers, Slot, width }
 import ./request { Request }
 import ./ripple { Ripple }
 import ./starts { Starts, are_narrow, fill_from, fill_wide_from, is_narrow }
-import ./stretch { Bytes, Stretch, align, are_joined, power_of }
+import ./stretch { Alignment, Bytes, Stretch, align, are_joined, power_of }
 import ./summary {
   Front, Summary, has_stricter, one_is_strictest, shape_is_exact, summarizes, summary_is_exact,
   summary_of_one_more,
@@ -291,6 +291,8 @@ internal inline fn Leaf.change(
   match take request {
     :insert(item) => @insert(index - first, item, first, start, edit ripple, proof_only(change))
     :resize(size) => @resize(index - first, size, first, start, edit ripple, proof_only(change))
+    :realign(alignment) =>
+      @realign(index - first, alignment, first, start, edit ripple, proof_only(change))
     :remove => removed = @remove(index - first, first, start, edit ripple, proof_only(change))
   }
 }
@@ -392,6 +394,34 @@ inline fn Leaf.resize(
   @settle(slot + 1, through, resized, first, start, edit ripple, change)
   proof @powers.is_resized(change, slot)
   proof change.has_same_items(slot)
+  @starts.find_wraps<T>(proof_only(change.after))
+  @items = proof_only(change.after)
+}
+
+// This isn't inline, so that it doesn't add to the code that the commoner edits run through.
+simd fn Leaf.realign(
+  edit self,
+  slot: Slot,
+  alignment: Alignment,
+  first: Int,
+  start: Bytes,
+  edit ripple: Ripple<T>,
+  change: ProofOnly<Change<T>>,
+) {
+  proved require @is_ready(change, slot, first, start, ripple)
+  proved require change.added() == 0 and change.first == slot + 1
+  proved require identical(change.after[slot], Item { ..change.before[slot], alignment })
+
+  claim @is_valid() and identical(@items, change.after)
+  claim ripple.is_at(first + @items.size) and identical(ripple.change, old ripple.change)
+
+  simd512.enable()
+  shape = Stretch { size: @shape(slot).size, power: power_of(alignment) }
+  (before, old_through) = (@before(slot), @before(slot + 1))
+  through = before.then(shape)
+  @starts.make_room_for(shape, @items)
+  @settle(slot + 1, old_through, through, first, start, edit ripple, change)
+  @powers.realign(slot, shape.power, through.power > before.power, change)
   @starts.find_wraps<T>(proof_only(change.after))
   @items = proof_only(change.after)
 }

@@ -67,6 +67,39 @@ test "an item can be just small enough for a narrow leaf, or just too large" {
   }
 }
 
+// A leaf that's built afresh has no peak or slack left over from an earlier alignment.
+test "a leaf places its items for any start after their alignments change" (seed: u16) {
+  bits = each(3, 11, 15, 50)
+  var rng = random.new(seed)
+  var items = List.filled_by(1 + rng.below(width - 2), value => Item {
+    size: rng.below(1 << bits),
+    alignment: 1,
+    value,
+  })
+
+  var leaf = leaf_of(items)
+  for _ in 0..40 {
+    var ripple = Ripple<Int>.new(proof_only(Change<Int> { before: [], after: [], first: 0 }))
+    (slot, alignment) = (rng.below(items.size), 1 << rng.below(rng.below(bits + 5) + 1))
+    leaf.realign(slot, alignment, 0, 0, edit ripple, ripple.change)
+    items[slot].alignment = alignment
+    expect leaf.summary() == leaf_of(items).summary()
+    expect_same(leaf, items, rng.below(1 << (bits + 6)))
+  }
+}
+
+test "a stricter alignment alone can make an item too large for a narrow leaf" {
+  var items = List.filled_by(3, value => Item { size: 1 << 15, alignment: 1, value })
+  var leaf = leaf_of(items)
+  for step, alignment in [1 << 15, 1 << 16, 1 << 40, 1] {
+    var ripple = Ripple<Int>.new(proof_only(Change<Int> { before: [], after: [], first: 0 }))
+    leaf.realign(1, alignment, 0, 0, edit ripple, ripple.change)
+    items[1].alignment = alignment
+    expect (not leaf.starts.is_wide()) == (step == 0)
+    expect_same(leaf, items, 5)
+  }
+}
+
 // `search` corrects a wrong guess, so only this test and the next would show a poor one.
 test "the last start up to an offset is found across any number of wraps" (sizes: [u16]) {
   leaf = leaf_of(sizes.first_items(width - 2).map(size => Item { size, alignment: 1, value: 0 }))

@@ -201,6 +201,25 @@ internal inline fn Powers.remove<T: Owned>(edit self, slot: Slot, change: ProofO
   proof { same_peaks(change.before, change.after, slot) }
 }
 
+// Changes an item's power, when those after it have been noted as they'll be with the new one.
+internal inline fn Powers.realign<T: Owned>(
+  edit self,
+  slot: Slot,
+  power: Power,
+  is_stricter: Bool,
+  change: ProofOnly<Change<T>>,
+) {
+  proved require @is_swept(change) and change.added() == 0
+  proved require change.first == slot + 1 and change.keeps_first(slot)
+  proved require power == change.after[slot].power()
+  proved require is_stricter == (power > strictest_of(change.after[..slot]))
+
+  claim @describes(change.after)
+
+  @row[slot] = power
+  @peaks = (@peaks & ~(u64(1) << slot)) | (u64(Int(is_stricter)) << slot)
+}
+
 inline fn insert_in_row(edit row: [Power; width], slot: Slot, power: Power) {
   claim every k in 0..width {
     row[k] == if k < slot { (old row)[k] } else if k == slot { power } else { (old row)[k - 1] }

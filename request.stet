@@ -3,17 +3,17 @@
 
 import ./change { Change }
 import ./item { Item }
-import ./layout { inside_part, lies_at, with_inserted, with_resized }
+import ./layout { inside_part, lies_at, with_inserted, with_realigned, with_resized }
 import ./proofs/parts { Parts, differ_at, items_before, joined, one_more_part, one_part_changed }
-import ./stretch { Bytes }
+import ./stretch { Alignment, Bytes }
 
-pub type Request<T: Owned> = insert(Item<T>) | resize(Bytes) | remove
+pub type Request<T: Owned> = insert(Item<T>) | resize(Bytes) | realign(Alignment) | remove
 
 // Returns how many more items there are after the edit than before it.
 pub inline fn Request.added(self) -> Int {
   match self {
     :insert(_) => 1
-    :resize(_) => 0
+    :resize(_) | :realign(_) => 0
     :remove => -1
   }
 }
@@ -49,6 +49,11 @@ pub spec fn Request.change_to(self, items: [Item<T>], index: Size) -> Change<T> 
     :resize(size) => Change {
       before: items,
       after: with_resized(items, index, size),
+      first: index + 1,
+    }
+    :realign(alignment) => Change {
+      before: items,
+      after: with_realigned(items, index, alignment),
       first: index + 1,
     }
     :remove => Change {

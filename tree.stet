@@ -25,7 +25,7 @@ import ./proofs/parts {
 }
 import ./request { Request }
 import ./ripple { Move, Ripple }
-import ./stretch { Bytes, Power, Stretch }
+import ./stretch { Alignment, Bytes, Power, Stretch }
 import ./summary {
   Summary, one_is_strictest, same_shapes_have_one_summary, shape_is_exact, strictest_of,
   strictest_of_joined, summarizes, summary_is_exact,
@@ -320,6 +320,21 @@ internal fn Tree.resize(edit self, index: Size, size: Bytes) -> List<Move> {
 
   var removed: Item<T>? = none
   @change(index, :resize(size), edit removed)
+}
+
+// Returns the moves of the items after this one. The caller has to have checked that the items will
+// still fit in an Int.
+internal fn Tree.realign(edit self, index: Size, alignment: Alignment) -> List<Move> {
+  spec change = Request<T>.realign(alignment).change_to((old self).items(), index)
+
+  proved require @is_valid() and index < @count and fits(change.after)
+
+  claim @has_had(change, result)
+  claim Branch.slot_of.calls.size <= old @height
+  claim Directory.start_of.calls.size <= old @height * (result.size + 2)
+
+  var removed: Item<T>? = none
+  @change(index, :realign(alignment), edit removed)
 }
 
 // Makes an edit at an index. A removal leaves its item in `removed`.

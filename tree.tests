@@ -177,6 +177,24 @@ test "an edit enters few nodes, however the strict items are scattered" {
   expect edit_counting_nodes(edit tree, edits).any(moves => moves >= 4)
 }
 
+// Each item is made the strictest of all and then loosened, so every node above it changes its
+// peak.
+test "a change of alignment keeps the summaries exact, and enters few nodes" {
+  var rng = random.new(each(0..2)), tree = Tree<Int>.new()
+  for value in 0..50_000 {
+    power = (1 + rng.below(1 << 16)).trailing_zeros()
+    tree.push(Item { size: rng.below(20), alignment: 1 << power, value })
+  }
+
+  for index in [0, rng.below(tree.count), rng.below(tree.count), tree.count - 1] {
+    (was, end) = (tree.placement(index), tree.end)
+    _ = edit_counting_nodes(edit tree, [(index, :realign(1 << 20))])
+    expect tree.strictest() == 20 and tree.placement(index).offset % (1 << 20) == 0
+    _ = edit_counting_nodes(edit tree, [(index, :realign(was.alignment))])
+    expect tree.placement(index) == was and tree.end == end and checked_height(tree) == 4
+  }
+}
+
 // A push goes down the last nodes, and at each level reads no more than one branch's children.
 fn push_counting_nodes(edit tree: Tree<Int>, count: Size) {
   _ = List.filled_by(count, value => {
