@@ -5,7 +5,7 @@
 
 pub module
 
-part gaps, proofs/gaps
+part gaps, proofs/gaps, realign
 
 import ./batch { index_out_of_range, steps_of }
 import ./change { Change, follows_move, is_forward, is_inside_move }
@@ -14,13 +14,13 @@ import ./directory { Directory }
 import ./item as items { too_many_items }
 import ./layout {
   differ_in_value, end_before, end_of, end_of_one_more, is_placed, items_are_in_order, offset_of,
-  with_inserted, with_resized,
+  with_inserted, with_realigned, with_resized,
 }
 import ./plan { Plan }
 import ./proofs/edits { end_after_insert, end_after_resize, removal_fits }
 import ./revision { Revision }
 import ./ripple
-import ./stretch
+import ./stretch { Stretch, align, power_of }
 import ./summary { shape_is_exact }
 import ./tree { Branch, Tree }
 
@@ -335,6 +335,32 @@ pub fn Sequence.remove_with_gaps(edit self, index: Size) -> (Item<T>, Patch) {
 
   (item, moves) = @remove(index)
   (item, @patch(index, index, moves, proof_only(change)))
+}
+
+// Gives an item a new alignment, and returns the ranges that moved and the padding to clear.
+//
+// The item gets the least padding that the new alignment allows, so a stricter one can move it
+// forward, and a looser one back. If it moves, it's in the moves too, so there's nothing to write.
+pub fn Sequence.realign_with_gaps(edit self, index: Size, alignment: Alignment) -> Patch
+    fails TooLarge {
+  require index < @count()
+
+  spec after = with_realigned((old self).items(), index, alignment)
+  spec change = Change { before: (old self).items(), after, first: index }
+
+  claim if succeeds { identical(@items(), after) } else { identical(self, old self) }
+  claim fails == (end_of(after, 0) > Int.max_value())
+
+  was = @placement(index)
+  (start, power) = (was.offset - was.padding, power_of(alignment))
+  if not @has_ample_room(0, alignment) {
+    @check_room(index + 1, Stretch { size: was.size, power }.checked_end_from(start))
+  }
+
+  new_offset = align(start, power)
+  own = Move { index, count: 1, old_offset: was.offset, new_offset, size: was.size }
+  moves = with_own_move(own, @tree.realign(index, alignment))
+  @patch(index, index, moves, proof_only(change))
 }
 
 // Returns where the items would end after a batch, or fails if the batch would be refused. As in

@@ -47,6 +47,13 @@ fn File.remove(edit self, index: Size) -> Patch {
   patch
 }
 
+// Nothing is written, so the moves have to bring the item's bytes.
+fn File.realign(edit self, index: Size, alignment: Alignment) -> Patch {
+  patch = @layout.realign_with_gaps(index, alignment)
+  @follow(patch)
+  patch
+}
+
 // A resized item keeps its first bytes, and is filled up with copies of the first.
 fn File.edit_all(edit self, edits: List<Edit<List<u8>>>) -> Outcome<List<u8>> {
   outcome = @layout.edit_all(edits)
@@ -244,4 +251,74 @@ test "after any batches, the buffer is the one that's written afresh" (seed: u32
 
     expect file.buffer == written_afresh(file.layout, file.filler)
   }
+}
+
+test "a realigned item shares a move with the items that go equally far" {
+  var file = file_of([("AAA", 1), ("BB", 1), ("C", 1)])
+  patch = file.realign(1, 4)
+  expect moves_of(patch) == [(1, 2, 3, 4, 3)] and ranges_cleared(patch) == [(3, 1)]
+  expect file.text() == "AAA.BBC"
+}
+
+test "a realigned item moves alone if padding absorbs the change" {
+  var file = file_of([("A", 1), ("BB", 1), ("C", 8)])
+  expect file.text() == "ABB.....C"
+  patch = file.realign(1, 4)
+  expect moves_of(patch) == [(1, 1, 1, 4, 2)] and ranges_cleared(patch) == [(1, 3), (6, 2)]
+  expect file.text() == "A...BB..C"
+}
+
+test "a realigned item that goes forward is copied after the items that it pushes" {
+  var file = file_of([("A", 1), ("BB", 1), ("CC", 4), ("D", 8)])
+  expect file.text() == "ABB.CC..D"
+  patch = file.realign(1, 4)
+  expect moves_of(patch) == [(3, 1, 8, 16, 1), (2, 1, 4, 8, 2), (1, 1, 1, 4, 2)]
+  expect ranges_cleared(patch) == [(1, 3), (6, 2), (10, 6)]
+  expect file.text() == "A...BB..CC......D"
+}
+
+test "a later edit goes by a stricter alignment that moved nothing" {
+  var file = file_of([("AAAA", 1), ("BB", 1), ("C", 1)])
+  expect file.realign(1, 4) == Patch { moves: [], gaps: [] }
+  expect file.layout.placement(1).alignment == 4
+  expect moves_of(file.resize(0, "AAAAA")) == [(1, 2, 4, 8, 3)]
+  expect file.text() == "AAAAA...BBC"
+}
+
+test "a later batch goes by a looser alignment that moved nothing" {
+  var file = file_of([("AAAAAAAA", 1), ("BB", 8), ("C", 1)])
+  expect file.realign(1, 2) == Patch { moves: [], gaps: [] }
+  expect moves_of(file.edit_all([:resize(0, 9)]).patch) == [(1, 2, 8, 10, 3)]
+  expect file.text() == "AAAAAAAAA.BBC"
+}
+
+test "an empty item is moved by its new alignment" {
+  var file = file_of([("AAAAA", 1), ("", 1)])
+  patch = file.realign(1, 8)
+  expect moves_of(patch) == [(1, 1, 5, 8, 0)] and ranges_cleared(patch) == [(5, 3)]
+  expect file.text() == "AAAAA..."
+}
+
+// This is the open question in NOTES.md. BB is at a multiple of 2 already.
+test "a looser alignment takes an item back to the least padding" {
+  var file = file_of([("A", 1), ("BB", 8), ("C", 1)])
+  expect file.text() == "A.......BBC"
+  patch = file.realign(1, 2)
+  expect moves_of(patch) == [(1, 2, 8, 2, 3)] and ranges_cleared(patch) == [(1, 1)]
+  expect file.text() == "A.BBC"
+}
+
+test "a realigned item that goes back is copied first, and leaves none of its bytes behind" {
+  var file = file_of([("A", 1), ("BB", 8), ("CC", 4), ("D", 16)])
+  expect file.text() == "A.......BB..CC..D"
+  patch = file.realign(1, 1)
+  expect moves_of(patch) == [(1, 1, 8, 1, 2), (2, 1, 12, 4, 2)]
+  expect ranges_cleared(patch) == [(3, 1), (6, 10)]
+  expect file.text() == "ABB.CC..........D"
+}
+
+test "giving an item the alignment that it has moves nothing" {
+  var file = file_of([("A", 1), ("BB", 4), ("C", 8)])
+  expect file.realign(1, 4).moves == []
+  expect file.text() == "A...BB..C"
 }

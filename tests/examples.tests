@@ -1,4 +1,4 @@
-import aligned { Gap, Item, Move, Sequence, TooLarge }
+import aligned { Gap, Item, Move, Patch, Sequence, TooLarge }
 
 // Makes a sequence from sizes and alignments. Each item's value is its first index.
 fn sequence_of(shapes: [(Int, Int)]) -> Sequence<Int> {
@@ -122,6 +122,34 @@ test "a resize that doesn't fit changes nothing" {
   expect sequence.end() == Int.max_value()
 }
 
+test "an alignment that doesn't fit changes nothing, and a looser one is accepted" {
+  size = (1 << 62) + 1
+  var sequence = sequence_of([(size, 1), (1, 1)])
+  placements = [sequence.placement(0), sequence.placement(1)]
+  expect sequence.realign_with_gaps(1, 1 << 62) fails TooLarge {}
+  expect sequence.count() == 2
+  for index, at in placements {
+    expect sequence.placement(index) == at and sequence.value(index) == index
+  }
+
+  expect sequence.realign_with_gaps(1, 1 << 61) == Patch {
+    moves: [Move { index: 1, count: 1, old_offset: size, new_offset: 3 << 61, size: 1 }],
+    gaps: [Gap { offset: size, size: (1 << 61) - 1, next_index: 1 }],
+  }
+}
+
+test "a new alignment can push a later item to the largest Int, and no further" {
+  excess = each(0, 1)
+  var sequence = sequence_of([(1, 1), (1, 1), (Int.max_value() - 5 + excess, 1)])
+  if excess > 0 {
+    expect sequence.realign_with_gaps(1, 4) fails TooLarge {}
+    expect offsets(sequence) == [0, 1, 2] and sequence.placement(1).alignment == 1
+  } else {
+    _ = sequence.realign_with_gaps(1, 4)
+    expect sequence.end() == Int.max_value()
+  }
+}
+
 test "a value is edited in place" {
   var names = Sequence<Text>.new()
   for n in 0..100 {
@@ -146,6 +174,7 @@ unique type Ticket { number: Int }
 test "a value needn't be one that can be copied" {
   var tickets = Sequence<Ticket>.new()
   _ = tickets.insert(0, Item { size: 1, alignment: 1, value: Ticket { number: 7 } })
+  _ = tickets.realign_with_gaps(0, 8)
   (item, _) = tickets.remove(0)
   expect item.value.number == 7 and tickets.count() == 0
 }
