@@ -40,7 +40,9 @@ test "each_in visits just the items that it's asked for" {
 
 // The value has to be one that no item has yet.
 fn random_edit(edit rng: random.Rng, count: Size, value: Int) -> Edit {
-  if count == 0 or rng.below(2) == 0 {
+  if count > 0 and rng.below(5) == 0 {
+    :realign(rng.below(count), 1 << rng.below(8))
+  } else if count == 0 or rng.below(2) == 0 {
     :insert(rng.below(count + 1), random_item(edit rng, value))
   } else if rng.below(2) == 0 {
     :remove(rng.below(count))
@@ -52,7 +54,7 @@ fn random_edit(edit rng: random.Rng, count: Size, value: Int) -> Edit {
 test "edits to a long sequence give the model's moves" {
   var rng = random.new(each(4, 5))
   var (sequence, model) = random_layout(edit rng, each(0, 300, 3000))
-  for step in 0..200 {
+  for step in 0..250 {
     edit_both(edit sequence, edit model, random_edit(edit rng, sequence.count(), -1 - step))
   }
 
@@ -74,13 +76,14 @@ test "a sequence is emptied from the front, from the back or at random" {
 test "a long sequence stays exact when it's close to the largest Int" {
   var rng = random.new(each(0..8))
   var (sequence, model) = random_layout(edit rng, 600)
-  for step in 0..300 {
+  for step in 0..375 {
     index = rng.below(sequence.count())
     room = Int.max_value() - sequence.end()
-    change: Edit = match rng.below(4) {
+    change: Edit = match rng.below(5) {
       0 => :insert(index, Item { size: room >> rng.below(3), alignment: 1, value: -1 - step })
       1 => :insert(index, Item { size: 1, alignment: 1 << rng.below(63), value: -1 - step })
       2 => :resize(index, sequence.placement(index).size + room)
+      3 => :realign(index, 1 << rng.below(63))
       else => :remove(index)
     }
 
@@ -93,7 +96,7 @@ test "a long sequence stays exact when it's close to the largest Int" {
 type Power = Int where 0 <= it <= 62
 
 // Sizes and alignments go up to the largest, so that many of these edits don't fit.
-type Step = insert(u8, Bytes, Power) | resize(u8, Bytes) | remove(u8)
+type Step = insert(u8, Bytes, Power) | resize(u8, Bytes) | realign(u8, Power) | remove(u8)
 
 test "any edits leave the model's layout, and one that's refused changes nothing" (steps: [Step]) {
   var sequence = Sequence<Int>.new(), model = Model {}
@@ -106,6 +109,7 @@ test "any edits leave the model's layout, and one that's refused changes nothing
       }
       _ if count == 0 => continue
       :resize(pick, size) => :resize(Int(pick) % count, size)
+      :realign(pick, power) => :realign(Int(pick) % count, 1 << power)
       :remove(pick) => :remove(Int(pick) % count)
     }
 
@@ -114,11 +118,31 @@ test "any edits leave the model's layout, and one that's refused changes nothing
   }
 }
 
+test "every change of alignment among four small items gives the model's answers" {
+  sizes = each([1, 1, 1, 1], [3, 0, 2, 1], [0, 5, 0, 0], [5, 2, 4, 3])
+  for powers in 0..256 {
+    var sequence = Sequence<Int>.new(), model = Model {}
+    for value, size in sizes {
+      item = Item { size, alignment: 1 << ((powers >> (2 * value)) & 3), value }
+      sequence.push(item)
+      model.items.push(item)
+    }
+
+    for index in 0..4 {
+      for power in 0..5 {
+        var changed = copy sequence, expected = copy model
+        edit_both(edit changed, edit expected, :realign(index, 1 << power))
+        expected.expect_same_layout(changed)
+      }
+    }
+  }
+}
+
 // Each cell of the buffer holds the value of the item that was written there. Only an item's new
 // cells are written, so all the rest have to be kept by the moves.
 test "copying the moves in the order given loses nothing" {
   var rng = random.new(each(0..20)), sequence = Sequence<Int>.new(), buffer = List<Int>()
-  for value in 1..=500 {
+  for value in 1..=625 {
     change = random_edit(edit rng, sequence.count(), value)
     kept = if change is :resize(index, size) {
       min(size, sequence.placement(index).size)
@@ -164,10 +188,12 @@ test "any mix of sizes and alignments gives the model's answers" (seed: u32) {
   }
 
   (place, inserts_in_4) = (rng.below(1800), rng.below(5))
-  for step in 0..60 {
+  for step in 0..75 {
     index = min(place + rng.below(20), sequence.count() - 1)
     item = mix.item(edit rng, -1 - step)
-    change: Edit = if rng.below(4) == 0 {
+    change: Edit = if rng.below(5) == 0 {
+      :realign(index, item.alignment)
+    } else if rng.below(4) == 0 {
       :resize(index, item.size)
     } else if rng.below(4) < inserts_in_4 {
       :insert(index, item)

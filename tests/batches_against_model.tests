@@ -1,7 +1,7 @@
 import aligned { Bytes, Edit, Item, Sequence }
 import random
 import ./batch_model { batch_both }
-import ./model { Model }
+import ./model { Model, edit_both }
 
 fn layout_of(items: [Item<Int>]) -> (Sequence<Int>, Model) {
   var sequence = Sequence<Int>.new()
@@ -55,6 +55,24 @@ test "batches on a short sequence give the model's answers" (seed: u32) {
 test "batches on a long sequence give the model's answers" {
   var rng = random.new(each(0..20))
   try_batches(edit rng, count: 2000, batches: 10)
+}
+
+test "batches go by the alignments that items have been given since they were added" {
+  var rng = random.new(each(0..10)), mix = Mix.random(edit rng)
+  var (sequence, model) = layout_of(List.filled_by(2000, _ => mix.item(edit rng)))
+  for _ in 0..5 {
+    for _ in 0..5 {
+      edit_both(
+        edit sequence,
+        edit model,
+        :realign(rng.below(sequence.count()), 1 << rng.below(16)),
+      )
+    }
+
+    batch_both(edit sequence, edit model, mix.batch(edit rng, model.items))
+  }
+
+  model.expect_same_layout(sequence)
 }
 
 test "every batch of three edits on three items gives the model's answers" {

@@ -147,10 +147,12 @@ test "nothing past the end is cleared, and padding in a buffer's new bytes is" {
 test "after any edits, the buffer is the one that's written afresh" (seed: u32) {
   var rng = random.new(seed), file = file_of([], filler: u8(rng.below(256)))
   (size_limit, power_limit) = (1 + rng.below(1 << rng.below(9)), 1 + rng.below(9))
-  for _ in 0..100 {
+  for _ in 0..125 {
     count = file.layout.count()
     bytes = List.filled_by(rng.below(size_limit), _ => u8(rng.below(256)))
-    if rng.below(60) >= count {
+    if count > 0 and rng.below(5) == 0 {
+      _ = file.realign(rng.below(count), 1 << rng.below(power_limit))
+    } else if rng.below(60) >= count {
       _ = file.insert(rng.below(count + 1), bytes, 1 << rng.below(power_limit))
     } else if rng.below(2) == 0 {
       _ = file.resize(rng.below(count), bytes)

@@ -1,4 +1,6 @@
 import aligned { Gap, Item, Move, Patch, Sequence, TooLarge }
+import sim
+import tasks
 
 // Makes a sequence from sizes and alignments. Each item's value is its first index.
 fn sequence_of(shapes: [(Int, Int)]) -> Sequence<Int> {
@@ -148,6 +150,15 @@ test "a new alignment can push a later item to the largest Int, and no further" 
     _ = sequence.realign_with_gaps(1, 4)
     expect sequence.end() == Int.max_value()
   }
+}
+
+test "realigning panics on an index that's out of range, or an alignment that isn't a power of two" {
+  sim.allow_panics(1)
+  (index, alignment) = each((2, 4), (-1, 4), (1, 0), (1, 6), (1, Int.min_value()))
+  expect tasks.isolated(() => {
+    var sequence = sequence_of([(1, 1), (1, 1)])
+    _ = sequence.realign_with_gaps(index, alignment)
+  }) fails tasks.StopReport { .. }
 }
 
 test "a value is edited in place" {

@@ -1,7 +1,7 @@
 // The spec, done the slow way: a list whose items are laid out one by one. It calls none of the
 // package's code, and works in i128 so that it can describe a layout that's too large.
 
-import aligned { Bytes, Found, Gap, Item, Move, Patch, Placement, Sequence, TooLarge }
+import aligned { Alignment, Bytes, Found, Gap, Item, Move, Patch, Placement, Sequence, TooLarge }
 
 pub data Model { items: List<Item<Int>> = [] }
 
@@ -86,13 +86,18 @@ pub fn Model.expect_same_layout(self, sequence: Sequence<Int>) {
   expect sequence.find(-1) == :outside and sequence.find(sequence.end()) == :outside
 }
 
-pub type Edit = insert(Size, Item<Int>) | resize(Size, Bytes) | remove(Size)
+pub type Edit =
+  | insert(Size, Item<Int>)
+  | resize(Size, Bytes)
+  | realign(Size, Alignment)
+  | remove(Size)
 
 pub fn Model.after(self, change: Edit) -> Model {
   var items = copy @items
   match change {
     :insert(index, item) => items.insert(index, item)
     :resize(index, size) => items[index].size = size
+    :realign(index, alignment) => items[index].alignment = alignment
     :remove(index) => _ = items.remove(index)
   }
 
@@ -103,6 +108,7 @@ pub fn apply(edit sequence: Sequence<Int>, change: Edit) -> List<Move> {
   match change {
     :insert(index, item) => sequence.insert(index, item)
     :resize(index, size) => sequence.resize(index, size)
+    :realign(index, alignment) => sequence.realign_with_gaps(index, alignment).moves
     :remove(index) => {
       at = sequence.placement(index)
       expected = Item { size: at.size, alignment: at.alignment, value: sequence.value(index) }
@@ -117,6 +123,7 @@ fn apply_with_gaps(edit sequence: Sequence<Int>, change: Edit) -> Patch {
   match change {
     :insert(index, item) => sequence.insert_with_gaps(index, item)
     :resize(index, size) => sequence.resize_with_gaps(index, size)
+    :realign(index, alignment) => sequence.realign_with_gaps(index, alignment)
     :remove(index) => {
       value = copy sequence.value(index)
       (item, patch) = sequence.remove_with_gaps(index)
@@ -150,7 +157,7 @@ fn expect_right_gaps(before: Model, after: Model, change: Edit, patch: Patch) {
     }
 
     is_beside_edit = match change {
-      :insert(index, _) | :resize(index, _) => index <= at.index <= index + 1
+      :insert(index, _) | :resize(index, _) | :realign(index, _) => index <= at.index <= index + 1
       :remove(index) => at.index == index
     }
 
