@@ -41,6 +41,10 @@ fn time_operations(count: Size) {
     sequence.edit_all(edits).patch.moves.size
   })
 
+  time("realign with gaps", calls, () => {
+    sequence.realign_with_gaps(rng.below(count), random_item(edit rng).alignment).moves.size
+  })
+
   time("empty by removals", count, () => sequence.remove(rng.below(sequence.count())).1.size)
 }
 

@@ -69,6 +69,25 @@ fn million_words() -> Sequence<Int> {
   sequence
 }
 
+// If it visited the items that move, this would take 10^11 steps and time out.
+test "a change of alignment that moves a million items is quick" {
+  set_time_limit(120s)
+  var words = million_words()
+  move = Move { index: 1, count: 999_999, old_offset: 4, new_offset: 256, size: 3_999_996 }
+  for _ in 0..50_000 {
+    expect words.realign_with_gaps(1, 256)
+      == Patch { moves: [move], gaps: [Gap { offset: 4, size: 252, next_index: 1 }] }
+
+    expect words.end() == 4_000_252
+    expect words.realign_with_gaps(1, 4)
+      == Patch { moves: [Move { ..move, old_offset: 256, new_offset: 4 }], gaps: [] }
+
+    // With an alignment this large, it has to work out whether the later items would fit.
+    expect words.realign_with_gaps(1, 1 << 62).moves.size == 1
+    expect words.realign_with_gaps(1, 4).moves.size == 1
+  }
+}
+
 test "a batch among a million items only reports what has moved in the end" {
   set_time_limit(120s)
   words = million_words()
