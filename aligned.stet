@@ -5,22 +5,24 @@
 
 pub module
 
-part gaps, proofs/gaps, realign
+part gaps, proofs/gaps, proofs/realign, realign
 
 import ./batch { index_out_of_range, steps_of }
-import ./change { Change, follows_move, is_forward, is_inside_move }
+import ./change {
+  Change, adjoin, are_in_copying_order, follows_move, is_forward, is_inside_move, is_reported,
+}
 import ./commit { commit }
 import ./directory { Directory }
-import ./item as items { too_many_items }
+import ./item as items { stricter_is_larger, too_many_items }
 import ./layout {
-  differ_in_value, end_before, end_of, end_of_one_more, is_placed, items_are_in_order, offset_of,
-  with_inserted, with_realigned, with_resized,
+  differ_in_value, end_before, end_of, end_of_one_more, ends_are_in_order, is_placed,
+  items_are_in_order, offset_of, with_inserted, with_realigned, with_resized,
 }
 import ./plan { Plan }
-import ./proofs/edits { end_after_insert, end_after_resize, removal_fits }
+import ./proofs/edits { end_after_insert, end_after_realign, end_after_resize, removal_fits }
 import ./revision { Revision }
 import ./ripple
-import ./stretch { Stretch, align, power_of }
+import ./stretch { Stretch, align, power_of, realigning_is_rounded }
 import ./summary { shape_is_exact }
 import ./tree { Branch, Tree }
 
@@ -350,16 +352,21 @@ pub fn Sequence.realign_with_gaps(edit self, index: Size, alignment: Alignment) 
 
   claim if succeeds { identical(@items(), after) } else { identical(self, old self) }
   claim fails == (end_of(after, 0) > Int.max_value())
-
-  was = @placement(index)
-  (start, power) = (was.offset - was.padding, power_of(alignment))
-  if not @has_ample_room(0, alignment) {
-    @check_room(index + 1, Stretch { size: was.size, power }.checked_end_from(start))
+  claim if succeeds {
+    change.has_moves(result.moves) and change.needs_each(result.moves)
   }
 
-  new_offset = align(start, power)
-  own = Move { index, count: 1, old_offset: was.offset, new_offset, size: was.size }
-  moves = with_own_move(own, @tree.realign(index, alignment))
+  claim if succeeds {
+    change.leaves_first(index) and result.has_gaps_for(change, index)
+  }
+
+  claim never panics except ["deep recursion"]
+  claim terminates
+  claim if succeeds {
+    Directory.start_of.calls.size <= @starts_for(result, old self)
+  }
+
+  moves = @realign(index, alignment)
   @patch(index, index, moves, proof_only(change))
 }
 

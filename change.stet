@@ -8,7 +8,8 @@ import ./ripple { Move }
 import ./stretch { Word, aligned, shift_is_rounded, shift_passes }
 
 // The items before and after an edit. `first` is the new index of the first item that follows the
-// edited one, and every other index here is a new one too.
+// edited one, and every other index here is a new one too. A realigned item can move as those do,
+// so the change that a caller sees has that item as its first.
 pub spec data Change<T: Owned> { before: List<Item<T>>, after: List<Item<T>>, first: Int }
 
 // The items from `first` on are the ones that were there before.
@@ -20,6 +21,19 @@ pub spec fn Change.is_valid(self) -> Bool {
   0 <= @first <= @after.size
     and 0 <= @old_index(@first)
     and identical(@after[@first..], @before[@old_index(@first)..])
+}
+
+// The items from `first` on have the sizes that they had, and only that one may have been
+// realigned.
+pub spec fn Change.keeps_shapes(self) -> Bool {
+  opaque
+
+  claim if result { 0 <= @first <= @after.size and 0 <= @old_index(@first) }
+
+  0 <= @first <= @after.size and 0 <= @old_index(@first) and every index in @first..@after.size {
+    @after[index].size == @before[@old_index(index)].size
+      and (index == @first or @after[index].alignment == @before[@old_index(index)].alignment)
+  }
 }
 
 pub spec fn Change.added(self) -> Int { @after.size - @before.size }
@@ -53,7 +67,7 @@ pub spec fn Change.keeps_padding(self, index: Int) -> Bool {
 
 // Whether the moves are all true, leave out no item that moved, and come in copying order.
 pub spec fn Change.has_moves(self, moves: [Move]) -> Bool {
-  @is_valid()
+  @keeps_shapes()
     and (every move in moves { @has_move(move) })
     and (every index in @first..@after.size { @shift(index) == 0 or is_reported(index, moves) })
     and are_in_copying_order(moves)
@@ -90,7 +104,13 @@ pub spec fn Change.needs_each(self, moves: [Move]) -> Bool {
 pub spec fn Change.divides(self, earlier: Move, later: Move) -> Bool {
   earlier.new_offset - earlier.old_offset != later.new_offset - later.old_offset
     and earlier.index < later.index < @after.size
-    and @after[earlier.index].alignment < @after[later.index].alignment
+    and @alignment(earlier.index) < @alignment(later.index)
+}
+
+// Returns an item's alignment, or the looser of its two if the edit has changed it.
+pub spec fn Change.alignment(self, index: Int) -> Int {
+  if not (0 <= index < @after.size and 0 <= @old_index(index)) { return 0 }
+  min(@after[index].alignment, @before[@old_index(index)].alignment)
 }
 
 pub spec fn is_reported(index: Int, moves: [Move]) -> Bool {

@@ -418,12 +418,18 @@ simd fn Leaf.realign(
   simd512.enable()
   shape = Stretch { size: @shape(slot).size, power: power_of(alignment) }
   (before, old_through) = (@before(slot), @before(slot + 1))
+  proof next_item_fits(change.after, slot, before)
   through = before.then(shape)
+  proof one_more_item(change.after, slot, before, through)
   @starts.make_room_for(shape, @items)
   @settle(slot + 1, old_through, through, first, start, edit ripple, change)
   @powers.realign(slot, shape.power, through.power > before.power, change)
+  proof same_ends(change.before, change.after, slot)
+  proof change.has_same_items(slot)
   @starts.find_wraps<T>(proof_only(change.after))
+  proof unfold are_values_of(@values, @items)
   @items = proof_only(change.after)
+  proof unfold are_values_of(@values, @items)
 }
 
 // Takes each item's summary and its value. The leaf has room for all the values that it can ever

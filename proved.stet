@@ -323,14 +323,15 @@ spec fn is_filled(buffer: [u8], from: Int, to: Int, filler: u8) -> Bool {
   every offset in from..to { 0 <= offset < buffer.size and buffer[offset] == filler }
 }
 
-// An edit has at most one move for each different alignment, however many items move.
+// An edit has at most one move for each different alignment, however many items move. A realigned
+// item counts with the looser of its two.
 pub proof fn moves_are_few(change: Change<Int>, moves: [Move]) {
   require change.has_moves(moves), change.needs_each(moves)
 
   claim moves.size <= 63
   claim every j in 0..moves.size {
     every i in 0..j {
-      change.after[moves[i].index].alignment != change.after[moves[j].index].alignment
+      change.alignment(moves[i].index) != change.alignment(moves[j].index)
     }
   } by {
     alignments_rise(change, moves, i, j)

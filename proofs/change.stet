@@ -73,6 +73,57 @@ pub proof fn Change.moves_are_complete(self, moves: [Move], end: Int, ordered: [
   require ordered == if moves.size > 1 and is_forward(moves[0]) { moves.reversed() } else { moves }
 
   claim @has_moves(ordered) and @needs_each(ordered)
+
+  @same_items_keep_shapes()
+}
+
+proof fn Change.same_items_keep_shapes(self) {
+  require @is_valid()
+
+  claim @keeps_shapes()
+
+  unfold @is_valid()
+  unfold @keeps_shapes()
+}
+
+pub proof fn Change.end_moves_with_item(self, index: Int) {
+  require @keeps_shapes(), @first <= index < @after.size
+
+  claim @after[index].size == @before[@old_index(index)].size
+  claim end_before(@after, index + 1) == offset_of(@after, index) + @after[index].size
+  claim @drift(index + 1) == @shift(index)
+
+  unfold @keeps_shapes()
+  end_of_one_more(@after, index, 0)
+  end_of_one_more(@before, @old_index(index), 0)
+}
+
+// Once an item stays, so do all the rest. So any moves begin at the edit, and go the way it pushes.
+pub proof fn Change.moves_begin_at_edit(self, moves: [Move]) {
+  spec nearest = if is_forward(moves[0]) { moves.size - 1 } else { 0 }
+
+  require @is_possible(), @has_moves(moves), moves.size > 0
+
+  claim moves[nearest].index == @first and @drift(@first) != 0
+  claim every move in moves { is_forward(move) == (@drift(@first) > 0) }
+
+  unfold @has_move(moves[nearest])
+  @ends_of(@first)
+  @ends_fit(@first + 1)
+  shift_is_rounded(
+    end_before(@before, @old_index(@first)),
+    end_before(@after, @first),
+    @after[@first].power(),
+  )
+  if @shift(@first) == 0 { @carries(@first + 1, @after.size, 0) }
+  prove @shift(@first) != 0
+  prove every i in 0..moves.size { moves[nearest].index <= moves[i].index } by {
+    if i != nearest {
+      @moves_keep_their_order(moves, min(i, nearest), max(i, nearest))
+    }
+  }
+
+  prove moves[nearest].index == @first
 }
 
 pub proof fn Change.shift_is_a_multiple(self, index: Int) {
@@ -129,6 +180,10 @@ pub proof fn Change.only_seams_change(self, moves: [Move], index: Int) {
   require @has_moves(moves), @first < index < @after.size
 
   claim @keeps_padding(index) or follows_move(index, moves)
+
+  unfold @keeps_shapes()
+  @end_moves_with_item(index - 1)
+  prove if @shift(index - 1) == 0 { @shift(index) == 0 }
 }
 
 pub proof fn Change.seam_is_not_inside(self, moves: [Move], index: Int) {

@@ -4,10 +4,10 @@ import ../change { Change }
 import ../item { Item }
 import ../layout {
   end_of, end_of_joined, end_of_one_more, fits, later_start_ends_later, offset_of,
-  shift_passes_through, with_inserted, with_resized,
+  shift_passes_through, with_inserted, with_realigned, with_resized,
 }
 import ../request { Request }
-import ../stretch { Bytes }
+import ../stretch { Alignment, Bytes, Stretch, aligned, power_of }
 import ../summary { shape_is_exact }
 
 pub proof fn end_after_insert<T: Owned>(items: [Item<T>], index: Size, item: Item<T>) {
@@ -45,6 +45,40 @@ pub proof fn end_after_resize<T: Owned>(items: [Item<T>], index: Size, size: Byt
     end_of(items[..index + 1], 0),
     offset_of(items, index) + size,
   )
+}
+
+pub proof fn end_after_realign<T: Owned>(items: [Item<T>], index: Size, alignment: Alignment) {
+  spec change = Change {
+    before: items,
+    after: with_realigned(items, index, alignment),
+    first: index,
+  }
+
+  spec (start, power) = (end_of(items[..index], 0), power_of(alignment))
+  spec end = aligned(start, power) + items[index].size
+
+  require index < items.size, fits(items)
+
+  claim identical(
+    Change { ..change, first: index + 1 },
+    Request<T>.realign(alignment).change_to(items, index),
+  )
+  claim change.keeps_shapes() and change.keeps_first(index) and change.leaves_first(index)
+  claim offset_of(change.after, index) == aligned(start, power)
+  claim end == Stretch { size: items[index].size, power }.exact_end(start)
+  claim end_of(change.after, 0) == end_of(items[index + 1..], end)
+  claim end_of(change.after, 0) <= end_of(items, 0) + (1 << 62)
+
+  unfold change.keeps_shapes()
+  prove change.after[index].power() == power
+  prove identical(change.after[..index], items[..index])
+  prove identical(change.after[index + 1..], items[index + 1..])
+  shape_is_exact(Stretch { size: items[index].size, power }, start)
+  end_of_one_more(items, index, 0)
+  end_of_one_more(change.after, index, 0)
+  end_splits(items, index + 1)
+  end_splits(change.after, index + 1)
+  growth_is_limited(items[index + 1..], end_of(items[..index + 1], 0), end)
 }
 
 pub proof fn removal_fits<T: Owned>(items: [Item<T>], index: Size) {

@@ -16,7 +16,7 @@ pub proof fn no_move_overwrites_a_later_one(change: Change<Int>, moves: [Move], 
 // Copying a move never overwrites the new place of an item that isn't its own, or the padding
 // before it. That covers the items that stayed, and those that were already copied.
 pub proof fn no_move_lands_on_another_item(change: Change<Int>, move: Move, index: Int) {
-  require change.is_valid(), change.has_move(move)
+  require change.keeps_shapes(), change.has_move(move)
   require 0 <= index < change.after.size, not is_reported(index, [move])
 
   claim are_apart(
@@ -106,11 +106,12 @@ proof fn move_holds_item(change: Change<Int>, moves: [Move], i: Int, index: Int)
 proof fn move_is_in_buffer(change: Change<Int>, move: Move) {
   spec end = move.index + move.count
 
-  require change.is_valid(), change.has_move(move)
+  require change.keeps_shapes(), change.has_move(move)
 
   claim move.new_offset + move.size <= end_of(change.after, 0)
   claim move.old_offset + move.size <= end_of(change.before, 0)
 
+  change.end_moves_with_item(end - 1)
   ends_are_in_order(change.after, 0, end, 0)
   ends_are_in_order(change.before, 0, change.old_index(end), 0)
 }
@@ -154,9 +155,14 @@ proof fn every_item_arrives(change: Change<Int>, moves: [Move], index: Int) {
   claim place_of(change, moves, moves.size, index) == offset_of(change.after, index)
 }
 
+spec fn looser_power(change: Change<Int>, index: Int) -> Int {
+  if not (0 <= index < change.after.size and 0 <= change.old_index(index)) { return 0 }
+  min(change.after[index].power(), change.before[change.old_index(index)].power())
+}
+
 proof fn alignments_rise(change: Change<Int>, moves: [Move], i: Int, j: Int) {
-  spec a = change.after[moves[i].index].power()
-  spec b = change.after[moves[j].index].power()
+  spec a = looser_power(change, moves[i].index)
+  spec b = looser_power(change, moves[j].index)
 
   require change.has_moves(moves), change.needs_each(moves), 0 <= i <= j < moves.size
   decreases j
@@ -205,7 +211,7 @@ proof fn kept_padding_is_clean(
 ) {
   spec (start, offset) = (end_before(change.after, index), offset_of(change.after, index))
 
-  require change.is_valid(),
+  require change.keeps_shapes(),
     0 <= index < change.after.size,
     from <= min(change.first, change.before.size)
   require change.keeps_padding(index)
@@ -216,7 +222,7 @@ proof fn kept_padding_is_clean(
 
   claim is_filled(buffer, start, offset, filler)
 
-  if index > change.first { change.ends_of(index - 1) }
+  if index > change.first { change.end_moves_with_item(index - 1) }
   old_index = if index < from { index } else { change.old_index(index) }
   prove is_filled(
     was,

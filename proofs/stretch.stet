@@ -175,6 +175,32 @@ pub proof fn shift_is_rounded(old_end: Bytes, new_end: Bytes, power: Power) {
   zeros_are_a_multiple(shift, power)
 }
 
+// The offsets that two alignments give an item are both multiples of the looser one.
+pub proof fn realigning_is_rounded(start: Bytes, was: Power, now: Power) {
+  spec (old_offset, new_offset) = (aligned(start, was), aligned(start, now))
+
+  require old_offset <= Int.max_value(), new_offset <= Int.max_value()
+
+  claim min(was, now) <= (new_offset - old_offset).trailing_zeros()
+
+  looser_moves_nothing(start, min(was, now), was)
+  looser_moves_nothing(start, min(was, now), now)
+  shift_is_rounded(old_offset, new_offset, min(was, now))
+}
+
+proof fn looser_moves_nothing(start: Bytes, looser: Power, stricter: Power) {
+  spec offset = aligned(start, stricter)
+
+  require looser <= stricter
+
+  claim aligned(offset, looser) == offset
+
+  unfold aligned(start, stricter)
+  unfold aligned(offset, looser)
+  multiple_of_looser(offset, 1 << Int(looser), 1 << Int(stricter))
+  next_is_least(offset, 1 << Int(looser), offset)
+}
+
 // A stretch's slack is the latest start from which it ends where it would from 0.
 pub proof fn slack_is_absorbed(stretch: Stretch) {
   require stretch.is_valid()
