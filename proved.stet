@@ -204,6 +204,44 @@ pub fn remove_and_patch(
   apply(edit buffer, patch, layout.end(), filler, proof_only(change), proof_only(index))
 }
 
+// After a change of alignment and just `apply`, every item has all its old bytes, whatever the
+// padding held. The contents are the same as before, and nothing is written.
+pub fn realign_and_patch(
+  edit layout: Sequence<Int>,
+  edit buffer: List<u8>,
+  contents: ProofOnly<List<List<u8>>>,
+  filler: u8,
+  index: Size,
+  alignment: Alignment,
+) fails TooLarge {
+  spec before = (old layout).items()
+
+  require index < layout.count(), buffer.size >= layout.end()
+
+  claim if succeeds {
+    every other, kept in before {
+      have_same_bytes(
+        buffer,
+        offset_of(layout.items(), other),
+        old buffer,
+        offset_of(before, other),
+        kept.size,
+      )
+    }
+  }
+
+  claim if succeeds and is_written(old buffer, before, contents, filler) {
+    is_written(buffer, layout.items(), contents, filler) and buffer.size == layout.end()
+  }
+
+  patch = layout.realign_with_gaps(index, alignment)
+  spec change = Change { before, after: layout.items(), first: index }
+  prove every other in 0..index { end_before(change.after, other) == end_before(before, other) }
+  apply(edit buffer, patch, layout.end(), filler, proof_only(change), proof_only(index))
+  proof items_are_in_buffer(before)
+  proof items_are_in_buffer(change.after)
+}
+
 // This is `apply` in README.md. The padding before the items in `0..from` is as it was.
 fn apply(
   edit buffer: List<u8>,
