@@ -1,5 +1,5 @@
 # aligned
-An editable sequence of sized items with alignment requirements, for file builders and graphics buffers. Items are laid out in order from offset 0, each after the least padding that its alignment allows. You can insert, resize and remove items, ask for any item's offset, and find what lies at an offset, all in logarithmic time. Each edit, or each batch of edits, can tell you the ranges that moved and the padding to clear. The bytes themselves stay with you.
+An editable sequence of sized items with alignment requirements, for file builders and graphics buffers. Items are laid out in order from offset 0, each after the least padding that its alignment allows. You can insert, resize, realign and remove items, ask for any item's offset, and find what lies at an offset, all in logarithmic time. Each edit, or each batch of edits, can tell you the ranges that moved and the padding to clear. The bytes themselves stay with you.
 
 Add it to a project with `stet add PATH_TO_THIS_FOLDER local/aligned`, and then:
 
@@ -44,10 +44,19 @@ fn main() {
     :padding(gap) => Console.print("7 is in {gap.size} bytes of padding")  // 2 bytes
     :outside => Console.print("7 is past the end")
   }
+
+  // With a new alignment, the index is in the moves itself, so there's nothing to write.
+  stricter = layout.realign_with_gaps(1, 16)
+  apply(edit buffer, stricter, layout.end())
+  Console.print(buffer.utf8_lossy())  // HHHHHH..........IIIIIIII........VVVV
+
+  looser = layout.realign_with_gaps(1, 2)
+  apply(edit buffer, looser, layout.end())
+  Console.print(buffer.utf8_lossy())  // HHHHHHIIIIIIII..VVVV
 }
 ```
 
-An insert takes the same three steps: edit, apply and write. A removal has nothing to write. demo/main.stet is a small file builder that does all three edits. Run it with `stet run demo/main.stet`.
+An insert takes the same three steps: edit, apply and write. A removal has nothing to write. demo/main.stet is a small file builder that inserts, resizes and removes. Run it with `stet run demo/main.stet`.
 
 | Call | What it does |
 |-|-|
@@ -56,6 +65,7 @@ An insert takes the same three steps: edit, apply and write. A removal has nothi
 | `resize_with_gaps(index, size)` | Changes an item's size, and returns a `Patch`. |
 | `remove_with_gaps(index)` | Returns the item that it took out, and a `Patch`. |
 | `insert`, `resize`, `remove` | Make the same edits, and return just the moves in place of a `Patch`. They're faster, but copying only the moves can leave old bytes in padding, even those of an item that you removed. |
+| `realign_with_gaps(index, alignment)` | Changes an item's alignment, and returns a `Patch`. See Changing an alignment, below. |
 | `edit_all(edits)` | Makes a batch of edits as one, and returns an `Outcome`. See Batches, below. |
 | `end_after(edits)` | Returns where the items would end after a batch, and changes nothing. |
 | `count()`, `end()` | Return the number of items, and where the last one ends. |
@@ -68,14 +78,23 @@ An insert takes the same three steps: edit, apply and write. A removal has nothi
 An alignment is any power of two, and a size is 0 or more. Any other, or an index that's out of range, is the caller's mistake and panics, so check numbers from outside with `Alignment.of(n)` and `Bytes.of(n)`. An edit fails with `TooLarge` if the items would end past the largest Int. A refused `push` or `insert`, with gaps or without, doesn't give its item back.
 
 ## Moves
-A `Move` says that `count` items, starting at `index`, went from `old_offset` to `new_offset`. They take `size` bytes, with the padding between them. The index is from after the edit, and the edited item is never in a move.
+A `Move` says that `count` items, starting at `index`, went from `old_offset` to `new_offset`. They take `size` bytes, with the padding between them. The index is from after the edit, and an item that you insert or resize is never in that edit's moves.
 
-The moves come in the order in which it's safe to copy them within one buffer, so moves toward the end come last first. Write the edited item's bytes after them. An edit has at most one move for each different alignment among the items, however many items move.
+The moves come in the order in which it's safe to copy them within one buffer, so moves toward the end come last first. Write an inserted or resized item's bytes after them. An edit has at most one move for each different alignment among the items, however many items move. A realigned item counts with the looser of its old and new alignments.
 
 ## Gaps
 A `Gap` is all the padding before the item at `next_index`, just as `find` describes it. A patch lists every gap that could hold anything but filler once you've copied the moves, if all padding held filler before. That's so for any filler, and whatever the buffer's new bytes held when it grew. Clear the gaps after you copy the moves, since a move's bytes may still be in one until then.
 
 The gaps are at their offsets after the edit, in order, and none is empty. One may be clean already, but each borders on the edited item, the removed item's place or a move, and none is inside a move. So an edit with k moves has at most k + 2, and it takes one lookup to find each. Bytes past the new end are yours to drop. A push has no patch, because its item's `placement` gives its padding.
+
+## Changing an alignment
+`realign_with_gaps(index, alignment)` gives an item a new alignment, which its placement shows and later edits and batches go by. It keeps its index, size and value. A batch can't make this edit.
+
+The item gets the least padding that its new alignment allows, as every item does.
+- With a stricter alignment, it stays if it's at a multiple already. Otherwise it goes forward to the next one, and pushes later items along.
+- With a looser alignment, **it goes back if it now needs less padding**, and later items may follow it. So apply the patch in this case too.
+
+If the item moves, it's in the moves with all its bytes, and shares a move with the items after it that moved equally far. So `apply` is all that your buffer needs, and there's nothing to write.
 
 ## Batches
 Each single edit may shift all that follows it. A batch copies each byte at most once, straight to where it ends up, and happens wholly or not at all. `apply` and `write` are the same as above.
@@ -160,27 +179,28 @@ bench/main.stet measured these times for a call at a random position, with about
 | 1,000,000 | 30 ns | 70 ns | 165 ns |
 | 10,000,000 | 130 ns | 240 ns | 400 ns |
 
-With its gaps, a resize took between 1.3 and 1.9 times as long. In a batch of 100, it took between 1.5 and 3.5 times as long.
+With its gaps, a resize took between 1.3 and 1.9 times as long. In a batch of 100, it took between 1.5 and 3.5 times as long. A change of alignment took no longer than a resize with its gaps.
 
 bench/load.stet pushes a million items, makes five million mixed calls and visits every item ten times. That took 0.75 s and peaked at 15.4 MB, which is about 15 bytes for an item with an Int for its value. A long sequence mostly waits for memory, so when other programs were crowding the processor's cache, the load took up to 1.2 s and the table's larger times were about twice as long.
 
 Items of 64 KB or more, counting their alignment, take about 9 more bytes each, as do their neighbors, and are somewhat slower. bench/unusual.stet times those, tiny sequences and other odd cases.
 
 ## What's proved
-These are claims in aligned.stet, about the code that callers run, after any series of edits. layout.stet and change.stet define their terms, and proofs/ has the lemmas.
+These are claims in aligned.stet and its parts, about the code that callers run, after any series of edits. layout.stet and change.stet define their terms, and proofs/ has the lemmas.
 - **Offsets.** `offset`, `placement` and `end` agree with laying the items out one by one with the least padding, and `count` and `value` with the list of items.
 - **Finding.** `find` returns an item exactly when the offset is one of that item's bytes. Otherwise it returns the padding that the offset is in, or says truly that it's outside.
-- **Edits.** `push`, `insert`, `resize` and `remove` change the list of items in just the way that was asked. They fail exactly when the result wouldn't fit in an Int, and then change nothing. `edit_value` changes nothing but the one value.
-- **Moves.** An edit's moves name every other item whose offset changed, with its true distance, and no item that stayed. They're in copying order, and neighbors that moved equally far share one.
-- **Gaps.** An edit `_with_gaps` has the same claims about its items, its failure and its moves. Its gaps are whole, in order and not empty. Each borders on the edit or on a move and isn't inside one, and there are at most k + 2. gaps.stet defines those terms.
+- **Edits.** `push`, `insert`, `resize`, `remove` and `realign_with_gaps` change the list of items in just the way that was asked. They fail exactly when the result wouldn't fit in an Int, and then change nothing. `edit_value` changes nothing but the one value.
+- **Moves.** An edit's moves name every other item whose offset changed, and a realigned item if its own did, each with its true distance, and no item that stayed. They're in copying order, and neighbors that moved equally far share one.
+- **Gaps.** Every edit `_with_gaps` has those claims about its items, its failure and its moves. Its gaps are whole, in order and not empty. Each borders on the edit or on a move and isn't inside one, and there are at most k + 2. gaps.stet defines those terms.
 - **Time.** The tree has at most log2(n) levels, or one if it's tiny. A lookup goes through at most one branch at each level. An edit goes down the tree at most three times, and with k moves it asks where a child starts at most k + 3 times for each level. Finding its gaps asks at most k + 2 more times for each level.
 - **No panics.** A valid lookup or edit ends, and doesn't panic or overflow.
 
 proved.stet makes a caller's calls, and proves what follows for the caller:
 - **No old byte is left.** Start with a buffer that has every item's bytes, and any one filler byte in all of its padding. After an edit with gaps, and the `apply` and `write` shown above, it's byte for byte what you'd get by writing every item afresh into that filler. That holds whatever the buffer has grown with.
+- **A realigned item needs no writing.** After `realign_with_gaps` and just `apply`, every item has all its old bytes at its new offset, the realigned one too. From the kind of buffer above, the result is again the one that's written afresh.
 - **Only padding is cleared.** No byte of a listed gap is an item's, or past the end.
 - **No byte is lost.** After a plain insert, resize or removal, and just the loop that copies the moves, the buffer has every other item's bytes at its new offset. A resized item keeps as many of its bytes as it has room for.
-- **Moves are few.** No two of an edit's moves begin at items of the same alignment, so there are at most 63.
+- **Moves are few.** No two of an edit's moves begin at items of the same alignment, so there are at most 63. A realigned item counts with the looser of its two.
 
 For batches, revision.stet says item by item what a batch does, and outcome.stet what its answer has to be. The last two of these are in proved_batch.stet.
 - **All or nothing.** `edit_all` leaves just the items that the rules under Batches give. It fails exactly when those wouldn't fit, and then changes nothing. `end_after` gives the same end, or the same refusal.
@@ -207,6 +227,7 @@ callbacks.stet has the rules for closures, which the tree has to prove at each c
 - Apart from its own path, an edit enters at most one node at each level for each of its moves, and for the item that absorbs it. A push, a short visit and an edit of a value only enter the nodes on their way. tree.tests counts them.
 - `find`'s first guess within a leaf is right from the leaf's strictest item on. Before that item, it may have to step through the leaf.
 - An edit that moves half a million items is quick, and so is finding the gaps of one that moves a million.
+- A change of alignment that moves a million items is quick. One with an index that's out of range, or an alignment that isn't a power of two, panics.
 - A batch that moves a million items is quick, and so are asking about it, sorting 200,000 edits, and finding new indexes after 100,000.
 - A batch's edits of the tree enter no node to look for moves that a later edit would undo. tree.tests counts them.
 

@@ -24,7 +24,9 @@ try_example() {
 
 try_example 1 "HHH.IIIIIIII....VVVV
 HHHHHH..IIIIIIIIVVVV
-7 is in 2 bytes of padding"
+7 is in 2 bytes of padding
+HHHHHH..........IIIIIIII........VVVV
+HHHHHHIIIIIIII..VVVV"
 
 try_example 2 "AAAAABB.CCC.DD
 AA..CCC.NNNNNN..DD
