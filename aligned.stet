@@ -13,7 +13,7 @@ import ./change {
 }
 import ./commit { commit }
 import ./directory { Directory }
-import ./item as items { stricter_is_larger, too_many_items }
+import ./item as items { too_many_items }
 import ./layout {
   differ_in_value, end_before, end_of, end_of_one_more, ends_are_in_order, is_placed,
   items_are_in_order, offset_of, with_inserted, with_realigned, with_resized,

@@ -427,9 +427,7 @@ simd fn Leaf.realign(
   proof same_ends(change.before, change.after, slot)
   proof change.has_same_items(slot)
   @starts.find_wraps<T>(proof_only(change.after))
-  proof unfold are_values_of(@values, @items)
   @items = proof_only(change.after)
-  proof unfold are_values_of(@values, @items)
 }
 
 // Takes each item's summary and its value. The leaf has room for all the values that it can ever

@@ -217,14 +217,11 @@ internal inline fn Powers.realign<T: Owned>(
   claim @describes(change.after)
 
   proof unfold @is_swept(change)
-  proof bit_is_replaced(@peaks, slot, is_stricter)
   @row[slot] = power
   @peaks = (@peaks & ~(u64(1) << slot)) | (u64(Int(is_stricter)) << slot)
   proof {
     same_peaks(change.before, change.after, slot)
     same_powers(change)
-    unfold is_peak(change.after, slot)
-    unfold @describes(change.after)
   }
 }
 

@@ -236,7 +236,6 @@ pub fn realign_and_patch(
 
   patch = layout.realign_with_gaps(index, alignment)
   spec change = Change { before, after: layout.items(), first: index }
-  prove every other in 0..index { end_before(change.after, other) == end_before(before, other) }
   apply(edit buffer, patch, layout.end(), filler, proof_only(change), proof_only(index))
   proof items_are_in_buffer(before)
   proof items_are_in_buffer(change.after)

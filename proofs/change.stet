@@ -81,9 +81,6 @@ proof fn Change.same_items_keep_shapes(self) {
   require @is_valid()
 
   claim @keeps_shapes()
-
-  unfold @is_valid()
-  unfold @keeps_shapes()
 }
 
 pub proof fn Change.end_moves_with_item(self, index: Int) {
@@ -92,10 +89,6 @@ pub proof fn Change.end_moves_with_item(self, index: Int) {
   claim @after[index].size == @before[@old_index(index)].size
   claim end_before(@after, index + 1) == offset_of(@after, index) + @after[index].size
   claim @drift(index + 1) == @shift(index)
-
-  unfold @keeps_shapes()
-  end_of_one_more(@after, index, 0)
-  end_of_one_more(@before, @old_index(index), 0)
 }
 
 // Once an item stays, so do all the rest. So any moves begin at the edit, and go the way it pushes.
@@ -117,13 +110,6 @@ pub proof fn Change.moves_begin_at_edit(self, moves: [Move]) {
   )
   if @shift(@first) == 0 { @carries(@first + 1, @after.size, 0) }
   prove @shift(@first) != 0
-  prove every i in 0..moves.size { moves[nearest].index <= moves[i].index } by {
-    if i != nearest {
-      @moves_keep_their_order(moves, min(i, nearest), max(i, nearest))
-    }
-  }
-
-  prove moves[nearest].index == @first
 }
 
 pub proof fn Change.shift_is_a_multiple(self, index: Int) {
@@ -181,7 +167,6 @@ pub proof fn Change.only_seams_change(self, moves: [Move], index: Int) {
 
   claim @keeps_padding(index) or follows_move(index, moves)
 
-  unfold @keeps_shapes()
   @end_moves_with_item(index - 1)
   prove if @shift(index - 1) == 0 { @shift(index) == 0 }
 }

@@ -69,15 +69,10 @@ pub proof fn end_after_realign<T: Owned>(items: [Item<T>], index: Size, alignmen
   claim end_of(change.after, 0) == end_of(items[index + 1..], end)
   claim end_of(change.after, 0) <= end_of(items, 0) + (1 << 62)
 
-  unfold change.keeps_shapes()
   prove change.after[index].power() == power
   prove identical(change.after[..index], items[..index])
-  prove identical(change.after[index + 1..], items[index + 1..])
-  shape_is_exact(Stretch { size: items[index].size, power }, start)
-  end_of_one_more(items, index, 0)
   end_of_one_more(change.after, index, 0)
   end_splits(items, index + 1)
-  end_splits(change.after, index + 1)
   growth_is_limited(items[index + 1..], end_of(items[..index + 1], 0), end)
 }
 

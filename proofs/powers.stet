@@ -258,10 +258,3 @@ proof fn bit_is_inserted(word: u64, slot: Slot, bit: Bool) {
       == if k < slot { has_bit(word, k) } else if k == slot { bit } else { has_bit(word, k - 1) }
   } by bits
 }
-
-proof fn bit_is_replaced(word: u64, slot: Slot, bit: Bool) {
-  claim every k in 0..width {
-    has_bit((word & ~(u64(1) <<% slot)) | (u64(Int(bit)) <<% slot), k)
-      == if k == slot { bit } else { has_bit(word, k) }
-  } by bits
-}

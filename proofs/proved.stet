@@ -111,7 +111,6 @@ proof fn move_is_in_buffer(change: Change<Int>, move: Move) {
   claim move.new_offset + move.size <= end_of(change.after, 0)
   claim move.old_offset + move.size <= end_of(change.before, 0)
 
-  change.end_moves_with_item(end - 1)
   ends_are_in_order(change.after, 0, end, 0)
   ends_are_in_order(change.before, 0, change.old_index(end), 0)
 }

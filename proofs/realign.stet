@@ -33,7 +33,6 @@ proof fn own_shift<T: Owned>(own: Move, change: Change<T>) {
   claim min(was.power(), now.power()) <= shift.trailing_zeros()
   claim if shift != 0 { change.has_move(own) }
 
-  end_of_one_more(change.before, own.index, 0)
   end_of_one_more(change.after, own.index, 0)
   realigning_is_rounded(end_before(change.after, own.index), was.power(), now.power())
 }
@@ -54,18 +53,12 @@ proof fn own_move_divides<T: Owned>(own: Move, change: Change<T>, later: Move) {
   if change.after[later.index].power() <= shift.trailing_zeros() {
     rest.carries(later.index, later.index + 1, shift)
   }
-
-  stricter_is_larger(change.before[own.index], change.after[later.index])
-  stricter_is_larger(change.after[own.index], change.after[later.index])
 }
 
 proof fn moves_are_still_true<T: Owned>(change: Change<T>, moves: [Move]) {
   require rest_of(change).has_moves(moves)
 
-  claim every move in moves { change.has_move(move) } by {
-    unfold rest_of(change).has_move(move)
-    unfold change.has_move(move)
-  }
+  claim every move in moves { change.has_move(move) }
 }
 
 proof fn nothing_moves<T: Owned>(own: Move, change: Change<T>, moves: [Move]) {
@@ -74,7 +67,6 @@ proof fn nothing_moves<T: Owned>(own: Move, change: Change<T>, moves: [Move]) {
 
   claim moves.size == 0 and change.has_moves(moves)
 
-  own_shift(own, change)
   if moves.size > 0 { rest_of(change).moves_begin_at_edit(moves) }
 }
 
@@ -104,8 +96,6 @@ proof fn own_move_is_apart<T: Owned>(own: Move, change: Change<T>, moves: [Move]
   prove is_reported(own.index, all)
   prove every index in own.index + 1..change.after.size {
     change.shift(index) == 0 or is_reported(index, all)
-  } by {
-    prove rest_of(change).shift(index) == change.shift(index)
   }
 
   prove are_in_copying_order(all)
@@ -129,7 +119,7 @@ proof fn own_move_is_shared<T: Owned>(own: Move, change: Change<T>, moves: [Move
   moves_are_still_true(change, moves)
   rest_of(change).moves_begin_at_edit(moves)
   unfold change.has_move(moves[nearest])
-  prove change.has_move(both) by { unfold change.has_move(both) }
+  prove change.has_move(both)
   if moves.size > 1 {
     second = moves[if shift > 0 { nearest - 1 } else { 1 }]
     prove adjoin(moves[nearest], second) and rest_of(change).divides(moves[nearest], second)

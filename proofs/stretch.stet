@@ -183,6 +183,7 @@ pub proof fn realigning_is_rounded(start: Bytes, was: Power, now: Power) {
 
   claim min(was, now) <= (new_offset - old_offset).trailing_zeros()
 
+  // Either may be the stricter one.
   looser_moves_nothing(start, min(was, now), was)
   looser_moves_nothing(start, min(was, now), now)
   shift_is_rounded(old_offset, new_offset, min(was, now))
@@ -195,10 +196,7 @@ proof fn looser_moves_nothing(start: Bytes, looser: Power, stricter: Power) {
 
   claim aligned(offset, looser) == offset
 
-  unfold aligned(start, stricter)
-  unfold aligned(offset, looser)
   multiple_of_looser(offset, 1 << Int(looser), 1 << Int(stricter))
-  next_is_least(offset, 1 << Int(looser), offset)
 }
 
 // A stretch's slack is the latest start from which it ends where it would from 0.
