@@ -186,41 +186,44 @@ bench/load.stet pushes a million items, makes five million mixed calls and visit
 Items of 64 KB or more, counting their alignment, take about 9 more bytes each, as do their neighbors, and are somewhat slower. bench/unusual.stet times those, tiny sequences and other odd cases.
 
 ## What's proved
-These are claims in aligned.stet and its parts, about the code that callers run, after any series of edits. layout.stet and change.stet define their terms, and proofs/ has the lemmas.
-- **Offsets.** `offset`, `placement` and `end` agree with laying the items out one by one with the least padding, and `count` and `value` with the list of items.
+These hold for the code that callers run, after any series of edits, within the limits in the next section. Below, n is the number of items, k the number of moves and e the number of edits in a batch.
+
+Lookups and single edits, whose claims are in aligned.stet:
+- **Offsets.** `offset`, `placement` and `end` agree with laying the items out one by one with the least padding. `count` and `value` agree with the list of items.
 - **Finding.** `find` returns an item exactly when the offset is one of that item's bytes. Otherwise it returns the padding that the offset is in, or says truly that it's outside.
-- **Edits.** `push`, `insert`, `resize`, `remove` and `realign_with_gaps` change the list of items in just the way that was asked. They fail exactly when the result wouldn't fit in an Int, and then change nothing. `edit_value` changes nothing but the one value.
-- **Moves.** An edit's moves name every other item whose offset changed, and a realigned item if its own did, each with its true distance, and no item that stayed. They're in copying order, and neighbors that moved equally far share one.
-- **Gaps.** Every edit `_with_gaps` has those claims about its items, its failure and its moves. Its gaps are whole, in order and not empty. Each borders on the edit or on a move and isn't inside one, and there are at most k + 2. gaps.stet defines those terms.
-- **Time.** The tree has at most log2(n) levels, or one if it's tiny. A lookup goes through at most one branch at each level. An edit goes down the tree at most three times, and with k moves it asks where a child starts at most k + 3 times for each level. Finding its gaps asks at most k + 2 more times for each level.
+- **Edits.** A push, an insert, a resize, a removal or a change of alignment does just what was asked to the list of items. It's refused exactly when the items would end past the largest Int, and then changes nothing. `edit_value` changes nothing but the one value.
+- **Moves.** An edit's moves name every item whose offset changed, with its true distance, and no item that stayed. They're in copying order, and neighbors that moved equally far share one.
+- **Gaps.** Each listed gap is all the padding before one item, and isn't empty. It borders on the edit or on a move, and isn't inside a move. They're in order, and there are at most k + 2.
+- **Steps.** The tree has at most log2(n) levels, or one if it's tiny. A lookup goes down it once. An edit goes down it at most three times, apart from finding its moves and gaps. An accepted edit works out at most k + 3 offsets at each level, and k + 2 more for its gaps.
 - **No panics.** A valid lookup or edit ends, and doesn't panic or overflow.
 
-proved.stet makes a caller's calls, and proves what follows for the caller:
-- **No old byte is left.** Start with a buffer that has every item's bytes, and any one filler byte in all of its padding. After an edit with gaps, and the `apply` and `write` shown above, it's byte for byte what you'd get by writing every item afresh into that filler. That holds whatever the buffer has grown with.
-- **A realigned item needs no writing.** After `realign_with_gaps` and just `apply`, every item has all its old bytes at its new offset, the realigned one too. From the kind of buffer above, the result is again the one that's written afresh.
+Your buffer, in proved.stet. A *clean* buffer is, byte for byte, what you'd get by writing every item afresh into one filler byte.
+- **No old byte is left.** After an edit with gaps, and the `apply` and `write` shown above, a clean buffer is clean again. It doesn't matter what its new bytes held when it grew.
+- **A realigned item needs no writing.** After `realign_with_gaps` and just `apply`, every item has all its old bytes at its new offset, and a clean buffer is clean again.
 - **Only padding is cleared.** No byte of a listed gap is an item's, or past the end.
-- **No byte is lost.** After a plain insert, resize or removal, and just the loop that copies the moves, the buffer has every other item's bytes at its new offset. A resized item keeps as many of its bytes as it has room for.
-- **Moves are few.** No two of an edit's moves begin at items of the same alignment, so there are at most 63. A realigned item counts with the looser of its two.
+- **No byte is lost.** After you copy the moves of a plain `insert`, `resize` or `remove`, every other item has its bytes at its new offset. A resized item keeps as many of its bytes as it has room for.
+- **Moves are few.** No two of an edit's moves begin at items of the same alignment, so there are at most 63. A realigned item counts with the looser of its old and new alignments.
 
-For batches, revision.stet says item by item what a batch does, and outcome.stet what its answer has to be. The last two of these are in proved_batch.stet.
-- **All or nothing.** `edit_all` leaves just the items that the rules under Batches give. It fails exactly when those wouldn't fit, and then changes nothing. `end_after` gives the same end, or the same refusal.
-- **A batch's answer.** Its moves, gaps, items to write, removed items and new indexes are just as the table under Batches says.
-- **A batch's time.** With e edits and k moves, making a batch or asking about it searches the tree for a stricter item at most k + 2e + 2 times, and looks up at most 2k + 7e + 4 placements. Making it also edits the tree at most 2e times. Each of those enters at most two branches at each level. For a refused batch, k counts the moves that it would have had.
-- **No panics in a batch.** A batch ends, and doesn't panic or overflow unless an index is out of range. With such an index, it neither succeeds nor fails.
-- **No old byte is left by a batch.** From the same kind of buffer as above, `apply` and writing the listed items give, byte for byte, what you'd get by writing every item afresh.
+Batches, in aligned.stet, batch.stet and proved_batch.stet:
+- **All or nothing.** `edit_all` leaves just the items that the rules under Batches give. It's refused exactly when those wouldn't fit, and then changes nothing. `end_after` gives the same end, or the same refusal.
+- **A batch's answer.** Its moves, gaps, items to write, removed items and new indexes are the ones that the table under Batches describes.
+- **A batch's steps.** Making a batch, or asking about it, takes at most 3k + 9e + 6 lookups in the tree. Making it also edits the tree at most 2e times. Each of those goes down the tree at most twice. For a refused batch, k counts the moves that it would have had.
+- **No panics in a batch.** A batch panics if an index is out of range. Otherwise it ends, and doesn't panic or overflow.
+- **No old byte is left by a batch.** After `apply` and writing the listed items, a clean buffer is clean again.
 - **No byte is lost by a batch.** After `apply`, every surviving item has as many of its old bytes as it has room for, at its new offset.
 
-callbacks.stet has the rules for closures, which the tree has to prove at each call of one. proved.stet shows that the tree is given the caller's range or index.
+Closures, in callbacks.stet and proved.stet. These two rules are proved of the tree inside a sequence, and so is that it gets your range or index. That it gets your closure unchanged, and that nothing else calls the closure, is only tested.
 - **Visits.** `each` and `each_in` visit each item in the range once and in order, with its true placement and its value, unless a visit fails.
 - **Changing a value.** `edit_value` calls the closure once, with the item's value, and what it leaves there is kept.
 
+The claims' terms are defined in layout.stet, change.stet, gaps.stet, revision.stet and outcome.stet, and proofs/ has the lemmas.
+
 ## Where the proofs stop
-- They're checked for values that are Ints, and for the closures that this repository uses. The tree never looks inside a value. To have a claim proved for your own type, put a claim on a function of yours that makes the call.
-- The claims that a call doesn't panic leave out running out of memory, having more than 2^56 items, and running out of stack in an edit, a batch or a visit, which recurses once for each level. For `each`, `each_in` and `edit_value`, ending without a panic is proved for closures that do next to nothing.
-- The claims about time count calls of the helpers that pick a child or say where it starts. They don't see a walk that avoids those helpers, or the work within one node, which has at most 64 entries. Nothing is proved about the time of `push`, `each`, `each_in` or `edit_value`, of sorting a batch, or of `new_index`.
-- proved.stet and proved_batch.stet have their own copies of the examples' `apply` and `write`. The examples themselves are only tested, by test/readme.sh.
-- The rules in callbacks.stet only see calls that are made through it.
-- An index, a size and an alignment from the caller are checked at run time. Many guards inside the package also stay in a build, though they're proved never to fail. So a program that says `must not panic` can't use the package. One that says `must only panic explicitly` can, if it tests each index against `count()` first.
+- The proofs are checked for values that are Ints, and for the closures that this repository uses. The tree never looks inside a value. To have a claim proved for your own type, put a claim on a function of yours that makes the call.
+- Logarithmic time as a whole is only tested. The proofs count just the steps named above, and wouldn't notice other slow work. Nothing is proved about the time of `push`, `each`, `each_in`, `edit_value` or `new_index`, or of sorting a batch.
+- "No panics" leaves out running out of memory or stack, and having more than 2^56 items. An edit, a batch or a visit recurses once for each level of the tree. For `each`, `each_in` and `edit_value`, it's only proved with closures that do next to nothing.
+- The rules about your buffer are proved of copies of `apply` and `write`, in proved.stet and proved_batch.stet. The examples above are only tested, by test/readme.sh.
+- Your indexes, sizes and alignments are checked at run time, and a build keeps many of the package's own checks, though they're proved never to fail. So a program that says `must not panic` can't use the package. One that says `must only panic explicitly` can, if it tests each index against `count()` first.
 
 ## What's only tested
 - Nodes stay at least a quarter full, apart from the root, the last leaf and the last branch at each depth, and pushes fill them. The proof only needs two entries in each.
