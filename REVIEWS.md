@@ -19,3 +19,16 @@ All of it was in optimized builds of programs that import the package.
 
 ### What's called proved
 README.md said more than the claims do about closures. In a scratch copy, I made `each_in` skip empty items and `edit_value` call its closure twice, and `stet prove` still passed. The tests caught both, and the committed code has neither slip. README.md now says which part is only tested.
+
+## 2027-01-09, of e3d398c
+**I found no bug.** I looked where the review above didn't, and have nothing to add to its list for the owner.
+
+### What I tried
+- **Other kinds of build.** A million random edits and batches matched a plain model, with the same output from a release, a plain build, `--dev`, `--min`, `--no-avx512`, JavaScript and Wasm. Half of the runs also patched a real buffer, with junk in its new bytes. Builds for aarch64 and riscv64 compiled, but I couldn't run them. This machine can't build for macOS or Windows.
+- **The largest Int,** in all of those but the release. Of 120,000 edits and batches around that limit, 31,540 were refused, and about a fifth left the end exactly on it. Refusals, offsets and moves matched a model in 128 bits.
+- **Growing and emptying.** In 18 million more edits, sequences grew to 200 or 120,000 items and were emptied, twice each, from the front, the back, the middle or at random. They matched the model. So did sequences of 60,000 on a stack of 128 KB.
+- **Values with a cleanup.** Each of 187,370 was cleaned up exactly once, through removals, `edit_value`, batches that removed an item twice, and refused batches. Values of 256 KB, sequences nested 10,000 deep, and copies edited in four tasks all worked.
+- **Closures.** Among 4,000 items, `each_in` was right for every range of up to 130, and `each` stopped at a failure at every index. The compiler refuses a visit that edits the sequence, and an `edit_value` closure that reads it.
+- **Time that isn't proved.** With a million items, `edit_value`, short visits, empty batches, use as a queue, and inserting a value from the same sequence each took under 0.5 µs. A batch of a million inserts took 0.4 to 0.7 s in each of eight orders, including all at one index. bench/load.stet took 0.7 s, as README.md says, and 20 s as JavaScript.
+- **Memory over a long life.** A million items peaked at under 19 MB through 30 million replacements. Fifty such sequences, each cut to 10 items in turn and kept, peaked at 16 MB in all.
+- **README.md's advice on claims.** Claims of my own about resizing and realigning in a sequence of records were proved, in a program that says `must only panic explicitly`. `stet release` of the package passed too.
