@@ -1,23 +1,12 @@
 # Notes
 
-## Open questions
-- **May an item move back when its alignment is lowered?** The ticket "Change an item's alignment" says that an item that's already at a multiple of its new alignment "has no need to move". SPEC.md and rule 1 below ask for the least padding. They clash when a lower alignment needs less padding than the item has. I kept rule 1: in `A.......BBC`, lowering BB from 8 to 2 gives `A.BBC`, and the moves say so. If the item should stay, rule 1 has to change, since offsets would then depend on earlier edits.
-
 ## Rules that must always hold
-1. Every item is where I'd put it by laying the items out one by one from offset 0, with the least padding that its alignment allows.
-2. An offset is attributed to an item exactly when it's one of that item's bytes, and never when it's in padding.
-3. An edit reports every item that moved, with its old and new offsets, and no item that stayed. So the moves stop where padding has absorbed the change.
-4. If I copy the moves within my buffer in the order given, I lose no byte of another item.
-5. An edit that's refused changes nothing, and no offset ever wraps around.
-6. A lookup takes logarithmic time, whatever edits came before, and an edit takes no longer for moving many items.
-7. If I copy the moves, clear the listed padding and write the edited item, my buffer is, byte for byte, the one that I'd get by writing every item afresh into filler.
-8. Nothing that I'm told to clear is an item's byte, or past the end.
-9. Learning what to clear takes logarithmic time for the edit and for each of its moves, however many items moved.
-10. If I copy a batch's moves in order, clear its gaps and write its items, my buffer is, byte for byte, the one that I'd get by writing every item afresh into filler.
-11. A batch happens wholly or not at all, and its end or its refusal is just what I was told beforehand.
-12. A batch, or asking about one, takes logarithmic time for each edit and each move, however many items there are or move.
-13. If I change an item's alignment, copy the moves and clear the gaps, the item has all its old bytes, and I have nothing to write.
-14. Changing an alignment takes logarithmic time for the edit and for each of its moves, however many items move.
+1. **Offsets.** Every item is where I'd put it by laying the items out one by one from offset 0, with the least padding that its alignment allows. That's so even if a looser alignment takes it back.
+2. **Finding.** An offset is attributed to an item exactly when it's one of that item's bytes, and never when it's in padding.
+3. **Moves.** An edit reports every item that moved, with its old and new offsets, and no item that stayed. So the moves stop where padding has absorbed the change.
+4. **My buffer.** If I copy the moves of an edit or a batch in the order given, I lose no byte of another item, and a realigned item keeps all its own. If I then clear the listed gaps and write the inserted and resized items, my buffer is, byte for byte, the one that I'd get by writing every item afresh into filler. Nothing that I'm told to clear is an item's byte, or past the end.
+5. **Refusals.** An edit or a batch happens wholly or not at all, and no offset ever wraps around. A batch's end, or its refusal, is just what I was told beforehand.
+6. **Time.** A lookup takes logarithmic time, whatever edits came before. An edit, its gaps, a batch and a question about a batch take logarithmic time for each edit and each move, however many items there are or move.
 
 ## Other rules
 - Items are named by index, as in a list. There are no handles that outlast an insert or a removal.

@@ -301,7 +301,6 @@ test "an empty item is moved by its new alignment" {
   expect file.text() == "AAAAA..."
 }
 
-// This is the open question in NOTES.md. BB is at a multiple of 2 already.
 test "a looser alignment takes an item back to the least padding" {
   var file = file_of([("A", 1), ("BB", 8), ("C", 1)])
   expect file.text() == "A.......BBC"
