@@ -1,33 +1,19 @@
 import aligned { Bytes, Item, Placement, Sequence }
 import random
-import ./model { Edit, Model, apply, edit_both }
+import ./helpers { Mix, Power, with_model }
+import ./model { Edit, apply, edit_both }
 
-// Strict alignments are rare, as in a real file, so that a change can travel a long way.
-fn random_item(edit rng: random.Rng, value: Int) -> Item<Int> {
-  alignment = 1 << (1 + rng.below(1 << 12)).trailing_zeros()
-  Item { size: rng.below(20), alignment, value }
-}
-
-fn random_layout(edit rng: random.Rng, count: Size) -> (Sequence<Int>, Model) {
-  var sequence = Sequence<Int>.new(), model = Model {}
-  for value in 0..count {
-    item = random_item(edit rng, value)
-    sequence.push(item)
-    model.items.push(item)
-  }
-
-  (sequence, model)
-}
+const usual = Mix { size_limit: 20, power_limit: 12 }
 
 test "a long sequence is laid out as the model's is" {
   var rng = random.new(each(1, 2))
-  (sequence, model) = random_layout(edit rng, 5000)
+  (sequence, model) = with_model(usual.numbered_items(edit rng, 5000))
   model.expect_same_layout(sequence)
 }
 
 test "each_in visits just the items that it's asked for" {
   var rng = random.new(3)
-  (sequence, model) = random_layout(edit rng, 600)
+  (sequence, model) = with_model(usual.numbered_items(edit rng, 600))
   all = model.placements().map(placement => (placement, model.items[placement.index].value))
   for index in 0..=600 {
     for count in [0, rng.below(601 - index), 600 - index] {
@@ -43,7 +29,7 @@ fn random_edit(edit rng: random.Rng, count: Size, value: Int) -> Edit {
   if count > 0 and rng.below(5) == 0 {
     :realign(rng.below(count), 1 << rng.below(8))
   } else if count == 0 or rng.below(2) == 0 {
-    :insert(rng.below(count + 1), random_item(edit rng, value))
+    :insert(rng.below(count + 1), usual.item(edit rng, value))
   } else if rng.below(2) == 0 {
     :remove(rng.below(count))
   } else {
@@ -53,7 +39,7 @@ fn random_edit(edit rng: random.Rng, count: Size, value: Int) -> Edit {
 
 test "edits to a long sequence give the model's moves" {
   var rng = random.new(each(4, 5))
-  var (sequence, model) = random_layout(edit rng, each(0, 300, 3000))
+  var (sequence, model) = with_model(usual.numbered_items(edit rng, each(0, 300, 3000)))
   for step in 0..250 {
     edit_both(edit sequence, edit model, random_edit(edit rng, sequence.count(), -1 - step))
   }
@@ -63,7 +49,7 @@ test "edits to a long sequence give the model's moves" {
 
 test "a sequence is emptied from the front, from the back or at random" {
   var rng = random.new(6)
-  var (sequence, model) = random_layout(edit rng, 1500)
+  var (sequence, model) = with_model(usual.numbered_items(edit rng, 1500))
   side = each("front", "back", "any")
   for last in reverse 0..1500 {
     index = if side == "front" { 0 } else if side == "back" { last } else { rng.below(last + 1) }
@@ -75,7 +61,7 @@ test "a sequence is emptied from the front, from the back or at random" {
 // The short generated sequences below have one leaf, so they never join large summaries.
 test "a long sequence stays exact when it's close to the largest Int" {
   var rng = random.new(each(0..8))
-  var (sequence, model) = random_layout(edit rng, 600)
+  var (sequence, model) = with_model(usual.numbered_items(edit rng, 600))
   for step in 0..375 {
     index = rng.below(sequence.count())
     room = Int.max_value() - sequence.end()
@@ -93,13 +79,11 @@ test "a long sequence stays exact when it's close to the largest Int" {
   model.expect_same_layout(sequence)
 }
 
-type Power = Int where 0 <= it <= 62
-
 // Sizes and alignments go up to the largest, so that many of these edits don't fit.
 type Step = insert(u8, Bytes, Power) | resize(u8, Bytes) | realign(u8, Power) | remove(u8)
 
 test "any edits leave the model's layout, and one that's refused changes nothing" (steps: [Step]) {
-  var sequence = Sequence<Int>.new(), model = Model {}
+  var (sequence, model) = with_model([])
   for value, step in steps {
     count = sequence.count()
     change: Edit = match step {
@@ -121,12 +105,11 @@ test "any edits leave the model's layout, and one that's refused changes nothing
 test "every change of alignment among four small items gives the model's answers" {
   sizes = each([1, 1, 1, 1], [3, 0, 2, 1], [0, 5, 0, 0], [5, 2, 4, 3])
   for powers in 0..256 {
-    var sequence = Sequence<Int>.new(), model = Model {}
-    for value, size in sizes {
-      item = Item { size, alignment: 1 << ((powers >> (2 * value)) & 3), value }
-      sequence.push(item)
-      model.items.push(item)
-    }
+    (sequence, model) = with_model(List.filled_by(4, value => Item {
+      size: sizes[value],
+      alignment: 1 << ((powers >> (2 * value)) & 3),
+      value,
+    }))
 
     for index in 0..4 {
       for power in 0..5 {
@@ -167,26 +150,18 @@ test "copying the moves in the order given loses nothing" {
   }
 }
 
-// Most items are within the limits, and one in `rarity` may be far larger or stricter.
-data Mix { size_bits: Int, power_limit: Int, rarity: Int }
-
-fn Mix.item(self, edit rng: random.Rng, value: Int) -> Item<Int> {
-  size_bits = if rng.below(@rarity) == 0 { rng.below(41) } else { @size_bits }
-  power_limit = if rng.below(@rarity) == 0 { 41 } else { @power_limit }
-  Item { size: rng.below(1 << size_bits), alignment: 1 << rng.below(power_limit), value }
-}
-
 // 1,800 items take two levels of branches. The edits are close together, so that leaves fill up,
 // run low and change their strictest item.
 test "any mix of sizes and alignments gives the model's answers" (seed: u32) {
-  var rng = random.new(seed), sequence = Sequence<Int>.new(), model = Model {}
-  mix = Mix { size_bits: rng.below(18), power_limit: 1 + rng.below(16), rarity: 1 << rng.below(12) }
-  for value in 0..1800 {
-    item = mix.item(edit rng, value)
-    sequence.push(item)
-    model.items.push(item)
+  var rng = random.new(seed)
+  mix = Mix {
+    size_limit: 1 << rng.below(18),
+    power_limit: 1 + rng.below(16),
+    is_tapered: false,
+    rarity: 1 << rng.below(12),
   }
 
+  var (sequence, model) = with_model(mix.numbered_items(edit rng, 1800))
   (place, inserts_in_4) = (rng.below(1800), rng.below(5))
   for step in 0..75 {
     index = min(place + rng.below(20), sequence.count() - 1)

@@ -1,13 +1,7 @@
 import aligned { Edit, Item, Move, Patch, Sequence, TooLarge }
 import sim
 import tasks
-
-// Each item's value is its first index.
-fn sequence_of(sizes: [Int]) -> Sequence<Int> {
-  var sequence = Sequence<Int>.new()
-  for value, size in sizes { sequence.push(Item { size, alignment: 1, value }) }
-  sequence
-}
+import ./helpers { Ticket, numbered, ticket }
 
 fn sizes_and_values(sequence: Sequence<Int>) -> List<(Int, Int)> {
   List.filled_by(sequence.count(), index => (sequence.placement(index).size, sequence.value(index)))
@@ -16,7 +10,7 @@ fn sizes_and_values(sequence: Sequence<Int>) -> List<(Int, Int)> {
 const huge = 1 << 62
 
 test "a batch that doesn't fit is refused, as asking says, and changes nothing" {
-  var sequence = sequence_of([huge, 1])
+  var sequence = numbered([(huge, 1), (1, 1)])
   edits: List<Edit<Int>> = [
     :resize(1, huge),
     :remove(0),
@@ -28,7 +22,7 @@ test "a batch that doesn't fit is refused, as asking says, and changes nothing" 
 }
 
 test "a batch that fits is accepted, though its first edit alone wouldn't be" {
-  var sequence = sequence_of([huge, 1])
+  var sequence = numbered([(huge, 1), (1, 1)])
   edits: List<Edit<Int>> = [:resize(1, huge), :resize(0, 1)]
   expect sequence.end_after(edits[..1]) fails TooLarge {}
   expect sequence.end_after(edits) == huge + 1
@@ -38,14 +32,13 @@ test "a batch that fits is accepted, though its first edit alone wouldn't be" {
 }
 
 test "an item can grow into the room that a later one's alignment took" {
-  var sequence = sequence_of([1])
-  sequence.push(Item { size: 0, alignment: huge, value: 1 })
+  var sequence = numbered([(1, 1), (0, huge)])
   _ = sequence.edit_all([:resize(0, Int.max_value()), :remove(1)])
   expect sizes_and_values(sequence) == [(Int.max_value(), 0)]
 }
 
 test "an empty batch changes nothing and lists nothing" {
-  var sequence = sequence_of(List.filled(each(0, 1, 200), 3))
+  var sequence = numbered(List.filled(each(0, 1, 200), (3, 1)))
   before = sizes_and_values(sequence)
   expect sequence.end_after([]) == sequence.end()
   outcome = sequence.edit_all([])
@@ -60,23 +53,22 @@ test "an index that's out of range panics, even in a batch that's too large" {
   wrong: Edit<Int> =
     each(:insert(3, Item { size: 1, alignment: 1, value: 2 }), :resize(2, 1), :remove(2))
   edits: List<Edit<Int>> = [:resize(0, each(2, Int.max_value())), wrong]
-  expect tasks.isolated(() => sequence_of([1, 1]).end_after(edits)) fails tasks.StopReport { .. }
+  expect tasks.isolated(() => numbered([(1, 1), (1, 1)]).end_after(edits)) fails tasks.StopReport {
+    ..,
+  }
+
   expect tasks.isolated(() => {
-    var sequence = sequence_of([1, 1])
+    var sequence = numbered([(1, 1), (1, 1)])
     _ = sequence.edit_all(edits)
   }) fails tasks.StopReport { .. }
 }
 
 test "only an old item's index has a new one" {
-  var sequence = sequence_of([1, 1])
+  var sequence = numbered([(1, 1), (1, 1)])
   outcome = sequence.edit_all([:insert(2, Item { size: 1, alignment: 1, value: 2 })])
   sim.allow_panics(1)
   expect tasks.isolated(() => outcome.renumbering.new_index(2)) fails tasks.StopReport { .. }
 }
-
-unique type Ticket { number: Int }
-
-fn ticket(number: Int) -> Item<Ticket> { Item { size: 1, alignment: 1, value: Ticket { number } } }
 
 test "a batch's values needn't be ones that can be copied" {
   var tickets = Sequence<Ticket>.new()

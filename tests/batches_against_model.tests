@@ -1,35 +1,22 @@
-import aligned { Bytes, Edit, Item, Sequence }
+import aligned { Bytes, Edit, Item }
 import random
 import ./batch_model { batch_both }
-import ./model { Model, edit_both }
+import ./helpers { Mix, Power, sequence_of, with_model }
+import ./model { edit_both }
 
-fn layout_of(items: [Item<Int>]) -> (Sequence<Int>, Model) {
-  var sequence = Sequence<Int>.new()
-  for item in items { sequence.push(item) }
-  (sequence, Model { items: copy items })
-}
-
-// Each alignment is half as common as the one before, so that a shift can travel a long way.
-data Mix { size_limit: Int, power_limit: Int }
-
-fn Mix.random(edit rng: random.Rng) -> Mix {
+fn random_mix(edit rng: random.Rng) -> Mix {
   Mix { size_limit: 2 + rng.below(1 << rng.below(18)), power_limit: rng.below(13) }
 }
 
-fn Mix.item(self, edit rng: random.Rng) -> Item<Int> {
-  alignment = 1 << (1 + rng.below(1 << @power_limit)).trailing_zeros()
-  Item { size: rng.below(@size_limit), alignment, value: rng.below(1 << 60) }
-}
-
 // The edits may be crowded into a few indexes, and some resizes keep the size.
-fn Mix.batch(self, edit rng: random.Rng, items: [Item<Int>]) -> List<Edit<Int>> {
+fn random_batch(edit rng: random.Rng, mix: Mix, items: [Item<Int>]) -> List<Edit<Int>> {
   from = rng.below(items.size + 1)
   width = 1 + rng.below(min(items.size + 1 - from, 1 << rng.below(14)))
   List.filled_by(rng.below(1 << rng.below(9)), _ => {
     index = from + rng.below(width)
     match if index == items.size { 0 } else { rng.below(6) } {
-      0 | 1 => :insert(index, @item(edit rng))
-      2 => :resize(index, rng.below(@size_limit))
+      0 | 1 => :insert(index, mix.item(edit rng))
+      2 => :resize(index, rng.below(mix.size_limit))
       3 => :resize(index, items[index].size)
       else => :remove(index)
     }
@@ -37,10 +24,10 @@ fn Mix.batch(self, edit rng: random.Rng, items: [Item<Int>]) -> List<Edit<Int>> 
 }
 
 fn try_batches(edit rng: random.Rng, count: Size, batches: Size) {
-  mix = Mix.random(edit rng)
-  var (sequence, model) = layout_of(List.filled_by(count, _ => mix.item(edit rng)))
+  mix = random_mix(edit rng)
+  var (sequence, model) = with_model(mix.items(edit rng, count))
   for _ in 0..batches {
-    batch_both(edit sequence, edit model, mix.batch(edit rng, model.items))
+    batch_both(edit sequence, edit model, random_batch(edit rng, mix, model.items))
   }
 
   model.expect_same_layout(sequence)
@@ -58,8 +45,8 @@ test "batches on a long sequence give the model's answers" {
 }
 
 test "batches go by the alignments that items have been given since they were added" {
-  var rng = random.new(each(0..10)), mix = Mix.random(edit rng)
-  var (sequence, model) = layout_of(List.filled_by(2000, _ => mix.item(edit rng)))
+  var rng = random.new(each(0..10)), mix = random_mix(edit rng)
+  var (sequence, model) = with_model(mix.items(edit rng, 2000))
   for _ in 0..5 {
     for _ in 0..5 {
       edit_both(
@@ -69,7 +56,7 @@ test "batches go by the alignments that items have been given since they were ad
       )
     }
 
-    batch_both(edit sequence, edit model, mix.batch(edit rng, model.items))
+    batch_both(edit sequence, edit model, random_batch(edit rng, mix, model.items))
   }
 
   model.expect_same_layout(sequence)
@@ -89,7 +76,7 @@ test "every batch of three edits on three items gives the model's answers" {
   for first in choices {
     for second in choices {
       for third in choices {
-        var (sequence, model) = layout_of(items)
+        var (sequence, model) = with_model(items)
         batch_both(edit sequence, edit model, [first, second, third])
         model.expect_same_layout(sequence)
       }
@@ -98,8 +85,8 @@ test "every batch of three edits on three items gives the model's answers" {
 }
 
 test "a batch of one edit has that edit's moves" (seed: u32) {
-  var rng = random.new(seed), mix = Mix.random(edit rng)
-  var (sequence, _) = layout_of(List.filled_by(100, _ => mix.item(edit rng)))
+  var rng = random.new(seed), mix = random_mix(edit rng)
+  var sequence = sequence_of(mix.items(edit rng, 100))
   for _ in 0..30 {
     var twin = copy sequence
     (index, item) = (rng.below(sequence.count()), mix.item(edit rng))
@@ -114,8 +101,8 @@ test "a batch of one edit has that edit's moves" (seed: u32) {
 
 // A batch may grow some items by all that it takes from others, and the last bytes decide.
 test "a batch near the largest Int is refused just if its final layout doesn't fit" (seed: u32) {
-  var rng = random.new(seed), mix = Mix.random(edit rng)
-  var (sequence, model) = layout_of(List.filled_by(rng.below(200), _ => mix.item(edit rng)))
+  var rng = random.new(seed), mix = random_mix(edit rng)
+  var (sequence, model) = with_model(mix.items(edit rng, rng.below(200)))
   for _ in 0..8 {
     var edits = List<Edit<Int>>(), room = Int.max_value() - sequence.end()
     for index, item in model.items {
@@ -144,13 +131,11 @@ test "a batch near the largest Int is refused just if its final layout doesn't f
   }
 }
 
-type Power = Int where 0 <= it <= 62
-
 // Sizes and alignments go up to the largest. `finish` ends one batch and begins the next.
 type Step = insert(u8, Bytes, Power) | resize(u8, Bytes) | remove(u8) | finish
 
 test "any batches leave the model's layout, and a refused one changes nothing" (steps: List<Step>) {
-  var (sequence, model) = layout_of([]), edits = List<Edit<Int>>()
+  var (sequence, model) = with_model([]), edits = List<Edit<Int>>()
   for value, step in steps + [:finish] {
     count = sequence.count()
     match step {

@@ -2,16 +2,17 @@
 
 import aligned { Alignment, Edit, Item, Outcome, Patch, Sequence }
 import random
+import ./helpers { sequence_of }
 
 // Each item's value is its bytes.
 data File { layout: Sequence<List<u8>>, buffer: List<u8>, filler: u8 }
 
-fn file_of(items: [(Str, Alignment)], filler: u8 = '.') -> File {
-  var layout = Sequence<List<u8>>.new()
-  for (text, alignment) in items {
-    layout.push(Item { size: text.size, alignment, value: copy text.bytes })
-  }
+fn item_of(bytes: [u8], alignment: Alignment = 1) -> Item<List<u8>> {
+  Item { size: bytes.size, alignment, value: copy bytes }
+}
 
+fn file_of(items: [(Str, Alignment)], filler: u8 = '.') -> File {
+  layout = sequence_of(items.map(((text, alignment)) => item_of(text, alignment)))
   File { buffer: written_afresh(layout, filler), layout, filler }
 }
 
@@ -27,7 +28,7 @@ fn written_afresh(layout: Sequence<List<u8>>, filler: u8) -> List<u8> {
 }
 
 fn File.insert(edit self, index: Size, bytes: [u8], alignment: Alignment) -> Patch {
-  patch = @layout.insert_with_gaps(index, Item { size: bytes.size, alignment, value: copy bytes })
+  patch = @layout.insert_with_gaps(index, item_of(bytes, alignment))
   @follow(patch)
   @write(index, bytes)
   patch
@@ -162,10 +163,6 @@ test "after any edits, the buffer is the one that's written afresh" (seed: u32) 
 
     expect file.buffer == written_afresh(file.layout, file.filler)
   }
-}
-
-fn item_of(bytes: [u8], alignment: Alignment = 1) -> Item<List<u8>> {
-  Item { size: bytes.size, alignment, value: copy bytes }
 }
 
 fn moves_of(patch: Patch) -> List<(Int, Int, Int, Int, Int)> {

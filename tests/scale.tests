@@ -1,12 +1,11 @@
 import aligned { Edit, Gap, Item, Move, Patch, Sequence, TooLarge }
+import ./helpers { numbered }
 
 // If an edit or a lookup visited the items one by one, this would take 10^11 steps and time out.
 test "an edit that moves half a million items is quick" {
   set_time_limit(120s)
   count = 500_000
-  var sequence = Sequence<Int>.new()
-  for value in 0..count { sequence.push(Item { size: 13, alignment: 16, value }) }
-
+  var sequence = numbered(List.filled(count, (13, 16)))
   for _ in 0..100_000 {
     size = 16 * count - 3
     expect sequence.insert(0, Item { size: 1, alignment: 1, value: -1 })
@@ -22,10 +21,7 @@ test "an edit that moves half a million items is quick" {
 test "an edit that moves a million items has one gap, and finds it quickly" {
   set_time_limit(120s)
   count = 1_000_000
-  var sequence = Sequence<Int>.new()
-  sequence.push(Item { size: 1, alignment: 1, value: -1 })
-  for value in 0..count { sequence.push(Item { size: 3, alignment: 4, value }) }
-
+  var sequence = numbered([(1, 1)] + List.filled(count, (3, 4)))
   for _ in 0..50_000 {
     expect sequence.resize_with_gaps(0, 5) == Patch {
       moves: [Move { index: 1, count, old_offset: 4, new_offset: 8, size: 4 * count - 1 }],
@@ -40,12 +36,8 @@ test "an edit that moves a million items has one gap, and finds it quickly" {
 test "a move begins at the right item, however far into a subtree that is" {
   set_time_limit(120s)
   (strict, size) = each((170_000, 1), (3000, 1 << 25))
-  var sequence = Sequence<Int>.new()
-  for value in 0..strict + 100 {
-    alignment = if value == strict { 4 } else { 1 }
-    sequence.push(Item { size, alignment, value })
-  }
-
+  var sequence =
+    numbered(List.filled_by(strict + 100, index => (size, if index == strict { 4 } else { 1 })))
   end = strict * size
   for index in [0, strict / 2, strict - 100] {
     expect sequence.resize(index, size + 1) == [
@@ -63,11 +55,7 @@ test "a move begins at the right item, however far into a subtree that is" {
   }
 }
 
-fn million_words() -> Sequence<Int> {
-  var sequence = Sequence<Int>.new()
-  for value in 0..1_000_000 { sequence.push(Item { size: 4, alignment: 4, value }) }
-  sequence
-}
+fn million_words() -> Sequence<Int> { numbered(List.filled(1_000_000, (4, 4))) }
 
 // If it visited the items that move, this would take 10^11 steps and time out.
 test "a change of alignment that moves a million items is quick" {
