@@ -1,5 +1,5 @@
-import ./change { Change }
 import ./leaf { Leaf }
+import ./node_helpers { new_ripple }
 
 test "a front that's too long to record sends a ripple into the child" {
   (count, size) = each((1 << 16, 1), (1, 1 << 32), ((1 << 16) - 1, (1 << 32) - 1))
@@ -9,7 +9,7 @@ test "a front that's too long to record sends a ripple into the child" {
   is_recorded = count < 1 << 16 and size < 1 << 32
 
   // This leaves the ripple with a shift of 1, which passes through the front.
-  var ripple = Ripple<Int>.new(proof_only(Change<Int> { before: [], after: [], first: 0 }))
+  var ripple = new_ripple()
   ripple.begin(1)
   ripple.reach(0, 1, 0)
 

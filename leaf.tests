@@ -1,4 +1,5 @@
 import random
+import ./node_helpers { new_ripple }
 
 // Lays the items out one by one, after an end at `start`.
 fn placements(items: [Item<Int>], start: Bytes) -> List<Placement> {
@@ -33,7 +34,7 @@ test "a leaf places its items for any start, however large they are" (seed: u16)
   size_bits = each(2, 11, 15, 28, 50)
   var rng = random.new(seed), leaf = Leaf<Int>.new(), items = List<Item<Int>>()
   for value in 0..150 {
-    var ripple = Ripple<Int>.new(proof_only(Change<Int> { before: [], after: [], first: 0 }))
+    var ripple = new_ripple()
     size = rng.below(1 << size_bits)
     if items.is_empty() or (not leaf.is_full() and rng.below(5) < 3) {
       item = Item { size, alignment: 1 << rng.below(rng.below(size_bits + 5) + 1), value }
@@ -59,7 +60,7 @@ test "an item can be just small enough for a narrow leaf, or just too large" {
   limit = (1 << 16) - items[1].alignment
   var leaf = leaf_of(items)
   for step, size in [limit, limit + 1, (1 << 32) - 4, (1 << 32) - 3, (1 << 32) - 2, 0] {
-    var ripple = Ripple<Int>.new(proof_only(Change<Int> { before: [], after: [], first: 0 }))
+    var ripple = new_ripple()
     leaf.resize(1, size, 0, 0, edit ripple, ripple.change)
     items[1].size = size
     expect (not leaf.starts.is_wide()) == (step == 0)
@@ -79,7 +80,7 @@ test "a leaf places its items for any start after their alignments change" (seed
 
   var leaf = leaf_of(items)
   for _ in 0..40 {
-    var ripple = Ripple<Int>.new(proof_only(Change<Int> { before: [], after: [], first: 0 }))
+    var ripple = new_ripple()
     (slot, alignment) = (rng.below(items.size), 1 << rng.below(rng.below(bits + 5) + 1))
     leaf.realign(slot, alignment, 0, 0, edit ripple, ripple.change)
     items[slot].alignment = alignment
@@ -92,7 +93,7 @@ test "a stricter alignment alone can make an item too large for a narrow leaf" {
   var items = List.filled_by(3, value => Item { size: 1 << 15, alignment: 1, value })
   var leaf = leaf_of(items)
   for step, alignment in [1 << 15, 1 << 16, 1 << 40, 1] {
-    var ripple = Ripple<Int>.new(proof_only(Change<Int> { before: [], after: [], first: 0 }))
+    var ripple = new_ripple()
     leaf.realign(1, alignment, 0, 0, edit ripple, ripple.change)
     items[1].alignment = alignment
     expect (not leaf.starts.is_wide()) == (step == 0)

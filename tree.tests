@@ -1,5 +1,16 @@
 import random
 
+// Pushes items, whose values are their indexes. `shape_at` gives each one's size and alignment.
+fn tree_of(count: Size, shape_at: fn(Size) -> (Int, Int)) -> Tree<Int> {
+  var tree = Tree<Int>.new()
+  for value in 0..count {
+    (size, alignment) = shape_at(value)
+    tree.push(Item { size, alignment, value })
+  }
+
+  tree
+}
+
 // Returns the height. Every leaf is at one depth and only the last branch at a depth is sparse,
 // which is what keeps the height logarithmic.
 fn checked_height(tree: Tree<Int>) -> Int {
@@ -92,8 +103,7 @@ fn first_leaf_counts(nodes: Nodes<Int>) -> List<Size> {
 
 // The three leaves' items fit in two, so this insert takes a child from their branch.
 test "a branch stays a quarter full when a leaf fills up between two thin ones" {
-  var tree = Tree<Int>.new()
-  for value in 0..4000 { tree.push(Item { size: 1, alignment: 1, value }) }
+  var tree = tree_of(4000, _ => (1, 1))
   while first_leaf_counts(tree.root).size > 8 { _ = tree.remove(0) }
   for slot in 0..3 {
     while first_leaf_counts(tree.root)[slot] > 16 { _ = tree.remove(16 * slot) }
@@ -150,21 +160,20 @@ fn edit_counting_nodes(edit tree: Tree<Int>, edits: [(Size, Request<Int>)]) -> L
 
 test "an edit doesn't enter the nodes between its moves" {
   count = 100_000
-  var tree = Tree<Int>.new()
-  for value in 0..count {
-    alignment = if value == count - 200 { 4 } else if value == count - 100 { 16 } else { 1 }
-    tree.push(Item { size: 16, alignment, value })
-  }
+  var tree = tree_of(count, index => {
+    alignment = if index == count - 200 { 4 } else if index == count - 100 { 16 } else { 1 }
+    (16, alignment)
+  })
 
   expect edit_counting_nodes(edit tree, [(0, :resize(17)), (0, :resize(16))]) == [3, 3]
 }
 
 test "an edit enters few nodes, however the strict items are scattered" {
-  var rng = random.new(each(0..4)), tree = Tree<Int>.new()
-  for value in 0..50_000 {
+  var rng = random.new(each(0..4))
+  var tree = tree_of(50_000, _ => {
     power = (1 + rng.below(1 << 16)).trailing_zeros() - rng.below(8)
-    tree.push(Item { size: rng.below(20), alignment: 1 << max(power, 0), value })
-  }
+    (rng.below(20), 1 << max(power, 0))
+  })
 
   var edits = List<(Size, Request<Int>)>()
   for value in 0..20 {
@@ -180,11 +189,11 @@ test "an edit enters few nodes, however the strict items are scattered" {
 // Each item is made the strictest of all and then loosened, so every node above it changes its
 // peak.
 test "a change of alignment keeps the summaries exact, and enters few nodes" {
-  var rng = random.new(each(0..2)), tree = Tree<Int>.new()
-  for value in 0..50_000 {
+  var rng = random.new(each(0..2))
+  var tree = tree_of(50_000, _ => {
     power = (1 + rng.below(1 << 16)).trailing_zeros()
-    tree.push(Item { size: rng.below(20), alignment: 1 << power, value })
-  }
+    (rng.below(20), 1 << power)
+  })
 
   for index in [0, rng.below(tree.count), rng.below(tree.count), tree.count - 1] {
     (was, end) = (tree.placement(index), tree.end)
@@ -230,12 +239,9 @@ test "a push, a short visit and an edit of a value only enter the nodes on their
 }
 
 test "the next stricter item is found from anywhere" {
-  var rng = random.new(each(0..3)), tree = Tree<Int>.new(), powers = List<Int>()
-  for value in 0..each(0, 30, 54, 4000) {
-    powers.push((1 + rng.below(1 << 12)).trailing_zeros())
-    tree.push(Item { size: 1, alignment: 1 << powers[value], value })
-  }
-
+  var rng = random.new(each(0..3))
+  powers = List.filled_by(each(0, 30, 54, 4000), _ => (1 + rng.below(1 << 12)).trailing_zeros())
+  tree = tree_of(powers.size, index => (1, 1 << powers[index]))
   for limit in [0, 3, 7, 10, 64] {
     var next = tree.count
     for from in reverse 0..=tree.count {

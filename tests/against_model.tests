@@ -1,7 +1,7 @@
 import aligned { Bytes, Item, Placement, Sequence }
 import random
 import ./helpers { Mix, Power, with_model }
-import ./model { Edit, apply, edit_both }
+import ./model { SingleEdit, make_edit, edit_both }
 
 const usual = Mix { size_limit: 20, power_limit: 12 }
 
@@ -25,7 +25,7 @@ test "each_in visits just the items that it's asked for" {
 }
 
 // The value has to be one that no item has yet.
-fn random_edit(edit rng: random.Rng, count: Size, value: Int) -> Edit {
+fn random_edit(edit rng: random.Rng, count: Size, value: Int) -> SingleEdit {
   if count > 0 and rng.below(5) == 0 {
     :realign(rng.below(count), 1 << rng.below(8))
   } else if count == 0 or rng.below(2) == 0 {
@@ -65,7 +65,7 @@ test "a long sequence stays exact when it's close to the largest Int" {
   for step in 0..375 {
     index = rng.below(sequence.count())
     room = Int.max_value() - sequence.end()
-    change: Edit = match rng.below(5) {
+    change: SingleEdit = match rng.below(5) {
       0 => :insert(index, Item { size: room >> rng.below(3), alignment: 1, value: -1 - step })
       1 => :insert(index, Item { size: 1, alignment: 1 << rng.below(63), value: -1 - step })
       2 => :resize(index, sequence.placement(index).size + room)
@@ -86,7 +86,7 @@ test "any edits leave the model's layout, and one that's refused changes nothing
   var (sequence, model) = with_model([])
   for value, step in steps {
     count = sequence.count()
-    change: Edit = match step {
+    change: SingleEdit = match step {
       :insert(pick, size, power) => {
         item = Item { size, alignment: 1 << power, value }
         :insert(Int(pick) % (count + 1), item)
@@ -133,7 +133,7 @@ test "copying the moves in the order given loses nothing" {
       0
     }
 
-    moves = apply(edit sequence, change)
+    moves = make_edit(edit sequence, change)
     buffer.grow_to(max(buffer.size, sequence.end()), 0)
     for move in moves {
       buffer.copy_items(move.old_offset, move.new_offset, move.size)
@@ -166,7 +166,7 @@ test "any mix of sizes and alignments gives the model's answers" (seed: u32) {
   for step in 0..75 {
     index = min(place + rng.below(20), sequence.count() - 1)
     item = mix.item(edit rng, -1 - step)
-    change: Edit = if rng.below(5) == 0 {
+    change: SingleEdit = if rng.below(5) == 0 {
       :realign(index, item.alignment)
     } else if rng.below(4) == 0 {
       :resize(index, item.size)

@@ -1,7 +1,7 @@
 // What a batch does, worked out item by item from the rules in README.md.
 
-import aligned { Edit, Gap, Item, Move, Patch, Placement, Sequence, TooLarge }
-import ./model { Model, was_padding }
+import aligned { Edit, Item, Move, Placement, Sequence, TooLarge }
+import ./model { Model, expect_right_gaps }
 
 // An item after the batch. One that was inserted has no old index.
 data Entry { item: Item<Int>, old_index: Size?, is_written: Bool }
@@ -68,31 +68,12 @@ fn moves_for(entries: [Entry], before: [Placement], after: [Placement]) -> List<
   })
 }
 
-// A gap has to be listed if no move brings it and it wasn't padding already. It may be if it's
-// beside a move, an item to write or a removed item's place, and isn't inside a move.
-fn expect_right_gaps(entries: [Entry], before: Model, after: [Placement], patch: Patch) {
-  (old_placements, old_end) = (before.placements(), before.end())
-  var listed = List<Gap>()
-  for at in after {
-    if at.padding == 0 { continue }
-
-    gap = Gap { offset: at.offset - at.padding, size: at.padding, next_index: at.index }
-    is_inside = patch.moves.any(move => move.index < at.index < move.index + move.count)
-    if not patch.gaps.has(gap) {
-      expect is_inside or was_padding(gap, old_placements, old_end)
-      continue
-    }
-
-    (previous, next) = (entries[at.index - 1], entries[at.index])
-    is_beside_edit = previous.is_written
-      or next.is_written
-      or previous.old_index.map(index => index + 1) != next.old_index
-    is_beside_move = patch.moves.any(move => [move.index, move.index + move.count].has(at.index))
-    expect (is_beside_edit or is_beside_move) and not is_inside
-    listed.push(gap)
-  }
-
-  expect patch.gaps == listed
+// Whether the padding before an index is beside an item to write or a removed item's place.
+fn is_beside_edit(entries: [Entry], index: Size) -> Bool {
+  (previous, next) = (entries[index - 1], entries[index])
+  previous.is_written
+    or next.is_written
+    or previous.old_index.map(old_index => old_index + 1) != next.old_index
 }
 
 // Asks about a batch, and makes it in both. It has to be refused just if its final layout doesn't
@@ -111,7 +92,7 @@ pub fn batch_both(edit sequence: Sequence<Int>, edit model: Model, edits: List<E
   expect sequence.end() == after.end()
   placements = after.placements()
   expect outcome.patch.moves == moves_for(entries, model.placements(), placements)
-  expect_right_gaps(entries, model, placements, outcome.patch)
+  expect_right_gaps(model, after, outcome.patch, next => is_beside_edit(entries, next))
   expect outcome.writes == placements.filter(at => entries[at.index].is_written)
 
   var new_indexes = List<Size?>.filled(model.items.size, none), removed = List<Item<Int>>()

@@ -29,7 +29,7 @@ fn written_afresh(layout: Sequence<List<u8>>, filler: u8) -> List<u8> {
 
 fn File.insert(edit self, index: Size, bytes: [u8], alignment: Alignment) -> Patch {
   patch = @layout.insert_with_gaps(index, item_of(bytes, alignment))
-  @follow(patch)
+  @apply(patch)
   @write(index, bytes)
   patch
 }
@@ -37,28 +37,28 @@ fn File.insert(edit self, index: Size, bytes: [u8], alignment: Alignment) -> Pat
 fn File.resize(edit self, index: Size, bytes: [u8]) -> Patch {
   @layout.edit_value(index, (edit value) => { value = copy bytes })
   patch = @layout.resize_with_gaps(index, bytes.size)
-  @follow(patch)
+  @apply(patch)
   @write(index, bytes)
   patch
 }
 
 fn File.remove(edit self, index: Size) -> Patch {
   (_, patch) = @layout.remove_with_gaps(index)
-  @follow(patch)
+  @apply(patch)
   patch
 }
 
 // Nothing is written, so the moves have to bring the item's bytes.
 fn File.realign(edit self, index: Size, alignment: Alignment) -> Patch {
   patch = @layout.realign_with_gaps(index, alignment)
-  @follow(patch)
+  @apply(patch)
   patch
 }
 
 // A resized item keeps its first bytes, and is filled up with copies of the first.
 fn File.edit_all(edit self, edits: List<Edit<List<u8>>>) -> Outcome<List<u8>> {
   outcome = @layout.edit_all(edits)
-  @follow(outcome.patch)
+  @apply(outcome.patch)
   for at in outcome.writes {
     was = copy @layout.value(at.index)
     bytes = List.filled_by(at.size, k => was.get(k) else was.first() else '+')
@@ -69,8 +69,8 @@ fn File.edit_all(edit self, edits: List<Edit<List<u8>>>) -> Outcome<List<u8>> {
   outcome
 }
 
-// These are the loops in README.md, except that the buffer grows with something other than filler.
-fn File.follow(edit self, patch: Patch) {
+// This is `apply` in README.md, except that the buffer grows with something other than filler.
+fn File.apply(edit self, patch: Patch) {
   @buffer.grow_to(@layout.end(), '?')
   for move in patch.moves {
     @buffer.copy_items(move.old_offset, move.new_offset, move.size)

@@ -86,13 +86,14 @@ pub fn Model.expect_same_layout(self, sequence: Sequence<Int>) {
   expect sequence.find(-1) == :outside and sequence.find(sequence.end()) == :outside
 }
 
-pub type Edit =
+// One call that edits a sequence. Unlike a batch's `Edit`, it can change an alignment.
+pub type SingleEdit =
   | insert(Size, Item<Int>)
   | resize(Size, Bytes)
   | realign(Size, Alignment)
   | remove(Size)
 
-pub fn Model.after(self, change: Edit) -> Model {
+pub fn Model.after(self, change: SingleEdit) -> Model {
   var items = copy @items
   match change {
     :insert(index, item) => items.insert(index, item)
@@ -104,7 +105,7 @@ pub fn Model.after(self, change: Edit) -> Model {
   Model { items }
 }
 
-pub fn apply(edit sequence: Sequence<Int>, change: Edit) -> List<Move> {
+pub fn make_edit(edit sequence: Sequence<Int>, change: SingleEdit) -> List<Move> {
   match change {
     :insert(index, item) => sequence.insert(index, item)
     :resize(index, size) => sequence.resize(index, size)
@@ -119,7 +120,7 @@ pub fn apply(edit sequence: Sequence<Int>, change: Edit) -> List<Move> {
   }
 }
 
-fn apply_with_gaps(edit sequence: Sequence<Int>, change: Edit) -> Patch {
+fn make_edit_with_gaps(edit sequence: Sequence<Int>, change: SingleEdit) -> Patch {
   match change {
     :insert(index, item) => sequence.insert_with_gaps(index, item)
     :resize(index, size) => sequence.resize_with_gaps(index, size)
@@ -134,7 +135,7 @@ fn apply_with_gaps(edit sequence: Sequence<Int>, change: Edit) -> Patch {
 }
 
 // Whether a gap's bytes were all padding, among placements that end at `end`.
-pub fn was_padding(gap: Gap, placements: [Placement], end: i128) -> Bool {
+fn was_padding(gap: Gap, placements: [Placement], end: i128) -> Bool {
   gap_end = gap.offset + gap.size
   next = placements.partition_point(at => at.offset + at.size <= gap.offset)
   gap_end <= end
@@ -142,8 +143,13 @@ pub fn was_padding(gap: Gap, placements: [Placement], end: i128) -> Bool {
 }
 
 // A gap has to be listed if no move brings it and it wasn't padding already. It may be if it's
-// beside the edit or a move, and isn't inside one.
-fn expect_right_gaps(before: Model, after: Model, change: Edit, patch: Patch) {
+// beside an edit or a move, and isn't inside one. `is_beside_edit` takes the gap's next index.
+pub fn expect_right_gaps(
+  before: Model,
+  after: Model,
+  patch: Patch,
+  is_beside_edit: fn(Size) -> Bool,
+) {
   (old_placements, old_end) = (before.placements(), before.end())
   var listed = List<Gap>()
   for at in after.placements() {
@@ -156,34 +162,33 @@ fn expect_right_gaps(before: Model, after: Model, change: Edit, patch: Patch) {
       continue
     }
 
-    is_beside_edit = match change {
-      :insert(index, _) | :resize(index, _) | :realign(index, _) => index <= at.index <= index + 1
-      :remove(index) => at.index == index
-    }
-
     is_beside_move = patch.moves.any(move => [move.index, move.index + move.count].has(at.index))
-    expect (is_beside_edit or is_beside_move) and not is_inside
+    expect (is_beside_edit(at.index) or is_beside_move) and not is_inside
     listed.push(gap)
   }
 
-  expect patch.gaps == listed and listed.size <= patch.moves.size + 2
+  expect patch.gaps == listed
 }
 
 // Makes an edit in both, and compares their moves. It has to be refused just if it doesn't fit. A
 // copy of the sequence gets the same edit with gaps.
-pub fn edit_both(edit sequence: Sequence<Int>, edit model: Model, change: Edit) {
+pub fn edit_both(edit sequence: Sequence<Int>, edit model: Model, change: SingleEdit) {
   after = model.after(change)
   var twin = copy sequence
   if after.end() > Int.max_value() {
-    expect apply(edit sequence, change) fails TooLarge {}
-    expect apply_with_gaps(edit twin, change) fails TooLarge {}
+    expect make_edit(edit sequence, change) fails TooLarge {}
+    expect make_edit_with_gaps(edit twin, change) fails TooLarge {}
     return
   }
 
-  moves = apply(edit sequence, change)
+  moves = make_edit(edit sequence, change)
   expect moves.sorted_by(move => move.index) == moves_between(model, after)
-  patch = apply_with_gaps(edit twin, change)
-  expect patch.moves == moves
-  expect_right_gaps(model, after, change, patch)
+  patch = make_edit_with_gaps(edit twin, change)
+  expect patch.moves == moves and patch.gaps.size <= moves.size + 2
+  expect_right_gaps(model, after, patch, next => match change {
+    :insert(index, _) | :resize(index, _) | :realign(index, _) => index <= next <= index + 1
+    :remove(index) => next == index
+  })
+
   model = after
 }
