@@ -320,3 +320,45 @@ test "giving an item the alignment that it has moves nothing" {
   expect file.realign(1, 4).moves == []
   expect file.text() == "A...BB..C"
 }
+
+test "an item that takes a removed one's place leaves only filler behind it" {
+  var file = file_of([("A", 1), ("BB", 4), ("C", 8)])
+  expect file.text() == "A...BB..C"
+  patch = file.remove(0)
+  expect moves_of(patch) == [(0, 1, 4, 0, 2)] and ranges_cleared(patch) == [(2, 6)]
+  expect file.text() == "BB......C"
+}
+
+test "a sequence that has lost its only item is like a new one" {
+  var file = file_of([("AAA", 4)])
+  expect file.layout.remove_with_gaps(0) == (item_of("AAA", 4), Patch { moves: [], gaps: [] })
+  expect file.layout.count() == 0 and file.layout.end() == 0 and file.layout.find(0) == :outside
+  expect file.insert(0, "NN", 256) == Patch { moves: [], gaps: [] }
+  expect file.layout.offset(0) == 0 and file.layout.end() == 2
+}
+
+test "an empty item at the end keeps the buffer's size rounded up" {
+  var file = file_of([("AAAAA", 1), ("", 16)])
+  expect file.layout.end() == 16
+  patch = file.resize(0, "A".repeat(17))
+  expect moves_of(patch) == [(1, 1, 16, 32, 0)] and ranges_cleared(patch) == [(17, 15)]
+  expect file.layout.end() == 32
+}
+
+test "an item that a batch resizes to 0 has a move of no bytes" {
+  var file = file_of([("A", 1), ("BBB", 1), ("C", 1)])
+  outcome = file.edit_all([:resize(0, 3), :resize(1, 0)])
+  expect moves_of(outcome.patch) == [(2, 1, 4, 3, 1), (1, 1, 1, 3, 0)] and outcome.patch.gaps == []
+  expect writes_of(outcome) == [(0, 0), (1, 3)]
+  expect file.text() == "AAAC"
+}
+
+test "a batch can replace every item" {
+  var file = file_of([("AAA", 1), ("BB", 4)])
+  edits: List<Edit<List<u8>>> = [:remove(1), :insert(2, item_of("N", 8)), :remove(0)]
+  expect file.layout.end_after(edits) == 1
+  outcome = file.edit_all(edits)
+  expect outcome.patch == Patch { moves: [], gaps: [] } and writes_of(outcome) == [(0, 0)]
+  expect outcome.removed == [item_of("AAA"), item_of("BB", 4)]
+  expect outcome.renumbering.new_index(0) is none and outcome.renumbering.new_index(1) is none
+}

@@ -33,6 +33,13 @@ test "the items can end at the largest Int, and no later" {
   expect offsets(sequence) == [0, 1 << 62, Int.max_value()]
 }
 
+test "a refusal says what the limit is" {
+  var sequence = numbered([(Int.max_value(), 1)])
+  var text = "accepted"
+  sequence.push(Item { size: 1, alignment: 1, value: 1 }) catch refusal { text = "{refusal}" }
+  expect text == "the items would take more than 9223372036854775807 bytes"
+}
+
 test "an offset in padding isn't attributed to an item" {
   sequence = numbered([(3, 1), (4, 8)])
   expect sequence.find(each(0..3)) == :item(sequence.placement(0))
@@ -57,6 +64,17 @@ test "each stops at its closure's first failure" {
   expect sequence.each((at, _) => if at.size > 5 {
     fail Stopped { index: at.index }
   }) fails Stopped { index: 1 }
+}
+
+test "each_in stops at its closure's first failure" {
+  sequence = numbered(List.filled(200, (3, 4)))
+  var visited = List<Int>()
+  expect sequence.each_in(100, 50, (at, _) => {
+    visited.push(at.offset)
+    if at.index == 120 { fail Stopped { index: at.index } }
+  }) fails Stopped { index: 120 }
+
+  expect visited == List.filled_by(21, k => 400 + 4 * k)
 }
 
 test "an insert's moves stop where padding absorbs it" {
@@ -152,6 +170,32 @@ test "realigning panics on an index that's out of range, or an alignment that is
   expect tasks.isolated(() => {
     var sequence = numbered([(1, 1), (1, 1)])
     _ = sequence.realign_with_gaps(index, alignment)
+  }) fails tasks.StopReport { .. }
+}
+
+// Each number comes from `each`, so that the compiler can't refuse the call.
+test "a call panics on an index that's out of range, a negative size or a bad alignment" {
+  sim.allow_panics(1)
+  (call, n) = each(
+    ("insert", 3),
+    ("resize", 2),
+    ("remove", 2),
+    ("offset", 2),
+    ("visit", 2),
+    ("size", -1),
+    ("alignment", 3),
+  )
+  expect tasks.isolated(() => {
+    var sequence = numbered([(1, 1), (1, 1)])
+    match call {
+      "insert" => _ = sequence.insert_with_gaps(n, Item { size: 1, alignment: 1, value: 2 })
+      "resize" => _ = sequence.resize_with_gaps(n, 1)
+      "remove" => _ = sequence.remove_with_gaps(n)
+      "offset" => _ = sequence.offset(n)
+      "visit" => sequence.each_in(1, n, (_, _) => {})
+      "size" => _ = sequence.resize_with_gaps(0, n)
+      else => sequence.push(Item { size: 1, alignment: n, value: 2 })
+    }
   }) fails tasks.StopReport { .. }
 }
 
