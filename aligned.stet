@@ -5,7 +5,7 @@
 
 pub module
 
-part gaps, proofs/gaps, proofs/realign, realign
+part gaps, proofs/gaps
 
 import ./batch { index_out_of_range, steps_of }
 import ./change {
@@ -201,12 +201,12 @@ pub fn Sequence.push(edit self, take item: Item<T>) fails TooLarge {
 pub fn Sequence.insert(edit self, index: Size, take item: Item<T>) -> List<Move> fails TooLarge {
   require index <= @count()
 
-  spec after = with_inserted((old self).items(), index, old item)
-  spec change = Change { before: (old self).items(), after, first: index + 1 }
+  spec change = Change<T>.of_insert((old self).items(), index, old item)
+  spec after = change.after
 
   claim if succeeds { identical(@items(), after) } else { identical(self, old self) }
   claim fails == (end_of(after, 0) > Int.max_value())
-  claim if succeeds { change.has_moves(result) and change.leaves_first(index) }
+  claim if succeeds { change.has_moves(result) and change.leaves_front() }
   claim if succeeds { change.needs_each(result) }
   claim never panics except [too_many_items, "deep recursion"]
   claim terminates
@@ -228,12 +228,12 @@ pub fn Sequence.insert(edit self, index: Size, take item: Item<T>) -> List<Move>
 pub fn Sequence.resize(edit self, index: Size, size: Bytes) -> List<Move> fails TooLarge {
   require index < @count()
 
-  spec after = with_resized((old self).items(), index, size)
-  spec change = Change { before: (old self).items(), after, first: index + 1 }
+  spec change = Change<T>.of_resize((old self).items(), index, size)
+  spec after = change.after
 
   claim if succeeds { identical(@items(), after) } else { identical(self, old self) }
   claim fails == (end_of(after, 0) > Int.max_value())
-  claim if succeeds { change.has_moves(result) and change.leaves_first(index + 1) }
+  claim if succeeds { change.has_moves(result) and change.leaves_front() }
   claim if succeeds { change.needs_each(result) }
   claim never panics except ["deep recursion"]
   claim terminates
@@ -252,10 +252,10 @@ pub fn Sequence.remove(edit self, index: Size) -> (Item<T>, List<Move>) {
   require index < @count()
 
   spec before = (old self).items()
-  spec change = Change { before, after: before.without(index), first: index }
+  spec change = Change<T>.of_remove(before, index)
 
   claim identical(result.0, before[index]) and identical(@items(), change.after)
-  claim change.has_moves(result.1) and change.leaves_first(index)
+  claim change.has_moves(result.1) and change.leaves_front()
   claim change.needs_each(result.1)
   claim never panics except ["deep recursion"]
   claim terminates
@@ -271,8 +271,8 @@ pub fn Sequence.insert_with_gaps(edit self, index: Size, take item: Item<T>) -> 
     fails TooLarge {
   require index <= @count()
 
-  spec after = with_inserted((old self).items(), index, old item)
-  spec change = Change { before: (old self).items(), after, first: index + 1 }
+  spec change = Change<T>.of_insert((old self).items(), index, old item)
+  spec after = change.after
 
   claim if succeeds { identical(@items(), after) } else { identical(self, old self) }
   claim fails == (end_of(after, 0) > Int.max_value())
@@ -280,9 +280,7 @@ pub fn Sequence.insert_with_gaps(edit self, index: Size, take item: Item<T>) -> 
     change.has_moves(result.moves) and change.needs_each(result.moves)
   }
 
-  claim if succeeds {
-    change.leaves_first(index) and result.has_gaps_for(change, index)
-  }
+  claim if succeeds { change.leaves_front() and result.has_gaps_for(change) }
 
   claim never panics except [too_many_items, "deep recursion"]
   claim terminates
@@ -291,15 +289,15 @@ pub fn Sequence.insert_with_gaps(edit self, index: Size, take item: Item<T>) -> 
   }
 
   moves = @insert(index, item)
-  @patch(index, index + 1, moves, proof_only(change))
+  @patch(:around(index), moves, proof_only(change))
 }
 
 // Like `resize`, and also returns the padding to clear.
 pub fn Sequence.resize_with_gaps(edit self, index: Size, size: Bytes) -> Patch fails TooLarge {
   require index < @count()
 
-  spec after = with_resized((old self).items(), index, size)
-  spec change = Change { before: (old self).items(), after, first: index + 1 }
+  spec change = Change<T>.of_resize((old self).items(), index, size)
+  spec after = change.after
 
   claim if succeeds { identical(@items(), after) } else { identical(self, old self) }
   claim fails == (end_of(after, 0) > Int.max_value())
@@ -307,9 +305,7 @@ pub fn Sequence.resize_with_gaps(edit self, index: Size, size: Bytes) -> Patch f
     change.has_moves(result.moves) and change.needs_each(result.moves)
   }
 
-  claim if succeeds {
-    change.leaves_first(index + 1) and result.has_gaps_for(change, index + 1)
-  }
+  claim if succeeds { change.leaves_front() and result.has_gaps_for(change) }
 
   claim never panics except ["deep recursion"]
   claim terminates
@@ -318,7 +314,7 @@ pub fn Sequence.resize_with_gaps(edit self, index: Size, size: Bytes) -> Patch f
   }
 
   moves = @resize(index, size)
-  @patch(index + 1, index + 1, moves, proof_only(change))
+  @patch(:after(index), moves, proof_only(change))
 }
 
 // Like `remove`, and also returns the padding to clear.
@@ -326,17 +322,17 @@ pub fn Sequence.remove_with_gaps(edit self, index: Size) -> (Item<T>, Patch) {
   require index < @count()
 
   spec before = (old self).items()
-  spec change = Change { before, after: before.without(index), first: index }
+  spec change = Change<T>.of_remove(before, index)
 
   claim identical(result.0, before[index]) and identical(@items(), change.after)
   claim change.has_moves(result.1.moves) and change.needs_each(result.1.moves)
-  claim change.leaves_first(index) and result.1.has_gaps_for(change, index)
+  claim change.leaves_front() and result.1.has_gaps_for(change)
   claim never panics except ["deep recursion"]
   claim terminates
   claim Directory.start_of.calls.size <= @starts_for(result.1, old self)
 
   (item, moves) = @remove(index)
-  (item, @patch(index, index, moves, proof_only(change)))
+  (item, @patch(:before(index), moves, proof_only(change)))
 }
 
 // Gives an item a new alignment, and returns the ranges that moved and the padding to clear.
@@ -347,8 +343,8 @@ pub fn Sequence.realign_with_gaps(edit self, index: Size, alignment: Alignment) 
     fails TooLarge {
   require index < @count()
 
-  spec after = with_realigned((old self).items(), index, alignment)
-  spec change = Change { before: (old self).items(), after, first: index }
+  spec change = Change<T>.of_realign((old self).items(), index, alignment)
+  spec after = change.after
 
   claim if succeeds { identical(@items(), after) } else { identical(self, old self) }
   claim fails == (end_of(after, 0) > Int.max_value())
@@ -356,9 +352,7 @@ pub fn Sequence.realign_with_gaps(edit self, index: Size, alignment: Alignment) 
     change.has_moves(result.moves) and change.needs_each(result.moves)
   }
 
-  claim if succeeds {
-    change.leaves_first(index) and result.has_gaps_for(change, index)
-  }
+  claim if succeeds { change.leaves_front() and result.has_gaps_for(change) }
 
   claim never panics except ["deep recursion"]
   claim terminates
@@ -367,7 +361,7 @@ pub fn Sequence.realign_with_gaps(edit self, index: Size, alignment: Alignment) 
   }
 
   moves = @realign(index, alignment)
-  @patch(index, index, moves, proof_only(change))
+  @patch(:before(index), moves, proof_only(change))
 }
 
 // Returns where the items would end after a batch, or fails if the batch would be refused. As in
@@ -429,6 +423,32 @@ pub fn Sequence.edit_value(edit self, index: Size, change: fn(edit T)) {
   claim differ_in_value(@items(), (old self).items(), index)
 
   @tree.edit_value(index, change)
+}
+
+// This has no public twin, since a caller who keeps a buffer always needs the gaps.
+fn Sequence.realign(edit self, index: Size, alignment: Alignment) -> List<Move> fails TooLarge {
+  spec change = Change<T>.of_realign((old self).items(), index, alignment)
+  spec after = change.after
+
+  proved require index < @count()
+
+  claim if succeeds { identical(@items(), after) } else { identical(self, old self) }
+  claim fails == (end_of(after, 0) > Int.max_value())
+  claim if succeeds { change.has_moves(result) and change.leaves_front() }
+  claim if succeeds { change.needs_each(result) }
+  claim Branch.slot_of.calls.size < 3 * (old self).levels()
+  claim if succeeds {
+    Directory.start_of.calls.size <= (old self).levels() * (result.size + 3)
+  }
+
+  proof end_after_realign(@items(), index, alignment)
+  if not @has_ample_room(0, alignment) {
+    was = @placement(index)
+    realigned = Stretch { size: was.size, power: power_of(alignment) }
+    @check_room(index + 1, realigned.checked_end_from(was.offset - was.padding))
+  }
+
+  @tree.realign(index, alignment)
 }
 
 // Whether such an item would fit wherever it went. It adds no more than its size, its own padding

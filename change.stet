@@ -3,44 +3,75 @@
 part proofs/change
 
 import ./item { Item }
-import ./layout { end_before, end_of_one_more, ends_are_in_order, fits_at, lies_at, offset_of }
+import ./layout {
+  end_before, end_of_one_more, ends_are_in_order, fits_at, lies_at, offset_of, with_inserted,
+  with_realigned, with_resized,
+}
 import ./ripple { Move }
-import ./stretch { Word, aligned, shift_is_rounded, shift_passes }
+import ./stretch { Alignment, Bytes, Word, aligned, shift_is_rounded, shift_passes }
 
-// The items before and after an edit. `first` is the new index of the first item that follows the
-// edited one, and every other index here is a new one too. A realigned item can move as those do,
-// so the change that a caller sees has that item as its first.
-pub spec data Change<T: Owned> { before: List<Item<T>>, after: List<Item<T>>, first: Int }
+// The items before and after one edit. Every index here is from after it.
+pub spec data Change<T: Owned> {
+  before: List<Item<T>>,
+  after: List<Item<T>>,
 
-// The items from `first` on are the ones that were there before.
+  // The first item whose padding may have to be cleared. Those before it stay where they were.
+  first_gap: Int,
+
+  // The first item that's in the moves if its offset changes.
+  first_movable: Int,
+
+  // The items from this one on are just the ones that were there before.
+  first_untouched: Int,
+}
+
+pub spec fn Change.of_insert(before: [Item<T>], index: Size, item: Item<T>) -> Change<T> {
+  after = with_inserted(before, index, item)
+  Change { before, after, first_gap: index, first_movable: index + 1, first_untouched: index + 1 }
+}
+
+// A resized item stays where it is.
+pub spec fn Change.of_resize(before: [Item<T>], index: Size, size: Bytes) -> Change<T> {
+  (after, next) = (with_resized(before, index, size), index + 1)
+  Change { before, after, first_gap: next, first_movable: next, first_untouched: next }
+}
+
+// This is the only edit that can move its own item.
+pub spec fn Change.of_realign(before: [Item<T>], index: Size, alignment: Alignment) -> Change<T> {
+  after = with_realigned(before, index, alignment)
+  Change { before, after, first_gap: index, first_movable: index, first_untouched: index + 1 }
+}
+
+pub spec fn Change.of_remove(before: [Item<T>], index: Size) -> Change<T> {
+  after = if index < before.size { before.without(index) } else { before }
+  Change { before, after, first_gap: index, first_movable: index, first_untouched: index }
+}
+
+// Whether the indexes are as their comments say. This holds for each of the four edits above.
 pub spec fn Change.is_valid(self) -> Bool {
   opaque
 
-  claim if result { 0 <= @first <= @after.size and 0 <= @old_index(@first) }
+  claim if result { @has_ordered_indexes() }
 
-  0 <= @first <= @after.size
-    and 0 <= @old_index(@first)
-    and identical(@after[@first..], @before[@old_index(@first)..])
+  @has_ordered_indexes()
+    and identical(@after[@first_untouched..], @before[@old_index(@first_untouched)..])
+    and (not @is_realignment()
+      or @after[@first_movable].size == @before[@old_index(@first_movable)].size)
 }
 
-// The items from `first` on have the sizes that they had, and only that one may have been
-// realigned.
-pub spec fn Change.keeps_shapes(self) -> Bool {
-  opaque
-
-  claim if result { 0 <= @first <= @after.size and 0 <= @old_index(@first) }
-
-  0 <= @first <= @after.size and 0 <= @old_index(@first) and every index in @first..@after.size {
-    @after[index].size == @before[@old_index(index)].size
-      and (index == @first or @after[index].alignment == @before[@old_index(index)].alignment)
-  }
+spec fn Change.has_ordered_indexes(self) -> Bool {
+  0 <= @first_gap <= @first_movable <= @first_untouched <= @after.size
+    and @first_untouched <= @first_movable + 1
+    and 0 <= @old_index(@first_movable)
 }
+
+pub spec fn Change.is_realignment(self) -> Bool { @first_movable < @first_untouched }
 
 pub spec fn Change.added(self) -> Int { @after.size - @before.size }
 
 pub spec fn Change.old_index(self, index: Int) -> Int { index + @before.size - @after.size }
 
-// Returns how far one of the items that follow the edit has moved.
+// Returns how far one of the movable items has moved.
 pub spec fn Change.shift(self, index: Int) -> Int {
   offset_of(@after, index) - offset_of(@before, @old_index(index))
 }
@@ -55,21 +86,23 @@ pub spec fn Change.keeps_first(self, count: Int) -> Bool {
   0 <= count <= min(@before.size, @after.size) and identical(@after[..count], @before[..count])
 }
 
-// Whether the first `count` items stay where they were.
-pub spec fn Change.leaves_first(self, count: Int) -> Bool {
-  every index in 0..count { offset_of(@after, index) == offset_of(@before, index) }
+// Whether the items before the first gap stay where they were.
+pub spec fn Change.leaves_front(self) -> Bool {
+  every index in 0..@first_gap { offset_of(@after, index) == offset_of(@before, index) }
 }
 
 // Whether an item had the same neighbor before it, and the same padding between them.
 pub spec fn Change.keeps_padding(self, index: Int) -> Bool {
-  index > @first and @shift(index - 1) == @shift(index)
+  index > @first_movable and @shift(index - 1) == @shift(index)
 }
 
 // Whether the moves are all true, leave out no item that moved, and come in copying order.
 pub spec fn Change.has_moves(self, moves: [Move]) -> Bool {
-  @keeps_shapes()
+  @is_valid()
     and (every move in moves { @has_move(move) })
-    and (every index in @first..@after.size { @shift(index) == 0 or is_reported(index, moves) })
+    and (every index in @first_movable..@after.size {
+      @shift(index) == 0 or is_reported(index, moves)
+    })
     and are_in_copying_order(moves)
 }
 
@@ -78,11 +111,11 @@ pub spec fn Change.has_move(self, move: Move) -> Bool {
   opaque
 
   claim if result {
-    @first <= move.index < move.index + move.count <= @after.size
+    @first_movable <= move.index < move.index + move.count <= @after.size
   }
 
   end = move.index + move.count
-  @first <= move.index < end <= @after.size
+  @first_movable <= move.index < end <= @after.size
     and move.new_offset != move.old_offset
     and move.new_offset == offset_of(@after, move.index)
     and move.new_offset + move.size == end_before(@after, end)

@@ -6,28 +6,30 @@
 
 part of aligned
 
-// Adds the gaps to an edit's moves. The edit borders on the padding before the items `from..=to`.
+// The padding that an edit borders on, by the index of the edit.
+type Border = before(Size) | after(Size) | around(Size)
+
+// Adds the gaps to an edit's moves.
 fn Sequence.patch(
   self,
-  from: Size,
-  to: Size,
+  border: Border,
   take moves: List<Move>,
   change: ProofOnly<Change<T>>,
 ) -> Patch {
   proved require identical(change.after, @items()) and change.has_moves(moves)
-  proved require from <= to <= from + 1 and to == change.first
+  proved require border.is_of(change)
 
-  claim result.moves == old moves and result.has_gaps_for(change, from)
+  claim result.moves == old moves and result.has_gaps_for(change)
   claim Directory.start_of.calls.size <= @levels() * (result.moves.size + 2)
 
   var gaps = List<Gap>()
-  if from < to { @add_gap(edit gaps, from) }
-  @add_gap(edit gaps, to)
+  if border is :before(index) | :around(index) { @add_gap(edit gaps, index) }
+  if border is :after(index) | :around(index) { @add_gap(edit gaps, index + 1) }
 
   // Moves toward the end come last first.
   is_reversed = moves.size > 0 and moves[0].new_offset > moves[0].old_offset
   for i in 0..moves.size {
-    invariant are_gaps_up_to(gaps, change, moves, from, change.seam(moves, i))
+    invariant are_gaps_up_to(gaps, change, moves, change.seam(moves, i))
 
     move = moves[if is_reversed { moves.size - 1 - i } else { i }]
     proof change.next_seam(moves, i)
@@ -57,13 +59,20 @@ fn Sequence.add_gap(self, edit gaps: List<Gap>, index: Size) {
   if next.padding > 0 { gaps.push(gap_before(next)) }
 }
 
-// Whether the gaps are the ones to clear after a change. The edit borders on the padding before the
-// items `from..=change.first`.
-internal spec fn Patch.has_gaps_for<T: Owned>(self, change: Change<T>, from: Int) -> Bool {
+spec fn Border.is_of<T: Owned>(self, change: Change<T>) -> Bool {
+  match self {
+    :before(index) => change.first_gap == index and change.first_movable == index
+    :after(index) => change.first_gap == index + 1 and change.first_movable == index + 1
+    :around(index) => change.first_gap == index and change.first_movable == index + 1
+  }
+}
+
+// Whether the gaps are the ones to clear after a change.
+internal spec fn Patch.has_gaps_for<T: Owned>(self, change: Change<T>) -> Bool {
   (every gap in @gaps {
-    gap.is_whole(change.after) and gap.may_be_listed(change, from, @moves)
+    gap.is_whole(change.after) and gap.may_be_listed(change, @moves)
   })
-    and (every index in from..change.after.size {
+    and (every index in change.first_gap..change.after.size {
       change.keeps_padding(index) or is_covered(change.after, index, @gaps)
     })
     and (every i in 1..@gaps.size { @gaps[i - 1].offset + @gaps[i - 1].size <= @gaps[i].offset })
@@ -79,13 +88,8 @@ internal spec fn Gap.is_whole<T: Owned>(self, items: [Item<T>]) -> Bool {
 }
 
 // Whether the gap borders on the edit or on a move, and isn't inside a move.
-internal spec fn Gap.may_be_listed<T: Owned>(
-  self,
-  change: Change<T>,
-  from: Int,
-  moves: [Move],
-) -> Bool {
-  (from <= @next_index <= change.first or follows_move(@next_index, moves))
+internal spec fn Gap.may_be_listed<T: Owned>(self, change: Change<T>, moves: [Move]) -> Bool {
+  (change.first_gap <= @next_index <= change.first_movable or follows_move(@next_index, moves))
     and not is_inside_move(@next_index, moves)
 }
 

@@ -310,7 +310,8 @@ inline fn Leaf.insert(
 
   proved require @is_ready(change, slot, first, start, ripple)
   proved require change.added() == 1
-    and change.first == slot + 1
+    and not change.is_realignment()
+    and change.first_untouched == slot + 1
     and identical(change.after[slot], item)
 
   claim @is_valid() and identical(@items, change.after)
@@ -343,7 +344,9 @@ inline fn Leaf.remove(
   change: ProofOnly<Change<T>>,
 ) -> Item<T> {
   proved require @is_ready(change, slot, first, start, ripple)
-  proved require change.added() == -1 and change.first == slot
+  proved require change.added() == -1
+    and not change.is_realignment()
+    and change.first_untouched == slot
 
   claim @is_valid() and identical(@items, change.after) and identical(result, change.before[slot])
   claim ripple.is_at(first + @items.size) and identical(ripple.change, old ripple.change)
@@ -373,7 +376,9 @@ inline fn Leaf.resize(
   change: ProofOnly<Change<T>>,
 ) {
   proved require @is_ready(change, slot, first, start, ripple)
-  proved require change.added() == 0 and change.first == slot + 1
+  proved require change.added() == 0
+    and not change.is_realignment()
+    and change.first_untouched == slot + 1
   proved require identical(change.after[slot], Item { ..change.before[slot], size })
 
   claim @is_valid() and identical(@items, change.after)
@@ -409,7 +414,9 @@ simd fn Leaf.realign(
   change: ProofOnly<Change<T>>,
 ) {
   proved require @is_ready(change, slot, first, start, ripple)
-  proved require change.added() == 0 and change.first == slot + 1
+  proved require change.added() == 0
+    and change.is_realignment()
+    and change.first_untouched == slot + 1
   proved require identical(change.after[slot], Item { ..change.before[slot], alignment })
 
   claim @is_valid() and identical(@items, change.after)
@@ -417,12 +424,20 @@ simd fn Leaf.realign(
 
   simd512.enable()
   shape = Stretch { size: @shape(slot).size, power: power_of(alignment) }
-  (before, old_through) = (@before(slot), @before(slot + 1))
+  before = @before(slot)
   proof next_item_fits(change.after, slot, before)
   through = before.then(shape)
   proof one_more_item(change.after, slot, before, through)
+  proof {
+    @powers.has_each_power(@items)
+    summary_is_exact(before, change.before[..slot], start)
+    inside_part(change.before, ripple.change.before, first, start, slot)
+    inside_part(change.after, ripple.change.after, first, start, slot)
+  }
+
+  ripple.begin_at_realigned(first + slot, before.end_from(start), @powers.at(slot), shape.power)
   @starts.make_room_for(shape, @items)
-  @settle(slot + 1, old_through, through, first, start, edit ripple, change)
+  @sweep(slot + 1, through, first, start, edit ripple, change)
   @powers.realign(slot, shape.power, through.power > before.power, change)
   proof same_ends(change.before, change.after, slot)
   proof change.has_same_items(slot)
@@ -512,10 +527,11 @@ inline fn Leaf.settle(
   change: ProofOnly<Change<T>>,
 ) {
   proved require @is_valid() and identical(@items, change.before) and ripple.is_new()
+  proved require not change.is_realignment()
   proved require change.is_part_of(ripple.change, first - change.added(), start)
-  proved require from == change.old_index(change.first)
+  proved require from == change.old_index(change.first_untouched)
   proved require summarizes(old_before, change.before[..from])
-  proved require summarizes(before, change.after[..change.first])
+  proved require summarizes(before, change.after[..change.first_untouched])
 
   claim @is_settled(old self, change)
   claim ripple.is_at(first + @items.size) and identical(ripple.change, old ripple.change)
@@ -523,18 +539,43 @@ inline fn Leaf.settle(
   proof {
     summary_is_exact(old_before, change.before[..from], start)
     inside_part(change.before, ripple.change.before, first - change.added(), start, from)
-    inside_part(change.after, ripple.change.after, first - change.added(), start, change.first)
+    inside_part(
+      change.after,
+      ripple.change.after,
+      first - change.added(),
+      start,
+      change.first_untouched,
+    )
   }
 
   ripple.begin(before.end_from(start) - old_before.end_from(start))
+  @sweep(from, before, first, start, edit ripple, change)
+}
+
+// Like `settle`, for a ripple that has begun.
+inline fn Leaf.sweep(
+  edit self,
+  from: Slot,
+  before: Stretch,
+  first: Int,
+  start: Bytes,
+  edit ripple: Ripple<T>,
+  change: ProofOnly<Change<T>>,
+) {
+  proved require @can_sweep(change, from, before) and ripple.is_at(first + from)
+  proved require lies_at(change.after, ripple.change.after, first - change.added(), start)
+
+  claim @is_settled(old self, change)
+  claim ripple.is_at(first + @items.size) and identical(ripple.change, old ripple.change)
+
   if @starts.is_wide() {
-    @settle_wide(from, before, first, start, edit ripple, change)
+    @sweep_wide(from, before, first, start, edit ripple, change)
   } else {
-    @settle_narrow(from, before, first, start, edit ripple, change)
+    @sweep_narrow(from, before, first, start, edit ripple, change)
   }
 }
 
-inline fn Leaf.settle_narrow(
+inline fn Leaf.sweep_narrow(
   edit self,
   from: Slot,
   before: Stretch,
@@ -570,7 +611,7 @@ inline fn Leaf.settle_narrow(
   @starts.shift_narrow(shifts)
 }
 
-simd fn Leaf.settle_wide(
+simd fn Leaf.sweep_wide(
   edit self,
   from: Slot,
   before: Stretch,

@@ -70,8 +70,8 @@ internal inline fn Powers.begin_sweep<T: Owned>(
   change: ProofOnly<Change<T>>,
 ) -> Sweep<T> {
   proved require @describes(change.before) and change.is_possible()
-  proved require from == change.old_index(change.first)
-  proved require summarizes(before, change.after[..change.first])
+  proved require from == change.old_index(change.first_untouched)
+  proved require summarizes(before, change.after[..change.first_untouched])
   proved require old_start == end_before(change.before, from)
 
   claim result.is_under_way(self) and result.slot == from and identical(result.change, change)
@@ -170,7 +170,7 @@ internal inline fn Powers.insert<T: Owned>(
   change: ProofOnly<Change<T>>,
 ) {
   proved require @is_swept(change) and change.added() == 1 and change.after.size < width
-  proved require change.first == slot + 1 and change.keeps_first(slot)
+  proved require change.first_untouched == slot + 1 and change.keeps_first(slot)
   proved require power == change.after[slot].power()
   proved require is_stricter == (power > strictest_of(change.after[..slot]))
 
@@ -192,7 +192,7 @@ internal inline fn Powers.insert<T: Owned>(
 // Drops an item, when those after it have been noted as they'll be without it.
 internal inline fn Powers.remove<T: Owned>(edit self, slot: Slot, change: ProofOnly<Change<T>>) {
   proved require @is_swept(change) and change.added() == -1
-  proved require change.first == slot and change.keeps_first(slot)
+  proved require change.first_untouched == slot and change.keeps_first(slot)
 
   claim @describes(change.after)
 
@@ -210,7 +210,7 @@ internal inline fn Powers.realign<T: Owned>(
   change: ProofOnly<Change<T>>,
 ) {
   proved require @is_swept(change) and change.added() == 0
-  proved require change.first == slot + 1 and change.keeps_first(slot)
+  proved require change.first_untouched == slot + 1 and change.keeps_first(slot)
   proved require power == change.after[slot].power()
   proved require is_stricter == (power > strictest_of(change.after[..slot]))
 

@@ -37,7 +37,7 @@ pub fn insert_and_copy(
   }
 
   moves = layout.insert(index, item)
-  spec change = Change { before, after: layout.items(), first: index + 1 }
+  spec change = Change<Int>.of_insert(before, index, item)
   copy_moves(edit buffer, moves, layout.end(), proof_only(change))
   proof items_are_in_buffer(before)
   proof items_are_in_buffer(change.after)
@@ -63,7 +63,7 @@ pub fn resize_and_copy(edit layout: Sequence<Int>, edit buffer: List<u8>, index:
   }
 
   moves = layout.resize(index, size)
-  spec change = Change { before, after: layout.items(), first: index + 1 }
+  spec change = Change<Int>.of_resize(before, index, size)
   copy_moves(edit buffer, moves, layout.end(), proof_only(change))
   proof items_are_in_buffer(before)
   proof items_are_in_buffer(change.after)
@@ -86,7 +86,7 @@ pub fn remove_and_copy(edit layout: Sequence<Int>, edit buffer: List<u8>, index:
   }
 
   (_, moves) = layout.remove(index)
-  spec change = Change { before, after: layout.items(), first: index }
+  spec change = Change<Int>.of_remove(before, index)
   copy_moves(edit buffer, moves, layout.end(), proof_only(change))
   proof items_are_in_buffer(before)
   proof items_are_in_buffer(change.after)
@@ -156,9 +156,10 @@ pub fn insert_and_patch(
   }
 
   spec before = layout.items()
-  patch = layout.insert_with_gaps(index, Item { size: bytes.size, alignment, value: 0 })
-  spec change = Change { before, after: layout.items(), first: index + 1 }
-  apply(edit buffer, patch, layout.end(), filler, proof_only(change), proof_only(index))
+  item = Item { size: bytes.size, alignment, value: 0 }
+  patch = layout.insert_with_gaps(index, item)
+  spec change = Change<Int>.of_insert(before, index, item)
+  apply(edit buffer, patch, layout.end(), filler, proof_only(change))
   write(edit buffer, layout.offset(index), bytes, proof_only(change.after), proof_only(index))
 }
 
@@ -179,8 +180,8 @@ pub fn resize_and_patch(
 
   spec before = layout.items()
   patch = layout.resize_with_gaps(index, bytes.size)
-  spec change = Change { before, after: layout.items(), first: index + 1 }
-  apply(edit buffer, patch, layout.end(), filler, proof_only(change), proof_only(index + 1))
+  spec change = Change<Int>.of_resize(before, index, bytes.size)
+  apply(edit buffer, patch, layout.end(), filler, proof_only(change))
   write(edit buffer, layout.offset(index), bytes, proof_only(change.after), proof_only(index))
 }
 
@@ -200,8 +201,8 @@ pub fn remove_and_patch(
 
   spec before = layout.items()
   (_, patch) = layout.remove_with_gaps(index)
-  spec change = Change { before, after: layout.items(), first: index }
-  apply(edit buffer, patch, layout.end(), filler, proof_only(change), proof_only(index))
+  spec change = Change<Int>.of_remove(before, index)
+  apply(edit buffer, patch, layout.end(), filler, proof_only(change))
 }
 
 // After a change of alignment and just `apply`, every item has all its old bytes, whatever the
@@ -235,25 +236,23 @@ pub fn realign_and_patch(
   }
 
   patch = layout.realign_with_gaps(index, alignment)
-  spec change = Change { before, after: layout.items(), first: index }
-  apply(edit buffer, patch, layout.end(), filler, proof_only(change), proof_only(index))
+  spec change = Change<Int>.of_realign(before, index, alignment)
+  apply(edit buffer, patch, layout.end(), filler, proof_only(change))
   proof items_are_in_buffer(before)
   proof items_are_in_buffer(change.after)
 }
 
-// This is `apply` in README.md. The padding before the items in `0..from` is as it was.
+// This is `apply` in README.md.
 fn apply(
   edit buffer: List<u8>,
   patch: Patch,
   end: Bytes,
   filler: u8,
   change: ProofOnly<Change<Int>>,
-  from: ProofOnly<Int>,
 ) {
   proved require change.has_moves(patch.moves) and change.needs_each(patch.moves)
-  proved require patch.has_gaps_for(change, from) and 0 <= from <= change.first
-  proved require from <= change.before.size and change.leaves_first(from)
-  proved require every index in 0..from {
+  proved require patch.has_gaps_for(change) and change.leaves_front()
+  proved require change.first_gap <= change.before.size and every index in 0..change.first_gap {
     end_before(change.after, index) == end_before(change.before, index)
   }
 
@@ -276,8 +275,8 @@ fn apply(
     not was_padded
       or is_filled(buffer, end_before(change.after, index), offset_of(change.after, index), filler)
   } by {
-    if was_padded and (index < from or change.keeps_padding(index)) {
-      kept_padding_is_clean(copied, old buffer, change, from, index, filler)
+    if was_padded and (index < change.first_gap or change.keeps_padding(index)) {
+      kept_padding_is_clean(copied, old buffer, change, index, filler)
     }
   }
 }

@@ -3,7 +3,7 @@
 
 import ./change { Change }
 import ./item { Item }
-import ./layout { inside_part, lies_at, with_inserted, with_realigned, with_resized }
+import ./layout { inside_part, lies_at }
 import ./proofs/parts { Parts, differ_at, items_before, joined, one_more_part, one_part_changed }
 import ./stretch { Alignment, Bytes }
 
@@ -35,32 +35,17 @@ pub spec fn Request.change_to(self, items: [Item<T>], index: Size) -> Change<T> 
   opaque
 
   claim identical(result.before, items)
-  claim result.first == if self is :remove { index } else { index + 1 }
+  claim result.first_movable == if self is :insert(_) | :resize(_) { index + 1 } else { index }
+  claim result.first_untouched == if self is :remove { index } else { index + 1 }
   claim if @is_within(index, items.size) {
     result.is_valid() and result.added() == @added() and result.keeps_first(index)
   }
 
   match self {
-    :insert(item) => Change {
-      before: items,
-      after: with_inserted(items, index, item),
-      first: index + 1,
-    }
-    :resize(size) => Change {
-      before: items,
-      after: with_resized(items, index, size),
-      first: index + 1,
-    }
-    :realign(alignment) => Change {
-      before: items,
-      after: with_realigned(items, index, alignment),
-      first: index + 1,
-    }
-    :remove => Change {
-      before: items,
-      after: if index < items.size { items.without(index) } else { items },
-      first: index,
-    }
+    :insert(item) => Change<T>.of_insert(items, index, item)
+    :resize(size) => Change<T>.of_resize(items, index, size)
+    :realign(alignment) => Change<T>.of_realign(items, index, alignment)
+    :remove => Change<T>.of_remove(items, index)
   }
 }
 

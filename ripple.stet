@@ -8,9 +8,11 @@ part proofs/ripple
 
 import ./change { Change, is_forward }
 import ./item { Item, stricter_is_larger }
-import ./layout { end_before, end_of, ends_are_in_order, inside_part, lies_at, offset_of }
+import ./layout {
+  end_before, end_of, end_of_one_more, ends_are_in_order, inside_part, lies_at, offset_of,
+}
 import ./request { Request }
-import ./stretch { Bytes, Power, align, shift_is_rounded }
+import ./stretch { Bytes, Power, align, realigning_is_rounded, shift_is_rounded }
 
 // The `count` items from `index` on, which all moved by the same distance. The index is from after
 // the edit. `size` runs from the first one's start to the last one's end, so it includes padding.
@@ -54,11 +56,41 @@ internal inline fn Ripple.muted(change: ProofOnly<Change<T>>) -> Ripple<T> {
 
 // Says how far the edit has moved the end that the next item follows.
 internal fn Ripple.begin(edit self, shift: Int) {
-  proved require @is_new() and @change.is_possible() and shift == @change.drift(@change.first)
+  proved require @is_new() and @change.is_possible() and not @change.is_realignment()
+  proved require shift == @change.drift(@change.first_untouched)
 
-  claim @is_at(@change.first) and identical(@change, old @change)
+  claim @is_at(@change.first_untouched) and identical(@change, old @change)
 
   @shift = shift
+}
+
+// Like `begin`, for an edit whose own item can move. That item opens the first move.
+internal fn Ripple.begin_at_realigned(
+  edit self,
+  index: Size,
+  end: Bytes,
+  old_power: Power,
+  power: Power,
+) {
+  proved require @is_new() and @change.is_possible() and @change.is_realignment()
+  proved require index == @change.first_movable and @change.added() == 0
+  proved require end == end_before(@change.after, index)
+    and end == end_before(@change.before, index)
+  proved require old_power == @change.before[index].power()
+    and power == @change.after[index].power()
+
+  claim @is_at(index + 1) and identical(@change, old @change)
+
+  proof {
+    @change.end_moves_with_item(index)
+    @change.ends_fit(index + 1)
+    end_of_one_more(@change.before, index, 0)
+    end_of_one_more(@change.after, index, 0)
+    realigning_is_rounded(end, old_power, power)
+    unfold @change.leads_up_to(@moves, index)
+  }
+
+  if power > @tolerance { @open_move(index, align(end, old_power), align(end, power)) }
 }
 
 // Takes the ripple to an item whose power is over its tolerance, which begins a new move. `new_end`
@@ -78,10 +110,12 @@ internal inline fn Ripple.reach(edit self, index: Size, new_end: Bytes, power: P
   }
 
   @close_move(index, new_end)
-  @index = index
-  @new_offset = align(new_end, power)
-  @old_offset = align(new_end - @shift, power)
-  @shift = @new_offset - @old_offset
+  @open_move(index, align(new_end - @shift, power), align(new_end, power))
+}
+
+inline fn Ripple.open_move(edit self, index: Size, old_offset: Bytes, new_offset: Bytes) {
+  (@index, @old_offset, @new_offset) = (index, old_offset, new_offset)
+  @shift = new_offset - old_offset
   @tolerance = i8(@shift.trailing_zeros())
 }
 

@@ -322,8 +322,7 @@ internal fn Tree.resize(edit self, index: Size, size: Bytes) -> List<Move> {
   @change(index, :resize(size), edit removed)
 }
 
-// Returns the moves of the items after this one. The caller has to have checked that the items will
-// still fit in an Int.
+// The caller has to have checked that the items will still fit in an Int.
 internal fn Tree.realign(edit self, index: Size, alignment: Alignment) -> List<Move> {
   spec change = Request<T>.realign(alignment).change_to((old self).items(), index)
 

@@ -4,7 +4,7 @@ part of change
 
 // A shift that's a multiple of every alignment in a range reaches each of its items unchanged.
 pub proof fn Change.carries(self, from: Int, to: Int, shift: Word) {
-  require @is_valid(), @first <= from <= to <= @after.size, shift == @drift(from)
+  require @is_valid(), @first_untouched <= from <= to <= @after.size, shift == @drift(from)
   require every index in from..to { @after[index].power() <= shift.trailing_zeros() }
   decreases to
 
@@ -18,7 +18,7 @@ pub proof fn Change.carries(self, from: Int, to: Int, shift: Word) {
 }
 
 pub proof fn Change.ends_of(self, index: Int) {
-  require @is_valid(), @first <= index < @after.size
+  require @is_valid(), @first_untouched <= index < @after.size
 
   claim identical(@after[index], @before[@old_index(index)])
   claim offset_of(@after, index) == aligned(end_before(@after, index), @after[index].power())
@@ -28,12 +28,18 @@ pub proof fn Change.ends_of(self, index: Int) {
   claim @drift(index + 1) == @shift(index)
 }
 
+// The power of `alignment(index)`.
+pub spec fn Change.power(self, index: Int) -> Int {
+  if not (0 <= index < @after.size and 0 <= @old_index(index)) { return 0 }
+  min(@after[index].power(), @before[@old_index(index)].power())
+}
+
 pub spec fn Change.is_possible(self) -> Bool {
   @is_valid() and fits_at(@before, 0, 0) and fits_at(@after, 0, 0)
 }
 
 pub proof fn Change.ends_fit(self, index: Int) {
-  require @is_possible(), @first <= index <= @after.size
+  require @is_possible(), @first_movable <= index <= @after.size
 
   claim end_before(@after, index) <= Int.max_value()
   claim end_before(@before, @old_index(index)) <= Int.max_value()
@@ -49,8 +55,12 @@ pub spec fn Change.leads_up_to(self, moves: [Move], end: Int) -> Bool {
     and (every i in 1..moves.size {
       adjoin(moves[i - 1], moves[i]) and @divides(moves[i - 1], moves[i])
     })
-    and (every index in @first..end { is_reported(index, moves) })
-    and if moves.last() is some(last) { last.index + last.count == end } else { end == @first }
+    and (every index in @first_movable..end { is_reported(index, moves) })
+    and if moves.last() is some(last) {
+      last.index + last.count == end
+    } else {
+      end == @first_movable
+    }
 }
 
 pub spec fn Change.may_follow(self, moves: [Move], move: Move) -> Bool {
@@ -73,47 +83,18 @@ pub proof fn Change.moves_are_complete(self, moves: [Move], end: Int, ordered: [
   require ordered == if moves.size > 1 and is_forward(moves[0]) { moves.reversed() } else { moves }
 
   claim @has_moves(ordered) and @needs_each(ordered)
-
-  @same_items_keep_shapes()
-}
-
-proof fn Change.same_items_keep_shapes(self) {
-  require @is_valid()
-
-  claim @keeps_shapes()
 }
 
 pub proof fn Change.end_moves_with_item(self, index: Int) {
-  require @keeps_shapes(), @first <= index < @after.size
+  require @is_valid(), @first_movable <= index < @after.size
 
   claim @after[index].size == @before[@old_index(index)].size
   claim end_before(@after, index + 1) == offset_of(@after, index) + @after[index].size
   claim @drift(index + 1) == @shift(index)
 }
 
-// Once an item stays, so do all the rest. So any moves begin at the edit, and go the way it pushes.
-pub proof fn Change.moves_begin_at_edit(self, moves: [Move]) {
-  spec nearest = if is_forward(moves[0]) { moves.size - 1 } else { 0 }
-
-  require @is_possible(), @has_moves(moves), moves.size > 0
-
-  claim moves[nearest].index == @first and @drift(@first) != 0
-  claim every move in moves { is_forward(move) == (@drift(@first) > 0) }
-
-  unfold @has_move(moves[nearest])
-  @ends_of(@first)
-  @ends_fit(@first + 1)
-  shift_is_rounded(
-    end_before(@before, @old_index(@first)),
-    end_before(@after, @first),
-    @after[@first].power(),
-  )
-  if @shift(@first) == 0 { @carries(@first + 1, @after.size, 0) }
-  prove @shift(@first) != 0
-}
-
 pub proof fn Change.shift_is_a_multiple(self, index: Int) {
-  require @is_possible(), @first <= index < @after.size
+  require @is_possible(), @first_untouched <= index < @after.size
 
   claim @after[index].power() <= @shift(index).trailing_zeros()
   claim @drift(index + 1) == @shift(index) and -Int.max_value() <= @shift(index) <= Int.max_value()
@@ -128,7 +109,8 @@ pub proof fn Change.shift_is_a_multiple(self, index: Int) {
 pub spec fn Change.is_part_of(self, whole: Change<T>, first: Int, start: Int) -> Bool {
   @is_possible()
     and whole.is_possible()
-    and whole.first == first + @first
+    and whole.first_untouched == first + @first_untouched
+    and whole.first_movable == first + @first_movable
     and whole.added() == @added()
     and lies_at(@before, whole.before, first, start)
     and lies_at(@after, whole.after, first, start)
@@ -138,7 +120,7 @@ pub proof fn Change.has_same_items(self, index: Int) {
   require @is_valid(), @keeps_first(index)
 
   claim every k in 0..index { identical(@after[k], @before[k]) }
-  claim every k in @first..@after.size { identical(@after[k], @before[@old_index(k)]) }
+  claim every k in @first_untouched..@after.size { identical(@after[k], @before[@old_index(k)]) }
 }
 
 pub proof fn Change.moves_keep_their_order(self, moves: [Move], i: Int, j: Int) {
@@ -156,14 +138,14 @@ pub proof fn Change.moves_keep_their_order(self, moves: [Move], i: Int, j: Int) 
 
 // The index that follows the first `count` moves, counting from the edit.
 pub spec fn Change.seam(self, moves: [Move], count: Int) -> Int {
-  if not 0 < count <= moves.size { return @first }
+  if not 0 < count <= moves.size { return @first_movable }
   move = moves[if is_forward(moves[0]) { moves.size - count } else { count - 1 }]
   move.index + move.count
 }
 
 // Padding only changes at the edit, or where a move ends.
 pub proof fn Change.only_seams_change(self, moves: [Move], index: Int) {
-  require @has_moves(moves), @first < index < @after.size
+  require @has_moves(moves), @first_movable < index < @after.size
 
   claim @keeps_padding(index) or follows_move(index, moves)
 

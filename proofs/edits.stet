@@ -4,19 +4,18 @@ import ../change { Change }
 import ../item { Item }
 import ../layout {
   end_of, end_of_joined, end_of_one_more, fits, later_start_ends_later, offset_of,
-  shift_passes_through, with_inserted, with_realigned, with_resized,
+  shift_passes_through, with_resized,
 }
 import ../request { Request }
 import ../stretch { Alignment, Bytes, Stretch, aligned, power_of }
 import ../summary { shape_is_exact }
 
 pub proof fn end_after_insert<T: Owned>(items: [Item<T>], index: Size, item: Item<T>) {
-  spec change = Change { before: items, after: with_inserted(items, index, item), first: index + 1 }
+  spec change = Change<T>.of_insert(items, index, item)
 
   require index <= items.size, fits(items)
 
-  claim identical(change, Request<T>.insert(item).change_to(items, index))
-    and change.leaves_first(index)
+  claim identical(change, Request<T>.insert(item).change_to(items, index)) and change.leaves_front()
   claim end_of(change.after, 0)
     == end_of(items[index..], item.stretch().exact_end(end_of(items[..index], 0)))
   claim item.stretch().exact_end(end_of(items[..index], 0)) >= 0
@@ -30,12 +29,11 @@ pub proof fn end_after_insert<T: Owned>(items: [Item<T>], index: Size, item: Ite
 }
 
 pub proof fn end_after_resize<T: Owned>(items: [Item<T>], index: Size, size: Bytes) {
-  spec change = Change { before: items, after: with_resized(items, index, size), first: index + 1 }
+  spec change = Change<T>.of_resize(items, index, size)
 
   require index < items.size, fits(items)
 
-  claim identical(change, Request<T>.resize(size).change_to(items, index))
-    and change.leaves_first(index + 1)
+  claim identical(change, Request<T>.resize(size).change_to(items, index)) and change.leaves_front()
   claim end_of(change.after, 0) == end_of(items[index + 1..], offset_of(items, index) + size)
   claim if size <= 1 << 62 { end_of(change.after, 0) <= end_of(items, 0) + (1 << 62) }
 
@@ -48,23 +46,14 @@ pub proof fn end_after_resize<T: Owned>(items: [Item<T>], index: Size, size: Byt
 }
 
 pub proof fn end_after_realign<T: Owned>(items: [Item<T>], index: Size, alignment: Alignment) {
-  spec change = Change {
-    before: items,
-    after: with_realigned(items, index, alignment),
-    first: index,
-  }
-
+  spec change = Change<T>.of_realign(items, index, alignment)
   spec (start, power) = (end_of(items[..index], 0), power_of(alignment))
   spec end = aligned(start, power) + items[index].size
 
   require index < items.size, fits(items)
 
-  claim identical(
-    Change { ..change, first: index + 1 },
-    Request<T>.realign(alignment).change_to(items, index),
-  )
-  claim change.keeps_shapes() and change.keeps_first(index) and change.leaves_first(index)
-  claim offset_of(change.after, index) == aligned(start, power)
+  claim identical(change, Request<T>.realign(alignment).change_to(items, index))
+    and change.leaves_front()
   claim end == Stretch { size: items[index].size, power }.exact_end(start)
   claim end_of(change.after, 0) == end_of(items[index + 1..], end)
   claim end_of(change.after, 0) <= end_of(items, 0) + (1 << 62)
@@ -77,11 +66,11 @@ pub proof fn end_after_realign<T: Owned>(items: [Item<T>], index: Size, alignmen
 }
 
 pub proof fn removal_fits<T: Owned>(items: [Item<T>], index: Size) {
-  spec change = Change { before: items, after: items.without(index), first: index }
+  spec change = Change<T>.of_remove(items, index)
 
   require index < items.size, fits(items)
 
-  claim identical(change, Request<T>.remove.change_to(items, index)) and change.leaves_first(index)
+  claim identical(change, Request<T>.remove.change_to(items, index)) and change.leaves_front()
   claim end_of(change.after, 0) <= end_of(items, 0)
 }
 

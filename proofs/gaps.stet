@@ -3,17 +3,11 @@
 part of aligned
 
 // Whether these are the gaps to clear, as far as the padding before the item at `last`.
-spec fn are_gaps_up_to<T: Owned>(
-  gaps: [Gap],
-  change: Change<T>,
-  moves: [Move],
-  from: Int,
-  last: Int,
-) -> Bool {
+spec fn are_gaps_up_to<T: Owned>(gaps: [Gap], change: Change<T>, moves: [Move], last: Int) -> Bool {
   (every gap in gaps {
-    gap.is_whole(change.after) and gap.may_be_listed(change, from, moves) and gap.next_index <= last
+    gap.is_whole(change.after) and gap.may_be_listed(change, moves) and gap.next_index <= last
   })
-    and (every index in from..min(last + 1, change.after.size) {
+    and (every index in change.first_gap..min(last + 1, change.after.size) {
       change.keeps_padding(index) or is_covered(change.after, index, gaps)
     })
     and every i in 1..gaps.size { gaps[i - 1].next_index < gaps[i].next_index }

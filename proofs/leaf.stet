@@ -47,13 +47,13 @@ spec fn Leaf.can_sweep(self, change: Change<T>, from: Int, before: Stretch) -> B
   @is_valid()
     and identical(@items, change.before)
     and change.is_possible()
-    and from == change.old_index(change.first)
-    and summarizes(before, change.after[..change.first])
+    and from == change.old_index(change.first_untouched)
+    and summarizes(before, change.after[..change.first_untouched])
 }
 
 // How far a slot's start has moved, as far as a sweep that has reached `end` knows.
 spec fn shift_at<T: Owned>(change: Change<T>, end: Int, slot: Int) -> Int {
-  if slot + change.added() < change.first {
+  if slot + change.added() < change.first_untouched {
     0
   } else {
     change.drift(min(slot, end) + change.added())
@@ -70,7 +70,7 @@ spec fn Leaf.is_settled(self, was: Leaf<T>, change: Change<T>) -> Bool {
     and (@starts.is_wide() or are_narrow(change.before))
     and every slot in 0..width {
       @starts.stored(slot) == @starts.form_of(
-        if slot + change.added() < change.first {
+        if slot + change.added() < change.first_untouched {
           end_before(change.before, slot)
         } else {
           end_before(change.after, slot + change.added())

@@ -123,7 +123,7 @@ pub proof fn Powers.ignores_values<T: Owned>(self, items: [Item<T>], was: [Item<
 proof fn same_powers<T: Owned>(change: Change<T>) {
   require change.is_valid()
 
-  claim every index in change.first..change.after.size {
+  claim every index in change.first_untouched..change.after.size {
     change.after[index].power() == change.before[change.old_index(index)].power()
   }
 }
@@ -137,14 +137,14 @@ pub spec fn Sweep.is_under_way(self, powers: Powers) -> Bool {
   claim if result {
     @change.is_possible()
       and @change.before.size < width
-      and @change.first <= @position() + @change.added()
+      and @change.first_untouched <= @position() + @change.added()
       and @shift == @change.drift(@position() + @change.added())
   }
 
   index = @position() + @change.added()
   @change.is_possible()
     and @change.before.size < width
-    and @change.first <= index
+    and @change.first_untouched <= index
     and @shift == @change.drift(index)
     and @through.power == strictest_of(@change.after[..index])
     and @through.slack == slack_of(@change.after[..index])
@@ -157,7 +157,7 @@ spec fn Powers.has_peaks_up_to<T: Owned>(self, change: Change<T>, end: Int) -> B
   every slot in 0..width {
     @row[slot] == power_at(change.before, slot)
       and has_bit(@peaks, slot)
-        == if slot + change.added() < change.first {
+        == if slot + change.added() < change.first_untouched {
           is_peak(change.before, slot)
         } else {
           slot < end and is_peak(change.after, slot + change.added())
@@ -242,7 +242,10 @@ pub proof fn Sweep.has_ended(self, powers: Powers) {
 
 // An item that's resized stays in its slot, so the sweep is all that's needed.
 pub proof fn Powers.is_resized<T: Owned>(self, change: Change<T>, slot: Int) {
-  require @is_swept(change), change.added() == 0, change.first == slot + 1, change.keeps_first(slot)
+  require @is_swept(change),
+    change.added() == 0,
+    change.first_untouched == slot + 1,
+    change.keeps_first(slot)
   require change.after[slot].alignment == change.before[slot].alignment
 
   claim @describes(change.after)

@@ -16,7 +16,7 @@ pub proof fn no_move_overwrites_a_later_one(change: Change<Int>, moves: [Move], 
 // Copying a move never overwrites the new place of an item that isn't its own, or the padding
 // before it. That covers the items that stayed, and those that were already copied.
 pub proof fn no_move_lands_on_another_item(change: Change<Int>, move: Move, index: Int) {
-  require change.keeps_shapes(), change.has_move(move)
+  require change.is_valid(), change.has_move(move)
   require 0 <= index < change.after.size, not is_reported(index, [move])
 
   claim are_apart(
@@ -37,9 +37,10 @@ spec fn are_apart(offset: Int, size: Int, other_offset: Int, other_size: Int) ->
   offset + size <= other_offset or other_offset + other_size <= offset
 }
 
-// Where an item's bytes are before any copy. The edited item, and those before it, stay put.
+// Where an item's bytes are before any copy. Those before the first movable one stay put.
 spec fn source_of(change: Change<Int>, index: Int) -> Int {
-  offset_of(change.after, index) - if index < change.first { 0 } else { change.shift(index) }
+  offset_of(change.after, index)
+    - if index < change.first_movable { 0 } else { change.shift(index) }
 }
 
 // Where they are once some of the moves have been copied.
@@ -56,7 +57,7 @@ spec fn names(move: Move, index: Int) -> Bool { move.index <= index < move.index
 
 // How much padding comes along with an item.
 spec fn lead_of(change: Change<Int>, index: Int) -> Int {
-  is_kept = index < change.first or change.keeps_padding(index)
+  is_kept = index < change.first_movable or change.keeps_padding(index)
   if is_kept {
     offset_of(change.after, index) - end_before(change.after, index)
   } else {
@@ -106,7 +107,7 @@ proof fn move_holds_item(change: Change<Int>, moves: [Move], i: Int, index: Int)
 proof fn move_is_in_buffer(change: Change<Int>, move: Move) {
   spec end = move.index + move.count
 
-  require change.keeps_shapes(), change.has_move(move)
+  require change.is_valid(), change.has_move(move)
 
   claim move.new_offset + move.size <= end_of(change.after, 0)
   claim move.old_offset + move.size <= end_of(change.before, 0)
@@ -154,14 +155,9 @@ proof fn every_item_arrives(change: Change<Int>, moves: [Move], index: Int) {
   claim place_of(change, moves, moves.size, index) == offset_of(change.after, index)
 }
 
-spec fn looser_power(change: Change<Int>, index: Int) -> Int {
-  if not (0 <= index < change.after.size and 0 <= change.old_index(index)) { return 0 }
-  min(change.after[index].power(), change.before[change.old_index(index)].power())
-}
-
 proof fn alignments_rise(change: Change<Int>, moves: [Move], i: Int, j: Int) {
-  spec a = looser_power(change, moves[i].index)
-  spec b = looser_power(change, moves[j].index)
+  spec a = change.power(moves[i].index)
+  spec b = change.power(moves[j].index)
 
   require change.has_moves(moves), change.needs_each(moves), 0 <= i <= j < moves.size
   decreases j
@@ -204,25 +200,22 @@ proof fn kept_padding_is_clean(
   buffer: [u8],
   was: [u8],
   change: Change<Int>,
-  from: Int,
   index: Int,
   filler: u8,
 ) {
   spec (start, offset) = (end_before(change.after, index), offset_of(change.after, index))
 
-  require change.keeps_shapes(),
-    0 <= index < change.after.size,
-    from <= min(change.first, change.before.size)
+  require change.is_valid(), 0 <= index < change.after.size, change.first_gap <= change.before.size
   require change.keeps_padding(index)
-    or (index < from
+    or (index < change.first_gap
       and offset == offset_of(change.before, index)
       and start == end_before(change.before, index))
   require is_padded(was, change.before, filler), is_whole_at(buffer, offset, was, change, index)
 
   claim is_filled(buffer, start, offset, filler)
 
-  if index > change.first { change.end_moves_with_item(index - 1) }
-  old_index = if index < from { index } else { change.old_index(index) }
+  if index > change.first_movable { change.end_moves_with_item(index - 1) }
+  old_index = if index < change.first_gap { index } else { change.old_index(index) }
   prove is_filled(
     was,
     end_before(change.before, old_index),

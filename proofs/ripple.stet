@@ -12,16 +12,16 @@ internal spec fn Ripple.is_at(self, next: Int) -> Bool {
 
   claim if result {
     @change.is_possible()
-      and @change.first <= next <= @change.after.size
+      and @change.first_untouched <= next <= @change.after.size
       and if @is_muted { @is_new() } else { @shift == @change.drift(next) }
   }
 
   @change.is_possible()
-    and @change.first <= next <= @change.after.size
+    and @change.first_untouched <= next <= @change.after.size
     and if @is_muted {
       @is_new()
     } else if @tolerance < 0 {
-      @shift == @change.drift(next) and next == @change.first and @moves.is_empty()
+      @shift == @change.drift(next) and next == @change.first_movable and @moves.is_empty()
     } else {
       @shift == @change.drift(next) and @is_open_up_to(next)
     }
@@ -30,9 +30,9 @@ internal spec fn Ripple.is_at(self, next: Int) -> Bool {
 // Once the shift is 0, the open move stands for the items that stay, and is never closed.
 spec fn Ripple.is_open_up_to(self, next: Int) -> Bool {
   open = Move { index: @index, count: 0, old_offset: @old_offset, new_offset: @new_offset, size: 0 }
-  @change.first <= @index < next <= @change.after.size
+  @change.first_movable <= @index < next <= @change.after.size
     and @tolerance == @shift.trailing_zeros()
-    and @tolerance >= @change.after[@index].power()
+    and @tolerance >= @change.power(@index)
     and @new_offset == offset_of(@change.after, @index)
     and @new_offset - @old_offset == @shift
     and (every index in @index..next { @change.shift(index) == @shift })
