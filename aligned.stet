@@ -24,7 +24,7 @@ import ./revision { Revision }
 import ./ripple
 import ./stretch { Stretch, align, power_of, realigning_is_rounded }
 import ./summary { shape_is_exact }
-import ./tree { Branch, Tree }
+import ./tree { Branch, Changed, Tree }
 
 // An Int that isn't negative. Check one from outside with `Bytes.of(n)`.
 pub type Bytes = stretch.Bytes
@@ -221,7 +221,7 @@ pub fn Sequence.insert(edit self, index: Size, take item: Item<T>) -> List<Move>
   }
 
   @check_count()
-  @tree.insert(index, item)
+  @tree.change(index, :insert(item)).moves
 }
 
 // Changes an item's size, and returns the ranges that moved. The item itself stays where it is.
@@ -244,7 +244,7 @@ pub fn Sequence.resize(edit self, index: Size, size: Bytes) -> List<Move> fails 
 
   proof end_after_resize(@items(), index, size)
   if not @has_ample_room(size, 1) { @check_room(index + 1, @offset(index).checked_add(size)) }
-  @tree.resize(index, size)
+  @tree.change(index, :resize(size)).moves
 }
 
 // Takes an item out, and returns it with the ranges that moved.
@@ -263,7 +263,8 @@ pub fn Sequence.remove(edit self, index: Size) -> (Item<T>, List<Move>) {
   claim Directory.start_of.calls.size <= (old self).levels() * (result.1.size + 3)
 
   proof removal_fits(before, index)
-  @tree.remove(index)
+  Changed { moves, removed } = take @tree.change(index, :remove)
+  (removed else panic("a removal returns its item"), moves)
 }
 
 // Like `insert`, and also returns the padding to clear.
@@ -448,7 +449,7 @@ fn Sequence.realign(edit self, index: Size, alignment: Alignment) -> List<Move> 
     @check_room(index + 1, realigned.checked_end_from(was.offset - was.padding))
   }
 
-  @tree.realign(index, alignment)
+  @tree.change(index, :realign(alignment)).moves
 }
 
 // Whether such an item would fit wherever it went. It adds no more than its size, its own padding

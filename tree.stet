@@ -25,7 +25,7 @@ import ./proofs/parts {
 }
 import ./request { Request }
 import ./ripple { Move, Ripple }
-import ./stretch { Alignment, Bytes, Power, Stretch }
+import ./stretch { Bytes, Power, Stretch }
 import ./summary {
   Summary, one_is_strictest, same_shapes_have_one_summary, shape_is_exact, strictest_of,
   strictest_of_joined, summarizes, summary_is_exact,
@@ -280,95 +280,24 @@ inline fn Tree.note_body(edit self, body: Summary) {
   (@body_count, @body) = (body.count, body.stretch)
 }
 
-// The caller has to have checked that the items will still fit in an Int.
-internal fn Tree.insert(edit self, index: Size, take item: Item<T>) -> List<Move> {
-  spec change = Request<T>.insert(old item).change_to((old self).items(), index)
+// What an edit returns. Only a removal has an item.
+pub data Changed<T: Owned> { moves: List<Move>, removed: Item<T>? }
 
-  proved require @is_valid() and index <= @count < 1 << 56 and fits(change.after)
-
-  claim @has_had(change, result)
-  claim Branch.slot_of.calls.size <= old @height
-  claim Directory.start_of.calls.size <= old @height * (result.size + 2)
+// Makes an edit at an index. The caller has to have checked that the items will still fit in an
+// Int. This is inline, since a call that returned a `Changed` would copy a large value once more.
+internal inline fn Tree.change(edit self, index: Size, take request: Request<T>) -> Changed<T> {
+  proved require @can_make(request, index)
 
   var removed: Item<T>? = none
-  @change(index, :insert(item), edit removed)
+  moves = @change_and_find_moves(index, request, edit removed)
+  Changed { moves, removed }
 }
 
-internal fn Tree.remove(edit self, index: Size) -> (Item<T>, List<Move>) {
-  spec change = Request<T>.remove.change_to((old self).items(), index)
-
-  proved require @is_valid() and index < @count and fits(change.after)
-
-  claim @has_had(change, result.1) and identical(result.0, change.before[index])
-  claim Branch.slot_of.calls.size <= old @height
-  claim Directory.start_of.calls.size <= old @height * (result.1.size + 2)
-
-  var removed: Item<T>? = none
-  moves = @change(index, :remove, edit removed)
-  (removed else panic("an edit reaches one leaf"), moves)
-}
-
-// The caller has to have checked that the items will still fit in an Int.
-internal fn Tree.resize(edit self, index: Size, size: Bytes) -> List<Move> {
-  spec change = Request<T>.resize(size).change_to((old self).items(), index)
-
-  proved require @is_valid() and index < @count and fits(change.after)
-
-  claim @has_had(change, result)
-  claim Branch.slot_of.calls.size <= old @height
-  claim Directory.start_of.calls.size <= old @height * (result.size + 2)
-
-  var removed: Item<T>? = none
-  @change(index, :resize(size), edit removed)
-}
-
-// The caller has to have checked that the items will still fit in an Int.
-internal fn Tree.realign(edit self, index: Size, alignment: Alignment) -> List<Move> {
-  spec change = Request<T>.realign(alignment).change_to((old self).items(), index)
-
-  proved require @is_valid() and index < @count and fits(change.after)
-
-  claim @has_had(change, result)
-  claim Branch.slot_of.calls.size <= old @height
-  claim Directory.start_of.calls.size <= old @height * (result.size + 2)
-
-  var removed: Item<T>? = none
-  @change(index, :realign(alignment), edit removed)
-}
-
-// Makes an edit at an index. A removal leaves its item in `removed`.
-simd fn Tree.change(
-  edit self,
-  index: Size,
-  take request: Request<T>,
-  edit removed: Item<T>?,
-) -> List<Move> {
-  spec change = (old request).change_to((old self).items(), index)
-
-  proved require @is_valid() and request.is_within(index, @count) and fits(change.after)
-  proved require change.after.size <= 1 << 56
-
-  claim @has_had(change, result)
-  claim if request is :remove {
-    removed is some(item) and identical(item, change.before[index])
-  }
-
-  claim Branch.slot_of.calls.size <= old @height
-  claim Directory.start_of.calls.size <= old @height * (result.size + 2)
-
-  simd512.enable()
-  var ripple = Ripple<T>.new(proof_only(change))
-  @change_nodes(index, request, edit removed, edit ripple)
-  @end += ripple.shift
-  ripple.finish(@count, @end)
-}
-
-// Like `change`, but spends no time on finding the moves, and returns the item that it removed.
+// Like `change`, but spends no time on finding the moves, so it returns only the removed item.
 internal simd fn Tree.change_quietly(edit self, index: Size, take request: Request<T>) -> Item<T>? {
   spec change = (old request).change_to((old self).items(), index)
 
-  proved require @is_valid() and request.is_within(index, @count) and fits(change.after)
-  proved require change.after.size <= 1 << 56
+  proved require @can_make(request, index)
 
   claim @is_valid() and identical(@items(), change.after)
   claim if request is :remove {
@@ -387,6 +316,32 @@ internal simd fn Tree.change_quietly(edit self, index: Size, take request: Reque
   removed
 }
 
+// From here down to the leaf, a removal leaves its item in `removed`.
+simd fn Tree.change_and_find_moves(
+  edit self,
+  index: Size,
+  take request: Request<T>,
+  edit removed: Item<T>?,
+) -> List<Move> {
+  spec change = (old request).change_to((old self).items(), index)
+
+  proved require @can_make(request, index)
+
+  claim @has_had(change, result)
+  claim if request is :remove {
+    removed is some(item) and identical(item, change.before[index])
+  }
+
+  claim Branch.slot_of.calls.size <= old @height
+  claim Directory.start_of.calls.size <= old @height * (result.size + 2)
+
+  simd512.enable()
+  var ripple = Ripple<T>.new(proof_only(change))
+  @change_nodes(index, request, edit removed, edit ripple)
+  @end += ripple.shift
+  ripple.finish(@count, @end)
+}
+
 // Makes all of an edit but the change to `end`, and takes the ripple across the items after it.
 inline fn Tree.change_nodes(
   edit self,
@@ -397,8 +352,7 @@ inline fn Tree.change_nodes(
 ) {
   spec change = (old request).change_to((old self).items(), index)
 
-  proved require @is_valid() and request.is_within(index, @count) and fits(change.after)
-  proved require change.after.size <= 1 << 56
+  proved require @can_make(request, index)
   proved require ripple.is_new() and identical(ripple.change, change)
 
   claim @has_body() and @tail.is_valid() and @tail.count() < pushed_items
@@ -447,6 +401,13 @@ pub spec fn Tree.is_valid(self) -> Bool {
     and @tail.count() < pushed_items
     and @count == @items().size
     and @end == end_of(@items(), 0)
+}
+
+// Whether an edit's index is in range, and the items will fit after it.
+pub spec fn Tree.can_make(self, request: Request<T>, index: Size) -> Bool {
+  @is_valid()
+    and request.is_within(index, @count)
+    and fits_at(request.change_to(@items(), index).after, 0, 0)
 }
 
 // Whether the tree is as a change leaves it, and these are that change's moves.

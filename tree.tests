@@ -56,7 +56,7 @@ test "the tree stays balanced and in order, wherever it grows and shrinks" {
   var rng = random.new(1), tree = Tree<Int>.new(), values = List<Int>()
   for value in 0..8000 {
     index = grows.index_below(tree.count + 1, edit rng)
-    _ = tree.insert(index, Item { size: value % 7, alignment: 1 << (value % 5), value })
+    _ = tree.change(index, :insert(Item { size: value % 7, alignment: 1 << (value % 5), value }))
     values.insert(index, value)
     if value % 50 == 0 { expect checked_height(tree) <= 3 }
   }
@@ -64,7 +64,7 @@ test "the tree stays balanced and in order, wherever it grows and shrinks" {
   expect checked_height(tree) == 3
   while tree.count > 0 {
     index = shrinks.index_below(tree.count, edit rng)
-    expect tree.remove(index).0.value == values.remove(index)
+    expect tree.change(index, :remove).removed?.value == values.remove(index)
     if tree.count % 50 == 0 { expect checked_height(tree) <= 3 }
   }
 
@@ -80,14 +80,14 @@ test "the tree stays balanced when it's thinned and grown in turn" (seed: u32) {
       (index, is_push) = (rng.below(tree.count + 1), rng.below(8) == 0)
       for value in 0..rng.below(100) {
         item = Item { size: 1, alignment: 1, value }
-        if is_push { tree.push(item) } else { _ = tree.insert(index, item) }
+        if is_push { tree.push(item) } else { _ = tree.change(index, :insert(item)) }
       }
 
       expect checked_height(tree) <= 3
     }
 
     while tree.count > low {
-      _ = tree.remove(rng.below(tree.count))
+      _ = tree.change(rng.below(tree.count), :remove)
       if tree.count % 100 == 0 { expect checked_height(tree) <= 3 }
     }
   }
@@ -104,14 +104,17 @@ fn first_leaf_counts(nodes: Nodes<Int>) -> List<Size> {
 // The three leaves' items fit in two, so this insert takes a child from their branch.
 test "a branch stays a quarter full when a leaf fills up between two thin ones" {
   var tree = tree_of(4000, _ => (1, 1))
-  while first_leaf_counts(tree.root).size > 8 { _ = tree.remove(0) }
+  while first_leaf_counts(tree.root).size > 8 { _ = tree.change(0, :remove) }
   for slot in 0..3 {
-    while first_leaf_counts(tree.root)[slot] > 16 { _ = tree.remove(16 * slot) }
+    while first_leaf_counts(tree.root)[slot] > 16 { _ = tree.change(16 * slot, :remove) }
   }
 
   expect first_leaf_counts(tree.root) == [16, 16, 16, 54, 54, 54, 54, 54]
   expect checked_height(tree) == 3
-  for value in 16..63 { _ = tree.insert(20, Item { size: 1, alignment: 1, value }) }
+  for value in 16..63 {
+    _ = tree.change(20, :insert(Item { size: 1, alignment: 1, value }))
+  }
+
   expect checked_height(tree) == 3
 }
 
@@ -125,10 +128,10 @@ test "pushes fill their nodes, and mix with edits at the back" {
       tree.push(item)
       values.push(value)
     } else if rng.below(2) == 0 {
-      _ = tree.insert(index, item)
+      _ = tree.change(index, :insert(item))
       values.insert(index, value)
     } else {
-      expect tree.remove(index).0.value == values.remove(index)
+      expect tree.change(index, :remove).removed?.value == values.remove(index)
     }
 
     if value % 10 == 0 { expect checked_height(tree) <= 3 }
@@ -153,8 +156,7 @@ fn edit_counting_nodes(edit tree: Tree<Int>, edits: [(Size, Request<Int>)]) -> L
   edits.map(((index, request)) => {
     tested claim Nodes.spread.calls.size <= 3 * (result + 1)
 
-    var removed: Item<Int>? = none
-    tree.change(index, request, edit removed).size
+    tree.change(index, request).moves.size
   })
 }
 
@@ -272,8 +274,7 @@ test "a quiet edit leaves the tree that a plain one does, and enters no node for
     }
 
     index = rng.below(tree.count + Int(request is :insert(_)))
-    var removed: Item<Int>? = none
-    _ = twin.change(index, request, edit removed)
+    removed = twin.change(index, request).removed
     expect change_counting_nodes(edit tree, index, request) == removed
     expect (tree.count, tree.end) == (twin.count, twin.end)
   }
