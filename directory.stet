@@ -308,7 +308,7 @@ internal inline fn Directory.settle<T: Owned>(
   proved require ripple.is_at(first + items_before(parts, changed + 1).size)
 
   claim @describes(parts)
-  claim ripple.is_at(first + joined(parts).size) and identical(ripple.change, old ripple.change)
+  claim ripple.is_at(first + joined(parts).size) and ripple.continues(old ripple)
   claim ripple.shown() >= (old ripple).shown()
   claim Directory.start_of.calls.size <= ripple.nodes_since(old ripple, height)
 
@@ -427,7 +427,7 @@ inline fn Directory.settle_child<T: Owned>(
 
   claim @is_settled_before(parts, slot + 1, result) and @starts == old @starts
   claim ripple.is_at(first + items_before(parts, slot + 1).size)
-  claim identical(ripple.change, old ripple.change)
+  claim ripple.continues(old ripple)
   claim ripple.shown() >= (old ripple).shown()
   claim Directory.start_of.calls.size <= ripple.nodes_since(old ripple, height)
 
@@ -488,7 +488,7 @@ internal inline fn Directory.spread<T: Owned>(
     and children.is_sound_from(0)
   proved require lies_at(joined(parts), ripple.change.after, first, start) and ripple.is_at(first)
 
-  claim ripple.is_at(first + joined(parts).size) and identical(ripple.change, old ripple.change)
+  claim ripple.is_at(first + joined(parts).size) and ripple.continues(old ripple)
   claim ripple.shown()
     >= (old ripple).shown() + Int(has_stricter(joined(parts), old ripple.tolerance))
   claim Directory.start_of.calls.size <= ripple.nodes_since(old ripple, height + 1)
@@ -541,7 +541,7 @@ inline fn Directory.cross<T: Owned>(
     and @powers[slot] > ripple.tolerance
 
   claim ripple.is_at(first + items_before(parts, slot + 1).size)
-  claim identical(ripple.change, old ripple.change)
+  claim ripple.continues(old ripple)
   claim ripple.shown() > (old ripple).shown()
   claim Directory.start_of.calls.size <= ripple.nodes_since(old ripple, height)
 

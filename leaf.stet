@@ -191,7 +191,7 @@ internal inline fn Leaf.spread(self, first: Int, start: Bytes, edit ripple: Ripp
 
   proved require @is_valid() and lies_at(@items, after, first, start) and ripple.is_at(first)
 
-  claim ripple.is_at(first + @items.size) and identical(ripple.change, old ripple.change)
+  claim ripple.is_at(first + @items.size) and ripple.continues(old ripple)
   claim ripple.shown() >= (old ripple).shown() + Int(has_stricter(@items, old ripple.tolerance))
 
   proof @powers.has_each_power(@items)
@@ -283,7 +283,7 @@ internal inline fn Leaf.change(
     and not @is_full()
     and ripple.awaits(request, index, @items, first, start)
 
-  claim @is_valid() and identical(ripple.change, old ripple.change)
+  claim @is_valid() and ripple.continues(old ripple)
   claim ripple.has_followed(request, index - first, old @items, @items, first, removed)
 
   spec change = request.change_to(@items, index - first)
@@ -315,7 +315,7 @@ inline fn Leaf.insert(
     and identical(change.after[slot], item)
 
   claim @is_valid() and identical(@items, change.after)
-  claim ripple.is_at(first + @items.size) and identical(ripple.change, old ripple.change)
+  claim ripple.is_at(first + @items.size) and ripple.continues(old ripple)
 
   @prefetch_values(slot)
   before = @before(slot)
@@ -349,7 +349,7 @@ inline fn Leaf.remove(
     and change.first_untouched == slot
 
   claim @is_valid() and identical(@items, change.after) and identical(result, change.before[slot])
-  claim ripple.is_at(first + @items.size) and identical(ripple.change, old ripple.change)
+  claim ripple.is_at(first + @items.size) and ripple.continues(old ripple)
 
   @prefetch_values(slot)
   (before, through, shape) = (@before(slot), @before(slot + 1), @shape(slot))
@@ -382,7 +382,7 @@ inline fn Leaf.resize(
   proved require identical(change.after[slot], Item { ..change.before[slot], size })
 
   claim @is_valid() and identical(@items, change.after)
-  claim ripple.is_at(first + @items.size) and identical(ripple.change, old ripple.change)
+  claim ripple.is_at(first + @items.size) and ripple.continues(old ripple)
 
   proof {
     @starts.has_start(@items, slot)
@@ -420,7 +420,7 @@ simd fn Leaf.realign(
   proved require identical(change.after[slot], Item { ..change.before[slot], alignment })
 
   claim @is_valid() and identical(@items, change.after)
-  claim ripple.is_at(first + @items.size) and identical(ripple.change, old ripple.change)
+  claim ripple.is_at(first + @items.size) and ripple.continues(old ripple)
 
   simd512.enable()
   shape = Stretch { size: @shape(slot).size, power: power_of(alignment) }
@@ -534,7 +534,7 @@ inline fn Leaf.settle(
   proved require summarizes(before, change.after[..change.first_untouched])
 
   claim @is_settled(old self, change)
-  claim ripple.is_at(first + @items.size) and identical(ripple.change, old ripple.change)
+  claim ripple.is_at(first + @items.size) and ripple.continues(old ripple)
 
   proof {
     summary_is_exact(old_before, change.before[..from], start)
@@ -566,7 +566,7 @@ inline fn Leaf.sweep(
   proved require lies_at(change.after, ripple.change.after, first - change.added(), start)
 
   claim @is_settled(old self, change)
-  claim ripple.is_at(first + @items.size) and identical(ripple.change, old ripple.change)
+  claim ripple.is_at(first + @items.size) and ripple.continues(old ripple)
 
   if @starts.is_wide() {
     @sweep_wide(from, before, first, start, edit ripple, change)
@@ -589,7 +589,7 @@ inline fn Leaf.sweep_narrow(
   proved require ripple.is_at(first + from)
 
   claim @is_settled(old self, change)
-  claim ripple.is_at(first + @items.size) and identical(ripple.change, old ripple.change)
+  claim ripple.is_at(first + @items.size) and ripple.continues(old ripple)
 
   proof @starts.has_each_start(@items)
   var sweep = @powers.begin_sweep(from, before, @starts.narrow_at(from), change)
@@ -625,7 +625,7 @@ simd fn Leaf.sweep_wide(
   proved require ripple.is_at(first + from)
 
   claim @is_settled(old self, change)
-  claim ripple.is_at(first + @items.size) and identical(ripple.change, old ripple.change)
+  claim ripple.is_at(first + @items.size) and ripple.continues(old ripple)
 
   simd512.enable()
   proof @starts.has_each_start(@items)

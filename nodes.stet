@@ -277,7 +277,7 @@ inline fn Nodes.change(
 
   claim @is_valid() and differ_at(@parts(), was, at) and result.is_of(@parts()[at])
   claim ripple.has_followed(request, index - first, was[at], @parts()[at], first, removed)
-  claim identical(ripple.change, old ripple.change)
+  claim ripple.continues(old ripple)
   claim @is_level(height) and @entries(at) <= @limit()
   claim every other in 0..was.size { other == at or @entries(other) == (old self).entries(other) }
   claim if request.added() <= 0 { @entries(at) < @limit() }
@@ -317,7 +317,7 @@ simd fn Branch.change(
   proved require @children.is_balanced(height) and 2 <= @children.size() < width - 1
 
   claim @children.is_balanced(height) and may_be_left(@children.size(), width - 1, request.added())
-  claim @is_valid() and identical(ripple.change, old ripple.change)
+  claim @is_valid() and ripple.continues(old ripple)
   claim ripple.has_followed(request, index - first, items, @children.items(), first, removed)
   claim Branch.slot_of.calls.size <= height + 1
   claim Directory.start_of.calls.size <= (height + 1) * (ripple.shown() + 1)
@@ -381,7 +381,7 @@ internal simd fn Nodes.spread(
   // time from growing with the number of items that it moves.
   proved require strictest_of(items) > ripple.tolerance
 
-  claim ripple.is_at(first + items.size) and identical(ripple.change, old ripple.change)
+  claim ripple.is_at(first + items.size) and ripple.continues(old ripple)
   claim ripple.shown() > (old ripple).shown()
   claim Directory.start_of.calls.size <= ripple.nodes_since(old ripple, height)
 

@@ -99,7 +99,7 @@ internal inline fn Powers.advance<T: Owned>(
   proved require ripple.is_at(first + sweep.slot)
 
   claim sweep.is_under_way(self) and sweep.slot > old sweep.slot
-  claim identical(sweep.change, change) and identical(ripple.change, old ripple.change)
+  claim identical(sweep.change, change) and ripple.continues(old ripple)
   claim every slot in old sweep.slot + 1..sweep.position() + 1 {
     change.drift(slot + change.added()) == sweep.shift
   }

@@ -18,6 +18,10 @@ import ./stretch { Bytes, Power, align, realigning_is_rounded, shift_is_rounded 
 // the edit. `size` runs from the first one's start to the last one's end, so it includes padding.
 pub data Move { index: Size, count: Size, old_offset: Bytes, new_offset: Bytes, size: Bytes }
 
+// A quiet ripple finds no moves, because this tolerance is over every item's power. No other ripple
+// has it, since a shift has at most 64 trailing zeros.
+const quiet_tolerance: i8 = 65
+
 pub type Ripple<T: Owned> {
   // How far the end of the latest item has moved.
   pub readonly shift: Int = 0,
@@ -35,11 +39,10 @@ pub type Ripple<T: Owned> {
 
   // The two layouts that the claims compare. It's never built.
   pub readonly change: ProofOnly<Change<T>>,
-  pub readonly is_muted: ProofOnly<Bool> = proof_only(false),
 }
 
 internal inline fn Ripple.new(change: ProofOnly<Change<T>>) -> Ripple<T> {
-  claim result.is_new() and identical(result.change, change) and not result.is_muted
+  claim result.is_new() and identical(result.change, change) and not result.is_quiet()
 
   // Few edits have more moves than this.
   var moves = List<Move>()
@@ -47,11 +50,11 @@ internal inline fn Ripple.new(change: ProofOnly<Change<T>>) -> Ripple<T> {
   Ripple { moves, change }
 }
 
-// Returns a ripple that tolerates every item, so it's shown none and finds no moves.
-internal inline fn Ripple.muted(change: ProofOnly<Change<T>>) -> Ripple<T> {
-  claim result.is_new() and identical(result.change, change) and result.is_muted
+// A batch has found its moves already, so its edits use this ripple, which is shown no item.
+internal inline fn Ripple.quiet(change: ProofOnly<Change<T>>) -> Ripple<T> {
+  claim result.is_new() and identical(result.change, change) and result.is_quiet()
 
-  Ripple { tolerance: 64, change, is_muted: proof_only(true) }
+  Ripple { tolerance: quiet_tolerance, change }
 }
 
 // Says how far the edit has moved the end that the next item follows.
@@ -59,7 +62,7 @@ internal fn Ripple.begin(edit self, shift: Int) {
   proved require @is_new() and @change.is_possible() and not @change.is_realignment()
   proved require shift == @change.drift(@change.first_untouched)
 
-  claim @is_at(@change.first_untouched) and identical(@change, old @change)
+  claim @is_at(@change.first_untouched) and @continues(old self)
 
   @shift = shift
 }
@@ -79,7 +82,7 @@ internal fn Ripple.begin_at_realigned(
   proved require old_power == @change.before[index].power()
     and power == @change.after[index].power()
 
-  claim @is_at(index + 1) and identical(@change, old @change)
+  claim @is_at(index + 1) and @continues(old self)
 
   proof {
     @change.end_moves_with_item(index)
@@ -90,6 +93,7 @@ internal fn Ripple.begin_at_realigned(
     unfold @change.leads_up_to(@moves, index)
   }
 
+  // Only a quiet ripple tolerates the item.
   if power > @tolerance { @open_move(index, align(end, old_power), align(end, power)) }
 }
 
@@ -100,7 +104,7 @@ internal inline fn Ripple.reach(edit self, index: Size, new_end: Bytes, power: P
   proved require new_end == end_before(@change.after, index)
   proved require power == @change.after[index].power() and power > @tolerance
 
-  claim @is_at(index + 1) and @tolerance >= power and identical(@change, old @change)
+  claim @is_at(index + 1) and @tolerance >= power and @continues(old self)
   claim @shown() == (old self).shown() + 1
 
   proof {
@@ -125,7 +129,7 @@ internal inline fn Ripple.finish(edit self, count: Size, new_end: Bytes) -> List
   spec change = old @change
 
   proved require @is_at(count) and count == change.after.size and new_end == end_of(change.after, 0)
-  proved require not @is_muted
+  proved require not @is_quiet()
 
   claim change.has_moves(result) and change.needs_each(result)
   claim (old self).shown() <= result.size + 1
@@ -140,7 +144,7 @@ internal inline fn Ripple.finish(edit self, count: Size, new_end: Bytes) -> List
 }
 
 inline fn Ripple.close_move(edit self, next_index: Size, new_end: Bytes) {
-  proved require @is_at(next_index) and (@tolerance < 0 or @shift != 0) and not @is_muted
+  proved require @is_at(next_index) and (@tolerance < 0 or @shift != 0) and not @is_quiet()
   proved require new_end == end_before(@change.after, next_index)
 
   claim identical(self, Ripple { ..old self, moves: @moves })

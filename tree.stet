@@ -308,7 +308,7 @@ internal simd fn Tree.change_quietly(edit self, index: Size, take request: Reque
   claim if succeeds { Directory.start_of.calls.size <= old @height * 2 }
 
   simd512.enable()
-  var ripple = Ripple<T>.muted(proof_only(change)), removed: Item<T>? = none
+  var ripple = Ripple<T>.quiet(proof_only(change)), removed: Item<T>? = none
   @change_nodes(index, request, edit removed, edit ripple)
   proof end_of_joined(@root.items(), @tail.items, 0)
   proof summary_is_exact(@tail.stretch(), @tail.items, @body.size)
@@ -357,8 +357,7 @@ inline fn Tree.change_nodes(
 
   claim @has_body() and @tail.is_valid() and @tail.count() < pushed_items
   claim identical(@items(), change.after) and @count == change.after.size and @end == old @end
-  claim ripple.is_at(change.after.size) and identical(ripple.change, change)
-  claim ripple.is_muted == old ripple.is_muted
+  claim ripple.is_at(change.after.size) and ripple.continues(old ripple)
   claim if request is :remove {
     removed is some(item) and identical(item, change.before[index])
   }

@@ -3,7 +3,14 @@
 part of ripple
 
 internal spec fn Ripple.is_new(self) -> Bool {
-  @tolerance == (if @is_muted { 64 } else { -1 }) and @moves.is_empty()
+  (@tolerance == -1 or @is_quiet()) and @moves.is_empty()
+}
+
+internal spec fn Ripple.is_quiet(self) -> Bool { @tolerance == quiet_tolerance }
+
+// Whether this is the same ripple at a later time.
+internal spec fn Ripple.continues(self, was: Ripple<T>) -> Bool {
+  identical(@change, was.change) and @is_quiet() == was.is_quiet()
 }
 
 // Whether the ripple has been taken across all the items from the edit up to `next`.
@@ -13,12 +20,12 @@ internal spec fn Ripple.is_at(self, next: Int) -> Bool {
   claim if result {
     @change.is_possible()
       and @change.first_untouched <= next <= @change.after.size
-      and if @is_muted { @is_new() } else { @shift == @change.drift(next) }
+      and if @is_quiet() { @is_new() } else { @shift == @change.drift(next) }
   }
 
   @change.is_possible()
     and @change.first_untouched <= next <= @change.after.size
-    and if @is_muted {
+    and if @is_quiet() {
       @is_new()
     } else if @tolerance < 0 {
       @shift == @change.drift(next) and next == @change.first_movable and @moves.is_empty()
@@ -46,7 +53,7 @@ proof fn Ripple.passes(self, from: Int, to: Int) {
 
   claim @is_at(to)
 
-  if from < to and not @is_muted { @change.carries(from, to, @shift) }
+  if from < to and not @is_quiet() { @change.carries(from, to, @shift) }
 }
 
 // The same, for the items of a node.
