@@ -13,13 +13,14 @@ import ./change {
 }
 import ./commit { commit }
 import ./directory { Directory }
+import ./edits as edit_shapes
 import ./item as items { too_many_items }
 import ./layout {
   differ_in_value, end_before, end_of, end_of_one_more, ends_are_in_order, is_placed,
   items_are_in_order, offset_of, with_inserted, with_realigned, with_resized,
 }
 import ./plan { Plan }
-import ./proofs/edits { end_after_insert, end_after_realign, end_after_resize, removal_fits }
+import ./proofs/room { end_after_insert, end_after_realign, end_after_resize, removal_fits }
 import ./revision { Revision }
 import ./ripple
 import ./stretch { Stretch, align, power_of, realigning_is_rounded }
@@ -38,7 +39,7 @@ pub type Move = ripple.Move
 pub type TooLarge = items.TooLarge
 
 // One of a batch's edits: `:insert(index, item)`, `:resize(index, size)` or `:remove(index)`.
-pub type Edit<T: Owned> = batch.Edit<T>
+pub type Edit<T: Owned> = edit_shapes.Edit<T>
 
 // Turns an index from before a batch into the one after it, with `new_index(old_index)`.
 pub type Renumbering<T: Owned> = batch.Renumbering<T>

@@ -2,29 +2,13 @@
 
 part proofs/batch
 
+import ./edits { Action, Edit }
 import ./item { Item, checked_count }
 import ./revision { Revision }
-import ./stretch { Alignment, Bytes }
-
-// One of a batch's edits. Its index is from before the batch.
-pub type Edit<T: Owned> = insert(Size, Item<T>) | resize(Size, Bytes) | remove(Size)
-
-fn Edit.index(self) -> Size {
-  match self {
-    :insert(index, _) | :resize(index, _) | :remove(index) => index
-  }
-}
-
-// Whether the edit can be made among some number of items.
-fn Edit.is_within(self, count: Size) -> Bool {
-  @index() < count or (@index() == count and self is :insert(_, _))
-}
 
 // An edit that counts. `position` is where it is in the batch, which still has any new value.
 // `new_index` is how many items there are before it after the batch.
 pub data Step { index: Size, new_index: Size, position: Size, action: Action }
-
-pub type Action = insert(Bytes, Alignment) | resize(Bytes) | remove
 
 // Returns the old index of the first item that follows the step.
 pub fn Step.next_index(self) -> Int { @index + Int(@action is not :insert(_, _)) }
@@ -89,7 +73,7 @@ internal fn steps_of<T: Owned>(
 fn order_of<T: Owned>(edits: [Edit<T>]) -> List<Size> {
   claim is_order_of(result, edits)
 
-  var keys = List.filled_by(edits.size, position => (edits[position].rank(), Size(position)))
+  var keys = List.filled_by(edits.size, position => (rank_of(edits[position]), Size(position)))
   spec given = keys
 
   // A sort by a closure would make every claim on a sequence rest on one that std only assumes.
@@ -154,18 +138,10 @@ pub fn Renumbering.new_index(self, old_index: Size) -> Size? {
 }
 
 // Sorting by this puts the resize or the removal that counts after the other edits at its index.
-fn Edit.rank(self) -> Int {
-  match self {
+fn rank_of<T: Owned>(asked: Edit<T>) -> Int {
+  match asked {
     :insert(index, _) => 3 * index
     :resize(index, _) => 3 * index + 1
     :remove(index) => 3 * index + 2
-  }
-}
-
-fn Edit.action(self) -> Action {
-  match self {
-    :insert(_, item) => :insert(item.size, item.alignment)
-    :resize(_, size) => :resize(size)
-    :remove(_) => :remove
   }
 }

@@ -6,12 +6,11 @@
 
 part proofs/commit
 
-import ./batch {
-  Edit, Step, are_steps_of, have_own_positions, new_cursor, old_cursor, step_is_next,
-}
+import ./batch { Step, are_steps_of, have_own_positions, new_cursor, old_cursor, step_is_next }
+import ./edits { Edit }
 import ./item { Item }
 import ./layout { fits_at, with_inserted, with_resized }
-import ./proofs/edits { removal_fits, shrinking_fits }
+import ./proofs/room { removal_fits, shrinking_fits }
 import ./revision { Revision }
 import ./tree { Tree }
 

@@ -9,6 +9,7 @@ part proofs/leaf
 import cpu/simd512
 import ./callbacks { Loan, Tour }
 import ./change { Change }
+import ./edits { Request }
 import ./item { Item, Placement, place }
 import ./layout {
   differ_in_value, end_before, end_of, end_of_one_more, ends_are_in_order, fits, fits_at,
@@ -16,7 +17,6 @@ import ./layout {
   values_take_no_room,
 }
 import ./powers { Powers, Slot, width }
-import ./request { Request }
 import ./ripple { Ripple }
 import ./starts { Starts, are_narrow, fill_from, fill_wide_from, is_narrow }
 import ./stretch { Alignment, Bytes, Stretch, align, are_joined, power_of }

@@ -3,8 +3,8 @@
 part outcome, proofs/revision
 
 import ./aligned { Gap, is_covered }
-import ./batch { Edit }
 import ./change { is_forward, is_reported }
+import ./edits { Edit }
 import ./item { Item, Placement }
 import ./layout { is_placed, offset_of }
 import ./ripple { Move }

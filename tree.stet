@@ -9,6 +9,7 @@ import cpu/simd512
 import ./callbacks { Loan, Tour }
 import ./change { Change }
 import ./directory { Directory, Slot, width }
+import ./edits { Request }
 import ./item { Item, Placement }
 import ./layout {
   are_within_limit, differ_in_value, end_of, end_of_joined, end_of_one_more, fits, fits_at,
@@ -23,7 +24,6 @@ import ./proofs/parts {
   parts_join, range_is_replaced, range_splits, rest_after_part, rest_begins_in_part,
   same_parts_before,
 }
-import ./request { Request }
 import ./ripple { Move, Ripple }
 import ./stretch { Bytes, Power, Stretch }
 import ./summary {

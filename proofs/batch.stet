@@ -100,7 +100,8 @@ spec fn is_order_of<T: Owned>(order: [Size], edits: [Edit<T>]) -> Bool {
 spec fn goes_before<T: Owned>(edits: [Edit<T>], a: Int, b: Int) -> Bool {
   0 <= a < edits.size
     and 0 <= b < edits.size
-    and (edits[a].rank() < edits[b].rank() or (edits[a].rank() == edits[b].rank() and a < b))
+    and (rank_of(edits[a]) < rank_of(edits[b])
+      or (rank_of(edits[a]) == rank_of(edits[b]) and a < b))
 }
 
 // Every other edit is at most the one before some place in the order, or at least the one there.

@@ -1,109 +1,57 @@
-// Where the items end after each kind of edit, which decides whether it fits.
+// What an edit of the whole sequence does to each node on its way.
 
-import ../change { Change }
-import ../item { Item }
-import ../layout {
-  end_of, end_of_joined, end_of_one_more, fits, later_start_ends_later, offset_of,
-  shift_passes_through, with_resized,
-}
-import ../request { Request }
-import ../stretch { Alignment, Bytes, Stretch, aligned, power_of }
-import ../summary { shape_is_exact }
+part of edits
 
-pub proof fn end_after_insert<T: Owned>(items: [Item<T>], index: Size, item: Item<T>) {
-  spec change = Change<T>.of_insert(items, index, item)
+// An edit within a node changes that node's items, and leaves the others as they are.
+pub proof fn Request.changes_part(
+  self,
+  whole: Change<T>,
+  index: Size,
+  items: [Item<T>],
+  first: Int,
+  start: Int,
+) {
+  spec change = @change_to(items, index - first)
 
-  require index <= items.size, fits(items)
+  require @makes(whole, index), lies_at(items, whole.before, first, start)
+  require @is_within(index - first, items.size)
 
-  claim identical(change, Request<T>.insert(item).change_to(items, index)) and change.leaves_front()
-  claim end_of(change.after, 0)
-    == end_of(items[index..], item.stretch().exact_end(end_of(items[..index], 0)))
-  claim item.stretch().exact_end(end_of(items[..index], 0)) >= 0
-  claim if item.size + item.alignment <= 1 << 62 {
-    end_of(change.after, 0) <= end_of(items, 0) + (1 << 62)
-  }
+  claim lies_at(change.after, whole.after, first, start) and change.is_possible()
 
-  start = end_of(items[..index], 0)
-  end_splits(change.after, index + 1)
-  growth_is_limited(items[index..], start, end_of(change.after[..index + 1], 0))
+  (earlier, later) = (whole.before[..first], whole.before[first + items.size..])
+  @changes_middle(earlier, items, later, index - first)
+  inside_part(items, whole.before, first, start, items.size)
+  inside_part(change.after, whole.after, first, start, change.after.size)
 }
 
-pub proof fn end_after_resize<T: Owned>(items: [Item<T>], index: Size, size: Bytes) {
-  spec change = Change<T>.of_resize(items, index, size)
+pub proof fn Request.changes_middle(
+  self,
+  earlier: [Item<T>],
+  items: [Item<T>],
+  later: [Item<T>],
+  index: Size,
+) {
+  spec all = earlier + items + later
 
-  require index < items.size, fits(items)
+  require @is_within(index, items.size), earlier.size + index <= 1 << 56
 
-  claim identical(change, Request<T>.resize(size).change_to(items, index)) and change.leaves_front()
-  claim end_of(change.after, 0) == end_of(items[index + 1..], offset_of(items, index) + size)
-  claim if size <= 1 << 62 { end_of(change.after, 0) <= end_of(items, 0) + (1 << 62) }
-
-  end_splits(change.after, index + 1)
-  growth_is_limited(
-    items[index + 1..],
-    end_of(items[..index + 1], 0),
-    offset_of(items, index) + size,
+  claim identical(
+    @change_to(all, earlier.size + index).after,
+    earlier + @change_to(items, index).after + later,
   )
 }
 
-pub proof fn end_after_realign<T: Owned>(items: [Item<T>], index: Size, alignment: Alignment) {
-  spec change = Change<T>.of_realign(items, index, alignment)
-  spec (start, power) = (end_of(items[..index], 0), power_of(alignment))
-  spec end = aligned(start, power) + items[index].size
+// An edit to one of a branch's children is the same edit to the branch.
+pub proof fn Request.changes_child(self, now: Parts<T>, was: Parts<T>, slot: Int, index: Size) {
+  spec inner = index - items_before(was, slot).size
 
-  require index < items.size, fits(items)
+  require differ_at(now, was, slot), 0 <= inner < was[slot].size
+  require identical(now[slot], @change_to(was[slot], inner).after)
 
-  claim identical(change, Request<T>.realign(alignment).change_to(items, index))
-    and change.leaves_front()
-  claim end == Stretch { size: items[index].size, power }.exact_end(start)
-  claim end_of(change.after, 0) == end_of(items[index + 1..], end)
-  claim end_of(change.after, 0) <= end_of(items, 0) + (1 << 62)
+  claim identical(joined(now), @change_to(joined(was), index).after)
+  claim index < joined(was).size and identical(joined(was)[index], was[slot][inner])
+  claim items_before(now, slot + 1).size == items_before(was, slot).size + now[slot].size
 
-  prove change.after[index].power() == power
-  prove identical(change.after[..index], items[..index])
-  end_of_one_more(change.after, index, 0)
-  end_splits(items, index + 1)
-  growth_is_limited(items[index + 1..], end_of(items[..index + 1], 0), end)
-}
-
-pub proof fn removal_fits<T: Owned>(items: [Item<T>], index: Size) {
-  spec change = Change<T>.of_remove(items, index)
-
-  require index < items.size, fits(items)
-
-  claim identical(change, Request<T>.remove.change_to(items, index)) and change.leaves_front()
-  claim end_of(change.after, 0) <= end_of(items, 0)
-}
-
-pub proof fn shrinking_fits<T: Owned>(items: [Item<T>], index: Size, size: Bytes) {
-  require index < items.size, fits(items), size <= items[index].size
-
-  claim fits(with_resized(items, index, size))
-
-  end_splits(items, index + 1)
-  later_start_ends_later(
-    items[index + 1..],
-    offset_of(items, index) + size,
-    end_of(items[..index + 1], 0),
-  )
-}
-
-proof fn end_splits<T: Owned>(items: [Item<T>], index: Int) {
-  require 0 <= index <= items.size
-
-  claim end_of(items, 0) == end_of(items[index..], end_of(items[..index], 0))
-}
-
-// Every alignment divides 2^62, so a start that's at most that much later ends at most that much
-// later.
-proof fn growth_is_limited<T: Owned>(items: [Item<T>], start: Int, later: Int) {
-  require start >= 0, later >= 0
-
-  claim if start <= Int.max_value() and later <= start + (1 << 62) {
-    end_of(items, later) <= end_of(items, start) + (1 << 62)
-  }
-
-  if start <= Int.max_value() and later <= start + (1 << 62) {
-    later_start_ends_later(items, later, start + (1 << 62))
-    shift_passes_through(items, start, 1 << 62)
-  }
+  one_part_changed(now, was, slot)
+  one_more_part(now, slot, 0)
 }
