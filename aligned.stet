@@ -5,20 +5,18 @@
 
 pub module
 
-part gaps, proofs/gaps
-
 import ./batch { index_out_of_range, steps_of }
-import ./change {
-  Change, adjoin, are_in_copying_order, follows_move, is_forward, is_inside_move, is_reported,
-}
+import ./change { Change }
 import ./commit { commit }
 import ./directory { Directory }
 import ./edits as edit_shapes
+import ./gaps { gap_before }
 import ./item as items { too_many_items }
 import ./layout {
   differ_in_value, end_before, end_of, end_of_one_more, ends_are_in_order, is_placed,
   items_are_in_order, offset_of, with_inserted, with_realigned, with_resized,
 }
+import ./outcome
 import ./plan { Plan }
 import ./proofs/room { end_after_insert, end_after_realign, end_after_resize, removal_fits }
 import ./revision { Revision }
@@ -36,38 +34,21 @@ pub type Alignment = stretch.Alignment
 pub type Item<T: Owned> = items.Item<T>
 pub type Placement = items.Placement
 pub type Move = ripple.Move
+pub type Gap = gaps.Gap
+pub type Patch = gaps.Patch
 pub type TooLarge = items.TooLarge
 
 // One of a batch's edits: `:insert(index, item)`, `:resize(index, size)` or `:remove(index)`.
 pub type Edit<T: Owned> = edit_shapes.Edit<T>
+
+// What a batch did: its `patch`, the items to write and those it `removed`, and a `renumbering`.
+pub type Outcome<T: Owned> = outcome.Outcome<T>
 
 // Turns an index from before a batch into the one after it, with `new_index(old_index)`.
 pub type Renumbering<T: Owned> = batch.Renumbering<T>
 
 // What lies at an offset. `outside` is before 0, or at the sequence's end or after it.
 pub type Found = item(Placement) | padding(Gap) | outside
-
-// All the padding between two neighbors. `next_index` is the index of the item after it.
-pub data Gap { offset: Bytes, size: Bytes, next_index: Size }
-
-// What a buffer needs after an edit. Copy the moves in the order given, and then fill the gaps.
-// Those come in order of offset, and include all the padding that could hold anything but filler.
-pub data Patch { moves: List<Move>, gaps: List<Gap> }
-
-// What a batch did. Its indexes are from after the batch.
-pub data Outcome<T: Owned> {
-  // Apply this to a buffer as you would one edit's. The moves toward the start come first, by
-  // rising index, and then those toward the end, by falling index.
-  patch: Patch,
-
-  // Then write these: every inserted item, and every resized one that's left, in order of index.
-  writes: List<Placement>,
-
-  // The items that it took out, in their old order and with their old sizes.
-  removed: List<Item<T>>,
-
-  renumbering: Renumbering<T>,
-}
 
 pub type Sequence<T: Owned> { tree: Tree<T> }
   claim end_of(@tree.items(), 0) <= Int.max_value()
@@ -291,7 +272,7 @@ pub fn Sequence.insert_with_gaps(edit self, index: Size, take item: Item<T>) -> 
   }
 
   moves = @insert(index, item)
-  @patch(:around(index), moves, proof_only(change))
+  Patch.of(@tree, :around(index), moves, proof_only(change))
 }
 
 // Like `resize`, and also returns the padding to clear.
@@ -316,7 +297,7 @@ pub fn Sequence.resize_with_gaps(edit self, index: Size, size: Bytes) -> Patch f
   }
 
   moves = @resize(index, size)
-  @patch(:after(index), moves, proof_only(change))
+  Patch.of(@tree, :after(index), moves, proof_only(change))
 }
 
 // Like `remove`, and also returns the padding to clear.
@@ -334,7 +315,7 @@ pub fn Sequence.remove_with_gaps(edit self, index: Size) -> (Item<T>, Patch) {
   claim Directory.start_of.calls.size <= @starts_for(result.1, old self)
 
   (item, moves) = @remove(index)
-  (item, @patch(:before(index), moves, proof_only(change)))
+  (item, Patch.of(@tree, :before(index), moves, proof_only(change)))
 }
 
 // Gives an item a new alignment, and returns the ranges that moved and the padding to clear.
@@ -363,7 +344,7 @@ pub fn Sequence.realign_with_gaps(edit self, index: Size, alignment: Alignment) 
   }
 
   moves = @realign(index, alignment)
-  @patch(:before(index), moves, proof_only(change))
+  Patch.of(@tree, :before(index), moves, proof_only(change))
 }
 
 // Returns where the items would end after a batch, or fails if the batch would be refused. As in
@@ -393,20 +374,14 @@ pub fn Sequence.end_after(self, edits: [Edit<T>]) -> Bytes fails TooLarge {
 // dropped.
 pub fn Sequence.edit_all(edit self, take edits: List<Edit<T>>) -> Outcome<T> fails TooLarge {
   spec revision = Revision { before: (old self).items(), edits: old edits }
-  spec count = revision.after().size
 
   claim if succeeds { identical(@items(), revision.after()) } else { identical(self, old self) }
   claim fails == (end_of(revision.after(), 0) > Int.max_value())
-  claim if succeeds { revision.has_moves(result.patch.moves) }
-  claim if succeeds { revision.has_gaps(result.patch.gaps, count) }
-  claim if succeeds { revision.has_writes(result.writes, count) }
-  claim if succeeds { identical(result.removed, revision.removed_from(0)) }
-  claim if succeeds { identical(result.renumbering.revision, revision) }
+  claim if succeeds { result.is_of(revision) }
   claim revision.is_valid()
   claim if revision.is_valid() { index_out_of_range never called }
   claim never panics except [index_out_of_range, too_many_items, "deep recursion"]
   claim terminates
-  claim if succeeds { result.patch.moves.size == revision.move_count() }
   claim Tree.next_over.calls.size <= revision.most_runs()
   claim Tree.placement.calls.size <= 2 * revision.most_runs() + 3 * revision.edits.size
   claim Tree.change_quietly.calls.size <= 2 * revision.edits.size
@@ -483,10 +458,6 @@ fn Sequence.end_before(self, index: Size) -> Bytes {
   claim result == end_of(@items()[..index], 0)
 
   if index == 0 { 0 } else { @tree.placement(index - 1).end() }
-}
-
-internal inline fn gap_before(next: Placement) -> Gap {
-  Gap { offset: next.offset - next.padding, size: next.padding, next_index: next.index }
 }
 
 // All the items, in order, for claims.

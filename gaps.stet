@@ -1,30 +1,47 @@
-// Finds the padding that an edit can leave old bytes in.
+// Gaps, and how to find those that an edit can leave old bytes in.
 //
 // Padding between two items that stayed is never written to, and padding within a move is copied
 // with it. That leaves the padding beside the edit, and the padding after each move. A move begins
 // at the edit or where another ends, so the padding before it is one of those.
 
-part of aligned
+part proofs/gaps
+
+import ./change { Change, follows_move, is_inside_move }
+import ./directory { Directory }
+import ./item { Item, Placement }
+import ./layout { end_before, items_are_in_order, offset_of }
+import ./ripple { Move }
+import ./stretch { Bytes }
+import ./tree { Tree }
+
+// All the padding between two neighbors. `next_index` is the index of the item after it.
+pub data Gap { offset: Bytes, size: Bytes, next_index: Size }
+
+// What a buffer needs after an edit. Copy the moves in the order given, and then fill the gaps.
+// Those come in order of offset, and include all the padding that could hold anything but filler.
+pub data Patch { moves: List<Move>, gaps: List<Gap> }
 
 // The padding that an edit borders on, by the index of the edit.
-type Border = before(Size) | after(Size) | around(Size)
+pub type Border = before(Size) | after(Size) | around(Size)
 
-// Adds the gaps to an edit's moves.
-fn Sequence.patch(
-  self,
+// Adds the gaps to the moves of an edit that the tree has just had.
+internal fn Patch.of<T: Owned>(
+  tree: Tree<T>,
   border: Border,
   take moves: List<Move>,
   change: ProofOnly<Change<T>>,
 ) -> Patch {
-  proved require identical(change.after, @items()) and change.has_moves(moves)
+  proved require tree.is_valid()
+    and identical(change.after, tree.items())
+    and change.has_moves(moves)
   proved require border.is_of(change)
 
   claim result.moves == old moves and result.has_gaps_for(change)
-  claim Directory.start_of.calls.size <= @levels() * (result.moves.size + 2)
+  claim Directory.start_of.calls.size <= tree.height * (result.moves.size + 2)
 
   var gaps = List<Gap>()
-  if border is :before(index) | :around(index) { @add_gap(edit gaps, index) }
-  if border is :after(index) | :around(index) { @add_gap(edit gaps, index + 1) }
+  if border is :before(index) | :around(index) { add_gap(edit gaps, tree, index) }
+  if border is :after(index) | :around(index) { add_gap(edit gaps, tree, index + 1) }
 
   // Moves toward the end come last first.
   is_reversed = moves.size > 0 and moves[0].new_offset > moves[0].old_offset
@@ -33,7 +50,7 @@ fn Sequence.patch(
 
     move = moves[if is_reversed { moves.size - 1 - i } else { i }]
     proof change.next_seam(moves, i)
-    @add_gap(edit gaps, move.index + move.count)
+    add_gap(edit gaps, tree, move.index + move.count)
   }
 
   proof change.last_seam(moves)
@@ -42,21 +59,27 @@ fn Sequence.patch(
 }
 
 // Adds the padding before an index, if there's any.
-fn Sequence.add_gap(self, edit gaps: List<Gap>, index: Size) {
-  claim if index < @count() and end_before(@items(), index) < offset_of(@items(), index) {
+fn add_gap<T: Owned>(edit gaps: List<Gap>, tree: Tree<T>, index: Size) {
+  proved require tree.is_valid()
+
+  claim if index < tree.count and end_before(tree.items(), index) < offset_of(tree.items(), index) {
     gaps.last() is some(gap)
       and gaps == old gaps + [gap]
       and gap.next_index == index
-      and gap.is_whole(@items())
+      and gap.is_whole(tree.items())
   } else {
     gaps == old gaps
   }
 
-  claim Directory.start_of.calls.size <= @levels()
+  claim Directory.start_of.calls.size <= tree.height
 
-  if index >= @count() { return }
-  next = @tree.placement(index)
+  if index >= tree.count { return }
+  next = tree.placement(index)
   if next.padding > 0 { gaps.push(gap_before(next)) }
+}
+
+internal inline fn gap_before(next: Placement) -> Gap {
+  Gap { offset: next.offset - next.padding, size: next.padding, next_index: next.index }
 }
 
 spec fn Border.is_of<T: Owned>(self, change: Change<T>) -> Bool {

@@ -6,9 +6,9 @@
 
 part proofs/plan
 
-import ./aligned { Gap, Patch, gap_before }
 import ./batch { Step, are_steps_of, new_cursor, old_cursor, step_is_next }
 import ./change { is_forward, is_reported }
+import ./gaps { Gap, Patch, gap_before }
 import ./item { Placement, TooLarge, checked_count, place }
 import ./layout {
   end_before, end_of, end_of_one_more, ends_are_in_order, fits, is_placed, offset_of,

@@ -1,10 +1,10 @@
 // What a batch does to a list of items, said item by item. The claims on batches use these terms.
 
-part outcome, proofs/revision
+part proofs/revision, revision_answer
 
-import ./aligned { Gap, is_covered }
 import ./change { is_forward, is_reported }
 import ./edits { Edit }
+import ./gaps { Gap, is_covered }
 import ./item { Item, Placement }
 import ./layout { is_placed, offset_of }
 import ./ripple { Move }

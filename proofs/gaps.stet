@@ -1,6 +1,6 @@
 // What's known of an edit's gaps while they're being collected.
 
-part of aligned
+part of gaps
 
 // Whether these are the gaps to clear, as far as the padding before the item at `last`.
 spec fn are_gaps_up_to<T: Owned>(gaps: [Gap], change: Change<T>, moves: [Move], last: Int) -> Bool {
