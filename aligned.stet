@@ -2,8 +2,12 @@
 //
 // The items are laid out in order from offset 0, each after the least padding that its alignment
 // allows. The sequence only keeps track of where they are, and the bytes stay with the caller.
+//
+// The claims below are made in the terms of promises.stet, change.stet, gaps.stet and outcome.stet.
 
 pub module
+
+part promises, room
 
 import ./batch { index_out_of_range, steps_of }
 import ./change { Change }
@@ -13,15 +17,14 @@ import ./edits as edit_shapes
 import ./gaps { gap_before }
 import ./item as items { too_many_items }
 import ./layout {
-  differ_in_value, end_before, end_of, end_of_one_more, ends_are_in_order, is_placed,
-  items_are_in_order, offset_of, with_inserted, with_realigned, with_resized,
+  differ_in_value, end_before, end_of, end_of_one_more, is_placed, items_are_in_order, offset_of,
 }
 import ./outcome
 import ./plan { Plan }
 import ./proofs/room { end_after_insert, end_after_realign, end_after_resize, removal_fits }
 import ./revision { Revision }
 import ./ripple
-import ./stretch { Stretch, align, power_of, realigning_is_rounded }
+import ./stretch { Stretch, power_of }
 import ./summary { shape_is_exact }
 import ./tree { Branch, Changed, Tree }
 
@@ -33,10 +36,10 @@ pub type Alignment = stretch.Alignment
 
 pub type Item<T: Owned> = items.Item<T>
 pub type Placement = items.Placement
+pub type TooLarge = items.TooLarge
 pub type Move = ripple.Move
 pub type Gap = gaps.Gap
 pub type Patch = gaps.Patch
-pub type TooLarge = items.TooLarge
 
 // One of a batch's edits: `:insert(index, item)`, `:resize(index, size)` or `:remove(index)`.
 pub type Edit<T: Owned> = edit_shapes.Edit<T>
@@ -161,8 +164,7 @@ pub fn Sequence.each_in<T: Owned, E>(
 pub fn Sequence.push(edit self, take item: Item<T>) fails TooLarge {
   spec after = (old self).items() + [old item]
 
-  claim if succeeds { identical(@items(), after) } else { identical(self, old self) }
-  claim fails == (end_of(after, 0) > Int.max_value())
+  claim @is_all_or_nothing(old self, after, fails)
   claim never panics except [too_many_items, "deep recursion"]
   claim terminates
 
@@ -184,18 +186,13 @@ pub fn Sequence.insert(edit self, index: Size, take item: Item<T>) -> List<Move>
   require index <= @count()
 
   spec change = Change<T>.of_insert((old self).items(), index, old item)
-  spec after = change.after
 
-  claim if succeeds { identical(@items(), after) } else { identical(self, old self) }
-  claim fails == (end_of(after, 0) > Int.max_value())
-  claim if succeeds { change.has_moves(result) and change.leaves_front() }
-  claim if succeeds { change.needs_each(result) }
+  claim @is_all_or_nothing(old self, change.after, fails)
+  claim if succeeds { change.has_exact_moves(result) }
+  claim if succeeds { found_moves_quickly(old self, result) }
+  claim Branch.slot_of.calls.size < 3 * (old self).levels()
   claim never panics except [too_many_items, "deep recursion"]
   claim terminates
-  claim Branch.slot_of.calls.size < 3 * (old self).levels()
-  claim if succeeds {
-    Directory.start_of.calls.size <= (old self).levels() * (result.size + 3)
-  }
 
   proof end_after_insert(@items(), index, item)
   if not @has_ample_room(item.size, item.alignment) {
@@ -211,18 +208,13 @@ pub fn Sequence.resize(edit self, index: Size, size: Bytes) -> List<Move> fails 
   require index < @count()
 
   spec change = Change<T>.of_resize((old self).items(), index, size)
-  spec after = change.after
 
-  claim if succeeds { identical(@items(), after) } else { identical(self, old self) }
-  claim fails == (end_of(after, 0) > Int.max_value())
-  claim if succeeds { change.has_moves(result) and change.leaves_front() }
-  claim if succeeds { change.needs_each(result) }
+  claim @is_all_or_nothing(old self, change.after, fails)
+  claim if succeeds { change.has_exact_moves(result) }
+  claim if succeeds { found_moves_quickly(old self, result) }
+  claim Branch.slot_of.calls.size < 3 * (old self).levels()
   claim never panics except ["deep recursion"]
   claim terminates
-  claim Branch.slot_of.calls.size < 3 * (old self).levels()
-  claim if succeeds {
-    Directory.start_of.calls.size <= (old self).levels() * (result.size + 3)
-  }
 
   proof end_after_resize(@items(), index, size)
   if not @has_ample_room(size, 1) { @check_room(index + 1, @offset(index).checked_add(size)) }
@@ -233,18 +225,16 @@ pub fn Sequence.resize(edit self, index: Size, size: Bytes) -> List<Move> fails 
 pub fn Sequence.remove(edit self, index: Size) -> (Item<T>, List<Move>) {
   require index < @count()
 
-  spec before = (old self).items()
-  spec change = Change<T>.of_remove(before, index)
+  spec change = Change<T>.of_remove((old self).items(), index)
 
-  claim identical(result.0, before[index]) and identical(@items(), change.after)
-  claim change.has_moves(result.1) and change.leaves_front()
-  claim change.needs_each(result.1)
+  claim identical(@items(), change.after) and identical(result.0, change.before[index])
+  claim change.has_exact_moves(result.1)
+  claim found_moves_quickly(old self, result.1)
+  claim Branch.slot_of.calls.size < (old self).levels()
   claim never panics except ["deep recursion"]
   claim terminates
-  claim Branch.slot_of.calls.size < (old self).levels()
-  claim Directory.start_of.calls.size <= (old self).levels() * (result.1.size + 3)
 
-  proof removal_fits(before, index)
+  proof removal_fits(@items(), index)
   Changed { moves, removed } = take @tree.change(index, :remove)
   (removed else panic("a removal returns its item"), moves)
 }
@@ -255,21 +245,12 @@ pub fn Sequence.insert_with_gaps(edit self, index: Size, take item: Item<T>) -> 
   require index <= @count()
 
   spec change = Change<T>.of_insert((old self).items(), index, old item)
-  spec after = change.after
 
-  claim if succeeds { identical(@items(), after) } else { identical(self, old self) }
-  claim fails == (end_of(after, 0) > Int.max_value())
-  claim if succeeds {
-    change.has_moves(result.moves) and change.needs_each(result.moves)
-  }
-
-  claim if succeeds { change.leaves_front() and result.has_gaps_for(change) }
-
+  claim @is_all_or_nothing(old self, change.after, fails)
+  claim if succeeds { result.is_of(change) }
+  claim if succeeds { found_patch_quickly(old self, self, result) }
   claim never panics except [too_many_items, "deep recursion"]
   claim terminates
-  claim if succeeds {
-    Directory.start_of.calls.size <= @starts_for(result, old self)
-  }
 
   moves = @insert(index, item)
   Patch.of(@tree, :around(index), moves, proof_only(change))
@@ -280,21 +261,12 @@ pub fn Sequence.resize_with_gaps(edit self, index: Size, size: Bytes) -> Patch f
   require index < @count()
 
   spec change = Change<T>.of_resize((old self).items(), index, size)
-  spec after = change.after
 
-  claim if succeeds { identical(@items(), after) } else { identical(self, old self) }
-  claim fails == (end_of(after, 0) > Int.max_value())
-  claim if succeeds {
-    change.has_moves(result.moves) and change.needs_each(result.moves)
-  }
-
-  claim if succeeds { change.leaves_front() and result.has_gaps_for(change) }
-
+  claim @is_all_or_nothing(old self, change.after, fails)
+  claim if succeeds { result.is_of(change) }
+  claim if succeeds { found_patch_quickly(old self, self, result) }
   claim never panics except ["deep recursion"]
   claim terminates
-  claim if succeeds {
-    Directory.start_of.calls.size <= @starts_for(result, old self)
-  }
 
   moves = @resize(index, size)
   Patch.of(@tree, :after(index), moves, proof_only(change))
@@ -304,15 +276,13 @@ pub fn Sequence.resize_with_gaps(edit self, index: Size, size: Bytes) -> Patch f
 pub fn Sequence.remove_with_gaps(edit self, index: Size) -> (Item<T>, Patch) {
   require index < @count()
 
-  spec before = (old self).items()
-  spec change = Change<T>.of_remove(before, index)
+  spec change = Change<T>.of_remove((old self).items(), index)
 
-  claim identical(result.0, before[index]) and identical(@items(), change.after)
-  claim change.has_moves(result.1.moves) and change.needs_each(result.1.moves)
-  claim change.leaves_front() and result.1.has_gaps_for(change)
+  claim identical(@items(), change.after) and identical(result.0, change.before[index])
+  claim result.1.is_of(change)
+  claim found_patch_quickly(old self, self, result.1)
   claim never panics except ["deep recursion"]
   claim terminates
-  claim Directory.start_of.calls.size <= @starts_for(result.1, old self)
 
   (item, moves) = @remove(index)
   (item, Patch.of(@tree, :before(index), moves, proof_only(change)))
@@ -327,24 +297,36 @@ pub fn Sequence.realign_with_gaps(edit self, index: Size, alignment: Alignment) 
   require index < @count()
 
   spec change = Change<T>.of_realign((old self).items(), index, alignment)
-  spec after = change.after
 
-  claim if succeeds { identical(@items(), after) } else { identical(self, old self) }
-  claim fails == (end_of(after, 0) > Int.max_value())
-  claim if succeeds {
-    change.has_moves(result.moves) and change.needs_each(result.moves)
-  }
-
-  claim if succeeds { change.leaves_front() and result.has_gaps_for(change) }
-
+  claim @is_all_or_nothing(old self, change.after, fails)
+  claim if succeeds { result.is_of(change) }
+  claim if succeeds { found_patch_quickly(old self, self, result) }
   claim never panics except ["deep recursion"]
   claim terminates
-  claim if succeeds {
-    Directory.start_of.calls.size <= @starts_for(result, old self)
-  }
 
   moves = @realign(index, alignment)
   Patch.of(@tree, :before(index), moves, proof_only(change))
+}
+
+// This has no public twin, since a caller who keeps a buffer always needs the gaps.
+fn Sequence.realign(edit self, index: Size, alignment: Alignment) -> List<Move> fails TooLarge {
+  spec change = Change<T>.of_realign((old self).items(), index, alignment)
+
+  proved require index < @count()
+
+  claim @is_all_or_nothing(old self, change.after, fails)
+  claim if succeeds { change.has_exact_moves(result) }
+  claim if succeeds { found_moves_quickly(old self, result) }
+  claim Branch.slot_of.calls.size < 3 * (old self).levels()
+
+  proof end_after_realign(@items(), index, alignment)
+  if not @has_ample_room(0, alignment) {
+    was = @placement(index)
+    realigned = Stretch { size: was.size, power: power_of(alignment) }
+    @check_room(index + 1, realigned.checked_end_from(was.offset - was.padding))
+  }
+
+  @tree.change(index, :realign(alignment)).moves
 }
 
 // Returns where the items would end after a batch, or fails if the batch would be refused. As in
@@ -375,8 +357,7 @@ pub fn Sequence.end_after(self, edits: [Edit<T>]) -> Bytes fails TooLarge {
 pub fn Sequence.edit_all(edit self, take edits: List<Edit<T>>) -> Outcome<T> fails TooLarge {
   spec revision = Revision { before: (old self).items(), edits: old edits }
 
-  claim if succeeds { identical(@items(), revision.after()) } else { identical(self, old self) }
-  claim fails == (end_of(revision.after(), 0) > Int.max_value())
+  claim @is_all_or_nothing(old self, revision.after(), fails)
   claim if succeeds { result.is_of(revision) }
   claim revision.is_valid()
   claim if revision.is_valid() { index_out_of_range never called }
@@ -400,80 +381,4 @@ pub fn Sequence.edit_value(edit self, index: Size, change: fn(edit T)) {
   claim differ_in_value(@items(), (old self).items(), index)
 
   @tree.edit_value(index, change)
-}
-
-// This has no public twin, since a caller who keeps a buffer always needs the gaps.
-fn Sequence.realign(edit self, index: Size, alignment: Alignment) -> List<Move> fails TooLarge {
-  spec change = Change<T>.of_realign((old self).items(), index, alignment)
-  spec after = change.after
-
-  proved require index < @count()
-
-  claim if succeeds { identical(@items(), after) } else { identical(self, old self) }
-  claim fails == (end_of(after, 0) > Int.max_value())
-  claim if succeeds { change.has_moves(result) and change.leaves_front() }
-  claim if succeeds { change.needs_each(result) }
-  claim Branch.slot_of.calls.size < 3 * (old self).levels()
-  claim if succeeds {
-    Directory.start_of.calls.size <= (old self).levels() * (result.size + 3)
-  }
-
-  proof end_after_realign(@items(), index, alignment)
-  if not @has_ample_room(0, alignment) {
-    was = @placement(index)
-    realigned = Stretch { size: was.size, power: power_of(alignment) }
-    @check_room(index + 1, realigned.checked_end_from(was.offset - was.padding))
-  }
-
-  @tree.change(index, :realign(alignment)).moves
-}
-
-// Whether such an item would fit wherever it went. It adds no more than its size, its own padding
-// and the padding of the strictest item after it, so four numbers under 2^61 can't overflow.
-fn Sequence.has_ample_room(self, size: Bytes, alignment: Alignment) -> Bool {
-  claim if result { max(@end(), max(size, alignment)) < 1 << 61 }
-
-  (@end() | size | alignment) < 1 << 61 and @tree.strictest() < 61
-}
-
-// Memory runs out long before the count could pass the largest Size, but a proof doesn't know that.
-inline fn Sequence.check_count(self) {
-  if @count() == 1 << 56 { too_many_items() }
-}
-
-// Fails unless the items from an index on would fit after a new end, which is none if it doesn't.
-fn Sequence.check_room(self, index: Size, new_end: Bytes?) fails TooLarge {
-  require index <= @count()
-
-  claim succeeds == (new_end is some(end) and end_of(@items()[index..], end) <= Int.max_value())
-
-  start = new_end else fail TooLarge {}
-  if @tree.checked_end_from(index, start) is none { fail TooLarge {} }
-}
-
-// Returns where the items before an index end.
-fn Sequence.end_before(self, index: Size) -> Bytes {
-  require index <= @count()
-
-  claim result == end_of(@items()[..index], 0)
-
-  if index == 0 { 0 } else { @tree.placement(index - 1).end() }
-}
-
-// All the items, in order, for claims.
-pub spec fn Sequence.items(self) -> [Item<T>] { @tree.items() }
-
-// How many nodes there are on the way to an item. It's at most the logarithm of the count. The
-// claims on calls of `Branch` and `Directory` above count the nodes that a lookup or an edit
-// enters.
-pub spec fn Sequence.levels(self) -> Int {
-  claim result >= 1 and 1 << result <= max(@count(), 2) by { @tree.is_shallow() }
-
-  @tree.height + 1
-}
-
-// How often an edit with gaps may ask where a child starts: as often as the plain edit, and then
-// once at each level for each gap that it looks for.
-spec fn Sequence.starts_for(self, patch: Patch, before: Sequence<T>) -> Int {
-  before.levels() * (patch.moves.size + 3) + @levels() * (patch.moves.size + 2)
 }

@@ -96,6 +96,11 @@ pub spec fn Change.keeps_padding(self, index: Int) -> Bool {
   index > @first_movable and @shift(index - 1) == @shift(index)
 }
 
+// This is all that an edit claims of its moves.
+pub spec fn Change.has_exact_moves(self, moves: [Move]) -> Bool {
+  @has_moves(moves) and @needs_each(moves) and @leaves_front()
+}
+
 // Whether the moves are all true, leave out no item that moved, and come in copying order.
 pub spec fn Change.has_moves(self, moves: [Move]) -> Bool {
   @is_valid()

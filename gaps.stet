@@ -90,6 +90,11 @@ spec fn Border.is_of<T: Owned>(self, change: Change<T>) -> Bool {
   }
 }
 
+// This is all that an edit claims of its patch.
+internal spec fn Patch.is_of<T: Owned>(self, change: Change<T>) -> Bool {
+  change.has_exact_moves(@moves) and @has_gaps_for(change)
+}
+
 // Whether the gaps are the ones to clear after a change.
 internal spec fn Patch.has_gaps_for<T: Owned>(self, change: Change<T>) -> Bool {
   (every gap in @gaps {

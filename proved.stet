@@ -250,8 +250,7 @@ fn apply(
   filler: u8,
   change: ProofOnly<Change<Int>>,
 ) {
-  proved require change.has_moves(patch.moves) and change.needs_each(patch.moves)
-  proved require patch.has_gaps_for(change) and change.leaves_front()
+  proved require patch.is_of(change)
   proved require change.first_gap <= change.before.size and every index in 0..change.first_gap {
     end_before(change.after, index) == end_before(change.before, index)
   }
