@@ -15,7 +15,7 @@ import ./commit { commit }
 import ./directory { Directory }
 import ./edits as edit_shapes
 import ./gaps { gap_before }
-import ./item as items { too_many_items }
+import ./item as items { checked_count, too_many_items }
 import ./layout {
   differ_in_value, end_before, end_of, end_of_one_more, is_placed, items_are_in_order, offset_of,
 }
@@ -171,7 +171,7 @@ pub fn Sequence.push(edit self, take item: Item<T>) fails TooLarge {
   proof end_of_one_more(after, @count(), 0)
   proof shape_is_exact(item.stretch(), @end())
   if item.stretch().checked_end_from(@end()) is none { fail TooLarge {} }
-  @check_count()
+  _ = checked_count(@count() + 1)
   @tree.push(item)
 }
 
@@ -199,7 +199,7 @@ pub fn Sequence.insert(edit self, index: Size, take item: Item<T>) -> List<Move>
     @check_room(index, item.stretch().checked_end_from(@end_before(index)))
   }
 
-  @check_count()
+  _ = checked_count(@count() + 1)
   @tree.change(index, :insert(item)).moves
 }
 

@@ -3,7 +3,7 @@
 part proofs/directory
 
 import masks
-import ./item { Item }
+import ./item { Item, max_count }
 import ./layout {
   are_within_limit, end_of, ends_are_in_order, fits, fits_at, have_same_shapes, inside_part,
   lies_at, shift_passes_through,
@@ -271,7 +271,7 @@ internal inline fn Directory.set_last<T: Owned>(
 
 // Notes that the child in a slot has more items, or fewer.
 inline fn Directory.add_items(edit self, slot: Slot, added: Int) {
-  proved require -1 <= added <= 1 and every count in @firsts { 0 <= count <= 1 << 56 }
+  proved require -1 <= added <= 1 and every count in @firsts { 0 <= count <= max_count }
 
   claim identical(self, Directory { ..old self, firsts: @firsts })
   claim every k in 0..width {
@@ -369,7 +369,7 @@ inline fn Directory.note_child<T: Owned>(
     @knows_each_slot(was)
     @has_all_bits(was)
     same_parts_before(parts, was, changed)
-    prove every slot in 0..width { @firsts[slot] <= 1 << 56 } by {
+    prove every slot in 0..width { @firsts[slot] <= max_count } by {
       parts_are_in_order(was, slot, width, 0)
     }
 

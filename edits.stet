@@ -4,7 +4,7 @@
 part proofs/edits
 
 import ./change { Change }
-import ./item { Item }
+import ./item { Item, max_count }
 import ./layout { inside_part, lies_at }
 import ./proofs/parts { Parts, differ_at, items_before, joined, one_more_part, one_part_changed }
 import ./stretch { Alignment, Bytes }

@@ -15,11 +15,14 @@ TooLarge is Shown {
   fn text(self) -> Text { "the items would take more than {Int.max_value()} bytes" }
 }
 
+// A sequence has at most this many items, which is the largest Size.
+pub const max_count = 1 << 56
+
 internal fn too_many_items() -> never { panic("a sequence can't have more than 2^56 items") }
 
 // Memory runs out long before a count could pass the largest Size, but a proof doesn't know that.
 internal inline fn checked_count(count: Int) -> Size {
-  if count > 1 << 56 { too_many_items() }
+  if count > max_count { too_many_items() }
   count
 }
 

@@ -2,7 +2,7 @@
 
 part proofs/layout
 
-import ./item { Item, Placement }
+import ./item { Item, Placement, max_count }
 import ./stretch {
   Alignment, Bytes, Word, aligned, aligning_keeps_order, next_multiple, shift_passes,
 }
@@ -45,7 +45,7 @@ pub spec fn fits<T: Owned>(items: [Item<T>]) -> Bool { end_of(items, 0) <= Int.m
 // Whether the items' indexes and offsets would all fit, if they began at an index and an offset.
 pub spec fn fits_at<T: Owned>(items: [Item<T>], first: Int, start: Int) -> Bool {
   0 <= first
-    and first + items.size <= 1 << 56
+    and first + items.size <= max_count
     and 0 <= start
     and end_of(items, start) <= Int.max_value()
 }

@@ -9,7 +9,7 @@ part proofs/plan
 import ./batch { Step, are_steps_of, new_cursor, old_cursor, step_is_next }
 import ./change { is_forward, is_reported }
 import ./gaps { Gap, Patch, gap_before }
-import ./item { Placement, TooLarge, checked_count, place }
+import ./item { Placement, TooLarge, checked_count, max_count, place }
 import ./layout {
   end_before, end_of, end_of_one_more, ends_are_in_order, fits, is_placed, offset_of,
 }
@@ -224,7 +224,7 @@ fn Plan.keep<T: Owned>(
   proved require @is_at(was.index, revision) and revision.old_index(@count) == was.index
   proved require first.index == @count and is_placed(first, revision.after(), 0, 0)
   proved require is_run(revision, @count, count, first.offset - was.offset, size)
-  proved require @count + count <= 1 << 56 and first.offset + size <= Int.max_value()
+  proved require @count + count <= max_count and first.offset + size <= Int.max_value()
 
   claim @has_lists(first.index + count, revision) and @shift == first.offset - was.offset
   claim @count == old @count and @end == old @end and @writes == old @writes
@@ -267,7 +267,7 @@ fn add_move<T: Owned>(
   )
   proved require move.new_offset == offset_of(revision.after(), move.index)
     and move.new_offset != move.old_offset
-  proved require move.index + move.count <= 1 << 56
+  proved require move.index + move.count <= max_count
     and move.new_offset + move.size <= Int.max_value()
   proved require is_joined == revision.is_joined(move.index)
 

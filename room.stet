@@ -10,11 +10,6 @@ fn Sequence.has_ample_room(self, size: Bytes, alignment: Alignment) -> Bool {
   (@end() | size | alignment) < 1 << 61 and @tree.strictest() < 61
 }
 
-// Memory runs out long before the count could pass the largest Size, but a proof doesn't know that.
-inline fn Sequence.check_count(self) {
-  if @count() == 1 << 56 { too_many_items() }
-}
-
 // Fails unless the items from an index on would fit after a new end, which is none if it doesn't.
 fn Sequence.check_room(self, index: Size, new_end: Bytes?) fails TooLarge {
   require index <= @count()

@@ -10,7 +10,7 @@ import ./callbacks { Loan, Tour }
 import ./change { Change }
 import ./directory { Directory, Slot, width }
 import ./edits { Request }
-import ./item { Item, Placement }
+import ./item { Item, Placement, max_count }
 import ./layout {
   are_within_limit, differ_in_value, end_of, end_of_joined, end_of_one_more, fits, fits_at,
   halves_fit, inside_part, is_checked_end, is_next_over, is_placed, lies_at, placed_in_part,
@@ -227,7 +227,7 @@ internal simd fn Tree.next_over(self, from: Size, limit: i8) -> Size {
 internal simd fn Tree.push(edit self, take item: Item<T>) {
   spec after = (old self).items() + [old item]
 
-  proved require @is_valid() and @count < 1 << 56 and fits(after)
+  proved require @is_valid() and @count < max_count and fits(after)
 
   claim @is_valid() and identical(@items(), after)
 

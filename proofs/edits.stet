@@ -33,7 +33,7 @@ pub proof fn Request.changes_middle(
 ) {
   spec all = earlier + items + later
 
-  require @is_within(index, items.size), earlier.size + index <= 1 << 56
+  require @is_within(index, items.size), earlier.size + index <= max_count
 
   claim identical(
     @change_to(all, earlier.size + index).after,

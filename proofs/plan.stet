@@ -29,7 +29,7 @@ spec fn Plan.has_lists<T: Owned>(self, count: Int, revision: Revision<T>) -> Boo
 
 internal spec fn Plan.is_complete<T: Owned>(self, revision: Revision<T>) -> Bool {
   @end == end_of(revision.after(), 0)
-    and revision.after().size <= 1 << 56
+    and revision.after().size <= max_count
     and @has_lists(revision.after().size, revision)
     and revision.has_writes(@writes, revision.after().size)
 }
