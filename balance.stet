@@ -10,7 +10,7 @@ fn Nodes.is_full(self, at: Int) -> Bool {
 
   match self {
     :leaves(leaves) => leaves[at].is_full()
-    :branches(branches) => branches[at].children.size() == width - 1
+    :branches(branches) => branches[at].children.size() == branch_width - 1
   }
 }
 
@@ -19,7 +19,7 @@ fn Nodes.is_sparse(self, at: Int) -> Bool {
 
   match self {
     :leaves(leaves) => leaves[at].is_sparse()
-    :branches(branches) => branches[at].children.size() < width / 4
+    :branches(branches) => branches[at].children.size() < branch_width / 4
   }
 }
 
@@ -28,7 +28,7 @@ simd fn Nodes.push(edit self, take leaf: Leaf<T>, height: ProofOnly<Size>) -> Su
   spec before = (old self).parts()
 
   proved require @is_valid() and leaf.is_valid() and leaf.count() == pushed_items
-  proved require @size() < width and fits_at(joined(before) + leaf.items, 0, 0)
+  proved require @size() < branch_width and fits_at(joined(before) + leaf.items, 0, 0)
   proved require if height == 0 { self is :leaves(_) } else { @is_balanced(height) and @size() > 0 }
 
   claim if height == 0 {
@@ -109,7 +109,7 @@ inline fn Branch.push(edit self, take leaf: Leaf<T>, height: ProofOnly<Size>) ->
 // A full node never merges with its neighbors, since that could leave their parent sparse.
 fn Nodes.regroup(edit self, at: Int, height: ProofOnly<Size>) {
   proved require @is_valid() and 0 <= at < @size() and @is_balanced_but(height, at)
-  proved require @size() < width
+  proved require @size() < branch_width
   proved require (@size() >= 2 or @entries(at) >= 2) and fits_at(@items(), 0, 0)
 
   claim @is_balanced(height) and 1 <= @size() <= (old self).size() + 1
@@ -134,13 +134,13 @@ fn Nodes.regroup(edit self, at: Int, height: ProofOnly<Size>) {
 fn regroup_leaves<T: Owned>(edit leaves: List<Leaf<T>>, from: Size, to: Size, fewest: Size) {
   spec was = Nodes<T>.leaves(old leaves)
 
-  proved require from < to <= leaves.size < width
+  proved require from < to <= leaves.size < branch_width
     and are_valid_leaves(leaves)
     and was.can_share(from, to, fewest)
 
   proved require fits_at(joined(leaf_parts(leaves)[from..to]), 0, 0)
 
-  claim every leaf in leaves { 2 <= leaf.count() <= powers.width - 2 }
+  claim every leaf in leaves { 2 <= leaf.count() <= leaf_width - 2 }
   claim leaves.size
     == was.size() - (to - from) + max(was.entries_in(from, to).ceil_div(shared_items), fewest)
   claim are_valid_leaves(leaves)
@@ -148,8 +148,8 @@ fn regroup_leaves<T: Owned>(edit leaves: List<Leaf<T>>, from: Size, to: Size, fe
 
   spec parts = leaf_parts(leaves)
   var shapes = List<Stretch>(), values = List<T>()
-  shapes.reserve((to - from) * powers.width)
-  values.reserve((to - from) * powers.width)
+  shapes.reserve((to - from) * leaf_width)
+  values.reserve((to - from) * leaf_width)
   for slot in from..to {
     invariant leaves.size == parts.size and values.size == was.entries_in(from, slot)
     invariant every k in 0..leaves.size {
@@ -178,7 +178,7 @@ inline fn leaves_of<T: Owned>(
     and are_values_of(all_values, items)
     and 2 * count <= items.size <= shared_items * count
 
-  proved require fits_at(items, 0, 0) and items.size <= 3 * powers.width
+  proved require fits_at(items, 0, 0) and items.size <= 3 * leaf_width
 
   claim result.size == count and every leaf in result { 2 <= leaf.count() <= shared_items }
   claim are_valid_leaves(result) and identical(joined(leaf_parts(result)), items)
@@ -212,7 +212,7 @@ fn regroup_branches<T: Owned>(
 ) {
   spec was = Nodes<T>.branches(old branches)
 
-  proved require from < to <= branches.size < width
+  proved require from < to <= branches.size < branch_width
     and are_valid_branches(branches)
     and was.can_share(from, to, fewest)
   proved require fits_at(joined(branch_parts(branches)[from..to]), 0, 0)
@@ -250,7 +250,7 @@ fn branches_of<T: Owned>(
     and all_children.is_balanced(height)
     and 2 * count <= all_children.size() <= usual_children * count
 
-  proved require fits_at(all_children.items(), 0, 0) and all_children.size() <= 3 * width
+  proved require fits_at(all_children.items(), 0, 0) and all_children.size() <= 3 * branch_width
 
   claim result.size == count and every branch in result { branch.is_sound(height) }
   claim identical(joined(branch_parts(result)), all_children.items())
@@ -274,7 +274,9 @@ fn branches_of<T: Owned>(
 }
 
 fn Branch.of(take children: Nodes<T>) -> Branch<T> {
-  proved require children.is_valid() and children.size() < width and fits_at(children.items(), 0, 0)
+  proved require children.is_valid()
+    and children.size() < branch_width
+    and fits_at(children.items(), 0, 0)
 
   claim result.is_valid() and identical(result.children, children)
 
@@ -286,7 +288,7 @@ fn Branch.of(take children: Nodes<T>) -> Branch<T> {
 // Children are added or dropped too seldom for their list to need spare room.
 fn Branch.update_directory(edit self) {
   proved require @children.is_valid()
-    and @children.size() < width
+    and @children.size() < branch_width
     and fits_at(@children.items(), 0, 0)
 
   claim @is_valid() and identical(@children, old @children)

@@ -25,25 +25,25 @@ import ./summary {
 import ./tree { Nodes }
 
 // A branch has fewer children than this.
-pub const width = 32
+pub const branch_width = 32
 
-pub type Slot = Int where 0 <= it < width
+pub type BranchSlot = Int where 0 <= it < branch_width
 
 pub type Directory {
   // These describe all the children before a slot, so every unused slot has the branch's totals:
   // how many items they have, where they end if the branch starts at 0, and their greatest power.
-  firsts: [Int; width] = [0; width],
-  starts: [Int; width] = [0; width],
-  strictest: [Power; width] = [0; width],
+  firsts: [Int; branch_width] = [0; branch_width],
+  starts: [Int; branch_width] = [0; branch_width],
+  strictest: [Power; branch_width] = [0; branch_width],
 
   // These describe the child in a slot.
-  powers: [Power; width] = [0; width],
-  details: [Details; width] = [Details {}; width],
+  powers: [Power; branch_width] = [0; branch_width],
+  details: [Details; branch_width] = [Details {}; branch_width],
 
   // The branch's own size and slack, and the slot of the first of its strictest children.
   size: Bytes = 0,
   slack: Bytes = 0,
-  peak: Slot = 0,
+  peak: BranchSlot = 0,
 }
 
 // The rest of a child's summary. A front that doesn't fit is recorded as empty and as strict as the
@@ -75,7 +75,7 @@ internal simd fn Directory.of<T: Owned>(
   children: [Summary],
   parts: ProofOnly<Parts<T>>,
 ) -> Directory {
-  require children.size < width
+  require children.size < branch_width
 
   proved require fits_at(joined(parts), 0, 0)
   proved require children.size == parts.size
@@ -84,7 +84,7 @@ internal simd fn Directory.of<T: Owned>(
   claim result.describes(parts)
 
   var directory = Directory {}, before = Stretch {}
-  for slot in 0..width - 1 {
+  for slot in 0..branch_width - 1 {
     invariant summarizes(before, items_before(parts, slot))
     invariant is_peak(parts, directory.peak, max(slot, 1)) or (slot == 0 and directory.peak == 0)
     invariant every k in 0..slot + 1 { directory.has_prefix(parts, k) }
@@ -95,7 +95,7 @@ internal simd fn Directory.of<T: Owned>(
     directory.powers[slot] = child.stretch.power
     directory.details[slot] = Details.of<T>(child, proof_only(part_at(parts, slot)))
     proof one_more_part(parts, slot, 0)
-    proof parts_are_in_order(parts, slot + 1, width, 0)
+    proof parts_are_in_order(parts, slot + 1, branch_width, 0)
     proof summary_is_exact(child.stretch, part_at(parts, slot), before.size)
     through = before.then(child.stretch)
     proof summaries_join(
@@ -129,19 +129,19 @@ internal inline fn Directory.summary<T: Owned>(self, parts: ProofOnly<Parts<T>>)
   }
 
   proof @has_front(parts, front)
-  proof @knows_slot(parts, width - 1)
+  proof @knows_slot(parts, branch_width - 1)
   Summary {
-    count: @firsts[width - 1],
+    count: @firsts[branch_width - 1],
     stretch: Stretch { size: @size, power: @powers[@peak], slack: @slack },
     front,
   }
 }
 
 // Returns the number of items in the children before a slot.
-pub inline fn Directory.first(self, slot: Slot) -> Int { @firsts[slot] }
+pub inline fn Directory.first(self, slot: BranchSlot) -> Int { @firsts[slot] }
 
 // Returns the summary of the children before a slot.
-inline fn Directory.before(self, slot: Slot) -> Stretch {
+inline fn Directory.before(self, slot: BranchSlot) -> Stretch {
   power = @strictest[slot]
   Stretch { size: @starts[slot], power, slack: @slack & mask_of(power) }
 }
@@ -149,7 +149,7 @@ inline fn Directory.before(self, slot: Slot) -> Stretch {
 // Returns where the children before a slot end, if the branch follows an end at `start`.
 internal inline fn Directory.start_of<T: Owned>(
   self,
-  slot: Slot,
+  slot: BranchSlot,
   start: Bytes,
   parts: ProofOnly<Parts<T>>,
 ) -> Bytes {
@@ -157,17 +157,17 @@ internal inline fn Directory.start_of<T: Owned>(
 
   claim result == end_of(items_before(parts, slot), start)
 
-  proof parts_are_in_order(parts, slot, width, start)
+  proof parts_are_in_order(parts, slot, branch_width, start)
   before = @before(slot)
   proof @knows_slot(parts, slot)
   proof summary_is_exact(before, items_before(parts, slot), start)
   before.end_from(start)
 }
 
-// Returns the first slot from `from` on whose child has a power over a limit, or 32 if there's
-// none.
-internal inline fn Directory.next_over(self, from: Slot, limit: i8) -> Size {
-  claim from <= result <= width and (result == width or @powers[result] > limit)
+// Returns the first slot from `from` on whose child has a power over a limit, or the width if
+// there's none.
+internal inline fn Directory.next_over(self, from: BranchSlot, limit: i8) -> Size {
+  claim from <= result <= branch_width and (result == branch_width or @powers[result] > limit)
   claim every slot in from..result { @powers[slot] <= limit }
 
   over = masks.bitmask_x32(k => @powers[k] > limit)
@@ -179,7 +179,7 @@ internal inline fn Directory.slot_of<T: Owned>(
   self,
   index: Int,
   parts: ProofOnly<Parts<T>>,
-) -> Slot {
+) -> BranchSlot {
   proved require @describes(parts) and index >= 0
 
   claim @first(result) == items_before(parts, result).size and @first(result) <= index
@@ -199,7 +199,7 @@ internal inline fn Directory.search<T: Owned>(
   offset: Bytes,
   start: Bytes,
   parts: ProofOnly<Parts<T>>,
-) -> Slot {
+) -> BranchSlot {
   proved require @describes(parts)
     and start <= offset < end_of(joined(parts), start) <= Int.max_value()
 
@@ -209,7 +209,7 @@ internal inline fn Directory.search<T: Owned>(
 
   // The children are shifted by about as much as the start, so the guess is seldom off.
   proof @knows_slot(parts, 0)
-  var slot = min(last_up_to(@starts, offset - start), width - 2)
+  var slot = min(last_up_to(@starts, offset - start), branch_width - 2)
   while @start_of(slot, start, parts) > offset { slot -= 1 }
 
   while @start_of(slot + 1, start, parts) <= offset { slot += 1 }
@@ -221,7 +221,7 @@ internal inline fn Directory.search<T: Owned>(
 // its strictest item, the next call has to add the child that now has it.
 internal inline fn Directory.set_last<T: Owned>(
   edit self,
-  last: Slot,
+  last: BranchSlot,
   child: Summary,
   parts: ProofOnly<Parts<T>>,
   was: ProofOnly<Parts<T>>,
@@ -232,7 +232,7 @@ internal inline fn Directory.set_last<T: Owned>(
   proved require @lays_out(was)
     and last <= was.size <= parts.size
     and parts.size == last + 1
-    and parts.size < width
+    and parts.size < branch_width
   proved require fits_at(joined(parts), 0, 0)
   proved require child.is_of(parts[last])
     and every slot in 0..last { identical(parts[slot], was[slot]) }
@@ -270,15 +270,15 @@ internal inline fn Directory.set_last<T: Owned>(
 }
 
 // Notes that the child in a slot has more items, or fewer.
-inline fn Directory.add_items(edit self, slot: Slot, added: Int) {
+inline fn Directory.add_items(edit self, slot: BranchSlot, added: Int) {
   proved require -1 <= added <= 1 and every count in @firsts { 0 <= count <= max_count }
 
   claim identical(self, Directory { ..old self, firsts: @firsts })
-  claim every k in 0..width {
+  claim every k in 0..branch_width {
     @firsts[k] == (old @firsts)[k] + if k > slot { added } else { 0 }
   }
 
-  for k in 0..width {
+  for k in 0..branch_width {
     @firsts[k] = if k > slot { @firsts[k] + added } else { @firsts[k] }
   }
 }
@@ -286,7 +286,7 @@ inline fn Directory.add_items(edit self, slot: Slot, added: Int) {
 // Notes a child's new summary, lays out the later children again, and takes the ripple across them.
 internal inline fn Directory.settle<T: Owned>(
   edit self,
-  changed: Slot,
+  changed: BranchSlot,
   child: Summary,
   added: Int,
   children: Nodes<T>,
@@ -312,13 +312,14 @@ internal inline fn Directory.settle<T: Owned>(
   claim ripple.shown() >= (old ripple).shown()
   claim Directory.start_of.calls.size <= ripple.nodes_since(old ripple, height)
 
-  var shift = @note_child<T>(changed, child, added, proof_only(parts), was), shifts = [0; width]
+  var shift = @note_child<T>(changed, child, added, proof_only(parts), was)
+  var shifts = [0; branch_width]
   fill_from(edit shifts, changed + 1, shift)
 
   // Both the shift and the ripple pass through a child whose alignment divides them.
   var slot = changed, limit = min(i8(shift.trailing_zeros()), ripple.tolerance)
   spec var next = changed + 1
-  while limit < @strictest[width - 1] {
+  while limit < @strictest[branch_width - 1] {
     invariant next == slot + 1 and changed < next <= parts.size
     invariant limit == min(shift.trailing_zeros(), ripple.tolerance)
 
@@ -344,15 +345,15 @@ internal inline fn Directory.settle<T: Owned>(
   }
 
   proof @top_is_strictest(parts)
-  proof @skips(parts, next, width - 1, shifts, shift)
-  proof @is_crossed(parts, ripple, first, start, next, width - 1)
+  proof @skips(parts, next, branch_width - 1, shifts, shift)
+  proof @is_crossed(parts, ripple, first, start, next, branch_width - 1)
   @move_starts<T>(shifts, shift, proof_only(parts))
 }
 
 // Notes all of a child's new summary but its size, and returns how far its end has moved.
 inline fn Directory.note_child<T: Owned>(
   edit self,
-  changed: Slot,
+  changed: BranchSlot,
   child: Summary,
   added: Int,
   parts: ProofOnly<Parts<T>>,
@@ -369,11 +370,11 @@ inline fn Directory.note_child<T: Owned>(
     @knows_each_slot(was)
     @has_all_bits(was)
     same_parts_before(parts, was, changed)
-    prove every slot in 0..width { @firsts[slot] <= max_count } by {
-      parts_are_in_order(was, slot, width, 0)
+    prove every slot in 0..branch_width { @firsts[slot] <= max_count } by {
+      parts_are_in_order(was, slot, branch_width, 0)
     }
 
-    prove every slot in 0..width {
+    prove every slot in 0..branch_width {
       items_before(parts, slot).size
         == items_before(was, slot).size + if slot > changed { added } else { 0 }
     } by {
@@ -408,7 +409,7 @@ inline fn Directory.note_child<T: Owned>(
 // its end has.
 inline fn Directory.settle_child<T: Owned>(
   edit self,
-  slot: Slot,
+  slot: BranchSlot,
   shift: Int,
   children: Nodes<T>,
   first: Int,
@@ -433,7 +434,7 @@ inline fn Directory.settle_child<T: Owned>(
 
   spec unnoted = self
   proof @next_child(parts, slot, shift)
-  proof parts_are_in_order(parts, slot, width, start)
+  proof parts_are_in_order(parts, slot, branch_width, start)
   old_start = @starts[slot]
   later = @padding_of(slot)
   before = Stretch { ..@before(slot), size: old_start + shift }
@@ -456,19 +457,22 @@ inline fn Directory.settle_child<T: Owned>(
 
 inline fn Directory.move_starts<T: Owned>(
   edit self,
-  shifts: [Int; width],
+  shifts: [Int; branch_width],
   shift: Int,
   parts: ProofOnly<Parts<T>>,
 ) {
-  proved require @is_settled_before(parts, width - 1, shift)
-  proved require are_shifts(@starts, shifts, parts, width - 1, shift)
+  proved require @is_settled_before(parts, branch_width - 1, shift)
+  proved require are_shifts(@starts, shifts, parts, branch_width - 1, shift)
 
   claim @describes(parts)
 
   proof @has_settled_all(parts, shift)
-  prove every slot in 0..width { fits(items_before(parts, slot)) } by { part_fits(parts, slot) }
+  prove every slot in 0..branch_width { fits(items_before(parts, slot)) } by {
+    part_fits(parts, slot)
+  }
+
   @size += shift
-  for k in 0..width { @starts[k] = @starts[k] + shifts[k] }
+  for k in 0..branch_width { @starts[k] = @starts[k] + shifts[k] }
 }
 
 // Takes the ripple across all the children, as `settle` does.
@@ -503,7 +507,7 @@ internal inline fn Directory.spread<T: Owned>(
 
     // It has been shown an item in each child that it crossed here.
     invariant ripple.shown() >= (old ripple).shown() + Int(slot != first_slot)
-      and first_slot <= slot <= width
+      and first_slot <= slot <= branch_width
 
     // Those items pay for the children that it entered.
     invariant Directory.start_of.calls.size <= ripple.nodes_since(old ripple, height + 1)
@@ -519,7 +523,7 @@ internal inline fn Directory.spread<T: Owned>(
 // Takes the ripple across one child, whose power is over its tolerance.
 inline fn Directory.cross<T: Owned>(
   self,
-  slot: Slot,
+  slot: BranchSlot,
   children: Nodes<T>,
   first: Int,
   child_start: Bytes,
@@ -573,12 +577,12 @@ inline fn Directory.cross<T: Owned>(
 // Changing a child's power can change which of the later ones add bits to the slack.
 inline fn Directory.set_power<T: Owned>(
   edit self,
-  changed: Slot,
+  changed: BranchSlot,
   power: Power,
   parts: ProofOnly<Parts<T>>,
 ) {
-  proved require parts.size < width and power == strictest_of(part_at(parts, changed))
-  proved require every slot in 0..width {
+  proved require parts.size < branch_width and power == strictest_of(part_at(parts, changed))
+  proved require every slot in 0..branch_width {
     slot == changed or @powers[slot] == strictest_of(part_at(parts, slot))
   }
 
@@ -591,15 +595,17 @@ inline fn Directory.set_power<T: Owned>(
     and @size == old @size
 
   @powers[changed] = power
-  (@strictest, @slack, @peak) = ([0; width], 0, 0)
+  (@strictest, @slack, @peak) = ([0; branch_width], 0, 0)
   var slot = @next_over(0, 0)
-  proof looser_parts_add_nothing(parts, 0, min(slot, width - 1))
-  while slot < width {
-    spec end = min(slot, width - 1)
+  proof looser_parts_add_nothing(parts, 0, min(slot, branch_width - 1))
+  while slot < branch_width {
+    spec end = min(slot, branch_width - 1)
     spec top = strictest_of(items_before(parts, end))
 
-    invariant slot <= width and (slot == width or @powers[slot] > top) and @slack <= mask_of(top)
-    invariant every k in 0..width {
+    invariant slot <= branch_width
+      and (slot == branch_width or @powers[slot] > top)
+      and @slack <= mask_of(top)
+    invariant every k in 0..branch_width {
       @strictest[k] == strictest_of(items_before(parts, min(k, end)))
     }
 
@@ -617,17 +623,17 @@ inline fn Directory.set_power<T: Owned>(
     fill_powers_after(edit @strictest, slot, @powers[slot])
     slot = @next_over(slot + 1, @powers[slot])
     proof one_more_part(parts, noted, 0)
-    proof looser_parts_add_nothing(parts, noted + 1, min(slot, width - 1))
+    proof looser_parts_add_nothing(parts, noted + 1, min(slot, branch_width - 1))
   }
 }
 
 // Returns a child's summary without its size.
-inline fn Directory.padding_of(self, slot: Slot) -> Stretch {
+inline fn Directory.padding_of(self, slot: BranchSlot) -> Stretch {
   Stretch { power: @powers[slot], slack: @details[slot].slack }
 }
 
 // Works out again the bits that a child adds to the branch's slack, as `Stretch.then` does.
-inline fn Directory.note_slack(edit self, slot: Slot, start: Int, child: Stretch) {
+inline fn Directory.note_slack(edit self, slot: BranchSlot, start: Int, child: Stretch) {
   proved require start >= 0
 
   claim identical(self, Directory { ..old self, slack: @slack })
@@ -638,37 +644,37 @@ inline fn Directory.note_slack(edit self, slot: Slot, start: Int, child: Stretch
   @slack = (@slack & ~bits) | ((child.slack - start) & bits)
 }
 
-inline fn fill_from(edit row: [Int; width], slot: Slot, value: Int) {
-  claim every k in 0..width {
+inline fn fill_from(edit row: [Int; branch_width], slot: BranchSlot, value: Int) {
+  claim every k in 0..branch_width {
     row[k] == if k >= slot { value } else { (old row)[k] }
   }
 
-  for k in 0..width {
+  for k in 0..branch_width {
     row[k] = if k >= slot { value } else { row[k] }
   }
 }
 
-inline fn fill_powers_after(edit row: [Power; width], slot: Slot, power: Power) {
-  claim every k in 0..width {
+inline fn fill_powers_after(edit row: [Power; branch_width], slot: BranchSlot, power: Power) {
+  claim every k in 0..branch_width {
     row[k] == if k > slot { power } else { (old row)[k] }
   }
 
-  for k in 0..width {
+  for k in 0..branch_width {
     row[k] = if u8(k) > u8(slot) { power } else { row[k] }
   }
 }
 
 // Returns the last slot whose number is at most a limit. The first slot has 0.
-inline fn last_up_to(row: [Int; width], limit: Int) -> Slot {
+inline fn last_up_to(row: [Int; branch_width], limit: Int) -> BranchSlot {
   proved require row[0] <= limit
 
   claim if is_ascending(row) {
-    row[result] <= limit and (result == width - 1 or row[result + 1] > limit)
+    row[result] <= limit and (result == branch_width - 1 or row[result + 1] > limit)
   }
 
   first = masks.bitmask_x16(k => row[k] > limit)
   second = masks.bitmask_x16(k => row[k + 16] > limit)
   proof if is_ascending(row) { masks_count_later_slots(row, limit, first, second) }
 
-  width - 1 - first.count_ones() - second.count_ones()
+  branch_width - 1 - first.count_ones() - second.count_ones()
 }

@@ -16,7 +16,7 @@ import ./layout {
   inside_part, is_checked_end, is_next_over, is_placed, lies_at, placed_in_part,
   values_take_no_room,
 }
-import ./powers { Powers, Slot, width }
+import ./powers { LeafSlot, Powers, leaf_width }
 import ./ripple { Ripple }
 import ./starts { Starts, are_narrow, fill_from, fill_wide_from, is_narrow }
 import ./stretch { Alignment, Bytes, Stretch, align, are_joined, power_of }
@@ -57,8 +57,8 @@ internal inline fn Leaf.stretch(self) -> Stretch {
 
   claim summarizes(result, @items)
 
-  proof @powers.knows_prefix(@items, width - 1, @size)
-  @powers.before(width - 1, @size)
+  proof @powers.knows_prefix(@items, leaf_width - 1, @size)
+  @powers.before(leaf_width - 1, @size)
 }
 
 internal inline fn Leaf.summary(self) -> Summary {
@@ -77,10 +77,10 @@ internal inline fn Leaf.summary(self) -> Summary {
 
 // Merging at a quarter, and not at half, keeps an insert and a removal in turn from splitting and
 // merging a leaf every time.
-pub fn Leaf.is_full(self) -> Bool { @count() == width - 1 }
-pub fn Leaf.is_sparse(self) -> Bool { @count() < width / 4 }
+pub fn Leaf.is_full(self) -> Bool { @count() == leaf_width - 1 }
+pub fn Leaf.is_sparse(self) -> Bool { @count() < leaf_width / 4 }
 
-internal fn Leaf.value_at(self, slot: Slot) -> read T {
+internal fn Leaf.value_at(self, slot: LeafSlot) -> read T {
   proved require @is_valid() and slot < @items.size
 
   claim identical(result, @items[slot].value)
@@ -88,7 +88,7 @@ internal fn Leaf.value_at(self, slot: Slot) -> read T {
   @values[slot]
 }
 
-internal fn Leaf.edit_value(edit self, slot: Slot, change: fn(edit T), edit loan: Loan<T>) {
+internal fn Leaf.edit_value(edit self, slot: LeafSlot, change: fn(edit T), edit loan: Loan<T>) {
   proved require @is_valid() and slot < @items.size
   proved require not loan.is_back and identical(loan.value, @items[slot].value)
 
@@ -105,12 +105,12 @@ internal fn Leaf.edit_value(edit self, slot: Slot, change: fn(edit T), edit loan
 }
 
 // Starts fetching the values from a slot on, which are seldom in the cache.
-pub inline fn Leaf.prefetch_values(self, from: Slot) {
+pub inline fn Leaf.prefetch_values(self, from: LeafSlot) {
   // Eight Ints fill a cache line. With no test of the count, there's no branch to mispredict.
-  for line in 0..width / 8 { @values.prefetch(min(from + 8 * line, @count())) }
+  for line in 0..leaf_width / 8 { @values.prefetch(min(from + 8 * line, @count())) }
 }
 
-internal inline fn Leaf.placement(self, slot: Slot, first: Int, start: Bytes) -> Placement {
+internal inline fn Leaf.placement(self, slot: LeafSlot, first: Int, start: Bytes) -> Placement {
   proved require @is_valid() and slot < @items.size and fits_at(@items, first, start)
 
   claim result.offset + result.size <= Int.max_value()
@@ -214,7 +214,7 @@ internal inline fn Leaf.spread(self, first: Int, start: Bytes, edit ripple: Ripp
 }
 
 // Returns the first slot from `from` on whose item has a power over a limit.
-internal inline fn Leaf.next_over(self, from: Slot, limit: i8) -> Size? {
+internal inline fn Leaf.next_over(self, from: LeafSlot, limit: i8) -> Size? {
   proved require @is_valid()
 
   claim is_next_over(result, @items, from, limit)
@@ -226,7 +226,7 @@ internal inline fn Leaf.next_over(self, from: Slot, limit: i8) -> Size? {
 
 // Returns where the items from a slot on would end if those before them ended at `start`, or none
 // if that's past the largest Int.
-internal fn Leaf.checked_end_from(self, from: Slot, start: Bytes) -> Bytes? {
+internal fn Leaf.checked_end_from(self, from: LeafSlot, start: Bytes) -> Bytes? {
   proved require @is_valid() and from <= @items.size
 
   claim is_checked_end(result, @items[from..], start)
@@ -249,7 +249,7 @@ internal inline fn Leaf.push(edit self, take item: Item<T>) {
 
   spec after = old @items + [old item]
 
-  proved require @is_valid() and @count() < width - 1 and fits(after)
+  proved require @is_valid() and @count() < leaf_width - 1 and fits(after)
 
   claim @is_valid() and identical(@items, after)
 
@@ -299,7 +299,7 @@ internal inline fn Leaf.change(
 
 inline fn Leaf.insert(
   edit self,
-  slot: Slot,
+  slot: LeafSlot,
   take item: Item<T>,
   first: Int,
   start: Bytes,
@@ -337,7 +337,7 @@ inline fn Leaf.insert(
 
 inline fn Leaf.remove(
   edit self,
-  slot: Slot,
+  slot: LeafSlot,
   first: Int,
   start: Bytes,
   edit ripple: Ripple<T>,
@@ -368,7 +368,7 @@ inline fn Leaf.remove(
 
 inline fn Leaf.resize(
   edit self,
-  slot: Slot,
+  slot: LeafSlot,
   size: Bytes,
   first: Int,
   start: Bytes,
@@ -406,7 +406,7 @@ inline fn Leaf.resize(
 // This isn't inline, so that it doesn't add to the code that the commoner edits run through.
 simd fn Leaf.realign(
   edit self,
-  slot: Slot,
+  slot: LeafSlot,
   alignment: Alignment,
   first: Int,
   start: Bytes,
@@ -452,7 +452,7 @@ internal simd fn Leaf.of(
   take values: List<T>,
   items: ProofOnly<List<Item<T>>>,
 ) -> Leaf<T> {
-  require shapes.size == values.size, shapes.size < width
+  require shapes.size == values.size, shapes.size < leaf_width
 
   proved require are_shapes_of(shapes, items) and are_values_of(values, items) and fits(items)
 
@@ -460,7 +460,7 @@ internal simd fn Leaf.of(
 
   simd512.enable()
   var leaf = Leaf<T>.new(), before = Stretch {}
-  leaf.values.reserve_exact(width - 1)
+  leaf.values.reserve_exact(leaf_width - 1)
   leaf.values.append(values)
   if not shapes.all(is_narrow) { leaf.starts.widen(leaf.items) }
   proof unfold are_shapes_of(shapes, items)
@@ -518,7 +518,7 @@ internal simd fn Leaf.take_apart(
 // after the edit.
 inline fn Leaf.settle(
   edit self,
-  from: Slot,
+  from: LeafSlot,
   old_before: Stretch,
   before: Stretch,
   first: Int,
@@ -555,7 +555,7 @@ inline fn Leaf.settle(
 // Like `settle`, for a ripple that has begun.
 inline fn Leaf.sweep(
   edit self,
-  from: Slot,
+  from: LeafSlot,
   before: Stretch,
   first: Int,
   start: Bytes,
@@ -577,7 +577,7 @@ inline fn Leaf.sweep(
 
 inline fn Leaf.sweep_narrow(
   edit self,
-  from: Slot,
+  from: LeafSlot,
   before: Stretch,
   first: Int,
   start: Bytes,
@@ -593,13 +593,16 @@ inline fn Leaf.sweep_narrow(
 
   proof @starts.has_each_start(@items)
   var sweep = @powers.begin_sweep(from, before, @starts.narrow_at(from), change)
-  var shifts = [u16(0); width]
+  var shifts = [u16(0); leaf_width]
   fill_from(edit shifts, from, u16.wrap(sweep.shift))
   while sweep.slot < @count() {
     // The peaks, the ripple and the shifts are all right up to the sweep's slot.
     invariant sweep.is_under_way(@powers) and ripple.is_at(first + sweep.position())
-    invariant every k in 0..width { shifts[k] == shift_at(change, sweep.position(), k) & 0xffff }
-    decreases width - sweep.position()
+    invariant every k in 0..leaf_width {
+      shifts[k] == shift_at(change, sweep.position(), k) & 0xffff
+    }
+
+    decreases leaf_width - sweep.position()
 
     slot = sweep.slot
     @powers.advance(edit sweep, @starts.narrow_at(slot), first, start, edit ripple)
@@ -613,7 +616,7 @@ inline fn Leaf.sweep_narrow(
 
 simd fn Leaf.sweep_wide(
   edit self,
-  from: Slot,
+  from: LeafSlot,
   before: Stretch,
   first: Int,
   start: Bytes,
@@ -630,13 +633,13 @@ simd fn Leaf.sweep_wide(
   simd512.enable()
   proof @starts.has_each_start(@items)
   var sweep = @powers.begin_sweep(from, before, @starts.at(from), change)
-  var shifts = [0; width]
+  var shifts = [0; leaf_width]
   fill_wide_from(edit shifts, from, sweep.shift)
   while sweep.slot < @count() {
     // The peaks, the ripple and the shifts are all right up to the sweep's slot.
     invariant sweep.is_under_way(@powers) and ripple.is_at(first + sweep.position())
-    invariant every k in 0..width { shifts[k] == shift_at(change, sweep.position(), k) }
-    decreases width - sweep.position()
+    invariant every k in 0..leaf_width { shifts[k] == shift_at(change, sweep.position(), k) }
+    decreases leaf_width - sweep.position()
 
     slot = sweep.slot
     @powers.advance(edit sweep, @starts.at(slot), first, start, edit ripple)
@@ -650,7 +653,7 @@ simd fn Leaf.sweep_wide(
 }
 
 // Returns the summary of the items before a slot.
-inline fn Leaf.before(self, slot: Slot) -> Stretch {
+inline fn Leaf.before(self, slot: LeafSlot) -> Stretch {
   proved require @is_valid()
 
   claim summarizes(result, @items[..min(slot, @items.size)])
@@ -662,7 +665,7 @@ inline fn Leaf.before(self, slot: Slot) -> Stretch {
 }
 
 // Returns where the items before a slot end.
-inline fn Leaf.start_of(self, slot: Slot, start: Bytes) -> Bytes {
+inline fn Leaf.start_of(self, slot: LeafSlot, start: Bytes) -> Bytes {
   proved require @is_valid() and end_of(@items, start) <= Int.max_value()
 
   claim result == end_of(@items[..min(slot, @items.size)], start)
@@ -674,7 +677,7 @@ inline fn Leaf.start_of(self, slot: Slot, start: Bytes) -> Bytes {
 }
 
 // Returns the summary of one item.
-inline fn Leaf.shape(self, slot: Slot) -> Stretch {
+inline fn Leaf.shape(self, slot: LeafSlot) -> Stretch {
   proved require @is_valid() and slot < @items.size
 
   claim result == Stretch { size: @items[slot].size, power: @items[slot].power() }

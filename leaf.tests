@@ -72,7 +72,7 @@ test "an item can be just small enough for a narrow leaf, or just too large" {
 test "a leaf places its items for any start after their alignments change" (seed: u16) {
   bits = each(3, 11, 15, 50)
   var rng = random.new(seed)
-  var items = List.filled_by(1 + rng.below(width - 2), value => Item {
+  var items = List.filled_by(1 + rng.below(leaf_width - 2), value => Item {
     size: rng.below(1 << bits),
     alignment: 1,
     value,
@@ -103,8 +103,9 @@ test "a stricter alignment alone can make an item too large for a narrow leaf" {
 
 // `search` corrects a wrong guess, so only this test and the next would show a poor one.
 test "the last start up to an offset is found across any number of wraps" (sizes: [u16]) {
-  leaf = leaf_of(sizes.first_items(width - 2).map(size => Item { size, alignment: 1, value: 0 }))
-  starts = List.filled_by(width, slot => leaf.starts.at(slot))
+  leaf =
+    leaf_of(sizes.first_items(leaf_width - 2).map(size => Item { size, alignment: 1, value: 0 }))
+  starts = List.filled_by(leaf_width, slot => leaf.starts.at(slot))
   for start in starts[..=leaf.count()] {
     for offset in [max(start - 1, 0), start, start + 1, start + 70_000] {
       expect leaf.starts.last_up_to(offset) == starts.find_last_where(other => other <= offset)
@@ -125,7 +126,7 @@ test "a search's first guess is right from a leaf's strictest item on" (
   shapes: [(u16, u8)],
   start: u32,
 ) {
-  items = shapes.first_items(width - 2)
+  items = shapes.first_items(leaf_width - 2)
     .map(((size, power)) => Item { size, alignment: 1 << Int(power % 12), value: 0 })
 
   strictest = items.find_max_by(item => item.alignment) else return

@@ -24,7 +24,7 @@ inline fn Branch.summary(self) -> Summary {
 }
 
 // Returns the slot of the child that has the item at an index.
-inline fn Branch.slot_of(self, index: Int) -> Slot {
+inline fn Branch.slot_of(self, index: Int) -> BranchSlot {
   spec parts = @children.parts()
 
   proved require @is_valid() and index >= 0
@@ -39,7 +39,7 @@ inline fn Branch.slot_of(self, index: Int) -> Slot {
 }
 
 // Returns where the children before a slot end.
-inline fn Branch.start_of(self, slot: Slot, start: Bytes) -> Bytes {
+inline fn Branch.start_of(self, slot: BranchSlot, start: Bytes) -> Bytes {
   proved require @is_valid() and end_of(@children.items(), start) <= Int.max_value()
 
   claim result == end_of(items_before(@children.parts(), slot), start)
@@ -225,7 +225,7 @@ simd fn Nodes.next_over(self, at: Int, from: Size, limit: i8, height: ProofOnly<
       while slot < children.size() {
         // No earlier child has such an item, and only the one that `from` is in has been entered.
         invariant are_within_limit(items, from, items_before(parts, slot).size, limit)
-        invariant from_slot <= slot <= width
+        invariant from_slot <= slot <= branch_width
           and (slot >= parts.size or strictest_of(parts[slot]) > limit)
         invariant Branch.slot_of.calls.size
           <= 1 + if from > 0 and slot > from_slot { height - 1 } else { 0 }
@@ -314,9 +314,10 @@ simd fn Branch.change(
 
   proved require @is_valid() and ripple.awaits(request, index, items, first, start)
   proved require index - first < items.size
-  proved require @children.is_balanced(height) and 2 <= @children.size() < width - 1
+  proved require @children.is_balanced(height) and 2 <= @children.size() < branch_width - 1
 
-  claim @children.is_balanced(height) and may_be_left(@children.size(), width - 1, request.added())
+  claim @children.is_balanced(height)
+    and may_be_left(@children.size(), branch_width - 1, request.added())
   claim @is_valid() and ripple.continues(old ripple)
   claim ripple.has_followed(request, index - first, items, @children.items(), first, removed)
   claim Branch.slot_of.calls.size <= height + 1

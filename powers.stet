@@ -14,33 +14,33 @@ import ./summary {
 }
 
 // A leaf has fewer items than this.
-pub const width = 64
+pub const leaf_width = 64
 
-pub type Slot = Int where 0 <= it < width
+pub type LeafSlot = Int where 0 <= it < leaf_width
 
 // A peak is an item that's stricter than all before it, and `peaks` has a bit for each. `slack` is
 // that of the whole leaf. The last slot is never used, and every unused slot has the power 0.
-pub type Powers { row: [Power; width] = [0; width], peaks: u64 = 0, slack: Bytes = 0 }
+pub type Powers { row: [Power; leaf_width] = [0; leaf_width], peaks: u64 = 0, slack: Bytes = 0 }
 
 pub fn Powers.new() -> Powers { Powers {} }
 
-pub fn Powers.at(self, slot: Slot) -> Power { @row[slot] }
+pub fn Powers.at(self, slot: LeafSlot) -> Power { @row[slot] }
 
 // Returns the summary of the items before a slot, given where they end if they start at 0.
-pub inline fn Powers.before(self, slot: Slot, size: Bytes) -> Stretch {
+pub inline fn Powers.before(self, slot: LeafSlot, size: Bytes) -> Stretch {
   claim result == @summary_before(slot, size)
 
   // If there's no peak before the slot, this reads the last slot.
-  power = @row[((@peaks & bits_below(slot)).bit_width() - 1) & (width - 1)]
+  power = @row[((@peaks & bits_below(slot)).bit_width() - 1) & (leaf_width - 1)]
   Stretch { size, power, slack: @slack & mask_of(power) }
 }
 
 // Returns the slot of the first of the strictest items.
-pub inline fn Powers.last_peak(self) -> Slot { (@peaks | 1).bit_width() - 1 }
+pub inline fn Powers.last_peak(self) -> LeafSlot { (@peaks | 1).bit_width() - 1 }
 
-// Returns the first slot from `from` on whose power is over a limit, or 64 if there's none.
-pub inline fn Powers.next_over(self, from: Slot, limit: i8) -> Size {
-  claim from <= result <= width and (result == width or @at(result) > limit)
+// Returns the first slot from `from` on whose power is over a limit, or the width if there's none.
+pub inline fn Powers.next_over(self, from: LeafSlot, limit: i8) -> Size {
+  claim from <= result <= leaf_width and (result == leaf_width or @at(result) > limit)
   claim every slot in from..result { @at(slot) <= limit }
 
   over = masks.bitmask_x64(k => @row[k] > limit)
@@ -64,7 +64,7 @@ pub type Sweep<T: Owned> {
 // Forgets the peaks from a slot on, given the new summary of the items before it and its old start.
 internal inline fn Powers.begin_sweep<T: Owned>(
   edit self,
-  from: Slot,
+  from: LeafSlot,
   before: Stretch,
   old_start: Bytes,
   change: ProofOnly<Change<T>>,
@@ -128,9 +128,9 @@ internal inline fn Powers.advance<T: Owned>(
 }
 
 // Notes an item, given the summaries of the items before it, and of those together with it.
-inline fn Powers.note(edit self, slot: Slot, before: Stretch, through: Stretch) {
+inline fn Powers.note(edit self, slot: LeafSlot, before: Stretch, through: Stretch) {
   claim @row == old @row and @slack == through.slack
-  claim every k in 0..width {
+  claim every k in 0..leaf_width {
     has_bit(@peaks, k) == (has_bit(old @peaks, k) or (k == slot and through.power > before.power))
   }
 
@@ -141,13 +141,13 @@ inline fn Powers.note(edit self, slot: Slot, before: Stretch, through: Stretch) 
 // Adds the item that comes next, given the summaries of the items without it and with it.
 internal inline fn Powers.push<T: Owned>(
   edit self,
-  slot: Slot,
+  slot: LeafSlot,
   power: Power,
   before: Stretch,
   through: Stretch,
   items: ProofOnly<List<Item<T>>>,
 ) {
-  proved require slot < items.size < width and @describes(items[..slot])
+  proved require slot < items.size < leaf_width and @describes(items[..slot])
   proved require power == items[slot].power()
   proved require summarizes(before, items[..slot]) and summarizes(through, items[..slot + 1])
 
@@ -164,12 +164,12 @@ internal inline fn Powers.push<T: Owned>(
 // Adds an item, when those after it have been noted as they'll be with it.
 internal inline fn Powers.insert<T: Owned>(
   edit self,
-  slot: Slot,
+  slot: LeafSlot,
   power: Power,
   is_stricter: Bool,
   change: ProofOnly<Change<T>>,
 ) {
-  proved require @is_swept(change) and change.added() == 1 and change.after.size < width
+  proved require @is_swept(change) and change.added() == 1 and change.after.size < leaf_width
   proved require change.first_untouched == slot + 1 and change.keeps_first(slot)
   proved require power == change.after[slot].power()
   proved require is_stricter == (power > strictest_of(change.after[..slot]))
@@ -190,7 +190,11 @@ internal inline fn Powers.insert<T: Owned>(
 }
 
 // Drops an item, when those after it have been noted as they'll be without it.
-internal inline fn Powers.remove<T: Owned>(edit self, slot: Slot, change: ProofOnly<Change<T>>) {
+internal inline fn Powers.remove<T: Owned>(
+  edit self,
+  slot: LeafSlot,
+  change: ProofOnly<Change<T>>,
+) {
   proved require @is_swept(change) and change.added() == -1
   proved require change.first_untouched == slot and change.keeps_first(slot)
 
@@ -204,7 +208,7 @@ internal inline fn Powers.remove<T: Owned>(edit self, slot: Slot, change: ProofO
 // Changes an item's power, when those after it have been noted as they'll be with the new one.
 internal inline fn Powers.realign<T: Owned>(
   edit self,
-  slot: Slot,
+  slot: LeafSlot,
   power: Power,
   is_stricter: Bool,
   change: ProofOnly<Change<T>>,
@@ -225,32 +229,32 @@ internal inline fn Powers.realign<T: Owned>(
   }
 }
 
-inline fn insert_in_row(edit row: [Power; width], slot: Slot, power: Power) {
-  claim every k in 0..width {
+inline fn insert_in_row(edit row: [Power; leaf_width], slot: LeafSlot, power: Power) {
+  claim every k in 0..leaf_width {
     row[k] == if k < slot { (old row)[k] } else if k == slot { power } else { (old row)[k - 1] }
   }
 
   var moved = copy row
-  for k in 0..width { moved[k] = row[max(k - 1, 0)] }
-  for k in 0..width {
+  for k in 0..leaf_width { moved[k] = row[max(k - 1, 0)] }
+  for k in 0..leaf_width {
     moved[k] = if u8(k) > u8(slot) { moved[k] } else { row[k] }
   }
 
-  for k in 0..width {
+  for k in 0..leaf_width {
     row[k] = if u8(k) == u8(slot) { power } else { moved[k] }
   }
 }
 
-inline fn remove_from_row(edit row: [Power; width], slot: Slot) {
-  claim every k in 0..width {
-    row[k] == (old row)[if k < slot { k } else { min(k + 1, width - 1) }]
+inline fn remove_from_row(edit row: [Power; leaf_width], slot: LeafSlot) {
+  claim every k in 0..leaf_width {
+    row[k] == (old row)[if k < slot { k } else { min(k + 1, leaf_width - 1) }]
   }
 
   var moved = copy row
-  for k in 0..width { moved[k] = row[min(k + 1, width - 1)] }
-  for k in 0..width {
+  for k in 0..leaf_width { moved[k] = row[min(k + 1, leaf_width - 1)] }
+  for k in 0..leaf_width {
     row[k] = if u8(k) >= u8(slot) { moved[k] } else { row[k] }
   }
 }
 
-pub fn bits_below(slot: Slot) -> u64 { (u64(1) << slot) - 1 }
+pub fn bits_below(slot: LeafSlot) -> u64 { (u64(1) << slot) - 1 }

@@ -8,7 +8,7 @@ part balance, nodes, proofs/balance, proofs/tree
 import cpu/simd512
 import ./callbacks { Loan, Tour }
 import ./change { Change }
-import ./directory { Directory, Slot, width }
+import ./directory { BranchSlot, Directory, branch_width }
 import ./edits { Request }
 import ./item { Item, Placement, max_count }
 import ./layout {
@@ -17,7 +17,7 @@ import ./layout {
   range_fits, values_take_no_room,
 }
 import ./leaf { Leaf, are_shapes_of, are_values_of, pushed_items, range_of_entries, shared_items }
-import ./powers
+import ./powers { leaf_width }
 import ./proofs/parts {
   Parts, around_part, differ_at, items_before, joined, last_part_is_as_strict, last_parts_changed,
   one_more_part, one_value_changed, part_at, part_lies_at, parts_are_in_order, parts_fit,

@@ -209,7 +209,7 @@ test "a change of alignment keeps the summaries exact, and enters few nodes" {
 // A push goes down the last nodes, and at each level reads no more than one branch's children.
 fn push_counting_nodes(edit tree: Tree<Int>, count: Size) {
   _ = List.filled_by(count, value => {
-    tested claim Nodes.push.calls.size <= 4 and Nodes.summary.calls.size <= 3 * width
+    tested claim Nodes.push.calls.size <= 4 and Nodes.summary.calls.size <= 3 * branch_width
 
     tree.push(Item { size: 1, alignment: 2, value })
   })

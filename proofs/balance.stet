@@ -11,7 +11,7 @@ spec fn Nodes.entries(self, at: Int) -> Int {
 
 // How many entries a full node has.
 spec fn Nodes.limit(self) -> Int {
-  if self is :leaves(_) { powers.width - 1 } else { width - 1 }
+  if self is :leaves(_) { leaf_width - 1 } else { branch_width - 1 }
 }
 
 spec fn Nodes.is_sound(self, at: Int) -> Bool { 2 <= @entries(at) < @limit() }
@@ -65,7 +65,7 @@ spec fn Nodes.can_share(self, from: Int, to: Int, fewest: Int) -> Bool {
 
 // The height is that of the branch's children.
 spec fn Branch.is_sound(self, height: Int) -> Bool {
-  @is_valid() and @children.is_balanced(height) and 2 <= @children.size() < width - 1
+  @is_valid() and @children.is_balanced(height) and 2 <= @children.size() < branch_width - 1
 }
 
 // A root that's a leaf may have any number of items but too many.

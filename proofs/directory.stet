@@ -15,7 +15,7 @@ pub spec fn Directory.lays_out<T: Owned>(self, parts: Parts<T>) -> Bool {
 
 // This is all that doesn't depend on where the children are.
 spec fn Directory.knows<T: Owned>(self, parts: Parts<T>) -> Bool {
-  parts.size < width
+  parts.size < branch_width
     and fits_at(joined(parts), 0, 0)
     and are_firsts_of(@firsts, parts)
     and are_powers_of(@strictest, @powers, parts)
@@ -23,7 +23,7 @@ spec fn Directory.knows<T: Owned>(self, parts: Parts<T>) -> Bool {
 }
 
 pub spec fn Directory.has_peak<T: Owned>(self, parts: Parts<T>) -> Bool {
-  is_peak(parts, @peak, width - 1)
+  is_peak(parts, @peak, branch_width - 1)
 }
 
 // Whether a slot has the first of the strictest parts before `end`.
@@ -33,31 +33,31 @@ spec fn is_peak<T: Owned>(parts: Parts<T>, slot: Int, end: Int) -> Bool {
     and (slot == 0 or strictest_of(items_before(parts, slot)) < power)
 }
 
-spec fn are_firsts_of<T: Owned>(firsts: [Int; width], parts: Parts<T>) -> Bool {
+spec fn are_firsts_of<T: Owned>(firsts: [Int; branch_width], parts: Parts<T>) -> Bool {
   opaque
-  every slot in 0..width { firsts[slot] == items_before(parts, slot).size }
+  every slot in 0..branch_width { firsts[slot] == items_before(parts, slot).size }
 }
 
-spec fn are_starts_of<T: Owned>(starts: [Int; width], parts: Parts<T>) -> Bool {
+spec fn are_starts_of<T: Owned>(starts: [Int; branch_width], parts: Parts<T>) -> Bool {
   opaque
-  every slot in 0..width { starts[slot] == end_of(items_before(parts, slot), 0) }
+  every slot in 0..branch_width { starts[slot] == end_of(items_before(parts, slot), 0) }
 }
 
 spec fn are_powers_of<T: Owned>(
-  strictest: [Power; width],
-  powers: [Power; width],
+  strictest: [Power; branch_width],
+  powers: [Power; branch_width],
   parts: Parts<T>,
 ) -> Bool {
   opaque
-  every slot in 0..width {
+  every slot in 0..branch_width {
     strictest[slot] == strictest_of(items_before(parts, slot))
       and powers[slot] == strictest_of(part_at(parts, slot))
   }
 }
 
-spec fn are_details_of<T: Owned>(details: [Details; width], parts: Parts<T>) -> Bool {
+spec fn are_details_of<T: Owned>(details: [Details; branch_width], parts: Parts<T>) -> Bool {
   opaque
-  every slot in 0..width { details[slot].is_of(part_at(parts, slot)) }
+  every slot in 0..branch_width { details[slot].is_of(part_at(parts, slot)) }
 }
 
 spec fn Details.is_of<T: Owned>(self, items: [Item<T>]) -> Bool {
@@ -69,48 +69,48 @@ spec fn Details.is_of<T: Owned>(self, items: [Item<T>]) -> Bool {
   @slack == slack_of(items) and Front { count: @front_count, stretch: @front() }.is_of(items)
 }
 
-spec fn Directory.has_prefix<T: Owned>(self, parts: Parts<T>, slot: Slot) -> Bool {
+spec fn Directory.has_prefix<T: Owned>(self, parts: Parts<T>, slot: BranchSlot) -> Bool {
   @firsts[slot] == items_before(parts, slot).size
     and @starts[slot] == end_of(items_before(parts, slot), 0)
     and @strictest[slot] == strictest_of(items_before(parts, slot))
 }
 
-spec fn Directory.has_child<T: Owned>(self, parts: Parts<T>, slot: Slot) -> Bool {
+spec fn Directory.has_child<T: Owned>(self, parts: Parts<T>, slot: BranchSlot) -> Bool {
   @powers[slot] == strictest_of(part_at(parts, slot)) and @details[slot].is_of(part_at(parts, slot))
 }
 
 proof fn Directory.is_complete<T: Owned>(self, parts: Parts<T>) {
-  require parts.size < width,
+  require parts.size < branch_width,
     fits_at(joined(parts), 0, 0),
     @size == end_of(joined(parts), 0),
     @slack == slack_of(joined(parts))
-  require every slot in 0..width { @has_prefix(parts, slot) and @has_child(parts, slot) }
+  require every slot in 0..branch_width { @has_prefix(parts, slot) and @has_child(parts, slot) }
 
   claim @lays_out(parts)
 }
 
-proof fn Directory.knows_child<T: Owned>(self, parts: Parts<T>, slot: Slot) {
+proof fn Directory.knows_child<T: Owned>(self, parts: Parts<T>, slot: BranchSlot) {
   require @knows(parts)
 
   claim @firsts[slot] == items_before(parts, slot).size and @has_child(parts, slot)
   claim @strictest[slot] == strictest_of(items_before(parts, slot))
 }
 
-pub proof fn Directory.knows_slot<T: Owned>(self, parts: Parts<T>, slot: Slot) {
+pub proof fn Directory.knows_slot<T: Owned>(self, parts: Parts<T>, slot: BranchSlot) {
   require @lays_out(parts)
 
   claim @has_prefix(parts, slot)
     and @has_child(parts, slot)
     and has_slack_before(@slack, parts, slot)
 
-  parts_are_in_order(parts, slot, width - 1, 0)
+  parts_are_in_order(parts, slot, branch_width - 1, 0)
   slack_of_prefix(joined(parts), items_before(parts, slot).size)
 }
 
 proof fn Directory.knows_each_slot<T: Owned>(self, parts: Parts<T>) {
   require @lays_out(parts)
 
-  claim every slot in 0..width { @has_prefix(parts, slot) and @has_child(parts, slot) }
+  claim every slot in 0..branch_width { @has_prefix(parts, slot) and @has_child(parts, slot) }
 }
 
 proof fn Directory.front_fits<T: Owned>(self, parts: Parts<T>) {
@@ -124,7 +124,7 @@ proof fn Directory.front_fits<T: Owned>(self, parts: Parts<T>) {
   @knows_slot(parts, @peak)
   part_fits(parts, @peak)
   one_more_part(parts, @peak, 0)
-  parts_are_in_order(parts, @peak + 1, width, 0)
+  parts_are_in_order(parts, @peak + 1, branch_width, 0)
   if details.front_power == strictest_of(items) and details.front_size <= end_of(items, 0) {
     slack_of_prefix(items, items.size)
     summary_is_exact(summary_of(items), items, start)
@@ -156,9 +156,9 @@ proof fn Directory.has_front<T: Owned>(self, parts: Parts<T>, front: Front) {
   }
 }
 
-spec fn is_ascending(row: [Int; width]) -> Bool {
+spec fn is_ascending(row: [Int; branch_width]) -> Bool {
   opaque
-  every later in 0..width {
+  every later in 0..branch_width {
     every slot in 0..later { row[slot] <= row[later] }
   }
 }
@@ -168,25 +168,27 @@ proof fn Directory.has_sorted_firsts<T: Owned>(self, parts: Parts<T>) {
 
   claim is_ascending(@firsts) and @firsts[0] == 0
 
-  prove every later in 0..width {
+  prove every later in 0..branch_width {
     every slot in 0..later { @firsts[slot] <= @firsts[later] }
   } by {
     parts_are_in_order(parts, slot, later, 0)
   }
 }
 
-proof fn masks_count_later_slots(row: [Int; width], limit: Int, first: u16, second: u16) {
-  spec slot = width - 1 - first.count_ones() - second.count_ones()
+proof fn masks_count_later_slots(row: [Int; branch_width], limit: Int, first: u16, second: u16) {
+  spec slot = branch_width - 1 - first.count_ones() - second.count_ones()
 
   require is_ascending(row), row[0] <= limit
   require every k in 0..16 {
     has_bit(first, k) == (row[k] > limit) and has_bit(second, k) == (row[k + 16] > limit)
   }
 
-  claim 0 <= slot < width and row[slot] <= limit and (slot == width - 1 or row[slot + 1] > limit)
+  claim 0 <= slot < branch_width
+    and row[slot] <= limit
+    and (slot == branch_width - 1 or row[slot + 1] > limit)
 
-  end = row.find_where(number => number > limit) else width
-  prove every k in 0..width { (row[k] > limit) == (k >= end) }
+  end = row.find_where(number => number > limit) else branch_width
+  prove every k in 0..branch_width { (row[k] > limit) == (k >= end) }
   count_of_high_bits(first, min(end, 16))
 }
 
@@ -228,18 +230,18 @@ proof fn Directory.is_crossed<T: Owned>(
 }
 
 // Whether the slack has the bits that a child adds, going by the start that's recorded for it.
-spec fn Directory.has_bits(self, slot: Slot) -> Bool {
+spec fn Directory.has_bits(self, slot: BranchSlot) -> Bool {
   agree(@slack, @details[slot].slack - @starts[slot], @strictest[slot], @powers[slot])
 }
 
 spec fn Directory.has_bits_from(self, from: Int) -> Bool {
-  @slack <= mask_of(@strictest[width - 1])
-    and every slot in max(from, 0)..width - 1 { @has_bits(slot) }
+  @slack <= mask_of(@strictest[branch_width - 1])
+    and every slot in max(from, 0)..branch_width - 1 { @has_bits(slot) }
 }
 
 // Whether each recorded start from a slot on follows from the one before.
-spec fn are_starts_from<T: Owned>(starts: [Int; width], parts: Parts<T>, from: Int) -> Bool {
-  (every start in starts { start >= 0 }) and every slot in max(from, 0)..width - 1 {
+spec fn are_starts_from<T: Owned>(starts: [Int; branch_width], parts: Parts<T>, from: Int) -> Bool {
+  (every start in starts { start >= 0 }) and every slot in max(from, 0)..branch_width - 1 {
     starts[slot + 1] == end_of(part_at(parts, slot), starts[slot])
   }
 }
@@ -256,14 +258,14 @@ spec fn Directory.is_settled_before<T: Owned>(
 
   claim if result {
     @knows(parts)
-      and 0 <= next < width
+      and 0 <= next < branch_width
       and @starts[next] + shift == end_of(items_before(parts, next), 0)
   }
 
-  0 <= next < width
+  0 <= next < branch_width
     and @knows(parts)
     and @has_peak(parts)
-    and @size == @starts[width - 1]
+    and @size == @starts[branch_width - 1]
     and @starts[next] + shift == end_of(items_before(parts, next), 0)
     and has_slack_before(@slack, parts, next)
     and are_starts_from(@starts, parts, next)
@@ -271,13 +273,13 @@ spec fn Directory.is_settled_before<T: Owned>(
 }
 
 spec fn are_shifts<T: Owned>(
-  starts: [Int; width],
-  shifts: [Int; width],
+  starts: [Int; branch_width],
+  shifts: [Int; branch_width],
   parts: Parts<T>,
   next: Int,
   shift: Int,
 ) -> Bool {
-  every slot in 0..width {
+  every slot in 0..branch_width {
     if slot < next {
       starts[slot] + shifts[slot] == end_of(items_before(parts, slot), 0)
     } else {
@@ -293,7 +295,7 @@ proof fn Directory.has_all_bits<T: Owned>(self, parts: Parts<T>) {
 
   @knows_each_slot(parts)
   slack_is_small(joined(parts))
-  prove every slot in 0..width - 1 {
+  prove every slot in 0..branch_width - 1 {
     @has_bits(slot) and @starts[slot + 1] == end_of(part_at(parts, slot), @starts[slot])
   } by {
     @knows_slot(parts, slot + 1)
@@ -308,7 +310,7 @@ proof fn Directory.keeps_powers<T: Owned>(self, parts: Parts<T>, was: Parts<T>, 
 
   claim are_powers_of(@strictest, @powers, parts) and @has_peak(parts)
 
-  prove every slot in 0..width {
+  prove every slot in 0..branch_width {
     strictest_of(items_before(parts, slot)) == strictest_of(items_before(was, slot))
   } by {
     later_parts_follow(parts, was, changed, slot)
@@ -320,18 +322,20 @@ proof fn Directory.keeps_other_bits<T: Owned>(
   self,
   was: Directory,
   parts: Parts<T>,
-  noted: Slot,
+  noted: BranchSlot,
   from: Int,
 ) {
-  require are_powers_of(@strictest, @powers, parts), noted < width - 1, was.has_bits_from(from)
+  require are_powers_of(@strictest, @powers, parts),
+    noted < branch_width - 1,
+    was.has_bits_from(from)
   require @strictest == was.strictest, @powers == was.powers, @starts == was.starts
-  require every slot in 0..width { slot == noted or @details[slot] == was.details[slot] }
+  require every slot in 0..branch_width { slot == noted or @details[slot] == was.details[slot] }
   require agree_outside(@slack, was.slack, @strictest[noted], @powers[noted])
   require every start in @starts { start >= 0 }
 
-  claim @slack <= mask_of(@strictest[width - 1])
+  claim @slack <= mask_of(@strictest[branch_width - 1])
   claim low_bits_of(@slack, @strictest[noted]) == low_bits_of(was.slack, @strictest[noted])
-  claim every slot in max(from, 0)..width - 1 { slot == noted or @has_bits(slot) } by {
+  claim every slot in max(from, 0)..branch_width - 1 { slot == noted or @has_bits(slot) } by {
     parts_are_in_order(parts, min(slot, noted), max(slot, noted), 0)
     n = @details[slot].slack - @starts[slot]
     other_bits_agree(
@@ -345,11 +349,17 @@ proof fn Directory.keeps_other_bits<T: Owned>(
     )
   }
 
-  parts_are_in_order(parts, noted, width - 1, 0)
-  other_bits_stay(@slack, was.slack, @strictest[noted], @powers[noted], @strictest[width - 1])
+  parts_are_in_order(parts, noted, branch_width - 1, 0)
+  other_bits_stay(
+    @slack,
+    was.slack,
+    @strictest[noted],
+    @powers[noted],
+    @strictest[branch_width - 1],
+  )
 }
 
-proof fn Directory.bits_give_slack<T: Owned>(self, parts: Parts<T>, end: Slot) {
+proof fn Directory.bits_give_slack<T: Owned>(self, parts: Parts<T>, end: BranchSlot) {
   require @knows(parts)
   require every slot in 0..end {
     @has_bits(slot) and @starts[slot] == end_of(items_before(parts, slot), 0)
@@ -365,14 +375,14 @@ proof fn Directory.bits_give_slack<T: Owned>(self, parts: Parts<T>, end: Slot) {
   }
 }
 
-proof fn Directory.next_child<T: Owned>(self, parts: Parts<T>, slot: Slot, shift: Int) {
+proof fn Directory.next_child<T: Owned>(self, parts: Parts<T>, slot: BranchSlot, shift: Int) {
   require @is_settled_before(parts, slot, shift)
 
   claim @has_child(parts, slot) and @strictest[slot] == strictest_of(items_before(parts, slot))
   claim has_slack_before(@slack, parts, slot) and fits(part_at(parts, slot)) and @starts[slot] >= 0
   claim fits(items_before(parts, slot))
     and end_of(part_at(parts, slot), @starts[slot] + shift) <= Int.max_value()
-  claim slot == width - 1 or end_of(part_at(parts, slot), @starts[slot]) <= Int.max_value()
+  claim slot == branch_width - 1 or end_of(part_at(parts, slot), @starts[slot]) <= Int.max_value()
 
   one_more_part(parts, slot, 0)
   part_fits(parts, slot)
@@ -390,7 +400,7 @@ proof fn Directory.has_settled_child<T: Owned>(
   self,
   was: Directory,
   parts: Parts<T>,
-  slot: Slot,
+  slot: BranchSlot,
   shift: Int,
   end_shift: Int,
 ) {
@@ -415,8 +425,8 @@ proof fn Directory.skips<T: Owned>(
   self,
   parts: Parts<T>,
   from: Int,
-  to: Slot,
-  shifts: [Int; width],
+  to: BranchSlot,
+  shifts: [Int; branch_width],
   shift: Word,
 ) {
   require @is_settled_before(parts, from, shift),
@@ -433,8 +443,8 @@ proof fn Directory.skips<T: Owned>(
   }
 }
 
-proof fn Directory.skips_child<T: Owned>(self, parts: Parts<T>, slot: Slot, shift: Word) {
-  require @is_settled_before(parts, slot, shift), slot < width - 1
+proof fn Directory.skips_child<T: Owned>(self, parts: Parts<T>, slot: BranchSlot, shift: Word) {
+  require @is_settled_before(parts, slot, shift), slot < branch_width - 1
   require slot >= parts.size or @powers[slot] <= shift.trailing_zeros()
 
   claim @is_settled_before(parts, slot + 1, shift)
@@ -452,18 +462,18 @@ proof fn Directory.skips_child<T: Owned>(self, parts: Parts<T>, slot: Slot, shif
 proof fn Directory.top_is_strictest<T: Owned>(self, parts: Parts<T>) {
   require @knows(parts)
 
-  claim every slot in 0..parts.size { @powers[slot] <= @strictest[width - 1] } by {
-    parts_are_in_order(parts, slot, width - 1, 0)
+  claim every slot in 0..parts.size { @powers[slot] <= @strictest[branch_width - 1] } by {
+    parts_are_in_order(parts, slot, branch_width - 1, 0)
   }
 }
 
 proof fn Directory.has_settled_all<T: Owned>(self, parts: Parts<T>, shift: Int) {
-  require @is_settled_before(parts, width - 1, shift)
+  require @is_settled_before(parts, branch_width - 1, shift)
 
   claim @has_peak(parts) and @size + shift == end_of(joined(parts), 0)
   claim @slack == slack_of(joined(parts))
 
-  joined_slack_extends(@slack, @strictest[width - 1], 0, 0)
+  joined_slack_extends(@slack, @strictest[branch_width - 1], 0, 0)
 }
 
 pub proof fn Directory.ignores_values<T: Owned>(
@@ -479,11 +489,11 @@ pub proof fn Directory.ignores_values<T: Owned>(
   claim @describes(parts)
 
   @knows_each_slot(was)
-  prove every slot in 0..width { @has_prefix(parts, slot) } by {
+  prove every slot in 0..branch_width { @has_prefix(parts, slot) } by {
     same_shapes_have_one_summary(items_before(parts, slot), items_before(was, slot), @firsts[slot])
   }
 
-  same_shapes_before(parts, was, changed, width)
+  same_shapes_before(parts, was, changed, branch_width)
   same_shapes_have_one_summary(joined(parts), joined(was), joined(was).size)
   same_shapes_have_one_summary(parts[changed], was[changed], was[changed].size)
   details = @details[changed]
@@ -508,11 +518,11 @@ proof fn Directory.peak_is_a_child<T: Owned>(self, parts: Parts<T>) {
 pub proof fn Directory.passes_over<T: Owned>(
   self,
   parts: Parts<T>,
-  from: Slot,
+  from: BranchSlot,
   to: Int,
   limit: i8,
 ) {
-  require @lays_out(parts), from <= to <= width, to == @next_over(from, limit)
+  require @lays_out(parts), from <= to <= branch_width, to == @next_over(from, limit)
 
   claim are_within_limit(
     joined(parts),

@@ -68,7 +68,7 @@ spec fn Leaf.is_settled(self, was: Leaf<T>, change: Change<T>) -> Bool {
     and @powers.is_swept(change)
     and @starts.is_wide() == was.starts.is_wide()
     and (@starts.is_wide() or are_narrow(change.before))
-    and every slot in 0..width {
+    and every slot in 0..leaf_width {
       @starts.stored(slot) == @starts.form_of(
         if slot + change.added() < change.first_untouched {
           end_before(change.before, slot)

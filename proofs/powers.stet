@@ -17,9 +17,9 @@ spec fn is_peak<T: Owned>(items: [Item<T>], index: Int) -> Bool {
 pub spec fn Powers.describes<T: Owned>(self, items: [Item<T>]) -> Bool {
   opaque
 
-  claim if result { items.size < width }
+  claim if result { items.size < leaf_width }
 
-  items.size < width and @slack == slack_of(items) and every slot in 0..width {
+  items.size < leaf_width and @slack == slack_of(items) and every slot in 0..leaf_width {
     @row[slot] == power_at(items, slot) and has_bit(@peaks, slot) == is_peak(items, slot)
   }
 }
@@ -33,20 +33,20 @@ pub proof fn Powers.starts_empty<T: Owned>(self, items: [Item<T>]) {
 pub proof fn Powers.has_each_power<T: Owned>(self, items: [Item<T>]) {
   require @describes(items)
 
-  claim every slot in 0..width { @at(slot) == power_at(items, slot) }
+  claim every slot in 0..leaf_width { @at(slot) == power_at(items, slot) }
 }
 
-pub spec fn Powers.summary_before(self, slot: Slot, size: Bytes) -> Stretch {
+pub spec fn Powers.summary_before(self, slot: LeafSlot, size: Bytes) -> Stretch {
   opaque
   power = @row[peak_before(@peaks, slot)]
   Stretch { size, power, slack: low_bits_of(@slack, power) }
 }
 
-spec fn peak_before(peaks: u64, slot: Slot) -> Slot {
-  ((peaks & bits_below(slot)).bit_width() - 1) & (width - 1)
+spec fn peak_before(peaks: u64, slot: LeafSlot) -> LeafSlot {
+  ((peaks & bits_below(slot)).bit_width() - 1) & (leaf_width - 1)
 }
 
-pub proof fn Powers.knows_prefix<T: Owned>(self, items: [Item<T>], slot: Slot, size: Bytes) {
+pub proof fn Powers.knows_prefix<T: Owned>(self, items: [Item<T>], slot: LeafSlot, size: Bytes) {
   require @describes(items), end_of(items, 0) <= Int.max_value(), size == end_before(items, slot)
 
   claim summarizes(@summary_before(slot, size), items[..min(slot, items.size)])
@@ -55,7 +55,7 @@ pub proof fn Powers.knows_prefix<T: Owned>(self, items: [Item<T>], slot: Slot, s
   slack_of_prefix(items, min(slot, items.size))
 }
 
-proof fn Powers.peak_is_strictest<T: Owned>(self, items: [Item<T>], slot: Slot) {
+proof fn Powers.peak_is_strictest<T: Owned>(self, items: [Item<T>], slot: LeafSlot) {
   require @describes(items)
   decreases slot
 
@@ -66,10 +66,10 @@ proof fn Powers.peak_is_strictest<T: Owned>(self, items: [Item<T>], slot: Slot) 
   if slot > 0 { @peak_is_strictest(items, slot - 1) }
 }
 
-proof fn peak_before_next(peaks: u64, slot: Slot) {
+proof fn peak_before_next(peaks: u64, slot: LeafSlot) {
   claim peak_before(peaks, slot)
     == if slot == 0 {
-      width - 1
+      leaf_width - 1
     } else if has_bit(peaks, slot - 1) {
       slot - 1
     } else {
@@ -86,19 +86,19 @@ pub proof fn Powers.last_peak_is_strictest<T: Owned>(self, items: [Item<T>]) {
     or (peak < items.size and items[peak].power() == strictest_of(items))
 
   unfold @describes(items)
-  @peak_is_strictest(items, width - 1)
+  @peak_is_strictest(items, leaf_width - 1)
   last_bit(@peaks)
 }
 
 proof fn last_bit(peaks: u64) {
   spec last = (peaks | 1).bit_width() - 1
 
-  require not has_bit(peaks, width - 1)
+  require not has_bit(peaks, leaf_width - 1)
 
   claim if peaks == 0 {
-    last == 0 and peak_before(peaks, width - 1) == width - 1
+    last == 0 and peak_before(peaks, leaf_width - 1) == leaf_width - 1
   } else {
-    has_bit(peaks, last) and peak_before(peaks, width - 1) == last
+    has_bit(peaks, last) and peak_before(peaks, leaf_width - 1) == last
   } by bits
 }
 
@@ -136,14 +136,14 @@ pub spec fn Sweep.is_under_way(self, powers: Powers) -> Bool {
 
   claim if result {
     @change.is_possible()
-      and @change.before.size < width
+      and @change.before.size < leaf_width
       and @change.first_untouched <= @position() + @change.added()
       and @shift == @change.drift(@position() + @change.added())
   }
 
   index = @position() + @change.added()
   @change.is_possible()
-    and @change.before.size < width
+    and @change.before.size < leaf_width
     and @change.first_untouched <= index
     and @shift == @change.drift(index)
     and @through.power == strictest_of(@change.after[..index])
@@ -154,7 +154,7 @@ pub spec fn Sweep.is_under_way(self, powers: Powers) -> Bool {
 
 // The peaks before the edit are as they were, and those after it are as they'll be.
 spec fn Powers.has_peaks_up_to<T: Owned>(self, change: Change<T>, end: Int) -> Bool {
-  every slot in 0..width {
+  every slot in 0..leaf_width {
     @row[slot] == power_at(change.before, slot)
       and has_bit(@peaks, slot)
         == if slot + change.added() < change.first_untouched {
@@ -168,12 +168,12 @@ spec fn Powers.has_peaks_up_to<T: Owned>(self, change: Change<T>, end: Int) -> B
 pub spec fn Powers.is_swept<T: Owned>(self, change: Change<T>) -> Bool {
   opaque
 
-  claim if result { change.is_valid() and change.before.size < width }
+  claim if result { change.is_valid() and change.before.size < leaf_width }
 
   change.is_valid()
-    and change.before.size < width
+    and change.before.size < leaf_width
     and @slack == slack_of(change.after)
-    and @has_peaks_up_to(change, width)
+    and @has_peaks_up_to(change, leaf_width)
 }
 
 proof fn Sweep.next_item(self, powers: Powers) {
@@ -197,13 +197,13 @@ proof fn Sweep.goes_on(self, powers: Powers, next: Sweep<T>, noted: Powers) {
   spec end = next.position() + change.added()
 
   require @is_under_way(powers), @slot < change.before.size
-  require identical(next.change, change), @slot < next.slot <= width, noted.row == powers.row
+  require identical(next.change, change), @slot < next.slot <= leaf_width, noted.row == powers.row
   require every slot in @slot + 1..next.slot { powers.at(slot) <= powers.at(@slot) }
   require next.shift == change.drift(index + 1)
   require next.through.power == strictest_of(change.after[..index + 1])
   require next.through.slack == slack_of(change.after[..index + 1])
   require noted.slack == next.through.slack
-  require every k in 0..width {
+  require every k in 0..leaf_width {
     has_bit(noted.peaks, k)
       == (has_bit(powers.peaks, k) or (k == @slot and next.through.power > @through.power))
   }
@@ -253,10 +253,10 @@ pub proof fn Powers.is_resized<T: Owned>(self, change: Change<T>, slot: Int) {
   unfold @is_swept(change)
 }
 
-proof fn bit_is_inserted(word: u64, slot: Slot, bit: Bool) {
+proof fn bit_is_inserted(word: u64, slot: LeafSlot, bit: Bool) {
   spec moved = (word & bits_below(slot)) | ((word & ~bits_below(slot)) <<% 1)
 
-  claim every k in 0..width {
+  claim every k in 0..leaf_width {
     has_bit(moved | (u64(Int(bit)) <<% slot), k)
       == if k < slot { has_bit(word, k) } else if k == slot { bit } else { has_bit(word, k - 1) }
   } by bits
