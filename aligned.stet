@@ -17,7 +17,7 @@ import ./edits as edit_shapes
 import ./gaps { gap_before }
 import ./item as items { checked_count, too_many_items }
 import ./layout {
-  differ_in_value, end_before, end_of, end_of_one_more, is_placed, items_are_in_order, offset_of,
+  differ_in_value, end_of, end_of_one_more, is_placed, items_are_in_order, offset_of,
 }
 import ./outcome
 import ./plan { Plan }

@@ -3,7 +3,7 @@
 part proofs/batch
 
 import ./edits { Action, Edit }
-import ./item { Item, checked_count }
+import ./item { checked_count }
 import ./revision { Revision }
 
 // An edit that counts. `position` is where it is in the batch, which still has any new value.

@@ -4,8 +4,8 @@ part proofs/change
 
 import ./item { Item }
 import ./layout {
-  end_before, end_of_one_more, ends_are_in_order, fits_at, lies_at, offset_of, with_inserted,
-  with_realigned, with_resized,
+  end_before, ends_are_in_order, fits_at, lies_at, offset_of, with_inserted, with_realigned,
+  with_resized,
 }
 import ./ripple { Move }
 import ./stretch { Alignment, Bytes, Word, aligned, shift_is_rounded, shift_passes }

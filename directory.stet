@@ -57,14 +57,11 @@ inline fn Details.of<T: Owned>(child: Summary, items: ProofOnly<List<Item<T>>>) 
 
   (slack, front) = (child.stretch.slack, child.front)
   proof if 0 <= front.count <= items.size { slack_of_prefix(items, front.count) }
-  details = if u32.of(front.stretch.size) is some(front_size)
-      and u16.of(front.count) is some(front_count) {
+  if u32.of(front.stretch.size) is some(front_size) and u16.of(front.count) is some(front_count) {
     Details { slack, front_size, front_count, front_power: front.stretch.power }
   } else {
     Details { slack, front_power: child.stretch.power }
   }
-
-  details
 }
 
 inline fn Details.front(self) -> Stretch {

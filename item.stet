@@ -50,7 +50,3 @@ internal spec fn Item.power(self) -> Power {
 
   power_of(@alignment)
 }
-
-internal proof fn stricter_is_larger<T: Owned>(a: Item<T>, b: Item<T>) {
-  claim (a.power() < b.power()) == (a.alignment < b.alignment)
-}

@@ -3,9 +3,7 @@
 part proofs/layout
 
 import ./item { Item, Placement, max_count }
-import ./stretch {
-  Alignment, Bytes, Word, aligned, aligning_keeps_order, next_multiple, shift_passes,
-}
+import ./stretch { Alignment, Bytes, Word, aligned, next_multiple, shift_passes }
 
 // Where the items end, if whatever is before them ends at `start`.
 pub spec fn end_of<T: Owned>(items: [Item<T>], start: Int) -> Int {

@@ -21,8 +21,7 @@ import ./ripple { Ripple }
 import ./starts { Starts, are_narrow, fill_from, fill_wide_from, is_narrow }
 import ./stretch { Alignment, Bytes, Stretch, align, are_joined, power_of }
 import ./summary {
-  Front, Summary, has_stricter, one_is_strictest, shape_is_exact, summarizes, summary_is_exact,
-  summary_of_one_more,
+  Front, Summary, has_stricter, one_is_strictest, summarizes, summary_is_exact, summary_of_one_more,
 }
 
 // A lookup in a long sequence mostly waits for its leaf to come from memory, so a leaf is packed
@@ -46,8 +45,7 @@ pub const shared_items = 61
 pub fn Leaf.new() -> Leaf<T> {
   claim result.is_valid() and result.items.size == 0 and not result.starts.is_wide()
 
-  leaf = Leaf<T> { starts: Starts(), powers: Powers() }
-  leaf
+  Leaf { starts: Starts(), powers: Powers() }
 }
 
 pub fn Leaf.count(self) -> Size { @values.size }

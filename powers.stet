@@ -9,7 +9,7 @@ import ./layout { end_before, end_of, have_same_shapes, inside_part, lies_at }
 import ./ripple { Ripple }
 import ./stretch { Bytes, Power, Stretch, align, aligned, low_bits_of, mask_of }
 import ./summary {
-  same_shapes_have_one_summary, shape_is_exact, slack_of, slack_of_prefix, strictest_of, summarizes,
+  same_shapes_have_one_summary, slack_of, slack_of_prefix, strictest_of, summarizes,
   summary_is_exact, summary_of_one_more,
 }
 
@@ -78,8 +78,7 @@ internal inline fn Powers.begin_sweep<T: Owned>(
 
   @peaks &= bits_below(from)
   @slack = before.slack
-  sweep = Sweep { slot: from, shift: before.size - old_start, through: before, change }
-  sweep
+  Sweep { slot: from, shift: before.size - old_start, through: before, change }
 }
 
 // Notes the sweep's next item again, and takes the ripple up to the one that's visited after it.

@@ -5,10 +5,8 @@ part proved_batch, proofs/proved, proofs/proved_batch
 
 import ./aligned { Alignment, Bytes, Edit, Gap, Item, Move, Patch, Placement, Sequence, TooLarge }
 import ./change { Change, is_forward, is_inside_move, is_reported }
-import ./item { stricter_is_larger }
 import ./layout {
-  end_before, end_of, end_of_one_more, end_of_range, ends_are_in_order, items_are_in_order,
-  offset_of,
+  end_before, end_of, end_of_range, ends_are_in_order, items_are_in_order, offset_of,
 }
 import ./revision { Revision }
 import ./tree { Tree }

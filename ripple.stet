@@ -6,12 +6,10 @@
 
 part proofs/ripple
 
-import ./change { Change, is_forward }
+import ./change { Change }
 import ./edits { Request }
-import ./item { Item, stricter_is_larger }
-import ./layout {
-  end_before, end_of, end_of_one_more, ends_are_in_order, inside_part, lies_at, offset_of,
-}
+import ./item { Item }
+import ./layout { end_before, end_of, end_of_one_more, ends_are_in_order, lies_at, offset_of }
 import ./stretch { Bytes, Power, align, realigning_is_rounded, shift_is_rounded }
 
 // The `count` items from `index` on, which all moved by the same distance. The index is from after

@@ -3,10 +3,7 @@
 part proofs/summary
 
 import ./item { Item }
-import ./layout {
-  end_of, end_of_joined, end_of_one_more, fits, have_same_shapes, later_start_ends_later,
-  same_shapes_end_alike,
-}
+import ./layout { end_of, end_of_joined, fits, have_same_shapes, later_start_ends_later }
 import ./stretch {
   Bytes, Power, Stretch, aligned, are_joined, joined_slack, joined_slack_extends, joining_is_exact,
   low_bits_of, low_bits_twice, mask_of, slack_is_absorbed,

@@ -21,14 +21,13 @@ import ./powers { leaf_width }
 import ./proofs/parts {
   Parts, around_part, differ_at, items_before, joined, last_part_is_as_strict, last_parts_changed,
   one_more_part, one_value_changed, part_at, part_lies_at, parts_are_in_order, parts_fit,
-  parts_join, range_is_replaced, range_splits, rest_after_part, rest_begins_in_part,
-  same_parts_before,
+  parts_join, range_is_replaced, rest_after_part, rest_begins_in_part,
 }
 import ./ripple { Move, Ripple }
 import ./stretch { Bytes, Power, Stretch }
 import ./summary {
-  Summary, one_is_strictest, same_shapes_have_one_summary, shape_is_exact, strictest_of,
-  strictest_of_joined, summarizes, summary_is_exact,
+  Summary, one_is_strictest, same_shapes_have_one_summary, strictest_of, strictest_of_joined,
+  summarizes, summary_is_exact,
 }
 
 // The last few items are in `tail`, so that most pushes touch nothing else. The rest are the body.

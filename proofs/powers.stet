@@ -24,12 +24,6 @@ pub spec fn Powers.describes<T: Owned>(self, items: [Item<T>]) -> Bool {
   }
 }
 
-pub proof fn Powers.starts_empty<T: Owned>(self, items: [Item<T>]) {
-  require identical(self, Powers.new()), items.size == 0
-
-  claim @describes(items)
-}
-
 pub proof fn Powers.has_each_power<T: Owned>(self, items: [Item<T>]) {
   require @describes(items)
 

@@ -133,14 +133,6 @@ pub spec fn Revision.resizes(self, position: Int, old_index: Int) -> Bool {
   @edits.get(position) is some(:resize(at, _)) and at == old_index
 }
 
-proof fn Revision.has_entry(self, index: Int) {
-  require 0 <= index < @entries().size
-
-  claim identical(@after()[index], @entries()[index].item)
-  claim @old_index(index) == @entries()[index].old_index
-  claim @is_written(index) == @entries()[index].is_written
-}
-
 pub proof fn Revision.passes_insert(self, position: Int) {
   spec old_index = @index_of(position)
   spec index = @count_at(old_index, position)
@@ -153,7 +145,6 @@ pub proof fn Revision.passes_insert(self, position: Int) {
 
   @inserts_grow(old_index, position + 1, @edits.size)
   @entries_grow(old_index + 1, @before.size + 1)
-  @has_entry(index)
 }
 
 proof fn Revision.passes_item(self, old_index: Int) {

@@ -4,11 +4,10 @@ import ../change { Change }
 import ../edits { Request }
 import ../item { Item }
 import ../layout {
-  end_of, end_of_joined, end_of_one_more, fits, later_start_ends_later, offset_of,
-  shift_passes_through, with_resized,
+  end_of, end_of_one_more, fits, later_start_ends_later, offset_of, shift_passes_through,
+  with_resized,
 }
 import ../stretch { Alignment, Bytes, Stretch, aligned, power_of }
-import ../summary { shape_is_exact }
 
 pub proof fn end_after_insert<T: Owned>(items: [Item<T>], index: Size, item: Item<T>) {
   spec change = Change<T>.of_insert(items, index, item)

@@ -41,12 +41,6 @@ pub spec fn Starts.describes<T: Owned>(self, items: [Item<T>]) -> Bool {
     })
 }
 
-pub proof fn Starts.starts_empty<T: Owned>(self, items: [Item<T>]) {
-  require identical(self, Starts.new()), items.size == 0
-
-  claim @describes(items) and not @is_wide()
-}
-
 pub proof fn Starts.has_each_start<T: Owned>(self, items: [Item<T>]) {
   require @describes(items)
 

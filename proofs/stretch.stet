@@ -131,12 +131,6 @@ pub proof fn multiple_passes_through(n: Int, step: Int, multiple: Int) {
   )
 }
 
-pub proof fn next_is_least(n: Int, step: Int, multiple: Int) {
-  require 0 <= n <= multiple, step > 0, multiple % step == 0
-
-  claim next_multiple(n, step) <= multiple
-}
-
 // A shift that's a multiple of an alignment comes through it unchanged.
 pub proof fn shift_passes(n: Int, shift: Word, power: Power) {
   require n >= 0, n + shift >= 0, power <= shift.trailing_zeros()
@@ -151,12 +145,6 @@ proof fn zeros_are_a_multiple(n: Word, power: Power) {
   claim (power <= n.trailing_zeros()) == (n % (1 << Int(power)) == 0)
 
   prove (power <= n.trailing_zeros()) == (n & mask_of(power) == 0) by bits
-}
-
-pub proof fn aligning_keeps_order(a: Int, b: Int, power: Power) {
-  require 0 <= a <= b
-
-  claim aligned(a, power) <= aligned(b, power)
 }
 
 // Any other shift is rounded to a multiple, and is never turned round.
