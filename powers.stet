@@ -183,7 +183,6 @@ internal inline fn Powers.insert<T: Owned>(
   proof {
     same_peaks(change.before, change.after, slot)
     same_powers(change)
-    unfold is_peak(change.after, slot)
     unfold @describes(change.after)
   }
 }

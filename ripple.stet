@@ -9,7 +9,7 @@ part proofs/ripple
 import ./change { Change }
 import ./edits { Request }
 import ./item { Item }
-import ./layout { end_before, end_of, end_of_one_more, ends_are_in_order, lies_at, offset_of }
+import ./layout { end_before, end_of, ends_are_in_order, lies_at, offset_of }
 import ./stretch { Bytes, Power, align, realigning_is_rounded, shift_is_rounded }
 
 // The `count` items from `index` on, which all moved by the same distance. The index is from after
@@ -85,10 +85,7 @@ internal fn Ripple.begin_at_realigned(
   proof {
     @change.end_moves_with_item(index)
     @change.ends_fit(index + 1)
-    end_of_one_more(@change.before, index, 0)
-    end_of_one_more(@change.after, index, 0)
     realigning_is_rounded(end, old_power, power)
-    unfold @change.leads_up_to(@moves, index)
   }
 
   // Only a quiet ripple tolerates the item.

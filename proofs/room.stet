@@ -58,7 +58,6 @@ pub proof fn end_after_realign<T: Owned>(items: [Item<T>], index: Size, alignmen
   claim end_of(change.after, 0) <= end_of(items, 0) + (1 << 62)
 
   prove change.after[index].power() == power
-  prove identical(change.after[..index], items[..index])
   end_of_one_more(change.after, index, 0)
   end_splits(items, index + 1)
   growth_is_limited(items[index + 1..], end_of(items[..index + 1], 0), end)
