@@ -9,7 +9,7 @@
 6. **Time.** A lookup takes logarithmic time, whatever edits came before. An edit, its gaps, a batch and a question about a batch take logarithmic time for each edit and each move, however many items there are or move.
 
 ## Other rules
-- Items are named by index, as in a list. There are no handles that outlast an insert or a removal.
+- There are no handles to items that outlast an insert or a removal.
 - An item of size 0 is aligned like any other, and is reported when its offset changes, so a move's size can be 0. It has no bytes, so `find` never returns it.
 - A gap is the padding before one item, so an item of size 0 can divide a run of padding into two gaps.
 - There's no padding after the last item. To round a buffer's size up, end it with an item of size 0 that has that alignment.
