@@ -47,7 +47,8 @@ pub spec fn Change.of_remove(before: [Item<T>], index: Size) -> Change<T> {
   Change { before, after, first_gap: index, first_movable: index, first_untouched: index }
 }
 
-// Whether the indexes are as their comments say. This holds for each of the four edits above.
+// Whether the indexes are in order, the untouched items are as they were, and a realigned item has
+// its old size. That's so for each of the four edits above, if its index is in range.
 pub spec fn Change.is_valid(self) -> Bool {
   opaque
 
@@ -87,7 +88,7 @@ pub spec fn Change.keeps_first(self, count: Int) -> Bool {
 }
 
 // Whether the items before the first gap stay where they were.
-pub spec fn Change.leaves_front(self) -> Bool {
+pub spec fn Change.leaves_earlier_items(self) -> Bool {
   every index in 0..@first_gap { offset_of(@after, index) == offset_of(@before, index) }
 }
 
@@ -98,7 +99,7 @@ pub spec fn Change.keeps_padding(self, index: Int) -> Bool {
 
 // This is all that an edit claims of its moves.
 pub spec fn Change.has_exact_moves(self, moves: [Move]) -> Bool {
-  @has_moves(moves) and @needs_each(moves) and @leaves_front()
+  @has_moves(moves) and @needs_each(moves) and @leaves_earlier_items()
 }
 
 // Whether the moves are all true, leave out no item that moved, and come in copying order.

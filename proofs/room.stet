@@ -14,7 +14,8 @@ pub proof fn end_after_insert<T: Owned>(items: [Item<T>], index: Size, item: Ite
 
   require index <= items.size, fits(items)
 
-  claim identical(change, Request<T>.insert(item).change_to(items, index)) and change.leaves_front()
+  claim identical(change, Request<T>.insert(item).change_to(items, index))
+    and change.leaves_earlier_items()
   claim end_of(change.after, 0)
     == end_of(items[index..], item.stretch().exact_end(end_of(items[..index], 0)))
   claim item.stretch().exact_end(end_of(items[..index], 0)) >= 0
@@ -32,7 +33,8 @@ pub proof fn end_after_resize<T: Owned>(items: [Item<T>], index: Size, size: Byt
 
   require index < items.size, fits(items)
 
-  claim identical(change, Request<T>.resize(size).change_to(items, index)) and change.leaves_front()
+  claim identical(change, Request<T>.resize(size).change_to(items, index))
+    and change.leaves_earlier_items()
   claim end_of(change.after, 0) == end_of(items[index + 1..], offset_of(items, index) + size)
   claim if size <= 1 << 62 { end_of(change.after, 0) <= end_of(items, 0) + (1 << 62) }
 
@@ -52,7 +54,7 @@ pub proof fn end_after_realign<T: Owned>(items: [Item<T>], index: Size, alignmen
   require index < items.size, fits(items)
 
   claim identical(change, Request<T>.realign(alignment).change_to(items, index))
-    and change.leaves_front()
+    and change.leaves_earlier_items()
   claim end == Stretch { size: items[index].size, power }.exact_end(start)
   claim end_of(change.after, 0) == end_of(items[index + 1..], end)
   claim end_of(change.after, 0) <= end_of(items, 0) + (1 << 62)
@@ -68,7 +70,8 @@ pub proof fn removal_fits<T: Owned>(items: [Item<T>], index: Size) {
 
   require index < items.size, fits(items)
 
-  claim identical(change, Request<T>.remove.change_to(items, index)) and change.leaves_front()
+  claim identical(change, Request<T>.remove.change_to(items, index))
+    and change.leaves_earlier_items()
   claim end_of(change.after, 0) <= end_of(items, 0)
 }
 
