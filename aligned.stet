@@ -171,7 +171,7 @@ pub fn Sequence.push(edit self, take item: Item<T>) fails TooLarge {
   proof end_of_one_more(after, @count(), 0)
   proof shape_is_exact(item.stretch(), @end())
   if item.stretch().checked_end_from(@end()) is none { fail TooLarge {} }
-  _ = checked_count(@count() + 1)
+  _ = checked_count(@count(), added: 1)
   @tree.push(item)
 }
 
@@ -199,7 +199,7 @@ pub fn Sequence.insert(edit self, index: Size, take item: Item<T>) -> List<Move>
     @check_room(index, item.stretch().checked_end_from(@end_before(index)))
   }
 
-  _ = checked_count(@count() + 1)
+  _ = checked_count(@count(), added: 1)
   @tree.change(index, :insert(item)).moves
 }
 

@@ -20,10 +20,11 @@ pub const max_count = 1 << 56
 
 internal fn too_many_items() -> never { panic("a sequence can't have more than 2^56 items") }
 
-// Memory runs out long before a count could pass the largest Size, but a proof doesn't know that.
-internal inline fn checked_count(count: Int) -> Size {
-  if count > max_count { too_many_items() }
-  count
+// Returns a count, with any items that are to be added. Memory runs out long before it could pass
+// the largest Size, but a proof doesn't know that.
+internal inline fn checked_count(count: Int, added: Size = 0) -> Size {
+  if count > max_count - added { too_many_items() }
+  count + added
 }
 
 // Returns the offset just past the item's last byte.
